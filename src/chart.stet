@@ -1,0 +1,27 @@
+// A garment's size chart.
+import json { Json }
+
+const max_sizes = 128
+const max_measurements = 16
+
+// The name of a garment, a size, a measurement or a shopper. Names are compared byte for byte.
+pub type Name = Text where 1 <= it.size <= 64, "must be 1 to 64 bytes long"
+
+pub type Millimeters = Int where 1 <= it <= 5_000
+
+// The least and the most of one body measurement that a size is cut for.
+pub type Range = (Millimeters, Millimeters)
+
+// `sizes` goes from smallest to largest. For each measurement, `fits_mm` has a range for each size.
+pub data Chart is Json { sizes: List<Name>, fits_mm: Map<Name, List<Range>> }
+  where 1 <= sizes.size <= max_sizes, "must have 1 to 128 sizes",
+    Set.of(sizes).size == sizes.size, "can't name a size twice",
+    1 <= fits_mm.size <= max_measurements, "must have 1 to 16 measurements",
+    fits_mm.all((_, ranges) => ranges.size == sizes.size), "needs one range for each size",
+    fits_mm.all((_, ranges) => is_rising(ranges)), "must go from smallest to largest"
+
+fn is_rising(ranges: [Range]) -> Bool {
+  ranges.all(((least, most)) => least <= most)
+    and ranges.map(range => range.0).is_sorted()
+    and ranges.map(range => range.1).is_sorted()
+}

@@ -1,0 +1,66 @@
+// These tests run the real main on a simulated network, disk and clock.
+import server/scenarios {
+  checkpoint, power_loss, send_sigterm, set_disk_fault, start, stored_rows, write_bytes,
+}
+
+with scenarios
+
+const ok = `{"type":"ok"}`
+
+fn with_server(scenario: fn()) {
+  scenarios.run(main, settings: ["--listen", "127.0.0.1:8090"], scenario)
+}
+
+// Sends a line on the named connection, which stays open, and returns the reply.
+fn send(connection: Str, line: Str) -> Text {
+  write_bytes(connection, "{line}\n", 10s).bytes().utf8_lossy().trim_end()
+}
+
+fn is_error(reply: Str, code: Str) -> Bool {
+  reply.starts_with(`{"type":"error","code":"` + code + `"`)
+}
+
+const shirt_chart = `{"type":"set_chart","garment":"shirt","chart":{"sizes":["S","M","L"],`
+  + `"fits_mm":{"chest":[[860,940],[940,1020],[1020,1100]]}}}`
+
+test "a chart is confirmed only once it's saved" {
+  with_server(() => {
+    set_disk_fault(:full)
+    expect is_error(send("seller", shirt_chart), "unavailable")
+    set_disk_fault(:ok)
+    expect send("seller", shirt_chart) == ok
+
+    power_loss()
+    start([])
+    expect stored_rows("garments").size == 1
+  })
+}
+
+test "a bad request or a long line is refused, and the connection stays open" {
+  with_server(() => {
+    expect is_error(send("seller", `{"type":"dance"}`), "bad_request")
+    expect is_error(send("seller", shirt_chart.replace("860", "990")), "bad_request")
+    expect is_error(send("seller", "[".repeat(300_000)), "too_long")
+    expect send("seller", shirt_chart) == ok
+  })
+}
+
+test "a line that isn't JSON closes the connection, and the lines after it aren't run" {
+  with_server(() => {
+    reply = write_bytes("stranger", "HELLO\n{shirt_chart}\n", 1s)
+    expect is_error(reply.bytes().utf8_lossy(), "not_json")
+    expect reply.is_closed()
+    expect stored_rows("garments").is_empty()
+  })
+}
+
+test "a shutdown doesn't wait for an idle client" {
+  with_server(() => {
+    expect send("seller", shirt_chart) == ok
+    since = checkpoint()
+    send_sigterm()
+    expect since.exit_codes() == [0]
+    elapsed_ms = checkpoint().at - since.at
+    expect elapsed_ms < 1000
+  })
+}
