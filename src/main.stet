@@ -1,4 +1,4 @@
-// size-advice --listen HOST:PORT
+// TOKENS=NAME:TOKEN size-advice --listen HOST:PORT
 //
 // Recommends clothing sizes for a page of garments. README.md describes the protocol.
 
@@ -7,6 +7,7 @@ import cores
 import net
 import system
 import tasks
+import server/config
 import server/listener
 import server/saved_state
 import ./state { database }
@@ -16,13 +17,13 @@ data Options is cli.Cli {
   listen: net.Address,  // where clients connect
 }
 
-fn serve(address: net.Address) {
+fn serve(address: net.Address, tokens: config.Tokens) {
   has_listened = listener.serve(
     address.host,
     address.port,
     talk.options,
     port => Console.line("listening on {address.line_with_port(port)}"),
-    connection => talk.handle_connection(edit connection),
+    connection => talk.handle_connection(edit connection, tokens),
     talk.send_goodbye,
   )
   if not has_listened { tasks.quit(1) }
@@ -33,7 +34,8 @@ fn serve(address: net.Address) {
 fn main() {
   system.private_file_modes()  // so that this machine's other users can't read what it saves
   options = cli.read<Options>("size-advice")
+  tokens = config.tokens_from_env("TOKENS")
   with saved_state.Store = database.open() {
-    database.upkeep().run(() => cores.each(cores.count(), _ => serve(options.listen)))
+    database.upkeep().run(() => cores.each(cores.count(), _ => serve(options.listen, tokens)))
   }
 }

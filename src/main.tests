@@ -7,8 +7,15 @@ with scenarios
 
 const ok = `{"type":"ok"}`
 
+const token = "0123456789abcdef0123456789abcdef"
+const sign_in = `{"type":"sign_in","token":"` + token + `"}`
+
+// Starts the server, and signs in on the connection named "seller".
 fn with_server(scenario: fn()) {
-  scenarios.run(main, settings: ["--listen", "127.0.0.1:8090"], scenario)
+  scenarios.run(main, settings: ["--listen", "127.0.0.1:8090", "TOKENS=shop:{token}"], () => {
+    expect send("seller", sign_in) == ok
+    scenario()
+  })
 }
 
 // Sends a line on the named connection, which stays open, and returns the reply.
@@ -47,7 +54,7 @@ test "a bad request or a long line is refused, and the connection stays open" {
 
 test "a line that isn't JSON closes the connection, and the lines after it aren't run" {
   with_server(() => {
-    reply = write_bytes("stranger", "HELLO\n{shirt_chart}\n", 1s)
+    reply = write_bytes("stranger", "HELLO\n{sign_in}\n{shirt_chart}\n", 1s)
     expect is_error(reply.bytes().utf8_lossy(), "not_json")
     expect reply.is_closed()
     expect stored_rows("garments").is_empty()
@@ -62,5 +69,22 @@ test "a shutdown doesn't wait for an idle client" {
     expect since.exit_codes() == [0]
     elapsed_ms = checkpoint().at - since.at
     expect elapsed_ms < 1000
+  })
+}
+
+test "a change is refused unless its own connection has signed in" {
+  with_server(() => {
+    expect is_error(send("stranger", shirt_chart), "not_allowed")
+    expect stored_rows("garments").is_empty()
+  })
+}
+
+test "a wrong token closes the connection" {
+  with_server(() => {
+    wrong = sign_in.replace(token, each("", "guess", token + "0"))
+    reply = write_bytes("stranger", "{wrong}\n{shirt_chart}\n", 1s)
+    expect is_error(reply.bytes().utf8_lossy(), "bad_token")
+    expect reply.is_closed()
+    expect stored_rows("garments").is_empty()
   })
 }

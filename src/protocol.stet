@@ -4,9 +4,10 @@ import ./chart { Chart, Name }
 
 pub const max_line_size = 256 << 10
 
-pub type Request = set_chart(SetChart)
+pub type Request = sign_in(SignIn) | set_chart(SetChart)
 pub Request is Json { tag = :member("type") }
 
+pub data SignIn { token: Text }
 pub data SetChart { garment: Name, chart: Chart }
 
 pub type Reply = ok | error(Problem)
@@ -14,7 +15,16 @@ pub Reply is Json { tag = :member("type") }
 
 pub data Problem { code: Code, message: Text }
 
-pub type Code = not_json | bad_request | too_long | unavailable
+// A client that sends something other than JSON may be speaking another protocol, and one with a
+// wrong token may be guessing. Other mistakes leave the connection open, since shoppers share it.
+pub table Code | closes_connection: Bool {
+  not_json     | true
+  bad_token    | true
+  bad_request  | false
+  too_long     | false
+  not_allowed  | false
+  unavailable  | false
+}
 
 pub fn refusal(code: Code, message: Str) -> Reply { :error(Problem { code, message }) }
 

@@ -1,9 +1,11 @@
 // Handles one connection. Each line gets one reply, in order.
 import net
 import tasks
+import server/auth_throttle
+import server/config
 import server/listener
 import server/rules
-import ./protocol { Reply, Request, max_line_size, refusal }
+import ./protocol { Reply, max_line_size, refusal }
 import ./state { State, database }
 
 pub const options: listener.Options = listener.Options {
@@ -15,36 +17,52 @@ pub const options: listener.Options = listener.Options {
   limits: tasks.Limits { cpu: :per_slice(10s), memory: 64 * max_line_size },
 }
 
-pub fn handle_connection(edit connection: listener.Connection) {
+type Session { is_signed_in: Bool = false }
+
+pub fn handle_connection(edit connection: listener.Connection, tokens: config.Tokens) {
+  var session = Session {}
   loop {
     connection.mark_idle()  // A shutdown doesn't wait for a connection that is between requests.
-    reply = serve_request(edit connection)
+    reply = session.serve_request(edit connection, tokens)
     connection.send(reply.line())
     connection.flush()  // Otherwise the reply would wait for those to the requests behind it.
-
-    // The client may be speaking another protocol. Any other mistake leaves the connection open,
-    // since other shoppers' batches share it.
-    if reply is :error(problem) and problem.code is :not_json { return }
+    if reply is :error(problem) and problem.code.closes_connection { return }
   }
 }
 
-fn serve_request(edit connection: listener.Connection) -> Reply {
+fn Session.serve_request(
+  edit self,
+  edit connection: listener.Connection,
+  tokens: config.Tokens,
+) -> Reply {
   line = connection.read_line(max_line_size) catch :too_long {
     connection.skip_line()
     return refusal(:too_long, "a line may have at most {max_line_size} bytes")
   }
 
-  respond(protocol.parse(line) catch problem { return :error(problem) })
-}
-
-fn respond(request: Request) -> Reply {
+  request = protocol.parse(line) catch problem { return :error(problem) }
   match request {
-    :set_chart(change) => save(state => state.set_chart(change.garment, change.chart))
+    :sign_in(credentials) => @sign_in(connection.socket, credentials.token, tokens)
+    :set_chart(change) => @save(state => state.set_chart(change.garment, change.chart))
   }
 }
 
+fn Session.sign_in(edit self, socket: net.Conn, token: Str, tokens: config.Tokens) -> Reply {
+  match auth_throttle.verify_token_text(socket, token, tokens) {
+    :valid(_) => @is_signed_in = true
+    :invalid => return refusal(:bad_token, "that token isn't known")
+    :try_later => return refusal(:bad_token, "that token can't be checked now, so try later")
+  }
+
+  :ok
+}
+
 // Makes a change, and confirms it once it's on disk.
-fn save(apply: pure fn(edit State) uses nothing) -> Reply {
+fn Session.save(self, apply: pure fn(edit State) uses nothing) -> Reply {
+  if not @is_signed_in {
+    return refusal(:not_allowed, "sign in before you make a change")
+  }
+
   database.change(rules.no_caller(), (state, _) => apply(edit state)) catch e {
     Log.line("can't save a change: {e}")
     return refusal(:unavailable, "the change may not have been saved, so send it again")
