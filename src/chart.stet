@@ -1,4 +1,7 @@
-// A garment's size chart.
+// A garment's size chart, and where a body falls on it.
+//
+// A position is an index into a chart's sizes. It's -1 below the smallest size, and the number of
+// sizes above the largest.
 import json { Json }
 
 const max_sizes = 128
@@ -8,6 +11,9 @@ const max_measurements = 16
 pub type Name = Text where 1 <= it.size <= 64, "must be 1 to 64 bytes long"
 
 pub type Millimeters = Int where 1 <= it <= 5_000
+
+// A person's measurements, such as "chest" and "waist".
+pub type Body = Map<Name, Millimeters>
 
 // The least and the most of one body measurement that a size is cut for.
 pub type Range = (Millimeters, Millimeters)
@@ -24,4 +30,16 @@ fn is_rising(ranges: [Range]) -> Bool {
   ranges.all(((least, most)) => least <= most)
     and ranges.map(range => range.0).is_sorted()
     and ranges.map(range => range.1).is_sorted()
+}
+
+// Returns the position of the smallest size that has room for every measurement, or none if the
+// body has none of the chart's measurements.
+pub fn Chart.position_for(self, body: Body) -> Int? {
+  @fits_mm.filter_map((name, ranges) => position_among(ranges, try body.get(name))).max()
+}
+
+// A measurement that falls in a gap between two sizes gets the larger one.
+fn position_among(ranges: [Range], measured: Millimeters) -> Int {
+  if ranges.all(range => measured < range.0) { return -1 }
+  ranges.find_where(range => measured <= range.1) else ranges.size
 }

@@ -23,3 +23,31 @@ test "a chart that doesn't give its sizes one order is refused" {
 
   expect refusal(chart).contains(reason)
 }
+
+const dress = Chart {
+  sizes: ["S", "M", "L"],
+  fits_mm: Map.of_pairs([
+    ("chest", [(820, 860), (880, 920), (940, 980)]),
+    ("waist", [(640, 700), (700, 760), (760, 820)]),
+  ]),
+}
+
+fn position(measurements: [(Name, Millimeters)]) -> Int? {
+  dress.position_for(Map.of_pairs(measurements))
+}
+
+test "a range includes both its ends, and a gap goes to the larger size" {
+  (chest, expected) = each((819, -1), (820, 0), (860, 0), (861, 1), (920, 1), (980, 2), (981, 3))
+  expect position([("chest", chest)]) == expected
+}
+
+test "the measurement that needs the most room decides" {
+  expect position([("chest", 830), ("waist", 800)]) == 2
+  expect position([("chest", 900), ("waist", 500)]) == 1
+  expect position([("chest", 830), ("waist", 821)]) == 3
+}
+
+test "only the chart's own measurements count" {
+  expect position([("waist", 700), ("inseam", 900)]) == 0
+  expect position([("inseam", 900)]) is none
+}

@@ -1,4 +1,5 @@
 // These tests run the real main on a simulated network, disk and clock.
+import json
 import server/scenarios {
   checkpoint, power_loss, send_sigterm, set_disk_fault, start, stored_rows, write_bytes,
 }
@@ -30,16 +31,55 @@ fn is_error(reply: Str, code: Str) -> Bool {
 const shirt_chart = `{"type":"set_chart","garment":"shirt","chart":{"sizes":["S","M","L"],`
   + `"fits_mm":{"chest":[[860,940],[940,1020],[1020,1100]]}}}`
 
+fn batch(garments: [Text], chest: Int = 980) -> Text {
+  shopper = json.object().object("body_mm", json.object().put("chest", chest))
+  json.object()
+    .put("type", "advise")
+    .object("shopper", shopper)
+    .texts("garments", garments)
+    .finish()
+}
+
+// Asks about the shirt, and returns its status, size and evidence.
+fn ask(chest: Int = 980, connection: Str = "page") -> Text {
+  reply = json.parse(send(connection, batch(["shirt"], chest)))
+  item = reply.at("items").item(0)
+  ["status", "size", "evidence"].filter_map(field => item.at(field).opt_text()).join(" ")
+}
+
+test "each garment gets one item, in the page's order" {
+  with_server(() => {
+    expect send("seller", shirt_chart) == ok
+    expect send("seller", shirt_chart.replace("shirt", "belt").replace("chest", "waist")) == ok
+    expect send("page", batch(["shirt", "hat", "shirt", "belt"]))
+      == `{"type":"advice","items":[`
+        + `{"garment":"shirt","status":"suggested","size":"M","evidence":"chart"},`
+        + `{"garment":"hat","status":"unknown_garment"},`
+        + `{"garment":"belt","status":"needs_measurements"}]}`
+    expect ask(each(98, 1200)) == "no_size_fits chart"
+  })
+}
+
+test "a batch has up to 1000 garments, and can't share a connection with changes" {
+  with_server(() => {
+    expect send("page", batch([])).contains(`"items":[]`)
+    expect send("page", batch(["hat"; 1000])).contains("unknown_garment")
+    expect is_error(send("page", batch(["hat"; 1001])), "bad_request")
+    expect is_error(send("seller", batch(["hat"])), "not_allowed")
+  })
+}
+
 test "a chart is confirmed only once it's saved" {
   with_server(() => {
     set_disk_fault(:full)
     expect is_error(send("seller", shirt_chart), "unavailable")
+    expect ask() == "unknown_garment"
     set_disk_fault(:ok)
     expect send("seller", shirt_chart) == ok
 
     power_loss()
     start([])
-    expect stored_rows("garments").size == 1
+    expect ask(connection: "after") == "suggested M chart"
   })
 }
 

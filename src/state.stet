@@ -5,7 +5,8 @@ import ./chart { Chart, Name }
 
 pub data Garment { chart: Chart }
 
-pub type State { garments: store.Table<Name, Garment> = store.Table() }
+// Garments are Frozen so that a batch can read them without copying their charts.
+pub type State { garments: store.Table<Name, Frozen<Garment>> = store.Table() }
 
 pub State is store.Tables
 
@@ -15,6 +16,8 @@ pub State is saved_state.Stored {
 
 pub const database = saved_state.Database<State>.new()
 
+pub fn State.garment(self, name: Name) -> Frozen<Garment>? { @garments.get(name) }
+
 pub fn State.set_chart(edit self, name: Name, chart: Chart) {
-  @garments.put(name, Garment { chart })
+  @garments.put(name, Frozen.of(Garment { chart }))
 }

@@ -5,7 +5,8 @@ import server/auth_throttle
 import server/config
 import server/listener
 import server/rules
-import ./protocol { Reply, max_line_size, refusal }
+import ./page { Batch }
+import ./protocol { Advice, Reply, max_line_size, refusal }
 import ./state { State, database }
 
 pub const options: listener.Options = listener.Options {
@@ -42,9 +43,19 @@ fn Session.serve_request(
 
   request = protocol.parse(line) catch problem { return :error(problem) }
   match request {
+    :advise(batch) => @advise(batch)
     :sign_in(credentials) => @sign_in(connection.socket, credentials.token, tokens)
     :set_chart(change) => @save(state => state.set_chart(change.garment, change.chart))
   }
+}
+
+fn Session.advise(self, batch: Batch) -> Reply {
+  // A batch that came after a change would have to wait for the disk.
+  if @is_signed_in {
+    return refusal(:not_allowed, "send batches on a connection that hasn't signed in")
+  }
+
+  :advice(Advice { items: page.answer(database.state(), batch) })
 }
 
 fn Session.sign_in(edit self, socket: net.Conn, token: Str, tokens: config.Tokens) -> Reply {

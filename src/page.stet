@@ -1,0 +1,19 @@
+// Answers a batch, which asks about all the garments on one shopper's page.
+import json { Json }
+import ./advice { Item }
+import ./chart { Name }
+import ./shopper { Shopper }
+import ./state { State }
+
+const max_garments = 1_000
+
+pub data Batch is Json { shopper: Shopper, garments: List<Name> }
+  where garments.size <= max_garments, "may have at most 1000 garments"
+
+// Returns an item for each garment, in the page's order. One that's listed twice is answered once.
+pub fn answer(state: State, batch: Batch) -> List<Item> {
+  Set.of(batch.garments).keys().map(name => {
+    garment = state.garment(name) else return Item { garment: name, status: :unknown_garment }
+    advice.advise(name, garment, batch.shopper.body_mm)
+  })
+}
