@@ -32,6 +32,8 @@ fn is_rising(ranges: [Range]) -> Bool {
     and ranges.map(range => range.1).is_sorted()
 }
 
+pub fn Chart.size_at(self, position: Int?) -> Name? { @sizes.get(try position) }
+
 // Returns the position of the smallest size that has room for every measurement, or none if the
 // body has none of the chart's measurements.
 pub fn Chart.position_for(self, body: Body) -> Int? {

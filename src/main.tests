@@ -3,6 +3,7 @@ import json
 import server/scenarios {
   checkpoint, power_loss, send_sigterm, set_disk_fault, start, stored_rows, write_bytes,
 }
+import ./shopper { Purchase }
 
 with scenarios
 
@@ -31,8 +32,10 @@ fn is_error(reply: Str, code: Str) -> Bool {
 const shirt_chart = `{"type":"set_chart","garment":"shirt","chart":{"sizes":["S","M","L"],`
   + `"fits_mm":{"chest":[[860,940],[940,1020],[1020,1100]]}}}`
 
-fn batch(garments: [Text], chest: Int = 980) -> Text {
-  shopper = json.object().object("body_mm", json.object().put("chest", chest))
+fn batch(garments: [Text], chest: Int = 980, history: List<Purchase> = []) -> Text {
+  shopper =
+    json.object().object("body_mm", json.object().put("chest", chest)).put("history", history)
+
   json.object()
     .put("type", "advise")
     .object("shopper", shopper)
@@ -41,8 +44,8 @@ fn batch(garments: [Text], chest: Int = 980) -> Text {
 }
 
 // Asks about the shirt, and returns its status, size and evidence.
-fn ask(chest: Int = 980, connection: Str = "page") -> Text {
-  reply = json.parse(send(connection, batch(["shirt"], chest)))
+fn ask(chest: Int = 980, history: List<Purchase> = [], connection: Str = "page") -> Text {
+  reply = json.parse(send(connection, batch(["shirt"], chest, history)))
   item = reply.at("items").item(0)
   ["status", "size", "evidence"].filter_map(field => item.at(field).opt_text()).join(" ")
 }
@@ -53,10 +56,34 @@ test "each garment gets one item, in the page's order" {
     expect send("seller", shirt_chart.replace("shirt", "belt").replace("chest", "waist")) == ok
     expect send("page", batch(["shirt", "hat", "shirt", "belt"]))
       == `{"type":"advice","items":[`
-        + `{"garment":"shirt","status":"suggested","size":"M","evidence":"chart"},`
+        + `{"garment":"shirt","status":"suggested","size":"M","evidence":"chart","chart_size":"M"},`
         + `{"garment":"hat","status":"unknown_garment"},`
         + `{"garment":"belt","status":"needs_measurements"}]}`
     expect ask(each(98, 1200)) == "no_size_fits chart"
+  })
+}
+
+test "a return counts for its own garment and its own batch only" {
+  with_server(() => {
+    expect send("seller", shirt_chart) == ok
+    too_small = Purchase { garment: "shirt", size: "M", outcome: :too_small }
+    expect ask(history: [too_small]) == "suggested L returned"
+    expect ask(history: [Purchase { ..too_small, garment: "hat" }]) == "suggested M chart"
+  })
+}
+
+test "a history that's missing or misspelled is refused, and not skipped" {
+  with_server(() => {
+    line =
+      batch(["shirt"], history: [Purchase { garment: "shirt", size: "M", outcome: :too_small }])
+    for mistake in [
+      batch(["shirt"]).replace(`,"history":[]`, ""),
+      line.replace(`"history"`, `"history":[],"returns"`),
+      line.replace(`}]`, `}],"history":[]`),
+      line.replace("too_small", "too small"),
+    ] {
+      expect is_error(send("page", mistake), "bad_request")
+    }
   })
 }
 

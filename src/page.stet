@@ -12,8 +12,9 @@ pub data Batch is Json { shopper: Shopper, garments: List<Name> }
 
 // Returns an item for each garment, in the page's order. One that's listed twice is answered once.
 pub fn answer(state: State, batch: Batch) -> List<Item> {
+  purchases = batch.shopper.history.group_by(purchase => purchase.garment)
   Set.of(batch.garments).keys().map(name => {
     garment = state.garment(name) else return Item { garment: name, status: :unknown_garment }
-    advice.advise(name, garment, batch.shopper.body_mm)
+    advice.advise(name, garment, batch.shopper.body_mm, purchases.get(name) else [])
   })
 }

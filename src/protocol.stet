@@ -40,7 +40,7 @@ pub fn parse(line: [u8]) -> Request fails Problem {
 }
 
 fn is_json(line: [u8]) -> Bool {
-  _ = json.parse(line) catch _ { return false }
+  _ = json.parse_with(line, json.Options { allow_duplicates: true }) catch _ { return false }
   true
 }
 

@@ -1,5 +1,41 @@
-// What a batch says about its shopper.
+// What a batch says about its shopper, and what their own purchases say about a garment's sizes.
 import json { Json }
-import ./chart { Body }
+import ./chart { Body, Chart, Name }
 
-pub data Shopper is Json { body_mm: Body }
+// How a purchase ended. `other_return` is a return for any reason but fit.
+pub type Outcome = kept | too_small | too_large | other_return
+
+pub data Purchase is Json { garment: Name, size: Name, outcome: Outcome }
+
+// `history` goes from oldest to newest. It has no default, so a caller can't forget the returns.
+pub data Shopper is Json { body_mm: Body, history: List<Purchase> }
+
+// The positions from `low` to `high` are those that no return rules out, and there may be none.
+// `kept` is the one among them that the shopper kept most recently.
+pub data Experience { low: Int, high: Int, kept: Int? }
+
+// Reads a shopper's purchases of one garment. Returns none if a size that didn't fit isn't on the
+// chart, since there's then no telling which sizes are smaller or larger.
+pub fn experience_of(chart: Chart, purchases: [Purchase]) -> Experience? {
+  var low = -1, high: Int = chart.sizes.size
+  for purchase in purchases {
+    match purchase.outcome {
+      :too_small => low = max(low, (try chart.sizes.find(purchase.size)) + 1)
+      :too_large => high = min(high, (try chart.sizes.find(purchase.size)) - 1)
+      :kept | :other_return => {}
+    }
+  }
+
+  Experience { low, high, kept: last_kept(chart, purchases, low, high) }
+}
+
+fn last_kept(chart: Chart, purchases: [Purchase], low: Int, high: Int) -> Int? {
+  for purchase in reverse purchases {
+    if purchase.outcome is not :kept { continue }
+    if chart.sizes.find(purchase.size) is some(position) and low <= position <= high {
+      return position
+    }
+  }
+
+  none
+}

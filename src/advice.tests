@@ -1,0 +1,57 @@
+import ./chart { Chart, Millimeters }
+import ./shopper { Outcome }
+
+const shirt = Garment {
+  chart: Chart {
+    sizes: ["S", "M", "L", "XL"],
+    fits_mm: Map.of_pairs([("chest", [(860, 940), (940, 1020), (1020, 1100), (1100, 1180)])]),
+  },
+}
+
+// The chart gives the default chest an M.
+fn answer(history: [(Name, Outcome)], chest: Millimeters? = 980) -> Text {
+  var body = Body()
+  if chest is some(measured) { body["chest"] = measured }
+  purchases = history.map(((size, outcome)) => Purchase { garment: "shirt", size, outcome })
+  item = advise("shirt", shirt, body, purchases)
+  "{item.status} {item.size else "-"} {item.evidence?.name else "-"}"
+}
+
+test "a size that was too small rules out itself and all below it" {
+  expect answer([("S", :too_small)]) == "suggested M chart"
+  expect answer([("M", :too_small)]) == "suggested L returned"
+  expect answer([("L", :too_small), ("S", :too_small)]) == "suggested XL returned"
+  expect answer([("XL", :too_small)]) == "no_size_fits - returned"
+  expect answer([("S", :too_small)], chest: 700) == "suggested M returned"
+}
+
+test "a size that was too large rules out itself and all above it" {
+  expect answer([("L", :too_large)]) == "suggested M chart"
+  expect answer([("M", :too_large)]) == "suggested S returned"
+  expect answer([("S", :too_large)]) == "no_size_fits - returned"
+  expect answer([("M", :too_small), ("L", :too_large)]) == "no_size_fits - returned"
+  expect answer([("L", :too_small), ("M", :too_large)]) == "no_size_fits - returned"
+}
+
+test "the size that was kept last beats the chart, and needs no measurements" {
+  expect answer([("XL", :kept), ("S", :kept)]) == "suggested S kept"
+  expect answer([("L", :kept)], chest: none) == "suggested L kept"
+  expect answer([("38", :kept)]) == "suggested M chart"
+}
+
+test "keeping a size doesn't undo a return, whichever came first" {
+  expect answer([("M", :too_small), ("M", :kept)]) == "suggested L returned"
+  expect answer([("S", :kept), ("M", :too_small)]) == "suggested L returned"
+  expect answer([("XL", :kept), ("M", :too_small), ("S", :kept)]) == "suggested XL kept"
+}
+
+test "a return for another reason changes nothing" {
+  size: Name = each("S", "M", "XL", "38")
+  expect answer([(size, :other_return)]) == "suggested M chart"
+  expect answer([("S", :kept), (size, :other_return)]) == "suggested S kept"
+}
+
+test "nothing is suggested when a size that didn't fit isn't on the chart" {
+  outcome: Outcome = each(:too_small, :too_large)
+  expect answer([("M", :kept), ("m", outcome)]) == "unknown_returned_size - -"
+}
