@@ -6,6 +6,7 @@ import ./state { Garment }
 
 pub type Status =
   | suggested
+  | sold_out
   | no_size_fits
   | needs_measurements
   | unknown_returned_size
@@ -36,6 +37,12 @@ fn choose(charted: Int?, own: Experience) -> Choice? {
   Choice { position: estimate.clamp(own.low, own.high), evidence: :returned }
 }
 
+// Stock is only looked at once the size has been chosen, so it can't lead to a substitute.
+fn status_of(garment: Garment, chosen: Name?) -> Status {
+  size = chosen else return :no_size_fits
+  if garment.sold_out.has(size) { :sold_out } else { :suggested }
+}
+
 // `purchases` are the shopper's purchases of this garment.
 pub fn advise(name: Name, garment: Garment, body: Body, purchases: [Purchase]) -> Item {
   own = shopper.experience_of(garment.chart, purchases)
@@ -46,7 +53,7 @@ pub fn advise(name: Name, garment: Garment, body: Body, purchases: [Purchase]) -
   size = garment.chart.size_at(choice.position)
   Item {
     garment: name,
-    status: if size is none { :no_size_fits } else { :suggested },
+    status: status_of(garment, size),
     size,
     evidence: choice.evidence,
     chart_size: garment.chart.size_at(charted),

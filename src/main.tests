@@ -1,5 +1,6 @@
 // These tests run the real main on a simulated network, disk and clock.
 import json
+import tasks
 import server/scenarios {
   checkpoint, power_loss, send_sigterm, set_disk_fault, start, stored_rows, write_bytes,
 }
@@ -40,6 +41,15 @@ fn batch(garments: [Text], chest: Int = 980, history: List<Purchase> = []) -> Te
     .put("type", "advise")
     .object("shopper", shopper)
     .texts("garments", garments)
+    .finish()
+}
+
+fn stock(size: Str, is_sold_out: Bool) -> Text {
+  json.object()
+    .put("type", "set_stock")
+    .put("garment", "shirt")
+    .text("size", size)
+    .put("sold_out", is_sold_out)
     .finish()
 }
 
@@ -84,6 +94,48 @@ test "a history that's missing or misspelled is refused, and not skipped" {
     ] {
       expect is_error(send("page", mistake), "bad_request")
     }
+  })
+}
+
+test "a sold-out size is reported, and no other is offered" {
+  with_server(() => {
+    for change in [shirt_chart, stock("M", true), stock("M", true)] {
+      expect send("seller", change) == ok
+    }
+
+    expect ask() == "sold_out M chart"
+    expect ask(900) == "suggested S chart"
+    expect ask(history: [Purchase { garment: "shirt", size: "M", outcome: :kept }])
+      == "sold_out M kept"
+
+    expect send("seller", shirt_chart.replace("860", "850")) == ok
+    expect ask() == "sold_out M chart"
+    expect send("seller", stock("M", false)) == ok
+    expect ask() == "suggested M chart"
+  })
+}
+
+test "stock is only set by the seller, for a size on a chart" {
+  with_server(() => {
+    expect is_error(send("seller", stock("M", true)), "not_found")
+    expect send("seller", shirt_chart) == ok
+    expect is_error(send("seller", stock("XL", true)), "not_found")
+    expect is_error(send("stranger", stock("M", true)), "not_allowed")
+    expect ask() == "suggested M chart"
+  })
+}
+
+test "changes to one garment at the same time are all kept" {
+  with_server(() => {
+    expect send("seller", shirt_chart) == ok
+    changes: List<Text> = [stock("S", true), stock("M", true), shirt_chart.replace("860", "800")]
+    simulate(only: [], () => {
+      replies = tasks.map_index(3, i => send("seller-{i}", "{sign_in}\n{changes[i]}"))
+      expect replies.all(reply => reply == "{ok}\n{ok}")
+    })
+
+    expect [ask(810), ask(980), ask(1050)]
+      == ["sold_out S chart", "sold_out M chart", "suggested L chart"]
   })
 }
 

@@ -6,11 +6,12 @@ import ./page { Batch }
 
 pub const max_line_size = 256 << 10
 
-pub type Request = advise(Batch) | sign_in(SignIn) | set_chart(SetChart)
+pub type Request = advise(Batch) | sign_in(SignIn) | set_chart(SetChart) | set_stock(SetStock)
 pub Request is Json { tag = :member("type") }
 
 pub data SignIn { token: Text }
 pub data SetChart { garment: Name, chart: Chart }
+pub data SetStock { garment: Name, size: Name, sold_out: Bool }
 
 pub type Reply = advice(Advice) | ok | error(Problem)
 pub Reply is Json { tag = :member("type") }
@@ -26,6 +27,7 @@ pub table Code | closes_connection: Bool {
   bad_request  | false
   too_long     | false
   not_allowed  | false
+  not_found    | false
   unavailable  | false
 }
 

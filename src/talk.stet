@@ -1,4 +1,5 @@
 // Handles one connection. Each line gets one reply, in order.
+import error
 import net
 import tasks
 import server/auth_throttle
@@ -7,7 +8,7 @@ import server/listener
 import server/rules
 import ./page { Batch }
 import ./protocol { Advice, Reply, max_line_size, refusal }
-import ./state { State, database }
+import ./state { State, Unknown, database }
 
 pub const options: listener.Options = listener.Options {
   idle_timeout: 10m,
@@ -46,6 +47,8 @@ fn Session.serve_request(
     :advise(batch) => @advise(batch)
     :sign_in(credentials) => @sign_in(connection.socket, credentials.token, tokens)
     :set_chart(change) => @save(state => state.set_chart(change.garment, change.chart))
+    :set_stock(change) =>
+      @save(state => state.set_stock(change.garment, change.size, change.sold_out))
   }
 }
 
@@ -69,14 +72,20 @@ fn Session.sign_in(edit self, socket: net.Conn, token: Str, tokens: config.Token
 }
 
 // Makes a change, and confirms it once it's on disk.
-fn Session.save(self, apply: pure fn(edit State) uses nothing) -> Reply {
+fn Session.save(self, apply: pure fn(edit State) fails Unknown uses nothing) -> Reply {
   if not @is_signed_in {
     return refusal(:not_allowed, "sign in before you make a change")
   }
 
   database.change(rules.no_caller(), (state, _) => apply(edit state)) catch e {
-    Log.line("can't save a change: {e}")
-    return refusal(:unavailable, "the change may not have been saved, so send it again")
+    return match e {
+      Unknown(:garment) => refusal(:not_found, "that garment has no chart")
+      Unknown(:size) => refusal(:not_found, "that size isn't on the garment's chart")
+      error.Error(failure) => {
+        Log.line("can't save a change: {failure}")
+        refusal(:unavailable, "the change may not have been saved, so send it again")
+      }
+    }
   }
 
   :ok
