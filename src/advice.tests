@@ -1,12 +1,8 @@
-import ./chart { Chart, Millimeters }
+import ./chart { Millimeters }
+import ./fixtures { shirt_chart }
 import ./shopper { Outcome }
 
-const shirt = Garment {
-  chart: Chart {
-    sizes: ["S", "M", "L", "XL"],
-    fits_mm: Map.of_pairs([("chest", [(860, 940), (940, 1020), (1020, 1100), (1100, 1180)])]),
-  },
-}
+const shirt = Garment { chart: shirt_chart }
 
 // The chart gives the default chest an M.
 fn answer(history: [(Name, Outcome)], chest: Millimeters? = 980) -> Text {

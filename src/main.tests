@@ -4,7 +4,10 @@ import tasks
 import server/scenarios {
   checkpoint, power_loss, send_sigterm, set_disk_fault, start, stored_rows, write_bytes,
 }
-import ./shopper { Purchase }
+import ./chart { Name }
+import ./fixtures
+import ./protocol
+import ./shopper { Outcome, Purchase }
 
 with scenarios
 
@@ -51,6 +54,10 @@ fn stock(size: Str, is_sold_out: Bool) -> Text {
     .text("size", size)
     .put("sold_out", is_sold_out)
     .finish()
+}
+
+fn report(buyer: Name, size: Name, outcome: Outcome) -> Text {
+  json.encode(protocol.Request.report(fixtures.report(buyer, size, outcome)))
 }
 
 // Asks about the shirt, and returns its status, size and evidence.
@@ -136,6 +143,18 @@ test "changes to one garment at the same time are all kept" {
 
     expect [ask(810), ask(980), ask(1050)]
       == ["sold_out S chart", "sold_out M chart", "suggested L chart"]
+  })
+}
+
+test "a report is answered with the buyer's verdict, if it gives one" {
+  with_server(() => {
+    expect is_error(send("seller", report("ann", "M", :too_small)), "not_found")
+    expect send("seller", shirt_chart) == ok
+    expect is_error(send("seller", report("ann", "XL", :too_small)), "not_found")
+    expect is_error(send("stranger", report("cy", "M", :too_small)), "not_allowed")
+    expect send("seller", report("ann", "M", :too_small)) == `{"type":"recorded","verdict":"small"}`
+    expect send("seller", report("bo", "M", :other_return)) == `{"type":"recorded"}`
+    expect stored_rows("votes").size == 1
   })
 }
 

@@ -1,22 +1,30 @@
 // The messages on a connection. Each is one line of JSON, whose field "type" says what it is.
 import json { Json }
 import ./advice { Item }
+import ./buyers { Report, Verdict }
 import ./chart { Chart, Name }
 import ./page { Batch }
 
 pub const max_line_size = 256 << 10
 
-pub type Request = advise(Batch) | sign_in(SignIn) | set_chart(SetChart) | set_stock(SetStock)
+pub type Request =
+  | advise(Batch)
+  | sign_in(SignIn)
+  | set_chart(SetChart)
+  | set_stock(SetStock)
+  | report(Report)
+
 pub Request is Json { tag = :member("type") }
 
 pub data SignIn { token: Text }
 pub data SetChart { garment: Name, chart: Chart }
 pub data SetStock { garment: Name, size: Name, sold_out: Bool }
 
-pub type Reply = advice(Advice) | ok | error(Problem)
+pub type Reply = advice(Advice) | ok | recorded(Recorded) | error(Problem)
 pub Reply is Json { tag = :member("type") }
 
 pub data Advice { items: List<Item> }
+pub data Recorded { verdict: Verdict? }
 pub data Problem { code: Code, message: Text }
 
 // A client that sends something other than JSON may be speaking another protocol, and one with a

@@ -1,15 +1,36 @@
 // What the server saves, and the changes that the seller can make to it.
 import server/saved_state
 import server/store
+import ./buyers { Report, Tally, Verdict }
 import ./chart { Chart, Name }
 
-pub data Garment { chart: Chart, sold_out: List<Name> = [] }
+// `edition` counts the changes to the chart.
+pub data Garment { chart: Chart, edition: Int = 0, sold_out: List<Name> = [] }
+
+// A buyer's latest verdict on a garment. It only counts while the chart is at that edition, since a
+// chart that was corrected for running small would otherwise be adjusted a second time.
+data Vote { edition: Int, verdict: Verdict }
+
+// A garment and a buyer.
+type VoteKey = (Name, Name)
+
+// The index counts the votes for a garment, an edition and a verdict without visiting them.
+data VoteIndexes { verdict: store.Index<(Name, Int, Text)> }
+
+VoteIndexes is store.Indexes<VoteKey, Vote> {
+  fn add_keys(edit self, key: VoteKey, vote: Vote) {
+    @verdict.add((key.0, vote.edition, vote.verdict.name))
+  }
+}
 
 // Why a change was refused.
 pub type Unknown = garment | size
 
 // Garments are Frozen so that a batch can read them without copying their charts.
-pub type State { garments: store.Table<Name, Frozen<Garment>> = store.Table() }
+pub type State {
+  garments: store.Table<Name, Frozen<Garment>> = store.Table(),
+  votes: store.Table<VoteKey, Vote, store.InMemory, VoteIndexes> = store.Table(),
+}
 
 pub State is store.Tables
 
@@ -30,8 +51,9 @@ fn State.garment_with_size(self, name: Name, size: Name) -> Frozen<Garment> {
 // A size that the new chart still has stays sold out.
 pub fn State.set_chart(edit self, name: Name, chart: Chart) {
   previous = @garment(name) else return @garments.put(name, Frozen.of(Garment { chart }))
+  if chart == previous.chart { return }
   sold_out = previous.sold_out.filter(size => chart.sizes.has(size))
-  @garments.put(name, Frozen.of(Garment { chart, sold_out }))
+  @garments.put(name, Frozen.of(Garment { chart, edition: previous.edition + 1, sold_out }))
 }
 
 pub fn State.set_stock(edit self, name: Name, size: Name, is_sold_out: Bool) {
@@ -42,4 +64,31 @@ pub fn State.set_stock(edit self, name: Name, size: Name, is_sold_out: Bool) {
   })
 
   @garments.put(name, garment)
+}
+
+// Returns the buyer's verdict. A purchase that gives none changes nothing.
+pub fn State.record(edit self, report: Report) -> Verdict? {
+  garment = @garment_with_size(report.purchase.garment, report.purchase.size)
+  verdict = try report.verdict(garment.chart)
+  @votes.put((report.purchase.garment, report.buyer), Vote { edition: garment.edition, verdict })
+  verdict
+}
+
+// Counts the verdicts on a garment's current chart, from every buyer but the shopper.
+pub fn State.tally(self, name: Name, garment: Garment, shopper: Name?) -> Tally {
+  own: Vote? = if shopper is some(id) { @votes.get((name, id)) } else { none }
+  Tally {
+    small: @count_votes(name, Vote { edition: garment.edition, verdict: :small }, own),
+    true_to_size: @count_votes(
+      name,
+      Vote { edition: garment.edition, verdict: :true_to_size },
+      own,
+    ),
+    large: @count_votes(name, Vote { edition: garment.edition, verdict: :large }, own),
+  }
+}
+
+fn State.count_votes(self, name: Name, vote: Vote, own: Vote?) -> Size {
+  count = @votes.count_by(it => it.verdict, (name, vote.edition, vote.verdict.name))
+  if own == vote { count - 1 } else { count }
 }

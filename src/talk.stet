@@ -7,7 +7,7 @@ import server/config
 import server/listener
 import server/rules
 import ./page { Batch }
-import ./protocol { Advice, Reply, max_line_size, refusal }
+import ./protocol { Advice, Recorded, Reply, max_line_size, refusal }
 import ./state { State, Unknown, database }
 
 pub const options: listener.Options = listener.Options {
@@ -46,9 +46,15 @@ fn Session.serve_request(
   match request {
     :advise(batch) => @advise(batch)
     :sign_in(credentials) => @sign_in(connection.socket, credentials.token, tokens)
-    :set_chart(change) => @save(state => state.set_chart(change.garment, change.chart))
-    :set_stock(change) =>
-      @save(state => state.set_stock(change.garment, change.size, change.sold_out))
+    :set_chart(change) => @save(state => {
+      state.set_chart(change.garment, change.chart)
+      :ok
+    })
+    :set_stock(change) => @save(state => {
+      state.set_stock(change.garment, change.size, change.sold_out)
+      :ok
+    })
+    :report(report) => @save(state => :recorded(Recorded { verdict: state.record(report) }))
   }
 }
 
@@ -71,14 +77,14 @@ fn Session.sign_in(edit self, socket: net.Conn, token: Str, tokens: config.Token
   :ok
 }
 
-// Makes a change, and confirms it once it's on disk.
-fn Session.save(self, apply: pure fn(edit State) fails Unknown uses nothing) -> Reply {
+// Makes a change, and returns its reply once it's on disk.
+fn Session.save(self, apply: pure fn(edit State) -> Reply fails Unknown uses nothing) -> Reply {
   if not @is_signed_in {
     return refusal(:not_allowed, "sign in before you make a change")
   }
 
   database.change(rules.no_caller(), (state, _) => apply(edit state)) catch e {
-    return match e {
+    match e {
       Unknown(:garment) => refusal(:not_found, "that garment has no chart")
       Unknown(:size) => refusal(:not_found, "that size isn't on the garment's chart")
       error.Error(failure) => {
@@ -87,8 +93,6 @@ fn Session.save(self, apply: pure fn(edit State) fails Unknown uses nothing) -> 
       }
     }
   }
-
-  :ok
 }
 
 pub fn send_goodbye(socket: net.Conn, reason: listener.EndReason) {

@@ -1,0 +1,15 @@
+import ./fixtures { report, shirt_chart }
+
+fn verdicts(outcome: Outcome) -> List<Verdict?> {
+  shirt_chart.sizes.map(size => report("ann", size, outcome).verdict(shirt_chart))
+}
+
+// These are for an S, an M, an L and an XL, bought by someone whom the chart gives an M.
+expect verdicts(:kept) == [:large, :true_to_size, :small, :small]
+expect verdicts(:too_small) == [none, :small, :small, :small]
+expect verdicts(:too_large) == [:large, :large, none, none]
+expect verdicts(:other_return) == [none, none, none, none]
+
+test "a buyer who's off the chart says nothing about it" {
+  expect report("ann", "M", each(Outcome.all), chest: each(98, 1181)).verdict(shirt_chart) is none
+}
