@@ -1,6 +1,7 @@
 // Chooses the size of one garment for one shopper.
 import json { Json }
-import ./chart { Body, Name }
+import ./buyers { Tally, Verdict }
+import ./chart { Body, Chart, Name }
 import ./shopper { Experience, Purchase }
 import ./state { Garment }
 
@@ -13,28 +14,49 @@ pub type Status =
   | unknown_garment
 
 // What decided an answer. `kept` and `returned` are the shopper's own purchases of the garment.
-pub type Evidence = chart | kept | returned
+pub type Evidence = chart | buyers | kept | returned
 
-// The answer for one garment. `chart_size` is what the chart alone gives.
+// The answer for one garment. `chart_size` is what the chart alone gives, and `buyers` is there if
+// they were counted.
 pub data Item is Json {
   garment: Name,
   status: Status,
   size: Name? = none,
   evidence: Evidence? = none,
   chart_size: Name? = none,
+  buyers: Tally? = none,
+}
+
+// Other buyers adjust the chart's size, and don't overrule one that the shopper kept.
+pub fn Item.needs_buyers(self) -> Bool {
+  @buyers is none and @chart_size is not none and @evidence != :kept
+}
+
+// Where the chart and other buyers put the shopper.
+data Estimate { position: Int, evidence: Evidence }
+
+fn estimate_from(chart: Chart, charted: Int?, majority: Verdict?) -> Estimate? {
+  position = try charted
+
+  // There's no telling how far off the chart a body is, so one size's shift can't bring it back.
+  if majority is some(verdict) and 0 <= position < chart.sizes.size {
+    return Estimate { position: position + verdict.shift, evidence: :buyers }
+  }
+
+  Estimate { position, evidence: :chart }
 }
 
 // A position that's none or off the chart means that no size fits.
 data Choice { position: Int?, evidence: Evidence }
 
-// Returns none if there's nothing to go on.
-fn choose(charted: Int?, own: Experience) -> Choice? {
+// The shopper's own purchases have the last word. Returns none if there's nothing to go on.
+fn choose(estimate: Estimate?, own: Experience) -> Choice? {
   if own.low > own.high { return Choice { position: none, evidence: :returned } }
   if own.kept is some(position) { return Choice { position, evidence: :kept } }
 
-  estimate = try charted
-  if own.low <= estimate <= own.high { return Choice { position: estimate, evidence: :chart } }
-  Choice { position: estimate.clamp(own.low, own.high), evidence: :returned }
+  Estimate { position, evidence } = try estimate
+  if own.low <= position <= own.high { return Choice { position, evidence } }
+  Choice { position: position.clamp(own.low, own.high), evidence: :returned }
 }
 
 // Stock is only looked at once the size has been chosen, so it can't lead to a substitute.
@@ -44,11 +66,18 @@ fn status_of(garment: Garment, chosen: Name?) -> Status {
 }
 
 // `purchases` are the shopper's purchases of this garment.
-pub fn advise(name: Name, garment: Garment, body: Body, purchases: [Purchase]) -> Item {
+pub fn advise(
+  name: Name,
+  garment: Garment,
+  body: Body,
+  purchases: [Purchase],
+  buyers: Tally?,
+) -> Item {
   own = shopper.experience_of(garment.chart, purchases)
     else return Item { garment: name, status: :unknown_returned_size }
   charted = garment.chart.position_for(body)
-  choice = choose(charted, own) else return Item { garment: name, status: :needs_measurements }
+  estimate = estimate_from(garment.chart, charted, buyers?.majority())
+  choice = choose(estimate, own) else return Item { garment: name, status: :needs_measurements }
 
   size = garment.chart.size_at(choice.position)
   Item {
@@ -57,5 +86,6 @@ pub fn advise(name: Name, garment: Garment, body: Body, purchases: [Purchase]) -
     size,
     evidence: choice.evidence,
     chart_size: garment.chart.size_at(charted),
+    buyers,
   }
 }

@@ -4,12 +4,16 @@ import ./shopper { Outcome }
 
 const shirt = Garment { chart: shirt_chart }
 
+const runs_small = Tally { small: 5, true_to_size: 0, large: 0 }
+const runs_true = Tally { small: 0, true_to_size: 5, large: 0 }
+const runs_large = Tally { small: 0, true_to_size: 0, large: 5 }
+
 // The chart gives the default chest an M.
-fn answer(history: [(Name, Outcome)], chest: Millimeters? = 980) -> Text {
+fn answer(history: [(Name, Outcome)], chest: Millimeters? = 980, buyers: Tally? = none) -> Text {
   var body = Body()
   if chest is some(measured) { body["chest"] = measured }
   purchases = history.map(((size, outcome)) => Purchase { garment: "shirt", size, outcome })
-  item = advise("shirt", shirt, body, purchases)
+  item = advise("shirt", shirt, body, purchases, buyers)
   "{item.status} {item.size else "-"} {item.evidence?.name else "-"}"
 }
 
@@ -50,4 +54,24 @@ test "a return for another reason changes nothing" {
 test "nothing is suggested when a size that didn't fit isn't on the chart" {
   outcome: Outcome = each(:too_small, :too_large)
   expect answer([("M", :kept), ("m", outcome)]) == "unknown_returned_size - -"
+}
+
+test "most buyers' verdict moves the chart's size by one, or confirms it" {
+  expect answer([], buyers: runs_small) == "suggested L buyers"
+  expect answer([], buyers: runs_true) == "suggested M buyers"
+  expect answer([], buyers: runs_large) == "suggested S buyers"
+  expect answer([], buyers: Tally { ..runs_small, large: 5 }) == "suggested M chart"
+}
+
+test "buyers can move a shopper off the chart, but not onto it" {
+  expect answer([], chest: 1150, buyers: runs_small) == "no_size_fits - buyers"
+  expect answer([], chest: 900, buyers: runs_large) == "no_size_fits - buyers"
+  expect answer([], chest: 1500, buyers: runs_large) == "no_size_fits - chart"
+  expect answer([], chest: 500, buyers: runs_small) == "no_size_fits - chart"
+}
+
+test "buyers don't overrule the shopper's own purchases" {
+  expect answer([("S", :too_small)], buyers: runs_large) == "suggested M returned"
+  expect answer([("L", :too_large)], buyers: runs_small) == "suggested M returned"
+  expect answer([("M", :kept)], buyers: runs_small) == "suggested M kept"
 }

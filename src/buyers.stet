@@ -3,14 +3,30 @@ import json { Json }
 import ./chart { Body, Chart, Name }
 import ./shopper { Outcome, Purchase }
 
-// How a garment runs, compared with its chart.
-pub type Verdict = small | true_to_size | large
+const min_buyers = 5
+
+// How a garment runs compared with its chart, and how many sizes up that calls for.
+pub table Verdict | shift: Int {
+  small           | 1
+  true_to_size    | 0
+  large           | -1
+}
 
 // The seller's word on how one purchase ended.
 pub data Report is Json { buyer: Name, body_mm: Body, purchase: Purchase }
 
 // How many buyers came to each verdict.
 pub data Tally { small: Size, true_to_size: Size, large: Size }
+
+// Returns the verdict that more than half of the buyers share, if there are enough of them to go
+// by.
+pub fn Tally.majority(self) -> Verdict? {
+  total = @small + @true_to_size + @large
+  if total < min_buyers { return none }
+  if 2 * @small > total { return :small }
+  if 2 * @large > total { return :large }
+  if 2 * @true_to_size > total { :true_to_size } else { none }
+}
 
 // Returns none if the purchase says nothing about the chart.
 pub fn Report.verdict(self, chart: Chart) -> Verdict? {

@@ -13,3 +13,12 @@ expect verdicts(:other_return) == [none, none, none, none]
 test "a buyer who's off the chart says nothing about it" {
   expect report("ann", "M", each(Outcome.all), chest: each(98, 1181)).verdict(shirt_chart) is none
 }
+
+test "a majority is more than half of at least five buyers" {
+  expect Tally { small: 4, true_to_size: 0, large: 0 }.majority() is none
+  expect Tally { small: 3, true_to_size: 1, large: 1 }.majority() == :small
+  expect Tally { small: 2, true_to_size: 3, large: 0 }.majority() == :true_to_size
+  expect Tally { small: 0, true_to_size: 2, large: 3 }.majority() == :large
+  expect Tally { small: 3, true_to_size: 0, large: 3 }.majority() is none
+  expect Tally { small: 2, true_to_size: 3, large: 1 }.majority() is none
+}

@@ -73,7 +73,8 @@ test "each garment gets one item, in the page's order" {
     expect send("seller", shirt_chart.replace("shirt", "belt").replace("chest", "waist")) == ok
     expect send("page", batch(["shirt", "hat", "shirt", "belt"]))
       == `{"type":"advice","items":[`
-        + `{"garment":"shirt","status":"suggested","size":"M","evidence":"chart","chart_size":"M"},`
+        + `{"garment":"shirt","status":"suggested","size":"M","evidence":"chart","chart_size":"M",`
+        + `"buyers":{"small":0,"true_to_size":0,"large":0}},`
         + `{"garment":"hat","status":"unknown_garment"},`
         + `{"garment":"belt","status":"needs_measurements"}]}`
     expect ask(each(98, 1200)) == "no_size_fits chart"
@@ -155,6 +156,45 @@ test "a report is answered with the buyer's verdict, if it gives one" {
     expect send("seller", report("ann", "M", :too_small)) == `{"type":"recorded","verdict":"small"}`
     expect send("seller", report("bo", "M", :other_return)) == `{"type":"recorded"}`
     expect stored_rows("votes").size == 1
+  })
+}
+
+fn report_too_small(buyers: Int) {
+  for i in 0..buyers {
+    expect send("seller", report("buyer-{i}", "M", :too_small)).contains("small")
+  }
+}
+
+test "five other buyers who found a shirt small move the advice up, even to a sold-out size" {
+  with_server(() => {
+    expect send("seller", shirt_chart) == ok
+    report_too_small(4)
+    expect ask() == "suggested M chart"
+    report_too_small(5)
+    expect ask() == "suggested L buyers"
+
+    as_buyer = batch(["shirt"]).replace(`"body_mm"`, `"id":"buyer-0","body_mm"`)
+    expect send("page", as_buyer).contains(`"size":"M","evidence":"chart"`)
+
+    expect send("seller", stock("L", true)) == ok
+    expect ask() == "sold_out L buyers"
+  })
+}
+
+test "whatever fails, a confirmed report is kept, and one that's sent again counts once" {
+  with_server(() => {
+    expect send("seller", shirt_chart) == ok
+    reports = List.filled_by(2, i => "{sign_in}\n{report("buyer-{i}", "M", :too_small)}")
+    replies = simulate(() => tasks.map_index(2, i => send("first-{i}", reports[i])))
+    for i, reply in replies {
+      if not reply.contains("recorded") {
+        expect send("again-{i}", reports[i]).contains("recorded")
+      }
+    }
+
+    power_loss()
+    start([])
+    expect send("page", batch(["shirt"])).contains(`"small":2,`)
   })
 }
 

@@ -13,8 +13,18 @@ pub data Batch is Json { shopper: Shopper, garments: List<Name> }
 // Returns an item for each garment, in the page's order. One that's listed twice is answered once.
 pub fn answer(state: State, batch: Batch) -> List<Item> {
   purchases = batch.shopper.history.group_by(purchase => purchase.garment)
-  Set.of(batch.garments).keys().map(name => {
+  var items = Set.of(batch.garments).keys().map(name => {
     garment = state.garment(name) else return Item { garment: name, status: :unknown_garment }
-    advice.advise(name, garment, batch.shopper.body_mm, purchases.get(name) else [])
+    advice.advise(name, garment, batch.shopper.body_mm, purchases.get(name) else [], none)
   })
+
+  for edit item in items {
+    if not item.needs_buyers() { continue }
+    name = item.garment
+    garment = state.garment(name) else panic("an item with a chart size has a garment")
+    buyers = state.tally(name, garment, batch.shopper.id)
+    item = advice.advise(name, garment, batch.shopper.body_mm, purchases.get(name) else [], buyers)
+  }
+
+  items
 }

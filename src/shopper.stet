@@ -7,8 +7,9 @@ pub type Outcome = kept | too_small | too_large | other_return
 
 pub data Purchase is Json { garment: Name, size: Name, outcome: Outcome }
 
+// `id` is the name that reports give this shopper as a buyer, and keeps them out of the tallies.
 // `history` goes from oldest to newest. It has no default, so a caller can't forget the returns.
-pub data Shopper is Json { body_mm: Body, history: List<Purchase> }
+pub data Shopper is Json { id: Name?, body_mm: Body, history: List<Purchase> }
 
 // The positions from `low` to `high` are those that no return rules out, and there may be none.
 // `kept` is the one among them that the shopper kept most recently.
