@@ -17,7 +17,7 @@ pub type Status =
 pub type Evidence = chart | buyers | kept | returned
 
 // The answer for one garment. `chart_size` is what the chart alone gives, and `buyers` is there if
-// they were counted.
+// they were counted. `cut_short` says that the deadline came first.
 pub data Item is Json {
   garment: Name,
   status: Status,
@@ -25,6 +25,7 @@ pub data Item is Json {
   evidence: Evidence? = none,
   chart_size: Name? = none,
   buyers: Tally? = none,
+  cut_short: Bool = false,
 }
 
 // Other buyers adjust the chart's size, and don't overrule one that the shopper kept.

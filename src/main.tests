@@ -2,7 +2,7 @@
 import json
 import tasks
 import server/scenarios {
-  checkpoint, power_loss, send_sigterm, set_disk_fault, start, stored_rows, write_bytes,
+  checkpoint, power_loss, send_sigterm, set_disk_fault, start, stored_rows, wait, write_bytes,
 }
 import ./chart { Name }
 import ./fixtures
@@ -36,12 +36,18 @@ fn is_error(reply: Str, code: Str) -> Bool {
 const shirt_chart = `{"type":"set_chart","garment":"shirt","chart":{"sizes":["S","M","L"],`
   + `"fits_mm":{"chest":[[860,940],[940,1020],[1020,1100]]}}}`
 
-fn batch(garments: [Text], chest: Int = 980, history: List<Purchase> = []) -> Text {
+fn batch(
+  garments: [Text],
+  chest: Int = 980,
+  history: List<Purchase> = [],
+  deadline_ms: Int = 50,
+) -> Text {
   shopper =
     json.object().object("body_mm", json.object().put("chest", chest)).put("history", history)
 
   json.object()
     .put("type", "advise")
+    .put("deadline_ms", deadline_ms)
     .object("shopper", shopper)
     .texts("garments", garments)
     .finish()
@@ -74,9 +80,9 @@ test "each garment gets one item, in the page's order" {
     expect send("page", batch(["shirt", "hat", "shirt", "belt"]))
       == `{"type":"advice","items":[`
         + `{"garment":"shirt","status":"suggested","size":"M","evidence":"chart","chart_size":"M",`
-        + `"buyers":{"small":0,"true_to_size":0,"large":0}},`
-        + `{"garment":"hat","status":"unknown_garment"},`
-        + `{"garment":"belt","status":"needs_measurements"}]}`
+        + `"buyers":{"small":0,"true_to_size":0,"large":0},"cut_short":false},`
+        + `{"garment":"hat","status":"unknown_garment","cut_short":false},`
+        + `{"garment":"belt","status":"needs_measurements","cut_short":false}],"late":false}`
     expect ask(each(98, 1200)) == "no_size_fits chart"
   })
 }
@@ -178,6 +184,53 @@ test "five other buyers who found a shirt small move the advice up, even to a so
 
     expect send("seller", stock("L", true)) == ok
     expect ask() == "sold_out L buyers"
+  })
+}
+
+test "a deadline that leaves no time gets the chart's size, and any other gets the buyers'" {
+  with_server(() => {
+    expect send("seller", shirt_chart) == ok
+    report_too_small(5)
+    expect send("page", batch(["shirt"], deadline_ms: 0))
+      .contains(`"size":"M","evidence":"chart","chart_size":"M","cut_short":true`)
+
+    wait(1m)  // Time between batches isn't counted.
+    expect send("page", batch(["shirt"], deadline_ms: each(1, 1 << 56)))
+      .contains(`"size":"L","evidence":"buyers"`)
+    expect is_error(send("page", batch(["shirt"], deadline_ms: -1)), "bad_request")
+  })
+}
+
+test "a batch's time runs while it waits behind others on its connection" {
+  with_server(() => {
+    expect send("seller", shirt_chart) == ok
+
+    // The server is held up for a second, since the replies to the large batches aren't being read.
+    large = batch(List.filled_by(1000, i => "{i}"))
+    lines = [large, large, batch(["shirt"], deadline_ms: 500), batch(["shirt"], deadline_ms: 5000)]
+    early = write_bytes("page", lines.join("\n") + "\n", 0s).bytes()
+    wait(1s)
+    replies = concat([early, write_bytes("page", "", 1s).bytes()]).utf8_lossy()
+
+    expect replies.lines()[2].ends_with(`"cut_short":true}],"late":true}`)
+    expect replies.lines()[3].ends_with(`"cut_short":false}],"late":false}`)
+  })
+}
+
+test "a batch doesn't wait for the disk" {
+  with_server(() => {
+    expect send("seller", shirt_chart) == ok
+    set_disk_fault(:slow(5s))
+    (confirmed, advised) = tasks.all(
+      () => send("seller", stock("M", true)),
+      () => {
+        wait(1s)
+        ask()
+      },
+    )
+
+    expect (confirmed, advised) == (ok, "suggested M chart")
+    expect ask() == "sold_out M chart"
   })
 }
 

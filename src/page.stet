@@ -7,11 +7,16 @@ import ./state { State }
 
 const max_garments = 1_000
 
-pub data Batch is Json { shopper: Shopper, garments: List<Name> }
+pub data Batch is Json { deadline_ms: Size, shopper: Shopper, garments: List<Name> }
   where garments.size <= max_garments, "may have at most 1000 garments"
 
+// Returns how long before the deadline to stop improving the answers, so that the reply can be
+// written and sent. It's a few times what that takes on an idle core.
+pub fn Batch.time_to_reply(self) -> Duration { 200us + 2us * @garments.size }
+
 // Returns an item for each garment, in the page's order. One that's listed twice is answered once.
-pub fn answer(state: State, batch: Batch) -> List<Item> {
+// Every garment is first compared with its chart. Buyers are then counted while there's time.
+pub fn answer(state: State, batch: Batch, has_time: fn() -> Bool) -> List<Item> {
   purchases = batch.shopper.history.group_by(purchase => purchase.garment)
   var items = Set.of(batch.garments).keys().map(name => {
     garment = state.garment(name) else return Item { garment: name, status: :unknown_garment }
@@ -20,6 +25,11 @@ pub fn answer(state: State, batch: Batch) -> List<Item> {
 
   for edit item in items {
     if not item.needs_buyers() { continue }
+    if not has_time() {
+      item.cut_short = true
+      continue
+    }
+
     name = item.garment
     garment = state.garment(name) else panic("an item with a chart size has a garment")
     buyers = state.tally(name, garment, batch.shopper.id)

@@ -23,7 +23,7 @@ pub data SetStock { garment: Name, size: Name, sold_out: Bool }
 pub type Reply = advice(Advice) | ok | recorded(Recorded) | error(Problem)
 pub Reply is Json { tag = :member("type") }
 
-pub data Advice { items: List<Item> }
+pub data Advice { items: List<Item>, late: Bool }
 pub data Recorded { verdict: Verdict? }
 pub data Problem { code: Code, message: Text }
 

@@ -40,6 +40,8 @@ pub State is saved_state.Stored {
 
 pub const database = saved_state.Database<State>.new()
 
+pub fn State.new() -> State { State {} }
+
 pub fn State.garment(self, name: Name) -> Frozen<Garment>? { @garments.get(name) }
 
 fn State.garment_with_size(self, name: Name, size: Name) -> Frozen<Garment> {

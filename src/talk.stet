@@ -19,10 +19,11 @@ pub const options: listener.Options = listener.Options {
   limits: tasks.Limits { cpu: :per_slice(10s), memory: 64 * max_line_size },
 }
 
-type Session { is_signed_in: Bool = false }
+// `received_at` is when the latest request was read from the socket.
+type Session { received_at: MonotonicTime, is_signed_in: Bool = false }
 
 pub fn handle_connection(edit connection: listener.Connection, tokens: config.Tokens) {
-  var session = Session {}
+  var session = Session { received_at: Clock.monotonic() }
   loop {
     connection.mark_idle()  // A shutdown doesn't wait for a connection that is between requests.
     reply = session.serve_request(edit connection, tokens)
@@ -37,7 +38,7 @@ fn Session.serve_request(
   edit connection: listener.Connection,
   tokens: config.Tokens,
 ) -> Reply {
-  line = connection.read_line(max_line_size) catch :too_long {
+  line = @read_line(edit connection) catch :too_long {
     connection.skip_line()
     return refusal(:too_long, "a line may have at most {max_line_size} bytes")
   }
@@ -58,13 +59,25 @@ fn Session.serve_request(
   }
 }
 
+// A request that came in along with an earlier one has been waiting since then, and that time
+// counts toward its deadline.
+fn Session.read_line(edit self, edit connection: listener.Connection) -> List<u8> {
+  was_waiting = connection.buffered().has('\n')
+  line = connection.read_line(max_line_size)
+  if not was_waiting { @received_at = Clock.monotonic() }
+  line
+}
+
 fn Session.advise(self, batch: Batch) -> Reply {
   // A batch that came after a change would have to wait for the disk.
   if @is_signed_in {
     return refusal(:not_allowed, "send batches on a connection that hasn't signed in")
   }
 
-  :advice(Advice { items: page.answer(database.state(), batch) })
+  deadline = @received_at + Duration.from_ms(batch.deadline_ms)
+  stop_at = deadline - batch.time_to_reply()
+  items = page.answer(database.state(), batch, () => Clock.monotonic() < stop_at)
+  :advice(Advice { items, late: Clock.monotonic() > deadline })
 }
 
 fn Session.sign_in(edit self, socket: net.Conn, token: Str, tokens: config.Tokens) -> Reply {
