@@ -43,5 +43,5 @@ pub fn Chart.position_for(self, body: Body) -> Int? {
 // A measurement that falls in a gap between two sizes gets the larger one.
 fn position_among(ranges: [Range], measured: Millimeters) -> Int {
   if ranges.all(range => measured < range.0) { return -1 }
-  ranges.find_where(range => measured <= range.1) else ranges.size
+  ranges.partition_point(range => range.1 < measured)
 }

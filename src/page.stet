@@ -11,7 +11,7 @@ pub data Batch is Json { deadline_ms: Size, shopper: Shopper, garments: List<Nam
   where garments.size <= max_garments, "may have at most 1000 garments"
 
 // Returns how long before the deadline to stop improving the answers, so that the reply can be
-// written and sent. It's a few times what that takes on an idle core.
+// written and sent. It's generous for a core that has nothing else to do.
 pub fn Batch.time_to_reply(self) -> Duration { 200us + 2us * @garments.size }
 
 // Returns an item for each garment, in the page's order. One that's listed twice is answered once.

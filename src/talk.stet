@@ -10,6 +10,8 @@ import ./page { Batch }
 import ./protocol { Advice, Recorded, Reply, max_line_size, refusal }
 import ./state { State, Unknown, database }
 
+const spare_time = 5ms
+
 pub const options: listener.Options = listener.Options {
   idle_timeout: 10m,
   request_read_timeout: 30s,
@@ -76,8 +78,14 @@ fn Session.advise(self, batch: Batch) -> Reply {
 
   deadline = @received_at + Duration.from_ms(batch.deadline_ms)
   stop_at = deadline - batch.time_to_reply()
-  items = page.answer(database.state(), batch, () => Clock.monotonic() < stop_at)
+  items = page.answer(database.state(), batch, () => has_time_until(stop_at))
   :advice(Advice { items, late: Clock.monotonic() > deadline })
+}
+
+// A batch with time to spare lets other connections go first, since theirs may be due sooner.
+fn has_time_until(stop_at: MonotonicTime) -> Bool {
+  if stop_at - Clock.monotonic() > spare_time and not tasks.yield_now() { return false }
+  Clock.monotonic() < stop_at
 }
 
 fn Session.sign_in(edit self, socket: net.Conn, token: Str, tokens: config.Tokens) -> Reply {

@@ -1,0 +1,106 @@
+// Runs the built server with real sockets and a real clock: the largest batch, deadlines that cut a
+// page short, and many clients. It needs the program's path in PROGRAM and a free port in PORT.
+import exec
+import json
+import net
+import settings
+import tasks
+import server/listener
+
+const token = "0123456789abcdef0123456789abcdef"
+const garment_count = 1_000
+const size_count = 128
+const measurements: List<Text> = List.filled_by(16, i => "m{i}")
+
+// Sends the lines on a new connection, and returns a reply for each.
+fn exchange(port: net.Port, lines: [Text]) -> List<Text> {
+  socket = net.connect("127.0.0.1", port)
+  var connection = listener.wrap_outgoing(socket.id(), 60s)
+  lines.map(line => {
+    connection.send("{line}\n")
+    connection.read_line(1 << 20).utf8_lossy()
+  })
+}
+
+// Every chart gives this body the size "100".
+fn body() -> Map<Text, Int> { Map.of(measurements, name => (name, 2_005)) }
+
+// Adds a garment with the largest chart that's allowed, and five buyers who found it small.
+fn add_garment(port: net.Port, garment: Str) {
+  ranges = List.filled_by(size_count, i => (1_000 + 10 * i, 1_010 + 10 * i))
+  chart = json.object()
+    .texts("sizes", List.filled_by(size_count, i => "{i}"))
+    .put("fits_mm", Map.of(measurements, name => (name, ranges)))
+
+  var lines: List<Text> = [
+    json.object().put("type", "sign_in").put("token", token).finish(),
+    json.object().put("type", "set_chart").text("garment", garment).object("chart", chart).finish(),
+  ]
+
+  for i in 0..5 {
+    report = json.object().put("type", "report").put("buyer", "{i}").put("body_mm", body())
+    lines.push(report.object("purchase", too_small(garment, 100)).finish())
+  }
+
+  for reply in exchange(port, lines) {
+    if reply.contains("error") { panic("a change was refused: {reply}") }
+  }
+}
+
+fn too_small(garment: Str, size: Int) -> json.Writer {
+  json.object().text("garment", garment).put("size", "{size}").put("outcome", "too_small")
+}
+
+// Asks about every garment, with a history that nearly fills the line.
+fn largest_batch(deadline_ms: Int) -> Text {
+  history = List.filled_by(4_600, i => too_small("g{i % garment_count}", 99).finish())
+  shopper = `{"body_mm":` + json.encode(body()) + `,"history":[` + history.join(",") + "]}"
+  garments = json.encode(List.filled_by(garment_count, i => "g{i}"))
+  `{"type":"advise","deadline_ms":`
+    + "{deadline_ms},\"shopper\":{shopper},\"garments\":{garments}"
+    + "}"
+}
+
+// Checks each answer in a reply, and returns how many of them were improved by buyers.
+fn count_improved(port: net.Port, deadline_ms: Int) -> Int {
+  reply = json.parse(exchange(port, [largest_batch(deadline_ms)])[0])
+  answers = reply.at("items").list(f: item => {
+    "{item.at("size").text()} {item.at("evidence").text()} {item.at("cut_short").bool()}"
+  })
+
+  improved = answers.count(answer => answer == "101 buyers false")
+  expected = List<Text>.filled_by(garment_count, i => {
+    if i < improved { "101 buyers false" } else { "100 chart true" }
+  })
+
+  if answers != expected { panic("wrong answers with a deadline of {deadline_ms} ms") }
+  if deadline_ms == 0 and not reply.at("late").bool() { panic("a late reply didn't say so") }
+  improved
+}
+
+fn main() {
+  program = Env.get("PROGRAM") else panic("PROGRAM isn't set")
+  port = settings.port("PORT") else panic("PORT isn't set")
+  command = exec.any_program(program, ["--listen", "127.0.0.1:{port}"])
+  start = exec.Start {
+    output: :pipe,
+    error: :inherit,
+    env: [exec.Variable { name: "TOKENS", value: "shop:{token}" }],
+  }
+
+  :started(server) = exec.start(command, start) else panic("the server didn't start")
+  if Exec.stream(server, :output)?.next() is none { panic("the server didn't start") }
+
+  _ = tasks.map(
+    List.filled_by(garment_count, i => "g{i}"),
+    max_tasks: 50,
+    garment => add_garment(port, garment),
+  )
+
+  if count_improved(port, 0) != 0 { panic("buyers were counted after the deadline") }
+  for deadline_ms in 5..60 by 5 { _ = count_improved(port, deadline_ms) }
+  counts = tasks.map_index(20, _ => count_improved(port, 60_000))
+  if counts.any(count => count != garment_count) { panic("a page was cut short with time left") }
+
+  if exec.stop(server, :term, 10s) is not :exited(0) { panic("the server didn't stop cleanly") }
+}
