@@ -66,6 +66,23 @@ fn status_of(garment: Garment, chosen: Name?) -> Status {
   if garment.sold_out.has(size) { :sold_out } else { :suggested }
 }
 
+// If the purchase didn't fit, neither its size nor one that would fit even worse is named.
+pub spec fn Item.respects(self, chart: Chart, purchase: Purchase) -> Bool {
+  size = @size else return true
+  match purchase.outcome {
+    :too_small => size != purchase.size and chart.is_larger(size, purchase.size)
+    :too_large => size != purchase.size and chart.is_larger(purchase.size, size)
+    :kept | :other_return => true
+  }
+}
+
+// A size that's named is on the chart, and is called sold out exactly if it is.
+pub spec fn Item.reports_stock(self, garment: Garment) -> Bool {
+  size = @size else return @status is not :suggested | :sold_out
+  garment.chart.sizes.has(size)
+    and @status == if garment.sold_out.has(size) { :sold_out } else { :suggested }
+}
+
 // `purchases` are the shopper's purchases of this garment.
 pub fn advise(
   name: Name,
@@ -74,6 +91,10 @@ pub fn advise(
   purchases: [Purchase],
   buyers: Tally?,
 ) -> Item {
+  claim result.garment == name
+  claim every purchase in purchases { result.respects(garment.chart, purchase) }
+  claim result.reports_stock(garment)
+
   own = shopper.experience_of(garment.chart, purchases)
     else return Item { garment: name, status: :unknown_returned_size }
   charted = garment.chart.position_for(body)
@@ -89,4 +110,18 @@ pub fn advise(
     chart_size: garment.chart.size_at(charted),
     buyers,
   }
+}
+
+// Whatever is sold out, the same size is chosen.
+pub proof fn stock_never_changes_the_size(
+  name: Name,
+  a: Garment,
+  b: Garment,
+  body: Body,
+  purchases: [Purchase],
+  buyers: Tally?,
+) {
+  require identical(a.chart, b.chart)
+  claim advise(name, a, body, purchases, buyers).size
+    == advise(name, b, body, purchases, buyers).size
 }

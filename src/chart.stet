@@ -21,7 +21,7 @@ pub type Range = (Millimeters, Millimeters)
 // `sizes` goes from smallest to largest. For each measurement, `fits_mm` has a range for each size.
 pub data Chart is Json { sizes: List<Name>, fits_mm: Map<Name, List<Range>> }
   where 1 <= sizes.size <= max_sizes, "must have 1 to 128 sizes",
-    Set.of(sizes).size == sizes.size, "can't name a size twice",
+    every i in 0..sizes.size { sizes.find(sizes[i]) == i }, "can't name a size twice",
     1 <= fits_mm.size <= max_measurements, "must have 1 to 16 measurements",
     fits_mm.all((_, ranges) => ranges.size == sizes.size), "needs one range for each size",
     fits_mm.all((_, ranges) => is_rising(ranges)), "must go from smallest to largest"
@@ -30,6 +30,11 @@ fn is_rising(ranges: [Range]) -> Bool {
   ranges.all(((least, most)) => least <= most)
     and ranges.map(range => range.0).is_sorted()
     and ranges.map(range => range.1).is_sorted()
+}
+
+// Both sizes are on the chart, and `size` comes later.
+pub spec fn Chart.is_larger(self, size: Name, other: Name) -> Bool {
+  @sizes.find(size) is some(i) and @sizes.find(other) is some(j) and i > j
 }
 
 pub fn Chart.size_at(self, position: Int?) -> Name? { @sizes.get(try position) }

@@ -14,9 +14,21 @@ pub data Batch is Json { deadline_ms: Size, shopper: Shopper, garments: List<Nam
 // written and sent. It's generous for a core that has nothing else to do.
 pub fn Batch.time_to_reply(self) -> Duration { 200us + 2us * @garments.size }
 
+// The item goes by the garment's stock, and by every return of it in the shopper's history.
+spec fn is_sound(state: State, shopper: Shopper, item: Item) -> Bool {
+  garment =
+    state.garment(item.garment) else return item.status is :unknown_garment and item.size is none
+  item.reports_stock(garment) and every purchase in shopper.history {
+    if purchase.garment == item.garment { item.respects(garment.chart, purchase) }
+  }
+}
+
 // Returns an item for each garment, in the page's order. One that's listed twice is answered once.
 // Every garment is first compared with its chart. Buyers are then counted while there's time.
 pub fn answer(state: State, batch: Batch, has_time: fn() -> Bool) -> List<Item> {
+  claim every name in batch.garments { result.any(item => item.garment == name) }
+  claim every item in result { is_sound(state, batch.shopper, item) }
+
   purchases = batch.shopper.history.group_by(purchase => purchase.garment)
   var items = Set.of(batch.garments).keys().map(name => {
     garment = state.garment(name) else return Item { garment: name, status: :unknown_garment }

@@ -15,9 +15,22 @@ pub data Shopper is Json { id: Name?, body_mm: Body, history: List<Purchase> }
 // `kept` is the one among them that the shopper kept most recently.
 pub data Experience { low: Int, high: Int, kept: Int? }
 
+// If the purchase didn't fit, its size is on the chart and on the proper side of the range.
+spec fn Experience.rules_out(self, chart: Chart, purchase: Purchase) -> Bool {
+  match purchase.outcome {
+    :too_small => chart.sizes.find(purchase.size) is some(position) and position < @low
+    :too_large => chart.sizes.find(purchase.size) is some(position) and position > @high
+    :kept | :other_return => true
+  }
+}
+
 // Reads a shopper's purchases of one garment. Returns none if a size that didn't fit isn't on the
 // chart, since there's then no telling which sizes are smaller or larger.
 pub fn experience_of(chart: Chart, purchases: [Purchase]) -> Experience? {
+  claim if result is some(own) {
+    every purchase in purchases { own.rules_out(chart, purchase) }
+  }
+
   var low = -1, high: Int = chart.sizes.size
   for purchase in purchases {
     match purchase.outcome {
