@@ -83,6 +83,18 @@ pub spec fn Item.reports_stock(self, garment: Garment) -> Bool {
     and @status == if garment.sold_out.has(size) { :sold_out } else { :suggested }
 }
 
+spec fn Item.rests_on_its_evidence(self, chart: Chart, body: Body, purchases: [Purchase]) -> Bool {
+  evidence = @evidence else return @size is none
+  match evidence {
+    :chart => @size == chart.size_at(chart.position_for(body))
+    :buyers => @buyers?.majority() is some(verdict)
+      and chart.position_for(body) is some(charted)
+      and @size == chart.sizes.get(charted + verdict.shift)
+    :kept => purchases.any(purchase => purchase.outcome is :kept and @size == purchase.size)
+    :returned => purchases.any(purchase => purchase.is_misfit())
+  }
+}
+
 // `purchases` are the shopper's purchases of this garment.
 pub fn advise(
   name: Name,
@@ -94,8 +106,15 @@ pub fn advise(
   claim result.garment == name
   claim every purchase in purchases { result.respects(garment.chart, purchase) }
   claim result.reports_stock(garment)
+  claim result.buyers is none or result.buyers == buyers
+  claim result.rests_on_its_evidence(garment.chart, body, purchases)
 
-  own = shopper.experience_of(garment.chart, purchases)
+  // With nothing else to go on, a shopper who's on the chart gets its size.
+  claim if purchases.is_empty() and buyers is none {
+    result.size == garment.chart.size_at(garment.chart.position_for(body))
+  }
+
+  own = shopper.experience_of(garment.chart, shopper.about_fit(purchases))
     else return Item { garment: name, status: :unknown_returned_size }
   charted = garment.chart.position_for(body)
   estimate = estimate_from(garment.chart, charted, buyers?.majority())
@@ -124,4 +143,20 @@ pub proof fn stock_never_changes_the_size(
   require identical(a.chart, b.chart)
   claim advise(name, a, body, purchases, buyers).size
     == advise(name, b, body, purchases, buyers).size
+}
+
+// Wherever it comes in the history, a return for another reason changes nothing.
+pub proof fn other_returns_are_ignored(
+  name: Name,
+  garment: Garment,
+  body: Body,
+  a: [Purchase],
+  b: [Purchase],
+  buyers: Tally?,
+) {
+  require identical(
+    a.filter(purchase => purchase.outcome is not :other_return),
+    b.filter(purchase => purchase.outcome is not :other_return),
+  )
+  claim advise(name, garment, body, a, buyers) == advise(name, garment, body, b, buyers)
 }

@@ -30,6 +30,8 @@ pub fn Tally.majority(self) -> Verdict? {
 
 // Returns none if the purchase says nothing about the chart.
 pub fn Report.verdict(self, chart: Chart) -> Verdict? {
+  claim if @purchase.outcome is :other_return { result is none }
+
   charted = try chart.position_for(@body_mm)
   if chart.size_at(charted) is none { return none }
   bought = try chart.sizes.find(@purchase.size)

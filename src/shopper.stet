@@ -7,9 +7,16 @@ pub type Outcome = kept | too_small | too_large | other_return
 
 pub data Purchase is Json { garment: Name, size: Name, outcome: Outcome }
 
+pub spec fn Purchase.is_misfit(self) -> Bool { @outcome is :too_small | :too_large }
+
 // `id` is the name that reports give this shopper as a buyer, and keeps them out of the tallies.
 // `history` goes from oldest to newest. It has no default, so a caller can't forget the returns.
 pub data Shopper is Json { id: Name?, body_mm: Body, history: List<Purchase> }
+
+// Leaves out the returns for other reasons.
+pub fn about_fit(purchases: [Purchase]) -> List<Purchase> {
+  purchases.filter(purchase => purchase.outcome is not :other_return)
+}
 
 // The positions from `low` to `high` are those that no return rules out, and there may be none.
 // `kept` is the one among them that the shopper kept most recently.
@@ -29,6 +36,16 @@ spec fn Experience.rules_out(self, chart: Chart, purchase: Purchase) -> Bool {
 pub fn experience_of(chart: Chart, purchases: [Purchase]) -> Experience? {
   claim if result is some(own) {
     every purchase in purchases { own.rules_out(chart, purchase) }
+  }
+
+  claim if result is some(own) and own.kept is some(position) {
+    purchases.any(
+      purchase => purchase.outcome is :kept and chart.sizes.find(purchase.size) == position
+    )
+  }
+
+  claim if not purchases.any(purchase => purchase.is_misfit()) {
+    result is some(own) and own.low == -1 and own.high == chart.sizes.size
   }
 
   var low = -1, high: Int = chart.sizes.size

@@ -70,6 +70,8 @@ pub fn State.set_stock(edit self, name: Name, size: Name, is_sold_out: Bool) {
 
 // Returns the buyer's verdict. A purchase that gives none changes nothing.
 pub fn State.record(edit self, report: Report) -> Verdict? {
+  claim if report.purchase.outcome is :other_return { identical(self, old self) }
+
   garment = @garment_with_size(report.purchase.garment, report.purchase.size)
   verdict = try report.verdict(garment.chart)
   @votes.put((report.purchase.garment, report.buyer), Vote { edition: garment.edition, verdict })

@@ -6,6 +6,7 @@ import server/auth_throttle
 import server/config
 import server/listener
 import server/rules
+import server/saved_state
 import ./page { Batch }
 import ./protocol { Advice, Recorded, Reply, max_line_size, refusal }
 import ./state { State, Unknown, database }
@@ -25,6 +26,11 @@ pub const options: listener.Options = listener.Options {
 type Session { received_at: MonotonicTime, is_signed_in: Bool = false }
 
 pub fn handle_connection(edit connection: listener.Connection, tokens: config.Tokens) {
+  // Nothing is saved until this connection has shown a good token.
+  claim before saved_state.Database<State>.change(_, _, _) {
+    auth_throttle.verify_token_text returned :valid(_)
+  }
+
   var session = Session { received_at: Clock.monotonic() }
   loop {
     connection.mark_idle()  // A shutdown doesn't wait for a connection that is between requests.
