@@ -17,3 +17,18 @@
 4. Every garment on my page gets an answer, and the page doesn't wait past its deadline for a better one.
 5. An answer names the evidence that it really rests on.
 6. Only the seller can change charts, stock and evidence, and a change that was confirmed isn't lost.
+
+## Other rules that a user would notice
+- A garment that's listed twice in a batch is answered once, at its first place.
+- A shopper's purchases of one garment say nothing about another.
+- A kept size that's no longer on the chart is ignored.
+- A shopper's own verdict is only left out of the counts if the batch gives their `id`.
+- A report from a buyer whom the chart gives no size has no verdict. A report without a verdict leaves
+  the buyer's earlier one in place.
+- A report's measurements aren't saved. The buyer's name and verdict are.
+- Any change to a garment's chart starts its counts again from nothing, since the verdicts were about
+  the old chart. Sending the same chart again changes nothing.
+- Neither end of a chart's ranges may go down from one size to the next. Gaps and overlaps are allowed.
+- A new size is in stock until the seller says otherwise. A sold-out one stays so while it's on the chart.
+- Buyers can move a shopper off the end of a chart, which is `no_size_fits`, but never onto it.
+- A connection that's silent for ten minutes is closed.
