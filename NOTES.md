@@ -31,4 +31,6 @@
 - Neither end of a chart's ranges may go down from one size to the next. Gaps and overlaps are allowed.
 - A new size is in stock until the seller says otherwise. A sold-out one stays so while it's on the chart.
 - Buyers can move a shopper off the end of a chart, which is `no_size_fits`, but never onto it.
+- The server reads only 64 KB ahead on a connection. Behind a longer backlog, a batch's deadline starts
+  later than its arrival, so `late` can miss it.
 - A connection that's silent for ten minutes is closed.

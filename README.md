@@ -96,13 +96,16 @@ kept a larger size, or found that size or a larger one too small. `large` is the
 
 ## Deadlines
 
-`deadline_ms` runs from when the server reads the batch off its socket, so leave a margin for the
-network and for a busy server. Every garment always gets steps 1, 3 and 4. Step 2 goes from the top of
-the page until it's time to reply, and an item that it didn't reach has `cut_short`. The reply has `late`
-if the answers weren't ready by the deadline.
+`deadline_ms` runs from when the batch reaches the server, so leave a margin for the network and for other
+connections' work. Time spent behind other batches on its own connection counts, and the server errs on
+the early side there. Send a batch that's more urgent than the others on a connection of its own.
+
+Every garment always gets steps 1, 3 and 4. Step 2 goes from the top of the page until it's time to
+reply, and an item that it didn't reach has `cut_short`. The reply has `late` if the answers weren't
+ready by the deadline.
 
 With 200,000 verdicts saved, a page of 48 garments takes about 0.2 ms over loopback. One of 1000 takes
-about 1.5 ms from the charts alone, and 12 ms in full. With the largest charts and history, the charts
+about 2 ms from the charts alone, and 12 ms in full. With the largest charts and history, the charts
 alone take about 20 ms.
 
 ## What's proved, and what's tested

@@ -217,6 +217,23 @@ test "a batch's time runs while it waits behind others on its connection" {
   })
 }
 
+test "a batch's time runs while it's still in the socket" {
+  with_server(() => {
+    expect send("seller", shirt_chart) == ok
+
+    // The last batch is sent while the server is held up by the replies to the large ones. A write
+    // also reads 64 KB, so there have to be enough of those to hold it up again.
+    large = batch(List.filled_by(1000, i => "{i}"))
+    var replies = write_bytes("page", "{large}\n".repeat(6) + batch([]) + "\n", 0s).bytes()
+    wait(10ms)
+    replies += write_bytes("page", batch(["shirt"], deadline_ms: 500) + "\n", 0s).bytes()
+    wait(1s)
+    replies += write_bytes("page", "", 1s).bytes()
+
+    expect replies.utf8_lossy().lines()[7].ends_with(`"cut_short":true}],"late":true}`)
+  })
+}
+
 test "a batch doesn't wait for the disk" {
   with_server(() => {
     expect send("seller", shirt_chart) == ok

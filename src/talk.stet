@@ -7,6 +7,7 @@ import server/config
 import server/listener
 import server/rules
 import server/saved_state
+import ./arrival { Arrivals }
 import ./page { Batch }
 import ./protocol { Advice, Recorded, Reply, max_line_size, refusal }
 import ./state { State, Unknown, database }
@@ -22,8 +23,7 @@ pub const options: listener.Options = listener.Options {
   limits: tasks.Limits { cpu: :per_slice(10s), memory: 64 * max_line_size },
 }
 
-// `received_at` is when the latest request was read from the socket.
-type Session { received_at: MonotonicTime, is_signed_in: Bool = false }
+type Session { arrivals: Arrivals, is_signed_in: Bool = false }
 
 pub fn handle_connection(edit connection: listener.Connection, tokens: config.Tokens) {
   // Nothing is saved until this connection has shown a good token.
@@ -31,11 +31,13 @@ pub fn handle_connection(edit connection: listener.Connection, tokens: config.To
     auth_throttle.verify_token_text returned :valid(_)
   }
 
-  var session = Session { received_at: Clock.monotonic() }
+  var session = Session { arrivals: Arrivals(Clock.monotonic()) }
   loop {
     connection.mark_idle()  // A shutdown doesn't wait for a connection that is between requests.
     reply = session.serve_request(edit connection, tokens)
-    connection.send(reply.line())
+    text = reply.line()
+    if reply is :advice(_) { session.arrivals.look_ahead(edit connection) }
+    connection.send(text)
     connection.flush()  // Otherwise the reply would wait for those to the requests behind it.
     if reply is :error(problem) and problem.code.closes_connection { return }
   }
@@ -46,7 +48,7 @@ fn Session.serve_request(
   edit connection: listener.Connection,
   tokens: config.Tokens,
 ) -> Reply {
-  line = @read_line(edit connection) catch :too_long {
+  line = @arrivals.read_line(edit connection, max_line_size) catch :too_long {
     connection.skip_line()
     return refusal(:too_long, "a line may have at most {max_line_size} bytes")
   }
@@ -67,22 +69,13 @@ fn Session.serve_request(
   }
 }
 
-// A request that came in along with an earlier one has been waiting since then, and that time
-// counts toward its deadline.
-fn Session.read_line(edit self, edit connection: listener.Connection) -> List<u8> {
-  was_waiting = connection.buffered().has('\n')
-  line = connection.read_line(max_line_size)
-  if not was_waiting { @received_at = Clock.monotonic() }
-  line
-}
-
 fn Session.advise(self, batch: Batch) -> Reply {
   // A batch that came after a change would have to wait for the disk.
   if @is_signed_in {
     return refusal(:not_allowed, "send batches on a connection that hasn't signed in")
   }
 
-  deadline = @received_at + Duration.from_ms(batch.deadline_ms)
+  deadline = @arrivals.arrived_at + Duration.from_ms(batch.deadline_ms)
   stop_at = deadline - batch.time_to_reply()
   items = page.answer(database.state(), batch, () => has_time_until(stop_at))
   :advice(Advice { items, late: Clock.monotonic() > deadline })

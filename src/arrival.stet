@@ -1,0 +1,34 @@
+// Reads a connection's lines, and works out when each arrived, since a deadline runs from then.
+import tasks
+import server/listener
+
+const never_woken = tasks.Notify.new()
+
+// `arrived_at` is for the latest line, and `checked_at` is when the socket was last read.
+pub type Arrivals { pub readonly arrived_at: MonotonicTime, checked_at: MonotonicTime }
+
+pub fn Arrivals.new(now: MonotonicTime) -> Arrivals {
+  Arrivals { arrived_at: now, checked_at: now }
+}
+
+fn has_line_waiting(connection: listener.Connection) -> Bool { connection.buffered().has('\n') }
+
+pub fn Arrivals.read_line(
+  edit self,
+  edit connection: listener.Connection,
+  max_size: Int,
+) -> List<u8> {
+  was_waiting = has_line_waiting(connection)
+  line = connection.read_line(max_size)
+  if not was_waiting { self = Arrivals(Clock.monotonic()) }
+  line
+}
+
+// Takes in the lines that came while the server was busy, and dates them as early as they could
+// have come. Call it before a reply is sent, or a prompt answer to that would be taken for one.
+pub fn Arrivals.look_ahead(edit self, edit connection: listener.Connection) {
+  if has_line_waiting(connection) { return }
+  now = Clock.monotonic()
+  _ = connection.wait_for(never_woken, 0s, () => false)
+  self = Arrivals { arrived_at: @checked_at, checked_at: now }
+}
