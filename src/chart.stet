@@ -4,8 +4,8 @@
 // sizes above the largest.
 import json { Json }
 
-const max_sizes = 128
-const max_measurements = 16
+pub const max_sizes = 128
+pub const max_measurements = 16
 
 // The name of a garment, a size, a measurement or a shopper. Names are compared byte for byte.
 pub type Name = Text where 1 <= it.size <= 64, "must be 1 to 64 bytes long"

@@ -5,7 +5,7 @@ import ./chart { Name }
 import ./shopper { Shopper }
 import ./state { State }
 
-const max_garments = 1_000
+pub const max_garments = 1_000
 
 pub data Batch is Json { deadline_ms: Size, shopper: Shopper, garments: List<Name> }
   where garments.size <= max_garments, "may have at most 1000 garments"

@@ -1,0 +1,296 @@
+// Reads batches and changes without building a Text for each name. A request says where its names
+// are in the line that it came in.
+//
+// protocol.stet decides what's a valid request. A line that isn't in a usual form goes there, and
+// is read here once it has been written out again.
+import json
+import ./packed_chart { Measure, Parts }
+import ./page { max_garments }
+import ./protocol
+import ./scanner { Scanner, Unusual }
+import ./shopper { Outcome }
+import ./spelling { Span, padding }
+
+// Looking for a repeated measurement takes quadratic time, so a longer list counts as unusual.
+const max_usual_measurements = 32
+
+pub data Measurement { name: Span, mm: u16 }
+pub data Purchase { garment: Span, size: Span, outcome: Outcome }
+
+// In these, `body`, `history`, `garments` and `chart` are parts of the lists in `Lines`.
+pub data Shopper { id: Span?, body: Span, history: Span }
+pub data Batch { deadline_ms: Int, shopper: Shopper, garments: Span }
+pub data SetChart { garment: Span, chart: Span }
+pub data SetStock { garment: Span, size: Span, sold_out: Bool }
+pub data Report { buyer: Span, body: Span, purchase: Purchase }
+
+pub type Change = set_chart(SetChart) | set_stock(SetStock) | report(Report)
+pub type Request = advise(Batch) | change(Change)
+
+// Some lines, and the lists that were read from them. Every name is a part of `text`.
+pub data Lines {
+  text: List<u8> = [],
+  measurements: List<Measurement> = [],
+  purchases: List<Purchase> = [],
+  garments: List<Span> = [],
+  packed_charts: List<u8> = [],
+}
+
+pub fn Lines.clear(edit self) {
+  @text.clear()
+  @measurements.clear()
+  @purchases.clear()
+  @garments.clear()
+  @packed_charts.clear()
+}
+
+// Returns none unless the line is a valid batch or change, in a usual form.
+pub fn Lines.add_usual(edit self, line: [u8]) -> Request? { @add(line, false) }
+
+// Returns none for a sign-in.
+pub fn Lines.add_checked(edit self, request: protocol.Request) -> Request? {
+  if request is :sign_in(_) { return none }
+  @add(json.encode(request), true) else panic("a valid request can be read as it's written")
+}
+
+simd fn Lines.add(edit self, line: [u8], is_checked: Bool) -> Request? {
+  start = max(@text.size - padding, 0)  // The last line's padding is no longer needed.
+  var text = @text.take()
+  text.truncate(start)
+  text.extend(line)
+  text.push('\n')
+  text.extend([u8(0); padding])
+
+  var scanner = Scanner { text, at: start, is_checked }
+  request: Request? = @read_request(edit scanner) catch _ { none }
+  is_whole = scanner.at == start + line.size
+  @text = text
+  if is_whole { request } else { none }
+}
+
+// Passes a field's quoted name and its colon, unless the field has been read already.
+inline fn begins<T>(edit scanner: Scanner, name: Str, field: T?) -> Bool {
+  if field is not none or not scanner.accept_word(name) { return false }
+  scanner.demand(':')
+  true
+}
+
+inline fn needed<T: Copy>(field: T?) -> T { field else fail Unusual {} }
+
+table Kind  | field_count: Int {
+  advise    | 4
+  report    | 4
+  set_stock | 4
+  set_chart | 3
+}
+
+inline fn Lines.read_request(edit self, edit scanner: Scanner) -> Request {
+  var kind: Kind? = none, deadline_ms: Int? = none, shopper: Shopper? = none
+  var garments: Span? = none, buyer: Span? = none, body: Span? = none, purchase: Purchase? = none
+  var garment: Span? = none, size: Span? = none, sold_out: Bool? = none, chart: Span? = none
+  var field_count = 0
+
+  scanner.skip_blanks()
+  scanner.demand('{')
+  loop {
+    if begins(edit scanner, `"type"`, kind) {
+      kind = read_kind(edit scanner)
+    } else if begins(edit scanner, `"buyer"`, buyer) {
+      buyer = scanner.name()
+    } else if begins(edit scanner, `"body_mm"`, body) {
+      body = @read_body(edit scanner)
+    } else if begins(edit scanner, `"purchase"`, purchase) {
+      purchase = read_purchase(edit scanner)
+    } else if begins(edit scanner, `"deadline_ms"`, deadline_ms) {
+      deadline_ms = scanner.number(0, Size.largest())
+    } else if begins(edit scanner, `"shopper"`, shopper) {
+      shopper = @read_shopper(edit scanner)
+    } else if begins(edit scanner, `"garments"`, garments) {
+      garments = read_names(edit scanner, edit @garments)
+    } else if begins(edit scanner, `"garment"`, garment) {
+      garment = scanner.name()
+    } else if begins(edit scanner, `"size"`, size) {
+      size = scanner.name()
+    } else if begins(edit scanner, `"sold_out"`, sold_out) {
+      sold_out = scanner.bool()
+    } else if begins(edit scanner, `"chart"`, chart) {
+      (packed, end) = read_chart(scanner, edit @packed_charts)
+      (chart, scanner.at) = (packed, end)
+    } else {
+      fail Unusual {}
+    }
+
+    field_count += 1
+    if not scanner.has_more('}') { break }
+  }
+
+  if field_count != needed(kind).field_count { fail Unusual {} }
+  match needed(kind) {
+    :advise if needed(garments).size > max_garments => fail Unusual {}
+    :advise => :advise(Batch {
+      deadline_ms: needed(deadline_ms),
+      shopper: needed(shopper),
+      garments: needed(garments),
+    })
+    :report => :change(:report(Report {
+      buyer: needed(buyer),
+      body: needed(body),
+      purchase: needed(purchase),
+    }))
+    :set_stock => :change(:set_stock(SetStock {
+      garment: needed(garment),
+      size: needed(size),
+      sold_out: needed(sold_out),
+    }))
+    :set_chart => :change(:set_chart(SetChart { garment: needed(garment), chart: needed(chart) }))
+  }
+}
+
+inline fn read_kind(edit scanner: Scanner) -> Kind {
+  if scanner.accept_word(`"report"`) { return :report }
+  if scanner.accept_word(`"advise"`) { return :advise }
+  if scanner.accept_word(`"set_stock"`) { return :set_stock }
+  if scanner.accept_word(`"set_chart"`) { return :set_chart }
+  fail Unusual {}
+}
+
+inline fn Lines.read_shopper(edit self, edit scanner: Scanner) -> Shopper {
+  var id: Span? = none, has_id: Bool? = none, body: Span? = none, history: Span? = none
+  scanner.demand('{')
+  loop {
+    if begins(edit scanner, `"id"`, has_id) {
+      has_id = not scanner.accept_word("null")
+      if has_id == true { id = scanner.name() }
+    } else if begins(edit scanner, `"body_mm"`, body) {
+      body = @read_body(edit scanner)
+    } else if begins(edit scanner, `"history"`, history) {
+      start = @purchases.size
+      read_each(edit scanner, '[', ']', (edit item) => @purchases.push(read_purchase(edit item)))
+      history = Span.between(start, @purchases.size)
+    } else {
+      fail Unusual {}
+    }
+
+    if not scanner.has_more('}') { break }
+  }
+
+  Shopper { id, body: needed(body), history: needed(history) }
+}
+
+inline fn read_each(
+  edit scanner: Scanner,
+  opening: u8,
+  closing: u8,
+  read_one: fn(edit Scanner) fails Unusual,
+) {
+  scanner.demand(opening)
+  if scanner.accept(closing) { return }
+  loop {
+    read_one(edit scanner)
+    if not scanner.has_more(closing) { return }
+  }
+}
+
+inline fn read_names(edit scanner: Scanner, edit names: List<Span>) -> Span {
+  start = names.size
+  read_each(edit scanner, '[', ']', (edit item) => names.push(item.name()))
+  Span.between(start, names.size)
+}
+
+inline fn read_mm(edit scanner: Scanner) -> u16 { u16(scanner.number(1, 5_000)) }
+
+inline fn Lines.read_body(edit self, edit scanner: Scanner) -> Span {
+  start = @measurements.size
+  read_each(edit scanner, '{', '}', (edit member) => {
+    name = member.name()
+    if not member.is_checked and may_repeat(member.text, @measurements[start..], name) {
+      fail Unusual {}
+    }
+
+    member.demand(':')
+    @measurements.push(Measurement { name, mm: read_mm(edit member) })
+  })
+
+  Span.between(start, @measurements.size)
+}
+
+inline fn may_repeat(text: [u8], earlier: [Measurement], name: Span) -> Bool {
+  earlier.size >= max_usual_measurements or earlier.any(other => {
+    text.load_le16(other.name.at) == text.load_le16(name.at)
+      and other.name.of(text) == name.of(text)
+  })
+}
+
+inline fn read_purchase(edit scanner: Scanner) -> Purchase {
+  var garment: Span? = none, size: Span? = none, outcome: Outcome? = none
+  scanner.demand('{')
+  loop {
+    if begins(edit scanner, `"garment"`, garment) {
+      garment = scanner.name()
+    } else if begins(edit scanner, `"size"`, size) {
+      size = scanner.name()
+    } else if begins(edit scanner, `"outcome"`, outcome) {
+      outcome = read_outcome(edit scanner)
+    } else {
+      fail Unusual {}
+    }
+
+    if not scanner.has_more('}') { break }
+  }
+
+  Purchase { garment: needed(garment), size: needed(size), outcome: needed(outcome) }
+}
+
+inline fn read_outcome(edit scanner: Scanner) -> Outcome {
+  if scanner.accept_word(`"kept"`) { return :kept }
+  if scanner.accept_word(`"too_small"`) { return :too_small }
+  if scanner.accept_word(`"too_large"`) { return :too_large }
+  if scanner.accept_word(`"other_return"`) { return :other_return }
+  fail Unusual {}
+}
+
+// Appends the chart to `packed`. Returns its place there, and where it ends in the text.
+simd fn read_chart(start: Scanner, edit packed: List<u8>) -> (Span, Int) {
+  var scanner = copy start, sizes: Span? = none, has_measures: Bool? = none
+  var names = List<Span>(), ranges = List<u8>(), measures = List<(Span, Span)>()
+  read_each(edit scanner, '{', '}', (edit field) => {
+    if begins(edit field, `"sizes"`, sizes) {
+      sizes = read_names(edit field, edit names)
+    } else if begins(edit field, `"fits_mm"`, has_measures) {
+      has_measures = true
+      read_each(edit field, '{', '}', (edit member) => {
+        name = member.name()
+        member.demand(':')
+        measures.push((name, read_ranges(edit member, edit ranges)))
+      })
+    } else {
+      fail Unusual {}
+    }
+  })
+
+  parts = Parts {
+    sizes: names.map(name => name.of(start.text)),
+    measures: measures.map(((name, own)) => Measure {
+      name: name.of(start.text),
+      ranges: own.of(ranges),
+    }),
+  }
+
+  if not parts.is_valid() { fail Unusual {} }
+  at = packed.size
+  parts.pack(edit packed)
+  (Span.between(at, packed.size), scanner.at)
+}
+
+inline fn read_ranges(edit scanner: Scanner, edit ranges: List<u8>) -> Span {
+  start = ranges.size
+  read_each(edit scanner, '[', ']', (edit range) => {
+    range.demand('[')
+    ranges.put_le16(read_mm(edit range))
+    range.demand(',')
+    ranges.put_le16(read_mm(edit range))
+    range.demand(']')
+  })
+
+  Span.between(start, ranges.size)
+}

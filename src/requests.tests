@@ -1,0 +1,166 @@
+// Compares what's read here with what protocol.stet reads from the same line.
+import sim
+import ./buyers
+import ./chart { Body, Chart, Millimeters, Name }
+import ./page
+import ./shopper
+
+fn name_of(spelled: [u8]) -> Name { json.decode<Name>(concat([`"`, spelled, `"`])) }
+
+fn Lines.name(self, span: Span) -> Name {
+  name = name_of(span.of(@text))
+  expect spelling.spell(name) == span.of(@text)
+  name
+}
+
+fn Lines.body(self, span: Span) -> Body {
+  Map.of(span.of(@measurements), it => (@name(it.name), Millimeters(it.mm)))
+}
+
+fn Lines.purchase(self, it: Purchase) -> shopper.Purchase {
+  shopper.Purchase { garment: @name(it.garment), size: @name(it.size), outcome: it.outcome }
+}
+
+fn Lines.chart(self, span: Span) -> Chart {
+  parts = packed_chart.unpack(span.of(@packed_charts))
+  Chart {
+    sizes: parts.sizes.map(size => name_of(size)),
+    fits_mm: Map.of(
+      parts.measures,
+      it => (
+        name_of(it.name),
+        List.filled_by(parts.sizes.size, i => {
+          (Millimeters(it.least(i)), Millimeters(it.most(i)))
+        }),
+      ),
+    ),
+  }
+}
+
+fn Lines.plain(self, request: Request) -> protocol.Request {
+  match request {
+    :advise(it) => :advise(page.Batch {
+      deadline_ms: it.deadline_ms,
+      shopper: shopper.Shopper {
+        id: it.shopper.id.map(id => @name(id)),
+        body_mm: @body(it.shopper.body),
+        history: it.shopper.history.of(@purchases).map(purchase => @purchase(purchase)),
+      },
+      garments: it.garments.of(@garments).map(name => @name(name)),
+    })
+    :change(:report(it)) => :report(buyers.Report {
+      buyer: @name(it.buyer),
+      body_mm: @body(it.body),
+      purchase: @purchase(it.purchase),
+    })
+    :change(:set_stock(it)) => :set_stock(protocol.SetStock {
+      garment: @name(it.garment),
+      size: @name(it.size),
+      sold_out: it.sold_out,
+    })
+    :change(:set_chart(it)) =>
+      :set_chart(protocol.SetChart { garment: @name(it.garment), chart: @chart(it.chart) })
+  }
+}
+
+// Returns whether the line is in a usual form.
+fn compare(line: [u8]) -> Bool {
+  var lines = Lines {}
+  usual = lines.add_usual(line)
+  expected = protocol.parse(line) catch _ {
+    expect usual is none
+    return false
+  }
+
+  checked = lines.add_checked(expected)
+  expect (checked is none) == (expected is :sign_in(_))
+  for request in [usual, checked] {
+    if request is some(found) { expect lines.plain(found) == expected }
+  }
+
+  usual is not none
+}
+
+const samples: List<Text> = [
+  `{"type":"advise","deadline_ms":20,"shopper":{"id":"ann","body_mm":{"chest":980,"cheat":1},`
+    + `"history":[{"garment":"a","size":"M","outcome":"too_small"},`
+    + `{"outcome":"kept","size":"é","garment":"b"}]},"garments":["shirt","a"]}`,
+  ` { "garments" : [ ] , "shopper": {"history": [], "body_mm": { }, "id": null}, "deadline_ms": 0,`
+    + "\t\"type\": \"advise\" }\r",
+  `{"type":"report","buyer":"bo","body_mm":{"chest":5000},`
+    + `"purchase":{"garment":"shirt","size":"M","outcome":"other_return"}}`,
+  `{"type":"set_stock","garment":"shirt","size":"L","sold_out":true}`,
+  `{"type":"set_chart","garment":"shirt","chart":{"sizes":["S","M"],`
+    + `"fits_mm":{"b":[[86,94],[86,94]],"a":[[1,2],[5,5]]}}}`,
+]
+
+test "the usual forms are read directly" {
+  for sample in samples { expect compare(sample) }
+}
+
+const odd_bytes = concat([`"\,:{}[]-.e0159 aMS`, [u8(0), '\n', 0x7f, 0xc3]])
+
+test "a line with a byte that's changed, added or missing is read alike, or refused" {
+  set_time_limit(120s)
+  line = each(samples).bytes
+  for at in 0..line.size {
+    _ = compare(line[..at])
+    _ = compare(concat([line[..at], line[at + 1..]]))
+    for byte in odd_bytes {
+      _ = compare(concat([line[..at], [byte], line[at + 1..]]))
+      _ = compare(concat([line[..at], [byte], line[at..]]))
+    }
+  }
+}
+
+test "so is one with a part that's repeated, missing or from another line" (_seed: u8) {
+  parts = samples.flat_map(sample => sample.split(',').map(part => Text(part)))
+  for _ in 0..50 {
+    var pieces = sim.one_of(samples).split(',').map(part => Text(part))
+    at = Sim.below(pieces.size)
+    match Sim.below(3) {
+      0 => pieces.insert(at, copy pieces[Sim.below(pieces.size)])
+      1 => pieces.insert(at, sim.one_of(parts))
+      else => _ = pieces.remove(at)
+    }
+
+    _ = compare(pieces.join(","))
+  }
+}
+
+test "any request is read as it's written" (request: protocol.Request) {
+  _ = compare(json.encode(request))
+}
+
+test "a name has 1 to 64 bytes, however it's spelled" {
+  size = each(0, 1, 15, 16, 31, 32, 33, 63, 64, 65)
+  expect compare(samples[3].replace("shirt", "x".repeat(size))) == (1 <= size <= 64)
+  expect compare(samples[3].replace("shirt", "é".repeat(size))) == (1 <= size <= 32)
+  expect not compare(samples[3].replace("shirt", each(`\"`, `\u0001`, `\u0041`, `\\`).repeat(size)))
+}
+
+test "numbers and lists stop at their limits" {
+  expect compare(samples[0].replace(":20", ":{1 << 56}"))
+  expect not compare(samples[0].replace(":20", each(":{(1 << 56) + 1}", ":" + "9".repeat(19))))
+  expect not compare(samples[2].replace("5000", each("5001", "0", "5e3", "5000.0")))
+
+  expect compare(samples[0].replace(`"shirt",`, `"shirt",`.repeat(999)))
+  expect not compare(samples[0].replace(`"shirt",`, `"shirt",`.repeat(1000)))
+
+  body = json.encode(Map.of(List.filled_by(40, i => i), i => ("m{i}", 1)))
+  expect not compare(samples[2].replace(`{"chest":5000}`, body))
+}
+
+test "a chart stops at its limits" {
+  (sizes, measurements) = each((128, 16), (129, 1), (1, 17), (0, 1), (1, 0))
+  ranges = List.filled(sizes, (1, 2))
+  chart = json.object()
+    .texts("sizes", List.filled_by(sizes, i => "{i}"))
+    .put("fits_mm", Map.of(List.filled_by(measurements, i => i), i => ("m{i}", ranges)))
+  line = json.object().put("type", "set_chart").put("garment", "a").object("chart", chart).finish()
+  expect compare(line) == (sizes == 128)
+}
+
+// The journal has spellings too, so a change to these would make its names unreachable.
+expect spelling.spell("a/\u{7f}é\u{2028}<") == "a/\u{7f}é\u{2028}<".bytes
+expect spelling.spell("\"\\\n\r\t\u{8}\u{c}\u{0}\u{1f}") == `\"\\\n\r\t\b\f\u0000\u001f`.bytes
