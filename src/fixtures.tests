@@ -1,6 +1,8 @@
-// A shirt for the tests, and people who bought it.
+// Garments for the tests, and people who bought them.
+import sim
 import ./buyers { Report }
 import ./chart { Body, Chart, Millimeters, Name }
+import ./names { Hasher }
 import ./shopper { Outcome, Purchase }
 
 pub const shirt_chart = Chart {
@@ -17,4 +19,29 @@ pub fn report(buyer: Name, size: Name, outcome: Outcome, chest: Millimeters = 98
     body_mm: body_with(chest),
     purchase: Purchase { garment: "shirt", size, outcome },
   }
+}
+
+pub const hasher = Hasher { first: 0x243f_6a88_85a3_08d3, second: 0x1319_8a2e_0370_7344 }
+
+// Each number gives another name. They vary in length, and some need escapes.
+pub fn name_for(number: Int) -> Name {
+  prefixes = ["", "x", "sixsix", "é", "fifteen bytes 1", `"\`, "y".repeat(31), "\u{1}".repeat(60)]
+  "{prefixes[number % prefixes.size]}{number}"
+}
+
+// Its ranges touch, overlap, repeat and leave gaps.
+pub fn any_chart(size_count: Int, measure_count: Int) -> Chart {
+  first_size = Sim.below(4)
+  first_measure = Sim.below(4)
+  var fits_mm = Map<Name, List<(Millimeters, Millimeters)>>()
+  for j in 0..measure_count {
+    var least = sim.one_of([1, 900, 900]), most = 0
+    fits_mm[name_for(first_measure + j)] = List.filled_by(size_count, i => {
+      if i > 0 { least += 10 * Sim.below(3) }
+      most = max(most, least + 10 * Sim.below(3))
+      (least, most)
+    })
+  }
+
+  Chart { sizes: List.filled_by(size_count, i => name_for(first_size + i)), fits_mm }
 }
