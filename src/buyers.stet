@@ -40,7 +40,7 @@ pub fn Report.verdict(self, chart: Chart) -> Verdict? {
 
 // `sized_up` is 1 if the buyer took a larger size than the chart gives them, and -1 for a smaller.
 // Keeping a larger size counts as "small", or advice to size up would wear off as buyers took it.
-table verdict_of(outcome: Outcome, sized_up: Int) -> Verdict? {
+pub table verdict_of(outcome: Outcome, sized_up: Int) -> Verdict? {
   :kept         | 1       => :small
   :kept         | -1      => :large
   :kept         | _       => :true_to_size

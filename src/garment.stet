@@ -18,7 +18,7 @@ const sold_out_bit: u16 = 1 << 15
 pub type Garment {
   cells: List<u8>,
   counts: [u32; 3] = [0; 3],  // by verdict
-  pub edition: u32 = 0,       // See shop.stet.
+  pub edition: u32 = 0,       // See votes.stet.
   pub readonly size_count: u8,
   measure_count: u8,
   pub readonly slot_size: u16,

@@ -1,0 +1,142 @@
+// Checks the seller's changes, and turns them into one record for the journal.
+import ./buyers { Verdict, verdict_of }
+import ./catalog { Catalog, Figure }
+import ./garment { Garment }
+import ./names { Hasher }
+import ./record
+import ./requests { Change, Lines, Report, SetChart, SetStock }
+import ./shop { Shop }
+import ./spelling { Span }
+import ./votes { max_editions }
+
+const prefetch_distance = 6
+
+// Changes that came one after another on a connection.
+pub data Group { lines: Lines = Lines {}, changes: List<Change> = [] }
+
+// What became of a change.
+pub type Receipt =
+  | ok
+  | no_verdict
+  | small
+  | true_to_size
+  | large
+  | unknown_garment
+  | unknown_size
+  | unsaved
+
+pub table receipt_for(verdict: Verdict) -> Receipt {
+  :small        => :small
+  :true_to_size => :true_to_size
+  :large        => :large
+}
+
+// The shop doesn't change until `record` is on disk, so the charts that it sets are kept in `charts`
+// for the changes that follow them. Unless `can_save`, any change that needs an edit is `unsaved`.
+pub type Draft {
+  pub record: List<u8> = record.empty(),
+  can_save: Bool,
+  charts: Catalog,
+  numbers: List<Int> = [],  // For each garment in `charts`, its number in the shop.
+  added_count: Size = 0,  // How many of those the shop doesn't have yet.
+  edition_count: Size = 0,
+  figure: Figure = Figure(),
+}
+
+pub fn Draft.new(hasher: Hasher, can_save: Bool) -> Draft { Draft { can_save, charts: Catalog(hasher) } }
+
+pub fn Draft.is_empty(self) -> Bool { @record.size == record.first_edit }
+
+inline fn garment_of(change: Change) -> Span {
+  match change {
+    :report(report) => report.purchase.garment
+    :set_stock(stock) => stock.garment
+    :set_chart(chart) => chart.garment
+  }
+}
+
+// Returns a receipt for each change, which holds once the record is on disk.
+pub simd fn Draft.add(edit self, shop: Shop, group: Group) -> List<Receipt> {
+  text = group.lines.text[..]
+  garments = shop.catalog.garments[..]
+  var numbers = List<Int?>(), receipts = List<Receipt>()
+  numbers.reserve(group.changes.size)
+  receipts.reserve(group.changes.size)
+  for change in group.changes { numbers.push(shop.catalog.names.find(text, garment_of(change))) }
+
+  for i, change in group.changes {
+    if numbers.get(i + 2 * prefetch_distance) is some(some(later)) { garments.prefetch(later) }
+    if numbers.get(i + prefetch_distance) is some(some(later)) { garments[later].prefetch() }
+
+    drafted: Int? = if @numbers.is_empty() { none } else { @charts.names.find(text, garment_of(change)) }
+    finding = if drafted is some(own) {
+      examine(@charts, own, group.lines, change, edit @figure)
+    } else if numbers[i] is some(number) {
+      examine(shop.catalog, number, group.lines, change, edit @figure)
+    } else if change is :set_chart(chart) {
+      Finding.new_chart(chart)
+    } else {
+      Finding.settled(:unknown_garment)
+    }
+
+    receipts.push(@act_on(finding, shop, group.lines, if drafted is some(own) { @numbers[own] } else { numbers[i] }))
+  }
+
+  receipts
+}
+
+// What a change comes to. One that's `settled` needs no edit.
+type Finding = settled(Receipt) | vote(Span, Verdict) | stock(Int, Bool) | new_chart(SetChart)
+
+inline fn examine(catalog: Catalog, number: Int, lines: Lines, change: Change, edit figure: Figure) -> Finding {
+  garment = catalog.garments[number]
+  match change {
+    :report(report) => {
+      bought = garment.find_size(lines.text, report.purchase.size) else return :settled(:unknown_size)
+      figure.measure(catalog, lines.text, report.body.of(lines.measurements))
+      charted = garment.position_for(figure.mm) else return :settled(:no_verdict)
+      if not (0 <= charted < garment.size_count) { return :settled(:no_verdict) }
+      verdict = verdict_of(report.purchase.outcome, (bought - charted).sign()) else return :settled(:no_verdict)
+      :vote(report.buyer, verdict)
+    }
+    :set_stock(stock) => {
+      position = garment.find_size(lines.text, stock.size) else return :settled(:unknown_size)
+      :stock(position, stock.sold_out)
+    }
+    :set_chart(chart) => {
+      is_same = garment.packed_chart(catalog.measures) == chart.chart.of(lines.packed_charts)
+      if is_same { :settled(:ok) } else { :new_chart(chart) }
+    }
+  }
+}
+
+// `known` is the garment's number in the shop, unless it has no chart yet.
+inline fn Draft.act_on(edit self, finding: Finding, shop: Shop, lines: Lines, known: Int?) -> Receipt {
+  number = known else shop.catalog.garments.size + @added_count
+  match finding {
+    :settled(receipt) => receipt
+    _ if not @can_save => :unsaved
+    :vote(buyer, verdict) => {
+      record.put_vote(edit @record, number, buyer.of(lines.text), verdict)
+      receipt_for(verdict)
+    }
+    :stock(position, is_sold_out) => {
+      record.put_stock(edit @record, number, position, is_sold_out)
+      :ok
+    }
+    :new_chart(change) => {
+      // Editions are numbered afresh at each start, so this takes a billion charts in one run.
+      if shop.votes.edition_count() + @edition_count >= max_editions { return :unsaved }
+      @set_chart(number, change.garment.of(lines.text), change.chart.of(lines.packed_charts))
+      if known is none { @added_count += 1 }
+      :ok
+    }
+  }
+}
+
+fn Draft.set_chart(edit self, number: Int, name: [u8], packed: [u8]) {
+  record.put_chart(edit @record, name, packed)
+  (_, previous) = @charts.set_chart(name, packed)
+  if previous is none { @numbers.push(number) }
+  @edition_count += 1
+}

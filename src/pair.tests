@@ -1,0 +1,106 @@
+// Makes the same changes to the server's Shop and to the plain State.
+import sim
+import ./buyers { Report }
+import ./chart { Body, Chart, Name }
+import ./draft { Draft, Group, Receipt, receipt_for }
+import ./fixtures { any_chart, hasher, name_for }
+import ./protocol { Request, SetChart, SetStock }
+import ./shop { Shop }
+import ./shopper { Outcome, Purchase }
+import ./state { State, Unknown }
+
+// There are few of each, so that changes and purchases often coincide.
+pub const garment_count = 8
+pub const buyer_count = 10
+
+pub data Pair { fast: Shop = Shop(hasher), plain: State = State.new() }
+
+pub fn group_of(changes: [Request]) -> Group {
+  var group = Group {}
+  for request in changes {
+    some(:change(change)) = group.lines.add_checked(request) else panic("that isn't a change")
+    group.changes.push(change)
+  }
+
+  group
+}
+
+fn Pair.change_plain(edit self, change: Request) -> Receipt {
+  {
+    match change {
+      :set_chart(it) => @plain.set_chart(it.garment, it.chart)
+      :set_stock(it) => @plain.set_stock(it.garment, it.size, it.sold_out)
+      :report(it) => return receipt_for(@plain.record(it) else return :no_verdict)
+      :advise(_) | :sign_in(_) => panic("that isn't a change")
+    }
+  } catch unknown {
+    return if unknown is :garment { :unknown_garment } else { :unknown_size }
+  }
+
+  :ok
+}
+
+// Saves the changes in one record, as two groups.
+pub fn Pair.change(edit self, changes: [Request]) {
+  var draft = Draft(hasher, true)
+  middle = changes.size / 2
+  receipts = draft.add(@fast, group_of(changes[..middle])) + draft.add(@fast, group_of(changes[middle..]))
+  expect receipts == changes.map(change => @change_plain(change))
+  expect @fast.replay(draft.record)
+}
+
+// Rebuilds the shop from a checkpoint.
+pub fn Pair.restart(edit self) {
+  var rebuilt = Shop(hasher), next: Int? = 0
+  while next is some(from) {
+    (record, rest) = @fast.dump_some(from)
+    expect rebuilt.replay(record)
+    next = rest
+  }
+
+  @fast = rebuilt
+}
+
+pub fn any_garment() -> Name { name_for(Sim.below(garment_count)) }
+pub fn any_buyer() -> Name { name_for(Sim.below(buyer_count)) }
+
+pub fn any_body() -> Body {
+  var body = Body()
+  for _ in 0..Sim.below(6) { body[name_for(Sim.below(7))] = sim.one_of([5, 895, 900, 905, 915, 925, 950]) }
+  body
+}
+
+pub fn any_purchase() -> Purchase {
+  Purchase { garment: any_garment(), size: name_for(Sim.below(8)), outcome: sim.one_of(Outcome.all) }
+}
+
+// Buyers often agree with the one before, so that there are majorities.
+pub fn any_changes(charts: [Chart]) -> List<Request> {
+  var changes = List<Request>()
+  for _ in 0..Sim.below(16) {
+    purchase = any_purchase()
+    match Sim.below(5) {
+      0 => changes.push(:set_chart(SetChart { garment: purchase.garment, chart: sim.one_of(charts) }))
+      1 => changes.push(:set_stock(SetStock { garment: purchase.garment, size: purchase.size, sold_out: Sim.below(4) > 0 }))
+      else => {
+        body_mm = any_body()
+        for _ in 0..Sim.below(12) { changes.push(:report(Report { buyer: any_buyer(), body_mm, purchase })) }
+      }
+    }
+  }
+
+  changes
+}
+
+// Returns a pair that has been through some changes and restarts.
+pub fn any_pair() -> Pair {
+  charts = List.filled_by(3, _ => any_chart(sim.one_of([1, 4, 5, 6, 20]), 1 + Sim.below(5)))
+  var pair = Pair {}
+  pair.change(List.filled_by(5, i => :set_chart(SetChart { garment: name_for(i), chart: charts[i % 3] })))
+  for _ in 0..Sim.below(6) {
+    pair.change(any_changes(charts))
+    if Sim.below(4) == 0 { pair.restart() }
+  }
+
+  pair
+}

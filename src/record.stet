@@ -1,0 +1,64 @@
+// The journal's records. Each is a version and then some edits, which have already been checked.
+//
+// An edit begins with a byte for its kind. Names are spellings after their sizes, and a garment's
+// number, in four bytes, counts the garments that had a chart before it.
+//
+//     0, 1 or 2   garment, buyer                     a verdict of small, true to size or large
+//     3 or 4      garment, a byte for the position   a size is in stock, or sold out
+//     5           name, four bytes of size, chart    a chart that's new or has changed
+import ./buyers { Verdict }
+import ./spelling { Span, put_sized, read_sized }
+
+const version: u8 = 1
+const in_stock_kind: u8 = 3
+const sold_out_kind: u8 = 4
+const chart_kind: u8 = 5
+
+pub const first_edit = 1
+
+pub data Vote { garment: u32, buyer: Span, verdict: Verdict }
+pub data Stock { garment: u32, position: u8, is_sold_out: Bool }
+pub data NewChart { garment: Span, chart: Span }
+pub type Edit = vote(Vote) | stock(Stock) | chart(NewChart)
+
+pub fn empty() -> List<u8> { [version] }
+
+pub fn is_readable(record: [u8]) -> Bool { record.first() == version }
+
+pub inline fn put_vote(edit record: List<u8>, garment: Int, buyer: [u8], verdict: Verdict) {
+  record.push(u8(verdict))
+  record.put_le32(u32(garment))
+  put_sized(edit record, buyer)
+}
+
+pub fn put_stock(edit record: List<u8>, garment: Int, position: Int, is_sold_out: Bool) {
+  record.push(if is_sold_out { sold_out_kind } else { in_stock_kind })
+  record.put_le32(u32(garment))
+  record.push(u8(position))
+}
+
+pub fn put_chart(edit record: List<u8>, garment: [u8], packed: [u8]) {
+  record.push(chart_kind)
+  put_sized(edit record, garment)
+  record.put_le32(u32(packed.size))
+  record.extend(packed)
+}
+
+// Returns the edit and where it ends.
+pub inline fn read_edit(record: [u8], at: Int) -> (Edit, Int) {
+  kind = record[at]
+  if kind == chart_kind {
+    garment = read_sized(record, at + 1)
+    chart = Span { at: u32(garment.end() + 4), size: record.load_le32(garment.end()) }
+    return (:chart(NewChart { garment, chart }), chart.end())
+  }
+
+  garment = record.load_le32(at + 1)
+  if kind == in_stock_kind or kind == sold_out_kind {
+    stock = Stock { garment, position: record[at + 5], is_sold_out: kind == sold_out_kind }
+    return (:stock(stock), at + 6)
+  }
+
+  buyer = read_sized(record, at + 5)
+  (:vote(Vote { garment, buyer, verdict: Verdict.all[kind] }), buyer.end())
+}

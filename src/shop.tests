@@ -1,0 +1,116 @@
+import codec
+import ./buyers { Report }
+import ./chart { Chart, Name }
+import ./draft { Draft }
+import ./fixtures { hasher, name_for, report, shirt_chart }
+import ./pair { Pair, any_pair, buyer_count, garment_count, group_of }
+import ./protocol { Request, SetChart, SetStock }
+import ./spelling { Span }
+
+fn padded(name: Name) -> (List<u8>, Span) {
+  spelled = spelling.spell(name)
+  (concat([spelled, [u8(0); padding]]), Span.between(0, spelled.size))
+}
+
+fn compare(pair: Pair, name: Name, buyer: Name) {
+  (text, span) = padded(name)
+  number = pair.fast.catalog.names.find(text, span)
+  expected = pair.plain.garment(name) else {
+    expect number is none
+    return
+  }
+
+  garment = pair.fast.catalog.garments[number else panic("a garment is missing")]
+  expect garment.size_count == expected.chart.sizes.size
+  for position, size in expected.chart.sizes {
+    expect garment.size_name(position) == spelling.spell(size)
+    expect garment.is_sold_out(position) == expected.sold_out.has(size)
+  }
+
+  (buyer_text, id) = padded(buyer)
+  ballot = pair.fast.votes.ballot(buyer_text, id, hasher.hash(buyer_text, id))
+  expect garment.tally(ballot.verdict_on(garment.edition))
+    == pair.plain.tally(name, expected, buyer)
+}
+
+test "changes have the plain State's receipts, stock and counts" (_seed: u8) {
+  pair = any_pair()
+  for garment in 0..garment_count {
+    for buyer in 0..=buyer_count { compare(pair, name_for(garment), name_for(buyer)) }
+  }
+}
+
+const set_shirt = Request.set_chart(SetChart { garment: "shirt", chart: shirt_chart })
+const sell_out = Request.set_stock(SetStock { garment: "shirt", size: "L", sold_out: true })
+
+test "a large record and a checkpoint of several records lose nothing" {
+  var pair = Pair {}
+  pair.change(
+    [set_shirt] + List.filled_by(1_500, i => :report(report(name_for(i), "M", :too_small)))
+  )
+  expect pair.fast.dump_some(0).1 is not none
+  pair.restart()
+  compare(pair, "shirt", name_for(1_499))
+}
+
+test "the order of a chart's measurements isn't a change to it" {
+  ranges = shirt_chart.fits_mm["chest"]
+  charts = [["chest", "hips"], ["hips", "chest"]].map(names => {
+    Request.set_chart(SetChart {
+      garment: "shirt",
+      chart: Chart { ..shirt_chart, fits_mm: Map.of(names, name => (Name(name), ranges)) },
+    })
+  })
+
+  var pair = Pair {}
+  pair.change([charts[0], :report(report("ann", "M", :kept)), charts[1]])
+  pair.change([charts[1]])
+  compare(pair, "shirt", "bo")
+}
+
+test "when nothing can be saved, only the changes that need no edit succeed" {
+  var pair = Pair {}
+  pair.change([set_shirt])
+  var draft = Draft(hasher, false)
+  changes = [
+    set_shirt,
+    sell_out,
+    :report(report("ann", "M", :other_return)),
+    :report(report("ann", "M", :kept)),
+    :set_chart(SetChart { garment: "hat", chart: shirt_chart }),
+    :set_stock(SetStock { garment: "hat", size: "L", sold_out: true }),
+  ]
+
+  expect draft.add(pair.fast, group_of(changes))
+    == [:ok, :unsaved, :no_verdict, :unsaved, :unsaved, :unknown_garment]
+  expect draft.is_empty()
+}
+
+// `stet accept` doesn't see this format, so this is what keeps old journals readable.
+test "a record's bytes stay as they are" {
+  chart = Chart {
+    sizes: ["M", "L"],
+    fits_mm: Map.of_pairs([("chest", [(900, 1000), (1000, 1100)])]),
+  }
+
+  changes = [
+    :set_chart(SetChart { garment: "shirt", chart }),
+    sell_out,
+    :set_stock(SetStock { garment: "shirt", size: "M", sold_out: false }),
+    :report(report("a", "M", :too_small)),
+    :report(report("b", "M", :kept)),
+    :report(report("c", "M", :too_large)),
+  ]
+
+  var draft = Draft(hasher, true)
+  _ = draft.add(Shop(hasher), group_of(changes))
+  expect codec.hex(draft.record)
+    == "01"
+      + "05 0500 7368697274 17000000 0201 01004d 01004c 0500 6368657374 8403e803 e8034c04".replace(
+        " ",
+        "",
+      )
+      + "04 00000000 01 03 00000000 00".replace(" ", "")
+      + "00 00000000 010061 01 00000000 010062 02 00000000 010063".replace(" ", "")
+  expect not Shop(hasher).replay([2])
+}
