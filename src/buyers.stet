@@ -3,7 +3,7 @@ import json { Json }
 import ./chart { Body, Chart, Name }
 import ./shopper { Outcome, Purchase }
 
-const min_buyers = 5
+pub const min_buyers = 5
 
 // How a garment runs compared with its chart, and how many sizes up that calls for.
 pub table Verdict | shift: Int {

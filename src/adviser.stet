@@ -1,0 +1,261 @@
+// Answers a batch, straight into the bytes of its reply. page.stet is the plain version.
+import ./advice { Evidence }
+import ./buyers { Tally, min_buyers }
+import ./catalog { Catalog, Figure }
+import ./garment { Garment }
+import ./output { Output, Phrase, put, put_count, put_phrase, put_start }
+import ./requests { Batch, Lines, Purchase }
+import ./shop { Shop }
+import ./spelling { Span }
+import ./votes { Ballot }
+
+// Reading the clock takes longer than counting a garment's buyers.
+const items_per_time_check = 64
+
+// The most that an item takes in a reply, apart from its names.
+const max_item_size = 200
+
+// What's known of one garment on the page. `low`, `high` and `kept` are as in `shopper.Experience`.
+data Item {
+  hash: u64,
+  name: Span,
+  number: u32? = none,
+  charted: i16? = none,
+  kept: u8? = none,
+  low: i16 = -1,
+  high: i16 = i16.max_value(),
+  has_unknown_return: Bool = false,
+}
+
+// A connection keeps one of these, so that its batches needn't allocate.
+pub type Adviser {
+  items: List<Item> = [],
+  slots: List<u16> = [],       // A hash table, in which each is 0 or an item's index plus one.
+  kept: List<(u16, u8)> = [],  // Items and positions, oldest first.
+  figure: Figure = Figure(),
+}
+
+pub fn Adviser.new() -> Adviser { Adviser {} }
+
+// Writes the reply as far as the end of its items. Every garment is first compared with its chart.
+// Buyers are then counted from the top of the page, until `has_time` returns false.
+pub inline fn Adviser.answer(
+  edit self,
+  shop: Shop,
+  lines: Lines,
+  batch: Batch,
+  edit out: Output,
+  has_time: fn() -> Bool,
+) {
+  text = lines.text[..]
+  id_hash = batch.shopper.id.map(id => shop.catalog.names.hasher.hash(text, id)) else 0
+  shop.votes.prefetch_bucket(id_hash)
+  @list_items(shop.catalog, text, batch.garments.of(lines.garments))
+  shop.votes.prefetch_entries(id_hash)
+  @figure.measure(shop.catalog, text, batch.shopper.body.of(lines.measurements))
+  room = @compare_charts(shop.catalog, text)
+  @read_history(shop.catalog, text, batch.shopper.history.of(lines.purchases))
+
+  ballot = if batch.shopper.id is some(id) {
+    shop.votes.ballot(text, id, id_hash)
+  } else {
+    Ballot.empty()
+  }
+
+  out.add(`{"type":"advice","items":[`)
+  out.make_room(room)
+  var counts_buyers = true
+  for items in @items.chunks(items_per_time_check) {
+    counts_buyers = counts_buyers and has_time()
+    out.size =
+      put_items(edit out.bytes, out.size, items, text, shop.catalog.garments, ballot, counts_buyers)
+  }
+
+  if not @items.is_empty() { out.size -= 1 }  // the last comma
+}
+
+pub fn finish_reply(edit out: Output, is_late: Bool) {
+  out.add(if is_late { "],\"late\":true}\n" } else { "],\"late\":false}\n" })
+}
+
+// Returns the slot that has the name's item, or else the empty one where it would go.
+inline fn find_slot(slots: [u16], items: [Item], text: [u8], name: Span, hash: u64) -> Int {
+  var slot = Int(hash >> 40) & (slots.size - 1)
+  while slots[slot] != 0 {
+    item = items[slots[slot] - 1]
+    if item.hash == hash and item.name.of(text) == name.of(text) { break }
+    slot = (slot + 1) & (slots.size - 1)
+  }
+
+  slot
+}
+
+// A garment that's listed twice gets one item.
+simd fn Adviser.list_items(edit self, catalog: Catalog, text: [u8], page: [Span]) {
+  @items.clear()
+  @slots.clear()
+  @slots.grow_to(8 << page.size.bit_width(), 0)
+  for name in page {
+    hash = catalog.names.hasher.hash(text, name)
+    catalog.names.prefetch(hash)
+    slot = find_slot(@slots, @items, text, name, hash)
+    if @slots[slot] != 0 { continue }
+    @items.push(Item { hash, name })
+    @slots[slot] = u16(@items.size)
+  }
+}
+
+// Returns the most that the items can take in the reply.
+simd fn Adviser.compare_charts(edit self, catalog: Catalog, text: [u8]) -> Int {
+  // Each loop fetches what the next one reads, so that the waits for memory overlap.
+  var room = 0
+  for edit item in @items {
+    room += max_item_size + item.name.size
+    number = catalog.names.find_hashed(text, item.name, item.hash) else continue
+    item.number = u32(number)
+    catalog.garments.prefetch(number)
+  }
+
+  for item in @items {
+    if item.number is some(number) { catalog.garments[number].prefetch() }
+  }
+
+  for edit item in @items {
+    garment = catalog.garments[item.number else continue]
+    item.charted = garment.position_for(@figure.mm).map(position => i16(position))
+    item.high = i16(garment.size_count)
+    room += 2 * Int(garment.slot_size)
+  }
+
+  room
+}
+
+simd fn Adviser.read_history(edit self, catalog: Catalog, text: [u8], history: [Purchase]) {
+  @kept.clear()
+  for purchase in history {
+    hash = catalog.names.hasher.hash(text, purchase.garment)
+    found = @slots[find_slot(@slots, @items, text, purchase.garment, hash)]
+    if found == 0 { continue }
+
+    edit item = @items[found - 1]
+    bought = catalog.garments[item.number else continue].find_size(text, purchase.size)
+    match (purchase.outcome, bought) {
+      (:too_small, some(position)) => item.low = max(item.low, i16(position + 1))
+      (:too_large, some(position)) => item.high = min(item.high, i16(position - 1))
+      (:too_small | :too_large, none) => item.has_unknown_return = true
+      (:kept, some(position)) => @kept.push((found - 1, u8(position)))
+      (:kept, none) | (:other_return, _) => {}
+    }
+  }
+
+  // A return rules a size out even if it came after that was kept.
+  for (index, position) in @kept {
+    edit item = @items[index]
+    if item.low <= position <= item.high { item.kept = position }
+  }
+}
+
+simd fn put_items(
+  edit out: [u8],
+  start: Int,
+  items: [Item],
+  text: [u8],
+  garments: [Garment],
+  ballot: Ballot,
+  counts_buyers: Bool,
+) -> Int {
+  var at = start
+  for item in items {
+    at = put(edit out, at, `{"garment":"`)
+    at = put_start(edit out, at, text[item.name.at..], item.name.size)
+    at = if item.number is some(number) {
+      put_advice(edit out, at, item, garments[number], ballot, counts_buyers)
+    } else {
+      put(edit out, at, `","status":"unknown_garment","cut_short":false},`)
+    }
+  }
+
+  at
+}
+
+// A position that's off the chart means that no size fits.
+data Choice { position: Int, evidence: Evidence }
+
+// The shopper's own purchases have the last word. Returns none if there's nothing to go on.
+inline fn Item.choose(self, buyers: Tally?) -> Choice? {
+  if @low > @high { return Choice { position: -1, evidence: :returned } }
+  if @kept is some(position) { return Choice { position, evidence: :kept } }
+
+  // This is `Tally.majority` without its branches, which the processor can't predict.
+  tally = buyers else Tally { small: 0, true_to_size: 0, large: 0 }
+  Tally { small, true_to_size, large } = tally
+  total = small + true_to_size + large
+  majority = if total < min_buyers { total + 1 } else { total / 2 + 1 }
+  estimate = Int(try @charted) + Int(small >= majority) - Int(large >= majority)
+  is_agreed = max(max(small, large), true_to_size) >= majority
+
+  if not (@low <= estimate <= @high) {
+    return Choice { position: estimate.clamp(@low, @high), evidence: :returned }
+  }
+
+  Choice { position: estimate, evidence: if is_agreed { :buyers } else { :chart } }
+}
+
+const status_phrases: List<Phrase> = [
+  Phrase(`","status":"no_size_fits`),
+  Phrase(`","status":"suggested","size":"`),
+  Phrase(`","status":"sold_out","size":"`),
+]
+
+const evidence_phrases: List<Phrase> = Evidence.all.map(it => Phrase(`","evidence":"` + it.name))
+
+inline fn put_advice(
+  edit out: [u8],
+  start: Int,
+  item: Item,
+  garment: Garment,
+  ballot: Ballot,
+  counts_buyers: Bool,
+) -> Int {
+  if item.has_unknown_return {
+    return put(edit out, start, `","status":"unknown_returned_size","cut_short":false},`)
+  }
+
+  charted: Int = item.charted else -1
+  is_on_chart = 0 <= charted < garment.size_count
+  needs_buyers = is_on_chart and item.kept is none
+  buyers: Tally? = if needs_buyers and counts_buyers {
+    garment.tally(ballot.verdict_on(garment.edition))
+  } else {
+    none
+  }
+
+  choice = item.choose(buyers)
+    else return put(edit out, start, `","status":"needs_measurements","cut_short":false},`)
+
+  // Stock is only looked at once the size has been chosen, so it can't lead to a substitute.
+  fits = Int(0 <= choice.position) & Int(choice.position < garment.size_count)
+  (size, size_size) = garment.padded_size_name(fits * choice.position)
+  status = fits + (fits & Int(garment.is_sold_out(fits * choice.position)))
+  var at = put_phrase(edit out, start, status_phrases[status])
+  at = put_start(edit out, at, size, fits * size_size)
+  at = put_phrase(edit out, at, evidence_phrases[Int(choice.evidence)])
+  if is_on_chart {
+    (chart_size, chart_size_size) = garment.padded_size_name(charted)
+    at = put(edit out, at, `","chart_size":"`)
+    at = put_start(edit out, at, chart_size, chart_size_size)
+  }
+
+  tally = buyers else {
+    if needs_buyers { return put(edit out, at, `","cut_short":true},`) }
+    return put(edit out, at, `","cut_short":false},`)
+  }
+
+  at = put(edit out, at, `","buyers":{"small":`)
+  at = put_count(edit out, at, tally.small)
+  at = put(edit out, at, `,"true_to_size":`)
+  at = put_count(edit out, at, tally.true_to_size)
+  at = put(edit out, at, `,"large":`)
+  at = put_count(edit out, at, tally.large)
+  put(edit out, at, `},"cut_short":false},`)
+}
