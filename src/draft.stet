@@ -1,7 +1,6 @@
 // Checks the seller's changes, and turns them into one record for the journal.
 import ./buyers { Verdict, verdict_of }
 import ./catalog { Catalog, Figure }
-import ./garment { Garment }
 import ./names { Hasher }
 import ./record
 import ./requests { Change, Lines, Report, SetChart, SetStock }
@@ -31,19 +30,22 @@ pub table receipt_for(verdict: Verdict) -> Receipt {
   :large        => :large
 }
 
-// The shop doesn't change until `record` is on disk, so the charts that it sets are kept in `charts`
-// for the changes that follow them. Unless `can_save`, any change that needs an edit is `unsaved`.
+// The shop doesn't change until `record` is on disk, so the charts that it sets are kept in
+// `charts` for the changes that follow them. Unless `can_save`, any change that needs an edit is
+// `unsaved`.
 pub type Draft {
   pub record: List<u8> = record.empty(),
   can_save: Bool,
   charts: Catalog,
   numbers: List<Int> = [],  // For each garment in `charts`, its number in the shop.
-  added_count: Size = 0,  // How many of those the shop doesn't have yet.
+  added_count: Size = 0,    // How many of those the shop doesn't have yet.
   edition_count: Size = 0,
   figure: Figure = Figure(),
 }
 
-pub fn Draft.new(hasher: Hasher, can_save: Bool) -> Draft { Draft { can_save, charts: Catalog(hasher) } }
+pub fn Draft.new(hasher: Hasher, can_save: Bool) -> Draft {
+  Draft { can_save, charts: Catalog(hasher) }
+}
 
 pub fn Draft.is_empty(self) -> Bool { @record.size == record.first_edit }
 
@@ -62,13 +64,20 @@ pub simd fn Draft.add(edit self, shop: Shop, group: Group) -> List<Receipt> {
   var numbers = List<Int?>(), receipts = List<Receipt>()
   numbers.reserve(group.changes.size)
   receipts.reserve(group.changes.size)
-  for change in group.changes { numbers.push(shop.catalog.names.find(text, garment_of(change))) }
+  for change in group.changes {
+    numbers.push(shop.catalog.names.find(text, garment_of(change)))
+  }
 
   for i, change in group.changes {
     if numbers.get(i + 2 * prefetch_distance) is some(some(later)) { garments.prefetch(later) }
     if numbers.get(i + prefetch_distance) is some(some(later)) { garments[later].prefetch() }
 
-    drafted: Int? = if @numbers.is_empty() { none } else { @charts.names.find(text, garment_of(change)) }
+    drafted: Int? = if @numbers.is_empty() {
+      none
+    } else {
+      @charts.names.find(text, garment_of(change))
+    }
+
     finding = if drafted is some(own) {
       examine(@charts, own, group.lines, change, edit @figure)
     } else if numbers[i] is some(number) {
@@ -79,7 +88,14 @@ pub simd fn Draft.add(edit self, shop: Shop, group: Group) -> List<Receipt> {
       Finding.settled(:unknown_garment)
     }
 
-    receipts.push(@act_on(finding, shop, group.lines, if drafted is some(own) { @numbers[own] } else { numbers[i] }))
+    receipts.push(
+      @act_on(
+        finding,
+        shop,
+        group.lines,
+        if drafted is some(own) { @numbers[own] } else { numbers[i] },
+      )
+    )
   }
 
   receipts
@@ -88,15 +104,23 @@ pub simd fn Draft.add(edit self, shop: Shop, group: Group) -> List<Receipt> {
 // What a change comes to. One that's `settled` needs no edit.
 type Finding = settled(Receipt) | vote(Span, Verdict) | stock(Int, Bool) | new_chart(SetChart)
 
-inline fn examine(catalog: Catalog, number: Int, lines: Lines, change: Change, edit figure: Figure) -> Finding {
+inline fn examine(
+  catalog: Catalog,
+  number: Int,
+  lines: Lines,
+  change: Change,
+  edit figure: Figure,
+) -> Finding {
   garment = catalog.garments[number]
   match change {
     :report(report) => {
-      bought = garment.find_size(lines.text, report.purchase.size) else return :settled(:unknown_size)
+      bought =
+        garment.find_size(lines.text, report.purchase.size) else return :settled(:unknown_size)
       figure.measure(catalog, lines.text, report.body.of(lines.measurements))
       charted = garment.position_for(figure.mm) else return :settled(:no_verdict)
       if not (0 <= charted < garment.size_count) { return :settled(:no_verdict) }
-      verdict = verdict_of(report.purchase.outcome, (bought - charted).sign()) else return :settled(:no_verdict)
+      verdict = verdict_of(report.purchase.outcome, (bought - charted).sign())
+        else return :settled(:no_verdict)
       :vote(report.buyer, verdict)
     }
     :set_stock(stock) => {
@@ -111,7 +135,13 @@ inline fn examine(catalog: Catalog, number: Int, lines: Lines, change: Change, e
 }
 
 // `known` is the garment's number in the shop, unless it has no chart yet.
-inline fn Draft.act_on(edit self, finding: Finding, shop: Shop, lines: Lines, known: Int?) -> Receipt {
+inline fn Draft.act_on(
+  edit self,
+  finding: Finding,
+  shop: Shop,
+  lines: Lines,
+  known: Int?,
+) -> Receipt {
   number = known else shop.catalog.garments.size + @added_count
   match finding {
     :settled(receipt) => receipt

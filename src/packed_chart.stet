@@ -24,7 +24,10 @@ fn Measure.is_rising(self) -> Bool {
 
 // Tests what `chart.Chart` requires of its lists.
 pub fn Parts.is_valid(self) -> Bool {
-  if not (1 <= @sizes.size <= max_sizes and 1 <= @measures.size <= max_measurements) { return false }
+  if not (1 <= @sizes.size <= max_sizes and 1 <= @measures.size <= max_measurements) {
+    return false
+  }
+
   for i, size in @sizes {
     if @sizes[..i].any(other => other == size) { return false }
   }

@@ -7,11 +7,12 @@ import ./fixtures { any_chart, hasher, name_for }
 import ./protocol { Request, SetChart, SetStock }
 import ./shop { Shop }
 import ./shopper { Outcome, Purchase }
+import ./spelling { Span }
 import ./state { State, Unknown }
 
 // There are few of each, so that changes and purchases often coincide.
-pub const garment_count = 8
-pub const buyer_count = 10
+const garment_count = 8
+const buyer_count = 10
 
 pub data Pair { fast: Shop = Shop(hasher), plain: State = State.new() }
 
@@ -44,7 +45,8 @@ fn Pair.change_plain(edit self, change: Request) -> Receipt {
 pub fn Pair.change(edit self, changes: [Request]) {
   var draft = Draft(hasher, true)
   middle = changes.size / 2
-  receipts = draft.add(@fast, group_of(changes[..middle])) + draft.add(@fast, group_of(changes[middle..]))
+  receipts =
+    draft.add(@fast, group_of(changes[..middle])) + draft.add(@fast, group_of(changes[middle..]))
   expect receipts == changes.map(change => @change_plain(change))
   expect @fast.replay(draft.record)
 }
@@ -61,17 +63,55 @@ pub fn Pair.restart(edit self) {
   @fast = rebuilt
 }
 
+fn padded(name: Name) -> (List<u8>, Span) {
+  spelled = spelling.spell(name)
+  (concat([spelled, [u8(0); spelling.padding]]), Span.between(0, spelled.size))
+}
+
+pub fn Pair.compare(self, name: Name, buyer: Name) {
+  (text, span) = padded(name)
+  number = @fast.catalog.names.find(text, span)
+  expected = @plain.garment(name) else {
+    expect number is none
+    return
+  }
+
+  garment = @fast.catalog.garments[number else panic("a garment is missing")]
+  expect garment.size_count == expected.chart.sizes.size
+  for position, size in expected.chart.sizes {
+    expect garment.size_name(position) == spelling.spell(size)
+    expect garment.is_sold_out(position) == expected.sold_out.has(size)
+  }
+
+  (buyer_text, id) = padded(buyer)
+  ballot = @fast.votes.ballot(buyer_text, id, hasher.hash(buyer_text, id))
+  expect garment.tally(ballot.verdict_on(garment.edition)) == @plain.tally(name, expected, buyer)
+}
+
+pub fn Pair.compare_all(self) {
+  for garment in 0..garment_count {
+    for buyer in 0..=buyer_count { @compare(name_for(garment), name_for(buyer)) }
+  }
+}
+
 pub fn any_garment() -> Name { name_for(Sim.below(garment_count)) }
 pub fn any_buyer() -> Name { name_for(Sim.below(buyer_count)) }
 
 pub fn any_body() -> Body {
   var body = Body()
-  for _ in 0..Sim.below(6) { body[name_for(Sim.below(7))] = sim.one_of([5, 895, 900, 905, 915, 925, 950]) }
+  for _ in 0..Sim.below(6) {
+    body[name_for(Sim.below(7))] = sim.one_of([5, 895, 900, 905, 915, 925, 950])
+  }
+
   body
 }
 
 pub fn any_purchase() -> Purchase {
-  Purchase { garment: any_garment(), size: name_for(Sim.below(8)), outcome: sim.one_of(Outcome.all) }
+  Purchase {
+    garment: any_garment(),
+    size: name_for(Sim.below(8)),
+    outcome: sim.one_of(Outcome.all),
+  }
 }
 
 // Buyers often agree with the one before, so that there are majorities.
@@ -80,11 +120,20 @@ pub fn any_changes(charts: [Chart]) -> List<Request> {
   for _ in 0..Sim.below(16) {
     purchase = any_purchase()
     match Sim.below(5) {
-      0 => changes.push(:set_chart(SetChart { garment: purchase.garment, chart: sim.one_of(charts) }))
-      1 => changes.push(:set_stock(SetStock { garment: purchase.garment, size: purchase.size, sold_out: Sim.below(4) > 0 }))
+      0 => changes.push(:set_chart(SetChart {
+        garment: purchase.garment,
+        chart: sim.one_of(charts),
+      }))
+      1 => changes.push(:set_stock(SetStock {
+        garment: purchase.garment,
+        size: purchase.size,
+        sold_out: Sim.below(4) > 0,
+      }))
       else => {
         body_mm = any_body()
-        for _ in 0..Sim.below(12) { changes.push(:report(Report { buyer: any_buyer(), body_mm, purchase })) }
+        for _ in 0..Sim.below(12) {
+          changes.push(:report(Report { buyer: any_buyer(), body_mm, purchase }))
+        }
       }
     }
   }
@@ -96,7 +145,11 @@ pub fn any_changes(charts: [Chart]) -> List<Request> {
 pub fn any_pair() -> Pair {
   charts = List.filled_by(3, _ => any_chart(sim.one_of([1, 4, 5, 6, 20]), 1 + Sim.below(5)))
   var pair = Pair {}
-  pair.change(List.filled_by(5, i => :set_chart(SetChart { garment: name_for(i), chart: charts[i % 3] })))
+  pair.change(List.filled_by(5, i => :set_chart(SetChart {
+    garment: name_for(i),
+    chart: charts[i % 3],
+  })))
+
   for _ in 0..Sim.below(6) {
     pair.change(any_changes(charts))
     if Sim.below(4) == 0 { pair.restart() }

@@ -1,43 +1,12 @@
 import codec
-import ./buyers { Report }
 import ./chart { Chart, Name }
 import ./draft { Draft }
 import ./fixtures { hasher, name_for, report, shirt_chart }
-import ./pair { Pair, any_pair, buyer_count, garment_count, group_of }
+import ./pair { Pair, any_pair, group_of }
 import ./protocol { Request, SetChart, SetStock }
-import ./spelling { Span }
-
-fn padded(name: Name) -> (List<u8>, Span) {
-  spelled = spelling.spell(name)
-  (concat([spelled, [u8(0); padding]]), Span.between(0, spelled.size))
-}
-
-fn compare(pair: Pair, name: Name, buyer: Name) {
-  (text, span) = padded(name)
-  number = pair.fast.catalog.names.find(text, span)
-  expected = pair.plain.garment(name) else {
-    expect number is none
-    return
-  }
-
-  garment = pair.fast.catalog.garments[number else panic("a garment is missing")]
-  expect garment.size_count == expected.chart.sizes.size
-  for position, size in expected.chart.sizes {
-    expect garment.size_name(position) == spelling.spell(size)
-    expect garment.is_sold_out(position) == expected.sold_out.has(size)
-  }
-
-  (buyer_text, id) = padded(buyer)
-  ballot = pair.fast.votes.ballot(buyer_text, id, hasher.hash(buyer_text, id))
-  expect garment.tally(ballot.verdict_on(garment.edition))
-    == pair.plain.tally(name, expected, buyer)
-}
 
 test "changes have the plain State's receipts, stock and counts" (_seed: u8) {
-  pair = any_pair()
-  for garment in 0..garment_count {
-    for buyer in 0..=buyer_count { compare(pair, name_for(garment), name_for(buyer)) }
-  }
+  any_pair().compare_all()
 }
 
 const set_shirt = Request.set_chart(SetChart { garment: "shirt", chart: shirt_chart })
@@ -50,7 +19,7 @@ test "a large record and a checkpoint of several records lose nothing" {
   )
   expect pair.fast.dump_some(0).1 is not none
   pair.restart()
-  compare(pair, "shirt", name_for(1_499))
+  pair.compare("shirt", name_for(1_499))
 }
 
 test "the order of a chart's measurements isn't a change to it" {
@@ -65,7 +34,7 @@ test "the order of a chart's measurements isn't a change to it" {
   var pair = Pair {}
   pair.change([charts[0], :report(report("ann", "M", :kept)), charts[1]])
   pair.change([charts[1]])
-  compare(pair, "shirt", "bo")
+  pair.compare("shirt", "bo")
 }
 
 test "when nothing can be saved, only the changes that need no edit succeed" {

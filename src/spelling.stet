@@ -1,7 +1,8 @@
 // Names as the server holds them, which is as they're spelled between the quotes of a reply.
 //
-// `json.encode` gives each name one spelling, so two names are equal exactly if their spellings are,
-// and a name can go from a request to a reply without being decoded. No spelling has a zero byte.
+// `json.encode` gives each name one spelling, so two names are equal exactly if their spellings
+// are, and a name can go from a request to a reply without being decoded. No spelling has a zero
+// byte.
 import json
 import ./chart { Name }
 

@@ -1,4 +1,5 @@
-// What the server saves, and the changes that the seller can make to it.
+// The plain version of the shop and the seller's changes, which tests compare the server's with.
+// It's also what earlier releases saved, so old_store.stet needs these types as they are.
 import server/saved_state
 import server/store
 import ./buyers { Report, Tally, Verdict }
@@ -30,6 +31,8 @@ pub type Unknown = garment | size
 pub type State {
   garments: store.Table<Name, Frozen<Garment>> = store.Table(),
   votes: store.Table<VoteKey, Vote, store.InMemory, VoteIndexes> = store.Table(),
+  // An earlier release doesn't know this field, and won't start if it's set.
+  has_moved: Bool = false,
 }
 
 pub State is store.Tables
@@ -43,6 +46,10 @@ pub const database = saved_state.Database<State>.new()
 pub fn State.new() -> State { State {} }
 
 pub fn State.garment(self, name: Name) -> Frozen<Garment>? { @garments.get(name) }
+
+pub fn State.garment_names(self) -> List<Name> { @garments.all().keys() }
+
+pub fn State.mark_moved(edit self) { @has_moved = true }
 
 fn State.garment_with_size(self, name: Name, size: Name) -> Frozen<Garment> {
   garment = @garment(name) else fail Unknown.garment
@@ -95,4 +102,12 @@ pub fn State.tally(self, name: Name, garment: Garment, shopper: Name?) -> Tally 
 fn State.count_votes(self, name: Name, vote: Vote, own: Vote?) -> Size {
   count = @votes.count_by(it => it.verdict, (name, vote.edition, vote.verdict.name))
   if own == vote { count - 1 } else { count }
+}
+
+// Calls `f` with each buyer who has a verdict on the garment's current chart.
+pub fn State.each_verdict(self, name: Name, garment: Garment, f: fn(Name, Verdict)) {
+  for row in @votes.all().under(name) {
+    vote = row.value()
+    if vote.edition == garment.edition { f(row.key().1, vote.verdict) }
+  }
 }
