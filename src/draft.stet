@@ -30,12 +30,14 @@ pub table receipt_for(verdict: Verdict) -> Receipt {
   :large        => :large
 }
 
+// Which edits can be saved. A change that needs any other is `unsaved`.
+pub type Room = any | stock_only | nothing
+
 // The shop doesn't change until `record` is on disk, so the charts that it sets are kept in
-// `charts` for the changes that follow them. Unless `can_save`, any change that needs an edit is
-// `unsaved`.
+// `charts` for the changes that follow them.
 pub type Draft {
   pub record: List<u8> = record.empty(),
-  can_save: Bool,
+  room: Room,
   charts: Catalog,
   numbers: List<Int> = [],  // For each garment in `charts`, its number in the shop.
   added_count: Size = 0,    // How many of those the shop doesn't have yet.
@@ -43,9 +45,7 @@ pub type Draft {
   figure: Figure = Figure(),
 }
 
-pub fn Draft.new(hasher: Hasher, can_save: Bool) -> Draft {
-  Draft { can_save, charts: Catalog(hasher) }
-}
+pub fn Draft.new(hasher: Hasher, room: Room) -> Draft { Draft { room, charts: Catalog(hasher) } }
 
 pub fn Draft.is_empty(self) -> Bool { @record.size == record.first_edit }
 
@@ -145,7 +145,8 @@ inline fn Draft.act_on(
   number = known else shop.catalog.garments.size + @added_count
   match finding {
     :settled(receipt) => receipt
-    _ if not @can_save => :unsaved
+    _ if @room is :nothing => :unsaved
+    :vote(_, _) | :new_chart(_) if @room is :stock_only => :unsaved
     :vote(buyer, verdict) => {
       record.put_vote(edit @record, number, buyer.of(lines.text), verdict)
       receipt_for(verdict)

@@ -3,14 +3,15 @@
 // Recommends clothing sizes for a page of garments. README.md describes the protocol.
 
 import cli
-import cores
 import net
+import settings
 import system
 import tasks
 import server/config
 import server/listener
-import server/saved_state
-import ./state { database }
+import server/mailbox
+import ./journal
+import ./live
 import ./talk
 
 data Options is cli.Cli {
@@ -35,7 +36,7 @@ fn main() {
   system.private_file_modes()  // so that this machine's other users can't read what it saves
   options = cli.read<Options>("size-advice")
   tokens = config.tokens_from_env("TOKENS")
-  with saved_state.Store = database.open() {
-    database.upkeep().run(() => cores.each(cores.count(), _ => serve(options.listen, tokens)))
+  with live.Live = live.new(), journal.Changes = mailbox.new() {
+    journal.run(settings.path("DATA") else "data", () => serve(options.listen, tokens))
   }
 }

@@ -1,13 +1,17 @@
 // These tests run the real main on a simulated network, disk and clock.
+import io
 import json
 import tasks
+import server/rules
+import server/saved_state
 import server/scenarios {
-  checkpoint, power_loss, send_sigterm, set_disk_fault, start, stored_rows, wait, write_bytes,
+  checkpoint, power_loss, send_sigterm, set_disk_fault, start, wait, write_bytes,
 }
 import ./chart { Name }
 import ./fixtures
 import ./protocol
 import ./shopper { Outcome, Purchase }
+import ./state { database }
 
 with scenarios
 
@@ -71,6 +75,13 @@ fn ask(chest: Int = 980, history: List<Purchase> = [], connection: Str = "page")
   reply = json.parse(send(connection, batch(["shirt"], chest, history)))
   item = reply.at("items").item(0)
   ["status", "size", "evidence"].filter_map(field => item.at(field).opt_text()).join(" ")
+}
+
+// Restarts the server, and returns its reply about the shirt.
+fn saved_advice() -> Text {
+  send_sigterm()
+  start([])
+  send("after", batch(["shirt"]))
 }
 
 test "each garment gets one item, in the page's order" {
@@ -161,7 +172,7 @@ test "a report is answered with the buyer's verdict, if it gives one" {
     expect is_error(send("stranger", report("cy", "M", :too_small)), "not_allowed")
     expect send("seller", report("ann", "M", :too_small)) == `{"type":"recorded","verdict":"small"}`
     expect send("seller", report("bo", "M", :other_return)) == `{"type":"recorded"}`
-    expect stored_rows("votes").size == 1
+    expect saved_advice().contains(`"buyers":{"small":1,"true_to_size":0,"large":0}`)
   })
 }
 
@@ -305,7 +316,7 @@ test "a line that isn't JSON closes the connection, and the lines after it aren'
     reply = write_bytes("stranger", "HELLO\n{sign_in}\n{shirt_chart}\n", 1s)
     expect is_error(reply.bytes().utf8_lossy(), "not_json")
     expect reply.is_closed()
-    expect stored_rows("garments").is_empty()
+    expect saved_advice().contains("unknown_garment")
   })
 }
 
@@ -323,7 +334,7 @@ test "a shutdown doesn't wait for an idle client" {
 test "a change is refused unless its own connection has signed in" {
   with_server(() => {
     expect is_error(send("stranger", shirt_chart), "not_allowed")
-    expect stored_rows("garments").is_empty()
+    expect saved_advice().contains("unknown_garment")
   })
 }
 
@@ -333,6 +344,73 @@ test "a wrong token closes the connection" {
     reply = write_bytes("stranger", "{wrong}\n{shirt_chart}\n", 1s)
     expect is_error(reply.bytes().utf8_lossy(), "bad_token")
     expect reply.is_closed()
-    expect stored_rows("garments").is_empty()
+    expect saved_advice().contains("unknown_garment")
+  })
+}
+
+test "a change whose sync failed is either saved or not, and later changes allow for it" {
+  with_server(() => {
+    expect send("seller", shirt_chart) == ok
+    set_disk_fault(:error)
+    expect is_error(
+      send("seller", shirt_chart.replace("860", "990").replace("940", "995")),
+      "unavailable",
+    )
+    expect ask() == "suggested M chart"
+    set_disk_fault(:ok)
+    wait(10s)
+
+    expect send("seller", shirt_chart) == ok
+    expect ask() == "suggested M chart"
+    power_loss()
+    start([])
+    expect ask(connection: "after") == "suggested M chart"
+  })
+}
+
+test "a checkpoint keeps every change, even one that's waiting for its sync" {
+  with_server(() => {
+    for change in [shirt_chart, stock("L", true)] { expect send("seller", change) == ok }
+    set_disk_fault(:slow(1s))
+
+    // A checkpoint is made once 100 records are five minutes old.
+    report_too_small(320)
+    set_disk_fault(:ok)
+    power_loss()
+    start([])
+    reply = send("after", batch(["shirt"]))
+    expect reply.contains(`"sold_out","size":"L"`) and reply.contains(`"small":320,`)
+  })
+}
+
+// The first start saves a shirt as an earlier release would have.
+fn upgraded_main() -> u8 {
+  save_old_store() catch _ { return 1 }
+  main()
+}
+
+fn save_old_store() {
+  if io.exists("data/state.0") { return }
+  with saved_state.Store = database.open_in("data") {
+    database.upkeep().run(() => database.change(rules.no_caller(), (state, _) => {
+      state.set_chart("shirt", fixtures.shirt_chart)
+      state.set_stock("shirt", "L", true)
+      for i in 0..5 {
+        _ = state.record(fixtures.report("buyer-{i}", "M", :too_small))
+      }
+    }))
+
+    database.close()
+  }
+}
+
+test "what an earlier release saved is taken over, and only once" {
+  settings = ["--listen", "127.0.0.1:8090", "TOKENS=shop:{token}", "DATA=data"]
+  scenarios.run(upgraded_main, settings: settings, () => {
+    expect ask() == "sold_out L buyers"
+    expect send("seller", "{sign_in}\n{stock("L", false)}") == "{ok}\n{ok}"
+    power_loss()
+    start([])
+    expect ask(connection: "after") == "suggested L buyers"
   })
 }

@@ -1,4 +1,5 @@
-// Answers a batch, which asks about all the garments on one shopper's page.
+// Answers a batch, which asks about all the garments on one shopper's page. This is the plain
+// version, which tests compare adviser.stet with.
 import json { Json }
 import ./advice { Item }
 import ./chart { Name }
@@ -9,10 +10,6 @@ pub const max_garments = 1_000
 
 pub data Batch is Json { deadline_ms: Size, shopper: Shopper, garments: List<Name> }
   where garments.size <= max_garments, "may have at most 1000 garments"
-
-// Returns how long before the deadline to stop improving the answers, so that the reply can be
-// written and sent. It's generous for a core that has nothing else to do.
-pub fn Batch.time_to_reply(self) -> Duration { 200us + 2us * @garments.size }
 
 // The item goes by the garment's stock, and by every return of it in the shopper's history.
 spec fn is_sound(state: State, shopper: Shopper, item: Item) -> Bool {

@@ -43,7 +43,7 @@ fn Pair.change_plain(edit self, change: Request) -> Receipt {
 
 // Saves the changes in one record, as two groups.
 pub fn Pair.change(edit self, changes: [Request]) {
-  var draft = Draft(hasher, true)
+  var draft = Draft(hasher, :any)
   middle = changes.size / 2
   receipts =
     draft.add(@fast, group_of(changes[..middle])) + draft.add(@fast, group_of(changes[middle..]))

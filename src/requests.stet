@@ -50,7 +50,11 @@ pub fn Lines.add_usual(edit self, line: [u8]) -> Request? { @add(line, false) }
 // Returns none for a sign-in.
 pub fn Lines.add_checked(edit self, request: protocol.Request) -> Request? {
   if request is :sign_in(_) { return none }
-  @add(json.encode(request), true) else panic("a valid request can be read as it's written")
+
+  // If a Request were encoded by itself, `stet accept` would take it for a type that's saved.
+  listed = json.encode([request])
+  @add(listed.bytes[1..listed.size - 1], true)
+    else panic("a valid request can be read as it's written")
 }
 
 simd fn Lines.add(edit self, line: [u8], is_checked: Bool) -> Request? {

@@ -40,7 +40,7 @@ test "the order of a chart's measurements isn't a change to it" {
 test "when nothing can be saved, only the changes that need no edit succeed" {
   var pair = Pair {}
   pair.change([set_shirt])
-  var draft = Draft(hasher, false)
+  var draft = Draft(hasher, :nothing)
   changes = [
     set_shirt,
     sell_out,
@@ -53,6 +53,10 @@ test "when nothing can be saved, only the changes that need no edit succeed" {
   expect draft.add(pair.fast, group_of(changes))
     == [:ok, :unsaved, :no_verdict, :unsaved, :unsaved, :unknown_garment]
   expect draft.is_empty()
+
+  draft = Draft(hasher, :stock_only)
+  expect draft.add(pair.fast, group_of(changes))
+    == [:ok, :ok, :no_verdict, :unsaved, :unsaved, :unknown_garment]
 }
 
 // `stet accept` doesn't see this format, so this is what keeps old journals readable.
@@ -71,7 +75,7 @@ test "a record's bytes stay as they are" {
     :report(report("c", "M", :too_large)),
   ]
 
-  var draft = Draft(hasher, true)
+  var draft = Draft(hasher, :any)
   _ = draft.add(Shop(hasher), group_of(changes))
   expect codec.hex(draft.record)
     == "01"

@@ -1,18 +1,17 @@
 // Handles one connection. Each line gets one reply, in order.
-import error
 import net
 import tasks
 import server/auth_throttle
 import server/config
 import server/listener
-import server/rules
-import server/saved_state
+import ./adviser { Adviser }
 import ./arrival { Arrivals }
-import ./page { Batch }
-import ./protocol { Advice, Recorded, Reply, max_line_size, refusal }
-import ./state { State, Unknown, database }
-
-const spare_time = 5ms
+import ./draft { Group, Receipt }
+import ./journal
+import ./live { Live }
+import ./output { Output }
+import ./protocol { Recorded, Reply, max_line_size, refusal }
+import ./requests { Batch, Lines }
 
 pub const options: listener.Options = listener.Options {
   idle_timeout: 10m,
@@ -23,69 +22,80 @@ pub const options: listener.Options = listener.Options {
   limits: tasks.Limits { cpu: :per_slice(10s), memory: 64 * max_line_size },
 }
 
-type Session { arrivals: Arrivals, is_signed_in: Bool = false }
+type Session {
+  arrivals: Arrivals,
+  is_signed_in: Bool = false,
+  adviser: Adviser = Adviser(),
+  lines: Lines = Lines {},
+  out: Output = Output {},
+}
 
 pub fn handle_connection(edit connection: listener.Connection, tokens: config.Tokens) {
   // Nothing is saved until this connection has shown a good token.
-  claim before saved_state.Database<State>.change(_, _, _) {
-    auth_throttle.verify_token_text returned :valid(_)
-  }
+  claim before journal.save(_) { auth_throttle.verify_token_text returned :valid(_) }
 
   var session = Session { arrivals: Arrivals(Clock.monotonic()) }
   loop {
     connection.mark_idle()  // A shutdown doesn't wait for a connection that is between requests.
     reply = session.serve_request(edit connection, tokens)
-    text = reply.line()
-    if reply is :advice(_) { session.arrivals.look_ahead(edit connection) }
-    connection.send(text)
+    if reply is some(other) {
+      session.out.add(other.line())
+    } else {
+      session.arrivals.look_ahead(edit connection)
+    }
+
+    connection.send(session.out.bytes[..session.out.size])
+    session.out.size = 0
     connection.flush()  // Otherwise the reply would wait for those to the requests behind it.
-    if reply is :error(problem) and problem.code.closes_connection { return }
+    if reply is some(:error(problem)) and problem.code.closes_connection { return }
   }
 }
 
+// Returns none if it has written advice to `out`.
 fn Session.serve_request(
   edit self,
   edit connection: listener.Connection,
   tokens: config.Tokens,
-) -> Reply {
+) -> Reply? {
   line = @arrivals.read_line(edit connection, max_line_size) catch :too_long {
     connection.skip_line()
     return refusal(:too_long, "a line may have at most {max_line_size} bytes")
   }
 
-  request = protocol.parse(line) catch problem { return :error(problem) }
-  match request {
-    :advise(batch) => @advise(batch)
-    :sign_in(credentials) => @sign_in(connection.socket, credentials.token, tokens)
-    :set_chart(change) => @save(state => {
-      state.set_chart(change.garment, change.chart)
-      :ok
-    })
-    :set_stock(change) => @save(state => {
-      state.set_stock(change.garment, change.size, change.sold_out)
-      :ok
-    })
-    :report(report) => @save(state => :recorded(Recorded { verdict: state.record(report) }))
+  @lines.clear()
+  var request = @lines.add_usual(line)
+  if request is none {
+    checked = protocol.parse(line) catch problem { return :error(problem) }
+    if checked is :sign_in(credentials) {
+      return @sign_in(connection.socket, credentials.token, tokens)
+    }
+
+    @lines.clear()
+    request = @lines.add_checked(checked)
+  }
+
+  match request else panic("only a sign-in has no other form") {
+    // A batch that came after a change would have to wait for the disk.
+    :advise(_) if @is_signed_in =>
+      refusal(:not_allowed, "send batches on a connection that hasn't signed in")
+    :advise(batch) => {
+      @advise(batch)
+      none
+    }
+    :change(_) if not @is_signed_in => refusal(:not_allowed, "sign in before you make a change")
+    :change(change) => reply_for(journal.save(Group { lines: @lines, changes: [change] })[0])
   }
 }
 
-fn Session.advise(self, batch: Batch) -> Reply {
-  // A batch that came after a change would have to wait for the disk.
-  if @is_signed_in {
-    return refusal(:not_allowed, "send batches on a connection that hasn't signed in")
-  }
-
+fn Session.advise(edit self, batch: Batch) {
   deadline = @arrivals.arrived_at + Duration.from_ms(batch.deadline_ms)
-  stop_at = deadline - batch.time_to_reply()
-  items = page.answer(database.state(), batch, () => has_time_until(stop_at))
-  :advice(Advice { items, late: Clock.monotonic() > deadline })
+  Live.answer(edit @adviser, @lines, batch, edit @out, deadline - time_to_reply(batch))
+  adviser.finish_reply(edit @out, Clock.monotonic() > deadline)
 }
 
-// A batch with time to spare lets other connections go first, since theirs may be due sooner.
-fn has_time_until(stop_at: MonotonicTime) -> Bool {
-  if stop_at - Clock.monotonic() > spare_time and not tasks.yield_now() { return false }
-  Clock.monotonic() < stop_at
-}
+// Returns how long before the deadline to stop improving the answers, so that the reply can be
+// written and sent. It's generous for a core that has nothing else to do.
+fn time_to_reply(batch: Batch) -> Duration { 200us + 2us * Int(batch.garments.size) }
 
 fn Session.sign_in(edit self, socket: net.Conn, token: Str, tokens: config.Tokens) -> Reply {
   match auth_throttle.verify_token_text(socket, token, tokens) {
@@ -97,21 +107,16 @@ fn Session.sign_in(edit self, socket: net.Conn, token: Str, tokens: config.Token
   :ok
 }
 
-// Makes a change, and returns its reply once it's on disk.
-fn Session.save(self, apply: pure fn(edit State) -> Reply fails Unknown uses nothing) -> Reply {
-  if not @is_signed_in {
-    return refusal(:not_allowed, "sign in before you make a change")
-  }
-
-  database.change(rules.no_caller(), (state, _) => apply(edit state)) catch e {
-    match e {
-      Unknown(:garment) => refusal(:not_found, "that garment has no chart")
-      Unknown(:size) => refusal(:not_found, "that size isn't on the garment's chart")
-      error.Error(failure) => {
-        Log.line("can't save a change: {failure}")
-        refusal(:unavailable, "the change may not have been saved, so send it again")
-      }
-    }
+fn reply_for(receipt: Receipt) -> Reply {
+  match receipt {
+    :ok => :ok
+    :no_verdict => :recorded(Recorded { verdict: none })
+    :small => :recorded(Recorded { verdict: :small })
+    :true_to_size => :recorded(Recorded { verdict: :true_to_size })
+    :large => :recorded(Recorded { verdict: :large })
+    :unknown_garment => refusal(:not_found, "that garment has no chart")
+    :unknown_size => refusal(:not_found, "that size isn't on the garment's chart")
+    :unsaved => refusal(:unavailable, "the change may not have been saved, so send it again")
   }
 }
 

@@ -1,0 +1,120 @@
+// Saves the seller's changes. All those that are waiting share one record and one sync.
+import cores
+import error
+import io
+import settings
+import tasks
+import server/config
+import server/mailbox
+import server/wal
+import ./draft { Draft, Group, Receipt, Room }
+import ./live { Live }
+import ./names { Hasher }
+import ./old_store
+import ./record
+import ./shop { Shop }
+import ./spelling { padding }
+
+const name = "shop"
+const max_groups_per_record = 64
+const checkpoint_size = 32 << 20  // A start replays this much in about a tenth of a second.
+
+pub locked port Changes = mailbox.Mailbox<Frozen<Group>, List<Receipt>>
+
+// Returns a receipt for each change, once they're on disk and batches can see them.
+pub fn save(take group: Group) -> List<Receipt> {
+  count = group.changes.size
+  mailbox.call(Changes, Frozen.of(group)) catch _ { List.filled(count, Receipt.unsaved) }
+}
+
+// Loads the shop from the folder, and saves changes to it for as long as `serve` runs.
+pub fn run(folder: Path, serve: concurrent fn()) {
+  if settings.bool("DATA_THERE") == true
+      and not io.exists("{folder}/{name}.0")
+      and not old_store.exists(folder) {
+    fail settings.invalid("DATA_THERE", "it's set, but the data folder has no data")
+  }
+
+  hasher = Hasher.random()
+  var shop = Shop(hasher)
+  var log = wal.open(folder, name, saved => shop.replay(saved))
+  is_moving = shop.is_empty() and old_store.exists(folder)
+  if is_moving { shop = old_store.take_over(folder, hasher) }
+  Live.begin(shop)
+  log.set_checkpoint_size(checkpoint_size)
+  log.allow_blocking_syncs()
+
+  with wal.Wal = edit log, Pending = Unapplied {} {
+    tasks.cancel_when(
+      () => {
+        if is_moving and not wal.checkpoint_now() { fail error.unavailable(code: "move_failed") }
+        tasks.cancel_when(
+          // The journal has this thread to itself, so that no batch waits for the disk.
+          () => cores.each(cores.count() + 1, core => if core > 0 { serve() }),
+          () => mailbox.serve_batches(
+            Changes,
+            max_groups_per_record,
+            groups => save_all(groups, hasher),
+          ),
+        )
+      },
+      () => wal.run_writer(dump, record.is_readable),
+    )
+  }
+}
+
+// The record that the log has accepted and the shop doesn't have yet, or else an empty list. The
+// log can't take a record back, so one whose sync has failed stays here until that succeeds.
+type Unapplied { record: List<u8> = [] }
+shared port Pending = Unapplied { put, get, take_out }
+
+fn Unapplied.put(edit self, take written: List<u8>) { @record = written }
+fn Unapplied.get(self) -> List<u8> { @record }
+fn Unapplied.take_out(edit self) -> List<u8> { @record.take() }
+
+fn save_all(groups: [Frozen<Group>], hasher: Hasher) -> List<List<Receipt>> {
+  // A receipt is only right if it allows for all that's in the log.
+  if not catch_up() { return all_unsaved(groups) }
+
+  var draft = Draft(hasher, if config.has_memory_for_growth() { :any } else { :stock_only })
+  receipts = groups.map(group => Live.add_to_draft(edit draft, group))
+  if draft.is_empty() { return receipts }
+
+  _ = wal.write(draft.record) catch e {
+    Log.line("can't save a change: {e}")
+    var refused = Draft(hasher, :nothing)
+    return groups.map(group => Live.add_to_draft(edit refused, group))
+  }
+
+  Pending.put(take draft.record)
+  if catch_up() { receipts } else { all_unsaved(groups) }
+}
+
+// Waits until the log is on disk, and then brings the shop up to date with it.
+fn catch_up() -> Bool {
+  if not wal.wait_synced(wal.last_seq()) { return false }
+  var padded = Pending.take_out()
+  var next: Int? = if padded.is_empty() { none } else { record.first_edit }
+  padded.grow_by(padding, 0)
+  while next is some(at) { next = Live.apply_some(padded, at) }
+  true
+}
+
+fn all_unsaved(groups: [Frozen<Group>]) -> List<List<Receipt>> {
+  Log.line("can't sync the journal")
+  groups.map(group => List.filled(group.changes.size, Receipt.unsaved))
+}
+
+// This never waits, so the shop can't change between its parts.
+fn dump(checkpoint: wal.Checkpoint) -> Bool {
+  var next: Int? = 0
+  while next is some(from) {
+    (part, rest) = Live.dump_some(from)
+    checkpoint.put(part)
+    next = rest
+  }
+
+  pending = Pending.get()
+  if not pending.is_empty() { checkpoint.put(pending) }
+  true
+}
