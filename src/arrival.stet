@@ -1,6 +1,7 @@
 // Reads a connection's lines, and works out when each arrived, since a deadline runs from then.
 import tasks
 import server/listener
+import ./protocol { max_line_size }
 
 const never_woken = tasks.Notify.new()
 
@@ -12,6 +13,12 @@ pub fn Arrivals.new(now: MonotonicTime) -> Arrivals {
 }
 
 fn has_line_waiting(connection: listener.Connection) -> Bool { connection.buffered().has('\n') }
+
+// Returns the input's first line, if all of it is there and it isn't too long.
+pub inline fn next_line(input: [u8]) -> [u8]? {
+  end = try input.find('\n')
+  if end <= max_line_size { input[..end] } else { none }
+}
 
 pub fn Arrivals.read_line(
   edit self,

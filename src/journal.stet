@@ -5,9 +5,9 @@ import io
 import settings
 import tasks
 import server/config
-import server/mailbox
 import server/wal
-import ./draft { Draft, Group, Receipt, Room }
+import ./draft { Draft, Receipt }
+import ./inbox { Submission }
 import ./live { Live }
 import ./names { Hasher }
 import ./old_store
@@ -16,16 +16,7 @@ import ./shop { Shop }
 import ./spelling { padding }
 
 const name = "shop"
-const max_groups_per_record = 64
 const checkpoint_size = 32 << 20  // A start replays this much in about a tenth of a second.
-
-pub locked port Changes = mailbox.Mailbox<Frozen<Group>, List<Receipt>>
-
-// Returns a receipt for each change, once they're on disk and batches can see them.
-pub fn save(take group: Group) -> List<Receipt> {
-  count = group.changes.size
-  mailbox.call(Changes, Frozen.of(group)) catch _ { List.filled(count, Receipt.unsaved) }
-}
 
 // Loads the shop from the folder, and saves changes to it for as long as `serve` runs.
 pub fn run(folder: Path, serve: concurrent fn()) {
@@ -51,11 +42,7 @@ pub fn run(folder: Path, serve: concurrent fn()) {
         tasks.cancel_when(
           // The journal has this thread to itself, so that no batch waits for the disk.
           () => cores.each(cores.count() + 1, core => if core > 0 { serve() }),
-          () => mailbox.serve_batches(
-            Changes,
-            max_groups_per_record,
-            groups => save_all(groups, hasher),
-          ),
+          () => inbox.serve(waiting => save_all(waiting, hasher)),
         )
       },
       () => wal.run_writer(dump, record.is_readable),
@@ -72,22 +59,22 @@ fn Unapplied.put(edit self, take written: List<u8>) { @record = written }
 fn Unapplied.get(self) -> List<u8> { @record }
 fn Unapplied.take_out(edit self) -> List<u8> { @record.take() }
 
-fn save_all(groups: [Frozen<Group>], hasher: Hasher) -> List<List<Receipt>> {
+fn save_all(waiting: [Submission], hasher: Hasher) -> List<List<Receipt>> {
   // A receipt is only right if it allows for all that's in the log.
-  if not catch_up() { return all_unsaved(groups) }
+  if not catch_up() { return all_unsaved(waiting) }
 
   var draft = Draft(hasher, if config.has_memory_for_growth() { :any } else { :stock_only })
-  receipts = groups.map(group => Live.add_to_draft(edit draft, group))
+  receipts = waiting.map(it => Live.add_to_draft(edit draft, it.group))
   if draft.is_empty() { return receipts }
 
   _ = wal.write(draft.record) catch e {
     Log.line("can't save a change: {e}")
     var refused = Draft(hasher, :nothing)
-    return groups.map(group => Live.add_to_draft(edit refused, group))
+    return waiting.map(it => Live.add_to_draft(edit refused, it.group))
   }
 
   Pending.put(take draft.record)
-  if catch_up() { receipts } else { all_unsaved(groups) }
+  if catch_up() { receipts } else { all_unsaved(waiting) }
 }
 
 // Waits until the log is on disk, and then brings the shop up to date with it.
@@ -100,9 +87,9 @@ fn catch_up() -> Bool {
   true
 }
 
-fn all_unsaved(groups: [Frozen<Group>]) -> List<List<Receipt>> {
+fn all_unsaved(waiting: [Submission]) -> List<List<Receipt>> {
   Log.line("can't sync the journal")
-  groups.map(group => List.filled(group.changes.size, Receipt.unsaved))
+  waiting.map(it => List.filled(it.group.changes.size, Receipt.unsaved))
 }
 
 // This never waits, so the shop can't change between its parts.

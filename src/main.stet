@@ -9,7 +9,7 @@ import system
 import tasks
 import server/config
 import server/listener
-import server/mailbox
+import ./inbox
 import ./journal
 import ./live
 import ./talk
@@ -36,7 +36,7 @@ fn main() {
   system.private_file_modes()  // so that this machine's other users can't read what it saves
   options = cli.read<Options>("size-advice")
   tokens = config.tokens_from_env("TOKENS")
-  with live.Live = live.new(), journal.Changes = mailbox.new() {
+  with live.Live = live.new(), inbox.Inbox = inbox.new() {
     journal.run(settings.path("DATA") else "data", () => serve(options.listen, tokens))
   }
 }

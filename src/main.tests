@@ -414,3 +414,61 @@ test "what an earlier release saved is taken over, and only once" {
     expect ask(connection: "after") == "suggested L buyers"
   })
 }
+
+test "changes that are sent together are answered in order, each after those before it" {
+  with_server(() => {
+    lines = [
+      stock("M", true),
+      shirt_chart,
+      report("ann", "M", :too_small),
+      stock("M", true).replace("shirt", `\u0073hirt`),
+      `{"type":"dance"}`,
+      report("bo", "M", :kept),
+      shirt_chart.replace("860", "850"),
+      batch(["shirt"]),
+      report("cy", "S", :kept),
+      "[".repeat(300_000),
+      stock("XL", true),
+      "HELLO",
+      stock("M", false),
+    ]
+
+    replies = send("seller", lines.join("\n")).lines().map(line => {
+      reply = json.parse(line)
+      ["code", "verdict", "type"].filter_map(field => reply.at(field).opt_text())[0]
+    })
+
+    expect replies.join(" ")
+      == "not_found ok small ok bad_request true_to_size ok not_allowed large too_long not_found not_json"
+    expect ask() == "sold_out M chart"
+    expect saved_advice().contains(`"buyers":{"small":0,"true_to_size":0,"large":1}`)
+  })
+}
+
+test "changes that are sent together share a sync" {
+  with_server(() => {
+    expect send("seller", shirt_chart) == ok
+    set_disk_fault(:slow(2s))
+    reports = List.filled_by(300, i => report("buyer-{i}", "M", :too_small))
+    early = write_bytes("seller", reports.join("\n") + "\n", 0s).bytes()
+    wait(10s)
+    expect concat([early, write_bytes("seller", "", 1s).bytes()]).utf8_lossy().count("small") == 300
+  })
+}
+
+test "whatever fails, reports that several sellers send together are kept if they're confirmed" {
+  with_server(() => {
+    expect send("seller", shirt_chart) == ok
+    sizes: List<Name> = ["S", "L"]
+    replies = simulate(() => tasks.map_index(2, i => {
+      reports = List.filled_by(3, j => report("buyer-{i}-{j}", sizes[i], :kept))
+      send("seller-{i}", "{sign_in}\n{reports.join("\n")}")
+    }))
+
+    power_loss()
+    start([])
+    counts = json.parse(send("page", batch(["shirt"]))).at("items").item(0).at("buyers")
+    expect replies[0].count("recorded") <= counts.at("large").int() <= 3
+    expect replies[1].count("recorded") <= counts.at("small").int() <= 3
+  })
+}

@@ -2,6 +2,7 @@
 //
 // Each function writes at `at`, and returns where its text ends. It may overwrite up to a block
 // after that.
+import server/listener
 import ./spelling { padding }
 
 pub const block_size = padding
@@ -16,6 +17,13 @@ pub inline fn Output.make_room(edit self, more: Int) {
 pub fn Output.add(edit self, text: [u8]) {
   @make_room(text.size)
   @size = put(edit @bytes, @size, text)
+}
+
+pub fn Output.send(edit self, edit connection: listener.Connection) {
+  if @size == 0 { return }
+  connection.send(@bytes[..@size])
+  connection.flush()  // Otherwise these would wait for the replies to the requests behind them.
+  @size = 0
 }
 
 pub inline fn put(edit out: [u8], at: Int, text: [u8]) -> Int {

@@ -6,12 +6,12 @@ import server/config
 import server/listener
 import ./adviser { Adviser }
 import ./arrival { Arrivals }
-import ./draft { Group, Receipt }
-import ./journal
+import ./inbox
 import ./live { Live }
 import ./output { Output }
-import ./protocol { Recorded, Reply, max_line_size, refusal }
+import ./protocol { Reply, max_line_size, refusal }
 import ./requests { Batch, Lines }
+import ./seller
 
 pub const options: listener.Options = listener.Options {
   idle_timeout: 10m,
@@ -32,26 +32,19 @@ type Session {
 
 pub fn handle_connection(edit connection: listener.Connection, tokens: config.Tokens) {
   // Nothing is saved until this connection has shown a good token.
-  claim before journal.save(_) { auth_throttle.verify_token_text returned :valid(_) }
+  claim before inbox.Sender.submit(_, _) { auth_throttle.verify_token_text returned :valid(_) }
 
   var session = Session { arrivals: Arrivals(Clock.monotonic()) }
   loop {
     connection.mark_idle()  // A shutdown doesn't wait for a connection that is between requests.
-    reply = session.serve_request(edit connection, tokens)
-    if reply is some(other) {
-      session.out.add(other.line())
-    } else {
-      session.arrivals.look_ahead(edit connection)
-    }
-
-    connection.send(session.out.bytes[..session.out.size])
-    session.out.size = 0
+    reply = session.serve_request(edit connection, tokens) else continue
+    connection.send(reply.line())
     connection.flush()  // Otherwise the reply would wait for those to the requests behind it.
-    if reply is some(:error(problem)) and problem.code.closes_connection { return }
+    if reply is :error(problem) and problem.code.closes_connection { return }
   }
 }
 
-// Returns none if it has written advice to `out`.
+// Returns the reply, unless it has been sent.
 fn Session.serve_request(
   edit self,
   edit connection: listener.Connection,
@@ -80,10 +73,15 @@ fn Session.serve_request(
       refusal(:not_allowed, "send batches on a connection that hasn't signed in")
     :advise(batch) => {
       @advise(batch)
+      @arrivals.look_ahead(edit connection)
+      @out.send(edit connection)
       none
     }
     :change(_) if not @is_signed_in => refusal(:not_allowed, "sign in before you make a change")
-    :change(change) => reply_for(journal.save(Group { lines: @lines, changes: [change] })[0])
+    :change(change) => {
+      seller.save_changes(edit connection, replace(edit @lines, Lines {}), change)
+      none
+    }
   }
 }
 
@@ -105,19 +103,6 @@ fn Session.sign_in(edit self, socket: net.Conn, token: Str, tokens: config.Token
   }
 
   :ok
-}
-
-fn reply_for(receipt: Receipt) -> Reply {
-  match receipt {
-    :ok => :ok
-    :no_verdict => :recorded(Recorded { verdict: none })
-    :small => :recorded(Recorded { verdict: :small })
-    :true_to_size => :recorded(Recorded { verdict: :true_to_size })
-    :large => :recorded(Recorded { verdict: :large })
-    :unknown_garment => refusal(:not_found, "that garment has no chart")
-    :unknown_size => refusal(:not_found, "that size isn't on the garment's chart")
-    :unsaved => refusal(:unavailable, "the change may not have been saved, so send it again")
-  }
 }
 
 pub fn send_goodbye(socket: net.Conn, reason: listener.EndReason) {

@@ -1,0 +1,83 @@
+// Serves a run of changes on one connection. It reads on while earlier ones are being saved, so
+// that many can share a sync.
+import tasks
+import server/listener
+import ./arrival { next_line }
+import ./draft { Group, Receipt }
+import ./inbox { Sender }
+import ./output { Output }
+import ./protocol { Recorded, Reply, refusal }
+import ./requests { Change, Lines }
+
+// How far a connection reads ahead of its replies.
+const max_unanswered_bytes = 512 << 10
+
+fn reply_for(receipt: Receipt) -> Reply {
+  match receipt {
+    :ok => :ok
+    :no_verdict => :recorded(Recorded { verdict: none })
+    :small => :recorded(Recorded { verdict: :small })
+    :true_to_size => :recorded(Recorded { verdict: :true_to_size })
+    :large => :recorded(Recorded { verdict: :large })
+    :unknown_garment => refusal(:not_found, "that garment has no chart")
+    :unknown_size => refusal(:not_found, "that size isn't on the garment's chart")
+    :unsaved => refusal(:unavailable, "the change may not have been saved, so send it again")
+  }
+}
+
+const reply_lines: List<Text> = Receipt.all.map(receipt => reply_for(receipt).line())
+
+// Returns once every change that it has read is answered. `first` was read from `lines`, and a line
+// that's anything but a change in a usual form is left for the caller.
+pub fn save_changes(edit connection: listener.Connection, take lines: Lines, first: Change) {
+  var sender = Sender(), out = Output {}, group = Group { lines, changes: [first] }
+  var is_reading = true, ending: listener.EndReason? = none
+  loop {
+    is_reading = is_reading and gather(edit connection, edit group)
+    if not group.changes.is_empty() { sender.submit(replace(edit group, Group {})) }
+
+    for receipts in sender.take_receipts() {
+      for receipt in receipts { out.add(reply_lines[Int(receipt)]) }
+    }
+
+    out.send(edit connection)
+    if sender.owed_bytes == 0 { break }
+
+    if is_reading and sender.owed_bytes < max_unanswered_bytes {
+      // A client that has closed its sending side is still owed its replies.
+      _ = connection.wait_for_more_input_or(
+        sender.key,
+        forever,
+        () => sender.has_receipts(),
+      ) catch reason {
+        (ending, is_reading) = (reason, false)
+        :input
+      }
+    } else if not sender.key.wait_until(forever, () => sender.has_receipts()) {
+      fail listener.EndReason.aborted
+    }
+  }
+
+  if ending is some(reason) { fail reason }
+}
+
+// Moves the changes that have been received to the group. Returns false if it comes to another
+// line.
+fn gather(edit connection: listener.Connection, edit group: Group) -> Bool {
+  input = connection.buffered()
+  group.lines.text.reserve_exact(input.size + 64)
+  var used = 0, is_usual = true
+  while next_line(input[used..]) is some(line) {
+    some(:change(change)) = group.lines.add_usual(line) else {
+      is_usual = false
+      break
+    }
+
+    group.changes.push(change)
+    used += line.size + 1
+  }
+
+  is_usual = is_usual and input.size - used <= protocol.max_line_size
+  connection.skip(used)
+  is_usual
+}
