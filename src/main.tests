@@ -472,3 +472,26 @@ test "whatever fails, reports that several sellers send together are kept if the
     expect replies[1].count("recorded") <= counts.at("small").int() <= 3
   })
 }
+
+test "batches that are sent together are answered in order, whatever is between them" {
+  with_server(() => {
+    expect send("seller", shirt_chart) == ok
+    lines = [
+      batch(["shirt"], 900),
+      batch(["shirt"], 980) + "\r",
+      batch(["shirt"], 1050).replace("shirt", `\u0073hirt`),
+      stock("M", true),
+      batch(["shirt"], 900, deadline_ms: 0),
+      batch(["shirt"], 980),
+      "HELLO",
+      batch(["shirt"], 1050),
+    ]
+
+    replies = send("page", lines.join("\n")).lines().map(line => {
+      reply = json.parse(line)
+      reply.at("code").opt_text() else reply.at("items").item(0).at("size").text()
+    })
+
+    expect replies.join(" ") == "S M L not_allowed S M not_json"
+  })
+}

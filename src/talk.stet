@@ -5,13 +5,17 @@ import server/auth_throttle
 import server/config
 import server/listener
 import ./adviser { Adviser }
-import ./arrival { Arrivals }
+import ./arrival { Arrivals, next_line }
 import ./inbox
 import ./live { Live }
 import ./output { Output }
 import ./protocol { Reply, max_line_size, refusal }
 import ./requests { Batch, Lines }
 import ./seller
+
+const spare_time = 5ms
+const max_hold = 500us
+const max_held_bytes = 48 << 10
 
 pub const options: listener.Options = listener.Options {
   idle_timeout: 10m,
@@ -72,9 +76,7 @@ fn Session.serve_request(
     :advise(_) if @is_signed_in =>
       refusal(:not_allowed, "send batches on a connection that hasn't signed in")
     :advise(batch) => {
-      @advise(batch)
-      @arrivals.look_ahead(edit connection)
-      @out.send(edit connection)
+      @answer_batches(edit connection, batch)
       none
     }
     :change(_) if not @is_signed_in => refusal(:not_allowed, "sign in before you make a change")
@@ -85,10 +87,29 @@ fn Session.serve_request(
   }
 }
 
-fn Session.advise(edit self, batch: Batch) {
-  deadline = @arrivals.arrived_at + Duration.from_ms(batch.deadline_ms)
-  Live.answer(edit @adviser, @lines, batch, edit @out, deadline - time_to_reply(batch))
-  adviser.finish_reply(edit @out, Clock.monotonic() > deadline)
+// Answers a batch, and then those that are waiting behind it for as long as all have time to spare.
+// Their replies go out in one write, which costs the system far less than one for each.
+fn Session.answer_batches(edit self, edit connection: listener.Connection, first: Batch) {
+  var batch = first, hold_until = Clock.monotonic() + max_hold
+  loop {
+    deadline = @arrivals.arrived_at + Duration.from_ms(batch.deadline_ms)
+    stop_at = deadline - time_to_reply(batch)
+    Live.answer(edit @adviser, @lines, batch, edit @out, stop_at)
+    now = Clock.monotonic()
+    adviser.finish_reply(edit @out, now > deadline)
+
+    hold_until = min(hold_until, stop_at - spare_time)
+    if now >= hold_until or @out.size >= max_held_bytes { break }
+    line = next_line(connection.buffered()) else break
+    @lines.clear()
+    some(:advise(next)) = @lines.add_usual(line) else break
+    connection.skip(line.size + 1)
+    batch = next
+  }
+
+  @arrivals.look_ahead(edit connection)
+  @out.send(edit connection)
+  _ = tasks.yield_now()  // Another connection's batch may be due sooner than this one's next.
 }
 
 // Returns how long before the deadline to stop improving the answers, so that the reply can be
