@@ -10,7 +10,7 @@ import ./shopper { Shopper }
 // `has_time` returns true `turns` times.
 fn Adviser.reply(edit self, shop: Shop, asked: page.Batch, turns: Int) -> Text {
   var lines = Lines {}, out = Output {}, turns_left = turns
-  some(:advise(batch)) = lines.add_checked(:advise(asked)) else panic("that isn't a batch")
+  :advise(batch) = lines.add_checked(:advise(asked)) else panic("that isn't a batch")
   @answer(shop, lines, batch, edit out, () => {
     turns_left -= 1
     turns_left >= 0

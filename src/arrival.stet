@@ -39,3 +39,18 @@ pub fn Arrivals.look_ahead(edit self, edit connection: listener.Connection) {
   _ = connection.wait_for(never_woken, 0s, () => false)
   self = Arrivals { arrived_at: @checked_at, checked_at: now }
 }
+
+// Waits for more input or for `is_done`, while replies are owed and no line is waiting. New lines
+// are dated as in `look_ahead`.
+pub fn Arrivals.read_more_or(
+  edit self,
+  edit connection: listener.Connection,
+  key: tasks.Notify,
+  is_done: concurrent nonblocking fn() -> Bool,
+) {
+  size = connection.buffered_size()
+  _ = connection.wait_for_more_input_or(key, forever, is_done)
+  if connection.buffered_size() > size {
+    self = Arrivals { arrived_at: @checked_at, checked_at: Clock.monotonic() }
+  }
+}

@@ -9,6 +9,7 @@ import system
 import tasks
 import server/config
 import server/listener
+import ./helpers
 import ./inbox
 import ./journal
 import ./live
@@ -36,7 +37,12 @@ fn main() {
   system.private_file_modes()  // so that this machine's other users can't read what it saves
   options = cli.read<Options>("size-advice")
   tokens = config.tokens_from_env("TOKENS")
-  with live.Live = live.new(), inbox.Inbox = inbox.new() {
-    journal.run(settings.path("DATA") else "data", () => serve(options.listen, tokens))
+  with live.Live = live.new(), inbox.Inbox = inbox.new(), helpers.Jobs = helpers.new() {
+    journal.run(settings.path("DATA") else "data", () => {
+      tasks.cancel_when(
+        () => serve(options.listen, tokens),
+        () => helpers.help(talk.options.limits),
+      )
+    })
   }
 }

@@ -5,7 +5,7 @@ import tasks
 import server/rules
 import server/saved_state
 import server/scenarios {
-  checkpoint, power_loss, send_sigterm, set_disk_fault, start, wait, write_bytes,
+  checkpoint, power_loss, send_sigterm, set_disk_fault, start, wait, write_bytes, write_bytes_until,
 }
 import ./chart { Name }
 import ./fixtures
@@ -493,5 +493,55 @@ test "batches that are sent together are answered in order, whatever is between 
     })
 
     expect replies.join(" ") == "S M L not_allowed S M not_json"
+  })
+}
+
+// Each is 2 KB, and asks about a garment that's named for its place in the backlog.
+fn backlog(count: Int, deadline_ms: Int = 60_000) -> List<Text> {
+  List.filled_by(count, i => " ".repeat(2_000) + batch(["{i}", "shirt"], deadline_ms: deadline_ms))
+}
+
+fn first_garment(reply: Str) -> Text {
+  parsed = json.parse(reply)
+  parsed.at("code").opt_text() else parsed.at("items").item(0).at("garment").text()
+}
+
+test "backlogs that other cores help with are answered in order, up to a line that isn't JSON" {
+  with_server(() => {
+    expect send("seller", shirt_chart) == ok
+    var lines = backlog(120), expected = List<Text>.filled_by(101, i => "{i}")
+    (lines[40], expected[40]) = (`{"garments":[]}`, "bad_request")
+    (lines[60], expected[60]) = (stock("M", true), "not_allowed")
+    (lines[100], expected[100]) = ("]}", "not_json")
+
+    simulate(only: [], () => tasks.each_index(2, i => {
+      replies =
+        write_bytes_until("page-{i}", lines.join("\n") + "\n", 10s, reply => reply.is_closed())
+      expect replies.bytes().utf8_lossy().lines().map(reply => first_garment(reply)) == expected
+    }))
+  })
+}
+
+test "a connection can sign in behind a backlog" {
+  with_server(() => {
+    replies =
+      send("both", (backlog(60) + [sign_in, shirt_chart, batch(["hat"])]).join("\n")).lines()
+    expect first_garment(replies[59]) == "59"
+    expect replies[60] == ok and replies[61] == ok and is_error(replies[62], "not_allowed")
+  })
+}
+
+test "a reply that a helper had ready says so if it's late by its turn" {
+  with_server(() => {
+    expect send("seller", shirt_chart) == ok
+    large = batch(List.filled_by(1000, i => "{i}"))
+    lines = backlog(20) + [large, large, large] + backlog(10, 500)
+    var replies = write_bytes("page", lines.join("\n") + "\n", 0s).bytes()
+    wait(1s)
+    replies += write_bytes("page", "", 1s).bytes()
+
+    for reply in replies.utf8_lossy().lines()[23..33] {
+      expect reply.ends_with(`"cut_short":true}],"late":true}`)
+    }
   })
 }

@@ -21,8 +21,7 @@ pub fn Output.add(edit self, text: [u8]) {
 
 pub fn Output.send(edit self, edit connection: listener.Connection) {
   if @size == 0 { return }
-  connection.send(@bytes[..@size])
-  connection.flush()  // Otherwise these would wait for the replies to the requests behind them.
+  connection.send_while_reading(@bytes[..@size], 0)  // Unlike `send`, this makes no copy.
   @size = 0
 }
 

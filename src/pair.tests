@@ -19,7 +19,7 @@ pub data Pair { fast: Shop = Shop(hasher), plain: State = State.new() }
 pub fn group_of(changes: [Request]) -> Group {
   var group = Group {}
   for request in changes {
-    some(:change(change)) = group.lines.add_checked(request) else panic("that isn't a change")
+    :change(change) = group.lines.add_checked(request) else panic("that isn't a change")
     group.changes.push(change)
   }
 

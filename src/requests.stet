@@ -25,7 +25,7 @@ pub data SetStock { garment: Span, size: Span, sold_out: Bool }
 pub data Report { buyer: Span, body: Span, purchase: Purchase }
 
 pub type Change = set_chart(SetChart) | set_stock(SetStock) | report(Report)
-pub type Request = advise(Batch) | change(Change)
+pub type Request = advise(Batch) | change(Change) | sign_in(Text)
 
 // Some lines, and the lists that were read from them. Every name is a part of `text`.
 pub data Lines {
@@ -36,7 +36,7 @@ pub data Lines {
   packed_charts: List<u8> = [],
 }
 
-pub fn Lines.clear(edit self) {
+fn Lines.clear(edit self) {
   @text.clear()
   @measurements.clear()
   @purchases.clear()
@@ -44,12 +44,19 @@ pub fn Lines.clear(edit self) {
   @packed_charts.clear()
 }
 
+// Forgets the earlier lines, and reads one in any form.
+pub fn Lines.read(edit self, line: [u8]) -> Request fails protocol.Problem {
+  @clear()
+  if @add_usual(line) is some(request) { return request }
+  @clear()
+  @add_checked(protocol.parse(line))
+}
+
 // Returns none unless the line is a valid batch or change, in a usual form.
 pub fn Lines.add_usual(edit self, line: [u8]) -> Request? { @add(line, false) }
 
-// Returns none for a sign-in.
-pub fn Lines.add_checked(edit self, request: protocol.Request) -> Request? {
-  if request is :sign_in(_) { return none }
+pub fn Lines.add_checked(edit self, request: protocol.Request) -> Request {
+  if request is :sign_in(credentials) { return :sign_in(credentials.token) }
 
   // If a Request were encoded by itself, `stet accept` would take it for a type that's saved.
   listed = json.encode([request])

@@ -48,6 +48,7 @@ fn Lines.plain(self, request: Request) -> protocol.Request {
       },
       garments: it.garments.of(@garments).map(name => @name(name)),
     })
+    :sign_in(token) => :sign_in(protocol.SignIn { token })
     :change(:report(it)) => :report(buyers.Report {
       buyer: @name(it.buyer),
       body_mm: @body(it.body),
@@ -73,11 +74,8 @@ fn compare(line: [u8]) -> Bool {
   }
 
   checked = lines.add_checked(expected)
-  expect (checked is none) == (expected is :sign_in(_))
-  for request in [usual, checked] {
-    if request is some(found) { expect lines.plain(found) == expected }
-  }
-
+  expect lines.plain(checked) == expected
+  if usual is some(request) { expect lines.plain(request) == expected }
   usual is not none
 }
 

@@ -33,7 +33,7 @@ pub fn save_changes(edit connection: listener.Connection, take lines: Lines, fir
   var sender = Sender(), out = Output {}, group = Group { lines, changes: [first] }
   var is_reading = true, ending: listener.EndReason? = none
   loop {
-    is_reading = is_reading and gather(edit connection, edit group)
+    is_reading = is_reading and gather(edit connection, edit group) and not listener.is_draining()
     if not group.changes.is_empty() { sender.submit(replace(edit group, Group {})) }
 
     for receipts in sender.take_receipts() {

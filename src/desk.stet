@@ -1,0 +1,61 @@
+// Answers the lines that a connection has sent without signing in, each by its deadline.
+import ./adviser { Adviser }
+import ./live { Live }
+import ./output { Output }
+import ./protocol { Reply, refusal }
+import ./requests { Batch, Lines }
+
+// Replies are written together, which costs the system far less than a write for each. But none is
+// held unless it has `spare_time`, or behind a large one.
+const spare_time = 5ms
+const max_held_bytes = 128 << 10
+const large_reply_size = 32 << 10
+
+// Lines that arrived together, each with its newline. None is a sign-in.
+pub data Run { text: List<u8> = [], arrived_at: MonotonicTime }
+
+// Describes some replies. `end` is where their lines end in the run. Once `true_until` has passed,
+// one of them would be wrong to say that it isn't late.
+pub data Progress { end: Int, true_until: MonotonicTime? = none, closes_connection: Bool = false }
+
+// What's used again from one batch to the next.
+pub type Desk { adviser: Adviser = Adviser(), lines: Lines = Lines {} }
+
+pub fn Desk.new() -> Desk { Desk {} }
+
+// Adds replies to `out` for the lines that begin at `from`, until it's time to send them.
+pub fn Desk.answer_some(edit self, run: Run, from: Int, edit out: Output) -> Progress {
+  var progress = Progress { end: from }
+  while progress.end < run.text.size and out.size < max_held_bytes {
+    (line, _) = run.text[progress.end..].cut('\n')
+    progress.end += line.size + 1
+    request = @lines.read(line) catch problem {
+      out.add(Reply.error(problem).line())
+      return Progress { ..progress, closes_connection: problem.code.closes_connection }
+    }
+
+    :advise(batch) = request else {
+      out.add(refusal(:not_allowed, "sign in before you make a change").line())
+      return progress
+    }
+
+    start = out.size
+    deadline = run.arrived_at + Duration.from_ms(batch.deadline_ms)
+    stop_at = deadline - time_to_reply(batch)
+    Live.answer(edit @adviser, @lines, batch, edit out, stop_at)
+    now = Clock.monotonic()
+    adviser.finish_reply(edit out, now > deadline)
+
+    if now <= deadline {
+      progress.true_until = min(progress.true_until else deadline, deadline)
+    }
+
+    if stop_at - now < spare_time or out.size - start >= large_reply_size { break }
+  }
+
+  progress
+}
+
+// Returns how long before the deadline to stop improving the answers, so that the reply can be
+// written and sent. It's generous for a core that has nothing else to do.
+fn time_to_reply(batch: Batch) -> Duration { 200us + 2us * Int(batch.garments.size) }

@@ -1,0 +1,118 @@
+// Lets any core that's free answer part of a connection's backlog.
+import tasks
+import ./desk { Desk, Progress, Run }
+import ./output { Output }
+
+const queued = tasks.Notify.new()
+
+// Replies for one write. A run's pieces may stop short of its end, if its helper was stopped.
+pub data Piece { bytes: Frozen<List<u8>>, progress: Progress }
+data Answer { pieces: List<Piece> = [], is_finished: Bool = false }
+
+data Job { client: tasks.Notify, number: Int, run: Frozen<Run> }
+
+pub locked port Jobs = Board {
+  open,
+  close,
+  post,
+  claim_job,
+  add_piece,
+  finish,
+  is_finished,
+  collect,
+}
+
+pub type Board { jobs: Deque<Job> = Deque(), answers: Map<tasks.Notify, Map<Int, Answer>> = Map() }
+
+pub fn new() -> Board { Board {} }
+
+fn Board.open(edit self, client: tasks.Notify) { @answers[client] = Map() }
+fn Board.close(edit self, client: tasks.Notify) { @answers.swap_remove(client) }
+
+fn Board.post(edit self, take job: Job) {
+  @jobs.push_back(job)
+  queued.wake_all()
+}
+
+fn Board.claim_job(edit self) -> Job? { @jobs.pop_front() }
+
+// The bytes are frozen here, where that copies them once. A helper would copy them twice.
+fn Board.add_piece(edit self, client: tasks.Notify, number: Int, bytes: [u8], progress: Progress) {
+  edit own = @answers.get(client) else return
+  edit answer = own.get_or_insert(number, Answer {})
+  answer.pieces.push(Piece { bytes: Frozen.of(bytes.list()), progress })
+}
+
+fn Board.finish(edit self, client: tasks.Notify, number: Int) {
+  edit own = @answers.get(client) else return
+  own.get_or_insert(number, Answer {}).is_finished = true
+  client.wake_all()
+}
+
+fn Board.is_finished(self, client: tasks.Notify, number: Int) -> Bool {
+  @answers.get(client)?.get(number)?.is_finished == true
+}
+
+fn Board.collect(edit self, client: tasks.Notify, number: Int) -> List<Piece>? {
+  if not @is_finished(client, number) { return none }
+  @answers[client].swap_remove(number)?.pieces
+}
+
+// Does jobs until it's canceled. Every core that has connections has to run this.
+pub fn help(limits: tasks.Limits) {
+  // A panic mustn't end the server. The connection does what's left, and so ends only itself.
+  loop {
+    tasks.isolated(limits: limits, count_frozen: false, do_jobs) catch tasks.StopReport(_) {}
+    if tasks.sleep(1ms) is not :woke { return }
+  }
+}
+
+// However a job ends, its client is told.
+unique type Claim { client: tasks.Notify, number: Int } cleanup Jobs.finish(client, number)
+
+fn do_jobs() {
+  var desk = Desk(), out = Output {}
+  while queued.wait_for_item(() => Jobs.claim_job()) is :ok(job) {
+    do_job(Claim { client: job.client, number: job.number }, job.run, edit desk, edit out)
+    _ = tasks.yield_now()
+  }
+}
+
+fn do_job(take job: Claim, run: Run, edit desk: Desk, edit out: Output) {
+  var at = 0
+  while at < run.text.size {
+    progress = desk.answer_some(run, at, edit out)
+    Jobs.add_piece(job.client, job.number, out.bytes[..out.size], progress)
+    (at, out.size) = (progress.end, 0)
+  }
+}
+
+// One connection's runs, in order. `key` is woken when one of them is finished.
+pub unique type Client {
+  pub readonly key: tasks.Notify,
+  runs: Deque<Frozen<Run>> = Deque(),
+  first_number: Int = 0,
+} cleanup Jobs.close(key)
+
+pub fn Client.new() -> Client {
+  client = Client { key: tasks.Notify.new() }
+  Jobs.open(client.key)
+  client
+}
+
+pub fn Client.run_count(self) -> Size { @runs.size }
+
+pub fn Client.post(edit self, run: Run) {
+  frozen = Frozen.of(run)
+  Jobs.post(Job { client: @key, number: @first_number + @runs.size, run: frozen })
+  @runs.push_back(frozen)
+}
+
+pub fn Client.is_next_finished(self) -> Bool { Jobs.is_finished(@key, @first_number) }
+
+// Returns the oldest run and its replies, if they're ready.
+pub fn Client.take_next(edit self) -> (Frozen<Run>, List<Piece>)? {
+  pieces = try Jobs.collect(@key, @first_number)
+  @first_number += 1
+  (@runs.pop_front() else panic("only a run that was posted is finished"), pieces)
+}

@@ -1,0 +1,117 @@
+// Serves the batches on one connection. If there's a backlog, other cores help with it.
+import cores
+import tasks
+import server/listener
+import ./arrival { Arrivals, next_line }
+import ./desk { Desk, Run }
+import ./helpers { Client, Piece }
+import ./output { Output }
+import ./protocol
+
+// A run of this many bytes takes long enough to be worth another core's waking up.
+const run_size = 16 << 10
+const max_runs_ahead = 8
+
+// A line that passes may be anything but a valid sign-in, which has neither a list nor this field.
+pub fn looks_like_batch(line: [u8]) -> Bool { line.ends_with("]}") or line.contains(`"garments":`) }
+
+pub type Pages {
+  pub arrivals: Arrivals,
+  desk: Desk = Desk(),
+  out: Output = Output {},
+  is_closing: Bool = false,
+}
+
+pub fn Pages.new() -> Pages { Pages { arrivals: Arrivals(Clock.monotonic()) } }
+
+// Answers `first`, which mustn't be a sign-in, and the batches that are waiting behind it. Returns
+// false if a reply has closed the connection.
+pub fn Pages.serve(edit self, edit connection: listener.Connection, take first: List<u8>) -> Bool {
+  var run = Run { text: first, arrived_at: @arrivals.arrived_at }
+  run.text.push('\n')
+  _ = gather(edit connection, edit run)
+  if connection.buffered_size() < run_size or cores.count() == 1 {
+    @answer_here(edit connection, run, 0)
+  } else {
+    @serve_backlog(edit connection, run)
+  }
+
+  not @is_closing
+}
+
+// Moves waiting batches to the run until it's full. Returns false if it comes to another line.
+fn gather(edit connection: listener.Connection, edit run: Run) -> Bool {
+  input = connection.buffered()
+  var used = 0, has_other = false
+  while run.text.size + used < run_size {
+    line = next_line(input[used..]) else {
+      has_other = input.size - used > protocol.max_line_size
+      break
+    }
+
+    has_other = not looks_like_batch(line)
+    if has_other { break }
+    used += line.size + 1
+  }
+
+  run.text.extend(input[..used])
+  connection.skip(used)
+  not has_other
+}
+
+fn Pages.answer_here(edit self, edit connection: listener.Connection, run: Run, from: Int) {
+  var at = from
+  while at < run.text.size and not @is_closing {
+    progress = @desk.answer_some(run, at, edit @out)
+    @arrivals.look_ahead(edit connection)
+    @out.send(edit connection)
+    (at, @is_closing) = (progress.end, progress.closes_connection)
+    _ = tasks.yield_now()  // Another connection's batch may be due sooner than this one's next.
+  }
+}
+
+fn Pages.serve_backlog(edit self, edit connection: listener.Connection, first: Run) {
+  var client = Client(), is_reading = true, ending: listener.EndReason? = none
+  client.post(first)
+  loop {
+    while is_reading and client.run_count() < max_runs_ahead {
+      var run = Run { arrived_at: @arrivals.arrived_at }
+      is_reading = gather(edit connection, edit run) and not listener.is_draining()
+      if run.text.is_empty() { break }
+      client.post(run)
+    }
+
+    if client.run_count() == 0 { break }
+    if client.take_next() is some((run, pieces)) {
+      @send_pieces(edit connection, run, pieces)
+      if @is_closing { return }
+    } else if is_reading and client.run_count() < max_runs_ahead {
+      // A client that has closed its sending side is still owed its replies.
+      @arrivals.read_more_or(
+        edit connection,
+        client.key,
+        () => client.is_next_finished(),
+      ) catch reason {
+        (ending, is_reading) = (reason, false)
+      }
+    } else if not client.key.wait_until(forever, () => client.is_next_finished()) {
+      fail listener.EndReason.aborted
+    }
+  }
+
+  if ending is some(reason) { fail reason }
+}
+
+fn Pages.send_pieces(edit self, edit connection: listener.Connection, run: Run, pieces: [Piece]) {
+  var at = 0
+  for piece in pieces {
+    // A reply that has become late while it waited its turn is worked out again.
+    if piece.progress.true_until is some(limit) and Clock.monotonic() > limit { break }
+    @arrivals.look_ahead(edit connection)
+    connection.send_while_reading(piece.bytes.value, 0)  // Unlike `send`, this makes no copy.
+    (at, @is_closing) = (piece.progress.end, piece.progress.closes_connection)
+    if @is_closing { return }
+  }
+
+  @answer_here(edit connection, run, at)
+}
