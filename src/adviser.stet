@@ -6,7 +6,7 @@ import ./garment { Garment }
 import ./output { Output, Phrase, put, put_count, put_phrase, put_start }
 import ./requests { Batch, Lines, Purchase }
 import ./shop { Shop }
-import ./spelling { Span }
+import ./spelling { Span, SpelledSize }
 import ./votes { Ballot }
 
 // Reading the clock takes longer than counting a garment's buyers.
@@ -14,6 +14,9 @@ const items_per_time_check = 64
 
 // The most that an item takes in a reply, apart from its names.
 const max_item_size = 200
+
+// An item is written in a window that any item would fit, so that each write needn't be checked.
+const window_size = 2048
 
 // What's known of one garment on the page. `low`, `high` and `kept` are as in `shopper.Experience`.
 data Item {
@@ -63,7 +66,7 @@ pub inline fn Adviser.answer(
   }
 
   out.add(`{"type":"advice","items":[`)
-  out.make_room(room)
+  out.make_room(room + window_size)
   var counts_buyers = true
   for items in @items.chunks(items_per_time_check) {
     counts_buyers = counts_buyers and has_time()
@@ -108,16 +111,17 @@ simd fn Adviser.list_items(edit self, catalog: Catalog, text: [u8], page: [Span]
 // Returns the most that the items can take in the reply.
 simd fn Adviser.compare_charts(edit self, catalog: Catalog, text: [u8]) -> Int {
   // Each loop fetches what the next one reads, so that the waits for memory overlap.
+  for item in @items {
+    number = catalog.names.guess(item.hash)
+    catalog.garments.prefetch(number)
+  }
+
   var room = 0
   for edit item in @items {
     room += max_item_size + item.name.size
     number = catalog.names.find_hashed(text, item.name, item.hash) else continue
     item.number = u32(number)
-    catalog.garments.prefetch(number)
-  }
-
-  for item in @items {
-    if item.number is some(number) { catalog.garments[number].prefetch() }
+    catalog.garments[number].prefetch()
   }
 
   for edit item in @items {
@@ -164,18 +168,19 @@ simd fn put_items(
   ballot: Ballot,
   counts_buyers: Bool,
 ) -> Int {
-  var at = start
+  var end = start
   for item in items {
-    at = put(edit out, at, `{"garment":"`)
-    at = put_start(edit out, at, text[item.name.at..], item.name.size)
-    at = if item.number is some(number) {
-      put_advice(edit out, at, item, garments[number], ballot, counts_buyers)
+    edit window = out[end..end + window_size]
+    var at = put(edit window, 0, `{"garment":"`)
+    at = put_start(edit window, at, text[item.name.at..], SpelledSize(item.name.size))
+    end += if item.number is some(number) {
+      put_advice(edit window, at, item, garments[number], ballot, counts_buyers)
     } else {
-      put(edit out, at, `","status":"unknown_garment","cut_short":false},`)
+      put(edit window, at, `","status":"unknown_garment","cut_short":false},`)
     }
   }
 
-  at
+  end
 }
 
 // A position that's off the chart means that no size fits.
@@ -252,10 +257,10 @@ inline fn put_advice(
   }
 
   at = put(edit out, at, `","buyers":{"small":`)
-  at = put_count(edit out, at, tally.small)
+  at = put_count(edit out, at, u32(tally.small))
   at = put(edit out, at, `,"true_to_size":`)
-  at = put_count(edit out, at, tally.true_to_size)
+  at = put_count(edit out, at, u32(tally.true_to_size))
   at = put(edit out, at, `,"large":`)
-  at = put_count(edit out, at, tally.large)
+  at = put_count(edit out, at, u32(tally.large))
   put(edit out, at, `},"cut_short":false},`)
 }

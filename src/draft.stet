@@ -8,8 +8,6 @@ import ./shop { Shop }
 import ./spelling { Span }
 import ./votes { max_editions }
 
-const prefetch_distance = 6
-
 // Changes that came one after another on a connection.
 pub data Group { lines: Lines = Lines {}, changes: List<Change> = [] }
 
@@ -57,21 +55,25 @@ inline fn garment_of(change: Change) -> Span {
   }
 }
 
+// Each pass fetches what the next one reads, so that the waits for memory overlap.
+inline fn look_up(catalog: Catalog, text: [u8], changes: [Change]) -> List<Int?> {
+  hashes = changes.map(change => catalog.names.hasher.hash(text, garment_of(change)))
+  for hash in hashes { catalog.names.prefetch(hash) }
+  for hash in hashes { catalog.garments.prefetch(catalog.names.guess(hash)) }
+  List.filled_by(changes.size, i => {
+    number = try catalog.names.find_hashed(text, garment_of(changes[i]), hashes[i])
+    catalog.garments[number].prefetch()
+    number
+  })
+}
+
 // Returns a receipt for each change, which holds once the record is on disk.
 pub simd fn Draft.add(edit self, shop: Shop, group: Group) -> List<Receipt> {
   text = group.lines.text[..]
-  garments = shop.catalog.garments[..]
-  var numbers = List<Int?>(), receipts = List<Receipt>()
-  numbers.reserve(group.changes.size)
+  numbers = look_up(shop.catalog, text, group.changes)
+  var receipts = List<Receipt>()
   receipts.reserve(group.changes.size)
-  for change in group.changes {
-    numbers.push(shop.catalog.names.find(text, garment_of(change)))
-  }
-
   for i, change in group.changes {
-    if numbers.get(i + 2 * prefetch_distance) is some(some(later)) { garments.prefetch(later) }
-    if numbers.get(i + prefetch_distance) is some(some(later)) { garments[later].prefetch() }
-
     drafted: Int? = if @numbers.is_empty() {
       none
     } else {

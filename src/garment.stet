@@ -1,4 +1,5 @@
 // A garment's chart, stock and counts, laid out for answering quickly.
+import hint
 import masks
 import ./buyers { Tally, Verdict }
 import ./names { Names }
@@ -6,6 +7,7 @@ import ./packed_chart
 import ./spelling { Span, padding }
 
 const lanes = 16
+const name_size_bits: u16 = 511
 const sold_out_bit: u16 = 1 << 15
 
 // `cells` has three parts, and its numbers take two bytes unless it says otherwise.
@@ -92,33 +94,59 @@ pub fn Garment.packed_chart(self, measures: Names) -> List<u8> {
 pub inline fn Garment.prefetch(self) {
   @cells.prefetch(0)
   @cells.prefetch(64)
-  @cells.prefetch(@slot(@size_count))
+  @cells.prefetch(128)
 }
 
 // Does what `Chart.position_for` does. `body` has a length for each measurement's number, which is
 // 0 if the body lacks it.
 pub inline fn Garment.position_for(self, body: [u16]) -> Int? {
   size_count: Int = @size_count
-  last_row = Int(@measure_count) - 1
-  var passed = 0, known: u16 = 0  // `passed` counts the bounds that some measurement is above.
-  loop {
-    var above: u16 = 0
-    for first in 0..=last_row by 4 {
-      // Repeating the last row changes nothing, and is quicker than stopping there.
-      for j in 0..4 {
-        row = min(first + j, last_row) * row_size(size_count)
-        mm = body[@cells.load_le32(row)]
-        bounds = @cells[row + 4 + 2 * passed..][..2 * lanes]
-        above |= masks.bitmask_x16(k => i16.wrap(bounds.load_le16(2 * k)) < i16.wrap(mm))
-        known |= mm
+
+  // `passed` counts the bounds that some measurement is above.
+  var (above, known) = @compare_rows(body, 0, 0)
+  var passed = (~u32(above)).trailing_zeros()
+  if @measure_count > 4 or size_count >= lanes { (passed, known) = @compare_all_rows(body) }
+  if known == 0 { none } else { min(passed - 1, size_count) }
+}
+
+// Compares a body with four rows, in some of their lanes. Returns a bit for each bound that it's
+// above in any of them, and 0 if it has none of their measurements.
+inline fn Garment.compare_rows(self, body: [u16], first_row: Int, first_lane: Int) -> (u16, u16) {
+  var above = [i16(0); lanes], known: u16 = 0
+
+  // Repeating the last row changes nothing, and is quicker than stopping there.
+  for j in 0..4 {
+    start = min(first_row + j, Int(@measure_count) - 1) * row_size(@size_count)
+    row = @cells[start..start + 4 + 2 * (first_lane + lanes)]
+    mm = body[row.load_le32(0)]
+    for k in 0..lanes {
+      above[k] |= if i16.wrap(row.load_le16(4 + 2 * (first_lane + k))) < i16.wrap(mm) {
+        -1
+      } else {
+        0
       }
     }
 
-    passed += (~u32(above)).trailing_zeros()
-    if above != u16.max_value() or passed > size_count { break }
+    known |= mm
   }
 
-  if known == 0 { none } else { min(passed - 1, size_count) }
+  (masks.bitmask_x16(k => above[k] < 0), known)
+}
+
+simd fn Garment.compare_all_rows(self, body: [u16]) -> (Int, u16) {
+  hint.no_inline()
+  var passed = 0, known: u16 = 0
+  loop {
+    var above: u16 = 0
+    for first_row in 0..Int(@measure_count) by 4 {
+      (bits, mm) = @compare_rows(body, first_row, passed)
+      above |= bits
+      known |= mm
+    }
+
+    passed += (~u32(above)).trailing_zeros()
+    if above != u16.max_value() or passed > @size_count { return (passed, known) }
+  }
 }
 
 inline fn Garment.slot(self, position: Int) -> Int { Int(@slots_at) + position * Int(@slot_size) }
@@ -126,7 +154,7 @@ inline fn Garment.slot(self, position: Int) -> Int { Int(@slots_at) + position *
 // Returns a size's name, followed by at least `padding` other bytes from its start, and its size.
 pub inline fn Garment.padded_size_name(self, position: Int) -> ([u8], Int) {
   slot = @slot(position)
-  (@cells[slot + 2..], Int(@cells.load_le16(slot) & ~sold_out_bit))
+  (@cells[slot + 2..], Int(@cells.load_le16(slot) & name_size_bits))
 }
 
 pub inline fn Garment.size_name(self, position: Int) -> [u8] {
@@ -154,7 +182,7 @@ pub fn Garment.set_stock(edit self, position: Int, is_sold_out: Bool) {
   require 0 <= position < @size_count
 
   slot = @slot(position)
-  name_size = @cells.load_le16(slot) & ~sold_out_bit
+  name_size = @cells.load_le16(slot) & name_size_bits
   @cells.store_le16(slot, if is_sold_out { name_size | sold_out_bit } else { name_size })
 }
 

@@ -36,11 +36,10 @@ fn Board.post(edit self, take job: Job) {
 
 fn Board.claim_job(edit self) -> Job? { @jobs.pop_front() }
 
-// The bytes are frozen here, where that copies them once. A helper would copy them twice.
-fn Board.add_piece(edit self, client: tasks.Notify, number: Int, bytes: [u8], progress: Progress) {
+fn Board.add_piece(edit self, client: tasks.Notify, number: Int, piece: Piece) {
   edit own = @answers.get(client) else return
   edit answer = own.get_or_insert(number, Answer {})
-  answer.pieces.push(Piece { bytes: Frozen.of(bytes.list()), progress })
+  answer.pieces.push(piece)
 }
 
 fn Board.finish(edit self, client: tasks.Notify, number: Int) {
@@ -58,12 +57,20 @@ fn Board.collect(edit self, client: tasks.Notify, number: Int) -> List<Piece>? {
   @answers[client].swap_remove(number)?.pieces
 }
 
+// Freezes bytes with one copy. An isolated call would make two, and the Board would hold its lock.
+shared port Freezer = Copier { freeze }
+type Copier {}
+
+fn Copier.freeze(edit self, bytes: [u8]) -> Frozen<List<u8>> { Frozen.of(bytes.list()) }
+
 // Does jobs until it's canceled. Every core that has connections has to run this.
 pub fn help(limits: tasks.Limits) {
   // A panic mustn't end the server. The connection does what's left, and so ends only itself.
-  loop {
-    tasks.isolated(limits: limits, count_frozen: false, do_jobs) catch tasks.StopReport(_) {}
-    if tasks.sleep(1ms) is not :woke { return }
+  with Freezer = Copier {} {
+    loop {
+      tasks.isolated(limits: limits, count_frozen: false, do_jobs) catch tasks.StopReport(_) {}
+      if tasks.sleep(1ms) is not :woke { return }
+    }
   }
 }
 
@@ -82,7 +89,8 @@ fn do_job(take job: Claim, run: Run, edit desk: Desk, edit out: Output) {
   var at = 0
   while at < run.text.size {
     progress = desk.answer_some(run, at, edit out)
-    Jobs.add_piece(job.client, job.number, out.bytes[..out.size], progress)
+    piece = Piece { bytes: Freezer.freeze(out.bytes[..out.size]), progress }
+    Jobs.add_piece(job.client, job.number, piece)
     (at, out.size) = (progress.end, 0)
   }
 }

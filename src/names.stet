@@ -45,7 +45,7 @@ pub inline fn Hasher.hash(self, text: [u8], name: Span) -> u64 {
 
 pub type Names {
   pub readonly hasher: Hasher,
-  slots: List<u32> = [0; 64],  // Each is 0 or a number plus one, and at least half of them are 0.
+  slots: List<u32> = [0; 256],  // Each is 0 or a number plus one, and at least half of them are 0.
   heads: List<Head> = [],
   text: List<u8> = [0; spelling.padding],
   ends: List<u32> = [0],
@@ -62,6 +62,13 @@ pub inline fn Names.spelling(self, number: Int) -> [u8] { @span(number).of(@text
 inline fn Names.first_slot(self, hash: u64) -> Int { Int(hash >> 1) & (@slots.size - 1) }
 
 pub inline fn Names.prefetch(self, hash: u64) { @slots.prefetch(@first_slot(hash)) }
+
+// Returns what the name's number probably is, or -1, and fetches what it takes to find out.
+pub inline fn Names.guess(self, hash: u64) -> Int {
+  number = Int(@slots[@first_slot(hash)]) - 1
+  @heads.prefetch(number)
+  number
+}
 
 pub inline fn Names.find(self, text: [u8], name: Span) -> Int? {
   @find_hashed(text, name, @hasher.hash(text, name))

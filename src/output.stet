@@ -51,25 +51,36 @@ pub inline fn put_phrase(edit out: [u8], at: Int, phrase: Phrase) -> Int {
   at + phrase.size
 }
 
-pub inline fn put_count(edit out: [u8], at: Int, count: Size) -> Int {
-  if count >= 100_000_000 { return put(edit out, at, "{count}") }
+// Each number's four digits, with zeros in front.
+const four_digits: List<u32> = List.filled_by(10_000, n => n.zero_pad(4).bytes.load_le32(0))
 
-  // This splits a word into two numbers of four digits, then four of two, and then eight of one.
-  fours = u64(count / 10_000) | (u64(count % 10_000) << 32)
-  hundreds = ((fours *% 10_486) >> 20) & 0x7f_0000_007f
-  twos = hundreds | ((fours -% 100 *% hundreds) <<% 16)
-  tens = ((twos *% 103) >> 10) & 0x000f_000f_000f_000f
-  digits = tens | ((twos -% 10 *% tens) <<% 8)
+pub inline fn put_count(edit out: [u8], at: Int, count: u32) -> Int {
+  if count < 10_000 { return put_first_digits(edit out, at, count) }
+  var end = put_first_digits(
+    edit out,
+    at,
+    if count < 100_000_000 { count / 10_000 } else { count / 100_000_000 },
+  )
+  if count >= 100_000_000 {
+    out.store_le32(end, four_digits[count / 10_000 % 10_000])
+    end += 4
+  }
 
-  leading_zeros = (digits | (1 << 56)).trailing_zeros() >> 3
-  out.store_le64(at, (digits | 0x3030_3030_3030_3030) >> (8 * leading_zeros))
-  at + 8 - leading_zeros
+  out.store_le32(end, four_digits[count % 10_000])
+  end + 4
+}
+
+inline fn put_first_digits(edit out: [u8], at: Int, count: u32) -> Int {
+  digits = four_digits[count]
+  leading_zeros = ((digits & 0x0f0f_0f0f) | (1 << 24)).trailing_zeros() >> 3
+  out.store_le32(at, digits >> (8 * leading_zeros))
+  at + 4 - leading_zeros
 }
 
 test "a count is written in decimal" (count: u32, shift: u8) {
   var out = [u8(0); block_size]
   for n in [Int(count), Int(count) >> (shift % 32), 10.pow(shift % 10), 10.pow(shift % 10) - 1] {
-    end = put_count(edit out, 0, n)
+    end = put_count(edit out, 0, u32(n))
     expect out[..end] == "{n}".bytes
   }
 }

@@ -204,11 +204,20 @@ inline fn read_each(
 
 inline fn read_names(edit scanner: Scanner, edit names: List<Span>) -> Span {
   start = names.size
-  read_each(edit scanner, '[', ']', (edit item) => names.push(item.name()))
+  read_each(edit scanner, '[', ']', (edit item) => {
+    if not item.accept_exact(`"`) { fail Unusual {} }
+    loop {
+      names.push(item.rest_of_name())
+      if not item.accept_exact(`","`) { break }
+    }
+
+    item.demand('"')
+  })
+
   Span.between(start, names.size)
 }
 
-inline fn read_mm(edit scanner: Scanner) -> u16 { u16(scanner.number(1, 5_000)) }
+inline fn read_mm(edit scanner: Scanner) -> u16 { scanner.short_number(5_000) }
 
 inline fn Lines.read_body(edit self, edit scanner: Scanner) -> Span {
   start = @measurements.size
@@ -232,7 +241,22 @@ inline fn may_repeat(text: [u8], earlier: [Measurement], name: Span) -> Bool {
   })
 }
 
+// Most purchases are just as `json.encode` would write them, which takes fewer steps to read.
+inline fn read_compact_purchase(edit scanner: Scanner) -> Purchase? {
+  if not scanner.accept_exact(`{"garment":"`) { return none }
+  garment = scanner.rest_of_name()
+  if not scanner.accept_exact(`","size":"`) { return none }
+  size = scanner.rest_of_name()
+  if not scanner.accept_exact(`","outcome":`) { return none }
+  outcome = read_outcome(edit scanner)
+  if scanner.accept('}') { Purchase { garment, size, outcome } } else { none }
+}
+
 inline fn read_purchase(edit scanner: Scanner) -> Purchase {
+  start = scanner.at
+  if read_compact_purchase(edit scanner) is some(purchase) { return purchase }
+  scanner.at = start
+
   var garment: Span? = none, size: Span? = none, outcome: Outcome? = none
   scanner.demand('{')
   loop {

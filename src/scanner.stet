@@ -31,8 +31,7 @@ pub inline fn Scanner.demand(edit self, mark: u8) {
 
 // `word` is shorter than the padding.
 pub inline fn Scanner.accept_word(edit self, word: Str) -> Bool {
-  if @text[@at..@at + word.size] != word.bytes { return false }
-  @at += word.size
+  if not @accept_exact(word) { return false }
   @skip_blanks()
   true
 }
@@ -58,6 +57,22 @@ pub inline fn Scanner.number(edit self, least: Int, most: Int) -> Int {
   value
 }
 
+// Reads a positive number of up to four digits, without a branch on how many.
+pub inline fn Scanner.short_number(edit self, most: Int) -> u16 {
+  block = @text.load_le32(@at) ^ 0x3030_3030
+
+  // A carry only spoils the bytes after one.
+  others = (block | (block +% 0x0606_0606)) & 0xf0f0_f0f0
+  size = masks.first_set_bit(u64(others) | (1 << 32)) >> 3
+  digits = u32.wrap(u64(block) << (32 - 8 * size))
+  pairs = (digits *% 10 +% (digits >> 8)) & 0x00ff_00ff
+  value = (pairs & 0xff) * 100 + (pairs >> 16)
+  if not (1 <= value <= most) or block & 0xff == 0 { fail Unusual {} }
+  @at += size
+  @skip_blanks()
+  u16(value)
+}
+
 pub inline fn Scanner.bool(edit self) -> Bool {
   if @accept_word("true") { return true }
   if @accept_word("false") { return false }
@@ -66,11 +81,26 @@ pub inline fn Scanner.bool(edit self) -> Bool {
 
 pub inline fn Scanner.name(edit self) -> Span {
   if @text[@at] != '"' { fail Unusual {} }
-  start = @at + 1
+  @at += 1
+  name = @rest_of_name()
+  @at += 1
+  @skip_blanks()
+  name
+}
+
+// Passes these exact bytes if they come next, and no blanks after them.
+pub inline fn Scanner.accept_exact(edit self, bytes: Str) -> Bool {
+  if @text[@at..@at + bytes.size] != bytes.bytes { return false }
+  @at += bytes.size
+  true
+}
+
+// Reads from just after a name's opening quote, and stops at its closing one.
+pub inline fn Scanner.rest_of_name(edit self) -> Span {
+  start = @at
   var end = start + masks.first_set_bit(u64(special_bytes(@text[start..start + 32])) | (1 << 32))
   if @text[end] != '"' or end == start { end = end_of_rare_name(@text, start, @is_checked) }
-  @at = end + 1
-  @skip_blanks()
+  @at = end
   Span.between(start, end)
 }
 

@@ -9,6 +9,9 @@ import ./chart { Name }
 // How many bytes have to follow a spelling, so that it can be read in blocks.
 pub const padding = 32
 
+// A name has up to 64 bytes, and each may take six to spell.
+pub type SpelledSize = Int where 0 <= it <= 6 * 64
+
 // Where some bytes or items are in a list.
 pub data Span { at: u32, size: u32 }
 
