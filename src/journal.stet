@@ -1,5 +1,4 @@
 // Saves the seller's changes. All those that are waiting share one record and one sync.
-import cores
 import error
 import io
 import settings
@@ -18,33 +17,52 @@ import ./spelling { padding }
 const name = "shop"
 const checkpoint_size = 32 << 20  // A start replays this much in about a tenth of a second.
 
-// Loads the shop from the folder, and saves changes to it for as long as `serve` runs.
-pub fn run(folder: Path, serve: concurrent fn()) {
-  if settings.bool("DATA_THERE") == true
-      and not io.exists("{folder}/{name}.0")
-      and not old_store.exists(folder) {
-    fail settings.invalid("DATA_THERE", "it's set, but the data folder has no data")
+// If the folder has only an earlier release's store, this begins the journal with what's in that.
+pub fn prepare(folder: Path) {
+  if not old_store.exists(folder) {
+    if settings.bool("DATA_THERE") == true and not io.exists("{folder}/{name}.0") {
+      fail settings.invalid("DATA_THERE", "it's set, but the data folder has no data")
+    }
+
+    return
   }
 
+  var is_empty = true
+  var log = wal.open(folder, name, saved => {
+    if saved.size > record.first_edit { is_empty = false }
+    true
+  })
+
+  // A checkpoint is saved whole or not at all, so after a crash this starts again.
+  shop: Shop? = if is_empty { old_store.take_over(folder, Hasher.random()) } else { none }
+  if shop is none { log.disable_checkpoints() }
+  with wal.Wal = edit log {
+    tasks.cancel_when(
+      () => if is_empty and not wal.checkpoint_now() {
+        fail error.unavailable(code: "move_failed")
+      },
+      () => wal.run_writer(checkpoint => {
+        moved = shop else return false
+        put_parts(checkpoint, from => moved.dump_some(from))
+        true
+      }, record.is_readable),
+    )
+  }
+}
+
+// Loads the shop from the folder, lets the servers start, and saves changes until they have ended.
+// It has to be the owner in `config.run_core_role`, on a core of its own, since it blocks.
+pub fn run(folder: Path) {
   hasher = Hasher.random()
   var shop = Shop(hasher)
   var log = wal.open(folder, name, saved => shop.replay(saved))
-  is_moving = shop.is_empty() and old_store.exists(folder)
-  if is_moving { shop = old_store.take_over(folder, hasher) }
   Live.begin(shop)
   log.set_checkpoint_size(checkpoint_size)
   log.allow_blocking_syncs()
 
   with wal.Wal = edit log, Pending = Unapplied {} {
     tasks.cancel_when(
-      () => {
-        if is_moving and not wal.checkpoint_now() { fail error.unavailable(code: "move_failed") }
-        tasks.cancel_when(
-          // The journal has this thread to itself, so that no batch waits for the disk.
-          () => cores.each(cores.count() + 1, core => if core > 0 { serve() }),
-          () => inbox.serve(waiting => save_all(waiting, hasher)),
-        )
-      },
+      () => config.run_until_servers_exit(() => inbox.serve(waiting => save_all(waiting, hasher))),
       () => wal.run_writer(dump, record.is_readable),
     )
   }
@@ -94,14 +112,17 @@ fn all_unsaved(waiting: [Submission]) -> List<List<Receipt>> {
 
 // This never waits, so the shop can't change between its parts.
 fn dump(checkpoint: wal.Checkpoint) -> Bool {
-  var next: Int? = 0
-  while next is some(from) {
-    (part, rest) = Live.dump_some(from)
-    checkpoint.put(part)
-    next = rest
-  }
-
+  put_parts(checkpoint, from => Live.dump_some(from))
   pending = Pending.get()
   if not pending.is_empty() { checkpoint.put(pending) }
   true
+}
+
+fn put_parts(checkpoint: wal.Checkpoint, dump_some: fn(Int) -> (List<u8>, Int?)) {
+  var next: Int? = 0
+  while next is some(from) {
+    (part, rest) = dump_some(from)
+    checkpoint.put(part)
+    next = rest
+  }
 }

@@ -3,6 +3,7 @@
 // Recommends clothing sizes for a page of garments. README.md describes the protocol.
 
 import cli
+import cores
 import net
 import settings
 import system
@@ -37,12 +38,20 @@ fn main() {
   system.private_file_modes()  // so that this machine's other users can't read what it saves
   options = cli.read<Options>("size-advice")
   tokens = config.tokens_from_env("TOKENS")
+  folder = settings.path("DATA") else "data"
+  journal.prepare(folder)
   with live.Live = live.new(), inbox.Inbox = inbox.new(), helpers.Jobs = helpers.new() {
-    journal.run(settings.path("DATA") else "data", () => {
-      tasks.cancel_when(
-        () => serve(options.listen, tokens),
-        () => helpers.help(talk.options.limits),
-      )
-    })
+    // The journal has a thread to itself, so that no batch waits for the disk.
+    cores.each(
+      cores.count() + 1,
+      _ => config.run_core_role(
+        dedicated: true,
+        () => journal.run(folder),
+        () => tasks.cancel_when(
+          () => serve(options.listen, tokens),
+          () => helpers.help(talk.options.limits),
+        ),
+      ),
+    )
   }
 }

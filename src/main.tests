@@ -415,6 +415,18 @@ test "what an earlier release saved is taken over, and only once" {
   })
 }
 
+test "a crash while an earlier release's data is taken over loses none of it" {
+  settings = ["--listen", "127.0.0.1:8090", "TOKENS=shop:{token}", "DATA=data"]
+  scenarios.run(upgraded_main, settings: settings, () => {
+    send_sigterm()
+    for file in ["shop.0", "shop.1", "shop.end"] { scenarios.remove_file("data/{file}") }
+    simulate(() => start([]))
+    power_loss()
+    start([])
+    expect ask() == "sold_out L buyers"
+  })
+}
+
 test "changes that are sent together are answered in order, each after those before it" {
   with_server(() => {
     lines = [

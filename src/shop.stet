@@ -14,8 +14,6 @@ pub type Shop { pub readonly catalog: Catalog, pub readonly votes: Votes }
 
 pub fn Shop.new(hasher: Hasher) -> Shop { Shop { catalog: Catalog(hasher), votes: Votes(hasher) } }
 
-pub fn Shop.is_empty(self) -> Bool { @catalog.garments.is_empty() }
-
 // Applies some edits of a record that has `padding` after it. Returns where the next one is, if
 // any.
 pub fn Shop.apply_some(edit self, padded: [u8], from: Int) -> Int? {
