@@ -1,5 +1,6 @@
 // Runs the built server with real sockets and a real clock: the largest batch, deadlines that cut a
-// page short, and many clients. It needs the program's path in PROGRAM and a free port in PORT.
+// page short, backlogs and many clients. It needs the program's path in PROGRAM and a free port in
+// PORT.
 import exec
 import json
 import net
@@ -22,6 +23,52 @@ fn exchange(port: net.Port, lines: [Text]) -> List<Text> {
   })
 }
 
+// Sends all the lines at once and closes its sending side, and returns a reply for each.
+fn exchange_in_bulk(port: net.Port, lines: [Text]) -> List<Text> {
+  socket = net.connect("127.0.0.1", port)
+  var connection = listener.wrap_outgoing(socket.id(), 60s)
+  connection.send_while_reading(lines.join("\n") + "\n", 1 << 30)
+  Net.shutdown(socket)
+  lines.map(_ => connection.read_line(1 << 20).utf8_lossy())
+}
+
+// Several sellers and shoppers each send far more than the server reads ahead. Seller `n` reports
+// on garment `n`, and each shopper asks about garments that nobody is reporting on.
+fn check_backlogs(port: net.Port) {
+  _ = tasks.map_index(6, n => if n < 3 { check_seller(port, "g{n}") } else { check_shopper(port) })
+}
+
+fn check_seller(port: net.Port, garment: Str) {
+  reports = List.filled_by(5_000, i => {
+    report = json.object().put("type", "report").put("buyer", "{i}").put("body_mm", body())
+    report.object("purchase", too_small(garment, 100)).finish()
+  })
+
+  replies = exchange_in_bulk(port, [sign_in()] + reports)
+  if not replies[1..].all(reply => reply.contains("small")) { panic("a report was refused") }
+  if not exchange(port, [small_batch(garment)])[0].contains(`"small":5000,`) {
+    panic("a confirmed report wasn't counted")
+  }
+}
+
+fn check_shopper(port: net.Port) {
+  garments = List.filled_by(5_000, i => "g{3 + i % 900}")
+  for i, reply in exchange_in_bulk(port, garments.map(garment => small_batch(garment))) {
+    if not reply.contains("\"{garments[i]}\"," + `"status":"suggested","size":"101"`) {
+      panic("a batch in a backlog got the wrong reply")
+    }
+  }
+}
+
+fn sign_in() -> Text {
+  json.object().put("type", "sign_in").put("token", token).finish()
+}
+
+fn small_batch(garment: Str) -> Text {
+  shopper = `{"body_mm":` + json.encode(body()) + `,"history":[]}`
+  `{"type":"advise","deadline_ms":60000,"shopper":` + shopper + ",\"garments\":[\"{garment}\"]}"
+}
+
 // Every chart gives this body the size "100".
 fn body() -> Map<Text, Int> { Map.of(measurements, name => (name, 2_005)) }
 
@@ -33,7 +80,7 @@ fn add_garment(port: net.Port, garment: Str) {
     .put("fits_mm", Map.of(measurements, name => (name, ranges)))
 
   var lines: List<Text> = [
-    json.object().put("type", "sign_in").put("token", token).finish(),
+    sign_in(),
     json.object().put("type", "set_chart").text("garment", garment).object("chart", chart).finish(),
   ]
 
@@ -101,6 +148,8 @@ fn main() {
   for deadline_ms in 5..60 by 5 { _ = count_improved(port, deadline_ms) }
   counts = tasks.map_index(20, _ => count_improved(port, 60_000))
   if counts.any(count => count != garment_count) { panic("a page was cut short with time left") }
+
+  check_backlogs(port)
 
   if exec.stop(server, :term, 10s) is not :exited(0) { panic("the server didn't stop cleanly") }
 }
