@@ -29,6 +29,7 @@ pub fn Desk.answer_some(edit self, run: Run, from: Int, edit out: Output) -> Pro
   while progress.end < run.text.size and out.size < max_held_bytes {
     (line, _) = run.text[progress.end..].cut('\n')
     progress.end += line.size + 1
+    @lines.clear()
     request = @lines.read(line) catch problem {
       out.add(Reply.error(problem).line())
       return Progress { ..progress, closes_connection: problem.code.closes_connection }

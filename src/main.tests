@@ -457,11 +457,12 @@ test "changes that are sent together are answered in order, each after those bef
   })
 }
 
-test "changes that are sent together share a sync" {
+test "changes that are sent together share a sync, even if their names have escapes" {
   with_server(() => {
     expect send("seller", shirt_chart) == ok
     set_disk_fault(:slow(2s))
-    reports = List.filled_by(300, i => report("buyer-{i}", "M", :too_small))
+    prefix = each("buyer", `"buyer"`)
+    reports = List.filled_by(300, i => report("{prefix}-{i}", "M", :too_small))
     early = write_bytes("seller", reports.join("\n") + "\n", 0s).bytes()
     wait(10s)
     expect concat([early, write_bytes("seller", "", 1s).bytes()]).utf8_lossy().count("small") == 300

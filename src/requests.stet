@@ -36,7 +36,7 @@ pub data Lines {
   packed_charts: List<u8> = [],
 }
 
-fn Lines.clear(edit self) {
+pub fn Lines.clear(edit self) {
   @text.clear()
   @measurements.clear()
   @purchases.clear()
@@ -44,16 +44,13 @@ fn Lines.clear(edit self) {
   @packed_charts.clear()
 }
 
-// Forgets the earlier lines, and reads one in any form.
+// Reads a line in any form.
 pub fn Lines.read(edit self, line: [u8]) -> Request fails protocol.Problem {
-  @clear()
-  if @add_usual(line) is some(request) { return request }
-  @clear()
-  @add_checked(protocol.parse(line))
+  @add_usual(line) else @add_checked(protocol.parse(line))
 }
 
 // Returns none unless the line is a valid batch or change, in a usual form.
-pub fn Lines.add_usual(edit self, line: [u8]) -> Request? { @add(line, false) }
+fn Lines.add_usual(edit self, line: [u8]) -> Request? { @add(line, false) }
 
 pub fn Lines.add_checked(edit self, request: protocol.Request) -> Request {
   if request is :sign_in(credentials) { return :sign_in(credentials.token) }

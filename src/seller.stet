@@ -7,7 +7,7 @@ import ./draft { Group, Receipt }
 import ./inbox { Sender }
 import ./output { Output }
 import ./protocol { Recorded, Reply, refusal }
-import ./requests { Change, Lines }
+import ./requests { Change, Lines, Request }
 
 // How far a connection reads ahead of its replies.
 const max_unanswered_bytes = 512 << 10
@@ -28,7 +28,7 @@ fn reply_for(receipt: Receipt) -> Reply {
 const reply_lines: List<Text> = Receipt.all.map(receipt => reply_for(receipt).line())
 
 // Returns once every change that it has read is answered. `first` was read from `lines`, and a line
-// that's anything but a change in a usual form is left for the caller.
+// that's anything but a valid change is left for the caller.
 pub fn save_changes(edit connection: listener.Connection, take lines: Lines, first: Change) {
   var sender = Sender(), out = Output {}, group = Group { lines, changes: [first] }
   var is_reading = true, ending: listener.EndReason? = none
@@ -41,6 +41,7 @@ pub fn save_changes(edit connection: listener.Connection, take lines: Lines, fir
     }
 
     out.send(edit connection)
+    _ = tasks.yield_now()  // This core may have batches to answer.
     if sender.owed_bytes == 0 { break }
 
     if is_reading and sender.owed_bytes < max_unanswered_bytes {
@@ -66,10 +67,11 @@ pub fn save_changes(edit connection: listener.Connection, take lines: Lines, fir
 fn gather(edit connection: listener.Connection, edit group: Group) -> Bool {
   input = connection.buffered()
   group.lines.text.reserve_exact(input.size + 64)
-  var used = 0, is_usual = true
+  var used = 0, has_only_changes = true
   while next_line(input[used..]) is some(line) {
-    some(:change(change)) = group.lines.add_usual(line) else {
-      is_usual = false
+    request: Request? = group.lines.read(line) catch _ { none }
+    some(:change(change)) = request else {
+      has_only_changes = false
       break
     }
 
@@ -77,7 +79,7 @@ fn gather(edit connection: listener.Connection, edit group: Group) -> Bool {
     used += line.size + 1
   }
 
-  is_usual = is_usual and input.size - used <= protocol.max_line_size
+  has_only_changes = has_only_changes and input.size - used <= protocol.max_line_size
   connection.skip(used)
-  is_usual
+  has_only_changes
 }
