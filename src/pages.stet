@@ -99,6 +99,7 @@ fn Pages.serve_backlog(edit self, edit connection: listener.Connection, first: R
     }
   }
 
+  connection.mark_idle()  // Otherwise an ending would reset the connection, and could lose replies.
   if ending is some(reason) { fail reason }
 }
 

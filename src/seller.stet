@@ -59,6 +59,7 @@ pub fn save_changes(edit connection: listener.Connection, take lines: Lines, fir
     }
   }
 
+  connection.mark_idle()  // Otherwise an ending would reset the connection, and could lose replies.
   if ending is some(reason) { fail reason }
 }
 

@@ -29,7 +29,13 @@ fn exchange_in_bulk(port: net.Port, lines: [Text]) -> List<Text> {
   var connection = listener.wrap_outgoing(socket.id(), 60s)
   connection.send_while_reading(lines.join("\n") + "\n", 1 << 30)
   Net.shutdown(socket)
-  lines.map(_ => connection.read_line(1 << 20).utf8_lossy())
+  replies = lines.map(_ => connection.read_line(1 << 20).utf8_lossy())
+
+  // A reset could lose the last replies on their way.
+  _ = tasks.sleep(100ms)
+  var rest = List<u8>()
+  if Net.read_some(socket, edit rest, 1) is not :closed { panic("a connection didn't end cleanly") }
+  replies
 }
 
 // Several sellers and shoppers each send far more than the server reads ahead. Seller `n` reports
