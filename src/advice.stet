@@ -1,4 +1,5 @@
-// Chooses the size of one garment for one shopper.
+// Chooses the size of one garment for one shopper. This is the plain version, which tests compare
+// adviser.stet with.
 import json { Json }
 import ./buyers { Tally, Verdict }
 import ./chart { Body, Chart, Name }

@@ -1,5 +1,4 @@
 // A garment's chart, stock and counts, laid out for answering quickly.
-import hint
 import masks
 import ./buyers { Tally, Verdict }
 import ./names { Names }
@@ -134,7 +133,6 @@ inline fn Garment.compare_rows(self, body: [u16], first_row: Int, first_lane: In
 }
 
 simd fn Garment.compare_all_rows(self, body: [u16]) -> (Int, u16) {
-  hint.no_inline()
   var passed = 0, known: u16 = 0
   loop {
     var above: u16 = 0

@@ -130,6 +130,11 @@ test "any request is read as it's written" (request: protocol.Request) {
   _ = compare(json.encode(request))
 }
 
+test "so is a chart whose names have escapes" {
+  chart = Chart { sizes: ["S", "\n"], fits_mm: Map.of_pairs([("\"", [(1, 2), (2, 5_000)])]) }
+  _ = compare(json.encode(protocol.Request.set_chart(protocol.SetChart { garment: "a", chart })))
+}
+
 test "a name has 1 to 64 bytes, however it's spelled" {
   size = each(0, 1, 15, 16, 31, 32, 33, 63, 64, 65)
   expect compare(samples[3].replace("shirt", "x".repeat(size))) == (1 <= size <= 64)

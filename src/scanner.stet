@@ -2,7 +2,6 @@
 //
 // It only knows JSON's usual forms, and fails with `Unusual` at anything else, whether or not
 // that's valid. Each method also passes the blanks after its token.
-import hint
 import masks
 import ./spelling { Span }
 
@@ -113,7 +112,6 @@ inline fn special_bytes(block: [u8]) -> u32 {
 
 // Finds the closing quote of a name that's long, or that isn't plain ASCII.
 fn end_of_rare_name(text: [u8], start: Int, is_checked: Bool) -> Int {
-  hint.no_inline()
   var end = start
   loop {
     specials = special_bytes(text[end..end + 32])

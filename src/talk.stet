@@ -26,7 +26,7 @@ type Next = send(Reply) | read_on | close
 
 pub fn handle_connection(edit connection: listener.Connection, tokens: config.Tokens) {
   // Nothing is saved until this connection has shown a good token.
-  claim before inbox.Sender.submit(_, _) { auth_throttle.verify_token_text returned :valid(_) }
+  claim before inbox.Inbox.put_group(_) { auth_throttle.verify_token_text returned :valid(_) }
 
   var session = Session { pages: Pages() }
   loop {
