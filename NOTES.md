@@ -31,6 +31,10 @@
 - Neither end of a chart's ranges may go down from one size to the next. Gaps and overlaps are allowed.
 - A new size is in stock until the seller says otherwise. A sold-out one stays so while it's on the chart.
 - Buyers can move a shopper off the end of a chart, which is `no_size_fits`, but never onto it.
-- The server reads only 64 KB ahead on a connection. Behind a longer backlog, a batch's deadline starts
-  later than its arrival, so `late` can miss it.
+- The server reads only about 200 KB of batches ahead on a connection. Behind a longer backlog, a batch's
+  deadline starts later than its arrival, so `late` can miss it.
+- The time left is looked at once for every 64 garments, so a page is cut short at a multiple of 64.
+- A reply with over 5 ms to spare may wait for those to the next few batches, and go out with them.
+- If a sync fails, all the changes that shared it get `unavailable`, and so do later ones until it works.
+- When memory is nearly full, new charts and verdicts get `unavailable`, and stock can still be changed.
 - A connection that's silent for ten minutes is closed.

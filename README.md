@@ -13,6 +13,11 @@ found small or large. Each answer says what evidence it rests on.
 your own. `DATA` is the folder for charts, stock and buyers' verdicts. There's no TLS, and anyone who
 can connect can ask for advice, so listen on a private network.
 
+The data is a journal, in the files `shop.*`. If the folder has an earlier release's `state.*` files
+instead, the first start copies what's in them, and marks them so that the earlier release won't start
+on them again. After that they're unused, and you can delete them. To be able to go back, copy the
+folder before you upgrade.
+
 In bash, add a shirt and say that its L is sold out:
 
 ```bash
@@ -62,7 +67,8 @@ A connection carries either batches or, after `sign_in`, changes, so a batch nev
 | `report` | `buyer`, `body_mm`, `purchase` | `recorded`, with a `verdict` if it gave one |
 
 A purchase has a `garment`, a `size` and an `outcome`: `kept`, `too_small`, `too_large` or
-`other_return`. A change is confirmed once it's on disk, and is safe to send again.
+`other_return`. A change is confirmed once it's on disk, and is safe to send again. Changes that are
+waiting share one write to the disk, so to load many, send them without waiting for each reply.
 
 A refusal is `{"type":"error","code":…,"message":…}`. After `not_json` or `bad_token` the connection
 closes. It stays open after `bad_request`, `too_long`, `not_allowed`, `not_found` and `unavailable`,
@@ -104,26 +110,44 @@ Every garment always gets steps 1, 3 and 4. Step 2 goes from the top of the page
 reply, and an item that it didn't reach has `cut_short`. The reply has `late` if the answers weren't
 ready by the deadline.
 
-With 200,000 verdicts saved, a page of 48 garments takes about 0.2 ms over loopback. One of 1000 takes
-about 2 ms from the charts alone, and 12 ms in full. With the largest charts and history, the charts
-alone take about 20 ms.
+## Speed
+
+Over loopback, a page of 48 garments takes about 0.04 ms, and one of 1000 about 0.25 ms. With the
+largest charts and history, that's about 2 ms.
+
+`slow/day.py tmp/main` times a busy shop's day. On four cores, which it shares with the server:
+
+| Part | Time |
+|-|-|
+| 20,000 charts and their stock, with up to 1000 awaiting their replies | 0.06 s |
+| A million reports, likewise | 0.7 s |
+| 100,000 batches on one connection, up to 100 at a time, while changes go on | 0.7 s |
+
+The server's memory peaks at about 36 MB. A seller who waits for each reply is limited by the disk,
+to about 9,000 changes a second on that machine.
 
 ## What's proved, and what's tested
 
-These are proved, assuming that the libraries, such as the store, work as they say:
+One rule is proved of the server itself: a connection hands over no change to be saved until it has
+shown a good token.
+
+The rules for choosing a size are written twice. The server runs a fast version, and **that version is
+only tested.** The tests compare its replies, byte for byte, with those of a plain version
+(src/page.stet, src/advice.stet and src/state.stet), on generated charts, changes and batches. These are
+proved of the plain version, assuming that the libraries work as they say:
 
 - Whatever the deadline, a page's answer has an item for every garment. No item names a size that the
   batch's history has as too small for that garment, or a smaller one. The same holds for too large.
 - A size that's named is called sold out exactly if it is, and stock has no effect on which size is chosen
   for a garment.
 - A return for another reason has no effect on a garment's answer, and reporting one changes nothing
-  that's saved.
+  that's recorded.
 - A `chart` answer is the chart's size, and a `buyers` answer is that size shifted by the majority in its
   counts. A `kept` answer is a size that the shopper kept, and a `returned` answer has a return for fit
   behind it.
-- A connection saves nothing until it has shown a good token.
 
-The rest is only tested: finding the chart's size, verdicts and their counts and majority, which kept or
-nearest size is picked, that a garment is given no other garment's purchases, reading and writing JSON,
-stopping at the deadline, and keeping confirmed changes through crashes and power cuts. A machine that
-stalls can miss a deadline. Charts and the limits above are checked as each request is read.
+The rest is only tested too: finding the chart's size, verdicts and their counts and majority, which kept
+or nearest size is picked, that a garment is given no other garment's purchases, reading and writing JSON,
+the order of replies, stopping at the deadline, keeping confirmed changes through crashes and power cuts,
+and taking over an earlier release's data. A machine that stalls can miss a deadline. Charts and the
+limits above are checked as each request is read.
