@@ -269,7 +269,10 @@ test "whatever fails, a confirmed report is kept, and one that's sent again coun
     replies = simulate(() => tasks.map_index(2, i => send("first-{i}", reports[i])))
     for i, reply in replies {
       if not reply.contains("recorded") {
-        expect send("again-{i}", reports[i]).contains("recorded")
+        // A slow sync may outlast the faults, so this reads on through the pause after the sign-in.
+        again =
+          write_bytes_until("again-{i}", "{reports[i]}\n", 10s, it => it.bytes().lines().size == 2)
+        expect again.bytes().contains("recorded")
       }
     }
 
