@@ -1,6 +1,7 @@
 // Lets any core that's free answer part of a connection's backlog.
 import tasks
 import ./desk { Desk, Progress, Run }
+import ./live
 import ./output { Output }
 
 const queued = tasks.Notify.new()
@@ -65,6 +66,8 @@ fn Copier.freeze(edit self, bytes: [u8]) -> Frozen<List<u8>> { Frozen.of(bytes.l
 
 // Does jobs until it's canceled. Every core that has connections has to run this.
 pub fn help(limits: tasks.Limits) {
+  claim never uses live.Live except [live.Live.answer]
+
   // A panic mustn't end the server. The connection does what's left, and so ends only itself.
   with Freezer = Copier {} {
     loop {

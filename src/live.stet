@@ -6,7 +6,7 @@ import ./output { Output }
 import ./requests { Batch, Lines }
 import ./shop { Shop }
 
-// Only the journal may call `begin` and `apply_some`.
+// Only the journal may call anything but `answer`, as main.stet claims.
 pub locked port Live = LiveShop { begin, answer, add_to_draft, apply_some, dump_some }
 
 pub type LiveShop { shop: Shop }

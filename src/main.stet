@@ -16,6 +16,16 @@ import ./journal
 import ./live
 import ./talk
 
+// Only the journal changes the shop or the data folder. Everything else can only ask for advice.
+claim never uses live.Live except [live.Live.answer, journal.run]
+claim never uses files except [journal.prepare, journal.run]
+
+// Only a connection hands over changes, and its own claim says that it has signed in. Only the
+// journal takes them or confirms them.
+claim never uses inbox.Inbox.put_group except [talk.handle_connection]
+claim never uses inbox.Inbox.take_groups except [journal.run]
+claim never uses inbox.Inbox.put_receipts except [journal.run]
+
 data Options is cli.Cli {
   listen: net.Address,  // where clients connect
 }

@@ -5,6 +5,7 @@ import server/auth_throttle
 import server/config
 import server/listener
 import ./inbox
+import ./live
 import ./pages { Pages, looks_like_batch }
 import ./protocol { Reply, max_line_size, refusal }
 import ./requests { Lines }
@@ -27,6 +28,10 @@ type Next = send(Reply) | read_on | close
 pub fn handle_connection(edit connection: listener.Connection, tokens: config.Tokens) {
   // Nothing is saved until this connection has shown a good token.
   claim before inbox.Inbox.put_group(_) { auth_throttle.verify_token_text returned :valid(_) }
+
+  // It has no other way to change the shop, even by calling the journal.
+  claim never uses live.Live except [live.Live.answer]
+  claim never uses files
 
   var session = Session { pages: Pages() }
   loop {
