@@ -77,7 +77,22 @@ fn Unapplied.put(edit self, take written: List<u8>) { @record = written }
 fn Unapplied.get(self) -> List<u8> { @record }
 fn Unapplied.take_out(edit self) -> List<u8> { @record.take() }
 
+spec fn confirms_nothing(receipts: [List<Receipt>]) -> Bool {
+  every group in receipts {
+    every receipt in group { receipt is :unsaved }
+  }
+}
+
 fn save_all(waiting: [Submission], hasher: Hasher) -> List<List<Receipt>> {
+  // A draft with edits is always written and then waited for. If a wait fails, nothing is
+  // confirmed.
+  claim catch_up returned false or Draft.is_empty returned true or wal.write called
+  claim after wal.write(_) returned _ { catch_up called }
+  claim if catch_up returned false { confirms_nothing(result) }
+
+  // The shop only gets a record that the log has accepted.
+  claim before Pending.put(applied) { last wal.write(written) returned _ and written == applied }
+
   // A receipt is only right if it allows for all that's in the log.
   if not catch_up() { return all_unsaved(waiting) }
 
@@ -97,6 +112,10 @@ fn save_all(waiting: [Submission], hasher: Hasher) -> List<List<Receipt>> {
 
 // Waits until the log is on disk, and then brings the shop up to date with it.
 fn catch_up() -> Bool {
+  claim before wal.wait_synced(number) { last wal.last_seq returned newest and number == newest }
+  claim before Live.apply_some(_, _) { wal.wait_synced returned true }
+  claim result == wal.wait_synced returned true
+
   if not wal.wait_synced(wal.last_seq()) { return false }
   var padded = Pending.take_out()
   var next: Int? = if padded.is_empty() { none } else { record.first_edit }
@@ -106,6 +125,8 @@ fn catch_up() -> Bool {
 }
 
 fn all_unsaved(waiting: [Submission]) -> List<List<Receipt>> {
+  claim confirms_nothing(result)
+
   Log.line("can't sync the journal")
   waiting.map(it => List.filled(it.group.changes.size, Receipt.unsaved))
 }
