@@ -7,6 +7,10 @@
   that were too small holds for the returns in that batch. The caller has to send them every time.
 - **What if a deadline is too short even for the charts?** The charts are compared anyway, and the
   reply says that it's late. A late reply with sizes seemed better than a late one without.
+- **When does a deadline start behind a very long backlog?** The server reads about 1 MB of batches
+  ahead on a connection, and can't see when the rest were sent. It dates those from when it last had
+  read everything. So a client that always keeps more than that waiting is soon told that every page is
+  late, even one that it sent only just now. That seemed better than a late reply that says it isn't.
 - **What if a returned size isn't on the garment's chart?** Nobody can tell which sizes are smaller,
   so no size is suggested for that garment.
 
@@ -15,6 +19,7 @@
 2. A return for any reason but fit changes nobody's advice.
 3. If my size is sold out, I'm told so, and I'm not offered another in its place.
 4. Every garment on my page gets an answer, and the page doesn't wait past its deadline for a better one.
+   If a backlog makes it late, the reply says so.
 5. An answer names the evidence that it really rests on.
 6. Only the seller can change charts, stock and evidence, and a change that was confirmed isn't lost.
 
@@ -31,10 +36,9 @@
 - Neither end of a chart's ranges may go down from one size to the next. Gaps and overlaps are allowed.
 - A new size is in stock until the seller says otherwise. A sold-out one stays so while it's on the chart.
 - Buyers can move a shopper off the end of a chart, which is `no_size_fits`, but never onto it.
-- The server reads only about 200 KB of batches ahead on a connection. Behind a longer backlog, a batch's
-  deadline starts later than its arrival, so `late` can miss it.
 - The time left is looked at once for every 64 garments, so a page is cut short at a multiple of 64.
 - A reply with over 5 ms to spare may wait for those to the next few batches, and go out with them.
+  So may one that's already late, if its batch has waited for over 5 ms.
 - If a sync fails, all the changes that shared it get `unavailable`, and so do later ones until it works.
 - When memory is nearly full, new charts and verdicts get `unavailable`, and stock can still be changed.
 - A connection that's silent for ten minutes is closed.

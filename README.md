@@ -106,6 +106,11 @@ kept a larger size, or found that size or a larger one too small. `large` is the
 connections' work. Time spent behind other batches on its own connection counts, and the server errs on
 the early side there. Send a batch that's more urgent than the others on a connection of its own.
 
+The server reads about 1 MB of batches ahead. It can't tell when those beyond that were sent, so their
+time runs from when it last had read everything. Send 10,000 pages at once with 20 ms each, and those that
+it doesn't get to in 20 ms come back late and cut short. In a steady stream, keep less than 1 MB awaiting
+replies, or every page will soon be called late.
+
 Every garment always gets steps 1, 3 and 4. Step 2 goes from the top of the page until it's time to
 reply, and an item that it didn't reach has `cut_short`. The reply has `late` if the answers weren't
 ready by the deadline.

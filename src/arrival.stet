@@ -1,16 +1,27 @@
 // Reads a connection's lines, and works out when each arrived, since a deadline runs from then.
+//
+// The system doesn't say how long bytes have been in the socket. So unless the server was waiting
+// for a line, it's dated as early as it could have come, which is when the socket was last empty.
 import tasks
 import server/listener
 import ./protocol { max_line_size }
 
 const never_woken = tasks.Notify.new()
 
-// `arrived_at` is for the latest line, and `checked_at` is when the socket was last read.
-pub type Arrivals { pub readonly arrived_at: MonotonicTime, checked_at: MonotonicTime }
+// A socket that took in a burst while it wasn't emptied may have filled up, and so held the client
+// back. It's then empty for a moment before the rest comes, which doesn't count.
+const burst_size = 32 << 10
+const long_gap = 5ms
+const refill_time = 1ms
 
-pub fn Arrivals.new(now: MonotonicTime) -> Arrivals {
-  Arrivals { arrived_at: now, checked_at: now }
+pub type Arrivals {
+  pub readonly arrived_at: MonotonicTime,  // of the latest line, and any waiting in the buffer
+  empty_at: MonotonicTime,
+  bytes_since_empty: Size = 0,
+  refilling_since: MonotonicTime? = none,
 }
+
+pub fn Arrivals.new(now: MonotonicTime) -> Arrivals { Arrivals { arrived_at: now, empty_at: now } }
 
 fn has_line_waiting(connection: listener.Connection) -> Bool { connection.buffered().has('\n') }
 
@@ -20,28 +31,63 @@ pub inline fn next_line(input: [u8]) -> [u8]? {
   if end <= max_line_size { input[..end] } else { none }
 }
 
-pub fn Arrivals.read_line(
-  edit self,
-  edit connection: listener.Connection,
-  max_size: Int,
-) -> List<u8> {
-  was_waiting = has_line_waiting(connection)
-  line = connection.read_line(max_size)
-  if not was_waiting { self = Arrivals(Clock.monotonic()) }
-  line
-}
-
-// Takes in the lines that came while the server was busy, and dates them as early as they could
-// have come. Call it before a reply is sent, or a prompt answer to that would be taken for one.
-pub fn Arrivals.look_ahead(edit self, edit connection: listener.Connection) {
-  if has_line_waiting(connection) { return }
+// Returns whether the socket is empty, and if so notes the time.
+fn Arrivals.check_empty(edit self, connection: listener.Connection) -> Bool {
   now = Clock.monotonic()
-  _ = connection.wait_for(never_woken, 0s, () => false)
-  self = Arrivals { arrived_at: @checked_at, checked_at: now }
+  if Net.peek(connection.socket) is not :quiet { return false }
+  if @bytes_since_empty >= burst_size and now - @empty_at > long_gap {
+    since = @refilling_since else now
+    @refilling_since = since
+    if now - since < refill_time { return true }
+  }
+
+  self = Arrivals { arrived_at: @arrived_at, empty_at: now }
+  true
 }
 
-// Waits for more input or for `is_done`, while replies are owed and no line is waiting. New lines
-// are dated as in `look_ahead`.
+// Dates what has been read since the buffer had `size` bytes.
+fn Arrivals.note_input(edit self, connection: listener.Connection, size: Int) {
+  @arrived_at = @empty_at
+  @bytes_since_empty += connection.buffered_size() - size
+}
+
+// Call this when there's no room to read any more.
+pub fn Arrivals.hold_back(edit self) { @refilling_since = none }
+
+pub fn Arrivals.read_line(edit self, edit connection: listener.Connection) -> List<u8> {
+  var searched = 0
+  while not connection.buffered()[searched..].has('\n') {
+    searched = connection.buffered_size()
+    if searched > max_line_size { break }
+    if not @read_ready(edit connection) {
+      connection.fill_buffer()
+      self = Arrivals(Clock.monotonic())
+    }
+  }
+
+  connection.read_line(max_line_size)
+}
+
+// Reads some more if the socket has any, and otherwise returns false. No line may be waiting.
+pub fn Arrivals.read_ready(edit self, edit connection: listener.Connection) -> Bool {
+  if @check_empty(connection) { return false }
+  size = connection.buffered_size()
+  connection.fill_buffer()
+  @note_input(connection, size)
+  true
+}
+
+// Takes in the lines that came while the server was busy, and doesn't fail if the client has closed
+// its side. Call it before a reply is sent, or a prompt answer to that would be dated too early.
+pub fn Arrivals.look_ahead(edit self, edit connection: listener.Connection) {
+  if has_line_waiting(connection) or @check_empty(connection) { return }
+  size = connection.buffered_size()
+  _ = connection.wait_for(never_woken, 0s, () => false)
+  @note_input(connection, size)
+  _ = @check_empty(connection)
+}
+
+// Waits for more input or for `is_done`, while replies are owed and no line is waiting.
 pub fn Arrivals.read_more_or(
   edit self,
   edit connection: listener.Connection,
@@ -50,7 +96,5 @@ pub fn Arrivals.read_more_or(
 ) {
   size = connection.buffered_size()
   _ = connection.wait_for_more_input_or(key, forever, is_done)
-  if connection.buffered_size() > size {
-    self = Arrivals { arrived_at: @checked_at, checked_at: Clock.monotonic() }
-  }
+  @note_input(connection, size)
 }

@@ -6,7 +6,7 @@ import ./protocol { Reply, refusal }
 import ./requests { Batch, Lines }
 
 // Replies are written together, which costs the system far less than a write for each. But none is
-// held unless it has `spare_time`, or behind a large one.
+// held if it has less than `spare_time` left, or behind a large one.
 const spare_time = 5ms
 const max_held_bytes = 128 << 10
 const large_reply_size = 32 << 10
@@ -51,7 +51,10 @@ pub fn Desk.answer_some(edit self, run: Run, from: Int, edit out: Output) -> Pro
       progress.true_until = min(progress.true_until else deadline, deadline)
     }
 
-    if stop_at - now < spare_time or out.size - start >= large_reply_size { break }
+    // Once a backlog has made its batches late, a write for each would only put it further behind.
+    is_behind = now > deadline and now - run.arrived_at > spare_time
+    is_urgent = stop_at - now < spare_time and not is_behind
+    if is_urgent or out.size - start >= large_reply_size { break }
   }
 
   progress

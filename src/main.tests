@@ -561,3 +561,44 @@ test "a reply that a helper had ready says so if it's late by its turn" {
     }
   })
 }
+
+test "a batch that comes while a reply is held up is dated from before that" {
+  with_server(() => {
+    expect send("seller", shirt_chart) == ok
+
+    // A write also reads, so the reply has to be large enough to stay held up after the next one.
+    large = batch(List.filled_by(1000, i => "\u{1}".repeat(42) + "{i}"))
+    var replies = write_bytes("page", "{large}\n", 0s).bytes()
+    wait(10ms)
+    replies += write_bytes("page", batch(["shirt"], deadline_ms: 500) + "\n", 0s).bytes()
+    wait(1s)
+    replies += write_bytes("page", "", 1s).bytes()
+
+    expect replies.ends_with(`"cut_short":true}],"late":true}` + "\n")
+  })
+}
+
+test "a batch's time starts when its line is complete, and after any line that was too long" {
+  with_server(() => {
+    expect send("seller", shirt_chart) == ok
+    line = batch(["shirt"])
+    expect write_bytes("page", "{line}\n{line[..20]}", 1s).bytes().contains(`"late":false`)
+    wait(10s)
+    expect send("page", line[20..]).ends_with(`"cut_short":false}],"late":false}`)
+
+    wait(1m)
+    expect send("page", "[".repeat(300_000) + "\n" + line)
+      .ends_with(`"cut_short":false}],"late":false}`)
+  })
+}
+
+test "a connection is closed after ten silent minutes, or half a minute into a line" {
+  with_server(() => {
+    (start_of_line, limit) = each(("", 10m), ("[", 30s))
+    expect ask() == "unknown_garment"
+    _ = write_bytes("page", start_of_line, 0s)
+    wait(limit - 5s)
+    expect not write_bytes("page", "", 1s).is_closed()
+    expect write_bytes("page", "", 10s).is_closed()
+  })
+}

@@ -10,7 +10,12 @@ import ./protocol
 
 // A run of this many bytes takes long enough to be worth another core's waking up.
 const run_size = 16 << 10
-const max_runs_ahead = 8
+const max_runs_posted = 8
+
+// How far a connection reads ahead of those runs. While the socket is kept empty, each batch's
+// arrival is known closely. Beyond this, batches are dated earlier than they may have come.
+pub const max_backlog_size = 1 << 20
+const run_overhead = 128
 
 // A line that passes may be anything but a valid sign-in, which has neither a list nor this field.
 pub fn looks_like_batch(line: [u8]) -> Bool { line.ends_with("]}") or line.contains(`"garments":`) }
@@ -30,7 +35,7 @@ pub fn Pages.serve(edit self, edit connection: listener.Connection, take first: 
   var run = Run { text: first, arrived_at: @arrivals.arrived_at }
   run.text.push('\n')
   _ = gather(edit connection, edit run)
-  if connection.buffered_size() < run_size or cores.count() == 1 {
+  if connection.buffered_size() < run_size {
     @answer_here(edit connection, run, 0)
   } else {
     @serve_backlog(edit connection, run)
@@ -70,37 +75,78 @@ fn Pages.answer_here(edit self, edit connection: listener.Connection, run: Run, 
   }
 }
 
-fn Pages.serve_backlog(edit self, edit connection: listener.Connection, first: Run) {
-  var client = Client(), is_reading = true, ending: listener.EndReason? = none
-  client.post(first)
-  loop {
-    while is_reading and client.run_count() < max_runs_ahead {
-      var run = Run { arrived_at: @arrivals.arrived_at }
-      is_reading = gather(edit connection, edit run) and not listener.is_draining()
-      if run.text.is_empty() { break }
-      client.post(run)
+// The runs that have been read, and that nobody has begun on. `ending` is why no more can be read,
+// if the connection is over.
+type Backlog {
+  runs: Deque<Run> = Deque(),
+  size: Size = 0,
+  is_reading: Bool = true,
+  ending: listener.EndReason? = none,
+}
+
+fn Backlog.wants_more(self) -> Bool { @is_reading and @size < max_backlog_size }
+
+fn Backlog.push(edit self, take run: Run) {
+  @size += run.text.size + run_overhead
+  @runs.push_back(run)
+}
+
+fn Backlog.pop(edit self) -> Run? {
+  run = try @runs.pop_front()
+  @size -= run.text.size + run_overhead
+  run
+}
+
+// A client that has closed its sending side is still owed its replies.
+fn Backlog.end(edit self, reason: listener.EndReason) { (@ending, @is_reading) = (reason, false) }
+
+// Takes in all the batches that have arrived, as far as there's room.
+fn Backlog.fill(edit self, edit connection: listener.Connection, edit arrivals: Arrivals) {
+  while @wants_more() {
+    var run = Run { arrived_at: arrivals.arrived_at }
+    @is_reading = gather(edit connection, edit run) and not listener.is_draining()
+    if not run.text.is_empty() {
+      @push(run)
+    } else if @is_reading {
+      has_read = arrivals.read_ready(edit connection) catch reason { return @end(reason) }
+      if not has_read { return }
+    }
+  }
+
+  if @is_reading { arrivals.hold_back() }
+}
+
+fn Pages.serve_backlog(edit self, edit connection: listener.Connection, take first: Run) {
+  var client = Client(), backlog = Backlog {}
+  backlog.push(first)
+  while not @is_closing {
+    backlog.fill(edit connection, edit @arrivals)
+    if cores.count() == 1 {
+      @answer_here(edit connection, backlog.pop() else break, 0)
+      continue
     }
 
+    can_wait_for_input = backlog.wants_more()
+    while client.run_count() < max_runs_posted and backlog.pop() is some(run) { client.post(run) }
     if client.run_count() == 0 { break }
     if client.take_next() is some((run, pieces)) {
       @send_pieces(edit connection, run, pieces)
-      if @is_closing { return }
-    } else if is_reading and client.run_count() < max_runs_ahead {
-      // A client that has closed its sending side is still owed its replies.
+    } else if can_wait_for_input {
       @arrivals.read_more_or(
         edit connection,
         client.key,
         () => client.is_next_finished(),
       ) catch reason {
-        (ending, is_reading) = (reason, false)
+        backlog.end(reason)
       }
     } else if not client.key.wait_until(forever, () => client.is_next_finished()) {
       fail listener.EndReason.aborted
     }
   }
 
+  if @is_closing { return }
   connection.mark_idle()  // Otherwise an ending would reset the connection, and could lose replies.
-  if ending is some(reason) { fail reason }
+  if backlog.ending is some(reason) { fail reason }
 }
 
 fn Pages.send_pieces(edit self, edit connection: listener.Connection, run: Run, pieces: [Piece]) {

@@ -6,7 +6,7 @@ import server/config
 import server/listener
 import ./inbox
 import ./live
-import ./pages { Pages, looks_like_batch }
+import ./pages { Pages, looks_like_batch, max_backlog_size }
 import ./protocol { Reply, max_line_size, refusal }
 import ./requests { Lines }
 import ./seller
@@ -16,7 +16,7 @@ pub const options: listener.Options = listener.Options {
   request_read_timeout: 30s,
   shutdown_timeout: 4s,
   files_per_connection: 0,
-  memory_per_connection: 4 * max_line_size,
+  memory_per_connection: 4 * max_line_size + max_backlog_size,
   limits: tasks.Limits { cpu: :per_slice(10s), memory: 64 * max_line_size },
 }
 
@@ -54,7 +54,7 @@ fn Session.serve_request(
   edit connection: listener.Connection,
   tokens: config.Tokens,
 ) -> Next {
-  line = @pages.arrivals.read_line(edit connection, max_line_size) catch :too_long {
+  line = @pages.arrivals.read_line(edit connection) catch :too_long {
     connection.skip_line()
     return :send(refusal(:too_long, "a line may have at most {max_line_size} bytes"))
   }

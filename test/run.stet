@@ -1,27 +1,14 @@
 // Runs the built server with real sockets and a real clock: the largest batch, deadlines that cut a
-// page short, backlogs and many clients. It needs the program's path in PROGRAM and a free port in
-// PORT.
-import exec
+// page short, backlogs and many clients.
 import json
 import net
-import settings
 import tasks
 import server/listener
+import ./client { exchange, sign_in }
 
-const token = "0123456789abcdef0123456789abcdef"
 const garment_count = 1_000
 const size_count = 128
 const measurements: List<Text> = List.filled_by(16, i => "m{i}")
-
-// Sends the lines on a new connection, and returns a reply for each.
-fn exchange(port: net.Port, lines: [Text]) -> List<Text> {
-  socket = net.connect("127.0.0.1", port)
-  var connection = listener.wrap_outgoing(socket.id(), 60s)
-  lines.map(line => {
-    connection.send("{line}\n")
-    connection.read_line(1 << 20).utf8_lossy()
-  })
-}
 
 // Sends all the lines at once and closes its sending side, and returns a reply for each.
 fn exchange_in_bulk(port: net.Port, lines: [Text]) -> List<Text> {
@@ -64,10 +51,6 @@ fn check_shopper(port: net.Port) {
       panic("a batch in a backlog got the wrong reply")
     }
   }
-}
-
-fn sign_in() -> Text {
-  json.object().put("type", "sign_in").put("token", token).finish()
 }
 
 fn small_batch(garment: Str) -> Text {
@@ -132,17 +115,8 @@ fn count_improved(port: net.Port, deadline_ms: Int) -> Int {
 }
 
 fn main() {
-  program = Env.get("PROGRAM") else panic("PROGRAM isn't set")
-  port = settings.port("PORT") else panic("PORT isn't set")
-  command = exec.any_program(program, ["--listen", "127.0.0.1:{port}"])
-  start = exec.Start {
-    output: :pipe,
-    error: :inherit,
-    env: [exec.Variable { name: "TOKENS", value: "shop:{token}" }],
-  }
-
-  :started(server) = exec.start(command, start) else panic("the server didn't start")
-  if Exec.stream(server, :output)?.next() is none { panic("the server didn't start") }
+  server = client.start_server()
+  port = client.server_port()
 
   _ = tasks.map(
     List.filled_by(garment_count, i => "g{i}"),
@@ -157,5 +131,5 @@ fn main() {
 
   check_backlogs(port)
 
-  if exec.stop(server, :term, 10s) is not :exited(0) { panic("the server didn't stop cleanly") }
+  client.stop_server(server)
 }

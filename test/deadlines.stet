@@ -1,0 +1,161 @@
+// Checks what the built server says about deadlines against the client's own clock.
+import json
+import net
+import tasks
+import ./client
+
+const garments: List<Text> = List.filled_by(48, i => "g{i}")
+
+fn page(deadline: Duration) -> Text {
+  shopper = json.object().object("body_mm", json.object().put("chest", 980)).texts("history", [])
+  json.object()
+      .put("type", "advise")
+      .put("deadline_ms", deadline.ms())
+      .object("shopper", shopper)
+      .texts("garments", garments)
+      .finish()
+    + "\n"
+}
+
+fn add_charts() {
+  chart = `","chart":{"sizes":["S","M"],"fits_mm":{"chest":[[860,940],[940,1020]]}}}`
+  lines = garments.map(garment => `{"type":"set_chart","garment":"` + garment + chart)
+  replies = client.exchange(client.server_port(), [client.sign_in()] + lines)
+  if replies.any(reply => reply != `{"type":"ok"}`) { panic("a chart was refused") }
+}
+
+// `took` runs from when the system took the batch's last byte until all of its reply was read.
+data Timing { took: Duration, is_late: Bool, is_cut_short: Bool }
+
+// Sends copies of one page, and times their replies.
+type Stream {
+  socket: net.Conn,
+  pages: Text,
+  page_size: Int,
+  sent_bytes: Int = 0,
+  sent_at: List<MonotonicTime> = [],
+  input: List<u8> = [],
+  timings: List<Timing> = [],
+}
+
+const pages_per_write = 100
+
+fn Stream.new(deadline: Duration) -> Stream {
+  line = page(deadline)
+  socket = net.connect("127.0.0.1", client.server_port())
+  Stream { socket, pages: line.repeat(pages_per_write), page_size: line.size }
+}
+
+// Sends pages until `count` have been sent. Returns false if the socket fills up first.
+fn Stream.send_up_to(edit self, count: Int) -> Bool {
+  while @sent_at.size < count {
+    from = @sent_bytes % @page_size
+    end = @page_size * min(count - @sent_at.size, pages_per_write)
+    now = Clock.monotonic()
+    :sent(size) = Net.write_some(@socket, @pages.bytes[from..end]) else panic("a write failed")
+    if size == 0 { return false }
+    @sent_bytes += size
+    @sent_at.grow_to(@sent_bytes / @page_size, now)
+  }
+
+  true
+}
+
+fn Stream.receive_some(edit self) {
+  @input.reserve(1 << 20)
+  if tasks.limit_waits(60s, () => Net.read(@socket, edit @input, 1 << 20)) is not :ok(_) {
+    panic("a reply didn't come")
+  }
+
+  now = Clock.monotonic()
+  var used = 0
+  while @input[used..].find('\n') is some(size) {
+    used += size + 1
+    ending = @input[..used].last_items(40)
+    @timings.push(Timing {
+      took: now - @sent_at[@timings.size],
+      is_late: ending.contains(`"late":true`),
+      is_cut_short: ending.contains(`"cut_short":true`),
+    })
+  }
+
+  @input.remove_range(0, used)
+}
+
+// Sends `count` pages, with up to `window` of them awaiting their replies.
+fn time_pages(deadline: Duration, count: Int, window: Int) -> List<Timing> {
+  var stream = Stream(deadline)
+  while stream.timings.size < count {
+    _ = stream.send_up_to(min(stream.timings.size + window, count))
+    stream.receive_some()
+  }
+
+  stream.timings
+}
+
+// A busy machine can hold up either side, so a check of the clock has a few tries.
+fn check_in_time<E>(problem: Str, passes: fn() -> Bool fails E) {
+  for _ in 0..10 {
+    if passes() { return }
+    Log.line("{problem}")
+    _ = tasks.sleep(1s)
+  }
+
+  panic("a check of the clock failed every time")
+}
+
+fn are_single_pages_on_time() -> Bool {
+  time_pages(20ms, 200, 1).all(it => it.took <= 20ms and not it.is_late and not it.is_cut_short)
+}
+
+// The server is never idle here, but no page waits for long.
+fn is_a_steady_stream_on_time() -> Bool {
+  time_pages(100ms, 50_000, 1_000).all(it => not it.is_late and not it.is_cut_short)
+}
+
+// Replies spend some time on their way, and more on a slower machine.
+fn does_a_backlog_say_when_it_is_late() -> Bool {
+  start = Clock.monotonic()
+  timings = time_pages(10ms, 10_000, 10_000)
+  margin = (Clock.monotonic() - start) / 8
+  timings.all(it => it.is_late or it.took <= 10ms + margin)
+}
+
+// The client fills the connection, and reads nothing until well past the deadline. Replies are much
+// larger than batches, so the system can only have held those to the first few.
+fn does_a_full_connection_say_it_is_late() -> Bool {
+  var stream = Stream(200ms)
+  for _ in 0..5 {
+    if stream.send_up_to(1_000_000) { panic("the server read on without limit") }
+    _ = tasks.sleep(20ms)
+  }
+
+  _ = tasks.sleep(1s)
+  count = stream.sent_at.size
+  while stream.timings.size < count { stream.receive_some() }
+  stream.timings[count / 2..].all(it => it.is_late and it.is_cut_short)
+}
+
+fn is_a_page_after_a_backlog_on_time() -> Bool {
+  var stream = Stream(200ms)
+  _ = stream.send_up_to(1_000_000)
+  _ = tasks.sleep(300ms)
+  count = stream.sent_at.size
+  while stream.timings.size < count { stream.receive_some() }
+
+  _ = tasks.sleep(10ms)
+  _ = stream.send_up_to(count + 1)
+  while stream.timings.size <= count { stream.receive_some() }
+  not stream.timings[count].is_late
+}
+
+fn main() {
+  server = client.start_server()
+  add_charts()
+  check_in_time("a page by itself missed its deadline", are_single_pages_on_time)
+  check_in_time("a steady stream of pages was called late", is_a_steady_stream_on_time)
+  check_in_time("a late reply in a backlog didn't say so", does_a_backlog_say_when_it_is_late)
+  check_in_time("time in a full socket wasn't counted", does_a_full_connection_say_it_is_late)
+  check_in_time("a page after a backlog was called late", is_a_page_after_a_backlog_on_time)
+  client.stop_server(server)
+}
