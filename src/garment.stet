@@ -1,9 +1,11 @@
 // A garment's chart, stock and counts, laid out for answering quickly.
+part proofs/garment
+
 import masks
 import ./buyers { Tally, Verdict }
 import ./names { Names }
 import ./packed_chart
-import ./spelling { Span, padding }
+import ./spelling { Span, SpelledSize, padding }
 
 const lanes = 16
 const name_size_bits: u16 = 511
@@ -25,6 +27,40 @@ pub type Garment {
   pub readonly slot_size: u16,
   slots_at: u16,
 }
+  // The rows and the slots don't overlap, and each name fits its slot.
+  claim @slots_at == @measure_count * (6 + 2 * @size_count)
+  claim @slots_at + @size_count * @slot_size <= @cells.size
+  claim every position in 0..Int(@size_count) {
+    fits_slot(number_at(@cells, @slots_at + position * @slot_size), @slot_size)
+  }
+
+spec fn number_at(cells: [u8], at: Int) -> u16 {
+  if 0 <= at <= cells.size - 2 { cells.load_le16(at) } else { 0 }
+}
+
+spec fn fits_slot(header: u16, slot_size: Int) -> Bool {
+  header & ~sold_out_bit <= name_size_bits and 2 + (header & name_size_bits) <= slot_size
+}
+
+spec fn name_in(cells: [u8], slot: Int) -> [u8] {
+  end = slot + 2 + (number_at(cells, slot) & name_size_bits)
+  if 0 <= slot and end <= cells.size { cells[slot + 2..end] } else { [] }
+}
+
+// The sizes' names, smallest first.
+pub spec fn Garment.sizes(self) -> [[u8]] {
+  claim result.size == @size_count
+
+  range_list(0, @size_count).map(position => name_in(@cells, @slots_at + position * @slot_size))
+}
+
+// Whether each size is sold out.
+pub spec fn Garment.stock(self) -> [Bool] {
+  claim result.size == @size_count
+
+  range_list(0, @size_count)
+    .map(position => number_at(@cells, @slots_at + position * @slot_size) & sold_out_bit != 0)
+}
 
 // New names of measurements are added to `measures`.
 pub fn Garment.new(packed: [u8], edit measures: Names) -> Garment {
@@ -32,7 +68,12 @@ pub fn Garment.new(packed: [u8], edit measures: Names) -> Garment {
   size_count = parts.sizes.size
   measure_count = parts.measures.size
   var slot_size = 0
-  for size in parts.sizes { slot_size = max(slot_size, 2 + size.size) }
+  for i, size in parts.sizes {
+    invariant every earlier in 0..i { 2 + parts.sizes[earlier].size <= slot_size }
+
+    slot_size = max(slot_size, 2 + size.size)
+  }
+
   slots_at = measure_count * row_size(size_count)
   leasts_at = slots_at + size_count * slot_size
   var cells = List<u8>.filled(leasts_at + max(2 * measure_count * (size_count - 1), padding), 0)
@@ -50,8 +91,14 @@ pub fn Garment.new(packed: [u8], edit measures: Names) -> Garment {
   }
 
   for i, size in parts.sizes {
+    invariant every earlier in 0..i {
+      fits_slot(number_at(cells, slots_at + earlier * slot_size), slot_size)
+    }
+
     slot = slots_at + i * slot_size
-    cells.store_le16(slot, u16(size.size))
+    prove 2 + size.size <= slot_size
+    prove every earlier in 0..i { slots_at + earlier * slot_size + 2 <= slot }
+    cells.store_le16(slot, u16(SpelledSize(size.size)))
     cells[slot + 2..slot + 2 + size.size].copy_from(size)
   }
 
@@ -96,29 +143,101 @@ pub inline fn Garment.prefetch(self) {
   @cells.prefetch(128)
 }
 
+// The number of the measurement in a row.
+spec fn measure_in(cells: [u8], row: Int) -> Int {
+  if 0 <= row <= cells.size - 4 { cells.load_le32(row) } else { -1 }
+}
+
+spec fn Garment.length_for(self, body: [u16], row: Int) -> u16 {
+  body.get(measure_in(@cells, row * (6 + 2 * @size_count))) else 0
+}
+
+spec fn Garment.is_above_in(self, body: [u16], row: Int, bound: Int) -> Bool {
+  i16.wrap(number_at(@cells, row * (6 + 2 * @size_count) + 4 + 2 * bound))
+    < i16.wrap(@length_for(body, row))
+}
+
+// Some measurement of the body is above its bound with this index.
+spec fn Garment.is_above(self, body: [u16], bound: Int) -> Bool {
+  any row in 0..Int(@measure_count) { @is_above_in(body, row, bound) }
+}
+
+spec fn Garment.has_a_length(self, body: [u16]) -> Bool {
+  any row in 0..Int(@measure_count) { @length_for(body, row) != 0 }
+}
+
+// The smallest size whose most no measurement is above. It's -1 if none reaches the smallest size,
+// and none if the body has none of the chart's measurements.
+pub spec fn Garment.charted(self, body: [u16]) -> Int? {
+  opaque
+
+  claim if result is some(position) { -1 <= position <= @size_count }
+
+  if not @has_a_length(body) { return none }
+  bound = range_list(0, @size_count + 1).find_where(index => not @is_above(body, index))
+  (bound else @size_count + 1) - 1
+}
+
 // Does what `Chart.position_for` does. `body` has a length for each measurement's number, which is
 // 0 if the body lacks it.
 pub inline fn Garment.position_for(self, body: [u16]) -> Int? {
+  claim result == @charted(body)
+
   size_count: Int = @size_count
 
   // `passed` counts the bounds that some measurement is above.
   var (above, known) = @compare_rows(body, 0, 0)
   var passed = (~u32(above)).trailing_zeros()
+  proof ones_are_counted(above)
   if @measure_count > 4 or size_count >= lanes { (passed, known) = @compare_all_rows(body) }
+  prove (known != 0) == @has_a_length(body)
+  prove every bound in 0..passed { @is_above(body, bound) }
+  prove passed > size_count or not @is_above(body, passed)
+  proof first_bound_is_charted(self, body, passed)
   if known == 0 { none } else { min(passed - 1, size_count) }
 }
 
 // Compares a body with four rows, in some of their lanes. Returns a bit for each bound that it's
 // above in any of them, and 0 if it has none of their measurements.
 inline fn Garment.compare_rows(self, body: [u16], first_row: Int, first_lane: Int) -> (u16, u16) {
+  proved require 0 <= first_lane
+    and 0 <= first_row
+    and (first_row == 0 or first_row < @measure_count)
+  spec end_row = min(first_row + 4, Int(@measure_count))
+  claim every k in 0..lanes {
+    has_bit(result.0, k)
+      == any row in first_row..end_row { @is_above_in(body, row, first_lane + k) }
+  }
+
+  claim (result.1 != 0) == any row in first_row..end_row { @length_for(body, row) != 0 }
+
   var above = [i16(0); lanes], known: u16 = 0
 
   // Repeating the last row changes nothing, and is quicker than stopping there.
   for j in 0..4 {
+    invariant every k in 0..lanes {
+      (above[k] < 0) == any row in first_row..min(first_row + j, end_row) {
+        @is_above_in(body, row, first_lane + k)
+      }
+    }
+
+    invariant (known != 0)
+      == any row in first_row..min(first_row + j, end_row) { @length_for(body, row) != 0 }
+
     start = min(first_row + j, Int(@measure_count) - 1) * row_size(@size_count)
     row = @cells[start..start + 4 + 2 * (first_lane + lanes)]
     mm = body[row.load_le32(0)]
+    spec index = min(first_row + j, Int(@measure_count) - 1)
+    spec before = above
+    prove first_row <= index < end_row and mm == @length_for(body, index)
     for k in 0..lanes {
+      invariant every lane in 0..lanes {
+        (above[lane] < 0)
+          == (before[lane] < 0 or (lane < k and @is_above_in(body, index, first_lane + lane)))
+      }
+
+      prove row.load_le16(4 + 2 * (first_lane + k))
+        == number_at(@cells, start + 4 + 2 * (first_lane + k))
       above[k] |= if i16.wrap(row.load_le16(4 + 2 * (first_lane + k))) < i16.wrap(mm) {
         -1
       } else {
@@ -133,13 +252,41 @@ inline fn Garment.compare_rows(self, body: [u16], first_row: Int, first_lane: In
 }
 
 simd fn Garment.compare_all_rows(self, body: [u16]) -> (Int, u16) {
+  claim (result.1 != 0) == @has_a_length(body)
+  claim 0 <= result.0 and every bound in 0..result.0 { @is_above(body, bound) }
+  claim result.0 > @size_count or not @is_above(body, result.0)
+
   var passed = 0, known: u16 = 0
   loop {
+    invariant 0 <= passed and every bound in 0..passed { @is_above(body, bound) }
+    invariant known == 0 or @has_a_length(body)
+
     var above: u16 = 0
-    for first_row in 0..Int(@measure_count) by 4 {
+    for group in 0..(Int(@measure_count) + 3) / 4 {
+      invariant every k in 0..lanes {
+        has_bit(above, k) == any row in 0..min(4 * group, Int(@measure_count)) {
+          @is_above_in(body, row, passed + k)
+        }
+      }
+
+      invariant known == 0 or @has_a_length(body)
+      invariant every row in 0..min(4 * group, Int(@measure_count)) {
+        known != 0 or @length_for(body, row) == 0
+      }
+
+      first_row = 4 * group
       (bits, mm) = @compare_rows(body, first_row, passed)
+      prove every k in 0..lanes {
+        has_bit(above | bits, k) == (has_bit(above, k) or has_bit(bits, k))
+      }
+
       above |= bits
       known |= mm
+    }
+
+    proof ones_are_counted(above)
+    prove every bound in passed..passed + lanes {
+      @is_above(body, bound) == has_bit(above, bound - passed)
     }
 
     passed += (~u32(above)).trailing_zeros()
@@ -151,21 +298,41 @@ inline fn Garment.slot(self, position: Int) -> Int { Int(@slots_at) + position *
 
 // Returns a size's name, followed by at least `padding` other bytes from its start, and its size.
 pub inline fn Garment.padded_size_name(self, position: Int) -> ([u8], Int) {
+  claim if 0 <= position < @size_count {
+    0 <= result.1 <= result.0.size and result.0[..result.1] == @sizes()[position]
+  }
+
+  claim 0 <= result.1
+
   slot = @slot(position)
   (@cells[slot + 2..], Int(@cells.load_le16(slot) & name_size_bits))
 }
 
 pub inline fn Garment.size_name(self, position: Int) -> [u8] {
+  claim if 0 <= position < @size_count { result == @sizes()[position] }
+
   (bytes, size) = @padded_size_name(position)
   bytes[..size]
 }
 
 pub inline fn Garment.find_size(self, text: [u8], name: Span) -> Int? {
-  // One word has the name's size and its first six bytes, and a slot's padding is zeros.
+  claim if name.at + name.size <= text.size { result == @sizes().find(name.within(text)) }
+  claim if result is some(position) { 0 <= position < @size_count }
+
+  // One word has the name's size and its first six bytes.
   mask = u64.max_value() >> (48 - 8 * min(Int(name.size), 6))
   wanted = ((text.load_le64(name.at) <<% 16) | u64(name.size)) & mask
   for position in 0..Int(@size_count) {
-    if @cells.load_le64(@slot(position)) & mask & ~u64(sold_out_bit) != wanted { continue }
+    invariant if name.at + name.size <= text.size {
+      every earlier in 0..position { @sizes()[earlier] != name.within(text) }
+    }
+
+    is_alike = @cells.load_le64(@slot(position)) & mask & ~u64(sold_out_bit) == wanted
+    proof if name.at + name.size <= text.size {
+      word_compares_names(@cells, @slot(position), text, name)
+    }
+
+    if not is_alike { continue }
     if name.size <= 6 or @size_name(position) == name.of(text) { return position }
   }
 
@@ -173,11 +340,18 @@ pub inline fn Garment.find_size(self, text: [u8], name: Span) -> Int? {
 }
 
 pub inline fn Garment.is_sold_out(self, position: Int) -> Bool {
+  claim if 0 <= position < @size_count { result == @stock()[position] }
+
   @cells.load_le16(@slot(position)) & sold_out_bit != 0
 }
 
 pub fn Garment.set_stock(edit self, position: Int, is_sold_out: Bool) {
   require 0 <= position < @size_count
+  claim @stock() == (old self).stock().with_item_at(position, is_sold_out)
+  claim @sizes() == (old self).sizes()
+  claim every body: List<u16> { @charted(body) == (old self).charted(body) } by {
+    rows_decide_the_position(self, old self, body)
+  }
 
   slot = @slot(position)
   name_size = @cells.load_le16(slot) & name_size_bits
