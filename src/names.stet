@@ -1,6 +1,9 @@
 // Gives each of a set of names a number, counting from 0.
 //
 // Wherever a name is passed as a span of some text, `spelling.padding` bytes have to follow it.
+part proofs/names
+
+import ./probing { has_no_gap, home_for, is_passed, is_table, is_table_size, next_slot }
 import ./spelling { Span }
 
 const head_size = 16
@@ -18,9 +21,23 @@ fn first_bytes(count: Int) -> u64 {
 }
 
 inline fn head_of(text: [u8], at: Int, size: Int) -> Head {
+  claim if 0 <= at and 0 <= size <= text.size - at { result == head_in(text[at..at + size]) }
+
+  proof if 0 <= at <= text.size - head_size and 0 <= size <= text.size - at {
+    masks_give_head(text, at, size)
+  }
+
   mask = head_masks[min(size, head_size)]
   block = text[at..at + head_size]
   Head { low: block.load_le64(0) & mask.low, high: block.load_le64(8) & mask.high }
+}
+
+// A head with the name's size in place of its last byte, so that it tells all short names apart.
+inline fn key_of(head: Head, size: Size) -> Head {
+  Head {
+    low: head.low,
+    high: (head.high & (u64.max_value() >> 8)) | (u64(min(size, head_size)) << 56),
+  }
 }
 
 // The seeds are random, so that nobody can choose names that collide.
@@ -33,9 +50,19 @@ pub fn Hasher.random() -> Hasher {
 
 inline fn fold(a: u64, b: u64) -> u64 { (a *% b) ^ a.mul_high(b) }
 
+// A hash depends on the name alone, and not on where it is or on what follows it.
+pub spec fn Hasher.hash_of(self, name: [u8]) -> u64 { @hash_from(@second, name) }
+
 pub inline fn Hasher.hash(self, text: [u8], name: Span) -> u64 {
+  claim name.is_in(text) and result == @hash_of(name.within(text))
+
   var state = @second, at: Int = name.at
   loop {
+    invariant name.at <= at <= name.end()
+    invariant if name.end() <= text.size {
+      @hash_from(state, text[at..name.end()]) == @hash_of(name.within(text))
+    }
+
     head = head_of(text, at, name.end() - at)
     state = fold(head.low ^ @first, head.high ^ state)
     at += head_size
@@ -45,45 +72,83 @@ pub inline fn Hasher.hash(self, text: [u8], name: Span) -> u64 {
 
 pub type Names {
   pub readonly hasher: Hasher,
-  slots: List<u32> = [0; 256],  // Each is 0 or a number plus one, and at least half of them are 0.
-  heads: List<Head> = [],
+  slots: List<u32> = [0; 256],  // At least half of them are 0.
+  keys: List<Head> = [],
   text: List<u8> = [0; spelling.padding],
   ends: List<u32> = [0],
+  pub readonly all: ProofOnly<List<List<u8>>> = proof_only([]),  // by number
+}
+  claim @keys.size == @all.size and spells(@text, @ends, @all)
+  claim every number, name in @all { @keys[number] == key_in(name) }
+  claim every number, name in @all { @all.find(name) == number }
+  claim is_table(entries(@slots), homes(@hasher, @all, @slots.size))
+
+pub fn Names.new(hasher: Hasher) -> Names {
+  claim result.all.is_empty() and result.hasher == hasher
+
+  proof probing.empty_is_table(entries([0; 256]))
+  Names { hasher }
 }
 
-pub fn Names.new(hasher: Hasher) -> Names { Names { hasher } }
+pub inline fn Names.count(self) -> Size {
+  claim result == @all.size
 
-pub inline fn Names.count(self) -> Size { @heads.size }
+  @keys.size
+}
 
-inline fn Names.span(self, number: Int) -> Span { Span.between(@ends[number], @ends[number + 1]) }
+inline fn span_of(ends: [u32], number: Int) -> Span { Span.between(ends[number], ends[number + 1]) }
 
-pub inline fn Names.spelling(self, number: Int) -> [u8] { @span(number).of(@text) }
+pub inline fn Names.spelling(self, number: Int) -> [u8] {
+  claim 0 <= number < @all.size and result == @all[number]
 
-inline fn Names.first_slot(self, hash: u64) -> Int { Int(hash >> 1) & (@slots.size - 1) }
+  span_of(@ends, number).of(@text)
+}
+
+inline fn Names.first_slot(self, hash: u64) -> Int { home_for(hash >> 1, @slots.size) }
 
 pub inline fn Names.prefetch(self, hash: u64) { @slots.prefetch(@first_slot(hash)) }
 
 // Returns what the name's number probably is, or -1, and fetches what it takes to find out.
 pub inline fn Names.guess(self, hash: u64) -> Int {
   number = Int(@slots[@first_slot(hash)]) - 1
-  @heads.prefetch(number)
+  @keys.prefetch(number)
   number
 }
 
 pub inline fn Names.find(self, text: [u8], name: Span) -> Int? {
+  claim result == @all.find(name.within(text))
+
   @find_hashed(text, name, @hasher.hash(text, name))
 }
 
 pub inline fn Names.find_hashed(self, text: [u8], name: Span, hash: u64) -> Int? {
-  head = head_of(text, name.at, name.size)
+  claim if name.is_in(text) and hash == @hasher.hash_of(name.within(text)) {
+    result == @all.find(name.within(text))
+  }
+
+  key = key_of(head_of(text, name.at, name.size), name.size)
   var slot = @first_slot(hash)
+  spec home = slot
   while @slots[slot] != 0 {
+    invariant 0 <= slot < @slots.size
+    invariant every passed in 0..@slots.size {
+      if name.is_in(text) and is_passed(home, passed, slot) {
+        @all.get(@slots[passed] - 1) != name.within(text)
+      }
+    }
+
     number = Int(@slots[slot]) - 1
-    if @heads[number] == head and (name.size < head_size or @spelling(number) == name.of(text)) {
+    prove entries(@slots)[slot] == number + 1
+    proof keys_tell_short_names_apart(@all[number], name.within(text))
+    if @keys[number] == key and (name.size < head_size or @spelling(number) == name.of(text)) {
       return number
     }
 
-    slot = (slot + 1) & (@slots.size - 1)
+    slot = next_slot(slot, @slots.size)
+  }
+
+  proof if @all.find(name.within(text)) is some(number) {
+    probing.search_misses_nothing(entries(@slots), homes(@hasher, @all, @slots.size), number, slot)
   }
 
   none
@@ -91,30 +156,85 @@ pub inline fn Names.find_hashed(self, text: [u8], name: Span, hash: u64) -> Int?
 
 // Returns the name's number, which is the next one if the name is new.
 pub fn Names.add(edit self, spelled: [u8]) -> Int {
+  claim @all == if (old @all).has(spelled) { old @all } else { old @all + [spelled] }
+  claim @all.find(spelled) == result and @hasher == old @hasher
+
   // The name goes on the end first, since it can only be looked up with padding after it.
-  start = @text.size - spelling.padding
+  start: Int = @ends[@count()]
   name = Span.between(start, start + spelled.size)
-  @text.grow_by(spelled.size, 0)
-  @text[start..name.end()].copy_from(spelled)
-  if @find(@text, name) is some(number) {
-    @text.truncate(start + spelling.padding)
-    return number
-  }
+  put_at(edit @text, start, spelled)
+  proof text_can_grow(old @text, @text, @ends, @all)
+  if @find(@text, name) is some(number) { return number }
 
-  @heads.push(head_of(@text, start, spelled.size))
-  @ends.push(u32(name.end()))
-  if 2 * @count() <= @slots.size {
-    @give_slot(@count() - 1)
+  number = @count()
+  end = u32(name.end())
+  proof name_can_be_added(@text, @ends, @all, spelled, end)
+  @keys.push(key_of(head_of(@text, start, spelled.size), spelled.size))
+  @ends.push(end)
+  @all = proof_only(@all + [spelled])
+  if 2 * @keys.size <= @slots.size {
+    prove @all[..number] == old @all
+    give_slot(edit @slots, @hasher, @text, @ends, @all, number)
   } else {
-    @slots = List.filled(2 * @slots.size, 0)
-    for number in 0..@count() { @give_slot(number) }
+    @slots = slots_for(@hasher, @text, @ends, @all, 2 * @slots.size)
   }
 
-  @count() - 1
+  number
 }
 
-fn Names.give_slot(edit self, number: Int) {
-  var slot = @first_slot(@hasher.hash(@text, @span(number)))
-  while @slots[slot] != 0 { slot = (slot + 1) & (@slots.size - 1) }
-  @slots[slot] = u32(number + 1)
+fn put_at(edit text: List<u8>, start: Int, spelled: [u8]) {
+  proved require 0 <= start <= text.size
+  claim start + spelled.size <= text.size and text[..start] == (old text)[..start]
+  claim text[start..start + spelled.size] == spelled
+
+  text.grow_to(start + spelled.size + spelling.padding, 0)
+  text[start..start + spelled.size].copy_from(spelled)
+}
+
+fn slots_for(
+  hasher: Hasher,
+  text: [u8],
+  ends: [u32],
+  all: ProofOnly<List<List<u8>>>,
+  size: Size,
+) -> List<u32> {
+  proved require spells(text, ends, all) and is_table_size(size)
+  claim result.size == size and is_table(entries(result), homes(hasher, all, size))
+
+  var slots = List<u32>.filled(size, 0)
+  proof probing.empty_is_table(entries(slots))
+  for number in 0..ends.size - 1 {
+    invariant slots.size == size and is_table(entries(slots), homes(hasher, all[..number], size))
+
+    give_slot(edit slots, hasher, text, ends, all, number)
+  }
+
+  slots
+}
+
+fn give_slot(
+  edit slots: [u32],
+  hasher: Hasher,
+  text: [u8],
+  ends: [u32],
+  all: ProofOnly<List<List<u8>>>,
+  number: Int,
+) {
+  proved require spells(text, ends, all) and 0 <= number < all.size
+  proved require is_table(entries(slots), homes(hasher, all[..number], slots.size))
+  claim is_table(entries(slots), homes(hasher, all[..number + 1], slots.size))
+
+  home = home_for(hasher.hash(text, span_of(ends, number)) >> 1, slots.size)
+  var slot = home
+  while slots[slot] != 0 {
+    invariant 0 <= slot < slots.size and has_no_gap(entries(slots), home, slot)
+
+    slot = next_slot(slot, slots.size)
+  }
+
+  spec before = homes(hasher, all[..number], slots.size)
+  proof probing.adding_keeps_table(entries(slots), before, home, slot)
+  prove homes(hasher, all[..number + 1], slots.size) == before + [home]
+  slots[slot] = u32(number + 1)
+  prove entries(slots) == entries(old slots).with_item_at(slot, number + 1)
 }

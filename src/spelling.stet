@@ -23,9 +23,11 @@ pub inline fn Span.end(self) -> Int { Int(@at) + Int(@size) }
 
 pub inline fn Span.of<T>(self, items: [T]) -> [T] { items[@at..@end()] }
 
+pub spec fn Span.is_in<T: Exact>(self, items: [T]) -> Bool { @at + @size <= items.size }
+
 // What `of` gives, for claims, which need a value even if the span is out of range.
 pub spec fn Span.within<T: Exact>(self, items: [T]) -> [T] {
-  if @at + @size <= items.size { items[@at..@at + @size] } else { [] }
+  if @is_in(items) { items[@at..@at + @size] } else { [] }
 }
 
 pub fn spell(name: Name) -> List<u8> {
