@@ -1,9 +1,13 @@
 // Garments by name and by number.
-import ./garment { Garment }
+import ./garment { Garment, is_same_body }
 import ./names { Hasher, Names }
 import ./requests { Measurement }
 
 pub data Catalog { names: Names, measures: Names, garments: List<Garment> }
+
+pub spec fn Catalog.garment(self, name: [u8]) -> Garment? {
+  @garments.get(try @names.all.find(name))
+}
 
 pub fn Catalog.new(hasher: Hasher) -> Catalog {
   Catalog { names: Names(hasher), measures: Names(hasher), garments: [] }
@@ -11,6 +15,14 @@ pub fn Catalog.new(hasher: Hasher) -> Catalog {
 
 // Returns the garment that this replaces, if there is one. A new one gets the next number.
 pub fn Catalog.set_chart(edit self, name: [u8], packed: [u8]) -> (Int, Garment?) {
+  // The garment has a chart from now on, and no other garment is changed.
+  claim @garment(name) is not none
+  claim if old @names.all.size == old @garments.size {
+    @names.all.size == @garments.size and every other: List<u8> {
+      other == name or identical(@garment(other), (old self).garment(other))
+    }
+  }
+
   number = @names.add(name)
   var garment = Garment(packed, edit @measures)
   if number == @garments.size {
@@ -22,16 +34,58 @@ pub fn Catalog.set_chart(edit self, name: [u8], packed: [u8]) -> (Int, Garment?)
   (number, replace(edit @garments[number], garment))
 }
 
+// What the body gives for one measurement, or 0 if it lacks that.
+spec fn length_of(measure: [u8], text: [u8], body: [Measurement]) -> u16 {
+  last = body.last() else return 0
+  if last.name.within(text) == measure {
+    last.mm
+  } else {
+    length_of(measure, text, body[..body.size - 1])
+  }
+}
+
+// A body's length for each of the measurements that the charts have.
+pub spec fn Catalog.lengths(self, text: [u8], body: [Measurement]) -> [u16] {
+  @measures.all.map(measure => length_of(measure, text, body))
+}
+
 // A body as `Garment.position_for` takes it. It's used again, so that it's seldom allocated.
 pub type Figure { pub readonly mm: List<u16> = [], measured: List<u32> = [] }
+  claim every number, length in @mm {
+    length == 0 or any known in @measured { known == number }
+  }
 
 pub fn Figure.new() -> Figure { Figure {} }
 
 pub inline fn Figure.measure(edit self, catalog: Catalog, text: [u8], body: [Measurement]) {
-  for number in @measured { @mm[number] = 0 }
+  // Nothing is left of the body before this one.
+  claim is_same_body(@mm, catalog.lengths(text, body))
+
+  for done, number in @measured {
+    invariant every other, length in @mm {
+      length == 0 or any known in @measured[done..] { known == other }
+    }
+
+    @mm[number] = 0
+  }
+
   @measured.clear()
   @mm.grow_to(catalog.measures.count(), 0)
-  for measurement in body {
+  for done, measurement in body {
+    invariant @mm.size >= catalog.measures.all.size
+    invariant every number, length in @mm {
+      length == 0 or any known in @measured { known == number }
+    }
+
+    invariant every number, length in @mm {
+      length
+        == if catalog.measures.all.get(number) is some(measure) {
+          length_of(measure, text, body[..done])
+        } else {
+          0
+        }
+    }
+
     number = catalog.measures.find(text, measurement.name) else continue
     @mm[number] = measurement.mm
     @measured.push(u32(number))

@@ -148,6 +148,11 @@ spec fn measure_in(cells: [u8], row: Int) -> Int {
   if 0 <= row <= cells.size - 4 { cells.load_le32(row) } else { -1 }
 }
 
+// Zeros at the end of a body make no difference.
+pub spec fn is_same_body(a: [u16], b: [u16]) -> Bool {
+  every number in 0..max(a.size, b.size) { (a.get(number) else 0) == (b.get(number) else 0) }
+}
+
 spec fn Garment.length_for(self, body: [u16], row: Int) -> u16 {
   body.get(measure_in(@cells, row * (6 + 2 * @size_count))) else 0
 }
@@ -348,7 +353,7 @@ pub fn Garment.set_stock(edit self, position: Int, is_sold_out: Bool) {
   claim @stock() == (old self).stock().with_item_at(position, is_sold_out)
   claim @sizes() == (old self).sizes()
   claim every body: List<u16> { @charted(body) == (old self).charted(body) } by {
-    rows_decide_the_position(self, old self, body)
+    rows_decide_the_position(self, old self, body, body)
   }
 
   slot = @slot(position)

@@ -28,28 +28,36 @@ proof fn first_bound_is_charted(garment: Garment, body: [u16], passed: Int) {
 }
 
 // Only the rows decide the chart's size, though they're compared in blocks that run on past them.
-proof fn rows_decide_the_position(a: Garment, b: Garment, body: [u16]) {
+proof fn rows_decide_the_position(a: Garment, b: Garment, body: [u16], same: [u16]) {
+  require is_same_body(body, same)
   require a.size_count == b.size_count and a.measure_count == b.measure_count
   require every at in 0..Int(a.slots_at) { a.cells[at] == b.cells[at] }
-  claim a.charted(body) == b.charted(body)
+  claim a.charted(body) == b.charted(same)
 
   spec size = 6 + 2 * a.size_count
   prove every row in 0..Int(a.measure_count) { 0 <= row * size and row * size + size <= a.slots_at }
-  prove every row in 0..Int(a.measure_count) { a.length_for(body, row) == b.length_for(body, row) }
+  prove every row in 0..Int(a.measure_count) { a.length_for(body, row) == b.length_for(same, row) }
   prove every bound in 0..a.size_count + 1 {
-    a.is_above(body, bound) == b.is_above(body, bound)
+    a.is_above(body, bound) == b.is_above(same, bound)
   } by {
     prove every row in 0..Int(a.measure_count) {
-      a.is_above_in(body, row, bound) == b.is_above_in(body, row, bound)
+      a.is_above_in(body, row, bound) == b.is_above_in(same, row, bound)
     }
   }
 
-  prove a.has_a_length(body) == b.has_a_length(body)
+  prove a.has_a_length(body) == b.has_a_length(same)
   spec bounds = range_list(0, a.size_count + 1)
   spec passed = bounds.find_where(index => not a.is_above(body, index)) else a.size_count + 1
   prove every bound in 0..passed { bounds[bound] == bound and a.is_above(body, bound) }
   first_bound_is_charted(a, body, passed)
-  first_bound_is_charted(b, body, passed)
+  first_bound_is_charted(b, same, passed)
+}
+
+pub proof fn same_body_has_same_size(garment: Garment, a: [u16], b: [u16]) {
+  require is_same_body(a, b)
+  claim garment.charted(a) == garment.charted(b)
+
+  rows_decide_the_position(garment, garment, a, b)
 }
 
 spec fn words_match(in_slot: u64, in_text: u64, size: u32) -> Bool {
