@@ -1,0 +1,174 @@
+// What the reply to a batch has to be, byte for byte. Nothing here is compiled. adviser.stet is
+// proved to write this, and promises.stet proves the rules about it. Names are spellings.
+import ./advice { Evidence, Status }
+import ./buyers { Tally }
+import ./catalog { Catalog }
+import ./garment { Garment }
+import ./shopper { Outcome }
+import ./votes { Ballot }
+
+pub spec data Bought { garment: [u8], size: [u8], outcome: Outcome }
+
+// What a shopper's purchases say about one garment. No return rules out the positions from `low` to
+// `high`, and `kept` goes from oldest to newest.
+pub spec data Own { low: Int, high: Int, has_unknown_return: Bool = false, kept: [Int] = [] }
+
+pub spec fn Own.after(self, outcome: Outcome, bought: Int?) -> Own {
+  match (outcome, bought) {
+    (:too_small, some(position)) => Own { ..self, low: max(@low, position + 1) }
+    (:too_large, some(position)) => Own { ..self, high: min(@high, position - 1) }
+    (:too_small | :too_large, none) => Own { ..self, has_unknown_return: true }
+    (:kept, some(position)) => Own { ..self, kept: @kept + [position] }
+    (:kept, none) | (:other_return, _) => self
+  }
+}
+
+pub spec fn own_of(name: [u8], sizes: [[u8]], history: [Bought]) -> Own {
+  claim -1 <= result.low <= sizes.size and -1 <= result.high <= sizes.size
+  claim every position in result.kept { 0 <= position < sizes.size }
+
+  last = history.last() else return Own { low: -1, high: sizes.size }
+  before = own_of(name, sizes, history[..history.size - 1])
+  if last.garment == name { before.after(last.outcome, sizes.find(last.size)) } else { before }
+}
+
+pub spec fn last_between(positions: [Int], low: Int, high: Int) -> Int? {
+  claim if result is some(position) { low <= position <= high and positions.has(position) }
+  claim result is not none or every position in positions { not (low <= position <= high) }
+
+  last = positions.last() else return none
+  if low <= last <= high { last } else { last_between(positions[..positions.size - 1], low, high) }
+}
+
+// What the shop knows of one garment, for one shopper. `tally` counts the other buyers' verdicts.
+pub spec data Facts { sizes: [[u8]], sold_out: [Bool], charted: Int?, tally: Tally? }
+
+// Where the chart and other buyers put the shopper.
+pub spec data Pick { position: Int, evidence: Evidence }
+
+pub spec fn estimate_from(charted: Int?, buyers: Tally?) -> Pick? {
+  position = try charted
+  verdict = buyers?.majority() else return Pick { position, evidence: :chart }
+  Pick { position: position + verdict.shift, evidence: :buyers }
+}
+
+pub spec fn pick_from(estimate: Pick?, low: Int, high: Int, kept: Int?) -> Pick? {
+  if low > high { return Pick { position: -1, evidence: :returned } }
+  if kept is some(position) { return Pick { position, evidence: :kept } }
+
+  pick = try estimate
+  if pick.position < low { return Pick { position: low, evidence: :returned } }
+  if pick.position > high { Pick { position: high, evidence: :returned } } else { pick }
+}
+
+// One item of a reply, apart from its garment's name. README.md describes the fields.
+pub spec data Answer {
+  status: Status,
+  size: [u8]? = none,
+  evidence: Evidence? = none,
+  chart_size: [u8]? = none,
+  buyers: Tally? = none,
+  cut_short: Bool = false,
+}
+
+pub spec fn Facts.answer(self, own: Own, has_time: Bool) -> Answer {
+  opaque
+
+  if own.has_unknown_return { return Answer { status: :unknown_returned_size } }
+  kept = last_between(own.kept, own.low, own.high)
+  chart_size = @sizes.get(@charted else -1)
+  needs_buyers = chart_size is not none and kept is none
+  buyers: Tally? = if needs_buyers and has_time { @tally } else { none }
+  pick = pick_from(estimate_from(@charted, buyers), own.low, own.high, kept)
+    else return Answer { status: :needs_measurements }
+
+  size = @sizes.get(pick.position)
+  status: Status = if size is none {
+    :no_size_fits
+  } else if @sold_out.get(pick.position) == true {
+    :sold_out
+  } else {
+    :suggested
+  }
+
+  cut_short = needs_buyers and not has_time
+  Answer { status, size, evidence: pick.evidence, chart_size, buyers, cut_short }
+}
+
+// All that a page's answers depend on, apart from the time. `ballot` has the shopper's own
+// verdicts.
+pub spec data Question { catalog: Catalog, ballot: Ballot, body: [u16], history: [Bought] }
+
+// The result is optional so that a claim can call it.
+pub inline fn others_on(garment: Garment, ballot: Ballot) -> Tally? {
+  garment.tally(ballot.verdict_on(garment.edition))
+}
+
+pub spec fn Question.facts(self, garment: Garment) -> Facts {
+  Facts {
+    sizes: garment.sizes(),
+    sold_out: garment.stock(),
+    charted: garment.charted(@body),
+    tally: others_on(garment, @ballot),
+  }
+}
+
+pub spec fn Question.answer(self, name: [u8], has_time: Bool) -> Answer {
+  opaque
+
+  garment = @catalog.garment(name) else return Answer { status: :unknown_garment }
+  @facts(garment).answer(own_of(name, garment.sizes(), @history), has_time)
+}
+
+// A field whose value is a string. It closes the quotes of the one before, and leaves its own open.
+pub spec fn field(name: [u8], value: [u8]?) -> [u8] {
+  if value is some(text) { `","`.bytes + name + `":"`.bytes + text } else { [] }
+}
+
+pub spec fn last_fields(buyers: Tally?, cut_short: Bool) -> [u8] {
+  ending = if cut_short { `,"cut_short":true},`.bytes } else { `,"cut_short":false},`.bytes }
+  tally = buyers else return `"`.bytes + ending
+  `","buyers":{"small":`.bytes
+    + signed_decimal(tally.small)
+    + `,"true_to_size":`.bytes
+    + signed_decimal(tally.true_to_size)
+    + `,"large":`.bytes
+    + signed_decimal(tally.large)
+    + `}`.bytes
+    + ending
+}
+
+// All that follows the garment's name in an item, with a comma at the end.
+pub spec fn Answer.text(self) -> [u8] {
+  opaque
+
+  field("status", @status.name.bytes)
+    + field("size", @size)
+    + field("evidence", if @evidence is some(evidence) { evidence.name.bytes } else { none })
+    + field("chart_size", @chart_size)
+    + last_fields(@buyers, @cut_short)
+}
+
+pub spec fn Question.item(self, name: [u8], has_time: Bool) -> [u8] {
+  `{"garment":"`.bytes + name + @answer(name, has_time).text()
+}
+
+pub spec fn Question.items(self, names: [[u8]], has_time: Bool) -> [u8] {
+  names.flat_map(name => @item(name, has_time))
+}
+
+// Each name at its first place.
+pub spec fn distinct_names(page: [[u8]]) -> [[u8]] {
+  last = page.last() else return []
+  before = distinct_names(page[..page.size - 1])
+  if before.has(last) { before } else { before + [last] }
+}
+
+// The reply as far as the end of its items, if there was time for the first `timely` of them.
+pub spec fn Question.reply(self, page: [[u8]], timely: Int) -> [u8] {
+  require 0 <= timely <= distinct_names(page).size
+
+  names = distinct_names(page)
+  items = @items(names[..timely], true) + @items(names[timely..], false)
+  `{"type":"advice","items":[`.bytes + items[..max(items.size - 1, 0)]  // less the last comma
+}
