@@ -1,9 +1,12 @@
 // Answers a batch, straight into the bytes of its reply. page.stet is the plain version.
+part proofs/adviser
+
 import ./advice { Evidence }
+import ./answers { Answer, Bought, Own, Question, field, last_fields, others_on }
 import ./buyers { Tally, min_buyers }
 import ./catalog { Catalog, Figure }
 import ./garment { Garment }
-import ./output { Output, Phrase, put, put_count, put_phrase, put_start }
+import ./output { Output, Phrase, has_put, put, put_count, put_phrase, put_start }
 import ./requests { Batch, Lines, Purchase }
 import ./shop { Shop }
 import ./spelling { Span, SpelledSize }
@@ -40,6 +43,24 @@ pub type Adviser {
 
 pub fn Adviser.new() -> Adviser { Adviser {} }
 
+// What a batch asks, given its shopper's own verdicts.
+pub spec fn question_of(shop: Shop, ballot: Ballot, lines: Lines, batch: Batch) -> Question {
+  Question {
+    catalog: shop.catalog,
+    ballot,
+    body: shop.catalog.lengths(lines.text, batch.shopper.body.within(lines.measurements)),
+    history: history_of(lines.text, batch.shopper.history.within(lines.purchases)),
+  }
+}
+
+spec fn history_of(text: [u8], purchases: [Purchase]) -> [Bought] {
+  purchases.map(it => Bought {
+    garment: it.garment.within(text),
+    size: it.size.within(text),
+    outcome: it.outcome,
+  })
+}
+
 // Writes the reply as far as the end of its items. Every garment is first compared with its chart.
 // Buyers are then counted from the top of the page, until `has_time` returns false.
 pub inline fn Adviser.answer(
@@ -65,13 +86,22 @@ pub inline fn Adviser.answer(
     Ballot.empty()
   }
 
+  spec question = question_of(shop, ballot, lines, batch)
   out.add(`{"type":"advice","items":[`)
   out.make_room(room + window_size)
   var counts_buyers = true
   for items in @items.chunks(items_per_time_check) {
     counts_buyers = counts_buyers and has_time()
-    out.size =
-      put_items(edit out.bytes, out.size, items, text, shop.catalog.garments, ballot, counts_buyers)
+    out.size = put_items(
+      edit out.bytes,
+      out.size,
+      items,
+      text,
+      shop.catalog.garments,
+      ballot,
+      counts_buyers,
+      proof_only(question),
+    )
   }
 
   if not @items.is_empty() { out.size -= 1 }  // the last comma
@@ -167,20 +197,85 @@ simd fn put_items(
   garments: [Garment],
   ballot: Ballot,
   counts_buyers: Bool,
+  question: ProofOnly<Question>,
 ) -> Int {
+  claim if 0 <= start <= out.size
+      and identical(garments, question.catalog.garments)
+      and identical(ballot, question.ballot)
+      and every item in items { item.is_ready(text, question) } {
+    has_put(old out, out, start, result, question.items(names_of(items, text), counts_buyers))
+  }
+
+  spec is_right = 0 <= start <= out.size
+    and identical(garments, question.catalog.garments)
+    and identical(ballot, question.ballot)
+    and every item in items { item.is_ready(text, question) }
   var end = start
-  for item in items {
-    edit window = out[end..end + window_size]
-    var at = put(edit window, 0, `{"garment":"`)
-    at = put_start(edit window, at, text[item.name.at..], SpelledSize(item.name.size))
-    end += if item.number is some(number) {
-      put_advice(edit window, at, item, garments[number], ballot, counts_buyers)
-    } else {
-      put(edit window, at, `","status":"unknown_garment","cut_short":false},`)
+  for done, item in items {
+    invariant if is_right {
+      has_put(
+        old out,
+        out,
+        start,
+        end,
+        question.items(names_of(items[..done], text), counts_buyers),
+      )
     }
+
+    spec before = out
+    size = put_item(
+      edit out[end..end + window_size],
+      item,
+      text,
+      garments,
+      ballot,
+      counts_buyers,
+      question,
+    )
+    prove if is_right {
+      has_put(before, out, end, end + size, question.item(item.name.within(text), counts_buyers))
+    }
+
+    prove names_of(items[..done + 1], text)
+      == names_of(items[..done], text) + [item.name.within(text)]
+    end += size
   }
 
   end
+}
+
+inline fn put_item(
+  edit out: [u8],
+  item: Item,
+  text: [u8],
+  garments: [Garment],
+  ballot: Ballot,
+  counts_buyers: Bool,
+  question: ProofOnly<Question>,
+) -> Int {
+  claim if identical(garments, question.catalog.garments)
+      and identical(ballot, question.ballot)
+      and item.is_ready(text, question) {
+    has_put(old out, out, 0, result, question.item(item.name.within(text), counts_buyers))
+  }
+
+  var at = put(edit out, 0, `{"garment":"`)
+  at = put_start(edit out, at, text[item.name.at..], SpelledSize(item.name.size))
+  number = item.number else {
+    proof plain_texts()
+    return put(edit out, at, `","status":"unknown_garment","cut_short":false},`)
+  }
+
+  garment = garments[number]
+  put_advice(
+    edit out,
+    at,
+    item,
+    garment,
+    ballot,
+    counts_buyers,
+    proof_only(answers.own_of(item.name.within(text), garment.sizes(), question.history)),
+  )
 }
 
 // A position that's off the chart means that no size fits.
@@ -188,6 +283,13 @@ data Choice { position: Int, evidence: Evidence }
 
 // The shopper's own purchases have the last word. Returns none if there's nothing to go on.
 inline fn Item.choose(self, buyers: Tally?) -> Choice? {
+  spec pick =
+    answers.pick_from(answers.estimate_from(@position(), buyers), @low, @high, @kept_position())
+  claim (result is none) == (pick is none)
+  claim if result is some(choice) {
+    pick is some(it) and it.position == choice.position and it.evidence == choice.evidence
+  }
+
   if @low > @high { return Choice { position: -1, evidence: :returned } }
   if @kept is some(position) { return Choice { position, evidence: :kept } }
 
@@ -221,7 +323,12 @@ inline fn put_advice(
   garment: Garment,
   ballot: Ballot,
   counts_buyers: Bool,
+  own: ProofOnly<Own>,
 ) -> Int {
+  spec answer = facts_for(item, garment, ballot).answer(own, counts_buyers)
+  claim if item.has_read(own) { has_put(old out, out, start, result, answer.text()) }
+
+  proof plain_texts()
   if item.has_unknown_return {
     return put(edit out, start, `","status":"unknown_returned_size","cut_short":false},`)
   }
@@ -229,26 +336,34 @@ inline fn put_advice(
   charted: Int = item.charted else -1
   is_on_chart = 0 <= charted < garment.size_count
   needs_buyers = is_on_chart and item.kept is none
-  buyers: Tally? = if needs_buyers and counts_buyers {
-    garment.tally(ballot.verdict_on(garment.edition))
-  } else {
-    none
-  }
+  buyers: Tally? = if needs_buyers and counts_buyers { others_on(garment, ballot) } else { none }
 
   choice = item.choose(buyers)
     else return put(edit out, start, `","status":"needs_measurements","cut_short":false},`)
 
-  // Stock is only looked at once the size has been chosen, so it can't lead to a substitute.
-  fits = Int(0 <= choice.position) & Int(choice.position < garment.size_count)
-  (size, size_size) = garment.padded_size_name(fits * choice.position)
-  status = fits + (fits & Int(garment.is_sold_out(fits * choice.position)))
-  var at = put_phrase(edit out, start, status_phrases[status])
-  at = put_start(edit out, at, size, fits * size_size)
-  at = put_phrase(edit out, at, evidence_phrases[Int(choice.evidence)])
+  var at = put_choice(edit out, start, garment, choice)
+  spec chosen = choice_text(garment, choice)
   if is_on_chart {
     (chart_size, chart_size_size) = garment.padded_size_name(charted)
     at = put(edit out, at, `","chart_size":"`)
     at = put_start(edit out, at, chart_size, chart_size_size)
+  }
+
+  spec charted_text = field("chart_size", garment.sizes().get(charted))
+  prove has_put(old out, out, start, at, chosen + charted_text)
+  prove if item.has_read(own) {
+    answer == Answer {
+      status: status_at(garment, choice.position),
+      size: garment.sizes().get(choice.position),
+      evidence: choice.evidence,
+      chart_size: garment.sizes().get(charted),
+      buyers,
+      cut_short: needs_buyers and not counts_buyers,
+    }
+  }
+
+  prove if item.has_read(own) {
+    answer.text() == chosen + charted_text + last_fields(buyers, needs_buyers and not counts_buyers)
   }
 
   tally = buyers else {
@@ -256,7 +371,34 @@ inline fn put_advice(
     return put(edit out, at, `","cut_short":false},`)
   }
 
-  at = put(edit out, at, `","buyers":{"small":`)
+  put_buyers(edit out, at, tally)
+}
+
+// Stock is only looked at once the size has been chosen, so it can't lead to a substitute.
+inline fn put_choice(edit out: [u8], start: Int, garment: Garment, choice: Choice) -> Int {
+  claim has_put(old out, out, start, result, choice_text(garment, choice))
+
+  fits = Int(0 <= choice.position) & Int(choice.position < garment.size_count)
+  (size, size_size) = garment.padded_size_name(fits * choice.position)
+  status = fits + (fits & Int(garment.is_sold_out(fits * choice.position)))
+  proof phrase_texts(choice.evidence)
+  var at = put_phrase(edit out, start, status_phrases[status])
+  at = put_start(edit out, at, size, fits * size_size)
+  prove has_put(
+    old out,
+    out,
+    start,
+    at,
+    field("status", status_at(garment, choice.position).name.bytes)
+      + field("size", garment.sizes().get(choice.position)),
+  )
+  put_phrase(edit out, at, evidence_phrases[Int(choice.evidence)])
+}
+
+inline fn put_buyers(edit out: [u8], start: Int, tally: Tally) -> Int {
+  claim has_put(old out, out, start, result, last_fields(tally, false))
+
+  var at = put(edit out, start, `","buyers":{"small":`)
   at = put_count(edit out, at, u32(tally.small))
   at = put(edit out, at, `,"true_to_size":`)
   at = put_count(edit out, at, u32(tally.true_to_size))
