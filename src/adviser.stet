@@ -2,13 +2,16 @@
 part proofs/adviser
 
 import ./advice { Evidence }
-import ./answers { Answer, Bought, Own, Question, field, last_fields, others_on }
+import ./answers { Answer, Bought, Own, Question, distinct_names, field, last_fields, others_on }
 import ./buyers { Tally, min_buyers }
 import ./catalog { Catalog, Figure }
 import ./garment { Garment }
+import ./names { Hasher }
 import ./output { Output, Phrase, has_put, put, put_count, put_phrase, put_start }
+import ./probing { has_no_gap, home_for, is_passed, is_table, is_table_size, next_slot }
 import ./requests { Batch, Lines, Purchase }
 import ./shop { Shop }
+import ./shopper { Outcome }
 import ./spelling { Span, SpelledSize }
 import ./votes { Ballot }
 
@@ -43,14 +46,30 @@ pub type Adviser {
 
 pub fn Adviser.new() -> Adviser { Adviser {} }
 
-// What a batch asks, given its shopper's own verdicts.
-pub spec fn question_of(shop: Shop, ballot: Ballot, lines: Lines, batch: Batch) -> Question {
+// What a batch asks.
+pub spec fn question_of(shop: Shop, lines: Lines, shopper: requests.Shopper) -> Question {
+  id_hash = if shopper.id is some(id) {
+    shop.catalog.names.hasher.hash_of(id.within(lines.text))
+  } else {
+    0
+  }
+
   Question {
     catalog: shop.catalog,
-    ballot,
-    body: shop.catalog.lengths(lines.text, batch.shopper.body.within(lines.measurements)),
-    history: history_of(lines.text, batch.shopper.history.within(lines.purchases)),
+    ballot: ballot_of(shop, lines.text, shopper.id, id_hash) else Ballot.empty(),
+    body: body_of(shop.catalog, lines, shopper),
+    history: history_of(lines.text, shopper.history.within(lines.purchases)),
   }
+}
+
+inline fn ballot_of(shop: Shop, text: [u8], id: Span?, id_hash: u64) -> Ballot? {
+  shop.votes.ballot(text, try id, id_hash)
+}
+
+pub spec fn page_of(text: [u8], page: [Span]) -> [[u8]] { page.map(name => name.within(text)) }
+
+spec fn body_of(catalog: Catalog, lines: Lines, shopper: requests.Shopper) -> [u16] {
+  catalog.lengths(lines.text, shopper.body.within(lines.measurements))
 }
 
 spec fn history_of(text: [u8], purchases: [Purchase]) -> [Bought] {
@@ -71,40 +90,114 @@ pub inline fn Adviser.answer(
   edit out: Output,
   has_time: fn() -> Bool,
 ) {
+  spec page = page_of(lines.text, batch.garments.within(lines.garments))
+  spec count = distinct_names(page).size
+
+  // The reply is the one that answers.stet defines. Only running out of time cuts it short, and
+  // each look at the time allows for just one group of items.
+  claim any timely in 0..count + 1 {
+    out.written()
+        == (old out).written() + question_of(shop, lines, batch.shopper).reply(page, timely)
+      and (timely == count or check_time returned false)
+  }
+
+  claim before put_items(items: items, counts_buyers: counts_buyers) {
+    items.size <= 64 and (not counts_buyers or last check_time returned true)
+  }
+
+  claim before put_items(_) {
+    check_time returned false or check_time.calls.size == put_items.calls.size + 1
+  }
+
   text = lines.text[..]
   id_hash = batch.shopper.id.map(id => shop.catalog.names.hasher.hash(text, id)) else 0
   shop.votes.prefetch_bucket(id_hash)
   @list_items(shop.catalog, text, batch.garments.of(lines.garments))
   shop.votes.prefetch_entries(id_hash)
-  @figure.measure(shop.catalog, text, batch.shopper.body.of(lines.measurements))
-  room = @compare_charts(shop.catalog, text)
-  @read_history(shop.catalog, text, batch.shopper.history.of(lines.purchases))
+  room = @weigh_items(shop.catalog, lines, batch.shopper)
+  ballot = ballot_of(shop, text, batch.shopper.id, id_hash) else Ballot.empty()
 
-  ballot = if batch.shopper.id is some(id) {
-    shop.votes.ballot(text, id, id_hash)
-  } else {
-    Ballot.empty()
-  }
-
-  spec question = question_of(shop, ballot, lines, batch)
   out.add(`{"type":"advice","items":[`)
   out.make_room(room + window_size)
-  var counts_buyers = true
-  for items in @items.chunks(items_per_time_check) {
-    counts_buyers = counts_buyers and has_time()
-    out.size = put_items(
+  spec question = Question {
+    catalog: shop.catalog,
+    ballot,
+    body: body_of(shop.catalog, lines, batch.shopper),
+    history: history_of(text, batch.shopper.history.within(lines.purchases)),
+  }
+
+  prove identical(question, question_of(shop, lines, batch.shopper))
+  spec names = distinct_names(page)
+  spec start = out.written()
+  spec var timely = 0
+  var counts_buyers = true, done = 0
+  while done < @items.size {
+    invariant 0 <= timely <= done <= names.size and (not counts_buyers or timely == done)
+    invariant counts_buyers == not check_time returned false
+    invariant not counts_buyers or check_time.calls.size == put_items.calls.size
+    invariant out.written()
+      == start + question.items(names[..timely], true) + question.items(names[timely..done], false)
+
+    counts_buyers = counts_buyers and check_time(has_time)
+    end = min(done + items_per_time_check, @items.size)
+    prove names_of(@items[done..end], text) == names[done..end]
+    size = put_items(
       edit out.bytes,
       out.size,
-      items,
+      @items[done..end],
       text,
       shop.catalog.garments,
       ballot,
       counts_buyers,
       proof_only(question),
     )
+    out.size = size
+    proof items_join(
+      question,
+      names,
+      if counts_buyers { 0 } else { timely },
+      done,
+      end,
+      counts_buyers,
+    )
+    spec timely = if counts_buyers { end } else { timely }
+    done = end
   }
 
+  spec written = question.items(names[..timely], true) + question.items(names[timely..], false)
+  prove out.written() == start + written
+  prove written.is_empty() == @items.is_empty()
   if not @items.is_empty() { out.size -= 1 }  // the last comma
+  prove out.written() == (old out).written() + question.reply(page, timely)
+}
+
+// A claim can't name a closure's calls, but it can name this one's.
+inline fn check_time(has_time: fn() -> Bool) -> Bool { has_time() }
+
+// Gives each item what the chart and the shopper's purchases say. Returns the most that the items
+// can take in the reply.
+inline fn Adviser.weigh_items(
+  edit self,
+  catalog: Catalog,
+  lines: Lines,
+  shopper: requests.Shopper,
+) -> Int {
+  proved require is_indexed(@slots, @items, lines.text, catalog.names.hasher)
+  proved require every item in @items { item == Item { hash: item.hash, name: item.name } }
+  spec body = body_of(catalog, lines, shopper)
+  spec history = history_of(lines.text, shopper.history.within(lines.purchases))
+  claim names_of(@items, lines.text) == names_of(old @items, lines.text)
+  claim every item in @items { item.is_ready(lines.text, catalog, body, history) }
+
+  @figure.measure(catalog, lines.text, shopper.body.of(lines.measurements))
+  prove every it in catalog.garments { it.charted(@figure.mm) == it.charted(body) } by {
+    garment.same_body_has_same_size(it, @figure.mm, body)
+  }
+
+  room = @compare_charts(catalog, lines.text)
+  proof likeness_keeps_index(@slots, old @items, @items, lines.text, catalog.names.hasher)
+  @read_history(catalog, lines.text, shopper.history.of(lines.purchases))
+  room
 }
 
 pub fn finish_reply(edit out: Output, is_late: Bool) {
@@ -112,12 +205,39 @@ pub fn finish_reply(edit out: Output, is_late: Bool) {
 }
 
 // Returns the slot that has the name's item, or else the empty one where it would go.
-inline fn find_slot(slots: [u16], items: [Item], text: [u8], name: Span, hash: u64) -> Int {
-  var slot = Int(hash >> 40) & (slots.size - 1)
+inline fn find_slot(
+  slots: [u16],
+  items: [Item],
+  text: [u8],
+  name: Span,
+  hash: u64,
+  hasher: ProofOnly<Hasher>,
+) -> Int {
+  proved require is_indexed(slots, items, text, hasher)
+  proved require name.is_in(text) and hash == hasher.hash_of(name.within(text))
+  claim 0 <= result < slots.size and slots[result] <= items.size
+  claim has_no_gap(entries(slots), home_for(hash >> 40, slots.size), result)
+  claim every index, item in items {
+    (item.name.within(text) == name.within(text)) == (slots[result] == index + 1)
+  }
+
+  home = home_for(hash >> 40, slots.size)
+  var slot = home
   while slots[slot] != 0 {
+    invariant 0 <= slot < slots.size and has_no_gap(entries(slots), home, slot)
+    invariant every passed in 0..slots.size {
+      if is_passed(home, passed, slot) and items.get(slots[passed] - 1) is some(item) {
+        item.name.within(text) != name.within(text)
+      }
+    }
+
     item = items[slots[slot] - 1]
-    if item.hash == hash and item.name.of(text) == name.of(text) { break }
-    slot = (slot + 1) & (slots.size - 1)
+    if item.hash == hash and item.name.of(text) == name.of(text) { return slot }
+    slot = next_slot(slot, slots.size)
+  }
+
+  prove every index, item in items { item.name.within(text) != name.within(text) } by {
+    probing.search_misses_nothing(entries(slots), homes(items, slots.size), index, slot)
   }
 
   slot
@@ -125,21 +245,45 @@ inline fn find_slot(slots: [u16], items: [Item], text: [u8], name: Span, hash: u
 
 // A garment that's listed twice gets one item.
 simd fn Adviser.list_items(edit self, catalog: Catalog, text: [u8], page: [Span]) {
+  claim names_of(@items, text) == distinct_names(page_of(text, page))
+  claim is_indexed(@slots, @items, text, catalog.names.hasher)
+  claim every item in @items { item == Item { hash: item.hash, name: item.name } }
+
+  spec hasher = catalog.names.hasher
   @items.clear()
   @slots.clear()
   @slots.grow_to(8 << page.size.bit_width(), 0)
-  for name in page {
+  prove is_table_size(@slots.size)
+  proof probing.empty_is_table(entries(@slots))
+  for done, name in page {
+    invariant names_of(@items, text) == distinct_names(page_of(text, page[..done]))
+    invariant is_indexed(@slots, @items, text, hasher)
+    invariant every item in @items { item == Item { hash: item.hash, name: item.name } }
+
     hash = catalog.names.hasher.hash(text, name)
     catalog.names.prefetch(hash)
-    slot = find_slot(@slots, @items, text, name, hash)
+    slot = find_slot(@slots, @items, text, name, hash, proof_only(hasher))
+    prove page_of(text, page[..done + 1]) == page_of(text, page[..done]) + [name.within(text)]
+    prove names_of(@items, text).has(name.within(text)) == (@slots[slot] != 0)
     if @slots[slot] != 0 { continue }
+    number = u16(@items.size + 1)
+    proof adding_keeps_index(@slots, @items, text, hasher, Item { hash, name }, slot, number)
     @items.push(Item { hash, name })
-    @slots[slot] = u16(@items.size)
+    @slots[slot] = number
   }
 }
 
 // Returns the most that the items can take in the reply.
 simd fn Adviser.compare_charts(edit self, catalog: Catalog, text: [u8]) -> Int {
+  proved require every item in @items {
+    item.is_hashed(text, catalog.names.hasher) and item.number is none
+  }
+
+  claim @items.size == old @items.size and @slots == old @slots
+  claim every index, item in @items {
+    item.has_compared((old @items)[index], text, catalog, @figure.mm)
+  }
+
   // Each loop fetches what the next one reads, so that the waits for memory overlap.
   for item in @items {
     number = catalog.names.guess(item.hash)
@@ -147,14 +291,22 @@ simd fn Adviser.compare_charts(edit self, catalog: Catalog, text: [u8]) -> Int {
   }
 
   var room = 0
-  for edit item in @items {
+  for done, edit item in @items {
+    invariant every index in 0..done {
+      @items[index].has_number((old @items)[index], text, catalog)
+    }
+
     room += max_item_size + item.name.size
     number = catalog.names.find_hashed(text, item.name, item.hash) else continue
     item.number = u32(number)
     catalog.garments[number].prefetch()
   }
 
-  for edit item in @items {
+  for done, edit item in @items {
+    invariant every index in 0..done {
+      @items[index].has_compared((old @items)[index], text, catalog, @figure.mm)
+    }
+
     garment = catalog.garments[item.number else continue]
     item.charted = garment.position_for(@figure.mm).map(position => i16(position))
     item.high = i16(garment.size_count)
@@ -165,27 +317,74 @@ simd fn Adviser.compare_charts(edit self, catalog: Catalog, text: [u8]) -> Int {
 }
 
 simd fn Adviser.read_history(edit self, catalog: Catalog, text: [u8], history: [Purchase]) {
+  proved require is_indexed(@slots, @items, text, catalog.names.hasher)
+  proved require every item in @items { item.has_noted([], text, catalog, []) }
+  claim @items.size == old @items.size
+  claim every index, item in @items {
+    item.is_like((old @items)[index])
+      and if item.own(text, catalog, history_of(text, history)) is some(own) { item.has_read(own) }
+  }
+
+  spec hasher = catalog.names.hasher
+  spec bought = history_of(text, history)
   @kept.clear()
-  for purchase in history {
+  for done, purchase in history {
+    invariant @items.size == old @items.size
+    invariant every index, item in @items { item.is_like((old @items)[index]) }
+    invariant every index, item in @items {
+      item.has_noted(kept_for(@kept, index), text, catalog, bought[..done])
+    }
+
+    proof likeness_keeps_index(@slots, old @items, @items, text, hasher)
     hash = catalog.names.hasher.hash(text, purchase.garment)
-    found = @slots[find_slot(@slots, @items, text, purchase.garment, hash)]
+    found = @slots[find_slot(@slots, @items, text, purchase.garment, hash, proof_only(hasher))]
     if found == 0 { continue }
 
-    edit item = @items[found - 1]
-    bought = catalog.garments[item.number else continue].find_size(text, purchase.size)
-    match (purchase.outcome, bought) {
-      (:too_small, some(position)) => item.low = max(item.low, i16(position + 1))
-      (:too_large, some(position)) => item.high = min(item.high, i16(position - 1))
-      (:too_small | :too_large, none) => item.has_unknown_return = true
-      (:kept, some(position)) => @kept.push((found - 1, u8(position)))
-      (:kept, none) | (:other_return, _) => {}
+    garment = catalog.garments[@items[found - 1].number else continue]
+    position = garment.find_size(text, purchase.size)
+    note_purchase(edit @items[found - 1], edit @kept, found - 1, purchase.outcome, position)
+    prove position == garment.sizes().find(bought[done].size)
+    prove every index, item in @items {
+      item.has_noted(kept_for(@kept, index), text, catalog, bought[..done + 1])
+    } by {
+      cases index == found - 1
     }
   }
 
   // A return rules a size out even if it came after that was kept.
-  for (index, position) in @kept {
+  spec noted = @items
+  for done, (index, position) in @kept {
+    invariant @items.size == noted.size and every other, item in @items {
+      item == Item { ..noted[other], kept: item.kept }
+        and item.kept_position()
+          == answers.last_between(kept_for(@kept[..done], other), item.low, item.high)
+    }
+
     edit item = @items[index]
     if item.low <= position <= item.high { item.kept = position }
+  }
+}
+
+inline fn note_purchase(
+  edit item: Item,
+  edit kept: List<(u16, u8)>,
+  index: u16,
+  outcome: Outcome,
+  bought: Int?,
+) {
+  claim item.is_like(old item) and item.kept == old item.kept
+  claim item.with_kept(kept_for(kept, index))
+    == (old item).with_kept(kept_for(old kept, index)).after(outcome, bought)
+  claim every other: Int {
+    other == index or kept_for(kept, other) == kept_for(old kept, other)
+  }
+
+  match (outcome, bought) {
+    (:too_small, some(position)) => item.low = max(item.low, i16(position + 1))
+    (:too_large, some(position)) => item.high = min(item.high, i16(position - 1))
+    (:too_small | :too_large, none) => item.has_unknown_return = true
+    (:kept, some(position)) => kept.push((index, u8(position)))
+    (:kept, none) | (:other_return, _) => {}
   }
 }
 
@@ -202,14 +401,14 @@ simd fn put_items(
   claim if 0 <= start <= out.size
       and identical(garments, question.catalog.garments)
       and identical(ballot, question.ballot)
-      and every item in items { item.is_ready(text, question) } {
+      and every item in items { item.is_ready_for(text, question) } {
     has_put(old out, out, start, result, question.items(names_of(items, text), counts_buyers))
   }
 
   spec is_right = 0 <= start <= out.size
     and identical(garments, question.catalog.garments)
     and identical(ballot, question.ballot)
-    and every item in items { item.is_ready(text, question) }
+    and every item in items { item.is_ready_for(text, question) }
   var end = start
   for done, item in items {
     invariant if is_right {
@@ -255,7 +454,7 @@ inline fn put_item(
 ) -> Int {
   claim if identical(garments, question.catalog.garments)
       and identical(ballot, question.ballot)
-      and item.is_ready(text, question) {
+      and item.is_ready_for(text, question) {
     has_put(old out, out, 0, result, question.item(item.name.within(text), counts_buyers))
   }
 

@@ -321,20 +321,18 @@ pub inline fn Garment.size_name(self, position: Int) -> [u8] {
 }
 
 pub inline fn Garment.find_size(self, text: [u8], name: Span) -> Int? {
-  claim if name.is_in(text) { result == @sizes().find(name.within(text)) }
+  require name.end() <= text.size
+  claim result == @sizes().find(name.within(text))
   claim if result is some(position) { 0 <= position < @size_count }
 
   // One word has the name's size and its first six bytes.
   mask = u64.max_value() >> (48 - 8 * min(Int(name.size), 6))
   wanted = ((text.load_le64(name.at) <<% 16) | u64(name.size)) & mask
   for position in 0..Int(@size_count) {
-    invariant if name.is_in(text) {
-      every earlier in 0..position { @sizes()[earlier] != name.within(text) }
-    }
+    invariant every earlier in 0..position { @sizes()[earlier] != name.within(text) }
 
     is_alike = @cells.load_le64(@slot(position)) & mask & ~u64(sold_out_bit) == wanted
-    proof if name.is_in(text) { word_compares_names(@cells, @slot(position), text, name) }
-
+    proof word_compares_names(@cells, @slot(position), text, name)
     if not is_alike { continue }
     if name.size <= 6 or @size_name(position) == name.of(text) { return position }
   }

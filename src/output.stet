@@ -8,22 +8,18 @@ import ./spelling { padding }
 pub const block_size = padding
 
 // Replies that are waiting to be sent are `bytes[..size]`. The rest of `bytes` is room for more.
-pub data Output { bytes: List<u8> = [], size: Size = 0 }
+pub data Output { bytes: List<u8> = [], size: Size = 0 } where size <= bytes.size
 
-pub spec fn Output.written(self) -> [u8] { @bytes[..min(@size, @bytes.size)] }
+pub spec fn Output.written(self) -> [u8] { @bytes[..@size] }
 
 pub inline fn Output.make_room(edit self, more: Int) {
-  claim @size == old @size
-  claim if old @size <= old @bytes.size {
-    @size <= @bytes.size and @written() == (old self).written()
-  }
+  claim @size == old @size and @written() == (old self).written()
 
   @bytes.grow_to(@size + more + block_size, 0)
 }
 
 pub fn Output.add(edit self, text: [u8]) {
-  claim @size <= @bytes.size
-  claim if old @size <= old @bytes.size { @written() == (old self).written() + text }
+  claim @written() == (old self).written() + text
 
   @make_room(text.size)
   @size = put(edit @bytes, @size, text)
