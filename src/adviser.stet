@@ -201,6 +201,11 @@ inline fn Adviser.weigh_items(
 }
 
 pub fn finish_reply(edit out: Output, is_late: Bool) {
+  claim out.written()
+    == (old out).written()
+      + `],"late":`.bytes
+      + if is_late { "true}\n".bytes } else { "false}\n".bytes }
+
   out.add(if is_late { "],\"late\":true}\n" } else { "],\"late\":false}\n" })
 }
 

@@ -25,6 +25,18 @@ pub fn Desk.new() -> Desk { Desk {} }
 
 // Adds replies to `out` for the lines that begin at `from`, until it's time to send them.
 pub fn Desk.answer_some(edit self, run: Run, from: Int, edit out: Output) -> Progress {
+  // The batch that was just read is answered, and it stops being improved before its deadline.
+  claim before Live.answer(batch: batch, stop_at: stop_at) {
+    last Lines.read returned :advise(asked)
+      and batch == asked
+      and stop_at <= run.arrived_at + Duration.from_ms(asked.deadline_ms)
+  }
+
+  claim before finish(deadline: due) {
+    last Lines.read returned :advise(asked)
+      and due == run.arrived_at + Duration.from_ms(asked.deadline_ms)
+  }
+
   var progress = Progress { end: from }
   while progress.end < run.text.size and out.size < max_held_bytes {
     (line, _) = run.text[progress.end..].cut('\n')
@@ -44,8 +56,7 @@ pub fn Desk.answer_some(edit self, run: Run, from: Int, edit out: Output) -> Pro
     deadline = run.arrived_at + Duration.from_ms(batch.deadline_ms)
     stop_at = deadline - time_to_reply(batch)
     Live.answer(edit @adviser, @lines, batch, edit out, stop_at)
-    now = Clock.monotonic()
-    adviser.finish_reply(edit out, now > deadline)
+    now = finish(edit out, deadline)
 
     if now <= deadline {
       progress.true_until = min(progress.true_until else deadline, deadline)
@@ -58,6 +69,15 @@ pub fn Desk.answer_some(edit self, run: Run, from: Int, edit out: Output) -> Pro
   }
 
   progress
+}
+
+// Ends a reply whose items are ready, and returns the time.
+inline fn finish(edit out: Output, deadline: MonotonicTime) -> MonotonicTime {
+  claim last Clock.monotonic returned now and adviser.finish_reply(is_late: now > deadline) called
+
+  ready_at = Clock.monotonic()
+  adviser.finish_reply(edit out, ready_at > deadline)
+  ready_at
 }
 
 // Returns how long before the deadline to stop improving the answers, so that the reply can be

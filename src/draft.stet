@@ -45,7 +45,11 @@ pub type Draft {
 
 pub fn Draft.new(hasher: Hasher, room: Room) -> Draft { Draft { room, charts: Catalog(hasher) } }
 
-pub fn Draft.is_empty(self) -> Bool { @record.size == record.first_edit }
+pub fn Draft.is_empty(self) -> Bool {
+  claim result == (@record.size == record.empty().size)
+
+  @record.size == record.first_edit
+}
 
 inline fn garment_of(change: Change) -> Span {
   match change {
@@ -67,40 +71,73 @@ inline fn look_up(catalog: Catalog, text: [u8], changes: [Change]) -> List<Int?>
   })
 }
 
+spec fn is_other_return(change: Change) -> Bool {
+  change is :report(report) and report.purchase.outcome is :other_return
+}
+
 // Returns a receipt for each change, which holds once the record is on disk.
 pub simd fn Draft.add(edit self, shop: Shop, group: Group) -> List<Receipt> {
-  text = group.lines.text[..]
-  numbers = look_up(shop.catalog, text, group.changes)
+  claim result.size == group.changes.size
+  claim if every change in group.changes { is_other_return(change) } { @record == old @record }
+  claim if old @room is :nothing { @record == old @record }
+  claim never uses Draft.act_on except [Draft.add_change]
+
+  numbers = look_up(shop.catalog, group.lines.text, group.changes)
   var receipts = List<Receipt>()
   receipts.reserve(group.changes.size)
   for i, change in group.changes {
-    drafted: Int? = if @numbers.is_empty() {
-      none
-    } else {
-      @charts.names.find(text, garment_of(change))
-    }
-
-    finding = if drafted is some(own) {
-      examine(@charts, own, group.lines, change, edit @figure)
-    } else if numbers[i] is some(number) {
-      examine(shop.catalog, number, group.lines, change, edit @figure)
-    } else if change is :set_chart(chart) {
-      Finding.new_chart(chart)
-    } else {
-      Finding.settled(:unknown_garment)
-    }
-
-    receipts.push(
-      @act_on(
-        finding,
-        shop,
-        group.lines,
-        if drafted is some(own) { @numbers[own] } else { numbers[i] },
-      )
-    )
+    receipts.push(@add_change(shop, group.lines, change, numbers[i]))
   }
 
   receipts
+}
+
+// `in_shop` is the garment's number, if the shop has it.
+inline fn Draft.add_change(
+  edit self,
+  shop: Shop,
+  lines: Lines,
+  change: Change,
+  in_shop: Int?,
+) -> Receipt {
+  // A return for another reason has no verdict, and leaves nothing for the journal or later
+  // changes.
+  claim if is_other_return(change) {
+    result is :no_verdict | :unknown_garment | :unknown_size
+      and identical(self, Draft { ..old self, figure: @figure })
+  }
+
+  // A verdict or a change of stock is only confirmed if it's in the record, which loses nothing.
+  claim if result is :small | :true_to_size | :large {
+    any record.put_vote(verdict: verdict) returned _ { result == receipt_for(verdict) }
+  }
+
+  claim if change is :set_stock(stock) and result is :ok {
+    record.put_stock(is_sold_out: stock.sold_out) called
+  }
+
+  claim (old @record).is_prefix_of(@record) and @room == old @room
+  claim if old @room is :nothing {
+    @record == old @record and result is not :small | :true_to_size | :large
+  }
+
+  drafted: Int? = if @numbers.is_empty() {
+    none
+  } else {
+    @charts.names.find(lines.text, garment_of(change))
+  }
+
+  finding = if drafted is some(own) {
+    examine(@charts, own, lines, change, edit @figure)
+  } else if in_shop is some(number) {
+    examine(shop.catalog, number, lines, change, edit @figure)
+  } else if change is :set_chart(chart) {
+    Finding.new_chart(chart)
+  } else {
+    Finding.settled(:unknown_garment)
+  }
+
+  @act_on(finding, shop, lines, if drafted is some(own) { @numbers[own] } else { in_shop })
 }
 
 // What a change comes to. One that's `settled` needs no edit.

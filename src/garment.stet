@@ -349,7 +349,7 @@ pub inline fn Garment.is_sold_out(self, position: Int) -> Bool {
 pub fn Garment.set_stock(edit self, position: Int, is_sold_out: Bool) {
   require 0 <= position < @size_count
   claim @stock() == (old self).stock().with_item_at(position, is_sold_out)
-  claim @sizes() == (old self).sizes()
+  claim @sizes() == (old self).sizes() and @counts == old @counts and @edition == old @edition
   claim every body: List<u16> { @charted(body) == (old self).charted(body) } by {
     rows_decide_the_position(self, old self, body, body)
   }

@@ -1,5 +1,6 @@
 // The one Shop that all cores share. It only has changes that are on disk.
-import ./adviser { Adviser }
+import ./adviser { Adviser, page_of, question_of }
+import ./answers
 import ./draft { Draft, Group, Receipt }
 import ./names { Hasher }
 import ./output { Output }
@@ -18,13 +19,26 @@ fn LiveShop.begin(edit self, take loaded: Shop) { @shop = loaded }
 
 fn LiveShop.answer(
   self,
-  edit adviser: Adviser,
+  edit worker: Adviser,
   lines: Lines,
   batch: Batch,
   edit out: Output,
   stop_at: MonotonicTime,
 ) {
-  adviser.answer(@shop, lines, batch, edit out, () => Clock.monotonic() < stop_at)
+  // The reply is the one for this batch and the live shop, and it's whole unless `stop_at` has
+  // come.
+  spec page = page_of(lines.text, batch.garments.within(lines.garments))
+  spec count = answers.distinct_names(page).size
+  claim any timely in 0..count + 1 {
+    out.written()
+        == (old out).written() + question_of(@shop, lines, batch.shopper).reply(page, timely)
+      and (timely == count or adviser.check_time returned false)
+  }
+
+  claim not (adviser.check_time returned false)
+    or any Clock.monotonic returned now { now >= stop_at }
+
+  worker.answer(@shop, lines, batch, edit out, () => Clock.monotonic() < stop_at)
 }
 
 fn LiveShop.add_to_draft(self, edit draft: Draft, group: Group) -> List<Receipt> {
