@@ -64,6 +64,10 @@ pub spec fn Garment.stock(self) -> [Bool] {
 
 // New names of measurements are added to `measures`.
 pub fn Garment.new(packed: [u8], edit measures: Names) -> Garment {
+  // It has the chart's sizes in their order, and they're all in stock.
+  claim result.sizes() == packed_chart.unpack(packed).sizes
+  claim every is_sold_out in result.stock() { not is_sold_out }
+
   parts = packed_chart.unpack(packed)
   size_count = parts.sizes.size
   measure_count = parts.measures.size
@@ -92,14 +96,19 @@ pub fn Garment.new(packed: [u8], edit measures: Names) -> Garment {
 
   for i, size in parts.sizes {
     invariant every earlier in 0..i {
-      fits_slot(number_at(cells, slots_at + earlier * slot_size), slot_size)
+      has_name(cells, slots_at + earlier * slot_size, parts.sizes[earlier])
     }
 
     slot = slots_at + i * slot_size
     prove 2 + size.size <= slot_size
-    prove every earlier in 0..i { slots_at + earlier * slot_size + 2 <= slot }
-    cells.store_le16(slot, u16(SpelledSize(size.size)))
-    cells[slot + 2..slot + 2 + size.size].copy_from(size)
+    spec before = cells
+    put_name(edit cells, slot, size)
+    prove every earlier in 0..i {
+      has_name(cells, slots_at + earlier * slot_size, parts.sizes[earlier])
+    } by {
+      prove slots_at + earlier * slot_size + slot_size <= slot
+      name_is_kept(before, cells, slots_at + earlier * slot_size, parts.sizes[earlier], slot)
+    }
   }
 
   Garment {
@@ -109,6 +118,13 @@ pub fn Garment.new(packed: [u8], edit measures: Names) -> Garment {
     slot_size: u16(slot_size),
     slots_at: u16(slots_at),
   }
+}
+
+inline fn put_name(edit cells: [u8], slot: Int, name: [u8]) {
+  claim has_name(cells, slot, name) and cells[..slot] == (old cells)[..slot]
+
+  cells.store_le16(slot, u16(SpelledSize(name.size)))
+  cells[slot + 2..slot + 2 + name.size].copy_from(name)
 }
 
 inline fn row_size(size_count: Int) -> Int { 6 + 2 * size_count }
@@ -359,9 +375,30 @@ pub fn Garment.set_stock(edit self, position: Int, is_sold_out: Bool) {
   @cells.store_le16(slot, if is_sold_out { name_size | sold_out_bit } else { name_size })
 }
 
+// One of the first `count` previous sizes was sold out, and is now at this position.
+spec fn was_sold_out(previous: Garment, count: Int, sizes: [[u8]], position: Int) -> Bool {
+  any earlier in 0..min(count, Int(previous.size_count)) {
+    previous.stock()[earlier] and sizes.find(previous.sizes()[earlier]) == position
+  }
+}
+
 // A size that the new chart still has stays sold out.
 pub fn Garment.copy_stock(edit self, previous: Garment) {
+  claim @sizes() == (old self).sizes()
+  claim every position, is_sold_out in @stock() {
+    is_sold_out
+      == ((old self).stock()[position]
+        or was_sold_out(previous, previous.size_count, @sizes(), position))
+  }
+
   for old_position in 0..Int(previous.size_count) {
+    invariant @sizes() == (old self).sizes() and @size_count == old @size_count
+    invariant every position, is_sold_out in @stock() {
+      is_sold_out
+        == ((old self).stock()[position]
+          or was_sold_out(previous, old_position, @sizes(), position))
+    }
+
     if not previous.is_sold_out(old_position) { continue }
     (text, size) = previous.padded_size_name(old_position)
     if @find_size(text, Span.between(0, size)) is some(position) { @set_stock(position, true) }

@@ -91,3 +91,18 @@ proof fn word_compares_names(cells: [u8], slot: Int, text: [u8], name: Span) {
         and every k in 0..6 { k >= name.size or cells[slot + 2 + k] == text[name.at + k] })
   }
 }
+
+// The slot has this name, and is in stock.
+spec fn has_name(cells: [u8], slot: Int, name: [u8]) -> Bool {
+  0 <= slot
+    and slot + 2 + name.size <= cells.size
+    and name.size <= name_size_bits
+    and number_at(cells, slot) == name.size
+    and name_in(cells, slot) == name
+}
+
+proof fn name_is_kept(before: [u8], after: [u8], slot: Int, name: [u8], end: Int) {
+  require has_name(before, slot, name) and slot + 2 + name.size <= end <= before.size
+  require after.size == before.size and after[..end] == before[..end]
+  claim has_name(after, slot, name)
+}
