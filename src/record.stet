@@ -25,19 +25,44 @@ pub fn empty() -> List<u8> { [version] }
 
 pub fn is_readable(record: [u8]) -> Bool { record.first() == version }
 
+// Each of these claims that its edit reads back, and that those before it are left alone.
 pub inline fn put_vote(edit record: List<u8>, garment: Int, buyer: [u8], verdict: Verdict) {
+  claim (old record).is_prefix_of(record)
+  claim if record.size <= u32.max_value() {
+    read_edit(record, old record.size) is (:vote(vote), end)
+      and end == record.size
+      and vote.garment == garment
+      and vote.buyer.within(record) == buyer
+      and vote.verdict == verdict
+  }
+
   record.push(u8(verdict))
   record.put_le32(u32(garment))
   put_sized(edit record, buyer)
 }
 
 pub fn put_stock(edit record: List<u8>, garment: Int, position: Int, is_sold_out: Bool) {
+  claim (old record).is_prefix_of(record)
+  claim read_edit(record, old record.size) is (:stock(stock), end)
+    and end == record.size
+    and stock.garment == garment
+    and stock.position == position
+    and stock.is_sold_out == is_sold_out
+
   record.push(if is_sold_out { sold_out_kind } else { in_stock_kind })
   record.put_le32(u32(garment))
   record.push(u8(position))
 }
 
 pub fn put_chart(edit record: List<u8>, garment: [u8], packed: [u8]) {
+  claim (old record).is_prefix_of(record)
+  claim if record.size <= u32.max_value() {
+    read_edit(record, old record.size) is (:chart(change), end)
+      and end == record.size
+      and change.garment.within(record) == garment
+      and change.chart.within(record) == packed
+  }
+
   record.push(chart_kind)
   put_sized(edit record, garment)
   record.put_le32(u32(packed.size))
