@@ -110,6 +110,13 @@ pub fn advise(
   claim result.buyers is none or result.buyers == buyers
   claim result.rests_on_its_evidence(garment.chart, body, purchases)
 
+  // A return is only named if it changed the size, or left none.
+  claim if result.evidence == :returned and result.size is not none {
+    result.size != garment.chart.size_at(
+      estimate_from(garment.chart, garment.chart.position_for(body), buyers?.majority())?.position
+    )
+  }
+
   // With nothing else to go on, a shopper who's on the chart gets its size.
   claim if purchases.is_empty() and buyers is none {
     result.size == garment.chart.size_at(garment.chart.position_for(body))

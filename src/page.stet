@@ -3,7 +3,7 @@
 import json { Json }
 import ./advice { Item }
 import ./chart { Name }
-import ./shopper { Shopper }
+import ./shopper { Purchase, Shopper }
 import ./state { State }
 
 pub const max_garments = 1_000
@@ -20,16 +20,32 @@ spec fn is_sound(state: State, shopper: Shopper, item: Item) -> Bool {
   }
 }
 
+fn purchases_of(shopper: Shopper, name: Name) -> List<Purchase> {
+  shopper.history.filter(purchase => purchase.garment == name)
+}
+
 // Returns an item for each garment, in the page's order. One that's listed twice is answered once.
 // Every garment is first compared with its chart. Buyers are then counted while there's time.
 pub fn answer(state: State, batch: Batch, has_time: fn() -> Bool) -> List<Item> {
   claim every name in batch.garments { result.any(item => item.garment == name) }
   claim every item in result { is_sound(state, batch.shopper, item) }
 
-  purchases = batch.shopper.history.group_by(purchase => purchase.garment)
+  // Each item is its garment's advice, so what's claimed of that holds for the page.
+  claim every item in result {
+    if state.garment(item.garment) is some(garment) {
+      Item { ..item, cut_short: false } == advice.advise(
+        item.garment,
+        garment,
+        batch.shopper.body_mm,
+        purchases_of(batch.shopper, item.garment),
+        item.buyers,
+      )
+    }
+  }
+
   var items = Set.of(batch.garments).keys().map(name => {
     garment = state.garment(name) else return Item { garment: name, status: :unknown_garment }
-    advice.advise(name, garment, batch.shopper.body_mm, purchases.get(name) else [], none)
+    advice.advise(name, garment, batch.shopper.body_mm, purchases_of(batch.shopper, name), none)
   })
 
   for edit item in items {
@@ -42,7 +58,8 @@ pub fn answer(state: State, batch: Batch, has_time: fn() -> Bool) -> List<Item> 
     name = item.garment
     garment = state.garment(name) else panic("an item with a chart size has a garment")
     buyers = state.tally(name, garment, batch.shopper.id)
-    item = advice.advise(name, garment, batch.shopper.body_mm, purchases.get(name) else [], buyers)
+    item =
+      advice.advise(name, garment, batch.shopper.body_mm, purchases_of(batch.shopper, name), buyers)
   }
 
   items
