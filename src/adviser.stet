@@ -195,7 +195,6 @@ inline fn Adviser.weigh_items(
   }
 
   room = @compare_charts(catalog, lines.text)
-  proof likeness_keeps_index(@slots, old @items, @items, lines.text, catalog.names.hasher)
   @read_history(catalog, lines.text, shopper.history.of(lines.purchases))
   room
 }
@@ -229,7 +228,6 @@ inline fn find_slot(
   home = home_for(hash >> 40, slots.size)
   var slot = home
   while slots[slot] != 0 {
-    invariant 0 <= slot < slots.size and has_no_gap(entries(slots), home, slot)
     invariant every passed in 0..slots.size {
       if is_passed(home, passed, slot) and items.get(slots[passed] - 1) is some(item) {
         item.name.within(text) != name.within(text)
@@ -258,12 +256,10 @@ simd fn Adviser.list_items(edit self, catalog: Catalog, text: [u8], page: [Span]
   @items.clear()
   @slots.clear()
   @slots.grow_to(8 << page.size.bit_width(), 0)
-  prove is_table_size(@slots.size)
-  proof probing.empty_is_table(entries(@slots))
   for done, name in page {
+    // The items so far are the page so far, and the table can find each of them.
     invariant names_of(@items, text) == distinct_names(page_of(text, page[..done]))
-    invariant is_indexed(@slots, @items, text, hasher)
-    invariant every item in @items { item == Item { hash: item.hash, name: item.name } }
+      and is_indexed(@slots, @items, text, hasher)
 
     hash = catalog.names.hasher.hash(text, name)
     catalog.names.prefetch(hash)
@@ -307,11 +303,7 @@ simd fn Adviser.compare_charts(edit self, catalog: Catalog, text: [u8]) -> Int {
     catalog.garments[number].prefetch()
   }
 
-  for done, edit item in @items {
-    invariant every index in 0..done {
-      @items[index].has_compared((old @items)[index], text, catalog, @figure.mm)
-    }
-
+  for edit item in @items {
     garment = catalog.garments[item.number else continue]
     item.charted = garment.position_for(@figure.mm).map(position => i16(position))
     item.high = i16(garment.size_count)
@@ -334,8 +326,6 @@ simd fn Adviser.read_history(edit self, catalog: Catalog, text: [u8], history: [
   spec bought = history_of(text, history)
   @kept.clear()
   for done, purchase in history {
-    invariant @items.size == old @items.size
-    invariant every index, item in @items { item.is_like((old @items)[index]) }
     invariant every index, item in @items {
       item.has_noted(kept_for(@kept, index), text, catalog, bought[..done])
     }
@@ -348,12 +338,6 @@ simd fn Adviser.read_history(edit self, catalog: Catalog, text: [u8], history: [
     garment = catalog.garments[@items[found - 1].number else continue]
     position = garment.find_size(text, purchase.size)
     note_purchase(edit @items[found - 1], edit @kept, found - 1, purchase.outcome, position)
-    prove position == garment.sizes().find(bought[done].size)
-    prove every index, item in @items {
-      item.has_noted(kept_for(@kept, index), text, catalog, bought[..done + 1])
-    } by {
-      cases index == found - 1
-    }
   }
 
   // A return rules a size out even if it came after that was kept.
@@ -410,23 +394,8 @@ simd fn put_items(
     has_put(old out, out, start, result, question.items(names_of(items, text), counts_buyers))
   }
 
-  spec is_right = 0 <= start <= out.size
-    and identical(garments, question.catalog.garments)
-    and identical(ballot, question.ballot)
-    and every item in items { item.is_ready_for(text, question) }
   var end = start
-  for done, item in items {
-    invariant if is_right {
-      has_put(
-        old out,
-        out,
-        start,
-        end,
-        question.items(names_of(items[..done], text), counts_buyers),
-      )
-    }
-
-    spec before = out
+  for item in items {
     size = put_item(
       edit out[end..end + window_size],
       item,
@@ -436,12 +405,7 @@ simd fn put_items(
       counts_buyers,
       question,
     )
-    prove if is_right {
-      has_put(before, out, end, end + size, question.item(item.name.within(text), counts_buyers))
-    }
 
-    prove names_of(items[..done + 1], text)
-      == names_of(items[..done], text) + [item.name.within(text)]
     end += size
   }
 

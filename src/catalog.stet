@@ -61,22 +61,11 @@ pub inline fn Figure.measure(edit self, catalog: Catalog, text: [u8], body: [Mea
   // Nothing is left of the body before this one.
   claim is_same_body(@mm, catalog.lengths(text, body))
 
-  for done, number in @measured {
-    invariant every other, length in @mm {
-      length == 0 or any known in @measured[done..] { known == other }
-    }
-
-    @mm[number] = 0
-  }
+  for number in @measured { @mm[number] = 0 }
 
   @measured.clear()
   @mm.grow_to(catalog.measures.count(), 0)
   for done, measurement in body {
-    invariant @mm.size >= catalog.measures.all.size
-    invariant every number, length in @mm {
-      length == 0 or any known in @measured { known == number }
-    }
-
     invariant every number, length in @mm {
       length
         == if catalog.measures.all.get(number) is some(measure) {

@@ -100,15 +100,7 @@ pub fn Garment.new(packed: [u8], edit measures: Names) -> Garment {
     }
 
     slot = slots_at + i * slot_size
-    prove 2 + size.size <= slot_size
-    spec before = cells
     put_name(edit cells, slot, size)
-    prove every earlier in 0..i {
-      has_name(cells, slots_at + earlier * slot_size, parts.sizes[earlier])
-    } by {
-      prove slots_at + earlier * slot_size + slot_size <= slot
-      name_is_kept(before, cells, slots_at + earlier * slot_size, parts.sizes[earlier], slot)
-    }
   }
 
   Garment {
@@ -209,11 +201,7 @@ pub inline fn Garment.position_for(self, body: [u16]) -> Int? {
   // `passed` counts the bounds that some measurement is above.
   var (above, known) = @compare_rows(body, 0, 0)
   var passed = (~u32(above)).trailing_zeros()
-  proof ones_are_counted(above)
   if @measure_count > 4 or size_count >= lanes { (passed, known) = @compare_all_rows(body) }
-  prove (known != 0) == @has_a_length(body)
-  prove every bound in 0..passed { @is_above(body, bound) }
-  prove passed > size_count or not @is_above(body, passed)
   proof first_bound_is_charted(self, body, passed)
   if known == 0 { none } else { min(passed - 1, size_count) }
 }
@@ -249,16 +237,8 @@ inline fn Garment.compare_rows(self, body: [u16], first_row: Int, first_lane: In
     row = @cells[start..start + 4 + 2 * (first_lane + lanes)]
     mm = body[row.load_le32(0)]
     spec index = min(first_row + j, Int(@measure_count) - 1)
-    spec before = above
     prove first_row <= index < end_row and mm == @length_for(body, index)
     for k in 0..lanes {
-      invariant every lane in 0..lanes {
-        (above[lane] < 0)
-          == (before[lane] < 0 or (lane < k and @is_above_in(body, index, first_lane + lane)))
-      }
-
-      prove row.load_le16(4 + 2 * (first_lane + k))
-        == number_at(@cells, start + 4 + 2 * (first_lane + k))
       above[k] |= if i16.wrap(row.load_le16(4 + 2 * (first_lane + k))) < i16.wrap(mm) {
         -1
       } else {
@@ -279,9 +259,6 @@ simd fn Garment.compare_all_rows(self, body: [u16]) -> (Int, u16) {
 
   var passed = 0, known: u16 = 0
   loop {
-    invariant 0 <= passed and every bound in 0..passed { @is_above(body, bound) }
-    invariant known == 0 or @has_a_length(body)
-
     var above: u16 = 0
     for group in 0..(Int(@measure_count) + 3) / 4 {
       invariant every k in 0..lanes {
@@ -290,16 +267,12 @@ simd fn Garment.compare_all_rows(self, body: [u16]) -> (Int, u16) {
         }
       }
 
-      invariant known == 0 or @has_a_length(body)
       invariant every row in 0..min(4 * group, Int(@measure_count)) {
         known != 0 or @length_for(body, row) == 0
       }
 
       first_row = 4 * group
       (bits, mm) = @compare_rows(body, first_row, passed)
-      prove every k in 0..lanes {
-        has_bit(above | bits, k) == (has_bit(above, k) or has_bit(bits, k))
-      }
 
       above |= bits
       known |= mm
@@ -393,11 +366,6 @@ pub fn Garment.copy_stock(edit self, previous: Garment) {
 
   for old_position in 0..Int(previous.size_count) {
     invariant @sizes() == (old self).sizes() and @size_count == old @size_count
-    invariant every position, is_sold_out in @stock() {
-      is_sold_out
-        == ((old self).stock()[position]
-          or was_sold_out(previous, old_position, @sizes(), position))
-    }
 
     if not previous.is_sold_out(old_position) { continue }
     (text, size) = previous.padded_size_name(old_position)

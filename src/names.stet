@@ -58,7 +58,6 @@ pub inline fn Hasher.hash(self, text: [u8], name: Span) -> u64 {
 
   var state = @second, at: Int = name.at
   loop {
-    invariant name.at <= at <= name.end()
     invariant if name.end() <= text.size {
       @hash_from(state, text[at..name.end()]) == @hash_of(name.within(text))
     }
@@ -86,7 +85,6 @@ pub type Names {
 pub fn Names.new(hasher: Hasher) -> Names {
   claim result.all.is_empty() and result.hasher == hasher
 
-  proof probing.empty_is_table(entries([0; 256]))
   Names { hasher }
 }
 
@@ -130,7 +128,6 @@ pub inline fn Names.find_hashed(self, text: [u8], name: Span, hash: u64) -> Int?
   var slot = @first_slot(hash)
   spec home = slot
   while @slots[slot] != 0 {
-    invariant 0 <= slot < @slots.size
     invariant every passed in 0..@slots.size {
       if name.is_in(text) and is_passed(home, passed, slot) {
         @all.get(@slots[passed] - 1) != name.within(text)
@@ -138,7 +135,6 @@ pub inline fn Names.find_hashed(self, text: [u8], name: Span, hash: u64) -> Int?
     }
 
     number = Int(@slots[slot]) - 1
-    prove entries(@slots)[slot] == number + 1
     proof keys_tell_short_names_apart(@all[number], name.within(text))
     if @keys[number] == key and (name.size < head_size or @spelling(number) == name.of(text)) {
       return number
@@ -163,17 +159,14 @@ pub fn Names.add(edit self, spelled: [u8]) -> Int {
   start: Int = @ends[@count()]
   name = Span.between(start, start + spelled.size)
   put_at(edit @text, start, spelled)
-  proof text_can_grow(old @text, @text, @ends, @all)
   if @find(@text, name) is some(number) { return number }
 
   number = @count()
   end = u32(name.end())
-  proof name_can_be_added(@text, @ends, @all, spelled, end)
   @keys.push(key_of(head_of(@text, start, spelled.size), spelled.size))
   @ends.push(end)
   @all = proof_only(@all + [spelled])
   if 2 * @keys.size <= @slots.size {
-    prove @all[..number] == old @all
     give_slot(edit @slots, @hasher, @text, @ends, @all, number)
   } else {
     @slots = slots_for(@hasher, @text, @ends, @all, 2 * @slots.size)
@@ -202,12 +195,7 @@ fn slots_for(
   claim result.size == size and is_table(entries(result), homes(hasher, all, size))
 
   var slots = List<u32>.filled(size, 0)
-  proof probing.empty_is_table(entries(slots))
-  for number in 0..ends.size - 1 {
-    invariant slots.size == size and is_table(entries(slots), homes(hasher, all[..number], size))
-
-    give_slot(edit slots, hasher, text, ends, all, number)
-  }
+  for number in 0..ends.size - 1 { give_slot(edit slots, hasher, text, ends, all, number) }
 
   slots
 }
@@ -226,15 +214,9 @@ fn give_slot(
 
   home = home_for(hasher.hash(text, span_of(ends, number)) >> 1, slots.size)
   var slot = home
-  while slots[slot] != 0 {
-    invariant 0 <= slot < slots.size and has_no_gap(entries(slots), home, slot)
-
-    slot = next_slot(slot, slots.size)
-  }
+  while slots[slot] != 0 { slot = next_slot(slot, slots.size) }
 
   spec before = homes(hasher, all[..number], slots.size)
   proof probing.adding_keeps_table(entries(slots), before, home, slot)
-  prove homes(hasher, all[..number + 1], slots.size) == before + [home]
   slots[slot] = u32(number + 1)
-  prove entries(slots) == entries(old slots).with_item_at(slot, number + 1)
 }

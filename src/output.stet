@@ -112,8 +112,10 @@ pub inline fn put_count(edit out: [u8], at: Int, count: u32) -> Int {
     if count < 100_000_000 { count / 10_000 } else { count / 100_000_000 },
   )
   if count >= 100_000_000 { end = put_last_digits(edit out, end, count / 10_000) }
-  proof has_four_more_digits(count)
+
+  // Each group of four digits carries on from the number before it.
   proof if count >= 100_000_000 { has_four_more_digits(count / 10_000) }
+  proof has_four_more_digits(count)
   put_last_digits(edit out, end, count)
 }
 

@@ -49,18 +49,10 @@ pub proof fn search_misses_nothing(slots: [Int], homes: [Int], number: Int, end:
   require is_table(slots, homes) and 0 <= number < homes.size
   require 0 <= end < slots.size and slots[end] == 0
   claim slots.find(number + 1) is some(slot) and is_passed(homes[number], slot, end)
-
-  if slots.find(number + 1) is some(slot) { prove has_no_gap(slots, homes[number], slot) }
 }
 
 pub proof fn adding_keeps_table(slots: [Int], homes: [Int], home: Int, end: Int) {
   require is_table(slots, homes)
   require 0 <= end < slots.size and slots[end] == 0 and has_no_gap(slots, home, end)
   claim is_table(slots.with_item_at(end, homes.size + 1), homes + [home])
-
-  spec after = slots.with_item_at(end, homes.size + 1)
-  prove every number in 0..homes.size + 1 { after.has(number + 1) } by {
-    spec slot = slots.find(number + 1) else end
-    prove after[slot] == number + 1
-  }
 }

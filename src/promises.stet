@@ -80,6 +80,8 @@ pub proof fn other_returns_are_ignored(
 
   spec names = distinct_names(page)
   items_ignore_other_returns(question, history, names[..timely], true)
+
+  // The same goes for the items that were cut short.
   items_ignore_other_returns(question, history, names[timely..], false)
 }
 
@@ -214,10 +216,6 @@ pub proof fn a_kept_size_is_the_latest(question: Question, name: [u8], has_time:
     spec own = own_of(name, sizes, history)
     own_has_the_returns(name, sizes, history)
     own_has_only_the_returns(name, sizes, history)
-    prove every bought in history {
-      still_fits(bought, history, name, sizes)
-        == is_kept_between(bought, name, sizes, own.low, own.high)
-    }
 
     spec latest =
       history.find_last_where(bought => still_fits(bought, history, name, sizes)) else -1

@@ -55,8 +55,6 @@ proof fn adding_keeps_index(
 
   spec home = home_for(new.hash >> 40, slots.size)
   probing.adding_keeps_table(entries(slots), homes(items, slots.size), home, slot)
-  prove homes(items + [new], slots.size) == homes(items, slots.size) + [home]
-  prove entries(slots.with_item_at(slot, number)) == entries(slots).with_item_at(slot, number)
 }
 
 proof fn likeness_keeps_index(
@@ -72,8 +70,6 @@ proof fn likeness_keeps_index(
   }
 
   claim is_indexed(slots, after, text, hasher)
-
-  prove homes(after, slots.size) == homes(before, slots.size)
 }
 
 spec fn Item.has_number(self, before: Item, text: [u8], catalog: Catalog) -> Bool {

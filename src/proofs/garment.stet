@@ -18,13 +18,7 @@ proof fn first_bound_is_charted(garment: Garment, body: [u16], passed: Int) {
   claim garment.has_a_length(body) or garment.charted(body) is none
 
   spec bounds = range_list(0, garment.size_count + 1)
-  spec found = bounds.find_where(index => not garment.is_above(body, index))
-  if passed <= garment.size_count {
-    prove bounds[passed] == passed
-    prove found == passed
-  } else {
-    prove found is none
-  }
+  if passed <= garment.size_count { prove bounds[passed] == passed }
 }
 
 // Only the rows decide the chart's size, though they're compared in blocks that run on past them.
@@ -34,23 +28,8 @@ proof fn rows_decide_the_position(a: Garment, b: Garment, body: [u16], same: [u1
   require every at in 0..Int(a.slots_at) { a.cells[at] == b.cells[at] }
   claim a.charted(body) == b.charted(same)
 
-  spec size = 6 + 2 * a.size_count
-  prove every row in 0..Int(a.measure_count) { 0 <= row * size and row * size + size <= a.slots_at }
   prove every row in 0..Int(a.measure_count) { a.length_for(body, row) == b.length_for(same, row) }
-  prove every bound in 0..a.size_count + 1 {
-    a.is_above(body, bound) == b.is_above(same, bound)
-  } by {
-    prove every row in 0..Int(a.measure_count) {
-      a.is_above_in(body, row, bound) == b.is_above_in(same, row, bound)
-    }
-  }
-
-  prove a.has_a_length(body) == b.has_a_length(same)
-  spec bounds = range_list(0, a.size_count + 1)
-  spec passed = bounds.find_where(index => not a.is_above(body, index)) else a.size_count + 1
-  prove every bound in 0..passed { bounds[bound] == bound and a.is_above(body, bound) }
-  first_bound_is_charted(a, body, passed)
-  first_bound_is_charted(b, same, passed)
+  prove every bound in 0..a.size_count + 1 { a.is_above(body, bound) == b.is_above(same, bound) }
 }
 
 pub proof fn same_body_has_same_size(garment: Garment, a: [u16], b: [u16]) {
@@ -84,11 +63,6 @@ proof fn word_compares_names(cells: [u8], slot: Int, text: [u8], name: Span) {
     word_compares_bytes(cells.load_le64(slot), text.load_le64(name.at), name.size)
     loaded_word_has_bytes(cells, slot)
     loaded_word_has_bytes(text, name.at)
-    prove u16.wrap(cells.load_le64(slot)) == number_at(cells, slot)
-    prove number_at(cells, slot) & ~sold_out_bit == number_at(cells, slot) & name_size_bits
-    prove is_alike
-      == (name_in(cells, slot).size == name.size
-        and every k in 0..6 { k >= name.size or cells[slot + 2 + k] == text[name.at + k] })
   }
 }
 
@@ -99,10 +73,4 @@ spec fn has_name(cells: [u8], slot: Int, name: [u8]) -> Bool {
     and name.size <= name_size_bits
     and number_at(cells, slot) == name.size
     and name_in(cells, slot) == name
-}
-
-proof fn name_is_kept(before: [u8], after: [u8], slot: Int, name: [u8], end: Int) {
-  require has_name(before, slot, name) and slot + 2 + name.size <= end <= before.size
-  require after.size == before.size and after[..end] == before[..end]
-  claim has_name(after, slot, name)
 }

@@ -48,18 +48,6 @@ spec fn spells(text: [u8], ends: [u32], all: [List<u8>]) -> Bool {
   }
 }
 
-proof fn text_can_grow(before: [u8], after: [u8], ends: [u32], all: [List<u8>]) {
-  require spells(before, ends, all) and ends[all.size] <= after.size
-  require after[..ends[all.size]] == before[..ends[all.size]]
-  claim spells(after, ends, all)
-}
-
-proof fn name_can_be_added(text: [u8], ends: [u32], all: [List<u8>], name: [u8], end: u32) {
-  require spells(text, ends, all) and ends[all.size] <= end <= text.size
-  require text[ends[all.size]..end] == name
-  claim spells(text, ends + [end], all + [name])
-}
-
 proof fn bytes_decide_a_word(a: u64, b: u64) {
   claim if every k in 0..8 { byte_of(a, k) == byte_of(b, k) } { a == b } by bits
 }
@@ -89,25 +77,6 @@ proof fn masks_give_head(text: [u8], at: Int, size: Int) {
   bytes_decide_a_word(block.load_le64(8) & mask.high, word_in(text[at..at + size], 8))
 }
 
-proof fn key_has_size_and_bytes(head: Head, size: Size) {
-  require size <= head_size
-  claim key_of(head, size).high >> 56 == size
-  claim every k in 0..7 { byte_of(key_of(head, size).high, k) == byte_of(head.high, k) }
-}
-
 proof fn keys_tell_short_names_apart(a: [u8], b: [u8]) {
   claim if b.size < head_size and key_in(a) == key_in(b) { a == b }
-
-  key_has_size_and_bytes(head_in(a), min(a.size, head_size))
-  key_has_size_and_bytes(head_in(b), min(b.size, head_size))
-  if b.size < head_size and key_in(a) == key_in(b) {
-    prove a.size == b.size
-    prove every k in 0..b.size { a[k] == b[k] } by {
-      if k < 8 {
-        prove byte_of(word_in(a, 0), k) == byte_of(word_in(b, 0), k)
-      } else {
-        prove byte_of(word_in(a, 8), k - 8) == byte_of(word_in(b, 8), k - 8)
-      }
-    }
-  }
 }

@@ -59,8 +59,9 @@ proof fn items_ignore_other_returns(
     other.answer(name, has_time) == question.answer(name, has_time)
   } by {
     if question.catalog.garment(name) is some(garment) {
-      own_ignores_other_returns(name, garment.sizes(), history)
+      // Both histories come to the same as the one without the other returns.
       own_ignores_other_returns(name, garment.sizes(), question.history)
+      own_ignores_other_returns(name, garment.sizes(), history)
     }
   }
 }
