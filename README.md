@@ -133,26 +133,62 @@ to about 9,000 changes a second on that machine.
 
 ## What's proved, and what's tested
 
-One rule is proved of the server itself: a connection hands over no change to be saved until it has
-shown a good token.
+The proofs are about the code that the server runs. They assume that the libraries work as they say, and
+that counting a garment's buyers doesn't panic. They don't rule out a panic elsewhere, or a call that
+never ends.
 
-The rules for choosing a size are written twice. The server runs a fast version, and **that version is
-only tested.** The tests compare its replies, byte for byte, with those of a plain version
-(src/page.stet, src/advice.stet and src/state.stet), on generated charts, changes and batches. These are
-proved of the plain version, assuming that the libraries work as they say:
+### Advice
 
-- Whatever the deadline, a page's answer has an item for every garment. No item names a size that the
-  batch's history has as too small for that garment, or a smaller one. The same holds for too large.
-- A size that's named is called sold out exactly if it is, and stock has no effect on which size is chosen
-  for a garment.
-- A return for another reason has no effect on a garment's answer, and reporting one changes nothing
-  that's recorded.
-- A `chart` answer is the chart's size, and a `buyers` answer is that size shifted by the majority in its
-  counts. A `kept` answer is a size that the shopper kept, and a `returned` answer has a return for fit
-  behind it.
+src/answers.stet defines a reply, byte for byte, and the server is proved to write that reply's items.
+The proof begins with a batch that has been read and the shop as it is in memory. It ends with the
+bytes that are ready to send. src/promises.stet proves these of every such reply, whatever the deadline:
 
-The rest is only tested too: finding the chart's size, verdicts and their counts and majority, which kept
-or nearest size is picked, that a garment is given no other garment's purchases, reading and writing JSON,
-the order of replies, stopping at the deadline, keeping confirmed changes through crashes and power cuts,
-and taking over an earlier release's data. A machine that stalls can miss a deadline. Charts and the
-limits above are checked as each request is read.
+1. No item names a size that the batch's history has as too small for that garment, or a smaller one.
+   The same holds for too large.
+2. Returns for other reasons change no byte of the reply, given the same time. Nor do a shopper's
+   purchases of one garment change the answer for another.
+3. A size that's named is on the chart, and is called sold out exactly if it is. Stock has no effect
+   on which size that is.
+4. Each garment on the page has one item. It only lacks a size for the reason that its status gives, so
+   a shopper who's on the chart gets one unless returns or buyers rule that out. An item is only cut
+   short if the time ran out, and then says so and has lost only its buyers.
+5. A `chart` answer is the chart's size, and any counts that it shows have no majority. A `buyers` answer
+   is that size moved as most of at least five buyers in its counts say. A `kept` answer is the size kept
+   last, of those that no return rules out. A `returned` answer means that returns ruled out every size,
+   or ruled out the one that the chart and buyers gave, and then it's the nearest that's left.
+
+The first and third rely on a chart's not naming a size twice, which is checked as the chart is read.
+The chart's size is proved to be the smallest with room, going by the bounds in memory and by this
+shopper's measurements alone. Packing those bounds is only tested, and so are the buyers' counts, which
+buyer a verdict belongs to, and leaving out the shopper's own.
+
+Buyers are only counted just after a look at the clock that found time left, for up to 64 garments. `late`
+is set exactly if the clock is past the deadline when the answers are ready. Working out when a batch
+arrived, and how soon its reply really comes, are only tested. A machine that stalls can miss a deadline.
+
+### Changes
+
+- A connection hands over no change until it has shown a good token. The compiler checks that it has no
+  other way to the live shop or to any file, and that only the journal's code changes either.
+- Reporting a return for another reason adds nothing to the journal, and gives no verdict.
+- A verdict or a change of stock is only confirmed if an edit for it was put in the journal's record, and
+  each edit reads back as it was written. A record is written and waited for before its changes are
+  confirmed or applied, and if that wait fails, none is confirmed.
+- Marking a size sold out changes no other size, and nothing that a size is chosen by. A new chart has
+  its sizes in order, keeps just the sold-out ones that it shares, and replaces no other garment's.
+
+That an edit names the right garment, applying a record to the shop, checkpoints, recovery and taking
+over an earlier release's data are only tested. So it's tested, and not proved, that a confirmed change is
+never lost.
+
+### Tests
+
+- Reading requests, the order of replies and sending them are only tested. The limits in "The protocol"
+  are checked as each request is read.
+- The server's replies are compared, byte for byte, with a plain version's (src/page.stet,
+  src/advice.stet and src/state.stet), on generated charts, changes and batches. The plain version has
+  claims of its own, and is compared with a model of this page's rules.
+- src/main.tests runs the server on a simulated network and disk, through crashes and power cuts.
+- The scripts in test/ run the built server. run.stet sends the largest batches and backlogs.
+  deadlines.stet checks when replies come and what `late` says, by the client's clock. crashes.stet
+  kills the server while sellers are sending, before and after checkpoints.

@@ -1,4 +1,5 @@
-// Answers a batch, straight into the bytes of its reply. page.stet is the plain version.
+// Answers a batch, straight into the bytes of its reply. It's proved to write the reply that
+// answers.stet defines, and tests compare it with page.stet.
 part proofs/adviser
 
 import ./advice { Evidence }
