@@ -113,7 +113,7 @@ pub fn Client.new() -> Client {
 
 pub fn Client.run_count(self) -> Size { @runs.size }
 
-pub fn Client.post(edit self, run: Run) {
+pub fn Client.post(edit self, take run: Run) {
   frozen = Frozen.of(run)
   Jobs.post(Job { client: @key, number: @first_number + @runs.size, run: frozen })
   @runs.push_back(frozen)

@@ -10,6 +10,7 @@ import ./protocol
 
 // A run of this many bytes takes long enough to be worth another core's waking up.
 const run_size = 16 << 10
+const max_run_span = 1ms
 const max_runs_posted = 8
 
 // How far a connection reads ahead of those runs. While the socket is kept empty, each batch's
@@ -86,8 +87,17 @@ type Backlog {
 
 fn Backlog.wants_more(self) -> Bool { @is_reading and @size < max_backlog_size }
 
+// Batches that trickle in close together share a run, and the earliest one's date, since a run for
+// each would cost more than answering it.
 fn Backlog.push(edit self, take run: Run) {
-  @size += run.text.size + run_overhead
+  @size += run.text.size
+  if edit @runs.last() is some(last) {
+    if last.text.size < run_size and run.arrived_at - last.arrived_at <= max_run_span {
+      return last.text.extend(run.text)
+    }
+  }
+
+  @size += run_overhead
   @runs.push_back(run)
 }
 
@@ -131,7 +141,7 @@ fn Pages.serve_backlog(edit self, edit connection: listener.Connection, take fir
     if client.run_count() == 0 { break }
     if client.take_next() is some((run, pieces)) {
       @send_pieces(edit connection, run, pieces)
-    } else if can_wait_for_input {
+    } else if can_wait_for_input and client.run_count() < max_runs_posted {
       @arrivals.read_more_or(
         edit connection,
         client.key,
@@ -154,7 +164,6 @@ fn Pages.send_pieces(edit self, edit connection: listener.Connection, run: Run, 
   for piece in pieces {
     // A reply that has become late while it waited its turn is worked out again.
     if piece.progress.true_until is some(limit) and Clock.monotonic() > limit { break }
-    @arrivals.look_ahead(edit connection)
     connection.send_while_reading(piece.bytes.value, 0)  // Unlike `send`, this makes no copy.
     (at, @is_closing) = (piece.progress.end, piece.progress.closes_connection)
     if @is_closing { return }
