@@ -150,8 +150,8 @@ bytes that are ready to send. src/promises.stet proves these of every such reply
 3. A size that's named is on the chart, and is called sold out exactly if it is. Stock has no effect
    on which size that is.
 4. Each garment on the page has one item. It only lacks a size for the reason that its status gives, so
-   a shopper who's on the chart gets one unless returns or buyers rule that out. An item is only cut
-   short if the time ran out, and then says so and has lost only its buyers.
+   a shopper who's on the chart gets one unless returns or buyers rule that out. No item is cut
+   short unless the time ran out, and one that isn't is the answer that more time would give.
 5. A `chart` answer is the chart's size, and any counts that it shows have no majority. A `buyers` answer
    is that size moved as most of at least five buyers in its counts say. A `kept` answer is the size kept
    last, of those that no return rules out. A `returned` answer means that returns ruled out every size,

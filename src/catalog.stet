@@ -1,6 +1,7 @@
 // Garments by name and by number.
-import ./garment { Garment, is_same_body }
+import ./garment { Garment, is_same_body, was_sold_out }
 import ./names { Hasher, Names }
+import ./packed_chart
 import ./requests { Measurement }
 
 pub data Catalog { names: Names, measures: Names, garments: List<Garment> }
@@ -21,6 +22,16 @@ pub fn Catalog.set_chart(edit self, name: [u8], packed: [u8]) -> (Int, Garment?)
     @names.all.size == @garments.size and every other: List<u8> {
       other == name or identical(@garment(other), (old self).garment(other))
     }
+  }
+
+  // It has the chart's sizes, and just those that were sold out before are sold out now.
+  claim if old @names.all.size == old @garments.size and @garment(name) is some(charted) {
+    charted.sizes() == packed_chart.unpack(packed).sizes
+      and every position, is_sold_out in charted.stock() {
+        is_sold_out
+          == ((old self).garment(name) is some(previous)
+            and was_sold_out(previous, previous.size_count, charted.sizes(), position))
+      }
   }
 
   number = @names.add(name)

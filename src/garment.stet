@@ -349,7 +349,7 @@ pub fn Garment.set_stock(edit self, position: Int, is_sold_out: Bool) {
 }
 
 // One of the first `count` previous sizes was sold out, and is now at this position.
-spec fn was_sold_out(previous: Garment, count: Int, sizes: [[u8]], position: Int) -> Bool {
+pub spec fn was_sold_out(previous: Garment, count: Int, sizes: [[u8]], position: Int) -> Bool {
   any earlier in 0..min(count, Int(previous.size_count)) {
     previous.stock()[earlier] and sizes.find(previous.sizes()[earlier]) == position
   }

@@ -90,7 +90,11 @@ fn save_all(waiting: [Submission], hasher: Hasher) -> List<List<Receipt>> {
   claim after wal.write(_) returned _ { catch_up called }
   claim if catch_up returned false { confirms_nothing(result) }
 
-  // The shop only gets a record that the log has accepted.
+  // The log gets that draft's record, and the shop only gets a record that the log has accepted.
+  claim before wal.write(written) {
+    last Draft.is_empty(checked) returned false and written == checked.record
+  }
+
   claim before Pending.put(applied) { last wal.write(written) returned _ and written == applied }
 
   // A receipt is only right if it allows for all that's in the log.

@@ -38,6 +38,11 @@ fn LiveShop.answer(
   claim not (adviser.check_time returned false)
     or any Clock.monotonic returned now { now >= stop_at }
 
+  // Buyers are only counted while the clock is short of `stop_at`.
+  claim before adviser.put_items(counts_buyers: counts_buyers) {
+    not counts_buyers or (last Clock.monotonic returned now and now < stop_at)
+  }
+
   worker.answer(@shop, lines, batch, edit out, () => Clock.monotonic() < stop_at)
 }
 

@@ -145,7 +145,7 @@ pub proof fn a_size_is_named_if_one_fits(question: Question, name: [u8], has_tim
   }
 }
 
-// Rule 4. Running out of time only costs an item its buyers, and the item then says so.
+// Rule 4. Unless an item says that it's cut short, it's the answer that more time would give.
 pub proof fn a_hurried_answer_says_so(question: Question, name: [u8]) {
   spec hurried = question.answer(name, false)
   claim not question.answer(name, true).cut_short
