@@ -314,6 +314,15 @@ test "a bad request or a long line is refused, and the connection stays open" {
   })
 }
 
+test "JSON that's nested too deeply is refused, and the batch behind it is still answered" {
+  with_server(() => {
+    depth = each(99, 100, 101, 100_000)
+    deep = batch(["hat"]).replace(`"hat"`, "[".repeat(depth) + "]".repeat(depth))
+    replies = send("page", deep + "\n" + batch(["hat"])).lines()
+    expect replies.map(reply => first_garment(reply)) == ["bad_request", "hat"]
+  })
+}
+
 test "a line that isn't JSON closes the connection, and the lines after it aren't run" {
   with_server(() => {
     reply = write_bytes("stranger", "HELLO\n{sign_in}\n{shirt_chart}\n", 1s)
