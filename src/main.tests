@@ -325,7 +325,8 @@ test "JSON that's nested too deeply is refused, and the batch behind it is still
 
 test "a line that isn't JSON closes the connection, and the lines after it aren't run" {
   with_server(() => {
-    reply = write_bytes("stranger", "HELLO\n{sign_in}\n{shirt_chart}\n", 1s)
+    line = each("HELLO", "[".repeat(200), "[".repeat(200) + "HELLO" + "]".repeat(200))
+    reply = write_bytes("stranger", "{line}\n{sign_in}\n{shirt_chart}\n", 1s)
     expect is_error(reply.bytes().utf8_lossy(), "not_json")
     expect reply.is_closed()
     expect saved_advice().contains("unknown_garment")

@@ -50,7 +50,8 @@ pub fn parse(line: [u8]) -> Request fails Problem {
 }
 
 fn is_json(line: [u8]) -> Bool {
-  _ = json.parse_with(line, json.Options { allow_duplicates: true }) catch _ { return false }
+  lenient = json.Options { allow_duplicates: true, keep_deeper_raw: true }
+  _ = json.parse_with(line, lenient) catch _ { return false }
   true
 }
 
