@@ -2,6 +2,7 @@
 import json
 import net
 import tasks
+import server/listener
 import ./client
 
 const garments: List<Text> = List.filled_by(48, i => "g{i}")
@@ -149,6 +150,26 @@ fn is_a_page_after_a_backlog_on_time() -> Bool {
   not stream.timings[count].is_late
 }
 
+// It has as many measurements as a line has room for, which makes it slow to read.
+fn long_batch() -> Text {
+  body = json.encode(Map.of(List.filled_by(28_000, i => i), i => (i.to_radix(36, 1), 1)))
+  page(60s).replace(`{"chest":980}`, body)
+}
+
+fn is_a_page_before_a_long_batch_on_time() -> Bool {
+  socket = net.connect("127.0.0.1", client.server_port())
+  var connection = listener.wrap_outgoing(socket.id(), 60s), on_time = 0
+  lines = page(2ms) + long_batch()
+  for _ in 0..20 {
+    connection.send(lines)
+    if connection.read_line(1 << 20).ends_with(`"cut_short":false}],"late":false}`) { on_time += 1 }
+    _ = connection.read_line(1 << 20)
+    _ = tasks.sleep(2ms)
+  }
+
+  on_time >= 18
+}
+
 fn main() {
   server = client.start_server()
   add_charts()
@@ -157,5 +178,6 @@ fn main() {
   check_in_time("a late reply in a backlog didn't say so", does_a_backlog_say_when_it_is_late)
   check_in_time("time in a full socket wasn't counted", does_a_full_connection_say_it_is_late)
   check_in_time("a page after a backlog was called late", is_a_page_after_a_backlog_on_time)
+  check_in_time("a page waited for a long batch behind it", is_a_page_before_a_long_batch_on_time)
   client.stop_server(server)
 }
