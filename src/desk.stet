@@ -11,8 +11,13 @@ const spare_time = 5ms
 const max_held_bytes = 128 << 10
 const large_reply_size = 32 << 10
 
-// Lines that arrived together, each with its newline. None is a sign-in.
+// Reading this much takes about a millisecond at worst, which is well within `spare_time`.
+pub const max_run_size = 64 << 10
+
+// Lines that arrived together, each with its newline. None is a sign-in. A reply may wait for the
+// rest of its run, so a line that's too long to share one has it to itself.
 pub data Run { text: List<u8> = [], arrived_at: MonotonicTime }
+  where text.size <= max_run_size or not text[..text.size - 1].has('\n')
 
 // Describes some replies. `end` is where their lines end in the run. Once `true_until` has passed,
 // one of them would be wrong to say that it isn't late.

@@ -170,6 +170,40 @@ fn is_a_page_before_a_long_batch_on_time() -> Bool {
   on_time >= 18
 }
 
+// Sends some pages with a long line behind them. Returns whether their replies came nearer to when
+// they were sent than to the long line's reply, which doesn't depend on the machine's speed.
+fn do_replies_come_first(edit connection: listener.Connection, count: Int, lines: Str) -> Bool {
+  _ = tasks.sleep(2ms)
+  start = Clock.monotonic()
+  connection.send(lines)
+  for _ in 0..count { _ = connection.read_line(1 << 20) }
+
+  answered_at = Clock.monotonic()
+  _ = connection.read_line(1 << 20)
+  answered_at - start < Clock.monotonic() - answered_at
+}
+
+// The pages have little time or plenty, and fill less than a run or several.
+fn do_long_lines_hold_up_nothing_before_them() -> Bool {
+  socket = net.connect("127.0.0.1", client.server_port())
+  var connection = listener.wrap_outgoing(socket.id(), 60s)
+  for long in [long_batch(), long_batch().replace("history", "misspelled")] {
+    for deadline in [2ms, 60s] {
+      for count in [1, 20, 50] {
+        lines = page(deadline).repeat(count) + long
+        var in_turn = 0
+        for _ in 0..9 {
+          in_turn += Int(do_replies_come_first(edit connection, count, lines))
+        }
+
+        if in_turn < 5 { return false }
+      }
+    }
+  }
+
+  true
+}
+
 fn main() {
   server = client.start_server()
   add_charts()
@@ -179,5 +213,9 @@ fn main() {
   check_in_time("time in a full socket wasn't counted", does_a_full_connection_say_it_is_late)
   check_in_time("a page after a backlog was called late", is_a_page_after_a_backlog_on_time)
   check_in_time("a page waited for a long batch behind it", is_a_page_before_a_long_batch_on_time)
+  check_in_time(
+    "a long line held up the replies before it",
+    do_long_lines_hold_up_nothing_before_them,
+  )
   client.stop_server(server)
 }
