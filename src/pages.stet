@@ -3,7 +3,7 @@ import cores
 import tasks
 import server/listener
 import ./arrival { Arrivals, next_line }
-import ./desk { Desk, Run }
+import ./desk { Desk, Run, max_run_size }
 import ./helpers { Client, Piece }
 import ./output { Output }
 import ./protocol
@@ -45,6 +45,9 @@ pub fn Pages.serve(edit self, edit connection: listener.Connection, take first: 
   not @is_closing
 }
 
+// Whether a run of this size may take more lines.
+fn has_room(size: Size, more: Size) -> Bool { size == 0 or more <= max_run_size - size }
+
 // Moves waiting batches to the run until it's full. Returns false if it comes to another line.
 fn gather(edit connection: listener.Connection, edit run: Run) -> Bool {
   input = connection.buffered()
@@ -56,7 +59,7 @@ fn gather(edit connection: listener.Connection, edit run: Run) -> Bool {
     }
 
     has_other = not looks_like_batch(line)
-    if has_other { break }
+    if has_other or not has_room(run.text.size + used, line.size + 1) { break }
     used += line.size + 1
   }
 
@@ -92,9 +95,8 @@ fn Backlog.wants_more(self) -> Bool { @is_reading and @size < max_backlog_size }
 fn Backlog.push(edit self, take run: Run) {
   @size += run.text.size
   if edit @runs.last() is some(last) {
-    if last.text.size < run_size and run.arrived_at - last.arrived_at <= max_run_span {
-      return last.text.extend(run.text)
-    }
+    is_open = last.text.size < run_size and run.arrived_at - last.arrived_at <= max_run_span
+    if is_open and has_room(last.text.size, run.text.size) { return last.text.extend(run.text) }
   }
 
   @size += run_overhead
@@ -105,6 +107,16 @@ fn Backlog.pop(edit self) -> Run? {
   run = try @runs.pop_front()
   @size -= run.text.size + run_overhead
   run
+}
+
+// A long batch is only begun once the replies before it have been sent, since it may be given to
+// the core that has to send them.
+fn Backlog.post(edit self, edit client: Client) {
+  while client.run_count() < max_runs_posted {
+    is_long = (@runs.first() else return).text.size > max_run_size
+    if is_long and client.run_count() > 0 { return }
+    client.post(@pop() else return)
+  }
 }
 
 // A client that has closed its sending side is still owed its replies.
@@ -137,7 +149,7 @@ fn Pages.serve_backlog(edit self, edit connection: listener.Connection, take fir
     }
 
     can_wait_for_input = backlog.wants_more()
-    while client.run_count() < max_runs_posted and backlog.pop() is some(run) { client.post(run) }
+    backlog.post(edit client)
     if client.run_count() == 0 { break }
     if client.take_next() is some((run, pieces)) {
       @send_pieces(edit connection, run, pieces)
