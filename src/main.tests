@@ -333,6 +333,14 @@ test "a line that isn't JSON closes the connection, and the lines after it aren'
   })
 }
 
+test "the server starts on the fewest cores and on the most" {
+  settings = ["--listen", "127.0.0.1:8090", "TOKENS=shop:{token}", "STET_CORES={each(1, 255, 256)}"]
+  scenarios.run(main, settings: settings, () => {
+    expect send("seller", "{sign_in}\n{shirt_chart}") == "{ok}\n{ok}"
+    expect ask() == "suggested M chart"
+  })
+}
+
 test "a shutdown doesn't wait for an idle client" {
   with_server(() => {
     expect send("seller", shirt_chart) == ok
