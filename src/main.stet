@@ -26,6 +26,8 @@ claim never uses inbox.Inbox.put_group except [talk.handle_connection]
 claim never uses inbox.Inbox.take_groups except [journal.run]
 claim never uses inbox.Inbox.put_receipts except [journal.run]
 
+const max_threads = 256  // the most that `cores.each` can start
+
 data Options is cli.Cli {
   listen: net.Address,  // where clients connect
 }
@@ -53,7 +55,7 @@ fn main() {
   with live.Live = live.new(), inbox.Inbox = inbox.new(), helpers.Jobs = helpers.new() {
     // The journal has a thread to itself, so that no batch waits for the disk.
     cores.each(
-      cores.count() + 1,
+      min(cores.count() + 1, max_threads),
       _ => config.run_core_role(
         dedicated: true,
         () => journal.run(folder),
