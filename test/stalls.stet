@@ -67,7 +67,7 @@ fn check(sizes: [Text], line: Str) {
   sockets = fill_server()
   if sockets.size < 10 { panic("the server let in too few clients") }
   stall(sockets, line)
-  if ask(edit seller, set_chart("hat", sizes)) != `{"type":"ok"}`.bytes {
+  if ask(edit seller, set_chart("hat-{line.size}", sizes)) != `{"type":"ok"}`.bytes {
     panic("stalled clients got a chart refused")
   }
 
@@ -77,4 +77,17 @@ fn check(sizes: [Text], line: Str) {
   client.stop_server(server)
 }
 
-fn main() { check(["S", "M"], page(1_000)) }
+// Each kind of line and name makes a connection hold something else: many replies, large ones,
+// refusals or long lines.
+fn main() {
+  short: List<Text> = ["S", "M"]
+  long = short.map(size => size.repeat(64))
+  escaped = short.map(size => size + "\u{1}".repeat(63))
+  measurements = json.encode(Map.of(List.filled_by(28_000, i => i), i => (i.to_radix(36, 1), 1)))
+
+  check(short, page(1_000))
+  check(long, page(48))
+  check(escaped, page(1_000))
+  check(short, `{"garments":[]}`)
+  check(escaped, page(1_000).replace(`{"chest":980}`, `{"chest":980,` + measurements[1..]))
+}
