@@ -6,9 +6,20 @@ import ./output { Output }
 
 const queued = tasks.Notify.new()
 
-// Replies for one write. A run's pieces may stop short of its end, if its helper was stopped.
+// How much may be waiting for one connection to collect. A reply can be far larger than its batch,
+// and a connection's own memory limit doesn't count these.
+pub const max_prepared_size = 2 << 20
+const piece_overhead = 128
+
+// Replies for one write. A run's pieces may stop short of its end, if its helper was stopped or had
+// no room for more.
 pub data Piece { bytes: Frozen<List<u8>>, progress: Progress }
 data Answer { pieces: List<Piece> = [], is_finished: Bool = false }
+
+fn Piece.size(self) -> Int { @bytes.size + piece_overhead }
+
+// One connection's answers, by the numbers of their runs. `size` is that of all their pieces.
+data Tray { answers: Map<Int, Answer> = Map(), size: Size = 0 } where size <= max_prepared_size
 
 data Job { client: tasks.Notify, number: Int, run: Frozen<Run> }
 
@@ -23,12 +34,12 @@ pub locked port Jobs = Board {
   collect,
 }
 
-pub type Board { jobs: Deque<Job> = Deque(), answers: Map<tasks.Notify, Map<Int, Answer>> = Map() }
+pub type Board { jobs: Deque<Job> = Deque(), trays: Map<tasks.Notify, Tray> = Map() }
 
 pub fn new() -> Board { Board {} }
 
-fn Board.open(edit self, client: tasks.Notify) { @answers[client] = Map() }
-fn Board.close(edit self, client: tasks.Notify) { @answers.swap_remove(client) }
+fn Board.open(edit self, client: tasks.Notify) { @trays[client] = Tray {} }
+fn Board.close(edit self, client: tasks.Notify) { @trays.swap_remove(client) }
 
 fn Board.post(edit self, take job: Job) {
   @jobs.push_back(job)
@@ -37,25 +48,31 @@ fn Board.post(edit self, take job: Job) {
 
 fn Board.claim_job(edit self) -> Job? { @jobs.pop_front() }
 
-fn Board.add_piece(edit self, client: tasks.Notify, number: Int, piece: Piece) {
-  edit own = @answers.get(client) else return
-  edit answer = own.get_or_insert(number, Answer {})
-  answer.pieces.push(piece)
+// Returns false if there's no room for the piece, or its client has gone.
+fn Board.add_piece(edit self, client: tasks.Notify, number: Int, piece: Piece) -> Bool {
+  edit tray = @trays.get(client) else return false
+  if piece.size() > max_prepared_size - tray.size { return false }
+  tray.size += piece.size()
+  tray.answers.get_or_insert(number, Answer {}).pieces.push(piece)
+  true
 }
 
 fn Board.finish(edit self, client: tasks.Notify, number: Int) {
-  edit own = @answers.get(client) else return
-  own.get_or_insert(number, Answer {}).is_finished = true
+  edit tray = @trays.get(client) else return
+  tray.answers.get_or_insert(number, Answer {}).is_finished = true
   client.wake_all()
 }
 
 fn Board.is_finished(self, client: tasks.Notify, number: Int) -> Bool {
-  @answers.get(client)?.get(number)?.is_finished == true
+  @trays.get(client)?.answers.get(number)?.is_finished == true
 }
 
 fn Board.collect(edit self, client: tasks.Notify, number: Int) -> List<Piece>? {
   if not @is_finished(client, number) { return none }
-  @answers[client].swap_remove(number)?.pieces
+  edit tray = @trays[client]
+  pieces = try tray.answers.swap_remove(number)?.pieces
+  tray.size -= pieces.sum(piece => piece.size())
+  pieces
 }
 
 // Freezes bytes with one copy. An isolated call would make two, and the Board would hold its lock.
@@ -93,8 +110,8 @@ fn do_job(take job: Claim, run: Run, edit desk: Desk, edit out: Output) {
   while at < run.text.size {
     progress = desk.answer_some(run, at, edit out)
     piece = Piece { bytes: Freezer.freeze(out.bytes[..out.size]), progress }
-    Jobs.add_piece(job.client, job.number, piece)
     (at, out.size) = (progress.end, 0)
+    if not Jobs.add_piece(job.client, job.number, piece) { return }
   }
 }
 

@@ -556,6 +556,21 @@ test "backlogs that other cores help with are answered in order, up to a line th
   })
 }
 
+test "a backlog whose replies are too large for helpers to hold gets them all, in order" {
+  with_server(() => {
+    sizes = json.encode(["S", "M", "L"].map(size => size + "\u{1}".repeat(63)))
+    garments = List.filled_by(100, i => "g{i}")
+    charts = garments.map(it => shirt_chart.replace("shirt", it).replace(`["S","M","L"]`, sizes))
+    _ = send("seller", charts.join("\n"))
+
+    lines = List.filled_by(100, i => batch(["{i}"] + garments, deadline_ms: 60_000))
+    first = send("page", lines[0])
+    expect first.size > 80_000
+    expected = List.filled_by(100, i => first.replace(`"garment":"0"`, `"garment":"` + "{i}\""))
+    expect send("page", lines.join("\n")) == expected.join("\n")
+  })
+}
+
 test "a connection can sign in behind a backlog" {
   with_server(() => {
     replies =

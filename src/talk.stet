@@ -4,6 +4,7 @@ import tasks
 import server/auth_throttle
 import server/config
 import server/listener
+import ./helpers { max_prepared_size }
 import ./inbox
 import ./live
 import ./pages { Pages, looks_like_batch, max_backlog_size }
@@ -16,7 +17,7 @@ pub const options: listener.Options = listener.Options {
   request_read_timeout: 30s,
   shutdown_timeout: 4s,
   files_per_connection: 0,
-  memory_per_connection: 4 * max_line_size + max_backlog_size,
+  memory_per_connection: 4 * max_line_size + max_backlog_size + max_prepared_size,
   limits: tasks.Limits { cpu: :per_slice(10s), memory: 64 * max_line_size },
 }
 
