@@ -30,11 +30,14 @@ pub fn Desk.new() -> Desk { Desk {} }
 
 // Adds replies to `out` for the lines that begin at `from`, until it's time to send them.
 pub fn Desk.answer_some(edit self, run: Run, from: Int, edit out: Output) -> Progress {
-  // The batch that was just read is answered, and it stops being improved before its deadline.
+  // The batch that was just read is answered, and it stops being improved before its deadline, but
+  // by no more than 2.2 ms for the largest page.
   claim before Live.answer(batch: batch, stop_at: stop_at) {
     last Lines.read returned :advise(asked)
       and batch == asked
       and stop_at <= run.arrived_at + Duration.from_ms(asked.deadline_ms)
+      and (asked.garments.size > 1_000
+        or stop_at >= run.arrived_at + Duration.from_ms(asked.deadline_ms) - 2200us)
   }
 
   claim before finish(deadline: due) {

@@ -1,6 +1,7 @@
 // Checks the seller's changes, and turns them into one record for the journal.
 import ./buyers { Verdict, verdict_of }
 import ./catalog { Catalog, Figure }
+import ./garment { Garment }
 import ./names { Hasher }
 import ./record
 import ./requests { Change, Lines, Report, SetChart, SetStock }
@@ -113,12 +114,22 @@ inline fn Draft.add_change(
   }
 
   claim if change is :set_stock(stock) and result is :ok {
-    record.put_stock(is_sold_out: stock.sold_out) called
+    last Garment.find_size(name: stock.size) returned some(position)
+      and record.put_stock(position: position, is_sold_out: stock.sold_out) called
+  }
+
+  // So is a chart, unless the garment has that one already.
+  claim if change is :set_chart(chart) and result is :ok {
+    packed = chart.chart.within(lines.packed_charts)
+    record.put_chart(garment: chart.garment.within(lines.text), packed: packed) called
+      or any Garment.packed_chart returned present { present == packed }
   }
 
   claim (old @record).is_prefix_of(@record) and @room == old @room
   claim if old @room is :nothing {
-    @record == old @record and result is not :small | :true_to_size | :large
+    @record == old @record
+      and result is not :small | :true_to_size | :large
+      and not (change is :set_stock(_) and result is :ok)
   }
 
   drafted: Int? = if @numbers.is_empty() {

@@ -90,6 +90,9 @@ fn save_all(waiting: [Submission], hasher: Hasher) -> List<List<Receipt>> {
   claim after wal.write(_) returned _ { catch_up called }
   claim if catch_up returned false { confirms_nothing(result) }
 
+  // If the log refuses the record, the receipts come from a draft that can save nothing.
+  claim after wal.write(_) failed _ { last refuse_edits returned receipts and receipts == result }
+
   // The log gets that draft's record, and the shop only gets a record that the log has accepted.
   claim before wal.write(written) {
     last Draft.is_empty(checked) returned false and written == checked.record
@@ -106,12 +109,20 @@ fn save_all(waiting: [Submission], hasher: Hasher) -> List<List<Receipt>> {
 
   _ = wal.write(draft.record) catch e {
     Log.line("can't save a change: {e}")
-    var refused = Draft(hasher, :nothing)
-    return waiting.map(it => Live.add_to_draft(edit refused, it.group))
+    return refuse_edits(waiting, hasher)
   }
 
   Pending.put(take draft.record)
   if catch_up() { receipts } else { all_unsaved(waiting) }
+}
+
+// Only the changes that need no edit succeed.
+fn refuse_edits(waiting: [Submission], hasher: Hasher) -> List<List<Receipt>> {
+  claim every Draft.new(room: room) returned _ { room is :nothing }
+  claim never uses Live except [Live.add_to_draft]
+
+  var refused = Draft(hasher, :nothing)
+  waiting.map(it => Live.add_to_draft(edit refused, it.group))
 }
 
 // Waits until the log is on disk, and then brings the shop up to date with it.

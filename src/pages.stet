@@ -33,8 +33,8 @@ pub fn Pages.new() -> Pages { Pages { arrivals: Arrivals(Clock.monotonic()) } }
 // Answers `first`, which mustn't be a sign-in, and the batches that are waiting behind it. Returns
 // false if a reply has closed the connection.
 pub fn Pages.serve(edit self, edit connection: listener.Connection, take first: List<u8>) -> Bool {
+  first.push('\n')
   var run = Run { text: first, arrived_at: @arrivals.arrived_at }
-  run.text.push('\n')
   _ = gather(edit connection, edit run)
   if connection.buffered_size() < run_size {
     @answer_here(edit connection, run, 0)

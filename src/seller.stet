@@ -13,6 +13,10 @@ import ./requests { Change, Lines, Request }
 const max_unanswered_bytes = 512 << 10
 
 fn reply_for(receipt: Receipt) -> Reply {
+  // A seller is told to send a change again exactly if it may not have been saved.
+  claim (result is :error(problem) and problem.code is :unavailable) == (receipt is :unsaved)
+  claim (result is :error(_)) == (receipt is :unknown_garment | :unknown_size | :unsaved)
+
   match receipt {
     :ok => :ok
     :no_verdict => :recorded(Recorded { verdict: none })
