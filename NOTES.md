@@ -5,12 +5,24 @@
   purchase's outcome on a connection of their own. Batches are never saved, and teach the server nothing.
 - **Who remembers a shopper's returns?** The spec has each batch carry them, so the rule about sizes
   that were too small holds for the returns in that batch. The caller has to send them every time.
+  Even a return that the seller has reported under the shopper's `id` rules nothing out. The server could
+  save those, at the cost of keeping each buyer's returned sizes.
 - **What if a deadline is too short even for the charts?** The charts are compared anyway, and the
   reply says that it's late. A late reply with sizes seemed better than a late one without.
 - **When does a deadline start behind a very long backlog?** The server reads about 1 MB of batches
   ahead on a connection, and can't see when the rest were sent. It dates those from when it last had
   read everything. So a client that always keeps more than that waiting is soon told that every page is
   late, even one that it sent only just now. That seemed better than a late reply that says it isn't.
+  Those pages also lose the buyers' evidence, even if they're really answered in a tenth of their time.
+  If a client has to work that way, it could put the time of sending in each batch, or the server could
+  count buyers whenever it isn't sure of the time.
+- **Should `late` count the wait for other connections' work?** It doesn't, since the system doesn't say
+  when bytes came. With dozens of backlogs on a core, a page can take 10 to 15 ms more than the server
+  knows. The time of sending in each batch would settle this too.
+- **How long may a change hold up a page?** Pages wait while a change is applied. That's about a
+  millisecond at most, but the table of garments is rebuilt each time their number doubles, which takes
+  50 ms at a million. Loading 200,000 verdicts under one buyer's name holds pages up for 15 ms at a time.
+  The replies say if they're late. For a shop of that size, those tables would have to grow in steps.
 - **What if a returned size isn't on the garment's chart?** Nobody can tell which sizes are smaller,
   so no size is suggested for that garment.
 
@@ -19,7 +31,7 @@
 2. A return for any reason but fit changes nobody's advice.
 3. If my size is sold out, I'm told so, and I'm not offered another in its place.
 4. Every garment on my page gets an answer, and the page doesn't wait past its deadline for a better one.
-   If a backlog makes it late, the reply says so.
+   If a backlog on its own connection makes it late, the reply says so.
 5. An answer names the evidence that it really rests on.
 6. Only the seller can change charts, stock and evidence, and a change that was confirmed isn't lost.
 
@@ -39,6 +51,7 @@
 - The time left is looked at once for every 64 garments, so a page is cut short at a multiple of 64.
 - A reply with over 5 ms to spare may wait for those to the next few batches, and go out with them.
   So may one that's already late, if its batch has waited for over 5 ms.
+- A batch of over 64 KB isn't begun until the replies before it on its connection have been sent.
 - If a sync fails, all the changes that shared it get `unavailable`, and so do later ones until it works.
 - When memory is nearly full, new charts and verdicts get `unavailable`, and stock can still be changed.
 - A connection that's silent for ten minutes is closed.

@@ -13,6 +13,9 @@ found small or large. Each answer says what evidence it rests on.
 your own. `DATA` is the folder for charts, stock and buyers' verdicts. There's no TLS, and anyone who
 can connect can ask for advice, so listen on a private network.
 
+A connection may take about 4 MB, and connections get half of the memory, which is `STET_MEMORY` or else
+the container's or the machine's. So 1 GB has room for 128 of them.
+
 The data is a journal, in the files `shop.*`. If the folder has an earlier release's `state.*` files
 instead, the first start copies what's in them, and marks them so that the earlier release won't start
 on them again. After that they're unused, and you can delete them. To be able to go back, copy the
@@ -53,7 +56,8 @@ The reply is this, on one line:
 ## The protocol
 
 Each request is a line of JSON, of up to 256 KiB, and gets one line in reply, in order. A client needn't
-wait for a reply before it sends more. Unknown fields are refused. Names are 1 to 64 bytes and are
+wait for a reply before it sends more, but it has to read replies as it goes, since the server stops
+reading while it can't send them. Unknown fields are refused. Names are 1 to 64 bytes and are
 compared exactly. Measurements are whole millimeters, from 1 to 5000, under names of your choosing.
 
 A connection carries either batches or, after `sign_in`, changes, so a batch never waits for the disk.
@@ -67,8 +71,9 @@ A connection carries either batches or, after `sign_in`, changes, so a batch nev
 | `report` | `buyer`, `body_mm`, `purchase` | `recorded`, with a `verdict` if it gave one |
 
 A purchase has a `garment`, a `size` and an `outcome`: `kept`, `too_small`, `too_large` or
-`other_return`. A change is confirmed once it's on disk, and is safe to send again. Changes that are
-waiting share one write to the disk, so to load many, send them without waiting for each reply.
+`other_return`. A change is confirmed once it's on disk. It's safe to send again, unless a later change
+has replaced it. Changes that are waiting share one write to the disk, so to load many, send them without
+waiting for each reply.
 
 A refusal is `{"type":"error","code":…,"message":…}`. After `not_json` or `bad_token` the connection
 closes. It stays open after `bad_request`, `too_long`, `not_allowed`, `not_found` and `unavailable`,
@@ -102,9 +107,10 @@ kept a larger size, or found that size or a larger one too small. `large` is the
 
 ## Deadlines
 
-`deadline_ms` runs from when the batch reaches the server, so leave a margin for the network and for other
-connections' work. Time spent behind other batches on its own connection counts, and the server errs on
-the early side there. Send a batch that's more urgent than the others on a connection of its own.
+`deadline_ms` runs from when the batch reaches the server, so leave a margin for the network. Leave one for
+other connections' work too, since a batch that waits for a busy core isn't seen until its turn, and
+`late` doesn't count that wait. Time spent behind other batches on its own connection counts, and the server
+errs on the early side there. Send a batch that's more urgent than the others on a connection of its own.
 
 The server reads about 1 MB of batches ahead. It can't tell when those beyond that were sent, so their
 time runs from when it last had read everything. Send 10,000 pages at once with 20 ms each, and those that
@@ -162,24 +168,26 @@ The chart's size is proved to be the smallest with room, going by the bounds in 
 shopper's measurements alone. Packing those bounds is only tested, and so are the buyers' counts, which
 buyer a verdict belongs to, and leaving out the shopper's own.
 
-Buyers are only counted just after a look at the clock that found time left, for up to 64 garments. `late`
-is set exactly if the clock is past the deadline when the answers are ready. Working out when a batch
-arrived, and how soon its reply really comes, are only tested. A machine that stalls can miss a deadline.
+The time runs out no more than 2.2 ms before the deadline. Buyers are only counted just after a look at the
+clock that found time left, for up to 64 garments. `late` is set exactly if the clock is past the deadline
+when the answers are ready. Working out when a batch arrived, and how soon its reply really comes, are only
+tested. A machine that stalls can miss a deadline.
 
 ### Changes
 
 - A connection hands over no change until it has shown a good token. The compiler checks that it has no
   other way to the live shop or to any file, and that only the journal's code changes either.
 - Reporting a return for another reason adds nothing to the journal, and gives no verdict.
-- A verdict or a change of stock is only confirmed if an edit for it was put in the journal's record, and
-  each edit reads back as it was written. A record is written and waited for before its changes are
-  confirmed or applied, and if that wait fails, none is confirmed.
+- A verdict, a change of stock or a new chart is only confirmed if an edit for it was put in the journal's
+  record, and each edit reads back as it was written. A record is written and waited for before its changes
+  are confirmed or applied. If the write fails, they're checked again with no edit allowed, and if the wait
+  fails, none is confirmed. The reply for one that wasn't saved is `unavailable`.
 - Marking a size sold out changes no other size, and nothing that a size is chosen by. A new chart has
   its sizes in order, keeps just the sold-out ones that it shares, and replaces no other garment's.
 
-That an edit names the right garment, applying a record to the shop, checkpoints, recovery and taking
-over an earlier release's data are only tested. So it's tested, and not proved, that a confirmed change is
-never lost.
+That an edit names the right garment, which verdict a report gives, matching replies to changes, applying a
+record to the shop, checkpoints, recovery and taking over an earlier release's data are only tested. So it's
+tested, and not proved, that a confirmed change is never lost.
 
 ### Tests
 
@@ -191,4 +199,5 @@ never lost.
 - src/main.tests runs the server on a simulated network and disk, through crashes and power cuts.
 - The scripts in test/ run the built server. run.stet sends the largest batches and backlogs.
   deadlines.stet checks when replies come and what `late` says, by the client's clock. crashes.stet
-  kills the server while sellers are sending, before and after checkpoints.
+  kills the server while sellers are sending, before and after checkpoints. stalls.stet fills a server
+  that has little memory with clients that read nothing.
