@@ -33,6 +33,13 @@ fn send(connection: Str, line: Str) -> Text {
   write_bytes(connection, "{line}\n", 10s).bytes().utf8_lossy().trim_end()
 }
 
+// Returns both replies. Unlike `send`, it reads on through a pause between them.
+fn sign_in_and_send(connection: Str, change: Str) -> Text {
+  lines = "{sign_in}\n{change}\n"
+  replies = write_bytes_until(connection, lines, 10s, it => it.bytes().lines().size == 2)
+  replies.bytes().utf8_lossy().trim_end()
+}
+
 fn is_error(reply: Str, code: Str) -> Bool {
   reply.starts_with(`{"type":"error","code":"` + code + `"`)
 }
@@ -155,7 +162,7 @@ test "changes to one garment at the same time are all kept" {
     expect send("seller", shirt_chart) == ok
     changes: List<Text> = [stock("S", true), stock("M", true), shirt_chart.replace("860", "800")]
     simulate(only: [], () => {
-      replies = tasks.map_index(3, i => send("seller-{i}", "{sign_in}\n{changes[i]}"))
+      replies = tasks.map_index(3, i => sign_in_and_send("seller-{i}", changes[i]))
       expect replies.all(reply => reply == "{ok}\n{ok}")
     })
 
