@@ -219,6 +219,18 @@ test "a deadline that leaves no time gets the chart's size, and any other gets t
   })
 }
 
+// Adds a `sent_at_ms` to a batch, with the JSON of its value.
+fn with_sent_at(line: Str, value: Str) -> Text { `{"sent_at_ms":` + "{value},{line[1..]}" }
+
+test "a time of sending that isn't a whole number in range is refused, and the next is answered" {
+  with_server(() => {
+    for value in ["-1", "1.5", `"now"`, "9007199254740992", `"5"`, "true", "[]", "1e400"] {
+      replies = send("page", with_sent_at(batch(["hat"]), value) + "\n" + batch(["hat"])).lines()
+      expect replies.map(reply => first_garment(reply)) == ["bad_request", "hat"]
+    }
+  })
+}
+
 test "a batch's time runs while it waits behind others on its connection" {
   with_server(() => {
     expect send("seller", shirt_chart) == ok

@@ -7,9 +7,17 @@ import ./shopper { Purchase, Shopper }
 import ./state { State }
 
 pub const max_garments = 1_000
+pub const max_sent_at_ms = 9_007_199_254_740_991
 
-pub data Batch is Json { deadline_ms: Size, shopper: Shopper, garments: List<Name> }
-  where garments.size <= max_garments, "may have at most 1000 garments"
+// Milliseconds since 1970, by the caller's clock.
+pub type SentAt = Int where 0 <= it <= max_sent_at_ms
+
+pub data Batch is Json {
+  deadline_ms: Size,
+  sent_at_ms: SentAt? = none,
+  shopper: Shopper,
+  garments: List<Name>,
+} where garments.size <= max_garments, "may have at most 1000 garments"
 
 // The item goes by the garment's stock, and by every return of it in the shopper's history.
 spec fn is_sound(state: State, shopper: Shopper, item: Item) -> Bool {

@@ -5,7 +5,7 @@
 // is read here once it has been written out again.
 import json
 import ./packed_chart { Measure, Parts }
-import ./page { max_garments }
+import ./page { SentAt, max_garments, max_sent_at_ms }
 import ./protocol
 import ./scanner { Scanner, Unusual }
 import ./shopper { Outcome }
@@ -19,7 +19,7 @@ pub data Purchase { garment: Span, size: Span, outcome: Outcome }
 
 // In these, `body`, `history`, `garments` and `chart` are parts of the lists in `Lines`.
 pub data Shopper { id: Span?, body: Span, history: Span }
-pub data Batch { deadline_ms: Int, shopper: Shopper, garments: Span }
+pub data Batch { deadline_ms: Int, sent_at_ms: SentAt?, shopper: Shopper, garments: Span }
 pub data SetChart { garment: Span, chart: Span }
 pub data SetStock { garment: Span, size: Span, sold_out: Bool }
 pub data Report { buyer: Span, body: Span, purchase: Purchase }
@@ -85,6 +85,7 @@ inline fn begins<T>(edit scanner: Scanner, name: Str, field: T?) -> Bool {
 
 inline fn needed<T: Copy>(field: T?) -> T { field else fail Unusual {} }
 
+// The counts leave out a batch's `sent_at_ms`, which is optional.
 table Kind  | field_count: Int {
   advise    | 4
   report    | 4
@@ -96,7 +97,7 @@ inline fn Lines.read_request(edit self, edit scanner: Scanner) -> Request {
   var kind: Kind? = none, deadline_ms: Int? = none, shopper: Shopper? = none
   var garments: Span? = none, buyer: Span? = none, body: Span? = none, purchase: Purchase? = none
   var garment: Span? = none, size: Span? = none, sold_out: Bool? = none, chart: Span? = none
-  var field_count = 0
+  var sent_at_ms: SentAt? = none, has_sent_at: Bool? = none, field_count = 0
 
   scanner.skip_blanks()
   scanner.demand('{')
@@ -115,6 +116,9 @@ inline fn Lines.read_request(edit self, edit scanner: Scanner) -> Request {
       shopper = @read_shopper(edit scanner)
     } else if begins(edit scanner, `"garments"`, garments) {
       garments = read_names(edit scanner, edit @garments)
+    } else if begins(edit scanner, `"sent_at_ms"`, has_sent_at) {
+      has_sent_at = not scanner.accept_word("null")
+      if has_sent_at == true { sent_at_ms = SentAt(scanner.number(0, max_sent_at_ms)) }
     } else if begins(edit scanner, `"garment"`, garment) {
       garment = scanner.name()
     } else if begins(edit scanner, `"size"`, size) {
@@ -132,11 +136,13 @@ inline fn Lines.read_request(edit self, edit scanner: Scanner) -> Request {
     if not scanner.has_more('}') { break }
   }
 
+  if has_sent_at is not none and kind == :advise { field_count -= 1 }
   if field_count != needed(kind).field_count { fail Unusual {} }
   match needed(kind) {
     :advise if needed(garments).size > max_garments => fail Unusual {}
     :advise => :advise(Batch {
       deadline_ms: needed(deadline_ms),
+      sent_at_ms,
       shopper: needed(shopper),
       garments: needed(garments),
     })

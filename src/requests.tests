@@ -41,6 +41,7 @@ fn Lines.plain(self, request: Request) -> protocol.Request {
   match request {
     :advise(it) => :advise(page.Batch {
       deadline_ms: it.deadline_ms,
+      sent_at_ms: it.sent_at_ms,
       shopper: shopper.Shopper {
         id: it.shopper.id.map(id => @name(id)),
         body_mm: @body(it.shopper.body),
@@ -90,6 +91,10 @@ const samples: List<Text> = [
   `{"type":"set_stock","garment":"shirt","size":"L","sold_out":true}`,
   `{"type":"set_chart","garment":"shirt","chart":{"sizes":["S","M"],`
     + `"fits_mm":{"b":[[86,94],[86,94]],"a":[[1,2],[5,5]]}}}`,
+  `{"type":"advise","sent_at_ms":1799357000123,"deadline_ms":5,`
+    + `"shopper":{"body_mm":{},"history":[]},"garments":[]}`,
+  `{"type":"advise","deadline_ms":5,"shopper":{"body_mm":{},"history":[]},"garments":[],`
+    + ` "sent_at_ms" : null }`,
 ]
 
 test "the usual forms are read directly" {
@@ -152,6 +157,14 @@ test "numbers and lists stop at their limits" {
 
   body = json.encode(Map.of(List.filled_by(40, i => i), i => ("m{i}", 1)))
   expect not compare(samples[2].replace(`{"chest":5000}`, body))
+}
+
+test "a time of sending stops at its limits, and only a batch has one" {
+  expect compare(samples[5].replace("1799357000123", each("0", "9007199254740991")))
+  expect not compare(samples[5].replace("1799357000123", each("-1", "9007199254740992")))
+
+  field = each(`"sent_at_ms":1,`, `"sent_at_ms":null,`)
+  for sample in samples[2..] { expect not compare("\{" + field + sample[1..]) }
 }
 
 test "a chart stops at its limits" {
