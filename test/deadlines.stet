@@ -18,6 +18,11 @@ fn page(deadline: Duration) -> Text {
     + "\n"
 }
 
+// It's padded to the size of a page with longer names, so that 3,000 of them take 2.2 MB.
+fn dated_page(deadline: Duration, sent_at: Moment) -> Text {
+  (`{"sent_at_ms":` + "{sent_at.ms()},{page(deadline)[1..]}").pad_start(730)
+}
+
 fn add_charts() {
   chart = `","chart":{"sizes":["S","M"],"fits_mm":{"chest":[[860,940],[940,1020]]}}}`
   lines = garments.map(garment => `{"type":"set_chart","garment":"` + garment + chart)
@@ -25,14 +30,18 @@ fn add_charts() {
   if replies.any(reply => reply != `{"type":"ok"}`) { panic("a chart was refused") }
 }
 
-// `took` runs from when the system took the batch's last byte until all of its reply was read.
+// `took` runs from when the system took the batch's last byte, or from the time that the batch
+// gives, until all of its reply was read.
 data Timing { took: Duration, is_late: Bool, is_cut_short: Bool }
 
 // Sends copies of one page, and times their replies.
 type Stream {
   socket: net.Conn,
+  deadline: Duration,
+  is_dated: Bool,
   pages: Text,
   page_size: Int,
+  written_at: MonotonicTime,  // when `pages` were given their time
   sent_bytes: Int = 0,
   sent_at: List<MonotonicTime> = [],
   input: List<u8> = [],
@@ -41,22 +50,34 @@ type Stream {
 
 const pages_per_write = 100
 
-fn Stream.new(deadline: Duration) -> Stream {
-  line = page(deadline)
-  socket = net.connect("127.0.0.1", client.server_port())
-  Stream { socket, pages: line.repeat(pages_per_write), page_size: line.size }
+fn Stream.new(deadline: Duration, is_dated: Bool = false) -> Stream {
+  line = if is_dated { dated_page(deadline, Clock.now()) } else { page(deadline) }
+  Stream {
+    socket: net.connect("127.0.0.1", client.server_port()),
+    deadline,
+    is_dated,
+    pages: line.repeat(pages_per_write),
+    page_size: line.size,
+    written_at: Clock.monotonic(),
+  }
 }
 
 // Sends pages until `count` have been sent. Returns false if the socket fills up first.
 fn Stream.send_up_to(edit self, count: Int) -> Bool {
   while @sent_at.size < count {
     from = @sent_bytes % @page_size
-    end = @page_size * min(count - @sent_at.size, pages_per_write)
+    var end = @page_size * min(count - @sent_at.size, pages_per_write)
     now = Clock.monotonic()
+    if @is_dated and from == 0 {
+      (@pages, @written_at) = (dated_page(@deadline, Clock.now()).repeat(pages_per_write), now)
+    } else if @is_dated {
+      end = @page_size  // A page that's partly sent keeps its time, and the rest get a new one.
+    }
+
     :sent(size) = Net.write_some(@socket, @pages.bytes[from..end]) else panic("a write failed")
     if size == 0 { return false }
     @sent_bytes += size
-    @sent_at.grow_to(@sent_bytes / @page_size, now)
+    @sent_at.grow_to(@sent_bytes / @page_size, if @is_dated { @written_at } else { now })
   }
 
   true
@@ -84,8 +105,8 @@ fn Stream.receive_some(edit self) {
 }
 
 // Sends `count` pages, with up to `window` of them awaiting their replies.
-fn time_pages(deadline: Duration, count: Int, window: Int) -> List<Timing> {
-  var stream = Stream(deadline)
+fn time_pages(deadline: Duration, count: Int, window: Int, is_dated: Bool = false) -> List<Timing> {
+  var stream = Stream(deadline, is_dated)
   while stream.timings.size < count {
     _ = stream.send_up_to(min(stream.timings.size + window, count))
     stream.receive_some()
@@ -112,6 +133,15 @@ fn are_single_pages_on_time() -> Bool {
 // The server is never idle here, but no page waits for long.
 fn is_a_steady_stream_on_time() -> Bool {
   time_pages(100ms, 50_000, 1_000).all(it => not it.is_late and not it.is_cut_short)
+}
+
+// Keeps more pages waiting than the server reads ahead. A stall can't fail this check, since it
+// only judges the replies that came in good time.
+fn check_deep_stream() {
+  timings = time_pages(500ms, 600_000, 3_000, is_dated: true)
+  if timings.any(it => it.took <= 400ms and (it.is_late or it.is_cut_short)) {
+    panic("a page in a deep stream was cut short with time to spare")
+  }
 }
 
 // Replies spend some time on their way, and more on a slower machine.
@@ -207,6 +237,7 @@ fn do_long_lines_hold_up_nothing_before_them() -> Bool {
 fn main() {
   server = client.start_server()
   add_charts()
+  check_deep_stream()
   check_in_time("a page by itself missed its deadline", are_single_pages_on_time)
   check_in_time("a steady stream of pages was called late", is_a_steady_stream_on_time)
   check_in_time("a late reply in a backlog didn't say so", does_a_backlog_say_when_it_is_late)
