@@ -10,13 +10,15 @@ const token = "0123456789abcdef0123456789abcdef"
 pub fn server_port() -> net.Port { settings.port("PORT") else panic("PORT isn't set") }
 
 // Returns once it's listening. Its data is in the folder `data`.
-pub fn start_server(memory: Text? = none) -> exec.Child {
+pub fn start_server(memory: Text? = none, cores: Int? = none) -> exec.Child {
   program = Env.get("PROGRAM") else panic("PROGRAM isn't set")
   command = exec.any_program(program, ["--listen", "127.0.0.1:{server_port()}"])
   var env: List<exec.Variable> = [exec.Variable { name: "TOKENS", value: "shop:{token}" }]
   if memory is some(limit) {
     env.push(exec.Variable { name: "STET_MEMORY", value: limit })
   }
+
+  if cores is some(count) { env.push(exec.Variable { name: "STET_CORES", value: "{count}" }) }
 
   start = exec.Start { output: :pipe, error: :inherit, env }
 

@@ -1,4 +1,5 @@
 // Checks what the built server says about deadlines against the client's own clock.
+import exec { Exec }
 import json
 import net
 import tasks
@@ -234,10 +235,104 @@ fn do_long_lines_hold_up_nothing_before_them() -> Bool {
   true
 }
 
+// The server can't tell from its socket how long this page has been there.
+fn check_paused_server(server: exec.Child) {
+  var stream = Stream(20ms, is_dated: true)
+  _ = stream.send_up_to(1)
+  while stream.timings.is_empty() { stream.receive_some() }
+
+  _ = tasks.sleep(10ms)
+  _ = Exec.signal(server, :stop, false)
+  if Exec.wait(server) is not :stopped(_) { panic("the server wasn't paused") }
+  _ = stream.send_up_to(2)
+  _ = tasks.sleep(200ms)
+  _ = Exec.signal(server, :cont, false)
+  while stream.timings.size < 2 { stream.receive_some() }
+  if not (stream.timings[1].is_late and stream.timings[1].is_cut_short) {
+    panic("a page that waited for a paused server wasn't called late")
+  }
+}
+
+// Its escape makes it slow to read, and its reply is short, so it costs the client little.
+fn slow_batch() -> Text {
+  body = json.encode(Map.of(List.filled_by(200, i => i), i => ("\u{1}{i}", 1)))
+  page(60s).replace(`{"chest":980}`, body).replace(json.encode(garments), "[]")
+}
+
+// Keeps the server busy with backlogs on 64 connections, until it's canceled.
+fn send_backlogs() {
+  backlog = slow_batch().repeat(8)
+  tasks.each_index(64, _ => {
+    socket = net.connect("127.0.0.1", client.server_port())
+    var connection = listener.wrap_outgoing(socket.id(), 60s)
+    while not tasks.is_canceled() {
+      connection.send(backlog)
+      for _ in 0..8 { _ = connection.read_line(1 << 20) }
+    }
+  }) catch _ {
+    if not tasks.is_canceled() { panic("a backlog was cut off") }
+  }
+}
+
+// Sends pages that give their time, for a second, with up to `window` awaiting their replies. Each
+// reply came after the socket was last seen to be empty, and before it was read, however the client
+// itself was held up.
+fn is_late_said_exactly(window: Int) -> Bool {
+  socket = net.connect("127.0.0.1", client.server_port())
+  end = Clock.now() + 1s
+  var deadlines = Deque<Moment>(), input = List<u8>(), empty_at = Clock.now()
+  var sent = 0, late = 0, wrong = 0
+  while Clock.now() < end or not deadlines.is_empty() {
+    now = Clock.now().round_down(1ms)
+    if now < end and deadlines.size < window {
+      limit = 1ms * (1 + sent * 7 % 60)
+      if Net.write(socket, dated_page(limit, now)) is not :sent { panic("a write failed") }
+      deadlines.push_back(now + limit)
+      sent += 1
+    }
+
+    if Net.peek(socket) is :quiet { empty_at = now }
+    input.reserve(1 << 20)
+    if Net.read_some(socket, edit input, 1 << 20) is not :ok(_) { panic("a read failed") }
+    read_at = Clock.now()
+    while input.find('\n') is some(size) {
+      deadline = deadlines.pop_front() else panic("a reply wasn't asked for")
+      is_late = input[..size].ends_with(`"late":true}`)
+      is_cut_short = input[..size].last_items(40).contains(`"cut_short":true`)
+      late += Int(is_late)
+      wrong += Int(if is_late { read_at < deadline } else { empty_at > deadline + 1ms })
+      wrong += Int(is_cut_short and read_at < deadline - 1ms)
+      input.remove_range(0, size + 1)
+    }
+
+    _ = tasks.sleep(500us)
+  }
+
+  if wrong > 0 {
+    Log.line("{wrong} of {sent} replies were wrong, and {late} said that they were late")
+  }
+
+  wrong == 0 and late > 0
+}
+
+// This server has one core, and the charts that the last one saved.
+fn check_busy_core() {
+  server = client.start_server(cores: 1)
+  tasks.cancel_when(
+    () => check_in_time(
+      "a page on a busy core was wrong about its deadline",
+      () => is_late_said_exactly(1),
+    ),
+    send_backlogs,
+  )
+  client.stop_server(server)
+}
+
 fn main() {
   server = client.start_server()
   add_charts()
   check_deep_stream()
+  check_paused_server(server)
   check_in_time("a page by itself missed its deadline", are_single_pages_on_time)
   check_in_time("a steady stream of pages was called late", is_a_steady_stream_on_time)
   check_in_time("a late reply in a backlog didn't say so", does_a_backlog_say_when_it_is_late)
@@ -249,4 +344,5 @@ fn main() {
     do_long_lines_hold_up_nothing_before_them,
   )
   client.stop_server(server)
+  check_busy_core()
 }
