@@ -1,11 +1,13 @@
 // These tests run the real main on a simulated network, disk and clock.
 import io
 import json
+import sim
 import tasks
 import server/rules
 import server/saved_state
 import server/scenarios {
-  checkpoint, power_loss, send_sigterm, set_disk_fault, start, wait, write_bytes, write_bytes_until,
+  checkpoint, move_clock, power_loss, send_sigterm, set_disk_fault, start, wait, write_bytes,
+  write_bytes_until,
 }
 import ./chart { Name }
 import ./fixtures
@@ -228,6 +230,128 @@ test "a time of sending that isn't a whole number in range is refused, and the n
       replies = send("page", with_sent_at(batch(["hat"]), value) + "\n" + batch(["hat"])).lines()
       expect replies.map(reply => first_garment(reply)) == ["bad_request", "hat"]
     }
+  })
+}
+
+// What a shopper is told about a shirt that five buyers found small.
+fn shirt_reply(is_cut_short: Bool, is_late: Bool, has_returned: Bool = false) -> Text {
+  size = if is_cut_short and not has_returned { "M" } else { "L" }
+  evidence = if not is_cut_short { "buyers" } else if has_returned { "returned" } else { "chart" }
+  buyers = if is_cut_short { "" } else { `"buyers":{"small":5,"true_to_size":0,"large":0},` }
+  `{"type":"advice","items":[{"garment":"shirt","status":"suggested","size":"`
+    + size
+    + `","evidence":"`
+    + evidence
+    + `","chart_size":"M",`
+    + buyers
+    + "\"cut_short\":{is_cut_short}}],\"late\":{is_late}}"
+}
+
+const full_answer: Text = shirt_reply(false, false)
+const late_answer: Text = shirt_reply(true, true)
+const returned_m = Purchase { garment: "shirt", size: "M", outcome: :too_small }
+
+fn add_small_shirt() {
+  expect send("seller", shirt_chart) == ok
+  report_too_small(5)
+}
+
+fn shirt_batch(deadline_ms: Int, sent_at_ms: Int?, history: List<Purchase> = []) -> Text {
+  line = batch(["shirt"], history: history, deadline_ms: deadline_ms)
+  if sent_at_ms is some(time) { with_sent_at(line, "{time}") } else { line }
+}
+
+fn now_ms() -> Int { checkpoint().at }
+
+test "a batch whose time of sending leaves it time gets the full answer" {
+  with_server(() => {
+    add_small_shirt()
+    expect send("page", shirt_batch(5_000, now_ms())) == full_answer
+    expect send("page", with_sent_at(shirt_batch(5_000, none), "null")) == full_answer
+    expect send("page", shirt_batch(5_000, none)) == full_answer
+    expect send("page", shirt_batch(60_000, now_ms() - 10_000)) == full_answer
+    expect send("page", shirt_batch(1 << 56, 0)) == full_answer
+  })
+}
+
+test "one that was sent too long ago gets the late answer, in which a return still counts" {
+  with_server(() => {
+    add_small_shirt()
+    for sent_at_ms in [now_ms() - 10_000, 0] {
+      expect send("page", shirt_batch(5_000, sent_at_ms)) == late_answer
+      expect send("page", shirt_batch(5_000, sent_at_ms, [returned_m])).ends_with(
+        `"size":"L","evidence":"returned","chart_size":"M","cut_short":true}],"late":true}`
+      )
+    }
+  })
+}
+
+test "a time of sending that's in the future is ignored" {
+  with_server(() => {
+    add_small_shirt()
+    for sent_at_ms in [now_ms() + 3_600_000, 9_007_199_254_740_991] {
+      expect send("page", shirt_batch(5_000, sent_at_ms)) == full_answer
+      hurried = send("page", shirt_batch(0, sent_at_ms))
+      expect hurried.contains(`"cut_short":true`) and hurried == send("page", shirt_batch(0, none))
+    }
+
+    expect send("page", shirt_batch(0, now_ms() + 1)).contains(`"cut_short":true`)
+  })
+}
+
+test "a batch's time of sending doesn't move the deadlines of those behind it" {
+  with_server(() => {
+    add_small_shirt()
+    now = now_ms()
+    lines = [shirt_batch(5_000, now - 10_000), shirt_batch(5_000, now), shirt_batch(5_000, none)]
+    expect send("page", lines.join("\n")) == [late_answer, full_answer, full_answer].join("\n")
+  })
+}
+
+test "a time of sending goes by the date as it is now, even if that has been changed" {
+  with_server(() => {
+    add_small_shirt()
+    for change in [0s, -1h, 2h] {
+      move_clock(change)
+      expect send("page", shirt_batch(500, now_ms() - 490)) == full_answer
+      expect send("page", shirt_batch(500, now_ms() - 510)) == late_answer
+    }
+  })
+}
+
+// The server is held up by replies that aren't being read, both before the batches are sent and
+// after. So its own estimate of when they came is too early.
+test "whatever times its neighbors give, a batch is late exactly if its own has run out" (
+  _seed: u8,
+) {
+  cores = sim.one_of([1, 4])
+  settings = ["--listen", "127.0.0.1:8090", "TOKENS=shop:{token}", "STET_CORES={cores}"]
+  scenarios.run(main, settings: settings, () => {
+    expect send("seller", sign_in) == ok
+    add_small_shirt()
+    estimate = now_ms()
+    large = batch(List.filled_by(1000, i => "\u{1}".repeat(42) + "{i}"))
+    var replies = write_bytes("page", "{large}\n", 0s).bytes()
+    wait(sim.one_of([0s, 2s, 10s]))
+
+    (sent, hold_ms) = (now_ms(), sim.one_of([0, 2_000, 10_000]))
+    var lines = "", expected = List<Text>()
+    for _ in 0..1 + Sim.below(20) {
+      times: List<Int?> = [none, sent, sent, sent - 2_000, sent - 10_000, 0, sent + 3_600_000]
+      (time, deadline_ms) = (sim.one_of(times), 1_000 + 2_000 * Sim.below(12))
+      has_returned = Sim.below(2) == 0
+      lines += " ".repeat(sim.one_of([0, 3_000]))
+      lines += shirt_batch(deadline_ms, time, if has_returned { [returned_m] } else { [] }) + "\n"
+
+      start = if time is some(given) and given <= sent { given } else { estimate }
+      is_late = sent + hold_ms > start + deadline_ms
+      expected.push(shirt_reply(is_late, is_late, has_returned))
+    }
+
+    replies += write_bytes("page", lines, 0s).bytes()
+    wait(1ms * hold_ms)
+    replies += write_bytes("page", "", 1s).bytes()
+    expect replies.utf8_lossy().lines()[1..].join("\n") == expected.join("\n")
   })
 }
 

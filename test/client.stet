@@ -18,7 +18,9 @@ pub fn start_server(memory: Text? = none, cores: Int? = none) -> exec.Child {
     env.push(exec.Variable { name: "STET_MEMORY", value: limit })
   }
 
-  if cores is some(count) { env.push(exec.Variable { name: "STET_CORES", value: "{count}" }) }
+  if cores is some(count) {
+    env.push(exec.Variable { name: "STET_CORES", value: "{count}" })
+  }
 
   start = exec.Start { output: :pipe, error: :inherit, env }
 

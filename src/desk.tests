@@ -1,0 +1,49 @@
+// Checks replies against the caller's clock, to the microsecond.
+import ./fixtures { shirt_chart }
+import ./live
+import ./pair { Pair }
+import ./protocol { SetChart }
+
+const first_date = Moment.from_ms(1_800_000_000_000)
+const first_time = MonotonicTime.distant_past() + Duration.from_ms(1 << 49)
+
+// Both clocks stand still, but for one stall just before the reading numbered `stalls_at`.
+shared type StallingClock { passed: Duration, stall: Duration, stalls_at: Int, readings: Int = 0 }
+
+fn StallingClock.read(edit self) -> Duration {
+  if @readings == @stalls_at { @passed += @stall }
+  @readings += 1
+  @passed
+}
+
+StallingClock is Clock {
+  fn now(edit self) -> Moment { first_date + @read() }
+  fn monotonic(edit self) -> MonotonicTime { first_time + @read() }
+  fn monotonic_micros(edit self) -> Int { @read().micros() }
+}
+
+// The batch was sent at `first_date`, with 20 ms, whenever the server may think that it came.
+fn reply_to_dated_batch(arrived_at: MonotonicTime) -> Text {
+  line = `{"type":"advise","deadline_ms":20,"sent_at_ms":1800000000000,`
+    + `"shopper":{"body_mm":{"chest":980},"history":[]},"garments":["shirt"]}`
+  var pair = Pair {}, desk = Desk(), out = Output {}
+  pair.change([:set_chart(SetChart { garment: "shirt", chart: shirt_chart })])
+  with Live = live.new() {
+    Live.begin(pair.fast)
+    _ = desk.answer_some(Run { text: concat([line, "\n"]), arrived_at }, 0, edit out)
+  }
+
+  out.bytes[..out.size].utf8_lossy()
+}
+
+test "wherever the server stalls, a batch's own time decides if it's late or cut short" {
+  passed = each(0s, 19ms, 19_797us, 19_798us, 20ms, 20_001us, 1h)
+  with Clock = StallingClock { passed, stall: each(0s, 1ms, 15ms, 1s), stalls_at: each(0..8) } {
+    reply = reply_to_dated_batch(first_time + each(-1h, passed))
+    expect reply.contains(`"late":true`) == (Clock.passed > 20ms)
+
+    // It's time to reply 202 µs before the deadline, for a page of one garment.
+    if passed >= 19_798us { expect reply.contains(`"cut_short":true`) }
+    if Clock.passed < 19_798us { expect reply.contains(`"cut_short":false`) }
+  }
+}
