@@ -31,9 +31,14 @@
 2. A return for any reason but fit changes nobody's advice.
 3. If my size is sold out, I'm told so, and I'm not offered another in its place.
 4. Every garment on my page gets an answer, and the page doesn't wait past its deadline for a better one.
-   If a backlog on its own connection makes it late, the reply says so.
+   If a backlog makes it late, the reply says so. For a batch that doesn't say when it was sent, that
+   only goes for a backlog on its own connection.
 5. An answer names the evidence that it really rests on.
 6. Only the seller can change charts, stock and evidence, and a change that was confirmed isn't lost.
+7. If my batch says when it was sent, its reply is `late` exactly if the answers weren't ready by that
+   time plus my deadline, whatever held them up. Nothing is cut short until it's time to reply.
+8. Whatever time I send, every garment gets an answer, and never a size that I returned as too small
+   or a smaller one.
 
 ## Other rules that a user would notice
 - A garment that's listed twice in a batch is answered once, at its first place.
@@ -50,7 +55,9 @@
 - Buyers can move a shopper off the end of a chart, which is `no_size_fits`, but never onto it.
 - The time left is looked at once for every 64 garments, so a page is cut short at a multiple of 64.
 - A reply with over 5 ms to spare may wait for those to the next few batches, and go out with them.
-  So may one that's already late, if its batch has waited for over 5 ms.
+  So may one that's already late, if its batch has waited for over 5 ms. Both go by the batch's
+  `sent_at_ms`, if it has one.
+- A batch's `sent_at_ms` has no effect on another batch's deadline.
 - A batch of over 64 KB isn't begun until the replies before it on its connection have been sent.
 - If a sync fails, all the changes that shared it get `unavailable`, and so do later ones until it works.
 - When memory is nearly full, new charts and verdicts get `unavailable`, and stock can still be changed.

@@ -64,7 +64,7 @@ A connection carries either batches or, after `sign_in`, changes, so a batch nev
 
 | `type` | Fields | Reply |
 |-|-|-|
-| `advise` | `deadline_ms`, up to 1000 `garments`, and a `shopper` with `body_mm`, `history` (purchases, oldest first) and an optional `id` | `advice` |
+| `advise` | `deadline_ms`, up to 1000 `garments`, and a `shopper` with `body_mm`, `history` (purchases, oldest first) and an optional `id`. `sent_at_ms` is optional too (see "Deadlines") | `advice` |
 | `sign_in` | `token` | `ok` |
 | `set_chart` | `garment`, and a `chart` with up to 128 `sizes`, smallest first. Its `fits_mm` has up to 16 measurements, each with a `[least, most]` for every size | `ok` |
 | `set_stock` | `garment`, `size`, `sold_out` | `ok` |
@@ -107,19 +107,36 @@ kept a larger size, or found that size or a larger one too small. `large` is the
 
 ## Deadlines
 
+Every garment always gets steps 1, 3 and 4. Step 2 goes from the top of the page until it's time to
+reply, and an item that it didn't reach has `cut_short`. The reply has `late` if the answers weren't
+ready by the deadline. Send a batch that's more urgent than the others on a connection of its own.
+
+**If you keep a deep stream of batches waiting, or the server is busy, send `sent_at_ms`.** Otherwise
+the server has to guess when a batch came, and under load `late` can be wrong either way.
+
+### With `sent_at_ms`
+
+It's the time of sending by your clock, in whole milliseconds since 1970 UTC, from 0 to 9007199254740991.
+`null` is the same as leaving it out. That batch's deadline is `sent_at_ms` plus `deadline_ms`, so every
+wait counts, whether in the network, behind other batches or for a busy core.
+
+- Your clock and the server's must agree. Any difference moves the deadline by as much: earlier if yours
+  is behind, and later if it's ahead.
+- A time that's still in the future when the server comes to the batch is ignored.
+- The reply's way back isn't counted, so leave a margin for it.
+- However old the time is, every garment is answered, as in any late reply.
+
+### Without it
+
 `deadline_ms` runs from when the batch reaches the server, so leave a margin for the network. Leave one for
 other connections' work too, since a batch that waits for a busy core isn't seen until its turn, and
 `late` doesn't count that wait. Time spent behind other batches on its own connection counts, and the server
-errs on the early side there. Send a batch that's more urgent than the others on a connection of its own.
+errs on the early side there.
 
 The server reads about 1 MB of batches ahead. It can't tell when those beyond that were sent, so their
 time runs from when it last had read everything. Send 10,000 pages at once with 20 ms each, and those that
 it doesn't get to in 20 ms come back late and cut short. In a steady stream, keep less than 1 MB awaiting
 replies, or every page will soon be called late.
-
-Every garment always gets steps 1, 3 and 4. Step 2 goes from the top of the page until it's time to
-reply, and an item that it didn't reach has `cut_short`. The reply has `late` if the answers weren't
-ready by the deadline.
 
 ## Speed
 
@@ -170,8 +187,9 @@ buyer a verdict belongs to, and leaving out the shopper's own.
 
 The time runs out no more than 2.2 ms before the deadline. Buyers are only counted just after a look at the
 clock that found time left, for up to 64 garments. `late` is set exactly if the clock is past the deadline
-when the answers are ready. Working out when a batch arrived, and how soon its reply really comes, are only
-tested. A machine that stalls can miss a deadline.
+when the answers are ready. A batch that gives a time which has come is as old as the server's date makes it,
+and any other is dated from its arrival. Working out that arrival, reading the date and the steady clock at
+the same moment, and how soon a reply really comes, are only tested. A machine that stalls can miss a deadline.
 
 ### Changes
 
@@ -198,6 +216,6 @@ tested, and not proved, that a confirmed change is never lost.
   claims of its own, and is compared with a model of this page's rules.
 - src/main.tests runs the server on a simulated network and disk, through crashes and power cuts.
 - The scripts in test/ run the built server. run.stet sends the largest batches and backlogs.
-  deadlines.stet checks when replies come and what `late` says, by the client's clock. crashes.stet
-  kills the server while sellers are sending, before and after checkpoints. stalls.stet fills a server
-  that has little memory with clients that read nothing.
+  deadlines.stet checks when replies come and what `late` says, by the client's clock, even in a deep
+  stream and on a paused or busy server. crashes.stet kills the server while sellers are sending, before
+  and after checkpoints. stalls.stet fills a server that has little memory with clients that read nothing.

@@ -2,6 +2,7 @@
 import ./adviser { Adviser }
 import ./live { Live }
 import ./output { Output }
+import ./page { SentAt }
 import ./protocol { Reply, refusal }
 import ./requests { Batch, Lines }
 
@@ -10,6 +11,9 @@ import ./requests { Batch, Lines }
 const spare_time = 5ms
 const max_held_bytes = 128 << 10
 const large_reply_size = 32 << 10
+
+// Readings of the two clocks that are further apart than this had a stall between them.
+const max_reading_gap = 20us
 
 // Reading this much takes about a millisecond at worst, which is well within `spare_time`.
 pub const max_run_size = 64 << 10
@@ -35,14 +39,16 @@ pub fn Desk.answer_some(edit self, run: Run, from: Int, edit out: Output) -> Pro
   claim before Live.answer(batch: batch, stop_at: stop_at) {
     last Lines.read returned :advise(asked)
       and batch == asked
-      and stop_at <= run.arrived_at + Duration.from_ms(asked.deadline_ms)
+      and last start_of(asked.sent_at_ms, run.arrived_at) returned started_at
+      and stop_at <= started_at + Duration.from_ms(asked.deadline_ms)
       and (asked.garments.size > 1_000
-        or stop_at >= run.arrived_at + Duration.from_ms(asked.deadline_ms) - 2200us)
+        or stop_at >= started_at + Duration.from_ms(asked.deadline_ms) - 2200us)
   }
 
   claim before finish(deadline: due) {
     last Lines.read returned :advise(asked)
-      and due == run.arrived_at + Duration.from_ms(asked.deadline_ms)
+      and last start_of(asked.sent_at_ms, run.arrived_at) returned started_at
+      and due == started_at + Duration.from_ms(asked.deadline_ms)
   }
 
   var progress = Progress { end: from }
@@ -61,7 +67,8 @@ pub fn Desk.answer_some(edit self, run: Run, from: Int, edit out: Output) -> Pro
     }
 
     start = out.size
-    deadline = run.arrived_at + Duration.from_ms(batch.deadline_ms)
+    started_at = start_of(batch.sent_at_ms, run.arrived_at)
+    deadline = started_at + Duration.from_ms(batch.deadline_ms)
     stop_at = deadline - time_to_reply(batch)
     Live.answer(edit @adviser, @lines, batch, edit out, stop_at)
     now = finish(edit out, deadline)
@@ -71,12 +78,38 @@ pub fn Desk.answer_some(edit self, run: Run, from: Int, edit out: Output) -> Pro
     }
 
     // Once a backlog has made its batches late, a write for each would only put it further behind.
-    is_behind = now > deadline and now - run.arrived_at > spare_time
+    is_behind = now > deadline and now - started_at > spare_time
     is_urgent = stop_at - now < spare_time and not is_behind
     if is_urgent or out.size - start >= large_reply_size { break }
   }
 
   progress
+}
+
+// Returns when a batch's time began to run: when it was sent, if it gives a time that has come.
+inline fn start_of(sent_at_ms: SentAt?, arrived_at: MonotonicTime) -> MonotonicTime {
+  // The batch is as old as the caller's clock makes it, whenever it seemed to arrive.
+  claim if sent_at_ms is some(sent_ms) {
+    last Clock.now returned date
+      and if sent_ms * 1_000 <= date.micros() {
+        any Clock.monotonic returned now { result == now - 1us * (date.micros() - sent_ms * 1_000) }
+      } else {
+        result == arrived_at
+      }
+  } else {
+    result == arrived_at
+  }
+
+  sent_ms = sent_at_ms else return arrived_at
+  (now, date) = read_clocks()
+  if sent_ms > date.ms() { arrived_at } else { now - (date - Moment.from_ms(sent_ms)) }
+}
+
+// A stall between the two readings would move a deadline by as much, so then they're made again.
+fn read_clocks() -> (MonotonicTime, Moment) {
+  (now, date) = (Clock.monotonic(), Clock.now())
+  if Clock.monotonic() - now <= max_reading_gap { return (now, date) }
+  (Clock.monotonic(), Clock.now())
 }
 
 // Ends a reply whose items are ready, and returns the time.

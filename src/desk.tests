@@ -22,15 +22,22 @@ StallingClock is Clock {
   fn monotonic_micros(edit self) -> Int { @read().micros() }
 }
 
-// The batch was sent at `first_date`, with 20 ms, whenever the server may think that it came.
-fn reply_to_dated_batch(arrived_at: MonotonicTime) -> Text {
-  line = `{"type":"advise","deadline_ms":20,"sent_at_ms":1800000000000,`
+// It was sent at `first_date`.
+fn dated_batch(deadline_ms: Int) -> Text {
+  `{"type":"advise","deadline_ms":`
+    + "{deadline_ms}"
+    + `,"sent_at_ms":1800000000000,`
     + `"shopper":{"body_mm":{"chest":980},"history":[]},"garments":["shirt"]}`
+    + "\n"
+}
+
+// Returns the replies that are sent first.
+fn first_replies(lines: Str, arrived_at: MonotonicTime) -> Text {
   var pair = Pair {}, desk = Desk(), out = Output {}
   pair.change([:set_chart(SetChart { garment: "shirt", chart: shirt_chart })])
   with Live = live.new() {
     Live.begin(pair.fast)
-    _ = desk.answer_some(Run { text: concat([line, "\n"]), arrived_at }, 0, edit out)
+    _ = desk.answer_some(Run { text: copy lines.bytes, arrived_at }, 0, edit out)
   }
 
   out.bytes[..out.size].utf8_lossy()
@@ -39,11 +46,25 @@ fn reply_to_dated_batch(arrived_at: MonotonicTime) -> Text {
 test "wherever the server stalls, a batch's own time decides if it's late or cut short" {
   passed = each(0s, 19ms, 19_797us, 19_798us, 20ms, 20_001us, 1h)
   with Clock = StallingClock { passed, stall: each(0s, 1ms, 15ms, 1s), stalls_at: each(0..8) } {
-    reply = reply_to_dated_batch(first_time + each(-1h, passed))
+    reply = first_replies(dated_batch(20), first_time + each(-1h, passed))
     expect reply.contains(`"late":true`) == (Clock.passed > 20ms)
 
     // It's time to reply 202 µs before the deadline, for a page of one garment.
     if passed >= 19_798us { expect reply.contains(`"cut_short":true`) }
     if Clock.passed < 19_798us { expect reply.contains(`"cut_short":false`) }
+  }
+}
+
+test "a batch's own time decides whether its reply waits for the next" {
+  (passed, deadline_ms, waits) = each(
+    (14ms, 20, true),
+    (16ms, 20, false),
+    (4ms, 2, false),  // It's late, but hasn't waited for long.
+    (6ms, 2, true),
+  )
+
+  with Clock = StallingClock { passed, stall: 0s, stalls_at: 0 } {
+    lines = dated_batch(deadline_ms) + dated_batch(60_000)
+    expect first_replies(lines, first_time + each(-1h, passed)).lines().size == 1 + Int(waits)
   }
 }
