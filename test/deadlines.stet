@@ -318,13 +318,17 @@ fn is_late_said_exactly(window: Int) -> Bool {
 // This server has one core, and the charts that the last one saved.
 fn check_busy_core() {
   server = client.start_server(cores: 1)
-  tasks.cancel_when(
-    () => check_in_time(
+  tasks.cancel_when(() => {
+    check_in_time(
       "a page on a busy core was wrong about its deadline",
       () => is_late_said_exactly(1),
-    ),
-    send_backlogs,
-  )
+    )
+    check_in_time(
+      "a stream on a busy core was wrong about its deadlines",
+      () => is_late_said_exactly(1_000),
+    )
+  }, send_backlogs)
+
   client.stop_server(server)
 }
 
