@@ -24,8 +24,14 @@ pub data Run { text: List<u8> = [], arrived_at: MonotonicTime }
   where text.size <= max_run_size or not text[..text.size - 1].has('\n')
 
 // Describes some replies. `end` is where their lines end in the run. Once `true_until` has passed,
-// one of them would be wrong to say that it isn't late.
-pub data Progress { end: Int, true_until: MonotonicTime? = none, closes_connection: Bool = false }
+// one of them would be wrong to say that it isn't late. `dated_true_until` is the same, for just
+// the batches that gave their time of sending.
+pub data Progress {
+  end: Int,
+  true_until: MonotonicTime? = none,
+  dated_true_until: MonotonicTime? = none,
+  closes_connection: Bool = false,
+}
 
 // What's used again from one batch to the next.
 pub type Desk { adviser: Adviser = Adviser(), lines: Lines = Lines {} }
@@ -75,6 +81,9 @@ pub fn Desk.answer_some(edit self, run: Run, from: Int, edit out: Output) -> Pro
 
     if now <= deadline {
       progress.true_until = min(progress.true_until else deadline, deadline)
+      if batch.sent_at_ms is not none {
+        progress.dated_true_until = min(progress.dated_true_until else deadline, deadline)
+      }
     }
 
     // Once a backlog has made its batches late, a write for each would only put it further behind.

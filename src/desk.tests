@@ -32,21 +32,20 @@ fn dated_batch(deadline_ms: Int) -> Text {
 }
 
 // Returns the replies that are sent first.
-fn first_replies(lines: Str, arrived_at: MonotonicTime) -> Text {
+fn first_replies(lines: Str, arrived_at: MonotonicTime) -> (Text, Progress) {
   var pair = Pair {}, desk = Desk(), out = Output {}
   pair.change([:set_chart(SetChart { garment: "shirt", chart: shirt_chart })])
   with Live = live.new() {
     Live.begin(pair.fast)
-    _ = desk.answer_some(Run { text: copy lines.bytes, arrived_at }, 0, edit out)
+    progress = desk.answer_some(Run { text: copy lines.bytes, arrived_at }, 0, edit out)
+    (out.bytes[..out.size].utf8_lossy(), progress)
   }
-
-  out.bytes[..out.size].utf8_lossy()
 }
 
 test "wherever the server stalls, a batch's own time decides if it's late or cut short" {
   passed = each(0s, 19ms, 19_797us, 19_798us, 20ms, 20_001us, 1h)
   with Clock = StallingClock { passed, stall: each(0s, 1ms, 15ms, 1s), stalls_at: each(0..8) } {
-    reply = first_replies(dated_batch(20), first_time + each(-1h, passed))
+    (reply, _) = first_replies(dated_batch(20), first_time + each(-1h, passed))
     expect reply.contains(`"late":true`) == (Clock.passed > 20ms)
 
     // It's time to reply 202 µs before the deadline, for a page of one garment.
@@ -65,6 +64,17 @@ test "a batch's own time decides whether its reply waits for the next" {
 
   with Clock = StallingClock { passed, stall: 0s, stalls_at: 0 } {
     lines = dated_batch(deadline_ms) + dated_batch(60_000)
-    expect first_replies(lines, first_time + each(-1h, passed)).lines().size == 1 + Int(waits)
+    expect first_replies(lines, first_time + each(-1h, passed)).0.lines().size == 1 + Int(waits)
+  }
+}
+
+test "replies that say they're on time are true until the first of their deadlines" {
+  (first, second) = (each(1, 50, 70), each(1, 60))
+  undated = dated_batch(40).replace(`"sent_at_ms":1800000000000,`, "")
+  with Clock = StallingClock { passed: 10ms, stall: 0s, stalls_at: 0 } {
+    (_, progress) = first_replies(dated_batch(first) + undated + dated_batch(second), first_time)
+    earliest = [first, second].filter(ms => ms > 10).min()
+    expect progress.dated_true_until == earliest.map(ms => first_time + 1ms * ms)
+    expect progress.true_until == first_time + 40ms
   }
 }

@@ -68,7 +68,25 @@ fn gather(edit connection: listener.Connection, edit run: Run) -> Bool {
   not has_other
 }
 
+fn has_passed(limit: MonotonicTime?) -> Bool {
+  claim if limit is some(time) {
+    last Clock.monotonic returned now and result == (now > time)
+  } else {
+    not result
+  }
+
+  limit is some(time) and Clock.monotonic() > time
+}
+
 fn Pages.answer_here(edit self, edit connection: listener.Connection, run: Run, from: Int) {
+  // A reply to a batch that gave its time is still true as it's sent, by a look at the clock that
+  // comes after `look_ahead`, which may wait for other connections.
+  claim before Output.send(_) {
+    last Desk.answer_some returned progress
+      and last has_passed(progress.dated_true_until) returned false
+      and after Arrivals.look_ahead returned _ { has_passed called }
+  }
+
   var at = from
   while at < run.text.size and not @is_closing {
     progress = @desk.answer_some(run, at, edit @out)
@@ -175,7 +193,7 @@ fn Pages.send_pieces(edit self, edit connection: listener.Connection, run: Run, 
   var at = 0
   for piece in pieces {
     // A reply that has become late while it waited its turn is worked out again.
-    if piece.progress.true_until is some(limit) and Clock.monotonic() > limit { break }
+    if has_passed(piece.progress.true_until) { break }
     connection.send_while_reading(piece.bytes.value, 0)  // Unlike `send`, this makes no copy.
     (at, @is_closing) = (piece.progress.end, piece.progress.closes_connection)
     if @is_closing { return }
