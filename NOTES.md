@@ -58,6 +58,8 @@
   So may one that's already late, if its batch has waited for over 5 ms. Both go by the batch's
   `sent_at_ms`, if it has one.
 - A batch's `sent_at_ms` has no effect on another batch's deadline.
+- If a batch gave its time, and the deadline passes while its reply waits to be sent, it's answered
+  again, and so is late and cut short. Its time counts then if it has since stopped being in the future.
 - A batch of over 64 KB isn't begun until the replies before it on its connection have been sent.
 - If a sync fails, all the changes that shared it get `unavailable`, and so do later ones until it works.
 - When memory is nearly full, new charts and verdicts get `unavailable`, and stock can still be changed.

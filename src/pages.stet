@@ -91,6 +91,11 @@ fn Pages.answer_here(edit self, edit connection: listener.Connection, run: Run, 
   while at < run.text.size and not @is_closing {
     progress = @desk.answer_some(run, at, edit @out)
     @arrivals.look_ahead(edit connection)
+    if has_passed(progress.dated_true_until) {
+      @out.size = 0  // One of the replies has become late, so they're worked out again.
+      continue
+    }
+
     @out.send(edit connection)
     (at, @is_closing) = (progress.end, progress.closes_connection)
     _ = tasks.yield_now()  // Another connection's batch may be due sooner than this one's next.
