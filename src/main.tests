@@ -388,6 +388,21 @@ test "a batch's time runs while it's still in the socket" {
   })
 }
 
+// Nothing here is held up by the machine, so even one stall is the server's own.
+test "every reply on a long-lived connection comes within its deadline" {
+  set_time_limit(120s)
+  with_server(() => {
+    garments = List.filled_by(48, i => "g{i}")
+    _ = send("seller", garments.map(it => shirt_chart.replace("shirt", it)).join("\n"))
+    line = batch(garments, deadline_ms: 20)
+    expected = send("page", line)
+    expect expected.count(`"cut_short":false`) == 48 and expected.ends_with(`"late":false}`)
+    for _ in 0..5_000 {
+      expect write_bytes("page", "{line}\n", 20ms).bytes() == "{expected}\n".bytes
+    }
+  })
+}
+
 test "a batch doesn't wait for the disk" {
   with_server(() => {
     expect send("seller", shirt_chart) == ok

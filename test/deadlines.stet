@@ -116,25 +116,36 @@ fn time_pages(deadline: Duration, count: Int, window: Int, is_dated: Bool = fals
   stream.timings
 }
 
-// A busy machine can hold up either side, so a check of the clock has a few tries.
+// A hiccup of the machine spoils a try or two, and a fault that recurs spoils most of them. So a
+// check has to pass four tries before it fails four. The pauses let other work on the machine end.
 fn check_in_time<E>(problem: Str, passes: fn() -> Bool fails E) {
-  for _ in 0..10 {
-    if passes() { return }
+  var passed = 0, failed = 0
+  while passed < 4 {
+    if passes() {
+      passed += 1
+      continue
+    }
+
     Log.line("{problem}")
-    _ = tasks.sleep(1s)
+    failed += 1
+    if failed == 4 { panic("a check of the clock failed most of its tries") }
+    _ = tasks.sleep(1s * 2.pow(failed))
   }
-
-  panic("a check of the clock failed every time")
 }
 
-fn are_single_pages_on_time() -> Bool {
-  time_pages(20ms, 200, 1).all(it => it.took <= 20ms and not it.is_late and not it.is_cut_short)
+// Use enough pages that a stall which comes once in hundreds of writes would spoil every try.
+fn are_pages_on_time(deadline: Duration, count: Int, window: Int) -> Bool {
+  time_pages(deadline, count, window)
+    .all(it => it.took <= deadline and not it.is_late and not it.is_cut_short)
 }
+
+fn are_single_pages_on_time() -> Bool { are_pages_on_time(20ms, 5_000, 1) }
+
+// There are just enough of these waiting for other cores to help.
+fn is_a_short_stream_on_time() -> Bool { are_pages_on_time(20ms, 50_000, 100) }
 
 // The server is never idle here, but no page waits for long.
-fn is_a_steady_stream_on_time() -> Bool {
-  time_pages(100ms, 50_000, 1_000).all(it => not it.is_late and not it.is_cut_short)
-}
+fn is_a_steady_stream_on_time() -> Bool { are_pages_on_time(100ms, 50_000, 1_000) }
 
 // Keeps more pages waiting than the server reads ahead. A stall can't fail this check, since it
 // only judges the replies that came in good time.
@@ -207,11 +218,26 @@ fn do_replies_come_first(edit connection: listener.Connection, count: Int, lines
   _ = tasks.sleep(2ms)
   start = Clock.monotonic()
   connection.send(lines)
-  for _ in 0..count { _ = connection.read_line(1 << 20) }
 
-  answered_at = Clock.monotonic()
+  // It watches the socket, so that its own wait for a core isn't taken for the server's.
+  var awaited_at = start
+  for _ in 0..count {
+    while not connection.buffered().has('\n') {
+      now = Clock.monotonic()
+      if Net.peek(connection.socket) is :quiet {
+        awaited_at = now
+      } else {
+        connection.fill_buffer()
+      }
+
+      if now - start > 60s { panic("a reply didn't come") }
+    }
+
+    _ = connection.read_line(1 << 20)
+  }
+
   _ = connection.read_line(1 << 20)
-  answered_at - start < Clock.monotonic() - answered_at
+  awaited_at - start < Clock.monotonic() - awaited_at
 }
 
 // The pages have little time or plenty, and fill less than a run or several.
@@ -338,7 +364,8 @@ fn main() {
   check_deep_stream()
   check_paused_server(server)
   check_in_time("a page by itself missed its deadline", are_single_pages_on_time)
-  check_in_time("a steady stream of pages was called late", is_a_steady_stream_on_time)
+  check_in_time("a page in a short stream missed its deadline", is_a_short_stream_on_time)
+  check_in_time("a page in a steady stream missed its deadline", is_a_steady_stream_on_time)
   check_in_time("a late reply in a backlog didn't say so", does_a_backlog_say_when_it_is_late)
   check_in_time("time in a full socket wasn't counted", does_a_full_connection_say_it_is_late)
   check_in_time("a page after a backlog was called late", is_a_page_after_a_backlog_on_time)
