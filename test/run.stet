@@ -88,18 +88,19 @@ fn too_small(garment: Str, size: Int) -> json.Writer {
 }
 
 // Asks about every garment, with a history that nearly fills the line.
-fn largest_batch(deadline_ms: Int) -> Text {
+fn largest_batch(deadline_ms: Int, sent_at_ms: Int?) -> Text {
   history = List.filled_by(4_600, i => too_small("g{i % garment_count}", 99).finish())
   shopper = `{"body_mm":` + json.encode(body()) + `,"history":[` + history.join(",") + "]}"
   garments = json.encode(List.filled_by(garment_count, i => "g{i}"))
   `{"type":"advise","deadline_ms":`
     + "{deadline_ms},\"shopper\":{shopper},\"garments\":{garments}"
+    + (sent_at_ms.map(time => ",\"sent_at_ms\":{time}") else "")
     + "}"
 }
 
 // Checks each answer in a reply, and returns how many of them were improved by buyers.
-fn count_improved(port: net.Port, deadline_ms: Int) -> Int {
-  reply = json.parse(exchange(port, [largest_batch(deadline_ms)])[0])
+fn count_improved(port: net.Port, deadline_ms: Int, sent_at_ms: Int? = none) -> Int {
+  reply = json.parse(exchange(port, [largest_batch(deadline_ms, sent_at_ms)])[0])
   answers = reply.at("items").list(f: item => {
     "{item.at("size").text()} {item.at("evidence").text()} {item.at("cut_short").bool()}"
   })
@@ -128,6 +129,13 @@ fn main() {
   for deadline_ms in 5..60 by 5 { _ = count_improved(port, deadline_ms) }
   counts = tasks.map_index(20, _ => count_improved(port, 60_000))
   if counts.any(count => count != garment_count) { panic("a page was cut short with time left") }
+
+  if count_improved(port, 60_000, 0) != 0 { panic("a batch's own time wasn't used") }
+  for sent_at_ms in [Clock.now().ms(), 9_007_199_254_740_991] {
+    if count_improved(port, 60_000, sent_at_ms) != garment_count {
+      panic("a page that gave its time was cut short with time left")
+    }
+  }
 
   check_backlogs(port)
 
