@@ -1,30 +1,20 @@
 # Notes
 
 ## Open questions
-- **Where does purchase evidence come from?** The spec doesn't say. The seller's systems report each
-  purchase's outcome on a connection of their own. Batches are never saved, and teach the server nothing.
-- **Who remembers a shopper's returns?** The spec has each batch carry them, so the rule about sizes
-  that were too small holds for the returns in that batch. The caller has to send them every time.
-  Even a return that the seller has reported under the shopper's `id` rules nothing out. The server could
-  save those, at the cost of keeping each buyer's returned sizes.
-- **What if a deadline is too short even for the charts?** The charts are compared anyway, and the
-  reply says that it's late. A late reply with sizes seemed better than a late one without.
-- **When does a deadline start behind a very long backlog?** The server reads about 1 MB of batches
-  ahead on a connection, and can't see when the rest were sent. It dates those from when it last had
-  read everything. So a client that always keeps more than that waiting is soon told that every page is
-  late, even one that it sent only just now. That seemed better than a late reply that says it isn't.
-  Those pages also lose the buyers' evidence, even if they're really answered in a tenth of their time.
-  If a client has to work that way, it could put the time of sending in each batch, or the server could
-  count buyers whenever it isn't sure of the time.
-- **Should `late` count the wait for other connections' work?** It doesn't, since the system doesn't say
-  when bytes came. With dozens of backlogs on a core, a page can take 10 to 15 ms more than the server
-  knows. The time of sending in each batch would settle this too.
-- **How long may a change hold up a page?** Pages wait while a change is applied. That's about a
-  millisecond at most, but the table of garments is rebuilt each time their number doubles, which takes
-  50 ms at a million. Loading 200,000 verdicts under one buyer's name holds pages up for 15 ms at a time.
-  The replies say if they're late. For a shop of that size, those tables would have to grow in steps.
-- **What if a returned size isn't on the garment's chart?** Nobody can tell which sizes are smaller,
-  so no size is suggested for that garment.
+None.
+
+## Decisions
+The owner has settled these.
+- **Purchase evidence comes from the seller's reports.** Batches are never saved, and teach the server nothing.
+- **The caller sends the shopper's history in every batch.** The server doesn't remember returns by `id`,
+  so even one that the seller has reported rules nothing out unless the batch lists it.
+- **A deadline that's too short for the charts gets a late reply with sizes.**
+- **A batch without a time is dated by the server's own estimate,** as README.md describes. That can be too
+  early behind over 1 MB of batches, and too late on a busy core.
+- **The pauses at a million garments, or 200,000 verdicts from one buyer, are acceptable.** Pages wait 50 ms
+  as the table of garments doubles, and 15 ms at a time while those verdicts are loaded.
+- **A misfit whose size is off the chart gives no size,** since nobody can tell which sizes are smaller.
+- **A short token is accepted with a warning.** That's one of under 16 bytes.
 
 ## Rules that must always hold
 1. I'm never offered a size that I returned as too small for that garment, or a smaller one.

@@ -220,3 +220,5 @@ tested, and not proved, that a confirmed change is never lost.
   deadlines.stet checks when replies come and what `late` says, by the client's clock, even in a deep
   stream and on a paused or busy server. crashes.stet kills the server while sellers are sending, before
   and after checkpoints. stalls.stet fills a server that has little memory with clients that read nothing.
+- Each of 5,000 replies in a row has to come within its deadline, on the simulated clock and on the real
+  one. A check that a hiccup of the machine could spoil has to pass four tries before it fails four.
