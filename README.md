@@ -187,8 +187,8 @@ buyer a verdict belongs to, and leaving out the shopper's own.
 
 The time runs out no more than 2.2 ms before the deadline. Buyers are only counted just after a look at the
 clock that found time left, for up to 64 garments. `late` is set exactly if the clock is past the deadline
-when the answers are ready. A batch that gives a time which has come is as old as the server's date makes it,
-and any other is dated from its arrival. Working out that arrival, reading the date and the steady clock at
+when the answers are ready. A deadline runs from the batch's own `sent_at_ms`, unless that's missing or in
+the future, and then from its arrival. Working out that arrival, reading the date and the steady clock at
 the same moment, answering again if a reply becomes late before it's sent, and how soon it really comes, are
 only tested. A machine that stalls can miss a deadline.
 

@@ -1,4 +1,5 @@
-// Reads a connection's lines, and works out when each arrived, since a deadline runs from then.
+// Reads a connection's lines, and works out when each arrived, since a deadline runs from then
+// unless its batch says when it was sent.
 //
 // The system doesn't say how long bytes have been in the socket. So unless the server was waiting
 // for a line, it's dated as early as it could have come, which is when the socket was last empty.
