@@ -1,8 +1,10 @@
 // These tests run the real main on a simulated network, disk and clock.
 import io
 import json
+import net
 import sim
 import tasks
+import server/listener
 import server/rules
 import server/saved_state
 import server/scenarios {
@@ -329,9 +331,13 @@ test "whatever times its neighbors give, a batch is late exactly if its own has 
   scenarios.run(main, settings: settings, () => {
     expect send("seller", sign_in) == ok
     add_small_shirt()
+
+    // `write_bytes` won't do here, since it reads as it writes, which can end the hold-up.
+    socket = net.connect("127.0.0.1", scenarios.port)
+    var connection = listener.wrap_outgoing(socket.id(), 60s)
     estimate = now_ms()
     large = batch(List.filled_by(1000, i => "\u{1}".repeat(42) + "{i}"))
-    var replies = write_bytes("page", "{large}\n", 0s).bytes()
+    connection.send("{large}\n")
     wait(sim.one_of([0s, 2s, 10s]))
 
     (sent, hold_ms) = (now_ms(), sim.one_of([0, 2_000, 10_000]))
@@ -348,10 +354,13 @@ test "whatever times its neighbors give, a batch is late exactly if its own has 
       expected.push(shirt_reply(is_late, is_late, has_returned))
     }
 
-    replies += write_bytes("page", lines, 0s).bytes()
-    wait(1ms * hold_ms)
-    replies += write_bytes("page", "", 1s).bytes()
-    expect replies.utf8_lossy().lines()[1..].join("\n") == expected.join("\n")
+    connection.send(lines)
+    wait(1ms * hold_ms + 100ms)  // They have to reach the server before it's let go.
+    _ = connection.read_line(1 << 20)
+    for reply in expected { expect connection.read_line(1 << 20).utf8_lossy() == reply }
+
+    wait(1s)
+    expect connection.buffered_size() == 0 and Net.peek(socket) is :quiet
   })
 }
 
