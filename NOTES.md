@@ -24,15 +24,25 @@ The owner has settled these.
    If a backlog makes it late, the reply says so. For a batch that doesn't say when it was sent, that
    only goes for a backlog on its own connection.
 5. An answer names the evidence that it really rests on.
-6. Only the seller can change charts, stock and evidence, and a change that was confirmed isn't lost.
+6. Only the seller can change charts, stock, groups and evidence, and a change that was confirmed
+   isn't lost.
 7. If my batch says when it was sent, its reply is `late` exactly if the answers weren't ready by that
    time plus my deadline, whatever held them up. Nothing is cut short until it's time to reply.
 8. Whatever time I send, every garment gets an answer, and never a size that I returned as too small
    or a smaller one.
+9. What I bought of one garment changes my advice for another only if the seller has put both in one
+   group, and I kept a size of the first.
+10. Whatever I kept of other garments, I'm never offered a size of this one that I returned as too
+    small, or a smaller one. Neither stock nor a return for another reason changes which size I'm told.
+11. An answer that used my other garments says so, and one that isn't cut short is the answer that more
+    time would give.
 
 ## Other rules that a user would notice
 - A garment that's listed twice in a batch is answered once, at its first place.
-- A shopper's purchases of one garment say nothing about another.
+- A guide is as recent as the purchase that gives its kept size. Keeping a size that's ruled out, or
+  that isn't on the chart, doesn't make it more so.
+- The eight guides are chosen before their measurements are looked at, so one that shares none with the
+  garment still takes a place.
 - A kept size that's no longer on the chart is ignored.
 - A shopper's own verdict is only left out of the counts if the batch gives their `id`.
 - A report from a buyer whom the chart gives no size has no verdict. A report without a verdict leaves
@@ -52,5 +62,6 @@ The owner has settled these.
   again, and so is late and cut short. Its time counts then if it has since stopped being in the future.
 - A batch of over 64 KB isn't begun until the replies before it on its connection have been sent.
 - If a sync fails, all the changes that shared it get `unavailable`, and so do later ones until it works.
-- When memory is nearly full, new charts and verdicts get `unavailable`, and stock can still be changed.
+- When memory is nearly full, new charts, verdicts and `set_group` get `unavailable`, and stock can still
+  be changed.
 - A connection that's silent for ten minutes is closed.
