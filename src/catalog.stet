@@ -4,14 +4,14 @@ import ./names { Hasher, Names }
 import ./packed_chart
 import ./requests { Measurement }
 
-pub data Catalog { names: Names, measures: Names, garments: List<Garment> }
+pub data Catalog { names: Names, measures: Names, groups: Names, garments: List<Garment> }
 
 pub spec fn Catalog.garment(self, name: [u8]) -> Garment? {
   @garments.get(try @names.all.find(name))
 }
 
 pub fn Catalog.new(hasher: Hasher) -> Catalog {
-  Catalog { names: Names(hasher), measures: Names(hasher), garments: [] }
+  Catalog { names: Names(hasher), measures: Names(hasher), groups: Names(hasher), garments: [] }
 }
 
 // Returns the garment that this replaces, if there is one. A new one gets the next number.
@@ -34,6 +34,11 @@ pub fn Catalog.set_chart(edit self, name: [u8], packed: [u8]) -> (Int, Garment?)
       }
   }
 
+  // It stays in its group, and a new garment has none.
+  claim if old @names.all.size == old @garments.size {
+    @garment(name)?.group == (old self).garment(name)?.group
+  }
+
   number = @names.add(name)
   var garment = Garment(packed, edit @measures)
   if number == @garments.size {
@@ -42,7 +47,12 @@ pub fn Catalog.set_chart(edit self, name: [u8], packed: [u8]) -> (Int, Garment?)
   }
 
   garment.copy_stock(@garments[number])
+  garment.group = @garments[number].group
   (number, replace(edit @garments[number], garment))
+}
+
+pub fn Catalog.set_group(edit self, number: Int, group: [u8]?) {
+  @garments[number].group = if group is some(name) { u32(@groups.add(name)) } else { none }
 }
 
 // What the body gives for one measurement, or 0 if it lacks that.

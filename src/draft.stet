@@ -57,6 +57,7 @@ inline fn garment_of(change: Change) -> Span {
     :report(report) => report.purchase.garment
     :set_stock(stock) => stock.garment
     :set_chart(chart) => chart.garment
+    :set_group(grouping) => grouping.garment
   }
 }
 
@@ -118,6 +119,11 @@ inline fn Draft.add_change(
       and record.put_stock(position: position, is_sold_out: stock.sold_out) called
   }
 
+  // So is a group.
+  claim if change is :set_group(grouping) and result is :ok {
+    record.put_group(group: grouping.group?.within(lines.text)) called
+  }
+
   // So is a chart, unless the garment has that one already.
   claim if change is :set_chart(chart) and result is :ok {
     packed = chart.chart.within(lines.packed_charts)
@@ -129,7 +135,7 @@ inline fn Draft.add_change(
   claim if old @room is :nothing {
     @record == old @record
       and result is not :small | :true_to_size | :large
-      and not (change is :set_stock(_) and result is :ok)
+      and not (change is :set_stock(_) | :set_group(_) and result is :ok)
   }
 
   drafted: Int? = if @numbers.is_empty() {
@@ -152,7 +158,12 @@ inline fn Draft.add_change(
 }
 
 // What a change comes to. One that's `settled` needs no edit.
-type Finding = settled(Receipt) | vote(Span, Verdict) | stock(Int, Bool) | new_chart(SetChart)
+type Finding =
+  | settled(Receipt)
+  | vote(Span, Verdict)
+  | stock(Int, Bool)
+  | new_chart(SetChart)
+  | group(Span?)
 
 inline fn examine(
   catalog: Catalog,
@@ -181,6 +192,7 @@ inline fn examine(
       is_same = garment.packed_chart(catalog.measures) == chart.chart.of(lines.packed_charts)
       if is_same { :settled(:ok) } else { :new_chart(chart) }
     }
+    :set_group(grouping) => :group(grouping.group)
   }
 }
 
@@ -196,13 +208,17 @@ inline fn Draft.act_on(
   match finding {
     :settled(receipt) => receipt
     _ if @room is :nothing => :unsaved
-    :vote(_, _) | :new_chart(_) if @room is :stock_only => :unsaved
+    :vote(_, _) | :new_chart(_) | :group(_) if @room is :stock_only => :unsaved
     :vote(buyer, verdict) => {
       record.put_vote(edit @record, number, buyer.of(lines.text), verdict)
       receipt_for(verdict)
     }
     :stock(position, is_sold_out) => {
       record.put_stock(edit @record, number, position, is_sold_out)
+      :ok
+    }
+    :group(name) => {
+      record.put_group(edit @record, number, name?.of(lines.text))
       :ok
     }
     :new_chart(change) => {

@@ -1,4 +1,4 @@
-// A garment's chart, stock and counts, laid out for answering quickly.
+// A garment's chart, stock, group and counts, laid out for answering quickly.
 part proofs/garment
 
 import masks
@@ -22,6 +22,7 @@ pub type Garment {
   cells: List<u8>,
   counts: [u32; 3] = [0; 3],  // by verdict
   pub edition: u32 = 0,       // See votes.stet.
+  pub group: u32? = none,     // its number in `Catalog.groups`
   pub readonly size_count: u8,
   measure_count: u8,
   pub readonly slot_size: u16,

@@ -161,6 +161,25 @@ test "stock is only set by the seller, for a size on a chart" {
   })
 }
 
+fn set_group(garment: Name, group: Name?) -> Text {
+  json.encode(protocol.Request.set_group(protocol.SetGroup { garment, group }))
+}
+
+test "a group is only set by the seller, with a valid name, for a garment with a chart" {
+  with_server(() => {
+    line = set_group("shirt", "tops")
+    expect send("seller", shirt_chart) == ok
+    expect is_error(send("seller", set_group("hat", "tops")), "not_found")
+    expect is_error(send("seller", set_group("hat", none)), "not_found")
+    expect is_error(send("seller", line.replace("tops", "")), "bad_request")
+    expect is_error(send("seller", line.replace("tops", "x".repeat(65))), "bad_request")
+    expect is_error(send("stranger", line), "not_allowed")
+    for group in [`"tops"`, "null", json.encode("x".repeat(64))] {
+      expect send("seller", line.replace(`"tops"`, group)) == ok
+    }
+  })
+}
+
 test "changes to one garment at the same time are all kept" {
   with_server(() => {
     expect send("seller", shirt_chart) == ok

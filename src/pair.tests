@@ -4,17 +4,17 @@ import ./buyers { Report }
 import ./chart { Body, Chart, Name }
 import ./draft { Draft, Group, Receipt, receipt_for }
 import ./fixtures { any_chart, hasher, name_for }
-import ./protocol { Request, SetChart, SetStock }
+import ./protocol { Request, SetChart, SetGroup, SetStock }
 import ./shop { Shop }
 import ./shopper { Outcome, Purchase }
 import ./spelling { Span }
-import ./state { State, Unknown }
+import ./state { Groups, State, Unknown }
 
 // There are few of each, so that changes and purchases often coincide.
 const garment_count = 8
 const buyer_count = 10
 
-pub data Pair { fast: Shop = Shop(hasher), plain: State = State.new() }
+pub data Pair { fast: Shop = Shop(hasher), plain: State = State.new(), groups: Groups = Groups() }
 
 pub fn group_of(changes: [Request]) -> Group {
   var group = Group {}
@@ -31,6 +31,7 @@ fn Pair.change_plain(edit self, change: Request) -> Receipt {
     match change {
       :set_chart(it) => @plain.set_chart(it.garment, it.chart)
       :set_stock(it) => @plain.set_stock(it.garment, it.size, it.sold_out)
+      :set_group(it) => @plain.set_group(edit @groups, it.garment, it.group)
       :report(it) => return receipt_for(@plain.record(it) else return :no_verdict)
       :advise(_) | :sign_in(_) => panic("that isn't a change")
     }
@@ -83,6 +84,11 @@ pub fn Pair.compare(self, name: Name, buyer: Name) {
     expect garment.is_sold_out(position) == expected.sold_out.has(size)
   }
 
+  expect (garment.group is not none) == @groups.has(name)
+  if garment.group is some(group) {
+    expect @fast.catalog.groups.spelling(group) == spelling.spell(@groups[name])
+  }
+
   (buyer_text, id) = padded(buyer)
   ballot = @fast.votes.ballot(buyer_text, id, hasher.hash(buyer_text, id))
   expect garment.tally(ballot.verdict_on(garment.edition)) == @plain.tally(name, expected, buyer)
@@ -96,6 +102,10 @@ pub fn Pair.compare_all(self) {
 
 pub fn any_garment() -> Name { name_for(Sim.below(garment_count)) }
 pub fn any_buyer() -> Name { name_for(Sim.below(buyer_count)) }
+
+fn any_group() -> Name? {
+  if Sim.below(6) == 0 { none } else { name_for(sim.one_of([0, 7, 7, 7])) }
+}
 
 pub fn any_body() -> Body {
   var body = Body()
@@ -117,9 +127,9 @@ pub fn any_purchase() -> Purchase {
 // Buyers often agree with the one before, so that there are majorities.
 pub fn any_changes(charts: [Chart]) -> List<Request> {
   var changes = List<Request>()
-  for _ in 0..Sim.below(16) {
+  for _ in 0..Sim.below(19) {
     purchase = any_purchase()
-    match Sim.below(5) {
+    match Sim.below(6) {
       0 => changes.push(:set_chart(SetChart {
         garment: purchase.garment,
         chart: sim.one_of(charts),
@@ -129,6 +139,7 @@ pub fn any_changes(charts: [Chart]) -> List<Request> {
         size: purchase.size,
         sold_out: Sim.below(4) > 0,
       }))
+      2 => changes.push(:set_group(SetGroup { garment: purchase.garment, group: any_group() }))
       else => {
         body_mm = any_body()
         for _ in 0..Sim.below(12) {

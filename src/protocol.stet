@@ -12,6 +12,7 @@ pub type Request =
   | sign_in(SignIn)
   | set_chart(SetChart)
   | set_stock(SetStock)
+  | set_group(SetGroup)
   | report(Report)
 
 pub Request is Json { tag = :member("type") }
@@ -19,6 +20,7 @@ pub Request is Json { tag = :member("type") }
 pub data SignIn { token: Text }
 pub data SetChart { garment: Name, chart: Chart }
 pub data SetStock { garment: Name, size: Name, sold_out: Bool }
+pub data SetGroup { garment: Name, group: Name? = none }
 
 pub type Reply = advice(Advice) | ok | recorded(Recorded) | error(Problem)
 pub Reply is Json { tag = :member("type") }

@@ -6,6 +6,7 @@
 //     0, 1 or 2   garment, buyer                     a verdict of small, true to size or large
 //     3 or 4      garment, a byte for the position   a size is in stock, or sold out
 //     5           name, four bytes of size, chart    a chart that's new or has changed
+//     6           garment, name                      its group, or an empty name for none
 import ./buyers { Verdict }
 import ./spelling { Span, put_sized, read_sized }
 
@@ -13,13 +14,15 @@ const version: u8 = 1
 const in_stock_kind: u8 = 3
 const sold_out_kind: u8 = 4
 const chart_kind: u8 = 5
+const group_kind: u8 = 6
 
 pub const first_edit = 1
 
 pub data Vote { garment: u32, buyer: Span, verdict: Verdict }
 pub data Stock { garment: u32, position: u8, is_sold_out: Bool }
 pub data NewChart { garment: Span, chart: Span }
-pub type Edit = vote(Vote) | stock(Stock) | chart(NewChart)
+pub data NewGroup { garment: u32, group: Span? }
+pub type Edit = vote(Vote) | stock(Stock) | chart(NewChart) | group(NewGroup)
 
 pub fn empty() -> List<u8> { [version] }
 
@@ -69,6 +72,21 @@ pub fn put_chart(edit record: List<u8>, garment: [u8], packed: [u8]) {
   record.extend(packed)
 }
 
+pub fn put_group(edit record: List<u8>, garment: Int, group: [u8]?) {
+  require group?.size != 0
+  claim (old record).is_prefix_of(record)
+  claim if record.size <= u32.max_value() {
+    read_edit(record, old record.size) is (:group(change), end)
+      and end == record.size
+      and change.garment == garment
+      and change.group?.within(record) == group
+  }
+
+  record.push(group_kind)
+  record.put_le32(u32(garment))
+  put_sized(edit record, group else "".bytes)
+}
+
 // Returns the edit and where it ends.
 pub inline fn read_edit(record: [u8], at: Int) -> (Edit, Int) {
   kind = record[at]
@@ -82,6 +100,12 @@ pub inline fn read_edit(record: [u8], at: Int) -> (Edit, Int) {
   if kind == in_stock_kind or kind == sold_out_kind {
     stock = Stock { garment, position: record[at + 5], is_sold_out: kind == sold_out_kind }
     return (:stock(stock), at + 6)
+  }
+
+  if kind == group_kind {
+    name = read_sized(record, at + 5)
+    group: Span? = if name.size == 0 { none } else { name }
+    return (:group(NewGroup { garment, group }), name.end())
   }
 
   buyer = read_sized(record, at + 5)

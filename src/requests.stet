@@ -22,9 +22,10 @@ pub data Shopper { id: Span?, body: Span, history: Span }
 pub data Batch { deadline_ms: Int, sent_at_ms: SentAt?, shopper: Shopper, garments: Span }
 pub data SetChart { garment: Span, chart: Span }
 pub data SetStock { garment: Span, size: Span, sold_out: Bool }
+pub data SetGroup { garment: Span, group: Span? }
 pub data Report { buyer: Span, body: Span, purchase: Purchase }
 
-pub type Change = set_chart(SetChart) | set_stock(SetStock) | report(Report)
+pub type Change = set_chart(SetChart) | set_stock(SetStock) | set_group(SetGroup) | report(Report)
 pub type Request = advise(Batch) | change(Change) | sign_in(Text)
 
 // Some lines, and the lists that were read from them. Every name is a part of `text`.
@@ -85,12 +86,13 @@ inline fn begins<T>(edit scanner: Scanner, name: Str, field: T?) -> Bool {
 
 inline fn needed<T: Copy>(field: T?) -> T { field else fail Unusual {} }
 
-// The counts leave out a batch's `sent_at_ms`, which is optional.
+// The counts leave out a batch's `sent_at_ms` and a garment's `group`, which are optional.
 table Kind  | field_count: Int {
   advise    | 4
   report    | 4
   set_stock | 4
   set_chart | 3
+  set_group | 2
 }
 
 inline fn Lines.read_request(edit self, edit scanner: Scanner) -> Request {
@@ -98,6 +100,7 @@ inline fn Lines.read_request(edit self, edit scanner: Scanner) -> Request {
   var garments: Span? = none, buyer: Span? = none, body: Span? = none, purchase: Purchase? = none
   var garment: Span? = none, size: Span? = none, sold_out: Bool? = none, chart: Span? = none
   var sent_at_ms: SentAt? = none, has_sent_at: Bool? = none, field_count = 0
+  var group: Span? = none, has_group: Bool? = none
 
   scanner.skip_blanks()
   scanner.demand('{')
@@ -128,6 +131,9 @@ inline fn Lines.read_request(edit self, edit scanner: Scanner) -> Request {
     } else if begins(edit scanner, `"chart"`, chart) {
       (packed, end) = read_chart(scanner, edit @packed_charts)
       (chart, scanner.at) = (packed, end)
+    } else if begins(edit scanner, `"group"`, has_group) {
+      has_group = not scanner.accept_word("null")
+      if has_group == true { group = scanner.name() }
     } else {
       fail Unusual {}
     }
@@ -137,6 +143,7 @@ inline fn Lines.read_request(edit self, edit scanner: Scanner) -> Request {
   }
 
   if has_sent_at is not none and kind == :advise { field_count -= 1 }
+  if has_group is not none and kind == :set_group { field_count -= 1 }
   if field_count != needed(kind).field_count { fail Unusual {} }
   match needed(kind) {
     :advise if needed(garments).size > max_garments => fail Unusual {}
@@ -157,6 +164,7 @@ inline fn Lines.read_request(edit self, edit scanner: Scanner) -> Request {
       sold_out: needed(sold_out),
     }))
     :set_chart => :change(:set_chart(SetChart { garment: needed(garment), chart: needed(chart) }))
+    :set_group => :change(:set_group(SetGroup { garment: needed(garment), group }))
   }
 }
 
@@ -165,6 +173,7 @@ inline fn read_kind(edit scanner: Scanner) -> Kind {
   if scanner.accept_word(`"advise"`) { return :advise }
   if scanner.accept_word(`"set_stock"`) { return :set_stock }
   if scanner.accept_word(`"set_chart"`) { return :set_chart }
+  if scanner.accept_word(`"set_group"`) { return :set_group }
   fail Unusual {}
 }
 

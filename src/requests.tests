@@ -60,6 +60,10 @@ fn Lines.plain(self, request: Request) -> protocol.Request {
       size: @name(it.size),
       sold_out: it.sold_out,
     })
+    :change(:set_group(it)) => :set_group(protocol.SetGroup {
+      garment: @name(it.garment),
+      group: it.group.map(group => @name(group)),
+    })
     :change(:set_chart(it)) =>
       :set_chart(protocol.SetChart { garment: @name(it.garment), chart: @chart(it.chart) })
   }
@@ -95,6 +99,9 @@ const samples: List<Text> = [
     + `"shopper":{"body_mm":{},"history":[]},"garments":[]}`,
   `{"type":"advise","deadline_ms":5,"shopper":{"body_mm":{},"history":[]},"garments":[],`
     + ` "sent_at_ms" : null }`,
+  `{"type":"set_group","garment":"shirt","group":"tops"}`,
+  `{"group":null,"garment":"shirt","type":"set_group"}`,
+  `{"type":"set_group","garment":"shirt"}`,
 ]
 
 test "the usual forms are read directly" {
@@ -165,6 +172,13 @@ test "a time of sending stops at its limits, and only a batch has one" {
 
   field = each(`"sent_at_ms":1,`, `"sent_at_ms":null,`)
   for sample in samples[2..] { expect not compare("\{" + field + sample[1..]) }
+}
+
+test "only `set_group` has a group, and it has just one" {
+  field = each(`"group":"tops",`, `"group":null,`)
+  for i, sample in samples {
+    expect compare("\{" + field + sample.trim()[1..]) == (i == 9)
+  }
 }
 
 test "a chart stops at its limits" {

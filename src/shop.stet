@@ -42,6 +42,7 @@ pub fn Shop.apply_some(edit self, padded: [u8], from: Int) -> Int? {
       }
       :stock(stock) => @catalog.garments[stock.garment].set_stock(stock.position, stock.is_sold_out)
       :chart(change) => @set_chart(change.garment.of(padded), change.chart.of(padded))
+      :group(change) => @catalog.set_group(change.garment, change.group?.of(padded))
     }
   }
 
@@ -91,5 +92,9 @@ fn Shop.dump_garment(self, number: Int, edit out: List<u8>) {
   )
   for position in 0..Int(garment.size_count) {
     if garment.is_sold_out(position) { record.put_stock(edit out, number, position, true) }
+  }
+
+  if garment.group is some(group) {
+    record.put_group(edit out, number, @catalog.groups.spelling(group))
   }
 }

@@ -3,7 +3,7 @@ import ./chart { Chart, Name }
 import ./draft { Draft }
 import ./fixtures { hasher, name_for, report, shirt_chart }
 import ./pair { Pair, any_pair, group_of }
-import ./protocol { Request, SetChart, SetStock }
+import ./protocol { Request, SetChart, SetGroup, SetStock }
 
 test "changes have the plain State's receipts, stock and counts" (_seed: u8) {
   any_pair().compare_all()
@@ -11,6 +11,23 @@ test "changes have the plain State's receipts, stock and counts" (_seed: u8) {
 
 const set_shirt = Request.set_chart(SetChart { garment: "shirt", chart: shirt_chart })
 const sell_out = Request.set_stock(SetStock { garment: "shirt", size: "L", sold_out: true })
+
+fn group_shirt(group: Name?) -> Request { :set_group(SetGroup { garment: "shirt", group }) }
+
+test "a group leaves stock and verdicts alone, and outlasts a new chart and a checkpoint" {
+  var pair = Pair {}
+  pair.change([set_shirt, sell_out, :report(report("ann", "M", :kept)), group_shirt("tops")])
+  pair.compare("shirt", "bo")
+
+  chart = Chart { ..shirt_chart, sizes: ["XS", "S", "M", "L"] }
+  pair.change([:set_chart(SetChart { garment: "shirt", chart })])
+  pair.restart()
+  pair.compare("shirt", "bo")
+  expect pair.groups["shirt"] == "tops"
+
+  pair.change([group_shirt(none)])
+  pair.compare("shirt", "bo")
+}
 
 test "a large record and a checkpoint of several records lose nothing" {
   var pair = Pair {}
@@ -48,15 +65,16 @@ test "when nothing can be saved, only the changes that need no edit succeed" {
     :report(report("ann", "M", :kept)),
     :set_chart(SetChart { garment: "hat", chart: shirt_chart }),
     :set_stock(SetStock { garment: "hat", size: "L", sold_out: true }),
+    group_shirt("tops"),
   ]
 
   expect draft.add(pair.fast, group_of(changes))
-    == [:ok, :unsaved, :no_verdict, :unsaved, :unsaved, :unknown_garment]
+    == [:ok, :unsaved, :no_verdict, :unsaved, :unsaved, :unknown_garment, :unsaved]
   expect draft.is_empty()
 
   draft = Draft(hasher, :stock_only)
   expect draft.add(pair.fast, group_of(changes))
-    == [:ok, :ok, :no_verdict, :unsaved, :unsaved, :unknown_garment]
+    == [:ok, :ok, :no_verdict, :unsaved, :unsaved, :unknown_garment, :unsaved]
 }
 
 // `stet accept` doesn't see this format, so this is what keeps old journals readable.
@@ -73,6 +91,8 @@ test "a record's bytes stay as they are" {
     :report(report("a", "M", :too_small)),
     :report(report("b", "M", :kept)),
     :report(report("c", "M", :too_large)),
+    group_shirt("tops"),
+    group_shirt(none),
   ]
 
   var draft = Draft(hasher, :any)
@@ -85,5 +105,6 @@ test "a record's bytes stay as they are" {
       )
       + "04 00000000 01 03 00000000 00".replace(" ", "")
       + "00 00000000 010061 01 00000000 010062 02 00000000 010063".replace(" ", "")
+      + "06 00000000 0400 746f7073 06 00000000 0000".replace(" ", "")
   expect not Shop(hasher).replay([2])
 }

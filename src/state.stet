@@ -75,6 +75,14 @@ pub fn State.set_stock(edit self, name: Name, size: Name, is_sold_out: Bool) {
   @garments.put(name, garment)
 }
 
+// Each grouped garment's group. It's no part of State, since earlier releases had no groups.
+pub type Groups = Map<Name, Name>
+
+pub fn State.set_group(self, edit groups: Groups, name: Name, group: Name?) {
+  if @garment(name) is none { fail Unknown.garment }
+  if group is some(joined) { groups[name] = joined } else { groups.swap_remove(name) }
+}
+
 // Returns the buyer's verdict. A purchase that gives none changes nothing.
 pub fn State.record(edit self, report: Report) -> Verdict? {
   claim if report.purchase.outcome is :other_return { identical(self, old self) }
