@@ -14,8 +14,12 @@ pub type Status =
   | unknown_returned_size
   | unknown_garment
 
-// What decided an answer. `kept` and `returned` are the shopper's own purchases of the garment.
-pub type Evidence = chart | buyers | kept | returned
+// What decided an answer. `kept` and `returned` are the shopper's own purchases of the garment, and
+// `similar` is those of others in its group.
+pub type Evidence = chart | similar | buyers | kept | returned
+
+// Where the worn measurements put the shopper, and how many guides gave any that the chart has.
+pub data Similar { position: Int, guides: Size }
 
 // The answer for one garment. `chart_size` is what the chart alone gives, and `buyers` is there if
 // they were counted. `cut_short` says that the deadline came first.
@@ -25,27 +29,31 @@ pub data Item is Json {
   size: Name? = none,
   evidence: Evidence? = none,
   chart_size: Name? = none,
+  similar_size: Name? = none,
+  guides: Size? = none,
   buyers: Tally? = none,
   cut_short: Bool = false,
 }
 
-// Other buyers adjust the chart's size, and don't overrule one that the shopper kept.
+// Other buyers adjust the chart's size, or the similar one in its place, and don't overrule one
+// that the shopper kept.
 pub fn Item.needs_buyers(self) -> Bool {
-  @buyers is none and @chart_size is not none and @evidence != :kept
+  size = if @guides is none { @chart_size } else { @similar_size }
+  @buyers is none and size is not none and @evidence != :kept
 }
 
-// Where the chart and other buyers put the shopper.
+// Where the chart, similar garments and other buyers put the shopper.
 data Estimate { position: Int, evidence: Evidence }
 
-fn estimate_from(chart: Chart, charted: Int?, majority: Verdict?) -> Estimate? {
-  position = try charted
+fn estimate_from(chart: Chart, charted: Int?, similar: Similar?, majority: Verdict?) -> Estimate? {
+  position = try (similar?.position else charted)
 
   // There's no telling how far off the chart a body is, so one size's shift can't bring it back.
   if majority is some(verdict) and 0 <= position < chart.sizes.size {
     return Estimate { position: position + verdict.shift, evidence: :buyers }
   }
 
-  Estimate { position, evidence: :chart }
+  Estimate { position, evidence: if similar is none { :chart } else { :similar } }
 }
 
 // A position that's none or off the chart means that no size fits.
@@ -84,12 +92,19 @@ pub spec fn Item.reports_stock(self, garment: Garment) -> Bool {
     and @status == if garment.sold_out.has(size) { :sold_out } else { :suggested }
 }
 
-spec fn Item.rests_on_its_evidence(self, chart: Chart, body: Body, purchases: [Purchase]) -> Bool {
+spec fn Item.rests_on_its_evidence(
+  self,
+  chart: Chart,
+  body: Body,
+  purchases: [Purchase],
+  similar: Similar?,
+) -> Bool {
   evidence = @evidence else return @size is none
   match evidence {
     :chart => @size == chart.size_at(chart.position_for(body))
+    :similar => similar is some(it) and @size == chart.size_at(it.position)
     :buyers => @buyers?.majority() is some(verdict)
-      and chart.position_for(body) is some(charted)
+      and (similar?.position else chart.position_for(body)) is some(charted)
       and @size == chart.sizes.get(charted + verdict.shift)
     :kept => purchases.any(purchase => purchase.outcome is :kept and @size == purchase.size)
     :returned => purchases.any(purchase => purchase.is_misfit())
@@ -103,29 +118,35 @@ pub fn advise(
   body: Body,
   purchases: [Purchase],
   buyers: Tally?,
+  similar: Similar? = none,
 ) -> Item {
   claim result.garment == name
   claim every purchase in purchases { result.respects(garment.chart, purchase) }
   claim result.reports_stock(garment)
   claim result.buyers is none or result.buyers == buyers
-  claim result.rests_on_its_evidence(garment.chart, body, purchases)
+  claim result.rests_on_its_evidence(garment.chart, body, purchases, similar)
 
   // A return is only named if it changed the size, or left none.
   claim if result.evidence == :returned and result.size is not none {
     result.size != garment.chart.size_at(
-      estimate_from(garment.chart, garment.chart.position_for(body), buyers?.majority())?.position
+      estimate_from(
+        garment.chart,
+        garment.chart.position_for(body),
+        similar,
+        buyers?.majority(),
+      )?.position
     )
   }
 
   // With nothing else to go on, a shopper who's on the chart gets its size.
-  claim if purchases.is_empty() and buyers is none {
+  claim if purchases.is_empty() and buyers is none and similar is none {
     result.size == garment.chart.size_at(garment.chart.position_for(body))
   }
 
   own = shopper.experience_of(garment.chart, shopper.about_fit(purchases))
     else return Item { garment: name, status: :unknown_returned_size }
   charted = garment.chart.position_for(body)
-  estimate = estimate_from(garment.chart, charted, buyers?.majority())
+  estimate = estimate_from(garment.chart, charted, similar, buyers?.majority())
   choice = choose(estimate, own) else return Item { garment: name, status: :needs_measurements }
 
   size = garment.chart.size_at(choice.position)
@@ -135,6 +156,8 @@ pub fn advise(
     size,
     evidence: choice.evidence,
     chart_size: garment.chart.size_at(charted),
+    similar_size: garment.chart.size_at(similar?.position),
+    guides: similar?.guides,
     buyers,
   }
 }
@@ -147,10 +170,11 @@ pub proof fn stock_never_changes_the_size(
   body: Body,
   purchases: [Purchase],
   buyers: Tally?,
+  similar: Similar?,
 ) {
   require identical(a.chart, b.chart)
-  claim advise(name, a, body, purchases, buyers).size
-    == advise(name, b, body, purchases, buyers).size
+  claim advise(name, a, body, purchases, buyers, similar).size
+    == advise(name, b, body, purchases, buyers, similar).size
 }
 
 // Wherever it comes in the history, a return for another reason changes nothing.
@@ -161,10 +185,12 @@ pub proof fn other_returns_are_ignored(
   a: [Purchase],
   b: [Purchase],
   buyers: Tally?,
+  similar: Similar?,
 ) {
   require identical(
     a.filter(purchase => purchase.outcome is not :other_return),
     b.filter(purchase => purchase.outcome is not :other_return),
   )
-  claim advise(name, garment, body, a, buyers) == advise(name, garment, body, b, buyers)
+  claim advise(name, garment, body, a, buyers, similar)
+    == advise(name, garment, body, b, buyers, similar)
 }

@@ -22,7 +22,7 @@ fn Adviser.reply(edit self, shop: Shop, asked: page.Batch, turns: Int) -> Text {
 
 fn plain_reply(pair: Pair, batch: page.Batch, turns: Int) -> Text {
   var turns_left = turns
-  items = page.answer(pair.plain, batch, () => {
+  items = page.answer(pair.plain, Map(), batch, () => {
     turns_left -= 1
     turns_left >= 0
   })

@@ -3,7 +3,7 @@ import ./buyers { Report }
 import ./chart { Chart, Millimeters, Name }
 import ./page { Batch }
 import ./shopper { Outcome, Purchase, Shopper }
-import ./state { State }
+import ./state { Groups, State }
 
 // There are few values of each, so that purchases and buyers often coincide.
 type Index = Int where 0 <= it <= 3
@@ -128,6 +128,7 @@ test "a page agrees with the plain rules" (
 
   items = page.answer(
     state,
+    Groups(),
     Batch { deadline_ms: 1, shopper: asking, garments: ["coat"] },
     () => has_time,
   )

@@ -4,7 +4,8 @@ import json { Json }
 import ./advice { Item }
 import ./chart { Name }
 import ./shopper { Purchase, Shopper }
-import ./state { State }
+import ./similar
+import ./state { Groups, State }
 
 pub const max_garments = 1_000
 pub const max_sent_at_ms = 9_007_199_254_740_991
@@ -32,9 +33,14 @@ fn purchases_of(shopper: Shopper, name: Name) -> List<Purchase> {
   shopper.history.filter(purchase => purchase.garment == name)
 }
 
+fn may_have_guides(groups: Groups, item: Item) -> Bool {
+  groups.has(item.garment) and item.evidence != :kept and item.status is not :unknown_returned_size
+}
+
 // Returns an item for each garment, in the page's order. One that's listed twice is answered once.
-// Every garment is first compared with its chart. Buyers are then counted while there's time.
-pub fn answer(state: State, batch: Batch, has_time: fn() -> Bool) -> List<Item> {
+// Every garment is first compared with its chart. Guides are then found and buyers counted while
+// there's time.
+pub fn answer(state: State, groups: Groups, batch: Batch, has_time: fn() -> Bool) -> List<Item> {
   claim every name in batch.garments { result.any(item => item.garment == name) }
   claim every item in result { is_sound(state, batch.shopper, item) }
 
@@ -47,6 +53,11 @@ pub fn answer(state: State, batch: Batch, has_time: fn() -> Bool) -> List<Item> 
         batch.shopper.body_mm,
         purchases_of(batch.shopper, item.garment),
         item.buyers,
+        if item.guides is none {
+          none
+        } else {
+          similar.find(state, groups, batch.shopper, item.garment)
+        },
       )
     }
   }
@@ -57,17 +68,21 @@ pub fn answer(state: State, batch: Batch, has_time: fn() -> Bool) -> List<Item> 
   })
 
   for edit item in items {
-    if not item.needs_buyers() { continue }
+    if not item.needs_buyers() and not may_have_guides(groups, item) { continue }
     if not has_time() {
       item.cut_short = true
       continue
     }
 
     name = item.garment
-    garment = state.garment(name) else panic("an item with a chart size has a garment")
-    buyers = state.tally(name, garment, batch.shopper.id)
-    item =
-      advice.advise(name, garment, batch.shopper.body_mm, purchases_of(batch.shopper, name), buyers)
+    garment = state.garment(name) else panic("an item that can be improved has a garment")
+    purchases = purchases_of(batch.shopper, name)
+    found = similar.find(state, groups, batch.shopper, name)
+    item = advice.advise(name, garment, batch.shopper.body_mm, purchases, none, found)
+    if item.needs_buyers() {
+      buyers = state.tally(name, garment, batch.shopper.id)
+      item = advice.advise(name, garment, batch.shopper.body_mm, purchases, buyers, found)
+    }
   }
 
   items

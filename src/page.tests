@@ -22,7 +22,7 @@ fn shop() -> State {
 fn answer_in(turns: Int, garments: List<Name>, history: List<Purchase> = []) -> List<Text> {
   shopper = Shopper { id: none, body_mm: body_with(980), history }
   var asked = 0
-  items = answer(shop(), Batch { deadline_ms: 1, shopper, garments }, () => {
+  items = answer(shop(), Groups(), Batch { deadline_ms: 1, shopper, garments }, () => {
     asked += 1
     asked <= turns
   })

@@ -133,7 +133,7 @@ pub proof fn a_size_is_named_if_one_fits(question: Question, name: [u8], has_tim
         some(:returned) => every position in 0..sizes.size {
           is_ruled_out(question.history, name, sizes, position)
         }
-        some(:kept) | none => false
+        some(:kept | :similar) | none => false
       }
       :suggested | :sold_out | :unknown_garment => true
     }
@@ -185,6 +185,7 @@ pub proof fn the_shops_evidence_is_as_named(question: Question, name: [u8], has_
           and any shift in -1..2 {
             agrees_on(tally, shift) and answer.size == sizes.get(charted + shift)
           }
+        :similar => false
         :kept | :returned => true
       }
   }
