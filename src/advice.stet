@@ -6,6 +6,8 @@ import ./chart { Body, Chart, Name }
 import ./shopper { Experience, Purchase }
 import ./state { Garment }
 
+pub const max_guides = 8
+
 pub type Status =
   | suggested
   | sold_out

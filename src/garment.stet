@@ -16,7 +16,7 @@ const sold_out_bit: u16 = 1 << 15
 //    one less than the smallest size's least, and each size's most.
 // 2. A slot for each size, of `slot_size` bytes. That's the size of its name, with `sold_out_bit`,
 //    and then the name.
-// 3. Each measurement's other leasts, which no answer depends on.
+// 3. Each measurement's other leasts, which only matter if the garment is a guide.
 // Rows and slots are read in blocks, so zeros are added if too little follows them.
 pub type Garment {
   cells: List<u8>,
@@ -24,7 +24,7 @@ pub type Garment {
   pub edition: u32 = 0,       // See votes.stet.
   pub group: u32? = none,     // its number in `Catalog.groups`
   pub readonly size_count: u8,
-  measure_count: u8,
+  pub readonly measure_count: u8,
   pub readonly slot_size: u16,
   slots_at: u16,
 }
@@ -128,22 +128,67 @@ pub fn Garment.packed_chart(self, measures: Names) -> List<u8> {
   var out: List<u8> = [@size_count, @measure_count]
   for i in 0..size_count { spelling.put_sized(edit out, @size_name(i)) }
   for j in 0..Int(@measure_count) {
-    row = j * row_size(size_count)
-    leasts_at = @slot(size_count) + 2 * j * (size_count - 1)
-    spelling.put_sized(edit out, measures.spelling(@cells.load_le32(row)))
+    spelling.put_sized(edit out, measures.spelling(@measure(j)))
     for i in 0..size_count {
-      out.put_le16(
-        if i == 0 {
-          @cells.load_le16(row + 4) + 1
-        } else {
-          @cells.load_le16(leasts_at + 2 * (i - 1))
-        }
-      )
-      out.put_le16(@cells.load_le16(row + 6 + 2 * i))
+      out.put_le16(@least(j, i))
+      out.put_le16(@most(j, i))
     }
   }
 
   out
+}
+
+// Returns the number of the measurement in a row.
+pub inline fn Garment.measure(self, row: Int) -> Int {
+  claim result == @measure_at(row)
+
+  @cells.load_le32(row * row_size(@size_count))
+}
+
+pub inline fn Garment.has_measure(self, number: Int) -> Bool {
+  claim result == @measures(number)
+
+  for row in 0..Int(@measure_count) {
+    if @measure(row) == number { return true }
+  }
+
+  false
+}
+
+inline fn Garment.least(self, row: Int, position: Int) -> u16 {
+  if position == 0 { return @cells.load_le16(row * row_size(@size_count) + 4) + 1 }
+  @cells.load_le16(@slot(@size_count) + 2 * (row * (Int(@size_count) - 1) + position - 1))
+}
+
+inline fn Garment.most(self, row: Int, position: Int) -> u16 {
+  @cells.load_le16(row * row_size(@size_count) + 6 + 2 * position)
+}
+
+pub inline fn Garment.middle(self, row: Int, position: Int) -> u16 {
+  claim result == @middle_at(row, position)
+
+  u16((Int(@least(row, position)) + @most(row, position)) / 2)
+}
+
+pub spec fn Garment.measure_at(self, row: Int) -> Int {
+  measure_in(@cells, row * (6 + 2 * @size_count))
+}
+
+pub spec fn Garment.measures(self, number: Int) -> Bool {
+  any row in 0..Int(@measure_count) { @measure_at(row) == number }
+}
+
+// The middle of a size's range, rounded down.
+pub spec fn Garment.middle_at(self, row: Int, position: Int) -> u16 {
+  bounds = row * (6 + 2 * @size_count) + 4
+  leasts = @slots_at + @size_count * @slot_size + 2 * row * (@size_count - 1)
+  least: Int = if position == 0 {
+    number_at(@cells, bounds) + 1
+  } else {
+    number_at(@cells, leasts + 2 * (position - 1))
+  }
+
+  u16((least + number_at(@cells, bounds + 2 + 2 * position)) / 2)
 }
 
 pub inline fn Garment.prefetch(self) {

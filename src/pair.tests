@@ -6,7 +6,7 @@ import ./draft { Draft, Group, Receipt, receipt_for }
 import ./fixtures { any_chart, hasher, name_for }
 import ./protocol { Request, SetChart, SetGroup, SetStock }
 import ./shop { Shop }
-import ./shopper { Outcome, Purchase }
+import ./shopper { Outcome, Purchase, Shopper }
 import ./spelling { Span }
 import ./state { Groups, State, Unknown }
 
@@ -167,4 +167,41 @@ pub fn any_pair() -> Pair {
   }
 
   pair
+}
+
+// That's enough for a group to have more kept garments than can be guides.
+const top_count = 20
+
+// Most of its garments are grouped, and many have a majority.
+pub fn any_tops() -> Pair {
+  charts = List.filled_by(5, _ => any_chart(sim.one_of([1, 4, 6, 8, 20]), 1 + Sim.below(5)))
+  var pair = Pair {}, changes = List<Request>()
+  for i in 0..top_count {
+    garment = name_for(i)
+    chart = sim.one_of(charts)
+    changes.push(:set_chart(SetChart { garment, chart }))
+    changes.push(:set_group(SetGroup { garment, group: any_group() }))
+
+    charted = Sim.below(chart.sizes.size)
+    body_mm = Map.of_pairs(chart.fits_mm.map((name, ranges) => (name, ranges[charted].1)))
+    purchase = Purchase { garment, size: sim.one_of(chart.sizes), outcome: :kept }
+    for buyer in 0..sim.one_of([0, 5, 6]) {
+      changes.push(:report(Report { buyer: name_for(buyer), body_mm, purchase }))
+    }
+  }
+
+  pair.change(changes + any_changes(charts))
+  if Sim.below(4) == 0 { pair.restart() }
+  pair
+}
+
+// A shopper who kept most of the tops that they bought.
+pub fn any_regular() -> Shopper {
+  history = List.filled_by(sim.one_of([1, 5, 30, 64, 65, 130]), _ => Purchase {
+    garment: name_for(Sim.below(top_count - 3)),
+    size: name_for(Sim.below(8)),
+    outcome: if Sim.below(4) > 0 { :kept } else { sim.one_of(Outcome.all) },
+  })
+
+  Shopper { id: any_buyer(), body_mm: any_body(), history }
 }
