@@ -3,10 +3,13 @@
 part proofs/adviser
 
 import ./advice { Evidence }
-import ./answers { Answer, Bought, Own, Question, distinct_names, field, last_fields, others_on }
+import ./answers {
+  Answer, Bought, Own, Question, distinct_names, field, guides_field, last_fields, others_on,
+}
 import ./buyers { Tally, min_buyers }
 import ./catalog { Catalog, Figure }
 import ./garment { Garment }
+import ./guides { Similar }
 import ./names { Hasher }
 import ./output { Output, Phrase, has_put, put, put_count, put_phrase, put_start }
 import ./probing { has_no_gap, home_for, is_passed, is_table, is_table_size, next_slot }
@@ -15,12 +18,14 @@ import ./shop { Shop }
 import ./shopper { Outcome }
 import ./spelling { Span, SpelledSize }
 import ./votes { Ballot }
+import ./wardrobe { Wardrobe }
 
 // Reading the clock takes longer than counting a garment's buyers.
 const items_per_time_check = 64
 
 // The most that an item takes in a reply, apart from its names.
 const max_item_size = 200
+const max_similar_size = 32  // more, if its garment is grouped
 
 // An item is written in a window that any item would fit, so that each write needn't be checked.
 const window_size = 2048
@@ -35,6 +40,7 @@ data Item {
   low: i16 = -1,
   high: i16 = i16.max_value(),
   has_unknown_return: Bool = false,
+  similar: Similar? = none,
 }
 
 // A connection keeps one of these, so that its batches needn't allocate.
@@ -43,6 +49,7 @@ pub type Adviser {
   slots: List<u16> = [],       // A hash table, in which each is 0 or an item's index plus one.
   kept: List<(u16, u8)> = [],  // Items and positions, oldest first.
   figure: Figure = Figure(),
+  worn: List<u16> = [],  // for `Wardrobe.similar`
 }
 
 pub fn Adviser.new() -> Adviser { Adviser {} }
@@ -82,7 +89,8 @@ spec fn history_of(text: [u8], purchases: [Purchase]) -> [Bought] {
 }
 
 // Writes the reply as far as the end of its items. Every garment is first compared with its chart.
-// Buyers are then counted from the top of the page, until `has_time` returns false.
+// Guides are then found and buyers counted from the top of the page, until `has_time` returns
+// false.
 pub inline fn Adviser.answer(
   edit self,
   shop: Shop,
@@ -107,7 +115,8 @@ pub inline fn Adviser.answer(
   }
 
   claim before put_items(_) {
-    check_time returned false or check_time.calls.size == put_items.calls.size + 1
+    check_time returned false
+      or (check_time called and after put_items returned _ { check_time called })
   }
 
   text = lines.text[..]
@@ -131,16 +140,29 @@ pub inline fn Adviser.answer(
   spec names = distinct_names(page)
   spec start = out.written()
   spec var timely = 0
-  var counts_buyers = true, done = 0
+  history = batch.shopper.history.of(lines.purchases)
+  body = @figure.mm[..shop.catalog.measures.count()]
+  var counts_buyers = true, done = 0, wardrobe = Wardrobe()
   while done < @items.size {
     invariant 0 <= timely <= done <= names.size and (not counts_buyers or timely == done)
     invariant counts_buyers == not check_time returned false
-    invariant not counts_buyers or check_time.calls.size == put_items.calls.size
     invariant out.written()
       == start + question.items(names[..timely], true) + question.items(names[timely..done], false)
 
-    counts_buyers = counts_buyers and check_time(has_time)
     end = min(done + items_per_time_check, @items.size)
+    counts_buyers = counts_buyers
+      and find_similar(
+        edit @items[done..end],
+        edit wardrobe,
+        edit @worn,
+        shop.catalog,
+        text,
+        history,
+        ballot,
+        body,
+        has_time,
+      )
+      and check_time(has_time)
     prove names_of(@items[done..end], text) == names[done..end]
     size = put_items(
       edit out.bytes,
@@ -174,6 +196,37 @@ pub inline fn Adviser.answer(
 
 // A claim can't name a closure's calls, but it can name this one's.
 inline fn check_time(has_time: fn() -> Bool) -> Bool { has_time() }
+
+// Gives each item what the shopper's similar garments say. Returns false if the time runs out.
+inline fn find_similar(
+  edit items: [Item],
+  edit wardrobe: Wardrobe,
+  edit worn: List<u16>,
+  catalog: Catalog,
+  text: [u8],
+  history: [Purchase],
+  ballot: Ballot,
+  body: [u16],
+  has_time: fn() -> Bool,
+) -> Bool {
+  for edit item in items {
+    garment = catalog.garments[item.number else continue]
+    if not item.needs_guides(garment) { continue }
+    while wardrobe.read_count < history.size {
+      if not check_time(has_time) { return false }
+      wardrobe.read_some(catalog, text, history)
+    }
+
+    if not check_time(has_time) { return false }
+    item.similar = wardrobe.similar(catalog.garments, garment, ballot, body, edit worn)
+  }
+
+  true
+}
+
+inline fn Item.needs_guides(self, garment: Garment) -> Bool {
+  garment.group is not none and @kept is none and not @has_unknown_return
+}
 
 // Gives each item what the chart and the shopper's purchases say. Returns the most that the items
 // can take in the reply.
@@ -309,6 +362,7 @@ simd fn Adviser.compare_charts(edit self, catalog: Catalog, text: [u8]) -> Int {
     item.charted = garment.position_for(@figure.mm).map(position => i16(position))
     item.high = i16(garment.size_count)
     room += 2 * Int(garment.slot_size)
+    if garment.group is not none { room += max_similar_size + Int(garment.slot_size) }
   }
 
   room
@@ -451,9 +505,13 @@ inline fn put_item(
 data Choice { position: Int, evidence: Evidence }
 
 // The shopper's own purchases have the last word. Returns none if there's nothing to go on.
-inline fn Item.choose(self, buyers: Tally?) -> Choice? {
-  spec pick =
-    answers.pick_from(answers.estimate_from(@position(), buyers), @low, @high, @kept_position())
+inline fn Item.choose(self, similar: Similar?, buyers: Tally?) -> Choice? {
+  spec pick = answers.pick_from(
+    answers.estimate_from(@position(), similar, buyers),
+    @low,
+    @high,
+    @kept_position(),
+  )
   claim (result is none) == (pick is none)
   claim if result is some(choice) {
     pick is some(it) and it.position == choice.position and it.evidence == choice.evidence
@@ -467,14 +525,16 @@ inline fn Item.choose(self, buyers: Tally?) -> Choice? {
   Tally { small, true_to_size, large } = tally
   total = small + true_to_size + large
   majority = if total < min_buyers { total + 1 } else { total / 2 + 1 }
-  estimate = Int(try @charted) + Int(small >= majority) - Int(large >= majority)
+  estimate =
+    Int(try (similar?.position else @charted)) + Int(small >= majority) - Int(large >= majority)
   is_agreed = max(max(small, large), true_to_size) >= majority
 
   if not (@low <= estimate <= @high) {
     return Choice { position: estimate.clamp(@low, @high), evidence: :returned }
   }
 
-  Choice { position: estimate, evidence: if is_agreed { :buyers } else { :chart } }
+  basis: Evidence = if similar is none { :chart } else { :similar }
+  Choice { position: estimate, evidence: if is_agreed { :buyers } else { basis } }
 }
 
 const status_phrases: List<Phrase> = [
@@ -502,45 +562,25 @@ inline fn put_advice(
     return put(edit out, start, `","status":"unknown_returned_size","cut_short":false},`)
   }
 
+  similar: Similar? = if counts_buyers { item.similar } else { none }
   charted: Int = item.charted else -1
-  is_on_chart = 0 <= charted < garment.size_count
-  needs_buyers = is_on_chart and item.kept is none
+  basis: Int = if similar is some(it) { it.position } else { charted }
+  needs_buyers = 0 <= basis < garment.size_count and item.kept is none
   buyers: Tally? = if needs_buyers and counts_buyers { others_on(garment, ballot) } else { none }
+  cut_short = not counts_buyers and (needs_buyers or item.needs_guides(garment))
 
-  choice = item.choose(buyers)
-    else return put(edit out, start, `","status":"needs_measurements","cut_short":false},`)
+  choice = item.choose(similar, buyers) else {
+    if cut_short {
+      return put(edit out, start, `","status":"needs_measurements","cut_short":true},`)
+    }
+
+    return put(edit out, start, `","status":"needs_measurements","cut_short":false},`)
+  }
 
   var at = put_choice(edit out, start, garment, choice)
-  spec chosen = choice_text(garment, choice)
-  if is_on_chart {
-    (chart_size, chart_size_size) = garment.padded_size_name(charted)
-    at = put(edit out, at, `","chart_size":"`)
-    at = put_start(edit out, at, chart_size, chart_size_size)
-  }
-
-  spec charted_text = field("chart_size", garment.sizes().get(charted))
-  prove has_put(old out, out, start, at, chosen + charted_text)
-  prove if item.has_read(own) {
-    answer == Answer {
-      status: status_at(garment, choice.position),
-      size: garment.sizes().get(choice.position),
-      evidence: choice.evidence,
-      chart_size: garment.sizes().get(charted),
-      buyers,
-      cut_short: needs_buyers and not counts_buyers,
-    }
-  }
-
-  prove if item.has_read(own) {
-    answer.text() == chosen + charted_text + last_fields(buyers, needs_buyers and not counts_buyers)
-  }
-
-  tally = buyers else {
-    if needs_buyers { return put(edit out, at, `","cut_short":true},`) }
-    return put(edit out, at, `","cut_short":false},`)
-  }
-
-  put_buyers(edit out, at, tally)
+  at = put_size(edit out, at, `","chart_size":"`, garment, charted)
+  at = put_similar(edit out, at, garment, similar)
+  put_last_fields(edit out, at, buyers, cut_short)
 }
 
 // Stock is only looked at once the size has been chosen, so it can't lead to a substitute.
@@ -564,10 +604,47 @@ inline fn put_choice(edit out: [u8], start: Int, garment: Garment, choice: Choic
   put_phrase(edit out, at, evidence_phrases[Int(choice.evidence)])
 }
 
-inline fn put_buyers(edit out: [u8], start: Int, tally: Tally) -> Int {
-  claim has_put(old out, out, start, result, last_fields(tally, false))
+// Writes nothing for a position that's off the chart.
+inline fn put_size(
+  edit out: [u8],
+  start: Int,
+  label: [u8],
+  garment: Garment,
+  position: Int,
+) -> Int {
+  claim has_put(
+    old out,
+    out,
+    start,
+    result,
+    if garment.sizes().get(position) is some(it) { label + it } else { [] },
+  )
 
-  var at = put(edit out, start, `","buyers":{"small":`)
+  if not (0 <= position < garment.size_count) { return start }
+  (name, size) = garment.padded_size_name(position)
+  at = put(edit out, start, label)
+  put_start(edit out, at, name, size)
+}
+
+inline fn put_similar(edit out: [u8], start: Int, garment: Garment, similar: Similar?) -> Int {
+  claim has_put(old out, out, start, result, similar_text(garment, similar))
+
+  found = similar else return put(edit out, start, `"`)
+  var at = put_size(edit out, start, `","similar_size":"`, garment, found.position)
+  at = put(edit out, at, `","guides":`)
+  put_count(edit out, at, found.guides)
+}
+
+inline fn put_last_fields(edit out: [u8], start: Int, buyers: Tally?, cut_short: Bool) -> Int {
+  proved require buyers is none or not cut_short
+  claim has_put(old out, out, start, result, last_fields(buyers, cut_short))
+
+  tally = buyers else {
+    if cut_short { return put(edit out, start, `,"cut_short":true},`) }
+    return put(edit out, start, `,"cut_short":false},`)
+  }
+
+  var at = put(edit out, start, `,"buyers":{"small":`)
   at = put_count(edit out, at, u32(tally.small))
   at = put(edit out, at, `,"true_to_size":`)
   at = put_count(edit out, at, u32(tally.true_to_size))

@@ -1,34 +1,13 @@
 // Compares replies, byte for byte, with those that the plain version gives.
 import sim
-import ./chart { Name }
+import ./chart { Chart, Name }
 import ./fixtures { body_with, name_for, report, shirt_chart }
 import ./page
-import ./pair { Pair, any_body, any_buyer, any_garment, any_pair, any_purchase }
-import ./protocol { Advice, Reply, Request, SetChart }
+import ./pair {
+  Pair, any_body, any_buyer, any_garment, any_pair, any_purchase, any_regular, any_tops,
+}
+import ./protocol { Request, SetChart, SetGroup }
 import ./shopper { Shopper }
-
-// `has_time` returns true `turns` times.
-fn Adviser.reply(edit self, shop: Shop, asked: page.Batch, turns: Int) -> Text {
-  var lines = Lines {}, out = Output {}, turns_left = turns
-  :advise(batch) = lines.add_checked(:advise(asked)) else panic("that isn't a batch")
-  @answer(shop, lines, batch, edit out, () => {
-    turns_left -= 1
-    turns_left >= 0
-  })
-
-  finish_reply(edit out, false)
-  out.bytes[..out.size].utf8_lossy()
-}
-
-fn plain_reply(pair: Pair, batch: page.Batch, turns: Int) -> Text {
-  var turns_left = turns
-  items = page.answer(pair.plain, Map(), batch, () => {
-    turns_left -= 1
-    turns_left >= 0
-  })
-
-  Reply.advice(Advice { items, late: false }).line()
-}
 
 test "a reply is the plain version's, with time or without" (_seed: u8) {
   pair = any_pair()
@@ -47,7 +26,7 @@ test "a reply is the plain version's, with time or without" (_seed: u8) {
     }
 
     turns = sim.one_of([0, 100, 100, 100])
-    expect adviser.reply(pair.fast, batch, turns) == plain_reply(pair, batch, turns)
+    expect pair.fast_reply(edit adviser, batch, turns) == pair.plain_reply(batch, turns)
   }
 }
 
@@ -69,8 +48,8 @@ test "every small tally has the plain version's majority" {
 
   var pair = Pair {}, adviser = Adviser()
   pair.change(changes)
-  expect adviser.reply(pair.fast, batch_for(["shirt"]), 1)
-    == plain_reply(pair, batch_for(["shirt"]), 1)
+  expect pair.fast_reply(edit adviser, batch_for(["shirt"]), 1)
+    == pair.plain_reply(batch_for(["shirt"]), 1)
 }
 
 test "a long page improves from the top, until the time is up" {
@@ -79,7 +58,57 @@ test "a long page improves from the top, until the time is up" {
   pair.change(names.map(garment => :set_chart(SetChart { garment, chart: shirt_chart })))
   batch = batch_for(names + names.reversed())
   for turns in 0..=4 {
-    expect adviser.reply(pair.fast, batch, turns)
-      == plain_reply(pair, batch, turns * items_per_time_check)
+    expect pair.fast_reply(edit adviser, batch, turns)
+      == pair.plain_reply(batch, turns * items_per_time_check)
   }
+}
+
+test "a reply that uses similar garments is the plain version's too" (_seed: u8) {
+  pair = any_tops()
+  var adviser = Adviser()
+  for _ in 0..5 {
+    garments = pair.plain.garment_names().filter(_ => Sim.below(2) == 0)
+    batch = page.Batch { deadline_ms: 1, shopper: any_regular(), garments }
+    turns = sim.one_of([0, 100, 100, 100])
+    expect pair.fast_reply(edit adviser, batch, turns) == pair.plain_reply(batch, turns)
+  }
+}
+
+fn grouped(garment: Name, chart: Chart, group: Name?) -> List<Request> {
+  [:set_chart(SetChart { garment, chart }), :set_group(SetGroup { garment, group })]
+}
+
+test "wherever the time runs out among the guides, the page is whole down to some place" {
+  names = List.filled_by(70, i => name_for(i))
+  var pair = Pair {}, adviser = Adviser(), batch = batch_for(names)
+  pair.change(grouped("tee", shirt_chart, "tops"))
+  for i, name in names {
+    pair.change(grouped(name, shirt_chart, if i % 2 == 0 { "tops" } else { none }))
+  }
+
+  batch.shopper.history =
+    List.filled(130, shopper.Purchase { garment: "tee", size: "L", outcome: :kept })
+
+  // There's a look at the time for each 64 purchases, each grouped garment and each 64 items.
+  (first_part, whole) = (3 + 32 + 1, 3 + 35 + 2)
+  expected = [0, 64, 70].map(reached => pair.plain_reply(batch, reached))
+  for turns in 0..=whole {
+    expect pair.fast_reply(edit adviser, batch, turns)
+      == expected[Int(turns >= first_part) + Int(turns == whole)]
+  }
+
+  // A page without grouped garments spends no time on guides.
+  batch.garments = [names[1]]
+  expect pair.fast_reply(edit adviser, batch, 1) == pair.plain_reply(batch, 1)
+}
+
+test "a reply has room for three of the longest sizes in every item" {
+  chart = Chart { ..shirt_chart, sizes: List.filled_by(4, i => "\u{1}".repeat(63) + "{i}") }
+  names = List<Name>.filled_by(100, i => "\u{1}".repeat(62) + "{i}")
+  var pair = Pair {}, adviser = Adviser(), batch = batch_for(names)
+  pair.change(names.flat_map(name => grouped(name, chart, "tops")))
+  batch.shopper.history = [
+    shopper.Purchase { garment: names[0], size: chart.sizes[2], outcome: :kept },
+  ]
+  expect pair.fast_reply(edit adviser, batch, 1_000) == pair.plain_reply(batch, 1_000)
 }

@@ -4,6 +4,7 @@ import ./advice { Evidence, Status }
 import ./buyers { Tally }
 import ./catalog { Catalog }
 import ./garment { Garment }
+import ./guides { Similar }
 import ./shopper { Outcome }
 import ./votes { Ballot }
 
@@ -41,14 +42,22 @@ pub spec fn last_between(positions: [Int], low: Int, high: Int) -> Int? {
 }
 
 // What the shop knows of one garment, for one shopper. `tally` counts the other buyers' verdicts.
-pub spec data Facts { sizes: [[u8]], sold_out: [Bool], charted: Int?, tally: Tally? }
+pub spec data Facts {
+  sizes: [[u8]],
+  sold_out: [Bool],
+  charted: Int?,
+  tally: Tally?,
+  is_grouped: Bool,
+  similar: Similar?,
+}
 
-// Where the chart and other buyers put the shopper.
+// Where the chart, similar garments and other buyers put the shopper.
 pub spec data Pick { position: Int, evidence: Evidence }
 
-pub spec fn estimate_from(charted: Int?, buyers: Tally?) -> Pick? {
-  position = try charted
-  verdict = buyers?.majority() else return Pick { position, evidence: :chart }
+pub spec fn estimate_from(charted: Int?, similar: Similar?, buyers: Tally?) -> Pick? {
+  position: Int = if similar is some(it) { it.position } else { try charted }
+  verdict = buyers?.majority()
+    else return Pick { position, evidence: if similar is none { :chart } else { :similar } }
   Pick { position: position + verdict.shift, evidence: :buyers }
 }
 
@@ -67,6 +76,8 @@ pub spec data Answer {
   size: [u8]? = none,
   evidence: Evidence? = none,
   chart_size: [u8]? = none,
+  similar_size: [u8]? = none,
+  guides: u8? = none,
   buyers: Tally? = none,
   cut_short: Bool = false,
 }
@@ -77,10 +88,15 @@ pub spec fn Facts.answer(self, own: Own, has_time: Bool) -> Answer {
   if own.has_unknown_return { return Answer { status: :unknown_returned_size } }
   kept = last_between(own.kept, own.low, own.high)
   chart_size = @sizes.get(@charted else -1)
-  needs_buyers = chart_size is not none and kept is none
+  needs_guides = @is_grouped and kept is none
+  similar: Similar? = if needs_guides and has_time { @similar } else { none }
+  similar_size = @sizes.get(similar?.position else -1)
+  needs_buyers =
+    (if similar is none { chart_size } else { similar_size }) is not none and kept is none
   buyers: Tally? = if needs_buyers and has_time { @tally } else { none }
-  pick = pick_from(estimate_from(@charted, buyers), own.low, own.high, kept)
-    else return Answer { status: :needs_measurements }
+  cut_short = (needs_guides or needs_buyers) and not has_time
+  pick = pick_from(estimate_from(@charted, similar, buyers), own.low, own.high, kept)
+    else return Answer { status: :needs_measurements, cut_short }
 
   size = @sizes.get(pick.position)
   status: Status = if size is none {
@@ -91,8 +107,16 @@ pub spec fn Facts.answer(self, own: Own, has_time: Bool) -> Answer {
     :suggested
   }
 
-  cut_short = needs_buyers and not has_time
-  Answer { status, size, evidence: pick.evidence, chart_size, buyers, cut_short }
+  Answer {
+    status,
+    size,
+    evidence: pick.evidence,
+    chart_size,
+    similar_size,
+    guides: similar?.guides,
+    buyers,
+    cut_short,
+  }
 }
 
 // All that a page's answers depend on, apart from the time. `ballot` has the shopper's own
@@ -110,6 +134,8 @@ pub spec fn Question.facts(self, garment: Garment) -> Facts {
     sold_out: garment.stock(),
     charted: garment.charted(@body),
     tally: others_on(garment, @ballot),
+    is_grouped: garment.group is not none,
+    similar: guides.similar_for(self, garment),
   }
 }
 
@@ -125,10 +151,15 @@ pub spec fn field(name: [u8], value: [u8]?) -> [u8] {
   if value is some(text) { `","`.bytes + name + `":"`.bytes + text } else { [] }
 }
 
+// This closes the quotes of the field before it, even if there's no count.
+pub spec fn guides_field(count: u8?) -> [u8] {
+  if count is some(it) { `","guides":`.bytes + signed_decimal(it) } else { `"`.bytes }
+}
+
 pub spec fn last_fields(buyers: Tally?, cut_short: Bool) -> [u8] {
   ending = if cut_short { `,"cut_short":true},`.bytes } else { `,"cut_short":false},`.bytes }
-  tally = buyers else return `"`.bytes + ending
-  `","buyers":{"small":`.bytes
+  tally = buyers else return ending
+  `,"buyers":{"small":`.bytes
     + signed_decimal(tally.small)
     + `,"true_to_size":`.bytes
     + signed_decimal(tally.true_to_size)
@@ -146,6 +177,8 @@ pub spec fn Answer.text(self) -> [u8] {
     + field("size", @size)
     + field("evidence", if @evidence is some(evidence) { evidence.name.bytes } else { none })
     + field("chart_size", @chart_size)
+    + field("similar_size", @similar_size)
+    + guides_field(@guides)
     + last_fields(@buyers, @cut_short)
 }
 

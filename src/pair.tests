@@ -1,10 +1,14 @@
 // Makes the same changes to the server's Shop and to the plain State.
 import sim
+import ./adviser { Adviser }
 import ./buyers { Report }
 import ./chart { Body, Chart, Name }
 import ./draft { Draft, Group, Receipt, receipt_for }
 import ./fixtures { any_chart, hasher, name_for }
-import ./protocol { Request, SetChart, SetGroup, SetStock }
+import ./output { Output }
+import ./page
+import ./protocol { Advice, Reply, Request, SetChart, SetGroup, SetStock }
+import ./requests { Lines }
 import ./shop { Shop }
 import ./shopper { Outcome, Purchase, Shopper }
 import ./spelling { Span }
@@ -98,6 +102,29 @@ pub fn Pair.compare_all(self) {
   for garment in 0..garment_count {
     for buyer in 0..=buyer_count { @compare(name_for(garment), name_for(buyer)) }
   }
+}
+
+// In these two, `has_time` returns true `turns` times.
+pub fn Pair.fast_reply(self, edit worker: Adviser, asked: page.Batch, turns: Int) -> Text {
+  var lines = Lines {}, out = Output {}, turns_left = turns
+  :advise(batch) = lines.add_checked(:advise(asked)) else panic("that isn't a batch")
+  worker.answer(@fast, lines, batch, edit out, () => {
+    turns_left -= 1
+    turns_left >= 0
+  })
+
+  adviser.finish_reply(edit out, false)
+  out.bytes[..out.size].utf8_lossy()
+}
+
+pub fn Pair.plain_reply(self, batch: page.Batch, turns: Int) -> Text {
+  var turns_left = turns
+  items = page.answer(@plain, @groups, batch, () => {
+    turns_left -= 1
+    turns_left >= 0
+  })
+
+  Reply.advice(Advice { items, late: false }).line()
 }
 
 pub fn any_garment() -> Name { name_for(Sim.below(garment_count)) }

@@ -5,6 +5,7 @@ import ./advice { Status }
 import ./answers { Answer, Bought, Facts, Own, Question, distinct_names, last_between, own_of }
 import ./buyers { Tally }
 import ./garment { Garment }
+import ./guides { Similar }
 
 // A chart is refused as it's read unless this holds.
 pub spec fn names_each_size_once(sizes: [[u8]]) -> Bool {
@@ -109,6 +110,10 @@ pub proof fn nothing_is_substituted(facts: Facts, sold_out: [Bool], own: Own, ha
 pub proof fn every_garment_is_answered(page: [[u8]]) {
   claim every name in page { distinct_names(page).count_of(name) == 1 }
   claim every name in distinct_names(page) { page.has(name) }
+}
+
+spec fn similar_used(question: Question, garment: Garment, answer: Answer) -> Similar? {
+  if answer.guides is none { none } else { guides.similar_for(question, garment) }
 }
 
 // Rule 4. An answer only goes without a size for the reason that its status gives. So a shopper
@@ -235,7 +240,11 @@ pub proof fn a_return_moved_the_advice(question: Question, name: [u8], has_time:
     if answer.size is none {
       every position in 0..sizes.size { is_ruled_out(history, name, sizes, position) }
     } else {
-      answers.estimate_from(garment.charted(question.body), answer.buyers) is some(estimate)
+      answers.estimate_from(
+        garment.charted(question.body),
+        similar_used(question, garment, answer),
+        answer.buyers,
+      ) is some(estimate)
         and is_ruled_out(history, name, sizes, estimate.position)
         and any named in 0..sizes.size {
           answer.size == sizes[named]

@@ -1,5 +1,6 @@
-// Examples of advice that rests on similar garments.
+// Examples of advice that rests on similar garments, for both the plain version and the server's.
 import json
+import ./adviser { Adviser }
 import ./buyers { Report }
 import ./chart { Chart, Range }
 import ./fixtures { body_with }
@@ -64,6 +65,9 @@ fn asking(
 
 fn Pair.item(self, shopper: Shopper, garment: Name, has_time: Bool) -> advice.Item {
   batch = Batch { deadline_ms: 5_000, shopper, garments: [garment] }
+  var worker = Adviser()
+  turns = if has_time { 100 } else { 0 }
+  expect @fast_reply(edit worker, batch, turns) == @plain_reply(batch, turns)
   page.answer(@plain, @groups, batch, () => has_time)[0]
 }
 

@@ -136,6 +136,8 @@ spec fn facts_for(item: Item, garment: Garment, ballot: Ballot) -> answers.Facts
     sold_out: garment.stock(),
     charted: item.position(),
     tally: others_on(garment, ballot),
+    is_grouped: garment.group is not none,
+    similar: item.similar,
   }
 }
 
@@ -150,6 +152,11 @@ spec fn choice_text(garment: Garment, choice: Choice) -> [u8] {
     + field("evidence", choice.evidence.name.bytes)
 }
 
+spec fn similar_text(garment: Garment, similar: Similar?) -> [u8] {
+  field("similar_size", garment.sizes().get(similar?.position else -1))
+    + guides_field(similar?.guides)
+}
+
 proof fn plain_texts() {
   claim Answer { status: :unknown_garment }.text()
     == `","status":"unknown_garment","cut_short":false},`
@@ -157,6 +164,8 @@ proof fn plain_texts() {
     == `","status":"unknown_returned_size","cut_short":false},`
   claim Answer { status: :needs_measurements }.text()
     == `","status":"needs_measurements","cut_short":false},`
+  claim Answer { status: :needs_measurements, cut_short: true }.text()
+    == `","status":"needs_measurements","cut_short":true},`
 }
 
 proof fn phrase_texts(evidence: Evidence) {
