@@ -245,6 +245,67 @@ test "a deadline that leaves no time gets the chart's size, and any other gets t
 // Adds a `sent_at_ms` to a batch, with the JSON of its value.
 fn with_sent_at(line: Str, value: Str) -> Text { `{"sent_at_ms":` + "{value},{line[1..]}" }
 
+const tee_chart = `{"type":"set_chart","garment":"tee","chart":{"sizes":["S","M","L"],`
+  + `"fits_mm":{"chest":[[880,960],[960,1040],[1040,1120]]}}}`
+
+const large_tee = Purchase { garment: "tee", size: "L", outcome: :kept }
+
+fn add_tops() {
+  for change in [shirt_chart, tee_chart, set_group("shirt", "tops"), set_group("tee", "tops")] {
+    expect send("seller", change) == ok
+  }
+}
+
+test "a kept tee guides the shirt while they share a group, through a crash and a new chart" {
+  with_server(() => {
+    add_tops()
+    expect send("seller", set_group("tee", each("Tops", none))) == ok
+    expect ask(history: [large_tee]) == "suggested M chart"
+    expect send("seller", set_group("tee", "tops")) == ok
+    expect ask(history: [large_tee]) == "suggested L similar"
+    expect send("seller", report("ann", "M", :kept)).contains("true_to_size")
+
+    power_loss()
+    start([])
+    expect ask(history: [large_tee], connection: "after") == "suggested L similar"
+    with_xl = tee_chart.replace(`"L"]`, `"L","XL"]`).replace("1120]", "1120],[1120,1200]")
+    expect sign_in_and_send("seller-after", with_xl) == "{ok}\n{ok}"
+    expect ask(history: [large_tee], connection: "after") == "suggested L similar"
+  })
+}
+
+test "a late batch goes without its guides, and says that it's cut short" {
+  with_server(() => {
+    add_tops()
+    line = shirt_batch(5_000, 0, [large_tee])
+    expect send("page", line) == late_answer
+    expect send("page", line.replace(`"chest":980`, ""))
+      .ends_with(`"status":"needs_measurements","cut_short":true}],"late":true}`)
+  })
+}
+
+test "whatever fails, groups that sellers set at the same time are kept if they're confirmed" {
+  with_server(() => {
+    add_tops()
+    garments: List<Name> = ["vest", "coat"]
+    for name in garments {
+      expect send("seller", shirt_chart.replace("shirt", name)) == ok
+    }
+
+    replies = simulate(
+      () => tasks.map(garments, name => send(name, "{sign_in}\n{set_group(name, "tops")}"))
+    )
+
+    power_loss()
+    start([])
+    for i, reply in replies {
+      if reply == "{ok}\n{ok}" {
+        expect send("page", batch([garments[i]], history: [large_tee])).contains(`"guides":1`)
+      }
+    }
+  })
+}
+
 test "a time of sending that isn't a whole number in range is refused, and the next is answered" {
   with_server(() => {
     for value in ["-1", "1.5", `"now"`, "9007199254740992", `"5"`, "true", "[]", "1e400"] {

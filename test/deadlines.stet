@@ -24,9 +24,9 @@ fn dated_page(deadline: Duration, sent_at: Moment) -> Text {
   (`{"sent_at_ms":` + "{sent_at.ms()},{page(deadline)[1..]}").pad_start(730)
 }
 
-fn add_charts() {
+fn add_charts(names: [Text]) {
   chart = `","chart":{"sizes":["S","M"],"fits_mm":{"chest":[[860,940],[940,1020]]}}}`
-  lines = garments.map(garment => `{"type":"set_chart","garment":"` + garment + chart)
+  lines = names.map(garment => `{"type":"set_chart","garment":"` + garment + chart)
   replies = client.exchange(client.server_port(), [client.sign_in()] + lines)
   if replies.any(reply => reply != `{"type":"ok"}`) { panic("a chart was refused") }
 }
@@ -261,6 +261,29 @@ fn do_long_lines_hold_up_nothing_before_them() -> Bool {
   true
 }
 
+// The page has 1000 garments in 20 groups, and the shopper kept 200 of them.
+fn check_grouped_page() {
+  tops = List.filled_by(1_000, i => "top{i}")
+  add_charts(tops)
+  groups = List.filled_by(tops.size, i => {
+    json.object().put("type", "set_group").put("garment", tops[i]).put("group", "{i % 20}").finish()
+  })
+
+  _ = client.exchange(client.server_port(), [client.sign_in()] + groups)
+  kept = tops[..200].map(top => `{"garment":"` + top + `","size":"S","outcome":"kept"}`)
+  line = page(20ms)
+    .trim_end()
+    .replace("[]", "[{kept.join(",")}]")
+    .replace(json.encode(garments), json.encode(tops))
+  check_in_time("a page of grouped garments was late or cut short", () => {
+    client.exchange(client.server_port(), List.filled(20, line)).all(reply => {
+      reply.count(`"guides":8,`) == 800
+        and reply.count(`"cut_short":false`) == 1_000
+        and reply.ends_with(`"late":false}`)
+    })
+  })
+}
+
 // The server can't tell from its socket how long this page has been there.
 fn check_paused_server(server: exec.Child) {
   var stream = Stream(20ms, is_dated: true)
@@ -360,7 +383,7 @@ fn check_busy_core() {
 
 fn main() {
   server = client.start_server()
-  add_charts()
+  add_charts(garments)
   check_deep_stream()
   check_paused_server(server)
   check_in_time("a page by itself missed its deadline", are_single_pages_on_time)
@@ -374,6 +397,7 @@ fn main() {
     "a long line held up the replies before it",
     do_long_lines_hold_up_nothing_before_them,
   )
+  check_grouped_page()
   client.stop_server(server)
   check_busy_core()
 }

@@ -90,6 +90,10 @@ fn too_small(garment: Str, size: Int) -> json.Writer {
 // Asks about every garment, with a history that nearly fills the line.
 fn largest_batch(deadline_ms: Int, sent_at_ms: Int?) -> Text {
   history = List.filled_by(4_600, i => too_small("g{i % garment_count}", 99).finish())
+  batch_with(history, deadline_ms, sent_at_ms)
+}
+
+fn batch_with(history: [Text], deadline_ms: Int, sent_at_ms: Int?) -> Text {
   shopper = `{"body_mm":` + json.encode(body()) + `,"history":[` + history.join(",") + "]}"
   garments = json.encode(List.filled_by(garment_count, i => "g{i}"))
   `{"type":"advise","deadline_ms":`
@@ -98,13 +102,16 @@ fn largest_batch(deadline_ms: Int, sent_at_ms: Int?) -> Text {
     + "}"
 }
 
+fn answers_in(reply: json.Doc) -> List<Text> {
+  reply.at("items").list(f: item => {
+    "{item.at("size").text()} {item.at("evidence").text()} {item.at("cut_short").bool()}"
+  })
+}
+
 // Checks each answer in a reply, and returns how many of them were improved by buyers.
 fn count_improved(port: net.Port, deadline_ms: Int, sent_at_ms: Int? = none) -> Int {
   reply = json.parse(exchange(port, [largest_batch(deadline_ms, sent_at_ms)])[0])
-  answers = reply.at("items").list(f: item => {
-    "{item.at("size").text()} {item.at("evidence").text()} {item.at("cut_short").bool()}"
-  })
-
+  answers = answers_in(reply)
   improved = answers.count(answer => answer == "101 buyers false")
   expected = List<Text>.filled_by(garment_count, i => {
     if i < improved { "101 buyers false" } else { "100 chart true" }
@@ -113,6 +120,43 @@ fn count_improved(port: net.Port, deadline_ms: Int, sent_at_ms: Int? = none) -> 
   if answers != expected { panic("wrong answers with a deadline of {deadline_ms} ms") }
   if deadline_ms == 0 and not reply.at("late").bool() { panic("a late reply didn't say so") }
   improved
+}
+
+// Puts the garments in groups of ten, and asks about them all for a shopper who kept nine of each.
+fn check_largest_groups(port: net.Port) {
+  groups = List.filled_by(garment_count, i => {
+    json.object().put("type", "set_group").put("garment", "g{i}").put("group", "{i / 10}").finish()
+  })
+
+  if exchange_in_bulk(port, [sign_in()] + groups).any(reply => reply.contains("error")) {
+    panic("a group was refused")
+  }
+
+  history = List.filled_by(5_500, i => i % garment_count).filter(i => i % 10 != 0).map(i => {
+    json.object().put("garment", "g{i}").put("size", "120").put("outcome", "kept").finish()
+  })
+
+  for deadline_ms in [0, 3, 4, 5, 6, 8, 60_000] {
+    reply = exchange(port, [batch_with(history, deadline_ms, none)])[0]
+    answers = answers_in(json.parse(reply))
+    improved = reply.count(`"similar_size":"119","guides":8,`)
+    expected = List<Text>.filled_by(garment_count, i => {
+      if i % 10 != 0 {
+        "120 kept false"
+      } else if i / 10 < improved {
+        "120 buyers false"
+      } else {
+        "100 chart true"
+      }
+    })
+
+    if answers != expected {
+      panic("wrong answers from guides with a deadline of {deadline_ms} ms")
+    }
+
+    if deadline_ms == 0 and improved > 0 { panic("guides were found after the deadline") }
+    if deadline_ms == 60_000 and improved != 100 { panic("guides were left out with time left") }
+  }
 }
 
 fn main() {
@@ -138,6 +182,7 @@ fn main() {
   }
 
   check_backlogs(port)
+  check_largest_groups(port)
 
   client.stop_server(server)
 }
