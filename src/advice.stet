@@ -23,6 +23,11 @@ pub type Evidence = chart | similar | buyers | kept | returned
 // Where the worn measurements put the shopper, and how many guides gave any that the chart has.
 pub data Similar { position: Int, guides: Size }
 
+pub fn is_position_on(chart: Chart, similar: Similar?) -> Bool {
+  position = similar?.position else return true
+  -1 <= position <= chart.sizes.size
+}
+
 // The answer for one garment. `chart_size` is what the chart alone gives, and `buyers` is there if
 // they were counted. `cut_short` says that the deadline came first.
 pub data Item is Json {
@@ -122,6 +127,7 @@ pub fn advise(
   buyers: Tally?,
   similar: Similar? = none,
 ) -> Item {
+  require is_position_on(garment.chart, similar)
   claim result.garment == name
   claim every purchase in purchases { result.respects(garment.chart, purchase) }
   claim result.reports_stock(garment)
@@ -174,7 +180,7 @@ pub proof fn stock_never_changes_the_size(
   buyers: Tally?,
   similar: Similar?,
 ) {
-  require identical(a.chart, b.chart)
+  require identical(a.chart, b.chart) and is_position_on(a.chart, similar)
   claim advise(name, a, body, purchases, buyers, similar).size
     == advise(name, b, body, purchases, buyers, similar).size
 }
@@ -189,6 +195,7 @@ pub proof fn other_returns_are_ignored(
   buyers: Tally?,
   similar: Similar?,
 ) {
+  require is_position_on(garment.chart, similar)
   require identical(
     a.filter(purchase => purchase.outcome is not :other_return),
     b.filter(purchase => purchase.outcome is not :other_return),

@@ -43,7 +43,7 @@ data Item {
   similar: Similar? = none,
 }
 
-// A connection keeps one of these, so that its batches needn't allocate.
+// A connection keeps one of these, so that its batches needn't allocate, except to find guides.
 pub type Adviser {
   items: List<Item> = [],
   slots: List<u16> = [],       // A hash table, in which each is 0 or an item's index plus one.
@@ -80,7 +80,7 @@ spec fn body_of(catalog: Catalog, lines: Lines, shopper: requests.Shopper) -> [u
   catalog.lengths(lines.text, shopper.body.within(lines.measurements))
 }
 
-spec fn history_of(text: [u8], purchases: [Purchase]) -> [Bought] {
+pub spec fn history_of(text: [u8], purchases: [Purchase]) -> [Bought] {
   purchases.map(it => Bought {
     garment: it.garment.within(text),
     size: it.size.within(text),
@@ -142,9 +142,12 @@ pub inline fn Adviser.answer(
   spec var timely = 0
   history = batch.shopper.history.of(lines.purchases)
   body = @figure.mm[..shop.catalog.measures.count()]
+  prove body == question.body
   var counts_buyers = true, done = 0, wardrobe = Wardrobe()
   while done < @items.size {
     invariant 0 <= timely <= done <= names.size and (not counts_buyers or timely == done)
+    invariant names_of(@items, text) == names and wardrobe.is_for(question)
+    invariant every item in @items { item.is_ready_for(text, question) }
     invariant counts_buyers == not check_time returned false
     invariant out.written()
       == start + question.items(names[..timely], true) + question.items(names[timely..done], false)
@@ -160,6 +163,7 @@ pub inline fn Adviser.answer(
         history,
         ballot,
         body,
+        proof_only(question),
         has_time,
       )
       and check_time(has_time)
@@ -207,18 +211,50 @@ inline fn find_similar(
   history: [Purchase],
   ballot: Ballot,
   body: [u16],
+  question: ProofOnly<Question>,
   has_time: fn() -> Bool,
 ) -> Bool {
-  for edit item in items {
+  proved require wardrobe.is_for(question) and history_of(text, history) == question.history
+  proved require identical(catalog, question.catalog)
+    and identical(ballot, question.ballot)
+    and body == question.body
+  claim wardrobe.is_for(question) and result == not check_time returned false
+  claim every index, item in items {
+    item == Item { ..(old items)[index], similar: item.similar }
+      and (not result or item.has_similar(question))
+  }
+
+  // Each look at the time allows for just one step.
+  claim before Wardrobe.read_some(_) {
+    last check_time returned true
+      and check_time.calls.size == Wardrobe.read_some.calls.size + Wardrobe.similar.calls.size + 1
+  }
+
+  claim before Wardrobe.similar(_) {
+    last check_time returned true
+      and check_time.calls.size == Wardrobe.read_some.calls.size + Wardrobe.similar.calls.size + 1
+  }
+
+  for done, edit item in items {
+    invariant wardrobe.is_for(question) and not check_time returned false
+    invariant check_time.calls.size == Wardrobe.read_some.calls.size + Wardrobe.similar.calls.size
+    invariant every index in 0..done {
+      items[index] == Item { ..(old items)[index], similar: items[index].similar }
+        and items[index].has_similar(question)
+    }
+
     garment = catalog.garments[item.number else continue]
     if not item.needs_guides(garment) { continue }
     while wardrobe.read_count < history.size {
+      invariant wardrobe.is_for(question) and not check_time returned false
+      invariant check_time.calls.size == Wardrobe.read_some.calls.size + Wardrobe.similar.calls.size
+
       if not check_time(has_time) { return false }
-      wardrobe.read_some(catalog, text, history)
+      wardrobe.read_some(catalog, text, history, question)
     }
 
     if not check_time(has_time) { return false }
-    item.similar = wardrobe.similar(catalog.garments, garment, ballot, body, edit worn)
+    item.similar = wardrobe.similar(catalog.garments, garment, ballot, body, edit worn, question)
   }
 
   true
@@ -240,6 +276,7 @@ inline fn Adviser.weigh_items(
   proved require every item in @items { item == Item { hash: item.hash, name: item.name } }
   spec body = body_of(catalog, lines, shopper)
   spec history = history_of(lines.text, shopper.history.within(lines.purchases))
+  claim garment.is_same_body(@figure.mm, body)
   claim names_of(@items, lines.text) == names_of(old @items, lines.text)
   claim every item in @items { item.is_ready(lines.text, catalog, body, history) }
 
@@ -445,7 +482,9 @@ simd fn put_items(
   claim if 0 <= start <= out.size
       and identical(garments, question.catalog.garments)
       and identical(ballot, question.ballot)
-      and every item in items { item.is_ready_for(text, question) } {
+      and every item in items {
+        item.is_ready_for(text, question) and (not counts_buyers or item.has_similar(question))
+      } {
     has_put(old out, out, start, result, question.items(names_of(items, text), counts_buyers))
   }
 
@@ -478,7 +517,8 @@ inline fn put_item(
 ) -> Int {
   claim if identical(garments, question.catalog.garments)
       and identical(ballot, question.ballot)
-      and item.is_ready_for(text, question) {
+      and item.is_ready_for(text, question)
+      and (not counts_buyers or item.has_similar(question)) {
     has_put(old out, out, 0, result, question.item(item.name.within(text), counts_buyers))
   }
 
@@ -498,6 +538,7 @@ inline fn put_item(
     ballot,
     counts_buyers,
     proof_only(answers.own_of(item.name.within(text), garment.sizes(), question.history)),
+    proof_only(guides.similar_for(question, garment)),
   )
 }
 
@@ -553,21 +594,25 @@ inline fn put_advice(
   ballot: Ballot,
   counts_buyers: Bool,
   own: ProofOnly<Own>,
+  found: ProofOnly<Similar?>,
 ) -> Int {
-  spec answer = facts_for(item, garment, ballot).answer(own, counts_buyers)
-  claim if item.has_read(own) { has_put(old out, out, start, result, answer.text()) }
+  spec answer = facts_for(item, garment, ballot, found).answer(own, counts_buyers)
+  spec is_ready = item.has_read(own)
+    and (not counts_buyers or not item.needs_guides(garment) or item.similar == found)
+  claim if is_ready { has_put(old out, out, start, result, answer.text()) }
 
   proof plain_texts()
   if item.has_unknown_return {
     return put(edit out, start, `","status":"unknown_returned_size","cut_short":false},`)
   }
 
-  similar: Similar? = if counts_buyers { item.similar } else { none }
+  needs_guides = item.needs_guides(garment)
+  similar: Similar? = if needs_guides and counts_buyers { item.similar } else { none }
   charted: Int = item.charted else -1
   basis: Int = if similar is some(it) { it.position } else { charted }
   needs_buyers = 0 <= basis < garment.size_count and item.kept is none
   buyers: Tally? = if needs_buyers and counts_buyers { others_on(garment, ballot) } else { none }
-  cut_short = not counts_buyers and (needs_buyers or item.needs_guides(garment))
+  cut_short = not counts_buyers and (needs_buyers or needs_guides)
 
   choice = item.choose(similar, buyers) else {
     if cut_short {
@@ -579,7 +624,28 @@ inline fn put_advice(
 
   var at = put_choice(edit out, start, garment, choice)
   at = put_size(edit out, at, `","chart_size":"`, garment, charted)
+  spec charted_text =
+    choice_text(garment, choice) + field("chart_size", garment.sizes().get(charted))
+  prove has_put(old out, out, start, at, charted_text)
   at = put_similar(edit out, at, garment, similar)
+  prove has_put(old out, out, start, at, charted_text + similar_text(garment, similar))
+  prove if is_ready {
+    answer == Answer {
+      status: status_at(garment, choice.position),
+      size: garment.sizes().get(choice.position),
+      evidence: choice.evidence,
+      chart_size: garment.sizes().get(charted),
+      similar_size: garment.sizes().get(similar?.position else -1),
+      guides: similar?.guides,
+      buyers,
+      cut_short,
+    }
+  }
+
+  prove if is_ready {
+    answer.text() == charted_text + similar_text(garment, similar) + last_fields(buyers, cut_short)
+  }
+
   put_last_fields(edit out, at, buyers, cut_short)
 }
 
@@ -612,6 +678,7 @@ inline fn put_size(
   garment: Garment,
   position: Int,
 ) -> Int {
+  proved require 0 <= start <= out.size
   claim has_put(
     old out,
     out,
@@ -627,6 +694,7 @@ inline fn put_size(
 }
 
 inline fn put_similar(edit out: [u8], start: Int, garment: Garment, similar: Similar?) -> Int {
+  proved require 0 <= start <= out.size
   claim has_put(old out, out, start, result, similar_text(garment, similar))
 
   found = similar else return put(edit out, start, `"`)

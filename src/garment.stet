@@ -146,7 +146,7 @@ pub inline fn Garment.measure(self, row: Int) -> Int {
 }
 
 pub inline fn Garment.has_measure(self, number: Int) -> Bool {
-  claim result == @measures(number)
+  claim result == @has_row_for(number)
 
   for row in 0..Int(@measure_count) {
     if @measure(row) == number { return true }
@@ -174,7 +174,7 @@ pub spec fn Garment.measure_at(self, row: Int) -> Int {
   measure_in(@cells, row * (6 + 2 * @size_count))
 }
 
-pub spec fn Garment.measures(self, number: Int) -> Bool {
+pub spec fn Garment.has_row_for(self, number: Int) -> Bool {
   any row in 0..Int(@measure_count) { @measure_at(row) == number }
 }
 
@@ -381,10 +381,23 @@ pub inline fn Garment.is_sold_out(self, position: Int) -> Bool {
   @cells.load_le16(@slot(position)) & sold_out_bit != 0
 }
 
+// They have the same sizes, measurements, ranges, group and verdicts.
+pub spec fn Garment.fits_like(self, other: Garment) -> Bool {
+  @sizes() == other.sizes()
+    and (@size_count, @measure_count, @slot_size)
+      == (other.size_count, other.measure_count, other.slot_size)
+    and (@group, @counts, @edition) == (other.group, other.counts, other.edition)
+    and @cells.size == other.cells.size
+    and every at, cell in @cells {
+      @slots_at <= at < @slots_at + @size_count * @slot_size or cell == other.cells[at]
+    }
+}
+
 pub fn Garment.set_stock(edit self, position: Int, is_sold_out: Bool) {
   require 0 <= position < @size_count
   claim @stock() == (old self).stock().with_item_at(position, is_sold_out)
   claim @sizes() == (old self).sizes() and @counts == old @counts and @edition == old @edition
+  claim @fits_like(old self)
   claim every body: List<u16> { @charted(body) == (old self).charted(body) } by {
     rows_decide_the_position(self, old self, body, body)
   }

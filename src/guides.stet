@@ -14,8 +14,16 @@ pub type Guide = List<Length>
 // Where the worn measurements put the shopper, and how many guides gave any that the chart has.
 pub data Similar { position: i16, guides: u8 }
 
+pub spec fn Kept.is_grouped(self, catalog: Catalog) -> Bool {
+  @garment < catalog.names.all.size and catalog.garments.get(@garment)?.group is not none
+}
+
 // The sizes that were kept of a group's garments and are on their charts, oldest first.
 pub spec fn kept_in(catalog: Catalog, history: [Bought], group: u32) -> [Kept] {
+  claim every it in result {
+    it.is_grouped(catalog) and catalog.garments[it.garment].group == group
+  }
+
   last = history.last() else return []
   before = kept_in(catalog, history[..history.size - 1], group)
   number = catalog.names.all.find(last.garment) else return before
@@ -33,9 +41,18 @@ pub spec fn Kept.still_fits(self, catalog: Catalog, history: [Bought]) -> Bool {
   not own.has_unknown_return and own.low <= @position <= own.high
 }
 
+pub spec fn fitting(kept: [Kept], catalog: Catalog, history: [Bought]) -> [Kept] {
+  kept.filter(it => it.still_fits(catalog, history))
+}
+
 // The last size of each of the last eight garments, latest first.
 pub spec fn latest(kept: [Kept]) -> [Kept] {
-  claim result.size <= 8
+  claim result.size <= 8 and every it in result { kept.has(it) }
+  claim every j in 0..result.size {
+    every i in 0..j { result[i].garment != result[j].garment }
+  }
+
+  claim result.size == 8 or every it in kept { result.any(guide => guide.garment == it.garment) }
 
   first = kept.first() else return []
   later = latest(kept[1..])
@@ -47,7 +64,7 @@ pub spec fn latest(kept: [Kept]) -> [Kept] {
 }
 
 pub spec fn chosen(catalog: Catalog, history: [Bought], group: u32) -> [Kept] {
-  latest(kept_in(catalog, history, group).filter(it => it.still_fits(catalog, history)))
+  latest(fitting(kept_in(catalog, history, group), catalog, history))
 }
 
 pub spec fn given_by(garment: Garment, kept: Int, ballot: Ballot, body: [u16]) -> [Length] {
@@ -95,7 +112,7 @@ pub spec fn worn_body(given: [[Length]], body: [u16]) -> [u16] {
 }
 
 pub spec fn similar_from(garment: Garment, given: [[Length]], body: [u16]) -> Similar? {
-  count = given.count(guide => guide.any(length => garment.measures(length.measure)))
+  count = given.count(guide => guide.any(length => garment.has_row_for(length.measure)))
   if count == 0 { return none }
   Similar { position: i16(try garment.charted(worn_body(given, body))), guides: try u8.of(count) }
 }

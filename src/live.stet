@@ -6,6 +6,7 @@ import ./names { Hasher }
 import ./output { Output }
 import ./requests { Batch, Lines }
 import ./shop { Shop }
+import ./wardrobe { Wardrobe }
 
 // Only the journal may call anything but `answer`, as main.stet claims.
 pub locked port Live = LiveShop { begin, answer, add_to_draft, apply_some, dump_some }
@@ -42,6 +43,10 @@ fn LiveShop.answer(
   claim before adviser.put_items(counts_buyers: counts_buyers) {
     not counts_buyers or (last Clock.monotonic returned now and now < stop_at)
   }
+
+  // The same goes for each step of finding guides.
+  claim before Wardrobe.read_some(_) { last Clock.monotonic returned now and now < stop_at }
+  claim before Wardrobe.similar(_) { last Clock.monotonic returned now and now < stop_at }
 
   worker.answer(@shop, lines, batch, edit out, () => Clock.monotonic() < stop_at)
 }

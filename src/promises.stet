@@ -1,11 +1,14 @@
-// Rules 1 to 5 of NOTES.md, proved of the reply that answers.stet defines and the server writes.
+// Rules 1 to 5 and 9 to 11 of NOTES.md, proved of the reply that answers.stet defines and the
+// server writes.
 part proofs/promises
 
 import ./advice { Status }
 import ./answers { Answer, Bought, Facts, Own, Question, distinct_names, last_between, own_of }
 import ./buyers { Tally }
+import ./catalog { Catalog }
 import ./garment { Garment }
-import ./guides { Similar }
+import ./guides { Kept, Length, Similar }
+import ./votes { Ballot }
 
 // A chart is refused as it's read unless this holds.
 pub spec fn names_each_size_once(sizes: [[u8]]) -> Bool {
@@ -26,8 +29,8 @@ pub spec fn is_ruled_out(history: [Bought], name: [u8], sizes: [[u8]], position:
   any bought in history { rules_out(bought, name, sizes, position) }
 }
 
-// Rule 1. No size is named that the shopper returned as too small for this garment, or a smaller
-// one, whatever the time. The same goes for too large.
+// Rules 1 and 10. No size is named that the shopper returned as too small for this garment, or a
+// smaller one, whatever the time. The same goes for too large.
 pub proof fn returns_are_respected(question: Question, name: [u8], has_time: Bool, bought: Bought) {
   require question.history.has(bought) and bought.garment == name
   claim if question.catalog.garment(name) is some(garment)
@@ -54,18 +57,73 @@ pub spec fn about_fit(history: [Bought], name: [u8]) -> [Bought] {
   history.filter(bought => bought.garment == name and bought.outcome is not :other_return)
 }
 
-// A garment's answer is the same without the shopper's purchases of other garments, and without
-// their returns for other reasons.
+// Rule 11. Unless an answer has `guides`, it's the same without the shopper's purchases of other
+// garments, and without their returns for other reasons. Only a grouped garment's can have them.
 pub proof fn only_its_own_fit_counts(question: Question, name: [u8], has_time: Bool) {
+  spec answer = question.answer(name, has_time)
   spec narrowed = Question { ..question, history: about_fit(question.history, name) }
-  claim narrowed.answer(name, has_time) == question.answer(name, has_time)
+  claim answer.guides is not none or narrowed.answer(name, has_time) == answer
+  claim answer.guides is none or question.catalog.garment(name)?.group is not none
 
   if question.catalog.garment(name) is some(garment) {
     own_is_about_fit(name, garment.sizes(), question.history)
+    none_guides_itself(narrowed, name, garment)
   }
 }
 
-// Rule 2. Returns for other reasons, wherever they come in the history, change no byte of a reply.
+// Rule 9. Purchases of another garment only change an answer if the two are in one group, and the
+// shopper kept a size of the other.
+pub proof fn only_kept_garments_of_its_group_count(
+  question: Question,
+  name: [u8],
+  other: [u8],
+  has_time: Bool,
+) {
+  require other != name
+
+  spec group = question.catalog.garment(name)?.group
+  spec rest = Question { ..question, history: without(question.history, other) }
+  claim rest.answer(name, has_time) == question.answer(name, has_time)
+    or (group is not none
+      and question.catalog.garment(other)?.group == group
+      and has_kept(question.history, other))
+
+  if question.catalog.garment(name) is some(garment) {
+    own_ignores_another(name, garment.sizes(), question.history, other)
+    if group is some(number)
+        and (question.catalog.garment(other)?.group != group
+          or not has_kept(question.history, other)) {
+      guides_ignore_another(question.catalog, question.history, number, other)
+    }
+  }
+}
+
+pub spec fn without(history: [Bought], name: [u8]) -> [Bought] {
+  history.filter(bought => bought.garment != name)
+}
+
+pub spec fn has_kept(history: [Bought], name: [u8]) -> Bool {
+  any bought in history { bought.garment == name and bought.outcome is :kept }
+}
+
+// Each guide is in the group, and its own answer rests on a kept size.
+pub proof fn a_guide_rests_on_a_kept_size(question: Question, group: u32, guide: Kept) {
+  require guides.chosen(question.catalog, question.history, group).has(guide)
+  claim question.catalog.names.all.get(guide.garment) is some(name)
+    and question.catalog.garment(name)?.group == group
+    and question.answer(name, true).evidence == :kept
+
+  kept_sizes_are_own(question.catalog, question.history, group)
+  prove guides.kept_in(question.catalog, question.history, group).has(guide)
+    and guide.still_fits(question.catalog, question.history)
+  spec garment = question.catalog.garments[guide.garment]
+  spec own = own_of(question.catalog.names.all[guide.garment], garment.sizes(), question.history)
+  prove own.kept.has(guide.position)
+  prove question.facts(garment).answer(own, true).evidence == :kept
+}
+
+// Rules 2 and 10. Returns for other reasons, wherever they come in the history, change no byte of a
+// reply.
 pub proof fn other_returns_are_ignored(
   question: Question,
   history: [Bought],
@@ -106,6 +164,24 @@ pub proof fn nothing_is_substituted(facts: Facts, sold_out: [Bool], own: Own, ha
     == answer
 }
 
+// Rule 10. Nor does a garment's stock change what it gives as a guide, or what guides give it.
+// `Garment.set_stock` claims that the garment fits as it did.
+pub proof fn guides_ignore_stock(
+  a: Garment,
+  b: Garment,
+  kept: Int,
+  ballot: Ballot,
+  given: [[Length]],
+  body: [u16],
+) {
+  require a.fits_like(b) and 0 <= kept < a.size_count
+  claim guides.given_by(a, kept, ballot, body) == guides.given_by(b, kept, ballot, body)
+  claim guides.similar_from(a, given, body) == guides.similar_from(b, given, body)
+
+  a.is_charted_like(b, body)
+  a.is_charted_like(b, guides.worn_body(given, body))
+}
+
 // Rule 4. The reply has one item for each garment on the page, and no other.
 pub proof fn every_garment_is_answered(page: [[u8]]) {
   claim every name in page { distinct_names(page).count_of(name) == 1 }
@@ -116,15 +192,24 @@ spec fn similar_used(question: Question, garment: Garment, answer: Answer) -> Si
   if answer.guides is none { none } else { guides.similar_for(question, garment) }
 }
 
+// The chart's position, or the similar one if that took its place.
+spec fn basis_of(question: Question, garment: Garment, answer: Answer) -> Int? {
+  if similar_used(question, garment, answer) is some(it) {
+    Int(it.position)
+  } else {
+    garment.charted(question.body)
+  }
+}
+
 // Rule 4. An answer only goes without a size for the reason that its status gives. So a shopper
-// who's on the chart, and hasn't returned the garment, gets one unless buyers move them off its
-// end.
+// who's on the chart, and hasn't returned the garment, gets one unless guides or buyers move them
+// off its end.
 pub proof fn a_size_is_named_if_one_fits(question: Question, name: [u8], has_time: Bool) {
   spec answer = question.answer(name, has_time)
   claim (answer.status is :unknown_garment) == (question.catalog.garment(name) is none)
   claim if question.catalog.garment(name) is some(garment) {
     sizes = garment.sizes()
-    charted = garment.charted(question.body)
+    charted = basis_of(question, garment, answer)
     match answer.status {
       :unknown_returned_size => any bought in question.history {
         bought.garment == name
@@ -133,12 +218,12 @@ pub proof fn a_size_is_named_if_one_fits(question: Question, name: [u8], has_tim
       }
       :needs_measurements => charted is none
       :no_size_fits => match answer.evidence {
-        some(:chart) => charted is some(position) and not (0 <= position < sizes.size)
+        some(:chart | :similar) => charted is some(position) and not (0 <= position < sizes.size)
         some(:buyers) => charted == 0 or charted == sizes.size - 1
         some(:returned) => every position in 0..sizes.size {
           is_ruled_out(question.history, name, sizes, position)
         }
-        some(:kept | :similar) | none => false
+        some(:kept) | none => false
       }
       :suggested | :sold_out | :unknown_garment => true
     }
@@ -150,12 +235,13 @@ pub proof fn a_size_is_named_if_one_fits(question: Question, name: [u8], has_tim
   }
 }
 
-// Rule 4. Unless an item says that it's cut short, it's the answer that more time would give.
+// Rules 4 and 11. Unless an item says that it's cut short, it's the answer that more time would
+// give.
 pub proof fn a_hurried_answer_says_so(question: Question, name: [u8]) {
   spec hurried = question.answer(name, false)
   claim not question.answer(name, true).cut_short
   claim hurried.cut_short or hurried == question.answer(name, true)
-  claim hurried.buyers is none
+  claim hurried.buyers is none and hurried.guides is none and hurried.similar_size is none
 }
 
 // More than half of at least five buyers would go this many sizes up.
@@ -171,26 +257,31 @@ pub spec fn agrees_on(tally: Tally, shift: Int) -> Bool {
   total >= 5 and 2 * agreeing > total
 }
 
-// Rule 5. `chart` is the chart's size, with no majority in the counts. `buyers` is that size moved
-// as the majority in the counts says.
+// Rule 5. `chart` is the chart's size, with no majority in the counts, and `similar` is likewise
+// the guides' size. `buyers` is one of those moved as the majority in the counts says.
 pub proof fn the_shops_evidence_is_as_named(question: Question, name: [u8], has_time: Bool) {
   spec answer = question.answer(name, has_time)
   claim answer.evidence is not none or answer.size is none
   claim if question.catalog.garment(name) is some(garment) and answer.evidence is some(evidence) {
     sizes = garment.sizes()
-    charted = garment.charted(question.body) else -1
-    answer.chart_size == sizes.get(charted)
+    charted = basis_of(question, garment, answer) else -1
+    answer.chart_size == sizes.get(garment.charted(question.body) else -1)
+      and answer.similar_size == (if answer.guides is none { none } else { sizes.get(charted) })
+      and (answer.guides is none
+        or answer.buyers
+          == if answer.similar_size is none { none } else { question.facts(garment).tally })
       and (answer.buyers is none or answer.buyers == question.facts(garment).tally)
       and match evidence {
-        :chart => answer.size == answer.chart_size and every shift in -1..2 {
-          not (answer.buyers is some(tally) and agrees_on(tally, shift))
-        }
-        :buyers => answer.chart_size is not none
+        :chart | :similar => answer.size == sizes.get(charted)
+          and (evidence is :chart) == (answer.guides is none)
+          and every shift in -1..2 {
+            not (answer.buyers is some(tally) and agrees_on(tally, shift))
+          }
+        :buyers => sizes.get(charted) is not none
           and answer.buyers is some(tally)
           and any shift in -1..2 {
             agrees_on(tally, shift) and answer.size == sizes.get(charted + shift)
           }
-        :similar => false
         :kept | :returned => true
       }
   }

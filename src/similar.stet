@@ -7,6 +7,8 @@ import ./state { Garment, Groups, State }
 
 // Returns none if the garment's chart has none of the worn measurements.
 pub fn find(state: State, groups: Groups, shopper: Shopper, name: Name) -> Similar? {
+  claim if state.garment(name) is some(garment) { advice.is_position_on(garment.chart, result) }
+
   garment = try state.garment(name)
   guides = guides_for(state, groups, shopper, name)
     .filter(given => given.any((measure, _) => garment.chart.fits_mm.has(measure)))

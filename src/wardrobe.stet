@@ -3,8 +3,11 @@
 //
 // A long history takes longer to read than is left for a reply, so the work comes in short steps,
 // and the caller looks at the time between them.
+part proofs/wardrobe
+
 import ./advice { max_guides }
-import ./answers { others_on }
+import ./adviser { history_of }
+import ./answers { Bought, Question, others_on }
 import ./catalog { Catalog }
 import ./garment { Garment }
 import ./guides { Guide, Kept, Length, Similar }
@@ -26,15 +29,46 @@ pub type Wardrobe {
 
 pub inline fn Wardrobe.new() -> Wardrobe { Wardrobe {} }
 
-pub fn Wardrobe.read_some(edit self, catalog: Catalog, text: [u8], history: [Purchase]) {
+pub fn Wardrobe.read_some(
+  edit self,
+  catalog: Catalog,
+  text: [u8],
+  history: [Purchase],
+  question: ProofOnly<Question>,
+) {
+  proved require @is_for(question) and identical(catalog, question.catalog)
+  proved require history_of(text, history) == question.history
+  claim @is_for(question)
+
   end = min(@read_count + purchases_per_step, history.size)
   while @read_count < end {
-    @note(catalog, text, history[@read_count])
+    invariant @read_count <= history.size
+    invariant has_kept(@kept, catalog, question.history[..@read_count])
+    invariant has_limits(@limits, catalog, question.history[..@read_count])
+
+    @note(catalog, text, history[@read_count], proof_only(question.history[..@read_count + 1]))
     @read_count += 1
   }
 }
 
-inline fn Wardrobe.note(edit self, catalog: Catalog, text: [u8], purchase: Purchase) {
+inline fn Wardrobe.note(
+  edit self,
+  catalog: Catalog,
+  text: [u8],
+  purchase: Purchase,
+  so_far: ProofOnly<List<Bought>>,
+) {
+  proved require so_far.last() == Bought {
+    garment: purchase.garment.within(text),
+    size: purchase.size.within(text),
+    outcome: purchase.outcome,
+  }
+
+  proved require has_kept(@kept, catalog, so_far[..so_far.size - 1])
+  proved require has_limits(@limits, catalog, so_far[..so_far.size - 1])
+  claim has_kept(@kept, catalog, so_far)
+  claim has_limits(@limits, catalog, so_far)
+
   number = catalog.names.find(text, purchase.garment) else return
   garment = catalog.garments[number]
   group = garment.group else return
@@ -57,22 +91,42 @@ pub fn Wardrobe.similar(
   ballot: Ballot,
   body: [u16],
   edit worn: List<u16>,
+  question: ProofOnly<Question>,
 ) -> Similar? {
+  proved require @is_for(question) and @read_count >= question.history.size
+  proved require identical(garments, question.catalog.garments)
+    and identical(ballot, question.ballot)
+    and body == question.body
+  claim result == guides.similar_for(question, garment)
+  claim @is_for(question)
+
+  prove question.history[..@read_count] == question.history
   group = try garment.group
   kept = try @kept.get(group)
   if not @guides.has(group) {
-    @guides[group] = latest_kept(kept, @limits)
-      .map(it => guide_from(garments[it.garment], it.position, ballot, body))
+    latest = latest_kept(kept, @limits, question)
+    @guides[group] = guides_from(garments, latest, ballot, body)
   }
 
   worn.grow_to(body.size, 0)
-  compare(garment, @guides[group], body, edit worn)
+  compare(garment, @guides[group], body, edit worn[..body.size])
 }
 
 // A return rules a size out even if it came after that was kept.
-fn latest_kept(kept: [Kept], limits: Map<Int, Limits>) -> List<Kept> {
+fn latest_kept(
+  kept: [Kept],
+  limits: Map<Int, Limits>,
+  question: ProofOnly<Question>,
+) -> List<Kept> {
+  proved require has_limits(limits, question.catalog, question.history)
+  proved require every it in kept { it.is_grouped(question.catalog) }
+  claim result == guides.latest(guides.fitting(kept, question.catalog, question.history))
+
   var latest = List<Kept>()
-  for it in reverse kept {
+  for at, it in reverse kept {
+    invariant latest
+      == guides.latest(guides.fitting(kept[at..], question.catalog, question.history))
+
     if latest.size == max_guides or latest.any(later => later.garment == it.garment) { continue }
     own = limits[it.garment]
     if not own.has_unknown_return and own.low <= it.position <= own.high { latest.push(it) }
@@ -81,7 +135,15 @@ fn latest_kept(kept: [Kept], limits: Map<Int, Limits>) -> List<Kept> {
   latest
 }
 
+fn guides_from(garments: [Garment], kept: [Kept], ballot: Ballot, body: [u16]) -> List<Guide> {
+  claim result == guides.given_by_each(garments, kept, ballot, body)
+
+  kept.map(it => guide_from(garments[it.garment], it.position, ballot, body))
+}
+
 simd fn guide_from(garment: Garment, kept: Int, ballot: Ballot, body: [u16]) -> Guide {
+  claim result == guides.given_by(garment, kept, ballot, body)
+
   shift = others_on(garment, ballot)?.majority()?.shift else 0
   position = if 0 <= kept - shift < garment.size_count { kept - shift } else { kept }
   is_chart_size = garment.position_for(body) == position
@@ -94,20 +156,32 @@ simd fn guide_from(garment: Garment, kept: Int, ballot: Ballot, body: [u16]) -> 
 
 // Only the chart's own measurements are set in `worn`, since no others are read.
 simd fn compare(garment: Garment, given: [Guide], body: [u16], edit worn: [u16]) -> Similar? {
+  proved require worn.size == body.size
+  claim result == guides.similar_from(garment, given, body)
+
   count = given.count(guide => guide.any(length => garment.has_measure(length.measure)))
   if count == 0 { return none }
 
+  spec whole = guides.worn_body(given, body)
   for row in 0..Int(garment.measure_count) {
+    invariant garment.reads_alike(worn, whole, row)
+
     measure = garment.measure(row)
     worn[measure] = mean_of(given, measure) else body[measure]
   }
 
+  proof garment.only_its_measures_count(worn, whole)
   Similar { position: i16(try garment.position_for(worn)), guides: u8(count) }
 }
 
 inline fn mean_of(given: [Guide], measure: Int) -> u16? {
+  claim result == guides.worn_length(given, measure)
+
   var total = 0, count = 0
-  for guide in given {
+  for done, guide in given {
+    invariant total == given[..done].sum(it => Int(guides.length_in(it, measure) else 0))
+    invariant count == given[..done].count(it => guides.length_in(it, measure) is not none)
+
     length = guide.first_where(it => it.measure == measure) else continue
     total += length.mm
     count += 1

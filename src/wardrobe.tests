@@ -21,15 +21,16 @@ test "a wardrobe finds what the plain version does" (_seed: u8) {
     id = batch.shopper.id else panic("a regular has an id")
     ballot = shop.votes.ballot(lines.text, id, shop.catalog.names.hasher.hash(lines.text, id))
     figure.measure(shop.catalog, lines.text, lines.measurements)
+    question: ProofOnly<Question> = proof_only(adviser.question_of(shop, lines, batch.shopper))
     while wardrobe.read_count < lines.purchases.size {
-      wardrobe.read_some(shop.catalog, lines.text, lines.purchases)
+      wardrobe.read_some(shop.catalog, lines.text, lines.purchases, question)
     }
 
     for i, item in page.answer(pair.plain, pair.groups, asked, () => false) {
       if item.evidence == :kept { continue }
       number = shop.catalog.names.find(lines.text, lines.garments[i]) else panic("it has a chart")
       garments = shop.catalog.garments[..]
-      found = wardrobe.similar(garments, garments[number], ballot, figure.mm, edit worn)
+      found = wardrobe.similar(garments, garments[number], ballot, figure.mm, edit worn, question)
       expect found.map(it => advice.Similar { position: it.position, guides: it.guides })
         == similar.find(pair.plain, pair.groups, asked.shopper, item.garment)
     }

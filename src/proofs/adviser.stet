@@ -130,14 +130,26 @@ spec fn Item.is_ready_for(self, text: [u8], question: Question) -> Bool {
   @is_ready(text, question.catalog, question.body, question.history)
 }
 
-spec fn facts_for(item: Item, garment: Garment, ballot: Ballot) -> answers.Facts {
+// It also has what's only needed if there's time.
+spec fn Item.has_similar(self, question: Question) -> Bool {
+  number = @number else return true
+  garment = question.catalog.garments.get(number) else return true
+  not @needs_guides(garment) or @similar == guides.similar_for(question, garment)
+}
+
+spec fn facts_for(
+  item: Item,
+  garment: Garment,
+  ballot: Ballot,
+  similar: Similar?,
+) -> answers.Facts {
   answers.Facts {
     sizes: garment.sizes(),
     sold_out: garment.stock(),
     charted: item.position(),
     tally: others_on(garment, ballot),
     is_grouped: garment.group is not none,
-    similar: item.similar,
+    similar,
   }
 }
 

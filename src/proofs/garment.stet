@@ -39,6 +39,31 @@ pub proof fn same_body_has_same_size(garment: Garment, a: [u16], b: [u16]) {
   rows_decide_the_position(garment, garment, a, b)
 }
 
+pub proof fn Garment.is_charted_like(self, other: Garment, body: [u16]) {
+  require @fits_like(other)
+  claim @charted(body) == other.charted(body)
+  claim every row in 0..Int(@measure_count) { @measure_at(row) == other.measure_at(row) }
+  claim every row in 0..Int(@measure_count) {
+    every position in 0..Int(@size_count) {
+      @middle_at(row, position) == other.middle_at(row, position)
+    }
+  }
+
+  rows_decide_the_position(self, other, body, body)
+}
+
+// The two bodies agree in the measurements of the first `count` rows.
+pub spec fn Garment.reads_alike(self, a: [u16], b: [u16], count: Int) -> Bool {
+  every row in 0..count { @length_for(a, row) == @length_for(b, row) }
+}
+
+pub proof fn Garment.only_its_measures_count(self, a: [u16], b: [u16]) {
+  require @reads_alike(a, b, @measure_count)
+  claim @charted(a) == @charted(b)
+
+  prove every bound in 0..@size_count + 1 { @is_above(a, bound) == @is_above(b, bound) }
+}
+
 spec fn words_match(in_slot: u64, in_text: u64, size: u32) -> Bool {
   mask = u64.max_value() >> (48 - 8 * min(Int(size), 6))
   in_slot & mask & ~u64(sold_out_bit) == ((in_text <<% 16) | u64(size)) & mask

@@ -43,6 +43,106 @@ proof fn own_ignores_other_returns(name: [u8], sizes: [[u8]], history: [Bought])
     == own_of(name, sizes, history)
 }
 
+proof fn own_ignores_another(name: [u8], sizes: [[u8]], history: [Bought], other: [u8]) {
+  claim other == name
+    or own_of(name, sizes, without(history, other)) == own_of(name, sizes, history)
+}
+
+proof fn kept_sizes_are_own(catalog: Catalog, history: [Bought], group: u32) {
+  claim every it in guides.kept_in(catalog, history, group) {
+    name = catalog.names.all[it.garment]
+    has_kept(history, name)
+      and own_of(name, catalog.garments[it.garment].sizes(), history).kept.has(it.position)
+  }
+
+  if not history.is_empty() {
+    kept_sizes_are_own(catalog, history[..history.size - 1], group)
+  }
+}
+
+proof fn none_guides_itself(question: Question, name: [u8], garment: Garment) {
+  require identical(question.catalog.garment(name), garment)
+  require every bought in question.history { bought.garment == name }
+
+  spec own = own_of(name, garment.sizes(), question.history)
+  claim guides.similar_for(question, garment) is none
+    or last_between(own.kept, own.low, own.high) is not none
+
+  if garment.group is some(group) and last_between(own.kept, own.low, own.high) is none {
+    kept_sizes_are_own(question.catalog, question.history, group)
+    prove every it in guides.kept_in(question.catalog, question.history, group) {
+      not it.still_fits(question.catalog, question.history)
+    }
+
+    prove guides.chosen(question.catalog, question.history, group).is_empty()
+  }
+}
+
+proof fn kept_ignores_other_returns(catalog: Catalog, history: [Bought], group: u32) {
+  claim guides.kept_in(
+    catalog,
+    history.filter(bought => bought.outcome is not :other_return),
+    group,
+  ) == guides.kept_in(catalog, history, group)
+}
+
+proof fn same_sizes_fit(kept: [Kept], catalog: Catalog, a: [Bought], b: [Bought]) {
+  require every it in kept { it.still_fits(catalog, a) == it.still_fits(catalog, b) }
+  claim guides.fitting(kept, catalog, a) == guides.fitting(kept, catalog, b)
+
+  if not kept.is_empty() { same_sizes_fit(kept[..kept.size - 1], catalog, a, b) }
+}
+
+proof fn guides_ignore_other_returns(catalog: Catalog, history: [Bought], group: u32) {
+  spec rest = history.filter(bought => bought.outcome is not :other_return)
+  claim guides.chosen(catalog, rest, group) == guides.chosen(catalog, history, group)
+
+  kept_ignores_other_returns(catalog, history, group)
+  prove every it in guides.kept_in(catalog, history, group) {
+    it.still_fits(catalog, rest) == it.still_fits(catalog, history)
+  } by {
+    own_ignores_other_returns(
+      catalog.names.all[it.garment],
+      catalog.garments[it.garment].sizes(),
+      history,
+    )
+  }
+
+  same_sizes_fit(guides.kept_in(catalog, history, group), catalog, rest, history)
+}
+
+proof fn kept_ignores_another(catalog: Catalog, history: [Bought], group: u32, other: [u8]) {
+  require catalog.garment(other)?.group != group or not has_kept(history, other)
+  claim guides.kept_in(catalog, without(history, other), group)
+    == guides.kept_in(catalog, history, group)
+
+  if not history.is_empty() {
+    kept_ignores_another(catalog, history[..history.size - 1], group, other)
+  }
+}
+
+proof fn guides_ignore_another(catalog: Catalog, history: [Bought], group: u32, other: [u8]) {
+  require catalog.garment(other)?.group != group or not has_kept(history, other)
+
+  spec rest = without(history, other)
+  claim guides.chosen(catalog, rest, group) == guides.chosen(catalog, history, group)
+
+  kept_ignores_another(catalog, history, group, other)
+  kept_sizes_are_own(catalog, history, group)
+  prove every it in guides.kept_in(catalog, history, group) {
+    it.still_fits(catalog, rest) == it.still_fits(catalog, history)
+  } by {
+    own_ignores_another(
+      catalog.names.all[it.garment],
+      catalog.garments[it.garment].sizes(),
+      history,
+      other,
+    )
+  }
+
+  same_sizes_fit(guides.kept_in(catalog, history, group), catalog, rest, history)
+}
+
 proof fn items_ignore_other_returns(
   question: Question,
   history: [Bought],
@@ -62,6 +162,10 @@ proof fn items_ignore_other_returns(
       // Both histories come to the same as the one without the other returns.
       own_ignores_other_returns(name, garment.sizes(), question.history)
       own_ignores_other_returns(name, garment.sizes(), history)
+      if garment.group is some(group) {
+        guides_ignore_other_returns(question.catalog, question.history, group)
+        guides_ignore_other_returns(question.catalog, history, group)
+      }
     }
   }
 }
