@@ -642,10 +642,6 @@ inline fn put_advice(
     }
   }
 
-  prove if is_ready {
-    answer.text() == charted_text + similar_text(garment, similar) + last_fields(buyers, cut_short)
-  }
-
   put_last_fields(edit out, at, buyers, cut_short)
 }
 

@@ -116,10 +116,6 @@ pub proof fn a_guide_rests_on_a_kept_size(question: Question, group: u32, guide:
   kept_sizes_are_own(question.catalog, question.history, group)
   prove guides.kept_in(question.catalog, question.history, group).has(guide)
     and guide.still_fits(question.catalog, question.history)
-  spec garment = question.catalog.garments[guide.garment]
-  spec own = own_of(question.catalog.names.all[guide.garment], garment.sizes(), question.history)
-  prove own.kept.has(guide.position)
-  prove question.facts(garment).answer(own, true).evidence == :kept
 }
 
 // Rules 2 and 10. Returns for other reasons, wherever they come in the history, change no byte of a

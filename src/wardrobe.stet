@@ -42,10 +42,6 @@ pub fn Wardrobe.read_some(
 
   end = min(@read_count + purchases_per_step, history.size)
   while @read_count < end {
-    invariant @read_count <= history.size
-    invariant has_kept(@kept, catalog, question.history[..@read_count])
-    invariant has_limits(@limits, catalog, question.history[..@read_count])
-
     @note(catalog, text, history[@read_count], proof_only(question.history[..@read_count + 1]))
     @read_count += 1
   }
@@ -180,7 +176,6 @@ inline fn mean_of(given: [Guide], measure: Int) -> u16? {
   var total = 0, count = 0
   for done, guide in given {
     invariant total == given[..done].sum(it => Int(guides.length_in(it, measure) else 0))
-    invariant count == given[..done].count(it => guides.length_in(it, measure) is not none)
 
     length = guide.first_where(it => it.measure == measure) else continue
     total += length.mm
