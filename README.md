@@ -1,8 +1,9 @@
 # Size Advice by Deadline
 
 A TCP server that suggests a size for every garment on a page. It compares the shopper with each
-size chart first, and then, while the page's deadline allows, adjusts for garments that other buyers
-found small or large. Each answer says what evidence it rests on.
+size chart first, and then, while the page's deadline allows, learns from similar garments that the
+shopper kept, and adjusts for those that other buyers found small or large. Each answer says what
+evidence it rests on.
 
 ## Running it
 
@@ -10,8 +11,8 @@ found small or large. Each answer says what evidence it rests on.
     TOKENS=shop:0123456789abcdef0123456789abcdef DATA=data tmp/main --listen 127.0.0.1:9000
 
 `TOKENS` has comma-separated `name:token` pairs for those who may make changes, so use random ones of
-your own. `DATA` is the folder for charts, stock and buyers' verdicts. There's no TLS, and anyone who
-can connect can ask for advice, so listen on a private network.
+your own. `DATA` is the folder for charts, stock, groups and buyers' verdicts. There's no TLS, and anyone
+who can connect can ask for advice, so listen on a private network.
 
 A connection may take about 4 MB, and connections get half of the memory, which is `STET_MEMORY` or else
 the container's or the machine's. So 1 GB has room for 128 of them.
@@ -19,7 +20,7 @@ the container's or the machine's. So 1 GB has room for 128 of them.
 The data is a journal, in the files `shop.*`. If the folder has an earlier release's `state.*` files
 instead, the first start copies what's in them, and marks them so that the earlier release won't start
 on them again. After that they're unused, and you can delete them. To be able to go back, copy the
-folder before you upgrade.
+folder before you upgrade. A release from before groups can't start on a journal that has one, either.
 
 In bash, add a shirt and say that its L is sold out:
 
@@ -68,6 +69,7 @@ A connection carries either batches or, after `sign_in`, changes, so a batch nev
 | `sign_in` | `token` | `ok` |
 | `set_chart` | `garment`, and a `chart` with up to 128 `sizes`, smallest first. Its `fits_mm` has up to 16 measurements, each with a `[least, most]` for every size | `ok` |
 | `set_stock` | `garment`, `size`, `sold_out` | `ok` |
+| `set_group` | `garment`, and the name of its `group`. `null`, or leaving that out, means none | `ok` |
 | `report` | `buyer`, `body_mm`, `purchase` | `recorded`, with a `verdict` if it gave one |
 
 A purchase has a `garment`, a `size` and an `outcome`: `kept`, `too_small`, `too_large` or
@@ -84,7 +86,7 @@ unless the server is too full to take it.
 | `suggested` | `size` is the advice |
 | `sold_out` | `size` is the advice, but it's sold out |
 | `no_size_fits` | The evidence points to no size on the chart |
-| `needs_measurements` | The shopper has none of the chart's measurements, and no kept size to go by |
+| `needs_measurements` | The shopper has none of the chart's measurements, and no kept size or guide to go by |
 | `unknown_returned_size` | A size that didn't fit isn't on the chart, so no size is known to be safe |
 | `unknown_garment` | The garment has no chart |
 
@@ -94,7 +96,7 @@ An item's `evidence` names the last of these that applied.
 
 1. **`chart`:** the smallest size with room for every measurement that both the chart and the shopper
    have. It's also given as `chart_size`. A body above the largest size, or below the smallest in every
-   measurement, gets none.
+   measurement, gets none. For a grouped garment, **`similar`** may take its place (see below).
 2. **`buyers`:** if at least five other buyers gave a verdict, and more than half agree, the chart's size
    moves one up for `small`, one down for `large`, or is confirmed. The item's `buyers` has the counts.
 3. **`returned`:** a size that the shopper returned as too small rules out itself and all smaller ones,
@@ -105,11 +107,38 @@ A verdict compares what a buyer bought with the size that the chart gives them. 
 kept a larger size, or found that size or a larger one too small. `large` is the reverse, and
 `true_to_size` means that they kept the chart's size. Only each buyer's latest verdict counts.
 
+### Similar garments
+
+The seller puts garments that are alike in a group. A garment starts with none, and keeps its group
+when it gets a new chart. These rules apply to a grouped garment, unless the shopper has a kept size of it
+(step 4) or it's `unknown_returned_size`.
+
+1. Its **guides** are the other garments in its group, on the page or not, for which this shopper's answer
+   would rest on `kept`. At most eight are used: those whose size was kept latest in the history.
+2. A guide's kept size moves one down if its buyers say `small`, or one up for `large`, stopping at the
+   chart's ends. The majority is as in step 2.
+3. For each measurement on its chart, a guide gives the middle of that size's range, rounded down. But if
+   that size is the shopper's `chart_size` for the guide, it gives their own measurement, where they have one.
+4. Each **worn measurement** is the mean, rounded down, over the guides that give it.
+5. If the garment's chart has any of the worn measurements, step 1 goes by them, with the shopper's own
+   for the rest. The result takes the place of the chart's size, even if it's off the chart, with the
+   evidence `similar`. Buyers, returns and stock then apply as usual.
+
+Such an item has `guides`, which counts the guides that share a measurement with its chart. It also has
+`similar_size`, from rule 5, and `buyers`, unless that size is off the chart. Its `chart_size` still goes by
+the shopper's own measurements alone.
+
+```json
+{"garment":"shirt","status":"suggested","size":"L","evidence":"similar","chart_size":"M",
+ "similar_size":"L","guides":1,"buyers":{"small":0,"true_to_size":0,"large":0},"cut_short":false}
+```
+
 ## Deadlines
 
-Every garment always gets steps 1, 3 and 4. Step 2 goes from the top of the page until it's time to
-reply, and an item that it didn't reach has `cut_short`. The reply has `late` if the answers weren't
-ready by the deadline. Send a batch that's more urgent than the others on a connection of its own.
+Every garment always gets steps 1, 3 and 4. Guides and step 2 go together, from the top of the page until
+it's time to reply. An item that they didn't reach gets neither, and has `cut_short` if either could apply
+to it, whether or not it would have had guides. The reply has `late` if the answers weren't ready by the
+deadline. Send a batch that's more urgent than the others on a connection of its own.
 
 **If you keep a deep stream of batches waiting, or the server is busy, send `sent_at_ms`.** Otherwise
 the server has to guess when a batch came, and under load `late` can be wrong either way.
@@ -141,7 +170,8 @@ replies, or every page will soon be called late.
 ## Speed
 
 Over loopback, a page of 48 garments takes about 0.04 ms, and one of 1000 about 0.25 ms. With the
-largest charts and history, that's about 2 ms.
+largest charts and history, that's about 2 ms. Grouped garments take longer, if the deadline allows: up to
+about 16 ms for the largest page, charts and history, with 5,000 guides in 650 groups.
 
 `slow/day.py tmp/main` times a busy shop's day. On four cores, which it shares with the server:
 
@@ -162,47 +192,55 @@ never ends.
 
 ### Advice
 
-src/answers.stet defines a reply, byte for byte, and the server is proved to write that reply's items.
+src/answers.stet and src/guides.stet define a reply, byte for byte, and the server is proved to write its items.
 The proof begins with a batch that has been read and the shop as it is in memory. It ends with the
 bytes that are ready to send. src/promises.stet proves these of every such reply, whatever the deadline:
 
 1. No item names a size that the batch's history has as too small for that garment, or a smaller one.
    The same holds for too large.
-2. Returns for other reasons change no byte of the reply, given the same time. Nor do a shopper's
-   purchases of one garment change the answer for another.
+2. Returns for other reasons change no byte of the reply, given the same time. A shopper's purchases of
+   one garment only change the answer for another if both are in one group, and they kept a size of the
+   first. An item without `guides` is what they'd get if they had bought no other garment.
 3. A size that's named is on the chart, and is called sold out exactly if it is. Stock has no effect
-   on which size that is.
+   on which size that is, and nor has a guide's stock on what it gives.
 4. Each garment on the page has one item. It only lacks a size for the reason that its status gives, so
-   a shopper who's on the chart gets one unless returns or buyers rule that out. No item is cut
+   a shopper who's on the chart gets one unless guides, buyers or returns rule that out. No item is cut
    short unless the time ran out, and one that isn't is the answer that more time would give.
-5. A `chart` answer is the chart's size, and any counts that it shows have no majority. A `buyers` answer
-   is that size moved as most of at least five buyers in its counts say. A `kept` answer is the size kept
-   last, of those that no return rules out. A `returned` answer means that returns ruled out every size,
-   or ruled out the one that the chart and buyers gave, and then it's the nearest that's left.
+5. A `chart` answer is the chart's size, and any counts that it shows have no majority. A `similar` answer
+   is likewise the size that the guides give. A `buyers` answer is one of those, moved as most of at least
+   five buyers in its counts say. A `kept` answer is the size kept last, of those that no return rules out.
+   A `returned` answer means that returns ruled out every size, or ruled out the one that the chart, guides
+   and buyers gave, and then it's the nearest that's left.
+6. There are at most eight guides. Each is a different garment of the group, whose own answer is `kept`.
 
 The first and third rely on a chart's not naming a size twice, which is checked as the chart is read.
 The chart's size is proved to be the smallest with room, going by the bounds in memory and by this
-shopper's measurements alone. Packing those bounds is only tested, and so are the buyers' counts, which
-buyer a verdict belongs to, and leaving out the shopper's own.
+shopper's measurements alone. A guide's middles go by the ranges in memory too. Packing those is only
+tested, and so are the buyers' counts, which buyer a verdict belongs to, leaving out the shopper's own,
+and that two garments share a group in memory exactly if the seller gave them the same one.
 
 The time runs out no more than 2.2 ms before the deadline. Buyers are only counted just after a look at the
-clock that found time left, for up to 64 garments. `late` is set exactly if the clock is past the deadline
-when the answers are ready. A deadline runs from the batch's own `sent_at_ms`, unless that's missing or in
-the future, and then from its arrival. Working out that arrival, reading the date and the steady clock at
-the same moment, answering again if a reply becomes late before it's sent, and how soon it really comes, are
-only tested. A machine that stalls can miss a deadline.
+clock that found time left, for up to 64 garments. Each step of finding guides has a look of its own, and
+it's only tested that a step reads no more than 64 purchases.
+
+`late` is set exactly if the clock is past the deadline when the answers are ready. A deadline runs from
+the batch's own `sent_at_ms`, unless that's missing or in the future, and then from its arrival. Working
+out that arrival, reading the date and the steady clock at the same moment, answering again if a reply
+becomes late before it's sent, and how soon it really comes, are only tested. A machine that stalls can
+miss a deadline.
 
 ### Changes
 
 - A connection hands over no change until it has shown a good token. The compiler checks that it has no
   other way to the live shop or to any file, and that only the journal's code changes either.
 - Reporting a return for another reason adds nothing to the journal, and gives no verdict.
-- A verdict, a change of stock or a new chart is only confirmed if an edit for it was put in the journal's
-  record, and each edit reads back as it was written. A record is written and waited for before its changes
-  are confirmed or applied. If the write fails, they're checked again with no edit allowed, and if the wait
-  fails, none is confirmed. The reply for one that wasn't saved is `unavailable`.
+- A verdict, a change of stock, a group or a new chart is only confirmed if an edit for it was put in the
+  journal's record, and each edit reads back as it was written. A record is written and waited for before
+  its changes are confirmed or applied. If the write fails, they're checked again with no edit allowed,
+  and if the wait fails, none is confirmed. The reply for one that wasn't saved is `unavailable`.
 - Marking a size sold out changes no other size, and nothing that a size is chosen by. A new chart has
-  its sizes in order, keeps just the sold-out ones that it shares, and replaces no other garment's.
+  its sizes in order, keeps just the sold-out ones that it shares, keeps its garment's group, and
+  replaces no other garment's.
 
 That an edit names the right garment, which verdict a report gives, matching replies to changes, applying a
 record to the shop, checkpoints, recovery and taking over an earlier release's data are only tested. So it's
@@ -213,8 +251,9 @@ tested, and not proved, that a confirmed change is never lost.
 - Reading requests, the order of replies and sending them are only tested. The limits in "The protocol"
   are checked as each request is read.
 - The server's replies are compared, byte for byte, with a plain version's (src/page.stet,
-  src/advice.stet and src/state.stet), on generated charts, changes and batches. The plain version has
-  claims of its own, and is compared with a model of this page's rules.
+  src/advice.stet, src/similar.stet and src/state.stet), on generated charts, changes and batches. The plain
+  version has claims of its own, and is compared with a model of this page's rules for an ungrouped garment.
+  src/similar.tests has worked examples for grouped ones.
 - src/main.tests runs the server on a simulated network and disk, through crashes and power cuts.
 - The scripts in test/ run the built server. run.stet sends the largest batches and backlogs.
   deadlines.stet checks when replies come and what `late` says, by the client's clock, even in a deep
