@@ -1,7 +1,10 @@
 # Notes
 
 ## Open questions
-None.
+- **Should a return as too small ever lapse?** The ticket on ages says that old purchases stop counting, but
+  SPEC.md and rules 1, 8 and 10 say that such a size is never suggested again. Those rules win where the two
+  clash. So a shopper who has lost weight is still sized above what they returned years ago, for that garment
+  alone. If that's unwanted, those rules have to change.
 
 ## Decisions
 The owner has settled these.
@@ -36,9 +39,14 @@ The owner has settled these.
     small, or a smaller one. Neither stock nor a return for another reason changes which size I'm told.
 11. An answer that used my other garments says so, and one that isn't cut short is the answer that more
     time would give.
+12. A size that I kept over 730 days ago has no effect on what I'm told, for that garment or any other.
+13. If none of my purchases is old, I get the answers that I'd get without giving their ages.
 
 ## Other rules that a user would notice
 - A garment that's listed twice in a batch is answered once, at its first place.
+- An old return as too small only acts on a size that its own garment would otherwise be given. It doesn't
+  bring a shopper who's below the chart onto it, or stop a newer kept size from guiding other garments.
+- If that return's size is off the chart, its garment is `unknown_returned_size`, however old it is.
 - A guide is as recent as the purchase that gives its kept size. Keeping a size that's ruled out, or
   that isn't on the chart, doesn't make it more so.
 - The eight guides are chosen before their measurements are looked at, so one that shares none with the
