@@ -1,7 +1,7 @@
 // What other buyers' purchases say about how a garment runs.
 import json { Json }
 import ./chart { Body, Chart, Name }
-import ./shopper { Outcome, Purchase }
+import ./shopper { Outcome }
 
 pub const min_buyers = 5
 
@@ -12,8 +12,11 @@ pub table Verdict | shift: Int {
   large           | -1
 }
 
+// A purchase in a report, which can't have an age.
+pub data Sale { garment: Name, size: Name, outcome: Outcome }
+
 // The seller's word on how one purchase ended.
-pub data Report is Json { buyer: Name, body_mm: Body, purchase: Purchase }
+pub data Report is Json { buyer: Name, body_mm: Body, purchase: Sale }
 
 // How many buyers came to each verdict.
 pub data Tally { small: Size, true_to_size: Size, large: Size }

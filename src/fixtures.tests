@@ -1,9 +1,9 @@
 // Garments for the tests, and people who bought them.
 import sim
-import ./buyers { Report }
+import ./buyers { Report, Sale }
 import ./chart { Body, Chart, Millimeters, Name }
 import ./names { Hasher }
-import ./shopper { Outcome, Purchase }
+import ./shopper { Outcome }
 
 pub const shirt_chart = Chart {
   sizes: ["S", "M", "L", "XL"],
@@ -14,11 +14,7 @@ pub fn body_with(chest: Millimeters) -> Body { Map.of_pairs([("chest", chest)]) 
 
 // The chart gives the default chest an M.
 pub fn report(buyer: Name, size: Name, outcome: Outcome, chest: Millimeters = 980) -> Report {
-  Report {
-    buyer,
-    body_mm: body_with(chest),
-    purchase: Purchase { garment: "shirt", size, outcome },
-  }
+  Report { buyer, body_mm: body_with(chest), purchase: Sale { garment: "shirt", size, outcome } }
 }
 
 pub const hasher = Hasher { first: 0x243f_6a88_85a3_08d3, second: 0x1319_8a2e_0370_7344 }

@@ -315,6 +315,31 @@ test "a time of sending that isn't a whole number in range is refused, and the n
   })
 }
 
+// A shopper with a chest of 1060 kept the shirt's S. `age` is the JSON of its `age_days`.
+fn kept_s_batch(age: Str) -> Text {
+  batch(["shirt"], 1060, [Purchase { garment: "shirt", size: "S", outcome: :kept }], 5_000)
+    .replace(`"kept"`, `"kept","age_days":` + age)
+}
+
+test "an age that isn't a whole number in range is refused, and the next batch is answered" {
+  with_server(() => {
+    for age in ["-1", "36501", "1.5", `"30"`, "true", "[]", "1e400"] {
+      replies = send("page", kept_s_batch(age) + "\n" + kept_s_batch("30")).lines()
+      expect replies.map(reply => first_garment(reply)) == ["bad_request", "shirt"]
+    }
+  })
+}
+
+test "a report with an age is refused, and gives no verdict" {
+  with_server(() => {
+    add_tops()
+    line = report("bo", "M", :kept)
+    expect is_error(send("seller", line.replace(`"kept"`, `"kept","age_days":30`)), "bad_request")
+    expect send("page", batch(["shirt"])).contains(`{"small":0,"true_to_size":0,"large":0}`)
+    expect send("seller", line).contains("true_to_size")
+  })
+}
+
 // What a shopper is told about a shirt that five buyers found small.
 fn shirt_reply(is_cut_short: Bool, is_late: Bool, has_returned: Bool = false) -> Text {
   size = if is_cut_short and not has_returned { "M" } else { "L" }

@@ -116,7 +116,11 @@ test "a page agrees with the plain rules" (
     _ = state.record(Report {
       buyer: "{sale.buyer}",
       body_mm: sale.figure.body(),
-      purchase: sale.bought.purchase(),
+      purchase: buyers.Sale {
+        garment: "coat",
+        size: sizes[sale.bought.size],
+        outcome: sale.bought.outcome,
+      },
     })
   }
 

@@ -1,4 +1,4 @@
-import ./buyers { Report }
+import ./buyers { Report, Sale }
 import ./fixtures { body_with, report, shirt_chart }
 import ./shopper { Purchase }
 
@@ -11,7 +11,7 @@ fn shop() -> State {
     state.set_chart(garment, shirt_chart)
     for i in 0..5 {
       bought = report("buyer-{i}", "M", :too_small)
-      _ = state.record(Report { ..bought, purchase: Purchase { ..bought.purchase, garment } })
+      _ = state.record(Report { ..bought, purchase: Sale { ..bought.purchase, garment } })
     }
   }
 

@@ -1,7 +1,7 @@
 // Makes the same changes to the server's Shop and to the plain State.
 import sim
 import ./adviser { Adviser }
-import ./buyers { Report }
+import ./buyers { Report, Sale }
 import ./chart { Body, Chart, Name }
 import ./draft { Draft, Group, Receipt, receipt_for }
 import ./fixtures { any_chart, hasher, name_for }
@@ -10,7 +10,7 @@ import ./page
 import ./protocol { Advice, Reply, Request, SetChart, SetGroup, SetStock }
 import ./requests { Lines }
 import ./shop { Shop }
-import ./shopper { Outcome, Purchase, Shopper }
+import ./shopper { AgeDays, Outcome, Purchase, Shopper }
 import ./spelling { Span }
 import ./state { Groups, State, Unknown }
 
@@ -143,19 +143,24 @@ pub fn any_body() -> Body {
   body
 }
 
+fn any_sale() -> Sale {
+  Sale { garment: any_garment(), size: name_for(Sim.below(8)), outcome: sim.one_of(Outcome.all) }
+}
+
+fn any_age() -> AgeDays? {
+  if Sim.below(2) == 0 { none } else { sim.one_of([0, 30, 730, 731, 900, 36_500]) }
+}
+
 pub fn any_purchase() -> Purchase {
-  Purchase {
-    garment: any_garment(),
-    size: name_for(Sim.below(8)),
-    outcome: sim.one_of(Outcome.all),
-  }
+  Sale { garment, size, outcome } = any_sale()
+  Purchase { garment, size, outcome, age_days: any_age() }
 }
 
 // Buyers often agree with the one before, so that there are majorities.
 pub fn any_changes(charts: [Chart]) -> List<Request> {
   var changes = List<Request>()
   for _ in 0..Sim.below(19) {
-    purchase = any_purchase()
+    purchase = any_sale()
     match Sim.below(6) {
       0 => changes.push(:set_chart(SetChart {
         garment: purchase.garment,
@@ -211,7 +216,7 @@ pub fn any_tops() -> Pair {
 
     charted = Sim.below(chart.sizes.size)
     body_mm = Map.of_pairs(chart.fits_mm.map((name, ranges) => (name, ranges[charted].1)))
-    purchase = Purchase { garment, size: sim.one_of(chart.sizes), outcome: :kept }
+    purchase = Sale { garment, size: sim.one_of(chart.sizes), outcome: :kept }
     for buyer in 0..sim.one_of([0, 5, 6]) {
       changes.push(:report(Report { buyer: name_for(buyer), body_mm, purchase }))
     }
@@ -228,6 +233,7 @@ pub fn any_regular() -> Shopper {
     garment: name_for(Sim.below(top_count - 3)),
     size: name_for(Sim.below(8)),
     outcome: if Sim.below(4) > 0 { :kept } else { sim.one_of(Outcome.all) },
+    age_days: any_age(),
   })
 
   Shopper { id: any_buyer(), body_mm: any_body(), history }

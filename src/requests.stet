@@ -8,14 +8,14 @@ import ./packed_chart { Measure, Parts }
 import ./page { SentAt, max_garments, max_sent_at_ms }
 import ./protocol
 import ./scanner { Scanner, Unusual }
-import ./shopper { Outcome }
+import ./shopper { Outcome, max_age_days }
 import ./spelling { Span, padding }
 
 // Looking for a repeated measurement takes quadratic time, so a longer list counts as unusual.
 const max_usual_measurements = 32
 
 pub data Measurement { name: Span, mm: u16 }
-pub data Purchase { garment: Span, size: Span, outcome: Outcome }
+pub data Purchase { garment: Span, size: Span, outcome: Outcome, age_days: u16? }
 
 // In these, `body`, `history`, `garments` and `chart` are parts of the lists in `Lines`.
 pub data Shopper { id: Span?, body: Span, history: Span }
@@ -112,7 +112,7 @@ inline fn Lines.read_request(edit self, edit scanner: Scanner) -> Request {
     } else if begins(edit scanner, `"body_mm"`, body) {
       body = @read_body(edit scanner)
     } else if begins(edit scanner, `"purchase"`, purchase) {
-      purchase = read_purchase(edit scanner)
+      purchase = read_purchase(edit scanner, allows_age: false)
     } else if begins(edit scanner, `"deadline_ms"`, deadline_ms) {
       deadline_ms = scanner.number(0, Size.largest())
     } else if begins(edit scanner, `"shopper"`, shopper) {
@@ -188,7 +188,10 @@ inline fn Lines.read_shopper(edit self, edit scanner: Scanner) -> Shopper {
       body = @read_body(edit scanner)
     } else if begins(edit scanner, `"history"`, history) {
       start = @purchases.size
-      read_each(edit scanner, '[', ']', (edit item) => @purchases.push(read_purchase(edit item)))
+      read_each(edit scanner, '[', ']', (edit item) => {
+        @purchases.push(read_purchase(edit item, allows_age: true))
+      })
+
       history = Span.between(start, @purchases.size)
     } else {
       fail Unusual {}
@@ -254,22 +257,25 @@ inline fn may_repeat(text: [u8], earlier: [Measurement], name: Span) -> Bool {
 }
 
 // Most purchases are just as `json.encode` would write them, which takes fewer steps to read.
-inline fn read_compact_purchase(edit scanner: Scanner) -> Purchase? {
+inline fn read_compact_purchase(edit scanner: Scanner, allows_age: Bool) -> Purchase? {
   if not scanner.accept_exact(`{"garment":"`) { return none }
   garment = scanner.rest_of_name()
   if not scanner.accept_exact(`","size":"`) { return none }
   size = scanner.rest_of_name()
   if not scanner.accept_exact(`","outcome":`) { return none }
   outcome = read_outcome(edit scanner)
-  if scanner.accept('}') { Purchase { garment, size, outcome } } else { none }
+  has_age = allows_age and scanner.accept_word(`,"age_days":`)
+  age_days: u16? = if has_age { read_age(edit scanner) } else { none }
+  if scanner.accept('}') { Purchase { garment, size, outcome, age_days } } else { none }
 }
 
-inline fn read_purchase(edit scanner: Scanner) -> Purchase {
+inline fn read_purchase(edit scanner: Scanner, allows_age: Bool) -> Purchase {
   start = scanner.at
-  if read_compact_purchase(edit scanner) is some(purchase) { return purchase }
+  if read_compact_purchase(edit scanner, allows_age) is some(purchase) { return purchase }
   scanner.at = start
 
   var garment: Span? = none, size: Span? = none, outcome: Outcome? = none
+  var age_days: u16? = none, has_age: Bool? = none
   scanner.demand('{')
   loop {
     if begins(edit scanner, `"garment"`, garment) {
@@ -278,6 +284,9 @@ inline fn read_purchase(edit scanner: Scanner) -> Purchase {
       size = scanner.name()
     } else if begins(edit scanner, `"outcome"`, outcome) {
       outcome = read_outcome(edit scanner)
+    } else if allows_age and begins(edit scanner, `"age_days"`, has_age) {
+      age_days = read_age(edit scanner)
+      has_age = age_days is not none
     } else {
       fail Unusual {}
     }
@@ -285,7 +294,11 @@ inline fn read_purchase(edit scanner: Scanner) -> Purchase {
     if not scanner.has_more('}') { break }
   }
 
-  Purchase { garment: needed(garment), size: needed(size), outcome: needed(outcome) }
+  Purchase { garment: needed(garment), size: needed(size), outcome: needed(outcome), age_days }
+}
+
+inline fn read_age(edit scanner: Scanner) -> u16? {
+  if scanner.accept_word("null") { none } else { u16(scanner.number(0, max_age_days)) }
 }
 
 inline fn read_outcome(edit scanner: Scanner) -> Outcome {

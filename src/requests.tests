@@ -18,7 +18,17 @@ fn Lines.body(self, span: Span) -> Body {
 }
 
 fn Lines.purchase(self, it: Purchase) -> shopper.Purchase {
-  shopper.Purchase { garment: @name(it.garment), size: @name(it.size), outcome: it.outcome }
+  shopper.Purchase {
+    garment: @name(it.garment),
+    size: @name(it.size),
+    outcome: it.outcome,
+    age_days: it.age_days.map(days => shopper.AgeDays(days)),
+  }
+}
+
+fn Lines.sale(self, it: Purchase) -> buyers.Sale {
+  expect it.age_days is none
+  buyers.Sale { garment: @name(it.garment), size: @name(it.size), outcome: it.outcome }
 }
 
 fn Lines.chart(self, span: Span) -> Chart {
@@ -53,7 +63,7 @@ fn Lines.plain(self, request: Request) -> protocol.Request {
     :change(:report(it)) => :report(buyers.Report {
       buyer: @name(it.buyer),
       body_mm: @body(it.body),
-      purchase: @purchase(it.purchase),
+      purchase: @sale(it.purchase),
     })
     :change(:set_stock(it)) => :set_stock(protocol.SetStock {
       garment: @name(it.garment),
@@ -102,6 +112,9 @@ const samples: List<Text> = [
   `{"type":"set_group","garment":"shirt","group":"tops"}`,
   `{"group":null,"garment":"shirt","type":"set_group"}`,
   `{"type":"set_group","garment":"shirt"}`,
+  `{"type":"advise","deadline_ms":5,"sent_at_ms":0,"shopper":{"body_mm":{},"history":[`
+    + `{"garment":"a","size":"M","outcome":"kept","age_days":731},`
+    + `{"age_days": 731, "garment":"a","outcome":"kept","size":"M"}]},"garments":[]}`,
 ]
 
 test "the usual forms are read directly" {
@@ -178,6 +191,25 @@ test "only `set_group` has a group, and it has just one" {
   field = each(`"group":"tops",`, `"group":null,`)
   for i, sample in samples {
     expect compare("\{" + field + sample.trim()[1..]) == (i == 9)
+  }
+}
+
+test "an age stops at its limits, and a purchase has just one" {
+  expect compare(samples[10].replace("731", each("0", "36500", "null")))
+  for age in ["-1", "36501", "65536", `1,"age_days":1`, `null,"age_days":1`] {
+    expect not compare(samples[10].replace(":731", ":{age}"))
+    expect not compare(samples[10].replace(" 731", age))
+  }
+}
+
+test "a report's purchase has no age, even a null one" {
+  field = each(`"age_days":30`, `"age_days":null`)
+  for line in [
+    samples[2].replace(`"other_return"`, `"other_return",` + field),
+    samples[2].replace(`"garment"`, field + `,"garment"`),
+  ] {
+    expect not compare(line)
+    expect protocol.parse(line) fails protocol.Problem { code: :bad_request, .. }
   }
 }
 

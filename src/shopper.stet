@@ -5,7 +5,11 @@ import ./chart { Body, Chart, Name }
 // How a purchase ended. `other_return` is a return for any reason but fit.
 pub type Outcome = kept | too_small | too_large | other_return
 
-pub data Purchase is Json { garment: Name, size: Name, outcome: Outcome }
+pub const max_age_days = 36_500
+
+pub type AgeDays = Int where 0 <= it <= max_age_days
+
+pub data Purchase is Json { garment: Name, size: Name, outcome: Outcome, age_days: AgeDays? = none }
 
 pub spec fn Purchase.is_misfit(self) -> Bool { @outcome is :too_small | :too_large }
 

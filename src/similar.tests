@@ -1,7 +1,7 @@
 // Examples of advice that rests on similar garments, for both the plain version and the server's.
 import json
 import ./adviser { Adviser }
-import ./buyers { Report }
+import ./buyers { Report, Sale }
 import ./chart { Chart, Range }
 import ./fixtures { body_with }
 import ./page { Batch }
@@ -42,7 +42,7 @@ fn Pair.report_five(edit self, garment: Name, outcome: Outcome) {
   @change(List.filled_by(5, i => :report(Report {
     buyer: "buyer-{i}",
     body_mm: body_with(980),
-    purchase: Purchase { garment, size: "M", outcome },
+    purchase: Sale { garment, size: "M", outcome },
   })))
 }
 
