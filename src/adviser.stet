@@ -85,6 +85,7 @@ pub spec fn history_of(text: [u8], purchases: [Purchase]) -> [Bought] {
     garment: it.garment.within(text),
     size: it.size.within(text),
     outcome: it.outcome,
+    is_old: (it.age_days else 0) > 730,
   })
 }
 
@@ -243,8 +244,8 @@ inline fn find_similar(
         and items[index].has_similar(question)
     }
 
-    garment = catalog.garments[item.number else continue]
-    if not item.needs_guides(garment) { continue }
+    number = item.number else continue
+    if not item.needs_guides(catalog.garments[number]) { continue }
     while wardrobe.read_count < history.size {
       invariant wardrobe.is_for(question) and not check_time returned false
       invariant check_time.calls.size == Wardrobe.read_some.calls.size + Wardrobe.similar.calls.size
@@ -254,7 +255,7 @@ inline fn find_similar(
     }
 
     if not check_time(has_time) { return false }
-    item.similar = wardrobe.similar(catalog.garments, garment, ballot, body, edit worn, question)
+    item.similar = wardrobe.similar(catalog.garments, number, ballot, body, edit worn, question)
   }
 
   true
@@ -538,7 +539,7 @@ inline fn put_item(
     ballot,
     counts_buyers,
     proof_only(answers.own_of(item.name.within(text), garment.sizes(), question.history)),
-    proof_only(guides.similar_for(question, garment)),
+    proof_only(guides.similar_for(question, garment, number)),
   )
 }
 

@@ -8,7 +8,9 @@ import ./guides { Similar }
 import ./shopper { Outcome }
 import ./votes { Ballot }
 
-pub spec data Bought { garment: [u8], size: [u8], outcome: Outcome }
+pub spec data Bought { garment: [u8], size: [u8], outcome: Outcome, is_old: Bool }
+
+pub spec fn recent(history: [Bought]) -> [Bought] { history.filter(bought => not bought.is_old) }
 
 // What a shopper's purchases say about one garment. No return rules out the positions from `low` to
 // `high`, and `kept` goes from oldest to newest.
@@ -128,14 +130,18 @@ pub inline fn others_on(garment: Garment, ballot: Ballot) -> Tally? {
   garment.tally(ballot.verdict_on(garment.edition))
 }
 
-pub spec fn Question.facts(self, garment: Garment) -> Facts {
+pub spec fn Question.similar(self, name: [u8], garment: Garment) -> Similar? {
+  guides.similar_for(self, garment, try @catalog.names.all.find(name))
+}
+
+pub spec fn Question.facts(self, name: [u8], garment: Garment) -> Facts {
   Facts {
     sizes: garment.sizes(),
     sold_out: garment.stock(),
     charted: garment.charted(@body),
     tally: others_on(garment, @ballot),
     is_grouped: garment.group is not none,
-    similar: guides.similar_for(self, garment),
+    similar: @similar(name, garment),
   }
 }
 
@@ -143,7 +149,7 @@ pub spec fn Question.answer(self, name: [u8], has_time: Bool) -> Answer {
   opaque
 
   garment = @catalog.garment(name) else return Answer { status: :unknown_garment }
-  @facts(garment).answer(own_of(name, garment.sizes(), @history), has_time)
+  @facts(name, garment).answer(own_of(name, garment.sizes(), @history), has_time)
 }
 
 // A field whose value is a string. It closes the quotes of the one before, and leaves its own open.

@@ -1,6 +1,6 @@
 // What a shopper's similar garments have to say, as part of the reply that answers.stet defines.
 // Only the types are compiled. Garments, groups and measurements go by their numbers.
-import ./answers { Bought, Question, others_on, own_of }
+import ./answers { Bought, Question, others_on, own_of, recent }
 import ./catalog { Catalog }
 import ./garment { Garment }
 import ./votes { Ballot }
@@ -63,8 +63,13 @@ pub spec fn latest(kept: [Kept]) -> [Kept] {
   }
 }
 
-pub spec fn chosen(catalog: Catalog, history: [Bought], group: u32) -> [Kept] {
-  latest(fitting(kept_in(catalog, history, group), catalog, history))
+pub spec fn apart_from(kept: [Kept], garment: Int?) -> [Kept] {
+  kept.filter(it => garment != it.garment)
+}
+
+// The guides for the garment `asked`, which is never one of them.
+pub spec fn chosen(catalog: Catalog, history: [Bought], group: u32, asked: Int?) -> [Kept] {
+  latest(apart_from(fitting(kept_in(catalog, history, group), catalog, history), asked))
 }
 
 pub spec fn given_by(garment: Garment, kept: Int, ballot: Ballot, body: [u16]) -> [Length] {
@@ -91,8 +96,9 @@ pub spec fn given_by_each(
   })
 }
 
-pub spec fn of_group(question: Question, group: u32) -> [[Length]] {
-  kept = chosen(question.catalog, question.history, group)
+// Old purchases have no part in this, whatever their outcome.
+pub spec fn of_group(question: Question, group: u32, asked: Int?) -> [[Length]] {
+  kept = chosen(question.catalog, recent(question.history), group, asked)
   given_by_each(question.catalog.garments, kept, question.ballot, question.body)
 }
 
@@ -117,13 +123,12 @@ pub spec fn similar_from(garment: Garment, given: [[Length]], body: [u16]) -> Si
   Similar { position: i16(try garment.charted(worn_body(given, body))), guides: try u8.of(count) }
 }
 
-// A garment with a kept size makes no use of this, so none is ever its own guide.
-pub spec fn similar_for(question: Question, garment: Garment) -> Similar? {
+pub spec fn similar_for(question: Question, garment: Garment, number: Int) -> Similar? {
   opaque
 
   claim if result is some(it) {
     garment.group is not none and -1 <= it.position <= garment.size_count
   }
 
-  similar_from(garment, of_group(question, try garment.group), question.body)
+  similar_from(garment, of_group(question, try garment.group, number), question.body)
 }

@@ -3,7 +3,9 @@
 part proofs/promises
 
 import ./advice { Status }
-import ./answers { Answer, Bought, Facts, Own, Question, distinct_names, last_between, own_of }
+import ./answers {
+  Answer, Bought, Facts, Own, Question, distinct_names, last_between, own_of, recent,
+}
 import ./buyers { Tally }
 import ./catalog { Catalog }
 import ./garment { Garment }
@@ -93,7 +95,13 @@ pub proof fn only_kept_garments_of_its_group_count(
     if group is some(number)
         and (question.catalog.garment(other)?.group != group
           or not has_kept(question.history, other)) {
-      guides_ignore_another(question.catalog, question.history, number, other)
+      guides_ignore_another(
+        question.catalog,
+        recent(question.history),
+        number,
+        question.catalog.names.all.find(name),
+        other,
+      )
     }
   }
 }
@@ -106,16 +114,20 @@ pub spec fn has_kept(history: [Bought], name: [u8]) -> Bool {
   any bought in history { bought.garment == name and bought.outcome is :kept }
 }
 
-// Each guide is in the group, and its own answer rests on a kept size.
-pub proof fn a_guide_rests_on_a_kept_size(question: Question, group: u32, guide: Kept) {
-  require guides.chosen(question.catalog, question.history, group).has(guide)
+// Each guide is another garment of the group. Going by recent purchases, its own answer rests on a
+// kept size.
+pub proof fn a_guide_rests_on_a_kept_size(question: Question, group: u32, asked: Int, guide: Kept) {
+  require guides.chosen(question.catalog, recent(question.history), group, asked).has(guide)
+
+  spec history = recent(question.history)
+  claim guide.garment != asked
   claim question.catalog.names.all.get(guide.garment) is some(name)
     and question.catalog.garment(name)?.group == group
-    and question.answer(name, true).evidence == :kept
+    and Question { ..question, history }.answer(name, true).evidence == :kept
 
-  kept_sizes_are_own(question.catalog, question.history, group)
-  prove guides.kept_in(question.catalog, question.history, group).has(guide)
-    and guide.still_fits(question.catalog, question.history)
+  kept_sizes_are_own(question.catalog, history, group)
+  prove guides.kept_in(question.catalog, history, group).has(guide)
+    and guide.still_fits(question.catalog, history)
 }
 
 // Rules 2 and 10. Returns for other reasons, wherever they come in the history, change no byte of a
@@ -184,13 +196,13 @@ pub proof fn every_garment_is_answered(page: [[u8]]) {
   claim every name in distinct_names(page) { page.has(name) }
 }
 
-spec fn similar_used(question: Question, garment: Garment, answer: Answer) -> Similar? {
-  if answer.guides is none { none } else { guides.similar_for(question, garment) }
+spec fn similar_used(question: Question, name: [u8], garment: Garment, answer: Answer) -> Similar? {
+  if answer.guides is none { none } else { question.similar(name, garment) }
 }
 
 // The chart's position, or the similar one if that took its place.
-spec fn basis_of(question: Question, garment: Garment, answer: Answer) -> Int? {
-  if similar_used(question, garment, answer) is some(it) {
+spec fn basis_of(question: Question, name: [u8], garment: Garment, answer: Answer) -> Int? {
+  if similar_used(question, name, garment, answer) is some(it) {
     Int(it.position)
   } else {
     garment.charted(question.body)
@@ -205,7 +217,7 @@ pub proof fn a_size_is_named_if_one_fits(question: Question, name: [u8], has_tim
   claim (answer.status is :unknown_garment) == (question.catalog.garment(name) is none)
   claim if question.catalog.garment(name) is some(garment) {
     sizes = garment.sizes()
-    charted = basis_of(question, garment, answer)
+    charted = basis_of(question, name, garment, answer)
     match answer.status {
       :unknown_returned_size => any bought in question.history {
         bought.garment == name
@@ -260,13 +272,13 @@ pub proof fn the_shops_evidence_is_as_named(question: Question, name: [u8], has_
   claim answer.evidence is not none or answer.size is none
   claim if question.catalog.garment(name) is some(garment) and answer.evidence is some(evidence) {
     sizes = garment.sizes()
-    charted = basis_of(question, garment, answer) else -1
+    charted = basis_of(question, name, garment, answer) else -1
     answer.chart_size == sizes.get(garment.charted(question.body) else -1)
       and answer.similar_size == (if answer.guides is none { none } else { sizes.get(charted) })
       and (answer.guides is none
         or answer.buyers
-          == if answer.similar_size is none { none } else { question.facts(garment).tally })
-      and (answer.buyers is none or answer.buyers == question.facts(garment).tally)
+          == if answer.similar_size is none { none } else { question.facts(name, garment).tally })
+      and (answer.buyers is none or answer.buyers == question.facts(name, garment).tally)
       and match evidence {
         :chart | :similar => answer.size == sizes.get(charted)
           and (evidence is :chart) == (answer.guides is none)
@@ -329,7 +341,7 @@ pub proof fn a_return_moved_the_advice(question: Question, name: [u8], has_time:
     } else {
       answers.estimate_from(
         garment.charted(question.body),
-        similar_used(question, garment, answer),
+        similar_used(question, name, garment, answer),
         answer.buyers,
       ) is some(estimate)
         and is_ruled_out(history, name, sizes, estimate.position)

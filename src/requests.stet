@@ -8,7 +8,7 @@ import ./packed_chart { Measure, Parts }
 import ./page { SentAt, max_garments, max_sent_at_ms }
 import ./protocol
 import ./scanner { Scanner, Unusual }
-import ./shopper { Outcome, max_age_days }
+import ./shopper { Outcome, max_age_days, max_recent_days }
 import ./spelling { Span, padding }
 
 // Looking for a repeated measurement takes quadratic time, so a longer list counts as unusual.
@@ -16,6 +16,8 @@ const max_usual_measurements = 32
 
 pub data Measurement { name: Span, mm: u16 }
 pub data Purchase { garment: Span, size: Span, outcome: Outcome, age_days: u16? }
+
+pub inline fn Purchase.is_old(self) -> Bool { @age_days is some(days) and days > max_recent_days }
 
 // In these, `body`, `history`, `garments` and `chart` are parts of the lists in `Lines`.
 pub data Shopper { id: Span?, body: Span, history: Span }

@@ -6,10 +6,13 @@ import ./chart { Body, Chart, Name }
 pub type Outcome = kept | too_small | too_large | other_return
 
 pub const max_age_days = 36_500
+pub const max_recent_days = 730
 
 pub type AgeDays = Int where 0 <= it <= max_age_days
 
 pub data Purchase is Json { garment: Name, size: Name, outcome: Outcome, age_days: AgeDays? = none }
+
+pub fn Purchase.is_old(self) -> Bool { @age_days is some(days) and days > max_recent_days }
 
 pub spec fn Purchase.is_misfit(self) -> Bool { @outcome is :too_small | :too_large }
 

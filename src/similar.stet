@@ -27,11 +27,12 @@ pub fn find(state: State, groups: Groups, shopper: Shopper, name: Name) -> Simil
 fn guides_for(state: State, groups: Groups, shopper: Shopper, name: Name) -> List<Body> {
   group = groups.get(name) else return []
   var guides = Map<Name, Body>()
-  for purchase in reverse shopper.history {
+  recent = shopper.history.filter(purchase => not purchase.is_old())
+  for purchase in reverse recent {
     other = purchase.garment
     if purchase.outcome is not :kept or other == name or groups.get(other) != group { continue }
     garment = state.garment(other) else panic("a grouped garment has a chart")
-    purchases = shopper.history.filter(it => it.garment == other)
+    purchases = recent.filter(it => it.garment == other)
     kept = experience_of(garment.chart, purchases)?.kept else continue
     if guides.size < max_guides and purchase.size == garment.chart.sizes[kept] {
       guides[other] = given_by(state, shopper, other, garment, kept)

@@ -7,7 +7,7 @@ import ./fixtures { body_with }
 import ./page { Batch }
 import ./pair { Pair }
 import ./protocol { SetChart, SetGroup, SetStock }
-import ./shopper { Outcome, Purchase }
+import ./shopper { AgeDays, Outcome, Purchase }
 
 const shirt_chests: List<Range> = [(860, 940), (940, 1020), (1020, 1100)]
 const tee_chests: List<Range> = [(880, 960), (960, 1040), (1040, 1120)]
@@ -46,11 +46,13 @@ fn Pair.report_five(edit self, garment: Name, outcome: Outcome) {
   })))
 }
 
-fn bought(garment: Name, size: Name, outcome: Outcome) -> Purchase {
-  Purchase { garment, size, outcome }
+fn bought(garment: Name, size: Name, outcome: Outcome, age_days: AgeDays? = none) -> Purchase {
+  Purchase { garment, size, outcome, age_days }
 }
 
-fn kept(garment: Name, size: Name) -> Purchase { bought(garment, size, :kept) }
+fn kept(garment: Name, size: Name, age_days: AgeDays? = none) -> Purchase {
+  bought(garment, size, :kept, age_days)
+}
 
 fn asking(
   history: List<Purchase>,
@@ -218,4 +220,46 @@ test "a guide has to be in the garment's group" {
 
   for garment in ["tee", "shirt"] { shop.change([:set_group(SetGroup { garment })]) }
   expect shop.ask(asking([large_tee])) == by_chart
+}
+
+const large_by_chart = "L chart chart=L buyers=0,0,0"
+
+test "a size that was kept over 730 days ago is no guide" {
+  shop = tops()
+  expect shop.ask(asking([kept("tee", "S", 730)], 1060))
+    == "S similar chart=L similar=S guides=1 buyers=0,0,0"
+  expect shop.ask(asking([kept("tee", "S", 731)], 1060)) == large_by_chart
+  expect shop.ask(asking([kept("tee", "S", 731), kept("polo", "2", 30)], 1060))
+    == "M similar chart=L similar=M guides=1 buyers=0,0,0"
+}
+
+test "an old purchase takes none of the eight places" {
+  var shop = tops(), history = List<Purchase>()
+  for i in 1..=9 { shop.add_top("t{i}", tee_chart) }
+  for i in 1..=8 {
+    history.push(kept("t{i}", if i == 1 { "S" } else if i <= 4 { "L" } else { "M" }))
+  }
+
+  expect shop.ask(asking(history + [kept("t9", "M", 700)], none))
+    == "L similar similar=L guides=8 buyers=0,0,0"
+  expect shop.ask(asking(history + [kept("t9", "M", 800)], none))
+    == "M similar similar=M guides=8 buyers=0,0,0"
+}
+
+test "an old return doesn't stop a newer kept size from guiding other garments" {
+  returned = bought("tee", each("L", "XXL"), each(:too_small, :too_large), 731)
+  expect tops().ask(asking([returned, large_tee])) == sized_up
+  expect tops().ask(asking([Purchase { ..returned, age_days: 730 }, large_tee])) == by_chart
+}
+
+test "a garment whose kept size an old return rules out is no guide for itself" {
+  var shop = tops()
+  history: List<Purchase> = [bought("shirt", "S", :too_small, 900), kept("shirt", "S", 30)]
+  expect shop.ask(asking(history)) == by_chart
+  expect shop.ask(asking(history), "tee") == "S similar chart=M similar=S guides=1 buyers=0,0,0"
+
+  // Nor does it take one of its own eight places.
+  for i in 0..8 { shop.add_top("t{i}", tee_chart) }
+  expect shop.ask(asking(List.filled_by(8, i => kept("t{i}", "L")) + history))
+    == "L similar chart=M similar=L guides=8 buyers=0,0,0"
 }

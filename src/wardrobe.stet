@@ -7,7 +7,7 @@ part proofs/wardrobe
 
 import ./advice { max_guides }
 import ./adviser { history_of }
-import ./answers { Bought, Question, others_on }
+import ./answers { Bought, Question, others_on, recent }
 import ./catalog { Catalog }
 import ./garment { Garment }
 import ./guides { Guide, Kept, Length, Similar }
@@ -19,12 +19,15 @@ const purchases_per_step = 64
 // What a garment's returns leave of its sizes, as in `answers.Own`.
 data Limits { low: Int = -1, high: Int, has_unknown_return: Bool = false }
 
-// What one batch's history says about grouped garments, whether or not they're on the page.
+// Some guides, and the kept size that each goes by.
+data Chosen { kept: List<Kept>, given: List<Guide> }
+
+// What one batch's recent purchases say about grouped garments, whether or not they're on the page.
 pub type Wardrobe {
   pub readonly read_count: Size = 0,
-  limits: Map<Int, Limits> = Map(),       // by garment
-  kept: Map<u32, List<Kept>> = Map(),     // by group, oldest first
-  guides: Map<u32, List<Guide>> = Map(),  // for the groups that have been asked about
+  limits: Map<Int, Limits> = Map(),    // by garment
+  kept: Map<u32, List<Kept>> = Map(),  // by group, oldest first
+  guides: Map<u32, Chosen> = Map(),    // for the groups that have been asked about
 }
 
 pub inline fn Wardrobe.new() -> Wardrobe { Wardrobe {} }
@@ -42,7 +45,11 @@ pub fn Wardrobe.read_some(
 
   end = min(@read_count + purchases_per_step, history.size)
   while @read_count < end {
-    @note(catalog, text, history[@read_count], proof_only(question.history[..@read_count + 1]))
+    purchase = history[@read_count]
+    if not purchase.is_old() {
+      @note(catalog, text, purchase, proof_only(recent(question.history[..@read_count + 1])))
+    }
+
     @read_count += 1
   }
 }
@@ -58,6 +65,7 @@ inline fn Wardrobe.note(
     garment: purchase.garment.within(text),
     size: purchase.size.within(text),
     outcome: purchase.outcome,
+    is_old: false,
   }
 
   proved require has_kept(@kept, catalog, so_far[..so_far.size - 1])
@@ -83,7 +91,7 @@ inline fn Wardrobe.note(
 pub fn Wardrobe.similar(
   edit self,
   garments: [Garment],
-  garment: Garment,
+  number: Int,
   ballot: Ballot,
   body: [u16],
   edit worn: List<u16>,
@@ -93,37 +101,50 @@ pub fn Wardrobe.similar(
   proved require identical(garments, question.catalog.garments)
     and identical(ballot, question.ballot)
     and body == question.body
-  claim result == guides.similar_for(question, garment)
+  claim result == guides.similar_for(question, garments[number], number)
   claim @is_for(question)
 
   prove question.history[..@read_count] == question.history
+  garment = garments[number]
   group = try garment.group
   kept = try @kept.get(group)
   if not @guides.has(group) {
-    latest = latest_kept(kept, @limits, question)
-    @guides[group] = guides_from(garments, latest, ballot, body)
+    latest = latest_kept(kept, @limits, none, question)
+    @guides[group] = Chosen { given: guides_from(garments, latest, ballot, body), kept: latest }
   }
 
   worn.grow_to(body.size, 0)
-  compare(garment, @guides[group], body, edit worn[..body.size])
+  chosen = @guides[group]
+  if not chosen.kept.any(it => it.garment == number) {
+    return compare(garment, chosen.given, body, edit worn[..body.size])
+  }
+
+  // An old return has ruled out this garment's kept size, which still guides the rest of its group.
+  others = guides_from(garments, latest_kept(kept, @limits, number, question), ballot, body)
+  compare(garment, others, body, edit worn[..body.size])
 }
 
 // A return rules a size out even if it came after that was kept.
 fn latest_kept(
   kept: [Kept],
   limits: Map<Int, Limits>,
+  left_out: Int?,
   question: ProofOnly<Question>,
 ) -> List<Kept> {
-  proved require has_limits(limits, question.catalog, question.history)
+  spec history = recent(question.history)
+  proved require has_limits(limits, question.catalog, history)
   proved require every it in kept { it.is_grouped(question.catalog) }
-  claim result == guides.latest(guides.fitting(kept, question.catalog, question.history))
+  claim result
+    == guides.latest(guides.apart_from(guides.fitting(kept, question.catalog, history), left_out))
 
   var latest = List<Kept>()
   for at, it in reverse kept {
-    invariant latest
-      == guides.latest(guides.fitting(kept[at..], question.catalog, question.history))
+    invariant latest == guides.latest(
+      guides.apart_from(guides.fitting(kept[at..], question.catalog, history), left_out)
+    )
 
     if latest.size == max_guides or latest.any(later => later.garment == it.garment) { continue }
+    if left_out == it.garment { continue }
     own = limits[it.garment]
     if not own.has_unknown_return and own.low <= it.position <= own.high { latest.push(it) }
   }

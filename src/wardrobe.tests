@@ -29,8 +29,8 @@ test "a wardrobe finds what the plain version does" (_seed: u8) {
     for i, item in page.answer(pair.plain, pair.groups, asked, () => false) {
       if item.evidence == :kept { continue }
       number = shop.catalog.names.find(lines.text, lines.garments[i]) else panic("it has a chart")
-      garments = shop.catalog.garments[..]
-      found = wardrobe.similar(garments, garments[number], ballot, figure.mm, edit worn, question)
+      found =
+        wardrobe.similar(shop.catalog.garments, number, ballot, figure.mm, edit worn, question)
       expect found.map(it => advice.Similar { position: it.position, guides: it.guides })
         == similar.find(pair.plain, pair.groups, asked.shopper, item.garment)
     }

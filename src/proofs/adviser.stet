@@ -134,7 +134,7 @@ spec fn Item.is_ready_for(self, text: [u8], question: Question) -> Bool {
 spec fn Item.has_similar(self, question: Question) -> Bool {
   number = @number else return true
   garment = question.catalog.garments.get(number) else return true
-  not @needs_guides(garment) or @similar == guides.similar_for(question, garment)
+  not @needs_guides(garment) or @similar == guides.similar_for(question, garment, number)
 }
 
 spec fn facts_for(

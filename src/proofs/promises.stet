@@ -64,17 +64,13 @@ proof fn none_guides_itself(question: Question, name: [u8], garment: Garment) {
   require identical(question.catalog.garment(name), garment)
   require every bought in question.history { bought.garment == name }
 
-  spec own = own_of(name, garment.sizes(), question.history)
-  claim guides.similar_for(question, garment) is none
-    or last_between(own.kept, own.low, own.high) is not none
+  claim question.similar(name, garment) is none
 
-  if garment.group is some(group) and last_between(own.kept, own.low, own.high) is none {
-    kept_sizes_are_own(question.catalog, question.history, group)
-    prove every it in guides.kept_in(question.catalog, question.history, group) {
-      not it.still_fits(question.catalog, question.history)
-    }
-
-    prove guides.chosen(question.catalog, question.history, group).is_empty()
+  if garment.group is some(group) {
+    spec history = recent(question.history)
+    kept_sizes_are_own(question.catalog, history, group)
+    prove guides.chosen(question.catalog, history, group, question.catalog.names.all.find(name))
+      .is_empty()
   }
 }
 
@@ -93,9 +89,9 @@ proof fn same_sizes_fit(kept: [Kept], catalog: Catalog, a: [Bought], b: [Bought]
   if not kept.is_empty() { same_sizes_fit(kept[..kept.size - 1], catalog, a, b) }
 }
 
-proof fn guides_ignore_other_returns(catalog: Catalog, history: [Bought], group: u32) {
+proof fn guides_ignore_other_returns(catalog: Catalog, history: [Bought], group: u32, asked: Int?) {
   spec rest = history.filter(bought => bought.outcome is not :other_return)
-  claim guides.chosen(catalog, rest, group) == guides.chosen(catalog, history, group)
+  claim guides.chosen(catalog, rest, group, asked) == guides.chosen(catalog, history, group, asked)
 
   kept_ignores_other_returns(catalog, history, group)
   prove every it in guides.kept_in(catalog, history, group) {
@@ -121,11 +117,17 @@ proof fn kept_ignores_another(catalog: Catalog, history: [Bought], group: u32, o
   }
 }
 
-proof fn guides_ignore_another(catalog: Catalog, history: [Bought], group: u32, other: [u8]) {
+proof fn guides_ignore_another(
+  catalog: Catalog,
+  history: [Bought],
+  group: u32,
+  asked: Int?,
+  other: [u8],
+) {
   require catalog.garment(other)?.group != group or not has_kept(history, other)
 
   spec rest = without(history, other)
-  claim guides.chosen(catalog, rest, group) == guides.chosen(catalog, history, group)
+  claim guides.chosen(catalog, rest, group, asked) == guides.chosen(catalog, history, group, asked)
 
   kept_ignores_another(catalog, history, group, other)
   kept_sizes_are_own(catalog, history, group)
@@ -163,8 +165,9 @@ proof fn items_ignore_other_returns(
       own_ignores_other_returns(name, garment.sizes(), question.history)
       own_ignores_other_returns(name, garment.sizes(), history)
       if garment.group is some(group) {
-        guides_ignore_other_returns(question.catalog, question.history, group)
-        guides_ignore_other_returns(question.catalog, history, group)
+        spec asked = question.catalog.names.all.find(name)
+        guides_ignore_other_returns(question.catalog, recent(question.history), group, asked)
+        guides_ignore_other_returns(question.catalog, recent(history), group, asked)
       }
     }
   }

@@ -24,14 +24,17 @@ spec fn has_limits(limits: Map<Int, Limits>, catalog: Catalog, history: [Bought]
   }
 }
 
-// It has what the question's history says, as far as that has been read.
+// It has what the question's recent purchases say, as far as they have been read.
 pub spec fn Wardrobe.is_for(self, question: Question) -> Bool {
   opaque
 
   @read_count <= question.history.size
-    and has_kept(@kept, question.catalog, question.history[..@read_count])
-    and has_limits(@limits, question.catalog, question.history[..@read_count])
+    and has_kept(@kept, question.catalog, recent(question.history[..@read_count]))
+    and has_limits(@limits, question.catalog, recent(question.history[..@read_count]))
     and every group: u32 {
-      if @guides.get(group) is some(given) { given == guides.of_group(question, group) }
+      if @guides.get(group) is some(chosen) {
+        chosen.kept == guides.chosen(question.catalog, recent(question.history), group, none)
+          and chosen.given == guides.of_group(question, group, none)
+      }
     }
 }
