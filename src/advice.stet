@@ -72,8 +72,15 @@ fn choose(estimate: Estimate?, own: Experience) -> Choice? {
   if own.kept is some(position) { return Choice { position, evidence: :kept } }
 
   Estimate { position, evidence } = try estimate
-  if own.low <= position <= own.high { return Choice { position, evidence } }
-  Choice { position: position.clamp(own.low, own.high), evidence: :returned }
+  allowed = position.clamp(own.low, own.high)
+  if 0 <= allowed < own.floor {
+    return Choice {
+      position: if own.floor > own.high { none } else { own.floor },
+      evidence: :returned,
+    }
+  }
+
+  Choice { position: allowed, evidence: if allowed == position { evidence } else { :returned } }
 }
 
 // Stock is only looked at once the size has been chosen, so it can't lead to a substitute.
@@ -82,12 +89,14 @@ fn status_of(garment: Garment, chosen: Name?) -> Status {
   if garment.sold_out.has(size) { :sold_out } else { :suggested }
 }
 
-// If the purchase didn't fit, neither its size nor one that would fit even worse is named.
+// If the purchase didn't fit, neither its size nor one that would fit even worse is named. That
+// lapses for one that was too large.
 pub spec fn Item.respects(self, chart: Chart, purchase: Purchase) -> Bool {
   size = @size else return true
   match purchase.outcome {
     :too_small => size != purchase.size and chart.is_larger(size, purchase.size)
-    :too_large => size != purchase.size and chart.is_larger(purchase.size, size)
+    :too_large =>
+      purchase.is_old() or (size != purchase.size and chart.is_larger(purchase.size, size))
     :kept | :other_return => true
   }
 }
@@ -113,8 +122,10 @@ spec fn Item.rests_on_its_evidence(
     :buyers => @buyers?.majority() is some(verdict)
       and (similar?.position else chart.position_for(body)) is some(charted)
       and @size == chart.sizes.get(charted + verdict.shift)
-    :kept => purchases.any(purchase => purchase.outcome is :kept and @size == purchase.size)
-    :returned => purchases.any(purchase => purchase.is_misfit())
+    :kept => purchases.any(
+      purchase => purchase.outcome is :kept and not purchase.is_old() and @size == purchase.size
+    )
+    :returned => purchases.any(purchase => purchase.rules_sizes_out())
   }
 }
 

@@ -30,7 +30,8 @@ const max_similar_size = 32  // more, if its garment is grouped
 // An item is written in a window that any item would fit, so that each write needn't be checked.
 const window_size = 2048
 
-// What's known of one garment on the page. `low`, `high` and `kept` are as in `shopper.Experience`.
+// What's known of one garment on the page. `low`, `high`, `floor` and `kept` are as in
+// `shopper.Experience`.
 data Item {
   hash: u64,
   name: Span,
@@ -39,6 +40,7 @@ data Item {
   kept: u8? = none,
   low: i16 = -1,
   high: i16 = i16.max_value(),
+  floor: i16 = 0,
   has_unknown_return: Bool = false,
   similar: Similar? = none,
 }
@@ -423,6 +425,9 @@ simd fn Adviser.read_history(edit self, catalog: Catalog, text: [u8], history: [
       item.has_noted(kept_for(@kept, index), text, catalog, bought[..done])
     }
 
+    // A size that was too small is never offered again, however long ago that was.
+    if purchase.is_old() and purchase.outcome is not :too_small { continue }
+
     proof likeness_keeps_index(@slots, old @items, @items, text, hasher)
     hash = catalog.names.hasher.hash(text, purchase.garment)
     found = @slots[find_slot(@slots, @items, text, purchase.garment, hash, proof_only(hasher))]
@@ -430,7 +435,14 @@ simd fn Adviser.read_history(edit self, catalog: Catalog, text: [u8], history: [
 
     garment = catalog.garments[@items[found - 1].number else continue]
     position = garment.find_size(text, purchase.size)
-    note_purchase(edit @items[found - 1], edit @kept, found - 1, purchase.outcome, position)
+    note_purchase(
+      edit @items[found - 1],
+      edit @kept,
+      found - 1,
+      purchase.outcome,
+      purchase.is_old(),
+      position,
+    )
   }
 
   // A return rules a size out even if it came after that was kept.
@@ -438,12 +450,15 @@ simd fn Adviser.read_history(edit self, catalog: Catalog, text: [u8], history: [
   for done, (index, position) in @kept {
     invariant @items.size == noted.size and every other, item in @items {
       item == Item { ..noted[other], kept: item.kept }
-        and item.kept_position()
-          == answers.last_between(kept_for(@kept[..done], other), item.low, item.high)
+        and item.kept_position() == answers.last_between(
+          kept_for(@kept[..done], other),
+          max(item.low, item.floor),
+          item.high,
+        )
     }
 
     edit item = @items[index]
-    if item.low <= position <= item.high { item.kept = position }
+    if max(item.low, item.floor) <= position <= item.high { item.kept = position }
   }
 }
 
@@ -452,16 +467,19 @@ inline fn note_purchase(
   edit kept: List<(u16, u8)>,
   index: u16,
   outcome: Outcome,
+  is_old: Bool,
   bought: Int?,
 ) {
+  proved require not is_old or outcome is :too_small
   claim item.is_like(old item) and item.kept == old item.kept
   claim item.with_kept(kept_for(kept, index))
-    == (old item).with_kept(kept_for(old kept, index)).after(outcome, bought)
+    == (old item).with_kept(kept_for(old kept, index)).after(outcome, is_old, bought)
   claim every other: Int {
     other == index or kept_for(kept, other) == kept_for(old kept, other)
   }
 
   match (outcome, bought) {
+    (:too_small, some(position)) if is_old => item.floor = max(item.floor, i16(position + 1))
     (:too_small, some(position)) => item.low = max(item.low, i16(position + 1))
     (:too_large, some(position)) => item.high = min(item.high, i16(position - 1))
     (:too_small | :too_large, none) => item.has_unknown_return = true
@@ -552,6 +570,7 @@ inline fn Item.choose(self, similar: Similar?, buyers: Tally?) -> Choice? {
     answers.estimate_from(@position(), similar, buyers),
     @low,
     @high,
+    @floor,
     @kept_position(),
   )
   claim (result is none) == (pick is none)
@@ -571,9 +590,12 @@ inline fn Item.choose(self, similar: Similar?, buyers: Tally?) -> Choice? {
     Int(try (similar?.position else @charted)) + Int(small >= majority) - Int(large >= majority)
   is_agreed = max(max(small, large), true_to_size) >= majority
 
-  if not (@low <= estimate <= @high) {
-    return Choice { position: estimate.clamp(@low, @high), evidence: :returned }
+  allowed = estimate.clamp(@low, @high)
+  if 0 <= allowed < @floor {
+    return Choice { position: if @floor > @high { -1 } else { @floor }, evidence: :returned }
   }
+
+  if allowed != estimate { return Choice { position: allowed, evidence: :returned } }
 
   basis: Evidence = if similar is none { :chart } else { :similar }
   Choice { position: estimate, evidence: if is_agreed { :buyers } else { basis } }

@@ -12,12 +12,21 @@ pub spec data Bought { garment: [u8], size: [u8], outcome: Outcome, is_old: Bool
 
 pub spec fn recent(history: [Bought]) -> [Bought] { history.filter(bought => not bought.is_old) }
 
-// What a shopper's purchases say about one garment. No return rules out the positions from `low` to
-// `high`, and `kept` goes from oldest to newest.
-pub spec data Own { low: Int, high: Int, has_unknown_return: Bool = false, kept: [Int] = [] }
+// What a shopper's purchases say about one garment. No recent return rules out the positions from
+// `low` to `high`, and old returns as too small rule out the sizes below `floor`. `kept` is in the
+// history's order.
+pub spec data Own {
+  low: Int,
+  high: Int,
+  floor: Int = 0,
+  has_unknown_return: Bool = false,
+  kept: [Int] = [],
+}
 
-pub spec fn Own.after(self, outcome: Outcome, bought: Int?) -> Own {
+pub spec fn Own.after(self, outcome: Outcome, is_old: Bool, bought: Int?) -> Own {
+  if is_old and outcome is not :too_small { return self }
   match (outcome, bought) {
+    (:too_small, some(position)) if is_old => Own { ..self, floor: max(@floor, position + 1) }
     (:too_small, some(position)) => Own { ..self, low: max(@low, position + 1) }
     (:too_large, some(position)) => Own { ..self, high: min(@high, position - 1) }
     (:too_small | :too_large, none) => Own { ..self, has_unknown_return: true }
@@ -28,12 +37,19 @@ pub spec fn Own.after(self, outcome: Outcome, bought: Int?) -> Own {
 
 pub spec fn own_of(name: [u8], sizes: [[u8]], history: [Bought]) -> Own {
   claim -1 <= result.low <= sizes.size and -1 <= result.high <= sizes.size
+  claim 0 <= result.floor <= sizes.size
   claim every position in result.kept { 0 <= position < sizes.size }
 
   last = history.last() else return Own { low: -1, high: sizes.size }
   before = own_of(name, sizes, history[..history.size - 1])
-  if last.garment == name { before.after(last.outcome, sizes.find(last.size)) } else { before }
+  if last.garment == name {
+    before.after(last.outcome, last.is_old, sizes.find(last.size))
+  } else {
+    before
+  }
 }
+
+pub spec fn Own.kept_size(self) -> Int? { last_between(@kept, max(@low, @floor), @high) }
 
 pub spec fn last_between(positions: [Int], low: Int, high: Int) -> Int? {
   claim if result is some(position) { low <= position <= high and positions.has(position) }
@@ -63,13 +79,19 @@ pub spec fn estimate_from(charted: Int?, similar: Similar?, buyers: Tally?) -> P
   Pick { position: position + verdict.shift, evidence: :buyers }
 }
 
-pub spec fn pick_from(estimate: Pick?, low: Int, high: Int, kept: Int?) -> Pick? {
+pub spec fn pick_from(estimate: Pick?, low: Int, high: Int, floor: Int, kept: Int?) -> Pick? {
   if low > high { return Pick { position: -1, evidence: :returned } }
   if kept is some(position) { return Pick { position, evidence: :kept } }
 
   pick = try estimate
-  if pick.position < low { return Pick { position: low, evidence: :returned } }
-  if pick.position > high { Pick { position: high, evidence: :returned } } else { pick }
+  position = min(max(pick.position, low), high)
+
+  // An old return only acts on a size that would otherwise be named.
+  if 0 <= position < floor {
+    return Pick { position: if floor > high { -1 } else { floor }, evidence: :returned }
+  }
+
+  if position == pick.position { pick } else { Pick { position, evidence: :returned } }
 }
 
 // One item of a reply, apart from its garment's name. README.md describes the fields.
@@ -88,7 +110,7 @@ pub spec fn Facts.answer(self, own: Own, has_time: Bool) -> Answer {
   opaque
 
   if own.has_unknown_return { return Answer { status: :unknown_returned_size } }
-  kept = last_between(own.kept, own.low, own.high)
+  kept = own.kept_size()
   chart_size = @sizes.get(@charted else -1)
   needs_guides = @is_grouped and kept is none
   similar: Similar? = if needs_guides and has_time { @similar } else { none }
@@ -97,7 +119,7 @@ pub spec fn Facts.answer(self, own: Own, has_time: Bool) -> Answer {
     (if similar is none { chart_size } else { similar_size }) is not none and kept is none
   buyers: Tally? = if needs_buyers and has_time { @tally } else { none }
   cut_short = (needs_guides or needs_buyers) and not has_time
-  pick = pick_from(estimate_from(@charted, similar, buyers), own.low, own.high, kept)
+  pick = pick_from(estimate_from(@charted, similar, buyers), own.low, own.high, own.floor, kept)
     else return Answer { status: :needs_measurements, cut_short }
 
   size = @sizes.get(pick.position)

@@ -321,6 +321,39 @@ fn kept_s_batch(age: Str) -> Text {
     .replace(`"kept"`, `"kept","age_days":` + age)
 }
 
+test "a kept size counts for 730 days, and always if it has no age" {
+  with_server(() => {
+    add_tops()
+    for age in ["731", "36500"] {
+      expect send("page", kept_s_batch(age))
+        == `{"type":"advice","items":[{"garment":"shirt","status":"suggested","size":"L",`
+          + `"evidence":"chart","chart_size":"L","buyers":{"small":0,"true_to_size":0,"large":0},`
+          + `"cut_short":false}],"late":false}`
+      expect send("page", kept_s_batch(age).replace(`"chest":1060`, ""))
+        .contains(`"status":"needs_measurements"`)
+    }
+
+    ageless = send("page", kept_s_batch("0").replace(`,"age_days":0`, ""))
+    expect ageless.contains(`"size":"S","evidence":"kept"`)
+    for age in ["730", "0", "null"] { expect send("page", kept_s_batch(age)) == ageless }
+  })
+}
+
+test "a late batch goes without old purchases too, but for a return as too small" {
+  with_server(() => {
+    add_tops()
+    history: List<Purchase> = [
+      Purchase { garment: "shirt", size: "S", outcome: :kept, age_days: 900 },
+      Purchase { garment: "tee", size: "M", outcome: :kept, age_days: 30 },
+    ]
+
+    expect send("page", with_sent_at(batch(["shirt"], 1060, history, 5_000), "0"))
+      .ends_with(`"size":"L","evidence":"chart","chart_size":"L","cut_short":true}],"late":true}`)
+    expect send("page", shirt_batch(5_000, 0, [Purchase { ..returned_m, age_days: 900 }]))
+      == shirt_reply(true, true, has_returned: true)
+  })
+}
+
 test "an age that isn't a whole number in range is refused, and the next batch is answered" {
   with_server(() => {
     for age in ["-1", "36501", "1.5", `"30"`, "true", "[]", "1e400"] {

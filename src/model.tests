@@ -9,9 +9,10 @@ import ./state { Groups, State }
 type Index = Int where 0 <= it <= 3
 type Person = Int where 0 <= it <= 7
 type Girth = Int where 0 <= it <= 13
+type Age = unknown | new | just_recent | just_old
 
 data Figure { chest: Girth, waist: Girth? }
-data Bought { size: Index, outcome: Outcome }
+data Bought { size: Index, outcome: Outcome, age: Age }
 data Sale { buyer: Person, figure: Figure, bought: Bought }
 
 const sizes: List<Name> = ["S", "M", "L", "XL"]
@@ -64,7 +65,9 @@ fn is_allowed(size: Int, history: [Bought]) -> Bool {
 
 // Returns the size and the evidence.
 fn expected(figure: Figure, history: [Bought], shift: Int?) -> (Name?, Text) {
-  kept = history.last_where(bought => bought.outcome is :kept and is_allowed(bought.size, history))
+  recent = history.filter(bought => bought.age is not :just_old)
+  lasting = history.filter(bought => bought.age is not :just_old or bought.outcome is :too_small)
+  kept = recent.last_where(bought => bought.outcome is :kept and is_allowed(bought.size, lasting))
   if kept is some(bought) { return (sizes[bought.size], "kept") }
 
   var wanted = charted(figure), evidence = "chart"
@@ -73,6 +76,12 @@ fn expected(figure: Figure, history: [Bought], shift: Int?) -> (Name?, Text) {
     evidence = "buyers"
   }
 
+  // An old return as too small only has a say if there would be a size without it.
+  answer = nearest_to(wanted, evidence, recent)
+  if answer.0 is none { answer } else { nearest_to(wanted, evidence, lasting) }
+}
+
+fn nearest_to(wanted: Int, evidence: Text, history: [Bought]) -> (Name?, Text) {
   if is_allowed(wanted, history) { return (sizes.get(wanted), evidence) }
   allowed = [-1, 0, 1, 2, 3, 4].filter(size => is_allowed(size, history))
   nearest = allowed.min_by(size => (size - wanted).abs()) else return (none, "returned")
@@ -89,7 +98,14 @@ fn Figure.body(self) -> Map<Name, Millimeters> {
 }
 
 fn Bought.purchase(self) -> Purchase {
-  Purchase { garment: "coat", size: sizes[@size], outcome: @outcome }
+  age_days: shopper.AgeDays? = match @age {
+    :unknown => none
+    :new => 0
+    :just_recent => 730
+    :just_old => 731
+  }
+
+  Purchase { garment: "coat", size: sizes[@size], outcome: @outcome, age_days }
 }
 
 // Five buyers begin with the same sale, so that there's often a majority.

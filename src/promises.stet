@@ -22,7 +22,7 @@ pub spec fn rules_out(bought: Bought, name: [u8], sizes: [[u8]], position: Int) 
   returned = sizes.find(bought.size) else return false
   bought.garment == name and match bought.outcome {
     :too_small => position <= returned
-    :too_large => position >= returned
+    :too_large => position >= returned and not bought.is_old
     :kept | :other_return => false
   }
 }
@@ -32,7 +32,8 @@ pub spec fn is_ruled_out(history: [Bought], name: [u8], sizes: [[u8]], position:
 }
 
 // Rules 1 and 10. No size is named that the shopper returned as too small for this garment, or a
-// smaller one, whatever the time. The same goes for too large.
+// smaller one, whatever the time and however old the return. The same goes for too large, unless
+// that return is old.
 pub proof fn returns_are_respected(question: Question, name: [u8], has_time: Bool, bought: Bought) {
   require question.history.has(bought) and bought.garment == name
   claim if question.catalog.garment(name) is some(garment)
@@ -40,7 +41,8 @@ pub proof fn returns_are_respected(question: Question, name: [u8], has_time: Boo
       and question.answer(name, has_time).size is some(size) {
     match bought.outcome {
       :too_small => size != bought.size and is_larger(garment.sizes(), size, bought.size)
-      :too_large => size != bought.size and is_larger(garment.sizes(), bought.size, size)
+      :too_large =>
+        bought.is_old or (size != bought.size and is_larger(garment.sizes(), bought.size, size))
       :kept | :other_return => true
     }
   }
@@ -221,7 +223,7 @@ pub proof fn a_size_is_named_if_one_fits(question: Question, name: [u8], has_tim
     match answer.status {
       :unknown_returned_size => any bought in question.history {
         bought.garment == name
-          and bought.outcome is :too_small | :too_large
+          and (bought.outcome is :too_small or (bought.outcome is :too_large and not bought.is_old))
           and not sizes.has(bought.size)
       }
       :needs_measurements => charted is none
@@ -295,10 +297,12 @@ pub proof fn the_shops_evidence_is_as_named(question: Question, name: [u8], has_
   }
 }
 
-// The shopper kept this garment in a size that's on the chart, and that no return rules out.
+// The shopper recently kept this garment in a size that's on the chart, and that no return rules
+// out.
 pub spec fn still_fits(bought: Bought, history: [Bought], name: [u8], sizes: [[u8]]) -> Bool {
   bought.garment == name
     and bought.outcome is :kept
+    and not bought.is_old
     and sizes.find(bought.size) is some(position)
     and not is_ruled_out(history, name, sizes, position)
 }
@@ -324,7 +328,7 @@ pub proof fn a_kept_size_is_the_latest(question: Question, name: [u8], has_time:
 
     spec latest =
       history.find_last_where(bought => still_fits(bought, history, name, sizes)) else -1
-    own_has_the_last_kept(name, sizes, history, own.low, own.high, latest)
+    own_has_the_last_kept(name, sizes, history, max(own.low, own.floor), own.high, latest)
   }
 }
 

@@ -14,7 +14,10 @@ pub data Purchase is Json { garment: Name, size: Name, outcome: Outcome, age_day
 
 pub fn Purchase.is_old(self) -> Bool { @age_days is some(days) and days > max_recent_days }
 
-pub spec fn Purchase.is_misfit(self) -> Bool { @outcome is :too_small | :too_large }
+// An old return as too small still rules sizes out, since those are never offered again.
+pub spec fn Purchase.rules_sizes_out(self) -> Bool {
+  @outcome is :too_small or (@outcome is :too_large and not @is_old())
+}
 
 // `id` is the name that reports give this shopper as a buyer, and keeps them out of the tallies.
 // `history` goes from oldest to newest. It has no default, so a caller can't forget the returns.
@@ -25,21 +28,23 @@ pub fn about_fit(purchases: [Purchase]) -> List<Purchase> {
   purchases.filter(purchase => purchase.outcome is not :other_return)
 }
 
-// The positions from `low` to `high` are those that no return rules out, and there may be none.
-// `kept` is the one among them that the shopper kept most recently.
-pub data Experience { low: Int, high: Int, kept: Int? }
+// The positions from `low` to `high` are those that no recent return rules out, and there may be
+// none. Old returns as too small rule out the sizes below `floor`. Of the sizes that are left,
+// `kept` is the last that the shopper kept, unless that purchase is old.
+pub data Experience { low: Int, high: Int, floor: Int, kept: Int? }
 
 // If the purchase didn't fit, its size is on the chart and on the proper side of the range.
 spec fn Experience.rules_out(self, chart: Chart, purchase: Purchase) -> Bool {
   match purchase.outcome {
-    :too_small => chart.sizes.find(purchase.size) is some(position) and position < @low
-    :too_large => chart.sizes.find(purchase.size) is some(position) and position > @high
+    :too_small => chart.sizes.find(purchase.size) is some(position) and position < max(@low, @floor)
+    :too_large =>
+      purchase.is_old() or (chart.sizes.find(purchase.size) is some(position) and position > @high)
     :kept | :other_return => true
   }
 }
 
-// Reads a shopper's purchases of one garment. Returns none if a size that didn't fit isn't on the
-// chart, since there's then no telling which sizes are smaller or larger.
+// Reads a shopper's purchases of one garment. Returns none if a size that rules others out isn't on
+// the chart, since there's then no telling which sizes are smaller or larger.
 pub fn experience_of(chart: Chart, purchases: [Purchase]) -> Experience? {
   claim if result is some(own) {
     every purchase in purchases { own.rules_out(chart, purchase) }
@@ -47,29 +52,34 @@ pub fn experience_of(chart: Chart, purchases: [Purchase]) -> Experience? {
 
   claim if result is some(own) and own.kept is some(position) {
     purchases.any(
-      purchase => purchase.outcome is :kept and chart.sizes.find(purchase.size) == position
+      purchase => purchase.outcome is :kept
+        and not purchase.is_old()
+        and chart.sizes.find(purchase.size) == position
     )
   }
 
-  claim if not purchases.any(purchase => purchase.is_misfit()) {
-    result is some(own) and own.low == -1 and own.high == chart.sizes.size
+  claim if not purchases.any(purchase => purchase.rules_sizes_out()) {
+    result is some(own) and own.low == -1 and own.high == chart.sizes.size and own.floor == 0
   }
 
-  var low = -1, high: Int = chart.sizes.size
+  var low = -1, high: Int = chart.sizes.size, floor = 0
   for purchase in purchases {
     match purchase.outcome {
+      :too_small if purchase.is_old() =>
+        floor = max(floor, (try chart.sizes.find(purchase.size)) + 1)
+      :too_large if purchase.is_old() => {}
       :too_small => low = max(low, (try chart.sizes.find(purchase.size)) + 1)
       :too_large => high = min(high, (try chart.sizes.find(purchase.size)) - 1)
       :kept | :other_return => {}
     }
   }
 
-  Experience { low, high, kept: last_kept(chart, purchases, low, high) }
+  Experience { low, high, floor, kept: last_kept(chart, purchases, max(low, floor), high) }
 }
 
 fn last_kept(chart: Chart, purchases: [Purchase], low: Int, high: Int) -> Int? {
   for purchase in reverse purchases {
-    if purchase.outcome is not :kept { continue }
+    if purchase.outcome is not :kept or purchase.is_old() { continue }
     if chart.sizes.find(purchase.size) is some(position) and low <= position <= high {
       return position
     }

@@ -263,3 +263,54 @@ test "a garment whose kept size an old return rules out is no guide for itself" 
   expect shop.ask(asking(List.filled_by(8, i => kept("t{i}", "L")) + history))
     == "L similar chart=M similar=L guides=8 buyers=0,0,0"
 }
+
+test "of the sizes that count, the history's order says which was kept last" {
+  newer = kept("shirt", "M", 100)
+  expect tops().ask(asking([newer, kept("shirt", "S", 900)], 1060)) == "M kept chart=L"
+  expect tops().ask(asking([newer, kept("shirt", "S", 200)], 1060)) == "S kept chart=L"
+}
+
+test "an old size gives way to a guide, or to the chart if there's no time" {
+  shopper = asking([kept("shirt", "S", 900), kept("tee", "M", 30)], 1060)
+  expect tops().ask(shopper) == "M similar chart=L similar=M guides=1 buyers=0,0,0"
+  expect tops().ask(shopper, has_time: false) == "L chart chart=L cut_short"
+}
+
+test "a return as too large lapses, even if its size is off the chart" {
+  shop = tops()
+  expect shop.ask(asking([bought("shirt", each("L", "XXL"), :too_large, 800)], 1060))
+    == large_by_chart
+  expect shop.ask(asking([bought("shirt", "L", :too_large, 700)], 1060))
+    == "M returned chart=L buyers=0,0,0"
+}
+
+fn old_too_small(size: Name) -> Purchase { bought("shirt", size, :too_small, 36_500) }
+
+test "a size that was too small is never offered again, however long ago that was" {
+  var shop = tops()
+  returned = old_too_small("M")
+  expect shop.ask(asking([returned], 900)) == "L returned chart=S buyers=0,0,0"
+  expect shop.ask(asking([returned]), has_time: false) == "L returned chart=M cut_short"
+  expect shop.ask(asking([returned, kept("shirt", "M", 1)])) == "L returned chart=M buyers=0,0,0"
+  expect shop.ask(asking([kept("shirt", "L", 9), returned, kept("shirt", "S", 1)]))
+    == "L kept chart=M"
+  expect shop.ask(asking([returned, kept("tee", "S", 1)], none))
+    == "L returned similar=S guides=1 buyers=0,0,0"
+  expect shop.ask(asking([returned, bought("shirt", "L", :too_large)], 1060))
+    == "no_size_fits returned chart=L buyers=0,0,0"
+  expect shop.ask(asking([old_too_small("L")])) == "no_size_fits returned chart=M buyers=0,0,0"
+  expect shop.ask(asking([old_too_small("XS")])) == "unknown_returned_size"
+
+  shop.report_five("shirt", :too_large)
+  expect shop.ask(asking([returned], 1060)) == "L returned chart=L buyers=0,0,5"
+}
+
+test "an old return as too small changes no answer that keeps clear of it" {
+  shop = tops()
+  returned = old_too_small("M")
+  expect shop.ask(asking([returned], 1060)) == large_by_chart
+  expect shop.ask(asking([returned], 700)) == "no_size_fits chart"
+  expect shop.ask(asking([returned, bought("shirt", "L", :too_large)], none))
+    == "needs_measurements"
+  expect shop.ask(asking([returned]), "tee") == by_chart
+}

@@ -14,8 +14,9 @@ spec fn Item.kept_position(self) -> Int? {
 spec fn Item.has_read(self, own: Own) -> Bool {
   @low == own.low
     and @high == own.high
+    and @floor == own.floor
     and @has_unknown_return == own.has_unknown_return
-    and @kept_position() == answers.last_between(own.kept, own.low, own.high)
+    and @kept_position() == own.kept_size()
 }
 
 spec fn entries(slots: [u16]) -> [Int] { slots.map(entry => Int(entry)) }
@@ -108,7 +109,7 @@ spec fn kept_for(kept: [(u16, u8)], index: Int) -> [Int] {
 }
 
 spec fn Item.with_kept(self, kept: [Int]) -> Own {
-  Own { low: @low, high: @high, has_unknown_return: @has_unknown_return, kept }
+  Own { low: @low, high: @high, floor: @floor, has_unknown_return: @has_unknown_return, kept }
 }
 
 // The item has this history's returns, and `kept` has its kept sizes.

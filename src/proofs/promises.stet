@@ -5,7 +5,8 @@ proof fn own_has_the_returns(name: [u8], sizes: [[u8]], history: [Bought]) {
   spec own = own_of(name, sizes, history)
   claim every bought in history {
     bought.garment != name or match (bought.outcome, sizes.find(bought.size)) {
-      (:too_small, some(position)) => position < own.low
+      (:too_large, _) if bought.is_old => true
+      (:too_small, some(position)) => position < max(own.low, own.floor)
       (:too_large, some(position)) => position > own.high
       (:too_small | :too_large, none) => own.has_unknown_return
       else => true
@@ -21,15 +22,23 @@ proof fn own_has_only_the_returns(name: [u8], sizes: [[u8]], history: [Bought]) 
       and sizes.find(bought.size) == own.low - 1
   }
 
+  claim own.floor == 0 or any bought in history {
+    bought.garment == name
+      and bought.outcome is :too_small
+      and bought.is_old
+      and sizes.find(bought.size) == own.floor - 1
+  }
+
   claim own.high == sizes.size or any bought in history {
     bought.garment == name
       and bought.outcome is :too_large
+      and not bought.is_old
       and sizes.find(bought.size) == own.high + 1
   }
 
   claim not own.has_unknown_return or any bought in history {
     bought.garment == name
-      and bought.outcome is :too_small | :too_large
+      and (bought.outcome is :too_small or (bought.outcome is :too_large and not bought.is_old))
       and not sizes.has(bought.size)
   }
 }
@@ -176,6 +185,7 @@ proof fn items_ignore_other_returns(
 spec fn is_kept_between(bought: Bought, name: [u8], sizes: [[u8]], low: Int, high: Int) -> Bool {
   bought.garment == name
     and bought.outcome is :kept
+    and not bought.is_old
     and sizes.find(bought.size) is some(position)
     and low <= position <= high
 }
