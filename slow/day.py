@@ -15,8 +15,8 @@ LETTERS = "3XS XXS XS S M L XL XXL 3XL 4XL 5XL 6XL".split()
 OUTCOMES = ["kept"] * 6 + ["too_small"] * 2 + ["too_large", "other_return"]
 
 
-def make_day(scale, style, deadline_ms):
-    rng = random.Random(1)
+def make_day(scale, style, deadline_ms, max_age):
+    rng, age_rng = random.Random(1), random.Random(2)  # Ages change nothing else in the day.
     garment_count, buyer_count = int(20_000 * scale), int(300_000 * scale)
     prefix = {"long": "a garment with a very long name, number ", "escaped": "v\u00eatement-"}
     names = [f"{prefix.get(style, 'sku-')}{i}" for i in range(garment_count)]
@@ -58,6 +58,8 @@ def make_day(scale, style, deadline_ms):
         while len(page) < min(count, garment_count // 2):
             page.update(dict.fromkeys(popular(count - len(page))))
         history = [purchase(garment) for garment in popular(rng.randint(0, 40))]
+        if max_age is not None:
+            history = [dict(bought, age_days=age_rng.randint(0, max_age)) for bought in history]
         shopper = dict(id=f"buyer-{rng.randrange(buyer_count)}", body_mm=body(), history=history)
         return line(type="advise", deadline_ms=deadline_ms, shopper=shopper, garments=list(page))
 
@@ -114,6 +116,7 @@ def main():
     parser.add_argument("--batch-window", type=int, default=100)
     parser.add_argument("--scale", type=float, default=1.0)
     parser.add_argument("--style", choices=["plain", "spaced", "long", "escaped"], default="plain")
+    parser.add_argument("--max-age", type=int, help="give each purchase an age, of up to this")
     parser.add_argument("--data", help="a folder to keep the data in")
     parser.add_argument("--only-batches", action="store_true", help="for data that's already there")
     parser.add_argument("--count-late", action="store_true")
@@ -121,8 +124,8 @@ def main():
                         help="leave out what depends on timing, and print a hash of the replies")
     options = parser.parse_args()
 
-    recipe = (options.scale, options.style, 600_000 if options.same_answers else 20)
-    cache = os.path.join(tempfile.gettempdir(), "size-advice-day-%s-%s-%s" % recipe)
+    recipe = (options.scale, options.style, 600_000 if options.same_answers else 20, options.max_age)
+    cache = os.path.join(tempfile.gettempdir(), "size-advice-day-%s-%s-%s-%s" % recipe)
     if not os.path.exists(cache):
         with open(cache, "wb") as file:
             pickle.dump(make_day(*recipe), file)

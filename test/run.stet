@@ -159,6 +159,36 @@ fn check_largest_groups(port: net.Port) {
   }
 }
 
+fn aged(garment: Int, size: Int, outcome: Str, age_days: Int) -> Text {
+  json.object()
+    .put("garment", "g{garment}")
+    .put("size", "{size}")
+    .text("outcome", outcome)
+    .put("age_days", age_days)
+    .finish()
+}
+
+// Each garment's newer kept size is ruled out by an old return, so it can only guide the others in
+// its group. The history nearly fills the line.
+fn check_largest_ages(port: net.Port) {
+  var history = List<Text>()
+  for i in 0..garment_count {
+    history.push(aged(i, 110, "too_small", 731))
+    history.push(aged(i, 105, "kept", 730))
+    history.push(aged(i, 120, "kept", 731))
+    if i % 4 != 0 { history.push(aged(i, 90, "too_large", 36_500)) }
+  }
+
+  for is_late in [true, false] {
+    reply = exchange(port, [batch_with(history, if is_late { 0 } else { 60_000 }, none)])[0]
+    guided = reply.count(`"similar_size":"104","guides":8,`)
+    if answers_in(json.parse(reply)) != List<Text>.filled(garment_count, "111 returned {is_late}")
+        or guided != (if is_late { 0 } else { garment_count }) {
+      panic("wrong answers from old purchases")
+    }
+  }
+}
+
 fn main() {
   server = client.start_server()
   port = client.server_port()
@@ -183,6 +213,7 @@ fn main() {
 
   check_backlogs(port)
   check_largest_groups(port)
+  check_largest_ages(port)
 
   client.stop_server(server)
 }
