@@ -97,6 +97,7 @@ pub proof fn only_kept_garments_of_its_group_count(
     if group is some(number)
         and (question.catalog.garment(other)?.group != group
           or not has_kept(question.history, other)) {
+      recent_without_another(question.history, other)
       guides_ignore_another(
         question.catalog,
         recent(question.history),
@@ -130,6 +131,11 @@ pub proof fn a_guide_rests_on_a_kept_size(question: Question, group: u32, asked:
   kept_sizes_are_own(question.catalog, history, group)
   prove guides.kept_in(question.catalog, history, group).has(guide)
     and guide.still_fits(question.catalog, history)
+  own_has_only_the_returns(
+    question.catalog.names.all[guide.garment],
+    question.catalog.garments[guide.garment].sizes(),
+    history,
+  )
 }
 
 // Rules 2 and 10. Returns for other reasons, wherever they come in the history, change no byte of a

@@ -115,6 +115,10 @@ pub fn Wardrobe.similar(
 
   worn.grow_to(body.size, 0)
   chosen = @guides[group]
+  proof leaving_out_another(
+    guides.fitting(kept, question.catalog, recent(question.history)),
+    number,
+  )
   if not chosen.kept.any(it => it.garment == number) {
     return compare(garment, chosen.given, body, edit worn[..body.size])
   }

@@ -57,7 +57,17 @@ proof fn own_ignores_another(name: [u8], sizes: [[u8]], history: [Bought], other
     or own_of(name, sizes, without(history, other)) == own_of(name, sizes, history)
 }
 
+proof fn recent_without_another(history: [Bought], other: [u8]) {
+  claim recent(without(history, other)) == without(recent(history), other)
+}
+
+proof fn recent_without_other_returns(history: [Bought]) {
+  claim recent(history.filter(bought => bought.outcome is not :other_return))
+    == recent(history).filter(bought => bought.outcome is not :other_return)
+}
+
 proof fn kept_sizes_are_own(catalog: Catalog, history: [Bought], group: u32) {
+  require every bought in history { not bought.is_old }
   claim every it in guides.kept_in(catalog, history, group) {
     name = catalog.names.all[it.garment]
     has_kept(history, name)
@@ -77,9 +87,13 @@ proof fn none_guides_itself(question: Question, name: [u8], garment: Garment) {
 
   if garment.group is some(group) {
     spec history = recent(question.history)
+    spec asked = question.catalog.names.all.find(name)
+    spec kept = guides.kept_in(question.catalog, history, group)
     kept_sizes_are_own(question.catalog, history, group)
-    prove guides.chosen(question.catalog, history, group, question.catalog.names.all.find(name))
-      .is_empty()
+    prove every it in kept { question.catalog.names.all[it.garment] == name }
+    prove every it in kept { asked == it.garment }
+    prove guides.apart_from(guides.fitting(kept, question.catalog, history), asked).is_empty()
+    prove guides.chosen(question.catalog, history, group, asked).is_empty()
   }
 }
 
@@ -134,6 +148,7 @@ proof fn guides_ignore_another(
   other: [u8],
 ) {
   require catalog.garment(other)?.group != group or not has_kept(history, other)
+  require every bought in history { not bought.is_old }
 
   spec rest = without(history, other)
   claim guides.chosen(catalog, rest, group, asked) == guides.chosen(catalog, history, group, asked)
@@ -175,6 +190,8 @@ proof fn items_ignore_other_returns(
       own_ignores_other_returns(name, garment.sizes(), history)
       if garment.group is some(group) {
         spec asked = question.catalog.names.all.find(name)
+        recent_without_other_returns(question.history)
+        recent_without_other_returns(history)
         guides_ignore_other_returns(question.catalog, recent(question.history), group, asked)
         guides_ignore_other_returns(question.catalog, recent(history), group, asked)
       }

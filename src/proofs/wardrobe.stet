@@ -38,3 +38,12 @@ pub spec fn Wardrobe.is_for(self, question: Question) -> Bool {
       }
     }
 }
+
+// A garment that isn't one of its group's guides has the same ones as the group.
+proof fn leaving_out_another(kept: [Kept], number: Int) {
+  claim guides.apart_from(kept, none) == kept
+  claim guides.latest(kept).any(it => it.garment == number)
+    or guides.latest(guides.apart_from(kept, number)) == guides.latest(kept)
+
+  if not kept.is_empty() { leaving_out_another(kept[1..], number) }
+}
