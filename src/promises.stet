@@ -1,8 +1,9 @@
-// Rules 1 to 5 and 9 to 11 of NOTES.md, proved of the reply that answers.stet defines and the
+// Rules 1 to 5 and 9 to 13 of NOTES.md, proved of the reply that answers.stet defines and the
 // server writes.
 part proofs/promises
 
 import ./advice { Status }
+import ./adviser { history_of }
 import ./answers {
   Answer, Bought, Facts, Own, Question, distinct_names, last_between, own_of, recent,
 }
@@ -10,6 +11,7 @@ import ./buyers { Tally }
 import ./catalog { Catalog }
 import ./garment { Garment }
 import ./guides { Kept, Length, Similar }
+import ./requests { Purchase }
 import ./votes { Ballot }
 
 // A chart is refused as it's read unless this holds.
@@ -158,6 +160,61 @@ pub proof fn other_returns_are_ignored(
 
   // The same goes for the items that were cut short.
   items_ignore_other_returns(question, history, names[timely..], false)
+}
+
+// Leaves out every old purchase but the returns as too small.
+pub spec fn lasting(history: [Bought]) -> [Bought] {
+  history.filter(bought => not bought.is_old or bought.outcome is :too_small)
+}
+
+// Rule 12. Wherever it comes in the history, an old purchase that was kept changes no byte of a
+// reply. Nor does one that was returned, unless it was too small.
+pub proof fn old_purchases_lapse(question: Question, history: [Bought], page: [[u8]], timely: Int) {
+  require 0 <= timely <= distinct_names(page).size
+  require lasting(history) == lasting(question.history)
+  claim Question { ..question, history }.reply(page, timely) == question.reply(page, timely)
+
+  spec names = distinct_names(page)
+  items_ignore_lapsed(question, history, names[..timely], true)
+
+  // The same goes for the items that were cut short.
+  items_ignore_lapsed(question, history, names[timely..], false)
+}
+
+// An old return as too small only counts where rule 1 needs it to. The answer is the one that
+// recent purchases give, unless such a return of this garment rules that size out, or is off the
+// chart.
+pub proof fn an_old_return_only_holds_back(question: Question, name: [u8], has_time: Bool) {
+  spec lapsed = Question { ..question, history: recent(question.history) }.answer(name, has_time)
+  claim question.answer(name, has_time) == lapsed
+    or (question.catalog.garment(name) is some(garment) and any bought in question.history {
+      bought.garment == name
+        and bought.is_old
+        and bought.outcome is :too_small
+        and match garment.sizes().find(bought.size) {
+          some(returned) => lapsed.size is some(size) and garment.sizes()[..returned + 1].has(size)
+          none => true
+        }
+    })
+
+  if question.catalog.garment(name) is some(garment) {
+    spec own = own_of(name, garment.sizes(), question.history)
+    recent_of_lasting(question.history)
+    own_of_recent(name, garment.sizes(), question.history)
+    own_has_only_the_returns(name, garment.sizes(), question.history)
+    last_above(own.kept, own.low, own.floor, own.high)
+  }
+}
+
+// Rule 13. A reply goes by this history, which is the same without any age of up to 730 days.
+pub proof fn recent_ages_change_nothing(text: [u8], purchases: [Purchase]) {
+  require every it in purchases {
+    if it.age_days is some(days) { days <= 730 }
+  }
+
+  claim history_of(text, purchases)
+    == history_of(text, purchases.map(it => Purchase { ..it, age_days: none }))
+  claim recent(history_of(text, purchases)) == history_of(text, purchases)
 }
 
 // Rule 3. A size that's named is on the chart, and is called sold out exactly if it is.

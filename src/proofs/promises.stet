@@ -199,6 +199,53 @@ proof fn items_ignore_other_returns(
   }
 }
 
+proof fn own_ignores_lapsed(name: [u8], sizes: [[u8]], history: [Bought]) {
+  claim own_of(name, sizes, lasting(history)) == own_of(name, sizes, history)
+}
+
+proof fn recent_of_lasting(history: [Bought]) {
+  claim recent(lasting(history)) == recent(history)
+  claim recent(recent(history)) == recent(history)
+}
+
+proof fn items_ignore_lapsed(question: Question, history: [Bought], names: [[u8]], has_time: Bool) {
+  require lasting(history) == lasting(question.history)
+
+  spec other = Question { ..question, history }
+  claim other.items(names, has_time) == question.items(names, has_time)
+
+  recent_of_lasting(question.history)
+  recent_of_lasting(history)
+  prove every name in names {
+    other.answer(name, has_time) == question.answer(name, has_time)
+  } by {
+    if question.catalog.garment(name) is some(garment) {
+      own_ignores_lapsed(name, garment.sizes(), question.history)
+      own_ignores_lapsed(name, garment.sizes(), history)
+    }
+  }
+}
+
+proof fn own_of_recent(name: [u8], sizes: [[u8]], history: [Bought]) {
+  spec own = own_of(name, sizes, history)
+  spec newer = own_of(name, sizes, recent(history))
+  claim newer == Own { ..own, floor: 0, has_unknown_return: newer.has_unknown_return }
+  claim newer.has_unknown_return == own.has_unknown_return or any bought in history {
+    bought.garment == name
+      and bought.is_old
+      and bought.outcome is :too_small
+      and not sizes.has(bought.size)
+  }
+}
+
+// Raising the floor only changes the last kept size if that was below it.
+proof fn last_above(kept: [Int], low: Int, floor: Int, high: Int) {
+  spec before = last_between(kept, max(low, 0), high)
+  claim floor < 0
+    or last_between(kept, max(low, floor), high) == before
+    or (before is some(position) and position < floor)
+}
+
 spec fn is_kept_between(bought: Bought, name: [u8], sizes: [[u8]], low: Int, high: Int) -> Bool {
   bought.garment == name
     and bought.outcome is :kept
