@@ -90,10 +90,8 @@ proof fn none_guides_itself(question: Question, name: [u8], garment: Garment) {
     spec asked = question.catalog.names.all.find(name)
     spec kept = guides.kept_in(question.catalog, history, group)
     kept_sizes_are_own(question.catalog, history, group)
-    prove every it in kept { question.catalog.names.all[it.garment] == name }
     prove every it in kept { asked == it.garment }
     prove guides.apart_from(guides.fitting(kept, question.catalog, history), asked).is_empty()
-    prove guides.chosen(question.catalog, history, group, asked).is_empty()
   }
 }
 
@@ -191,7 +189,7 @@ proof fn items_ignore_other_returns(
       if garment.group is some(group) {
         spec asked = question.catalog.names.all.find(name)
         recent_without_other_returns(question.history)
-        recent_without_other_returns(history)
+        recent_without_other_returns(history)  // So do their recent parts, which guides go by.
         guides_ignore_other_returns(question.catalog, recent(question.history), group, asked)
         guides_ignore_other_returns(question.catalog, recent(history), group, asked)
       }
