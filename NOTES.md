@@ -46,7 +46,8 @@ The owner has settled these.
 - A garment that's listed twice in a batch is answered once, at its first place.
 - An old return as too small only acts on a size that its own garment would otherwise be given. It doesn't
   bring a shopper who's below the chart onto it, or stop a newer kept size from guiding other garments.
-- If that return's size is off the chart, its garment is `unknown_returned_size`, however old it is.
+- If that return's size is off the chart, its garment is `unknown_returned_size`, however old it is, and
+  even if there would have been no size anyway.
 - A guide is as recent as the purchase that gives its kept size. Keeping a size that's ruled out, or
   that isn't on the chart, doesn't make it more so.
 - The eight guides are chosen before their measurements are looked at, so one that shares none with the

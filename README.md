@@ -73,9 +73,12 @@ A connection carries either batches or, after `sign_in`, changes, so a batch nev
 | `report` | `buyer`, `body_mm`, `purchase` | `recorded`, with a `verdict` if it gave one |
 
 A purchase has a `garment`, a `size` and an `outcome`: `kept`, `too_small`, `too_large` or
-`other_return`. A change is confirmed once it's on disk. It's safe to send again, unless a later change
-has replaced it. Changes that are waiting share one write to the disk, so to load many, send them without
-waiting for each reply.
+`other_return`. In a batch's `history`, it may also have `age_days`, a whole number from 0 to 36500 (see
+"Old purchases"). `null` is the same as leaving that out, and a report's purchase refuses it.
+
+A change is confirmed once it's on disk. It's safe to send again, unless a later change has replaced it.
+Changes that are waiting share one write to the disk, so to load many, send them without waiting for each
+reply.
 
 A refusal is `{"type":"error","code":…,"message":…}`. After `not_json` or `bad_token` the connection
 closes. It stays open after `bad_request`, `too_long`, `not_allowed`, `not_found` and `unavailable`,
@@ -107,6 +110,17 @@ A verdict compares what a buyer bought with the size that the chart gives them. 
 kept a larger size, or found that size or a larger one too small. `large` is the reverse, and
 `true_to_size` means that they kept the chart's size. Only each buyer's latest verdict counts.
 
+### Old purchases
+
+A purchase is **old** if its `age_days` is over 730, and one without an age never is. Old purchases are
+left out of these steps and of finding guides, even for an item that's cut short. Ages decide nothing else,
+so it's still the history's order that says which size was kept last.
+
+**The exception is a return as too small,** since neither that size nor a smaller one is ever offered again
+for that garment. However old the return is, a kept size that it rules out is passed over, and advice that it
+rules out moves up as in step 3. If its size isn't on the chart, the garment is `unknown_returned_size`. An
+old one changes no other answer, so go on sending these.
+
 ### Similar garments
 
 The seller puts garments that are alike in a group. A garment starts with none, and keeps its group
@@ -114,7 +128,8 @@ when it gets a new chart. These rules apply to a grouped garment, unless the sho
 (step 4) or it's `unknown_returned_size`.
 
 1. Its **guides** are the other garments in its group, on the page or not, for which this shopper's answer
-   would rest on `kept`. At most eight are used: those whose size was kept latest in the history.
+   would rest on `kept`, with every old purchase left out. At most eight are used: those whose size was
+   kept latest in the history.
 2. A guide's kept size moves one down if its buyers say `small`, or one up for `large`, stopping at the
    chart's ends. The majority is as in step 2.
 3. For each measurement on its chart, a guide gives the middle of that size's range, rounded down. But if
@@ -181,6 +196,8 @@ about 16 ms for the largest page, charts and history, with 5,000 guides in 650 g
 | A million reports, likewise | 0.7 s |
 | 100,000 batches on one connection, up to 100 at a time, while changes go on | 0.7 s |
 
+With an age on every purchase (`--max-age 730`), the batches take up to about a tenth longer.
+
 The server's memory peaks at about 36 MB. A seller who waits for each reply is limited by the disk,
 to about 9,000 changes a second on that machine.
 
@@ -197,7 +214,7 @@ The proof begins with a batch that has been read and the shop as it is in memory
 bytes that are ready to send. src/promises.stet proves these of every such reply, whatever the deadline:
 
 1. No item names a size that the batch's history has as too small for that garment, or a smaller one.
-   The same holds for too large.
+   That holds at any age. The same holds for too large, unless the return is old.
 2. Returns for other reasons change no byte of the reply, given the same time. A shopper's purchases of
    one garment only change the answer for another if both are in one group, and they kept a size of the
    first. An item without `guides` is what they'd get if they had bought no other garment.
@@ -208,10 +225,14 @@ bytes that are ready to send. src/promises.stet proves these of every such reply
    short unless the time ran out, and one that isn't is the answer that more time would give.
 5. A `chart` answer is the chart's size, and any counts that it shows have no majority. A `similar` answer
    is likewise the size that the guides give. A `buyers` answer is one of those, moved as most of at least
-   five buyers in its counts say. A `kept` answer is the size kept last, of those that no return rules out.
+   five buyers in its counts say. A `kept` answer is the size kept last, of those that aren't old or ruled out.
    A `returned` answer means that returns ruled out every size, or ruled out the one that the chart, guides
    and buyers gave, and then it's the nearest that's left.
-6. There are at most eight guides. Each is a different garment of the group, whose own answer is `kept`.
+6. There are at most eight guides. Each is a different garment of the group, and not the one asked about.
+   Without the old purchases, its own answer would be `kept`.
+7. Old purchases change no byte of the reply, given the same time, unless they were returned as too small.
+   Those only change their own garment's item, and only if their size is off the chart, or the item would
+   otherwise name that size or a smaller one. If no purchase is old, the reply is the same without the ages.
 
 The first and third rely on a chart's not naming a size twice, which is checked as the chart is read.
 The chart's size is proved to be the smallest with room, going by the bounds in memory and by this
@@ -253,7 +274,7 @@ tested, and not proved, that a confirmed change is never lost.
 - The server's replies are compared, byte for byte, with a plain version's (src/page.stet,
   src/advice.stet, src/similar.stet and src/state.stet), on generated charts, changes and batches. The plain
   version has claims of its own, and is compared with a model of this page's rules for an ungrouped garment.
-  src/similar.tests has worked examples for grouped ones.
+  src/similar.tests has worked examples for grouped ones, and for old purchases.
 - src/main.tests runs the server on a simulated network and disk, through crashes and power cuts.
 - The scripts in test/ run the built server. run.stet sends the largest batches and backlogs.
   deadlines.stet checks when replies come and what `late` says, by the client's clock, even in a deep
