@@ -209,63 +209,77 @@ never ends.
 
 ### Advice
 
-src/answers.stet and src/guides.stet define a reply, byte for byte, and the server is proved to write its items.
-The proof begins with a batch that has been read and the shop as it is in memory. It ends with the
-bytes that are ready to send. src/promises.stet proves these of every such reply, whatever the deadline:
+src/answers.stet and src/guides.stet define the items of a reply, byte for byte. Given a batch that has been
+read and the shop as it is in memory, the server is proved to write just those items. These rules are
+proved of them, whatever the deadline. A purchase here is one that the batch's `history` lists.
 
-1. No item names a size that the batch's history has as too small for that garment, or a smaller one.
-   That holds at any age. The same holds for too large, unless the return is old.
-2. Returns for other reasons change no byte of the reply, given the same time. A shopper's purchases of
-   one garment only change the answer for another if both are in one group, and they kept a size of the
-   first. An item without `guides` is what they'd get if they had bought no other garment.
-3. A size that's named is on the chart, and is called sold out exactly if it is. Stock has no effect
-   on which size that is, and nor has a guide's stock on what it gives.
-4. Each garment on the page has one item. It only lacks a size for the reason that its status gives, so
-   a shopper who's on the chart gets one unless guides, buyers or returns rule that out. No item is cut
-   short unless the time ran out, and one that isn't is the answer that more time would give.
-5. A `chart` answer is the chart's size, and any counts that it shows have no majority. A `similar` answer
-   is likewise the size that the guides give. A `buyers` answer is one of those, moved as most of at least
-   five buyers in its counts say. A `kept` answer is the size kept last, of those that aren't old or ruled out.
-   A `returned` answer means that returns ruled out every size, or ruled out the one that the chart, guides
-   and buyers gave, and then it's the nearest that's left.
-6. There are at most eight guides. Each is a different garment of the group, and not the one asked about.
-   Without the old purchases, its own answer would be `kept`.
-7. Old purchases change no byte of the reply, given the same time, unless they were returned as too small.
-   Those only change their own garment's item, and only if their size is off the chart, or the item would
-   otherwise name that size or a smaller one. If no purchase is old, the reply is the same without the ages.
+1. You're never offered a size that you returned as too small for that garment, or a smaller one, however
+   old the return is. Nor are you offered one that you returned as too large, or a larger one, unless that
+   return is old.
+2. Returns for other reasons change nothing. Your purchases of one garment only change the answer for
+   another if both are in one group, and you kept a size of the first. An item without `guides` is what
+   you'd get if you had bought no other garment.
+3. A size that's named is on the chart, and is called sold out exactly if it is. Stock never changes which
+   size is named, and neither does a guide's stock.
+4. Each garment on the page has one item, which only lacks a size for the reason that its status gives.
+   No item is cut short unless the time ran out, and one that isn't is the answer that more time would give.
+5. An answer rests on the evidence that it names.
+   - `chart` is the smallest size with room for your own measurements, and `similar` is the size that the
+     guides give. Any counts that they show have no majority.
+   - `buyers` is one of those two, moved or confirmed as most of at least five buyers in its counts say.
+   - `kept` is the size that you kept last, of those that aren't old or ruled out.
+   - `returned` is the nearest size left after your returns ruled out the one that you'd otherwise get. It
+     has no size if they ruled out all.
+6. There are at most eight guides. Each is another garment of the group, used once, whose own answer would
+   be `kept` if you had no old purchases.
+7. Old purchases change nothing, except for returns as too small. Such a return only changes its own garment's
+   item, and only if its size is off the chart, or you'd otherwise be told that size or a smaller one. If no
+   purchase is old, giving their ages changes nothing.
 
-The first and third rely on a chart's not naming a size twice, which is checked as the chart is read.
-The chart's size is proved to be the smallest with room, going by the bounds in memory and by this
-shopper's measurements alone. A guide's middles go by the ranges in memory too. Packing those is only
-tested, and so are the buyers' counts, which buyer a verdict belongs to, leaving out the shopper's own,
-and that two garments share a group in memory exactly if the seller gave them the same one.
+Rules 2 and 7 compare replies that had time for the same items. Rules 1 and 3 need a chart to name no size
+twice, which is checked as the chart is read.
 
-The time runs out no more than 2.2 ms before the deadline. Buyers are only counted just after a look at the
-clock that found time left, for up to 64 garments. Each step of finding guides has a look of its own, and
-it's only tested that a step reads no more than 64 purchases.
+These are only tested:
+- That the shop in memory has what the seller sent: each chart's sizes, their order and their ranges, and
+  which garments share a group. All seven rules go by what's in memory.
+- The buyers' counts, which buyer a verdict belongs to, and leaving out your own.
+- That src/guides.stet works out a size from the guides as "Similar garments" describes.
 
-`late` is set exactly if the clock is past the deadline when the answers are ready. A deadline runs from
-the batch's own `sent_at_ms`, unless that's missing or in the future, and then from its arrival. Working
-out that arrival, reading the date and the steady clock at the same moment, answering again if a reply
-becomes late before it's sent, and how soon it really comes, are only tested. A machine that stalls can
-miss a deadline.
+### Time
+
+**It isn't proved that a reply comes by its deadline, or that one with `"late":false` did.** A reply that's
+ready can wait for later batches on its connection, and with very large charts that can make it miss its
+deadline (see REVIEWS.md). So can a machine that stalls. These are proved:
+
+- A deadline runs from the batch's `sent_at_ms`, or from its arrival if that's missing or in the future.
+- `late` is set exactly if the clock is past the deadline when the answers are ready.
+- The server doesn't stop improving the answers more than 2.2 ms before the deadline.
+- It checks that there's time left before each step of finding guides, and before it counts the buyers of
+  each 64 garments.
+
+How long those steps take, working out when a batch arrived, and reading the date and the steady clock at
+the same moment are only tested. So is answering again when a reply becomes late as it waits to be sent,
+which you can only count on for a batch with `sent_at_ms`.
 
 ### Changes
 
-- A connection hands over no change until it has shown a good token. The compiler checks that it has no
-  other way to the live shop or to any file, and that only the journal's code changes either.
-- Reporting a return for another reason adds nothing to the journal, and gives no verdict.
-- A verdict, a change of stock, a group or a new chart is only confirmed if an edit for it was put in the
-  journal's record, and each edit reads back as it was written. A record is written and waited for before
-  its changes are confirmed or applied. If the write fails, they're checked again with no edit allowed,
-  and if the wait fails, none is confirmed. The reply for one that wasn't saved is `unavailable`.
-- Marking a size sold out changes no other size, and nothing that a size is chosen by. A new chart has
-  its sizes in order, keeps just the sold-out ones that it shares, keeps its garment's group, and
-  replaces no other garment's.
+**That a confirmed change is never lost is tested, and not proved.** These parts of it, and of who may make
+changes, are proved:
 
-That an edit names the right garment, which verdict a report gives, matching replies to changes, applying a
-record to the shop, checkpoints, recovery and taking over an earlier release's data are only tested. So it's
-tested, and not proved, that a confirmed change is never lost.
+- A connection can't change the shop until it has shown a good token. Only the journal's code changes the
+  shop or its files.
+- Reporting a return for another reason saves nothing, and gives no verdict.
+- A verdict, a change of stock, a group or a new chart is only confirmed if it was put in a record for the
+  journal, from which it reads back as it was written. That record is on disk before the change is confirmed
+  or applied.
+- If the record can't be written or synced, a change that needed it gets `unavailable`. After a failed sync,
+  that change may still take effect later.
+- Marking a size sold out changes no other size, and nothing that a size is chosen by.
+- A new chart keeps its garment's group, and just those sold-out sizes that are still on it. It changes no
+  other garment.
+
+These are only tested: that a record names the right garment, which verdict a report gives, matching replies
+to changes, applying a record to the shop, checkpoints, recovery, and taking over an earlier release's data.
 
 ### Tests
 
@@ -281,4 +295,4 @@ tested, and not proved, that a confirmed change is never lost.
   stream and on a paused or busy server. crashes.stet kills the server while sellers are sending, before
   and after checkpoints. stalls.stet fills a server that has little memory with clients that read nothing.
 - Each of 5,000 replies in a row has to come within its deadline, on the simulated clock and on the real
-  one. A check that a hiccup of the machine could spoil has to pass four tries before it fails four.
+  one. A check that a hiccup of the machine could spoil is tried up to seven times, and has to pass four.
