@@ -56,3 +56,66 @@ These follow README.md and NOTES.md, but could hurt someone. The shirt is README
 - **A journal that's cut short after a crash still opens.** With the second half of its records removed, the
   server started with 24 of 50 confirmed verdicts, and only logged that it had dropped 7 bytes. After a clean
   stop, it refuses such a file. So a copy of a running or crashed server's folder can be short unnoticed.
+
+## 2027-01-08, again, at 2fcff41
+
+This looked where the review above didn't, and its two bugs are still open. There are two more. One took
+batches of about 60 KB or more, and the other took over a million discarded verdicts in 128 MB. No panic was
+found, and no confirmed change was lost while its files were there.
+
+### What was tried
+All on the built server, over loopback.
+- **Low memory.** Filling it with charts or verdicts at over 50 limits from 16 to 400 MB, and restarting at the
+  same limit. Changing stock and sending backlogs once it was full, at 128 MB and 1 GB.
+- **A failing disk.** Syncs and writes that fail now and then or many times running, and then a kill.
+- **Upgrading.** 150 kills, spread over a first start on d257cbf's data. Every restart gave the old answers.
+- **Arrival times.** Steady streams with 1 to 150 batches awaiting replies, and batches of up to 230 KB. A page
+  that follows silence, a refusal or a backlog, or comes in two parts. Most on one core as well as on four.
+- **Changes under load.** Behind four connections of very heavy pages, a change of stock took at most 21 ms.
+- **Input.** Every Unicode character in a name, saved escaped and asked for unescaped. Half a surrogate pair,
+  odd numbers, repeated fields, CRLF, and a line that isn't JSON amid 60,000 batches or changes.
+- Power cuts still weren't tried.
+
+### Bugs
+The shirt is README.md's, with every size in stock. A *report* is README.md's too, but for its `buyer`.
+
+**3. With only two large batches awaiting replies, pages are called late and cut short with nearly all their
+time left, and so get a different size.**
+- Input: send reports from five buyers. The batch asks for the shirt, with a chest of 980, `deadline_ms` 20, no
+  `sent_at_ms`, and a history of 1500 times `{"garment":"hat","size":"M","outcome":"kept"}` (69 KB of compact
+  JSON). On one connection, send it twice, and then once more as each reply comes, for a second.
+- Right answer: L, `buyers`, whole and not late, as it is when sent alone. README.md says that the deadline runs
+  from when a batch reaches the server, and that a steady stream should keep less than 1 MB awaiting replies.
+  NOTES.md only allows for too early a date behind over 1 MB. This stream never has more than 138 KB.
+- What happened: in five runs, 2% to 65% of the replies were M, `chart`, cut short and `"late":true`. Those came
+  a median of 0.15 ms or less after their batches were sent.
+- With 1300 purchases (60 KB) and three or eight batches awaiting replies, it was 68% to 94%. A page of 1000
+  garments with 36-byte names and 300 purchases (67 KB), two at a time, got 9% to 39%. It was also seen with
+  100 KB and 230 KB, on one core, and with 1460-byte segments.
+- It wasn't seen with `sent_at_ms`, with one batch at a time, or with batches of 48 KB or less.
+
+**4. Verdicts that no longer count fill the memory, until a shop with one garment refuses changes.**
+- Input: start with `STET_MEMORY=128M`. In each round, send the shirt's chart with its L reaching 1 mm further,
+  and then reports from 100,000 new buyers with 36-byte names.
+- Right answer: every change is accepted. By NOTES.md, a changed chart starts its counts again from nothing, so
+  this shop never has more than 100,000 verdicts. The first round takes 13 MB.
+- What happened: the server grew by about 6 MB a round, through several checkpoints. From round 17, most reports
+  got `unavailable`, and soon all did, as did new charts and `set_group`. By then the shop had one garment and
+  856 verdicts, and took 98 MB. Pauses of 70 s only let in a chart and a few thousand reports or fewer. After a
+  restart, it took 13 MB and accepted changes. All three runs filled up in round 16 or 17.
+
+### For the owner to decide
+- **The shop and its connections can be promised the same memory.** README.md gives connections half of it, but
+  the shop may grow to about 70%. With `STET_MEMORY=128M` and 378,000 charts of 6 sizes and 3 measurements, four
+  connections each sent 10,000 pages of 48 garments, reading as they went. In two tries of three, two were reset
+  after ten replies, with no refusal. With twelve connections, resets came in every try at 300,000 charts, and in
+  one of three at 200,000. README.md doesn't say how much memory to allow for the shop.
+- **Sending again just the changes that got `unavailable` can leave a sold-out size on offer.** With memory full,
+  a new hat's chart got `unavailable`, and the `set_stock` and `report` behind it got `not_found`. Those have to
+  be sent again too, though only the first reply says so.
+- **If the journal goes missing after an upgrade, the server goes back to the old data.** README.md calls the
+  `state.*` files unused by then. But with those kept and `shop.*` removed, it started on them, and offered a
+  size that had since been confirmed sold out. It did so even with `DATA_THERE=1`, which refuses an empty folder,
+  and its log said that it had made a new, empty journal.
+- **A last request without a newline is dropped.** A `set_stock` that was sent that way, before a half-close, got
+  no reply or refusal.
