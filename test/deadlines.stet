@@ -24,11 +24,21 @@ fn dated_page(deadline: Duration, sent_at: Moment) -> Text {
   (`{"sent_at_ms":` + "{sent_at.ms()},{page(deadline)[1..]}").pad_start(730)
 }
 
-fn add_charts(names: [Text]) {
-  chart = `","chart":{"sizes":["S","M"],"fits_mm":{"chest":[[860,940],[940,1020]]}}}`
-  lines = names.map(garment => `{"type":"set_chart","garment":"` + garment + chart)
+fn make_changes(lines: [Text]) {
   replies = client.exchange(client.server_port(), [client.sign_in()] + lines)
-  if replies.any(reply => reply != `{"type":"ok"}`) { panic("a chart was refused") }
+  if replies.any(reply => reply != `{"type":"ok"}`) { panic("a change was refused") }
+}
+
+const small_chart = `{"sizes":["S","M"],"fits_mm":{"chest":[[860,940],[940,1020]]}}`
+
+fn add_charts(names: [Text], chart: Str = small_chart) {
+  make_changes(names.map(it => `{"type":"set_chart","garment":"` + it + `","chart":` + chart + "}"))
+}
+
+fn add_groups(names: [Text], count: Int) {
+  make_changes(List.filled_by(names.size, i => {
+    `{"type":"set_group","garment":"` + names[i] + `","group":"` + "t{i % count}\"}"
+  }))
 }
 
 // `took` runs from when the system took the batch's last byte, or from the time that the batch
@@ -212,6 +222,23 @@ fn is_a_page_before_a_long_batch_on_time() -> Bool {
   on_time >= 18
 }
 
+// Returns the next reply, and when it was last seen not to have come, or else `since`. It watches
+// the socket, so that the client's own wait for a core isn't taken for the server's.
+fn watch_for_reply(
+  edit connection: listener.Connection,
+  since: MonotonicTime,
+) -> (List<u8>, MonotonicTime) {
+  var awaited_at = since
+  while not connection.buffered().has('\n') {
+    now = Clock.monotonic()
+    if Net.peek(connection.socket) is :quiet { awaited_at = now } else { connection.fill_buffer() }
+
+    if now - since > 60s { panic("a reply didn't come") }
+  }
+
+  (connection.read_line(1 << 20), awaited_at)
+}
+
 // Sends some pages with a long line behind them. Returns whether their replies came nearer to when
 // they were sent than to the long line's reply, which doesn't depend on the machine's speed.
 fn do_replies_come_first(edit connection: listener.Connection, count: Int, lines: Str) -> Bool {
@@ -219,22 +246,8 @@ fn do_replies_come_first(edit connection: listener.Connection, count: Int, lines
   start = Clock.monotonic()
   connection.send(lines)
 
-  // It watches the socket, so that its own wait for a core isn't taken for the server's.
   var awaited_at = start
-  for _ in 0..count {
-    while not connection.buffered().has('\n') {
-      now = Clock.monotonic()
-      if Net.peek(connection.socket) is :quiet {
-        awaited_at = now
-      } else {
-        connection.fill_buffer()
-      }
-
-      if now - start > 60s { panic("a reply didn't come") }
-    }
-
-    _ = connection.read_line(1 << 20)
-  }
+  for _ in 0..count { awaited_at = watch_for_reply(edit connection, awaited_at).1 }
 
   _ = connection.read_line(1 << 20)
   awaited_at - start < Clock.monotonic() - awaited_at
@@ -265,11 +278,7 @@ fn do_long_lines_hold_up_nothing_before_them() -> Bool {
 fn check_grouped_page() {
   tops = List.filled_by(1_000, i => "top{i}")
   add_charts(tops)
-  groups = List.filled_by(tops.size, i => {
-    json.object().put("type", "set_group").put("garment", tops[i]).put("group", "{i % 20}").finish()
-  })
-
-  _ = client.exchange(client.server_port(), [client.sign_in()] + groups)
+  add_groups(tops, 20)
   kept = tops[..200].map(top => `{"garment":"` + top + `","size":"S","outcome":"kept"}`)
   line = page(20ms)
     .trim_end()
@@ -282,6 +291,81 @@ fn check_grouped_page() {
         and reply.ends_with(`"late":false}`)
     })
   })
+}
+
+// These have the largest chart, in which size i fits from 100 + 10i to 109 + 10i.
+const coats: List<Text> = List.filled_by(1_000, i => "c{i}")
+const kept_coats: List<Text> = List.filled_by(1_120, i => "k{i}")
+const measurements: List<Text> = List.filled_by(16, i => "m{i}")
+
+fn add_coats() {
+  ranges = List.filled_by(128, i => (100 + 10 * i, 109 + 10 * i))
+  chart = json.object()
+    .texts("sizes", List.filled_by(128, i => "{i}"))
+    .put("fits_mm", Map.of(measurements, name => (name, ranges)))
+  add_charts(coats + kept_coats, chart.finish())
+}
+
+fn coats_page(deadline: Duration, count: Int, body: Str) -> Text {
+  page(deadline)
+    .replace(`{"chest":980}`, body)
+    .replace(json.encode(garments), json.encode(coats[..count].list()))
+}
+
+fn with_kept(line: Str, names: [Text]) -> Text {
+  history = names.map(name => `{"garment":"` + name + `","size":"127","outcome":"kept"}`)
+  line.replace("[]", "[{history.join(",")}]")
+}
+
+fn small_page(deadline: Duration) -> Text { coats_page(deadline, 1, `{"m0":105}`) }
+
+fn large_page(kept_count: Int = 0) -> Text {
+  body = json.encode(Map.of(measurements, name => (name, 1_375)))
+  with_kept(coats_page(5s, coats.size, body), kept_coats[..kept_count])
+}
+
+const small_reply = `{"type":"advice","items":[{"garment":"c0","status":"suggested","size":"0",`
+  + `"evidence":"chart","chart_size":"0","buyers":{"small":0,"true_to_size":0,"large":0},`
+  + `"cut_short":false}],"late":false}`
+
+// A small page, and the slow batches that follow it in the same write.
+data Burst { deadline: Duration, is_dated: Bool = false, behind: Text }
+
+// Returns whether the small page came whole and by its deadline, and in under half the time that
+// all the replies took.
+fn Burst.is_page_prompt(self, edit connection: listener.Connection) -> Bool {
+  line = small_page(@deadline)
+  _ = tasks.sleep(3ms)
+  time = if @is_dated { `"sent_at_ms":` + "{Clock.now().ms()}," } else { "" }
+  lines = "\{{time}{line[1..]}{@behind}"
+  start = Clock.monotonic()
+  connection.send_while_reading(lines, 1 << 30)
+
+  (reply, awaited_at) = watch_for_reply(edit connection, start)
+  for _ in 0..@behind.count("\n") {
+    if not connection.read_line(1 << 20).ends_with(`"cut_short":false}],"late":false}`) {
+      panic("a page with plenty of time wasn't whole")
+    }
+  }
+
+  took = awaited_at - start
+  reply == small_reply.bytes and took <= @deadline and took < Clock.monotonic() - awaited_at
+}
+
+fn Burst.is_page_usually_prompt(self) -> Bool {
+  socket = net.connect("127.0.0.1", client.server_port())
+  var connection = listener.wrap_outgoing(socket.id(), 60s), prompt = 0
+  for _ in 0..20 { prompt += Int(@is_page_prompt(edit connection)) }
+  prompt >= 17
+}
+
+fn check_pages_ahead_of_large_ones() {
+  add_coats()
+  for names in [coats, kept_coats] { add_groups(names, 140) }
+  for is_dated in [false, true] {
+    burst = Burst { deadline: 6ms, is_dated, behind: large_page(1_120) }
+    check_in_time("a page waited for the next one's guides", () => burst.is_page_usually_prompt())
+  }
 }
 
 // The server can't tell from its socket how long this page has been there.
@@ -398,6 +482,7 @@ fn main() {
     do_long_lines_hold_up_nothing_before_them,
   )
   check_grouped_page()
+  check_pages_ahead_of_large_ones()
   client.stop_server(server)
   check_busy_core()
 }
