@@ -1,8 +1,13 @@
 // Checks replies against the caller's clock, to the microsecond.
-import ./fixtures { shirt_chart }
+import json
+import random
+import ./chart { Name }
+import ./draft { Draft }
+import ./fixtures { hasher, shirt_chart }
 import ./live
-import ./pair { Pair }
-import ./protocol { SetChart }
+import ./pair { Pair, group_of }
+import ./protocol { Request, SetChart, SetGroup }
+import ./shop { Shop }
 
 const first_date = Moment.from_ms(1_800_000_000_000)
 const first_time = MonotonicTime.distant_past() + Duration.from_ms(1 << 49)
@@ -76,5 +81,63 @@ test "replies that say they're on time are true until the first of their deadlin
     earliest = [first, second].filter(ms => ms > 10).min()
     expect progress.dated_true_until == earliest.map(ms => first_time + 1ms * ms)
     expect progress.true_until == first_time + 40ms
+  }
+}
+
+// The server reads the clock at each step of its work, so with this one, work takes time.
+shared type WorkClock { step: Duration = 0s, passed: Duration = 0s }
+
+fn WorkClock.read(edit self) -> Duration {
+  @passed += @step
+  @passed
+}
+
+WorkClock is Clock {
+  fn now(edit self) -> Moment { first_date + @read() }
+  fn monotonic(edit self) -> MonotonicTime { first_time + @read() }
+  fn monotonic_micros(edit self) -> Int { @read().micros() }
+}
+
+fn shop_with_group(garments: [Name]) -> Shop {
+  var shop = Shop(hasher), draft = Draft(hasher, :any), changes = List<Request>()
+  for garment in garments {
+    changes.push(:set_chart(SetChart { garment, chart: shirt_chart }))
+    changes.push(:set_group(SetGroup { garment, group: "tops" }))
+  }
+
+  _ = draft.add(shop, group_of(changes))
+  expect shop.replay(draft.record)
+  shop
+}
+
+test "whatever batches follow a reply that's ready in time, it's let go by its deadline" {
+  tops = List.filled_by(1_000, i => Name("top{i}"))
+  var rng = random.new(1), desk = Desk()
+  with Clock = WorkClock {}, Live = live.new() {
+    Live.begin(shop_with_group(tops))
+    for _ in 0..100 {
+      (Clock.step, Clock.passed) = (1us * (1 + rng.below(10)), 0s)
+      var lines = "", deadlines = Deque<Duration>()
+      for _ in 0..2 + rng.below(6) {
+        deadline_ms = [1 + rng.below(30), 5_000][rng.below(2)]
+        page = json.encode(tops[..[1, 100, 300, 1_000][rng.below(4)]].list())
+        time = ["null", "1800000000000"][rng.below(2)]
+        lines += dated_batch(deadline_ms).replace(`["shirt"]`, page).replace("1800000000000", time)
+        deadlines.push_back(1ms * deadline_ms)
+      }
+
+      run = Run { text: copy lines.bytes, arrived_at: first_time }
+      var at = 0
+      while at < lines.size {
+        var out = Output {}
+        at = desk.answer_some(run, at, edit out).end
+        for reply in out.bytes[..out.size].lines() {
+          deadline = deadlines.pop_front() else panic("a reply wasn't asked for")
+          expect reply.ends_with(`"late":true}`) or Clock.passed <= deadline
+        }
+      }
+
+      expect deadlines.is_empty()
+    }
   }
 }
