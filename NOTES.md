@@ -63,7 +63,8 @@ The owner has settled these.
 - A new size is in stock until the seller says otherwise. A sold-out one stays so while it's on the chart.
 - Buyers can move a shopper off the end of a chart, which is `no_size_fits`, but never onto it.
 - The time left is looked at once for every 64 garments, so a page is cut short at a multiple of 64.
-- A reply with over 5 ms to spare may wait for those to the next few batches, and go out with them.
+- A reply may wait for those to the next few batches, and go out with them, if it would still have 5 ms to
+  spare after allowing 1 ms for each 1000 bytes of the next.
   So may one that's already late, if its batch has waited for over 5 ms. Both go by the batch's
   `sent_at_ms`, if it has one.
 - A batch's `sent_at_ms` has no effect on another batch's deadline.

@@ -7,15 +7,19 @@ import ./protocol { Reply, refusal }
 import ./requests { Batch, Lines }
 
 // Replies are written together, which costs the system far less than a write for each. But none is
-// held if it has less than `spare_time` left, or behind a large one.
+// held if the next line could leave it with less than `spare_time`, or behind a large reply.
 const spare_time = 5ms
 const max_held_bytes = 128 << 10
 const large_reply_size = 32 << 10
 
+// The slowest lines take under half this long to read and answer. Those list many grouped garments
+// with short names and the largest charts.
+const max_time_per_byte = 1us
+
 // Readings of the two clocks that are further apart than this had a stall between them.
 const max_reading_gap = 20us
 
-// Reading this much takes about a millisecond at worst, which is well within `spare_time`.
+// Reading this much takes about a millisecond at worst.
 pub const max_run_size = 64 << 10
 
 // Lines that arrived together, each with its newline. None is a sign-in. A reply may wait for the
@@ -58,8 +62,10 @@ pub fn Desk.answer_some(edit self, run: Run, from: Int, edit out: Output) -> Pro
   }
 
   var progress = Progress { end: from }
+  var hold_until = MonotonicTime.distant_future(), time_to_hold = forever
   while progress.end < run.text.size and out.size < max_held_bytes {
     (line, _) = run.text[progress.end..].cut('\n')
+    if max_time_per_byte * line.size > time_to_hold { break }
     progress.end += line.size + 1
     @lines.clear()
     request = @lines.read(line) catch problem {
@@ -88,8 +94,9 @@ pub fn Desk.answer_some(edit self, run: Run, from: Int, edit out: Output) -> Pro
 
     // Once a backlog has made its batches late, a write for each would only put it further behind.
     is_behind = now > deadline and now - started_at > spare_time
-    is_urgent = stop_at - now < spare_time and not is_behind
-    if is_urgent or out.size - start >= large_reply_size { break }
+    if not is_behind { hold_until = min(hold_until, stop_at - spare_time) }
+    time_to_hold = hold_until - now
+    if out.size - start >= large_reply_size { break }
   }
 
   progress
