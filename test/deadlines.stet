@@ -368,6 +368,41 @@ fn check_pages_ahead_of_large_ones() {
   }
 }
 
+fn page_with_history(purchases: Int) -> Text {
+  history = List.filled(purchases, `{"garment":"hat","size":"M","outcome":"kept"}`)
+  page(20ms).replace("[]", "[{history.join(",")}]").replace(json.encode(garments), `["g0"]`)
+}
+
+// Sends the lines round and round, with `window` of them awaiting replies. The pages have 20 ms, so
+// one whose reply comes within 15 had time to spare.
+fn are_prompt_pages_whole(lines: [Text], window: Int, length: Duration) -> Bool {
+  socket = net.connect("127.0.0.1", client.server_port())
+  var connection = listener.wrap_outgoing(socket.id(), 60s)
+  var sent_at = Deque<MonotonicTime>(), sent = 0, wrong = 0
+  end = Clock.monotonic() + length
+  loop {
+    while sent_at.size < window and Clock.monotonic() < end {
+      sent_at.push_back(Clock.monotonic())
+      connection.send_while_reading(lines[sent % lines.size], 1 << 30)
+      sent += 1
+    }
+
+    start = sent_at.pop_front() else return wrong == 0
+    reply = connection.read_line(1 << 20)
+    is_hurried = reply.contains(`"cut_short":true`) or reply.contains(`"late":true`)
+    wrong += Int(is_hurried and Clock.monotonic() - start < 15ms)
+  }
+}
+
+fn check_streams_of_large_batches() {
+  for (purchases, window) in [(1_500, 2), (1_300, 3), (1_300, 8), (1_000, 8), (5_000, 3)] {
+    check_in_time(
+      "a prompt page among large batches was called late",
+      () => are_prompt_pages_whole([page_with_history(purchases)], window, 200ms),
+    )
+  }
+}
+
 // The server can't tell from its socket how long this page has been there.
 fn check_paused_server(server: exec.Child) {
   var stream = Stream(20ms, is_dated: true)
@@ -481,6 +516,7 @@ fn main() {
     "a long line held up the replies before it",
     do_long_lines_hold_up_nothing_before_them,
   )
+  check_streams_of_large_batches()
   check_grouped_page()
   check_pages_ahead_of_large_ones()
   client.stop_server(server)
