@@ -2,6 +2,7 @@
 import exec { Exec }
 import json
 import net
+import random
 import tasks
 import server/listener
 import ./client
@@ -373,9 +374,14 @@ fn page_with_history(purchases: Int) -> Text {
   page(20ms).replace("[]", "[{history.join(",")}]").replace(json.encode(garments), `["g0"]`)
 }
 
-// Sends the lines round and round, with `window` of them awaiting replies. The pages have 20 ms, so
-// one whose reply comes within 15 had time to spare.
-fn are_prompt_pages_whole(lines: [Text], window: Int, length: Duration) -> Bool {
+// Sends the lines round and round, with `window` of them awaiting replies. A page whose reply comes
+// within `prompt` had time to spare.
+fn are_prompt_pages_whole(
+  lines: [Text],
+  window: Int,
+  length: Duration,
+  prompt: Duration = 15ms,
+) -> Bool {
   socket = net.connect("127.0.0.1", client.server_port())
   var connection = listener.wrap_outgoing(socket.id(), 60s)
   var sent_at = Deque<MonotonicTime>(), sent = 0, wrong = 0
@@ -390,7 +396,7 @@ fn are_prompt_pages_whole(lines: [Text], window: Int, length: Duration) -> Bool 
     start = sent_at.pop_front() else return wrong == 0
     reply = connection.read_line(1 << 20)
     is_hurried = reply.contains(`"cut_short":true`) or reply.contains(`"late":true`)
-    wrong += Int(is_hurried and Clock.monotonic() - start < 15ms)
+    wrong += Int(is_hurried and Clock.monotonic() - start < prompt)
   }
 }
 
@@ -401,6 +407,39 @@ fn check_streams_of_large_batches() {
       () => are_prompt_pages_whole([page_with_history(purchases)], window, 200ms),
     )
   }
+}
+
+// Most are pages, of any size that a line allows. Some are spaced oddly, and some are refused.
+fn any_line(edit rng: random.Rng) -> Text {
+  line = page_with_history(rng.below([10, 1_000, 2_000, 5_600][rng.below(4)]))
+  match rng.below(6) {
+    0 => line.replace(`"garments":["g0"]`, `"garments" : ["g0"] `)
+    1 => line.replace(`,"garments":["g0"]`, "")
+    else => line
+  }
+}
+
+fn check_any_stream_under_a_megabyte() {
+  var rng = random.new(1)
+  for _ in 0..12 {
+    lines = List.filled_by(1 + rng.below(3), _ => any_line(edit rng))
+    max_window = 1_000_000 / (lines.map(it => it.size).max() else panic("there's a line"))
+    window = min([2, 3, 8, 100][rng.below(4)], max_window)
+    check_in_time(
+      "a prompt page was called late, with {window} of {lines.map(it => it.size)} bytes waiting",
+      () => are_prompt_pages_whole(lines, window, 80ms),
+    )
+  }
+}
+
+// Each of these has time for itself and the one ahead of it, but not for a third.
+fn are_pairs_of_slow_pages_whole() -> Bool {
+  line = large_page(1_120)
+  start = Clock.monotonic()
+  _ = client.exchange(client.server_port(), List<Text>.filled(10, line.trim_end()))
+  prompt = (Clock.monotonic() - start) / 4
+  hurried = line.replace(`"deadline_ms":5000`, `"deadline_ms":` + "{prompt.ms() + 4}")
+  are_prompt_pages_whole([hurried], 2, 200ms, prompt)
 }
 
 // The server can't tell from its socket how long this page has been there.
@@ -521,4 +560,11 @@ fn main() {
   check_pages_ahead_of_large_ones()
   client.stop_server(server)
   check_busy_core()
+
+  for cores in [1, 2, 4] {
+    restarted = client.start_server(cores: cores)
+    check_any_stream_under_a_megabyte()
+    check_in_time("a slow page in a stream was cut short early", are_pairs_of_slow_pages_whole)
+    client.stop_server(restarted)
+  }
 }
