@@ -41,6 +41,8 @@ The owner has settled these.
     time would give.
 12. A size that I kept over 730 days ago has no effect on what I'm told, for that garment or any other.
 13. If none of my purchases is old, I get the answers that I'd get without giving their ages.
+14. With under 1 MB awaiting replies, a steady stream isn't called late for time that passed before its
+    batches were sent.
 
 ## Other rules that a user would notice
 - A garment that's listed twice in a batch is answered once, at its first place.

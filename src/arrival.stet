@@ -7,13 +7,20 @@ import tasks
 import server/listener
 import ./protocol { max_line_size }
 
-const never_woken = tasks.Notify.new()
+// How far a connection reads ahead. While the socket is kept empty, each batch's arrival is known
+// closely. Beyond this, batches are dated earlier than they may have come.
+pub const max_backlog_size = 1 << 20
 
 // A socket that took in a burst while it wasn't emptied may have filled up, and so held the client
 // back. It's then empty for a moment before the rest comes, which doesn't count.
 const burst_size = 32 << 10
 const long_gap = 5ms
 const refill_time = 1ms
+
+// One batch can take this long, so such a gap is usual in a steady stream. A client whose burst
+// then ends with a whole line is taken to have finished, since a full socket seldom stops just
+// there.
+const max_batch_time = 30ms
 
 pub type Arrivals {
   pub readonly arrived_at: MonotonicTime,  // of the latest line, and any waiting in the buffer
@@ -24,19 +31,19 @@ pub type Arrivals {
 
 pub fn Arrivals.new(now: MonotonicTime) -> Arrivals { Arrivals { arrived_at: now, empty_at: now } }
 
-fn has_line_waiting(connection: listener.Connection) -> Bool { connection.buffered().has('\n') }
-
 // Returns the input's first line, if all of it is there and it isn't too long.
 pub inline fn next_line(input: [u8]) -> [u8]? {
   end = try input.find('\n')
   if end <= max_line_size { input[..end] } else { none }
 }
 
-// Returns whether the socket is empty, and if so notes the time.
-fn Arrivals.check_empty(edit self, connection: listener.Connection) -> Bool {
+// Returns whether the socket is empty, and if so notes the time. No line may be waiting.
+pub fn Arrivals.check_empty(edit self, connection: listener.Connection) -> Bool {
   now = Clock.monotonic()
   if Net.peek(connection.socket) is not :quiet { return false }
-  if @bytes_since_empty >= burst_size and now - @empty_at > long_gap {
+  seems_finished = connection.buffered_size() == 0 and @bytes_since_empty < max_backlog_size
+  max_gap = if seems_finished { max_batch_time } else { long_gap }
+  if @bytes_since_empty >= burst_size and now - @empty_at > max_gap {
     since = @refilling_since else now
     @refilling_since = since
     if now - since < refill_time { return true }
@@ -60,42 +67,35 @@ pub fn Arrivals.read_line(edit self, edit connection: listener.Connection) -> Li
   while not connection.buffered()[searched..].has('\n') {
     searched = connection.buffered_size()
     if searched > max_line_size { break }
-    if not @read_ready(edit connection) {
+    if @check_empty(connection) {
       connection.fill_buffer()
       self = Arrivals(Clock.monotonic())
+    } else {
+      @read_more(edit connection)
     }
   }
 
   connection.read_line(max_line_size)
 }
 
-// Reads some more if the socket has any, and otherwise returns false. No line may be waiting.
-pub fn Arrivals.read_ready(edit self, edit connection: listener.Connection) -> Bool {
-  if @check_empty(connection) { return false }
+// Call this when `check_empty` has returned false.
+pub fn Arrivals.read_more(edit self, edit connection: listener.Connection) {
   size = connection.buffered_size()
   connection.fill_buffer()
   @note_input(connection, size)
-  true
 }
 
-// Takes in the lines that came while the server was busy, and doesn't fail if the client has closed
-// its side. Call it before a reply is sent, or a prompt answer to that would be dated too early.
-pub fn Arrivals.look_ahead(edit self, edit connection: listener.Connection) {
-  if has_line_waiting(connection) or @check_empty(connection) { return }
-  size = connection.buffered_size()
-  _ = connection.wait_for(never_woken, 0s, () => false)
-  @note_input(connection, size)
-  _ = @check_empty(connection)
-}
-
-// Waits for more input or for `is_done`, while replies are owed and no line is waiting.
+// Waits for more input or for `is_done`, while replies are owed and no line is waiting. Returns
+// false if the time runs out.
 pub fn Arrivals.read_more_or(
   edit self,
   edit connection: listener.Connection,
   key: tasks.Notify,
+  timeout: Duration,
   is_done: concurrent nonblocking fn() -> Bool,
-) {
+) -> Bool {
   size = connection.buffered_size()
-  _ = connection.wait_for_more_input_or(key, forever, is_done)
+  outcome = connection.wait_for_more_input_or(key, timeout, is_done)
   @note_input(connection, size)
+  outcome is not :timed_out
 }

@@ -878,8 +878,9 @@ test "a backlog whose replies are too large for helpers to hold gets them all, i
 
 test "a connection can sign in behind a backlog" {
   with_server(() => {
-    replies =
-      send("both", (backlog(60) + [sign_in, shirt_chart, batch(["hat"])]).join("\n")).lines()
+    line =
+      sign_in.replace("sign_in", each("sign_in", `\u0073ign_in`, `sign\u005Fin`, `sign_i\u006e`))
+    replies = send("both", (backlog(60) + [line, shirt_chart, batch(["hat"])]).join("\n")).lines()
     expect first_garment(replies[59]) == "59"
     expect replies[60] == ok and replies[61] == ok and is_error(replies[62], "not_allowed")
   })

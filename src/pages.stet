@@ -2,7 +2,7 @@
 import cores
 import tasks
 import server/listener
-import ./arrival { Arrivals, next_line }
+import ./arrival { Arrivals, max_backlog_size, next_line }
 import ./desk { Desk, Run, max_run_size }
 import ./helpers { Client, Piece }
 import ./output { Output }
@@ -12,17 +12,24 @@ import ./protocol
 const run_size = 16 << 10
 const max_run_span = 1ms
 const max_runs_posted = 8
-
-// How far a connection reads ahead of those runs. While the socket is kept empty, each batch's
-// arrival is known closely. Beyond this, batches are dated earlier than they may have come.
-pub const max_backlog_size = 1 << 20
 const run_overhead = 128
 
-// A line that passes may be anything but a valid sign-in, which has neither a list nor this field.
-pub fn looks_like_batch(line: [u8]) -> Bool { line.ends_with("]}") or line.contains(`"garments":`) }
+// A batch is dated from when the socket was last empty, so that's emptied before each reply, and
+// every `look_interval` while helpers work. But reading mustn't make an earlier page late. It stops
+// `send_margin` before a ready reply's deadline, or after `read_time` if the next isn't known yet.
+const look_interval = 1ms
+const send_margin = 2ms
+const read_time = 200us
+
+// A valid sign-in has neither a list nor `garments`, and it has its type, perhaps with escapes.
+pub fn may_be_sign_in(line: [u8]) -> Bool {
+  if line.ends_with("]}") or line.contains(`"garments":`) { return false }
+  ["sign_in", `\u005`, `\u006`, `\u007`].any(part => line.contains(part))
+}
 
 pub type Pages {
   pub arrivals: Arrivals,
+  backlog: Backlog = Backlog {},
   desk: Desk = Desk(),
   out: Output = Output {},
   is_closing: Bool = false,
@@ -34,21 +41,30 @@ pub fn Pages.new() -> Pages { Pages { arrivals: Arrivals(Clock.monotonic()) } }
 // false if a reply has closed the connection.
 pub fn Pages.serve(edit self, edit connection: listener.Connection, take first: List<u8>) -> Bool {
   first.push('\n')
-  var run = Run { text: first, arrived_at: @arrivals.arrived_at }
-  _ = gather(edit connection, edit run)
-  if connection.buffered_size() < run_size {
-    @answer_here(edit connection, run, 0)
-  } else {
-    @serve_backlog(edit connection, run)
+  @backlog.is_reading = true
+  @backlog.push(Run { text: first, arrived_at: @arrivals.arrived_at })
+  @backlog.take_buffered(edit connection, @arrivals.arrived_at)
+  while not @backlog.runs.is_empty() {
+    if @backlog.size >= 2 * run_size and cores.count() > 1 {
+      @serve_with_helpers(edit connection)
+    } else if @backlog.pop() is some(run) {
+      @answer_here(edit connection, run, 0)
+    }
+
+    if @is_closing { return false }
+    @read_ahead(edit connection, Clock.monotonic() + read_time)
   }
 
-  not @is_closing
+  connection.mark_idle()  // Otherwise an ending would reset the connection, and could lose replies.
+  if @backlog.ending is some(reason) { fail reason }
+  true
 }
 
 // Whether a run of this size may take more lines.
 fn has_room(size: Size, more: Size) -> Bool { size == 0 or more <= max_run_size - size }
 
-// Moves waiting batches to the run until it's full. Returns false if it comes to another line.
+// Moves waiting lines to the run until it's full. Returns false at a line that's too long, or
+// may be a sign-in.
 fn gather(edit connection: listener.Connection, edit run: Run) -> Bool {
   input = connection.buffered()
   var used = 0, has_other = false
@@ -58,7 +74,7 @@ fn gather(edit connection: listener.Connection, edit run: Run) -> Bool {
       break
     }
 
-    has_other = not looks_like_batch(line)
+    has_other = may_be_sign_in(line)
     if has_other or not has_room(run.text.size + used, line.size + 1) { break }
     used += line.size + 1
   }
@@ -80,17 +96,18 @@ fn has_passed(limit: MonotonicTime?) -> Bool {
 
 fn Pages.answer_here(edit self, edit connection: listener.Connection, run: Run, from: Int) {
   // A reply to a batch that gave its time is still true as it's sent, by a look at the clock that
-  // comes after `look_ahead`, which may wait for other connections.
+  // comes after `read_ahead`, which may wait for other connections.
   claim before Output.send(_) {
     last Desk.answer_some returned progress
       and last has_passed(progress.dated_true_until) returned false
-      and after Arrivals.look_ahead returned _ { has_passed called }
+      and after Pages.read_ahead returned _ { has_passed called }
   }
 
   var at = from
   while at < run.text.size and not @is_closing {
     progress = @desk.answer_some(run, at, edit @out)
-    @arrivals.look_ahead(edit connection)
+    due = progress.true_until else MonotonicTime.distant_future()
+    @read_ahead(edit connection, due - send_margin)
     if has_passed(progress.dated_true_until) {
       @out.size = 0  // One of the replies has become late, so they're worked out again.
       continue
@@ -145,53 +162,70 @@ fn Backlog.post(edit self, edit client: Client) {
 // A client that has closed its sending side is still owed its replies.
 fn Backlog.end(edit self, reason: listener.EndReason) { (@ending, @is_reading) = (reason, false) }
 
-// Takes in all the batches that have arrived, as far as there's room.
-fn Backlog.fill(edit self, edit connection: listener.Connection, edit arrivals: Arrivals) {
+// Takes in the lines that have been read, as far as there's room.
+fn Backlog.take_buffered(
+  edit self,
+  edit connection: listener.Connection,
+  arrived_at: MonotonicTime,
+) {
   while @wants_more() {
-    var run = Run { arrived_at: arrivals.arrived_at }
+    var run = Run { arrived_at }
     @is_reading = gather(edit connection, edit run) and not listener.is_draining()
-    if not run.text.is_empty() {
-      @push(run)
-    } else if @is_reading {
-      has_read = arrivals.read_ready(edit connection) catch reason { return @end(reason) }
-      if not has_read { return }
-    }
+    if run.text.is_empty() { return }
+    @push(run)
   }
-
-  if @is_reading { arrivals.hold_back() }
 }
 
-fn Pages.serve_backlog(edit self, edit connection: listener.Connection, take first: Run) {
-  var client = Client(), backlog = Backlog {}
-  backlog.push(first)
-  while not @is_closing {
-    backlog.fill(edit connection, edit @arrivals)
-    if cores.count() == 1 {
-      @answer_here(edit connection, backlog.pop() else break, 0)
-      continue
-    }
+// Empties the socket into the backlog, as far as there's room and time, but reads at least once.
+fn Pages.read_ahead(edit self, edit connection: listener.Connection, until: MonotonicTime) {
+  var has_time = true
+  loop {
+    @backlog.take_buffered(edit connection, @arrivals.arrived_at)
+    if not @backlog.is_reading { return }
+    if not @backlog.wants_more() { return @arrivals.hold_back() }
+    if @arrivals.check_empty(connection) or not has_time { return }
+    @arrivals.read_more(edit connection) catch reason { return @backlog.end(reason) }
+    has_time = Clock.monotonic() < until
+  }
+}
 
-    can_wait_for_input = backlog.wants_more()
-    backlog.post(edit client)
-    if client.run_count() == 0 { break }
+fn Pages.serve_with_helpers(edit self, edit connection: listener.Connection) {
+  var client = Client()
+  while not @is_closing {
+    @read_ahead(edit connection, Clock.monotonic() + read_time)
+    can_wait_for_input = @backlog.wants_more()
+    @backlog.post(edit client)
+    if client.run_count() == 0 { return }
     if client.take_next() is some((run, pieces)) {
       @send_pieces(edit connection, run, pieces)
-    } else if can_wait_for_input and client.run_count() < max_runs_posted {
-      @arrivals.read_more_or(
-        edit connection,
-        client.key,
-        () => client.is_next_finished(),
-      ) catch reason {
-        backlog.end(reason)
-      }
-    } else if not client.key.wait_until(forever, () => client.is_next_finished()) {
-      fail listener.EndReason.aborted
+    } else {
+      _ = @wait_for_news(edit connection, client, can_wait_for_input)
     }
   }
+}
 
-  if @is_closing { return }
-  connection.mark_idle()  // Otherwise an ending would reset the connection, and could lose replies.
-  if backlog.ending is some(reason) { fail reason }
+// Waits for the helpers, or for input that they could begin on. Returns false if neither comes
+// within `look_interval`.
+fn Pages.wait_for_news(
+  edit self,
+  edit connection: listener.Connection,
+  client: Client,
+  can_wait_for_input: Bool,
+) -> Bool {
+  if tasks.is_canceled() { fail listener.EndReason.aborted }
+  if not can_wait_for_input or client.run_count() == max_runs_posted {
+    return client.key.wait_until(look_interval, () => client.is_next_finished())
+  }
+
+  @arrivals.read_more_or(
+    edit connection,
+    client.key,
+    look_interval,
+    () => client.is_next_finished(),
+  ) catch reason {
+    @backlog.end(reason)
+    true
+  }
 }
 
 fn Pages.send_pieces(edit self, edit connection: listener.Connection, run: Run, pieces: [Piece]) {

@@ -4,10 +4,11 @@ import tasks
 import server/auth_throttle
 import server/config
 import server/listener
+import ./arrival { max_backlog_size }
 import ./helpers { max_prepared_size }
 import ./inbox
 import ./live
-import ./pages { Pages, looks_like_batch, max_backlog_size }
+import ./pages { Pages, may_be_sign_in }
 import ./protocol { Reply, max_line_size, refusal }
 import ./requests { Lines }
 import ./seller
@@ -60,7 +61,7 @@ fn Session.serve_request(
     return :send(refusal(:too_long, "a line may have at most {max_line_size} bytes"))
   }
 
-  if not @is_signed_in and looks_like_batch(line) { return @serve_pages(edit connection, line) }
+  if not @is_signed_in and not may_be_sign_in(line) { return @serve_pages(edit connection, line) }
 
   var lines = Lines {}
   request = lines.read(line) catch problem { return :send(:error(problem)) }
