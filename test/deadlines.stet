@@ -329,12 +329,16 @@ const small_reply = `{"type":"advice","items":[{"garment":"c0","status":"suggest
   + `"evidence":"chart","chart_size":"0","buyers":{"small":0,"true_to_size":0,"large":0},`
   + `"cut_short":false}],"late":false}`
 
-// A small page, and the slow batches that follow it in the same write.
-data Burst { deadline: Duration, is_dated: Bool = false, behind: Text }
+// A small page, and the slow batches that follow it in the same write. Those in `earlier` have been
+// answered before that.
+data Burst { earlier: Text = "", deadline: Duration, is_dated: Bool = false, behind: Text }
 
 // Returns whether the small page came whole and by its deadline, and in under half the time that
 // all the replies took.
 fn Burst.is_page_prompt(self, edit connection: listener.Connection) -> Bool {
+  connection.send_while_reading(@earlier, 1 << 30)
+  for _ in 0..@earlier.count("\n") { _ = connection.read_line(1 << 20) }
+
   line = small_page(@deadline)
   _ = tasks.sleep(3ms)
   time = if @is_dated { `"sent_at_ms":` + "{Clock.now().ms()}," } else { "" }
@@ -362,6 +366,11 @@ fn Burst.is_page_usually_prompt(self) -> Bool {
 
 fn check_pages_ahead_of_large_ones() {
   add_coats()
+  for earlier in [page(5s).repeat(500), ""] {
+    burst = Burst { earlier, deadline: 2ms, behind: large_page().repeat(6) }
+    check_in_time("an urgent page waited for six behind it", () => burst.is_page_usually_prompt())
+  }
+
   for names in [coats, kept_coats] { add_groups(names, 140) }
   for is_dated in [false, true] {
     burst = Burst { deadline: 6ms, is_dated, behind: large_page(1_120) }
