@@ -46,3 +46,12 @@ pub fn exchange(port: net.Port, lines: [Text]) -> List<Text> {
     connection.read_line(1 << 20).utf8_lossy()
   })
 }
+
+// Signs in and sends the changes without waiting for each reply. Returns their replies.
+pub fn send_changes(changes: [Text]) -> List<Text> {
+  socket = net.connect("127.0.0.1", server_port())
+  var connection = listener.wrap_outgoing(socket.id(), 60s)
+  connection.send_while_reading("{sign_in()}\n{changes.join("\n")}\n", 1 << 30)
+  _ = connection.read_line(1 << 20)
+  changes.map(_ => connection.read_line(1 << 20).utf8_lossy())
+}

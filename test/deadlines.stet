@@ -26,7 +26,7 @@ fn dated_page(deadline: Duration, sent_at: Moment) -> Text {
 }
 
 fn make_changes(lines: [Text]) {
-  replies = client.exchange(client.server_port(), [client.sign_in()] + lines)
+  replies = client.send_changes(lines)
   if replies.any(reply => reply != `{"type":"ok"}`) { panic("a change was refused") }
 }
 
@@ -329,9 +329,15 @@ const small_reply = `{"type":"advice","items":[{"garment":"c0","status":"suggest
   + `"evidence":"chart","chart_size":"0","buyers":{"small":0,"true_to_size":0,"large":0},`
   + `"cut_short":false}],"late":false}`
 
-// A small page, and the slow batches that follow it in the same write. Those in `earlier` have been
-// answered before that.
-data Burst { earlier: Text = "", deadline: Duration, is_dated: Bool = false, behind: Text }
+// One write, with a small page between some quick ones and some slow ones. The batches in `earlier`
+// have been answered before that.
+data Burst {
+  earlier: Text = "",
+  pages_ahead: Size = 0,
+  deadline: Duration,
+  is_dated: Bool = false,
+  behind: Text,
+}
 
 // Returns whether the small page came whole and by its deadline, and in under half the time that
 // all the replies took.
@@ -339,14 +345,16 @@ fn Burst.is_page_prompt(self, edit connection: listener.Connection) -> Bool {
   connection.send_while_reading(@earlier, 1 << 30)
   for _ in 0..@earlier.count("\n") { _ = connection.read_line(1 << 20) }
 
-  line = small_page(@deadline)
+  (ahead, line) = (page_with_history(100, 5s).repeat(@pages_ahead), small_page(@deadline))
   _ = tasks.sleep(3ms)
   time = if @is_dated { `"sent_at_ms":` + "{Clock.now().ms()}," } else { "" }
-  lines = "\{{time}{line[1..]}{@behind}"
+  lines = ahead + "\{{time}{line[1..]}{@behind}"
   start = Clock.monotonic()
   connection.send_while_reading(lines, 1 << 30)
 
-  (reply, awaited_at) = watch_for_reply(edit connection, start)
+  var turn_at = start
+  for _ in 0..@pages_ahead { turn_at = watch_for_reply(edit connection, turn_at).1 }
+  (reply, awaited_at) = watch_for_reply(edit connection, turn_at)
   for _ in 0..@behind.count("\n") {
     if not connection.read_line(1 << 20).ends_with(`"cut_short":false}],"late":false}`) {
       panic("a page with plenty of time wasn't whole")
@@ -378,9 +386,42 @@ fn check_pages_ahead_of_large_ones() {
   }
 }
 
-fn page_with_history(purchases: Int) -> Text {
+fn are_pages_ahead_of_anything_prompt() -> Bool {
+  slow = [large_page(100), large_page(1_000), large_page(1_120), long_batch()]
+  var rng = random.new(1), prompt = 0
+  for _ in 0..20 {
+    burst = Burst {
+      pages_ahead: rng.below(20),
+      deadline: 1ms * (3 + rng.below(6)),
+      is_dated: rng.below(2) == 0,
+      behind: List.filled_by(2 + rng.below(5), _ => slow[rng.below(slow.size)]).join(""),
+    }
+
+    socket = net.connect("127.0.0.1", client.server_port())
+    var connection = listener.wrap_outgoing(socket.id(), 60s)
+    prompt += Int(burst.is_page_prompt(edit connection))
+  }
+
+  prompt >= 15
+}
+
+fn are_first_pages_prompt_after_a_busy_spell() -> Bool {
+  _ = are_prompt_pages_whole([large_page()], 100, 200ms)
+  var prompt = 0
+  for _ in 0..10 {
+    socket = net.connect("127.0.0.1", client.server_port())
+    var connection = listener.wrap_outgoing(socket.id(), 60s)
+    start = Clock.monotonic()
+    connection.send_while_reading(small_page(2ms), 0)
+    prompt += Int(watch_for_reply(edit connection, start).1 - start <= 2ms)
+  }
+
+  prompt >= 8
+}
+
+fn page_with_history(purchases: Int, deadline: Duration = 20ms) -> Text {
   history = List.filled(purchases, `{"garment":"hat","size":"M","outcome":"kept"}`)
-  page(20ms).replace("[]", "[{history.join(",")}]").replace(json.encode(garments), `["g0"]`)
+  page(deadline).replace("[]", "[{history.join(",")}]").replace(json.encode(garments), `["g0"]`)
 }
 
 // Sends the lines round and round, with `window` of them awaiting replies. A page whose reply comes
@@ -574,6 +615,8 @@ fn main() {
     restarted = client.start_server(cores: cores)
     check_any_stream_under_a_megabyte()
     check_in_time("a slow page in a stream was cut short early", are_pairs_of_slow_pages_whole)
+    check_in_time("a page waited for batches behind it", are_pages_ahead_of_anything_prompt)
+    check_in_time("a new connection had to wait", are_first_pages_prompt_after_a_busy_spell)
     client.stop_server(restarted)
   }
 }
