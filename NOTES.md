@@ -43,6 +43,7 @@ The owner has settled these.
 13. If none of my purchases is old, I get the answers that I'd get without giving their ages.
 14. With under 1 MB awaiting replies, a steady stream isn't called late for time that passed before its
     batches were sent.
+15. My page isn't made late or cut short by batches sent after it on its connection.
 
 ## Other rules that a user would notice
 - A garment that's listed twice in a batch is answered once, at its first place.

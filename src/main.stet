@@ -32,13 +32,13 @@ data Options is cli.Cli {
   listen: net.Address,  // where clients connect
 }
 
-fn serve(address: net.Address, tokens: config.Tokens) {
+fn serve(address: net.Address, tokens: config.Tokens, core: Int) {
   has_listened = listener.serve(
     address.host,
     address.port,
     talk.options,
     port => Console.line("listening on {address.line_with_port(port)}"),
-    connection => talk.handle_connection(edit connection, tokens),
+    connection => talk.handle_connection(edit connection, tokens, core),
     talk.send_goodbye,
   )
   if not has_listened { tasks.quit(1) }
@@ -56,12 +56,12 @@ fn main() {
     // The journal has a thread to itself, so that no batch waits for the disk.
     cores.each(
       min(cores.count() + 1, max_threads),
-      _ => config.run_core_role(
+      core => config.run_core_role(
         dedicated: true,
         () => journal.run(folder),
         () => tasks.cancel_when(
-          () => serve(options.listen, tokens),
-          () => helpers.help(talk.options.limits),
+          () => serve(options.listen, tokens, core),
+          () => helpers.help(talk.options.limits, core),
         ),
       ),
     )

@@ -876,6 +876,28 @@ test "a backlog whose replies are too large for helpers to hold gets them all, i
   })
 }
 
+// A page that's urgent or large is sent without waiting for the rest of its run.
+test "runs that are sent in parts get each reply once, in order, however long they're held up" (
+  _seed: u8,
+) {
+  cores = sim.one_of([2, 3, 4])
+  settings = ["--listen", "127.0.0.1:8090", "TOKENS=shop:{token}", "STET_CORES={cores}"]
+  scenarios.run(main, settings: settings, () => {
+    expected = List<Text>.filled_by(40, i => "{i}")
+    lines = expected.map(name => {
+      others = List<Text>.filled_by(sim.one_of([0, 0, 0, 0, 600]), i => "g{i}")
+      " ".repeat(2_000) + batch([name] + others, deadline_ms: sim.one_of([3, 500, 60_000])) + "\n"
+    })
+
+    tasks.each_index(2, i => {
+      var replies = write_bytes("page-{i}", lines.join(""), 0s).bytes()
+      wait(1s * i)
+      replies += write_bytes("page-{i}", "", 1s).bytes()
+      expect replies.utf8_lossy().lines().map(reply => first_garment(reply)) == expected
+    })
+  })
+}
+
 test "a connection can sign in behind a backlog" {
   with_server(() => {
     line =

@@ -10,6 +10,11 @@ import ./protocol
 
 // A run of this many bytes takes long enough to be worth another core's waking up.
 const run_size = 16 << 10
+
+// Small pages with nothing ahead of them are answered before any core is woken, since the helpers'
+// work could hold up their replies on a busy machine.
+const max_front_size = 4 << 10
+
 const max_run_span = 1ms
 const max_runs_posted = 8
 const run_overhead = 128
@@ -29,21 +34,23 @@ pub fn may_be_sign_in(line: [u8]) -> Bool {
 
 pub type Pages {
   pub arrivals: Arrivals,
+  core: Int,
   backlog: Backlog = Backlog {},
   desk: Desk = Desk(),
   out: Output = Output {},
   is_closing: Bool = false,
 }
 
-pub fn Pages.new() -> Pages { Pages { arrivals: Arrivals(Clock.monotonic()) } }
+pub fn Pages.new(core: Int) -> Pages { Pages { arrivals: Arrivals(Clock.monotonic()), core } }
 
 // Answers `first`, which mustn't be a sign-in, and the batches that are waiting behind it. Returns
 // false if a reply has closed the connection.
 pub fn Pages.serve(edit self, edit connection: listener.Connection, take first: List<u8>) -> Bool {
   first.push('\n')
   @backlog.is_reading = true
-  @backlog.push(Run { text: first, arrived_at: @arrivals.arrived_at })
-  @backlog.take_buffered(edit connection, @arrivals.arrived_at)
+  var front = Run { text: first, arrived_at: @arrivals.arrived_at }
+  _ = gather(edit connection, edit front, max_front_size)
+  @backlog.push(front)
   while not @backlog.runs.is_empty() {
     if @backlog.size >= 2 * run_size and cores.count() > 1 {
       @serve_with_helpers(edit connection)
@@ -61,11 +68,11 @@ pub fn Pages.serve(edit self, edit connection: listener.Connection, take first: 
 }
 
 // Whether a run of this size may take more lines.
-fn has_room(size: Size, more: Size) -> Bool { size == 0 or more <= max_run_size - size }
+fn has_room(size: Size, more: Size, max_size: Size) -> Bool { size == 0 or more <= max_size - size }
 
 // Moves waiting lines to the run until it's full. Returns false at a line that's too long, or
 // may be a sign-in.
-fn gather(edit connection: listener.Connection, edit run: Run) -> Bool {
+fn gather(edit connection: listener.Connection, edit run: Run, max_size: Size) -> Bool {
   input = connection.buffered()
   var used = 0, has_other = false
   while run.text.size + used < run_size {
@@ -75,7 +82,7 @@ fn gather(edit connection: listener.Connection, edit run: Run) -> Bool {
     }
 
     has_other = may_be_sign_in(line)
-    if has_other or not has_room(run.text.size + used, line.size + 1) { break }
+    if has_other or not has_room(run.text.size + used, line.size + 1, max_size) { break }
     used += line.size + 1
   }
 
@@ -136,7 +143,9 @@ fn Backlog.push(edit self, take run: Run) {
   @size += run.text.size
   if edit @runs.last() is some(last) {
     is_open = last.text.size < run_size and run.arrived_at - last.arrived_at <= max_run_span
-    if is_open and has_room(last.text.size, run.text.size) { return last.text.extend(run.text) }
+    if is_open and has_room(last.text.size, run.text.size, max_run_size) {
+      return last.text.extend(run.text)
+    }
   }
 
   @size += run_overhead
@@ -149,8 +158,8 @@ fn Backlog.pop(edit self) -> Run? {
   run
 }
 
-// A long batch is only begun once the replies before it have been sent, since it may be given to
-// the core that has to send them.
+// A long batch is only begun once the replies before it have been sent, which bounds the memory
+// that posted runs take.
 fn Backlog.post(edit self, edit client: Client) {
   while client.run_count() < max_runs_posted {
     is_long = (@runs.first() else return).text.size > max_run_size
@@ -170,7 +179,7 @@ fn Backlog.take_buffered(
 ) {
   while @wants_more() {
     var run = Run { arrived_at }
-    @is_reading = gather(edit connection, edit run) and not listener.is_draining()
+    @is_reading = gather(edit connection, edit run, max_run_size) and not listener.is_draining()
     if run.text.is_empty() { return }
     @push(run)
   }
@@ -190,17 +199,22 @@ fn Pages.read_ahead(edit self, edit connection: listener.Connection, until: Mono
 }
 
 fn Pages.serve_with_helpers(edit self, edit connection: listener.Connection) {
-  var client = Client()
+  var client = Client(@core), at = 0, has_waited = false
   while not @is_closing {
     @read_ahead(edit connection, Clock.monotonic() + read_time)
     can_wait_for_input = @backlog.wants_more()
     @backlog.post(edit client)
     if client.run_count() == 0 { return }
-    if client.take_next() is some((run, pieces)) {
-      @send_pieces(edit connection, run, pieces)
-    } else {
-      _ = @wait_for_news(edit connection, client, can_wait_for_input)
+    if client.collect() is some(answer) {
+      are_sent = @send_pieces(edit connection, answer.pieces, edit at)
+      if are_sent and not answer.is_finished { continue }
+    } else if not (has_waited and client.is_unclaimed()) {
+      has_waited = not @wait_for_news(edit connection, client, can_wait_for_input)
+      continue
     }
+
+    // No helper will do what's left of this run.
+    @answer_here(edit connection, client.take_back(), replace(edit at, 0))
   }
 }
 
@@ -214,29 +228,33 @@ fn Pages.wait_for_news(
 ) -> Bool {
   if tasks.is_canceled() { fail listener.EndReason.aborted }
   if not can_wait_for_input or client.run_count() == max_runs_posted {
-    return client.key.wait_until(look_interval, () => client.is_next_finished())
+    return client.key.wait_until(look_interval, () => client.has_news())
   }
 
   @arrivals.read_more_or(
     edit connection,
     client.key,
     look_interval,
-    () => client.is_next_finished(),
+    () => client.has_news(),
   ) catch reason {
     @backlog.end(reason)
     true
   }
 }
 
-fn Pages.send_pieces(edit self, edit connection: listener.Connection, run: Run, pieces: [Piece]) {
-  var at = 0
+// Moves `at` past the lines that it replies to. Returns false if it stops short of the last piece.
+fn Pages.send_pieces(
+  edit self,
+  edit connection: listener.Connection,
+  pieces: [Piece],
+  edit at: Int,
+) -> Bool {
   for piece in pieces {
     // A reply that has become late while it waited its turn is worked out again.
-    if has_passed(piece.progress.true_until) { break }
+    if @is_closing or has_passed(piece.progress.true_until) { return false }
     connection.send_while_reading(piece.bytes.value, 0)  // Unlike `send`, this makes no copy.
     (at, @is_closing) = (piece.progress.end, piece.progress.closes_connection)
-    if @is_closing { return }
   }
 
-  @answer_here(edit connection, run, at)
+  true
 }

@@ -27,7 +27,7 @@ type Session { pages: Pages, is_signed_in: Bool = false }
 // What's left to do after a request.
 type Next = send(Reply) | read_on | close
 
-pub fn handle_connection(edit connection: listener.Connection, tokens: config.Tokens) {
+pub fn handle_connection(edit connection: listener.Connection, tokens: config.Tokens, core: Int) {
   // Nothing is saved until this connection has shown a good token.
   claim before inbox.Inbox.put_group(_) { auth_throttle.verify_token_text returned :valid(_) }
 
@@ -35,7 +35,7 @@ pub fn handle_connection(edit connection: listener.Connection, tokens: config.To
   claim never uses live.Live except [live.Live.answer]
   claim never uses files
 
-  var session = Session { pages: Pages() }
+  var session = Session { pages: Pages(core) }
   loop {
     connection.mark_idle()  // A shutdown doesn't wait for a connection that is between requests.
     match session.serve_request(edit connection, tokens) {
