@@ -17,6 +17,7 @@ pub const options: listener.Options = listener.Options {
   idle_timeout: 10m,
   request_read_timeout: 30s,
   shutdown_timeout: 4s,
+  queues_new_callers: false,  // Or a first page can wait 20 ms, even after a busy spell is over.
   files_per_connection: 0,
   memory_per_connection: 4 * max_line_size + max_backlog_size + max_prepared_size,
   limits: tasks.Limits { cpu: :per_slice(10s), memory: 64 * max_line_size },
