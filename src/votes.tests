@@ -1,5 +1,8 @@
 import random
-import ./fixtures { hasher, name_for }
+import ./fixtures { hasher, name_for, shirt_chart }
+import ./pair { Pair, group_of }
+import ./protocol { SetChart }
+import ./record
 
 fn padded(buyer: Int) -> (List<u8>, Span) {
   spelled = spelling.spell(name_for(buyer))
@@ -58,4 +61,40 @@ test "votes on old charts don't pile up" {
   }
 
   expect votes.buckets[0].size <= header_size + name.size + 4 * 8
+}
+
+fn Votes.memory(self) -> Int {
+  @buckets.sum(bucket => 24 + bucket.size) + 4 * @edition_count()
+}
+
+// A restart rebuilds the shop from just the verdicts that count.
+test "a shop's votes take about as much memory as they would after a restart" (seed: u8) {
+  var rng = random.new(seed), pair = Pair {}, first_buyer = 0
+  garment_count = 1 + rng.below(4)
+  chart = group_of([:set_chart(SetChart { garment: "shirt", chart: shirt_chart })]).lines
+  for round in 0..20 {
+    var edits = record.empty()
+    for garment in 0..garment_count {
+      for _ in 0..if round == 0 { 1 } else { [0, 1, 1, 30][rng.below(4)] } {
+        record.put_chart(edit edits, "{garment}", chart.packed_charts)
+      }
+
+      count = [0, 1, 10, 200][rng.below(4)]
+      for buyer in first_buyer..first_buyer + count {
+        record.put_vote(edit edits, garment, spelling.spell(name_for(buyer)), :small)
+      }
+
+      first_buyer += rng.below(count + 1)
+    }
+
+    expect pair.fast.replay(edits)
+    var restarted = copy pair
+    restarted.restart()
+    expect pair.fast.votes.memory() <= restarted.fast.votes.memory() * 3 / 2 + 500
+    expect tallies(pair) == tallies(restarted)
+  }
+}
+
+fn tallies(pair: Pair) -> List<buyers.Tally> {
+  pair.fast.catalog.garments.map(it => it.tally(none))
 }
