@@ -44,6 +44,7 @@ The owner has settled these.
 14. With under 1 MB awaiting replies, a steady stream isn't called late for time that passed before its
     batches were sent.
 15. My page isn't made late or cut short by batches sent after it on its connection.
+16. My shop's memory goes by what it has now, however many verdicts it has discarded.
 
 ## Other rules that a user would notice
 - A garment that's listed twice in a batch is answered once, at its first place.

@@ -222,7 +222,7 @@ inline fn Draft.act_on(
       :ok
     }
     :new_chart(change) => {
-      // Editions are numbered afresh at each start, so this takes a billion charts in one run.
+      // Editions' numbers are used again, so this takes a billion charts at once.
       if shop.votes.edition_count() + @edition_count >= max_editions { return :unsaved }
       @set_chart(number, change.garment.of(lines.text), change.chart.of(lines.packed_charts))
       if known is none { @added_count += 1 }

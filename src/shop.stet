@@ -14,9 +14,14 @@ pub type Shop { pub readonly catalog: Catalog, pub readonly votes: Votes }
 
 pub fn Shop.new(hasher: Hasher) -> Shop { Shop { catalog: Catalog(hasher), votes: Votes(hasher) } }
 
-// Applies some edits of a record that has `padding` after it. Returns where the next one is, if
-// any.
+// Applies some edits of a record that has `padding` after it, or drops some of the votes that
+// earlier ones retired. Returns where to go on from, if there's more to do.
 pub fn Shop.apply_some(edit self, padded: [u8], from: Int) -> Int? {
+  if not @votes.is_tidy() {
+    @votes.tidy_some()
+    return from
+  }
+
   var edits = List<(Edit, u64)>(), at = from
   edits.reserve(edits_at_once)
   while at < padded.size - padding and edits.size < edits_at_once {
@@ -46,7 +51,7 @@ pub fn Shop.apply_some(edit self, padded: [u8], from: Int) -> Int? {
     }
   }
 
-  if at < padded.size - padding { at } else { none }
+  if at < padded.size - padding or not @votes.is_tidy() { at } else { none }
 }
 
 fn Shop.set_chart(edit self, name: [u8], packed: [u8]) {

@@ -2,7 +2,7 @@
 //
 // A buyer's votes are kept beside their name, so a batch finds all of its shopper's with one
 // lookup. A vote is about an *edition*, which is one garment with one chart. When the chart
-// changes, the edition is retired, and its votes are dropped later.
+// changes, the edition is retired, and `tidy_some` drops its votes. Its number is then used again.
 import ./buyers { Verdict }
 import ./names { Hasher }
 import ./spelling { Span }
@@ -12,6 +12,13 @@ pub const max_editions = 1 << 30
 
 const buyers_per_bucket = 8
 const retired = u32.max_value()
+
+// Finding retired votes takes a search of the buckets, so one vote in this many may stay retired.
+const votes_per_retired = 16
+const buckets_per_tidying = 64
+
+// `garment` is its garment's number, or `retired`.
+data Edition { garment: u32, vote_count: u32 = 0 }
 
 // A bucket is a run of entries. Each has a *mark* in two bytes, which is the size of the buyer's
 // name and seven bits of its hash. Then come the number of votes in four, the name, and the votes
@@ -74,21 +81,32 @@ pub type Votes {
   hasher: Hasher,
   buckets: List<List<u8>> = [[]],
   buyer_count: Size = 0,
-  garments: List<u32> = [],  // For each edition, its garment's number or `retired`.
+  vote_count: Size = 0,
+  retired_count: Size = 0,  // How many of those votes are on retired editions.
+  editions: List<Edition> = [],
+  free_editions: List<u32> = [],  // Those that are retired and have no votes left.
+  next_to_tidy: Size = 0,
 }
 
 pub fn Votes.new(hasher: Hasher) -> Votes { Votes { hasher } }
 
-pub fn Votes.edition_count(self) -> Size { @garments.size }
+pub fn Votes.edition_count(self) -> Size { @editions.size }
 
 pub fn Votes.add_edition(edit self, garment: Int) -> u32 {
   require @edition_count() < max_editions
 
-  @garments.push(u32(garment))
-  u32(@garments.size - 1)
+  edition = Edition { garment: u32(garment) }
+  number = @free_editions.pop() else u32(@editions.size)
+  if number < @editions.size { @editions[number] = edition } else { @editions.push(edition) }
+  number
 }
 
-pub fn Votes.retire(edit self, edition: u32) { @garments[edition] = retired }
+pub fn Votes.retire(edit self, number: u32) {
+  edit edition = @editions[number]
+  edition.garment = retired
+  @retired_count += edition.vote_count
+  if edition.vote_count == 0 { @free_editions.push(number) }
+}
 
 inline fn Votes.bucket_for(self, hash: u64) -> Int {
   top_bit = 1 << (@buckets.size.bit_width() - 1)
@@ -129,9 +147,8 @@ pub fn Votes.record(
     bucket.put_le32(0)
     bucket.copy_items(at, at + 4, bucket.size - at - 4)
     bucket.store_le32(at, vote)
-    count = votes.size / 4 + 1
-    bucket.store_le32(entry + 2, count)
-    if count >= 8 and count.is_power_of_two() { drop_retired(edit bucket, entry, @garments) }
+    bucket.store_le32(entry + 2, votes.size / 4 + 1)
+    @count_vote(edition)
     return none
   }
 
@@ -140,22 +157,77 @@ pub fn Votes.record(
   bucket.put_le32(1)
   bucket.extend(buyer.of(text))
   bucket.put_le32(vote)
+  @count_vote(edition)
   @buyer_count += 1
   if @buyer_count > buyers_per_bucket * @buckets.size { @split_bucket() }
   none
 }
 
-fn drop_retired(edit bucket: List<u8>, entry: Int, garments: [u32]) {
-  votes = votes_at(bucket, entry)
-  var end: Int = votes.at
-  for at in Int(votes.at)..votes.end() by 4 {
-    vote = bucket.load_le32(at)
-    bucket.store_le32(end, vote)
-    if garments[edition_of(vote)] != retired { end += 4 }
+inline fn Votes.count_vote(edit self, edition: u32) {
+  @editions[edition].vote_count += 1
+  @vote_count += 1
+}
+
+fn Votes.has_many_retired(self) -> Bool { votes_per_retired * @retired_count > @vote_count }
+
+fn Votes.has_spare_bucket(self) -> Bool {
+  2 * @buyer_count < buyers_per_bucket * (@buckets.size - 1)
+}
+
+pub fn Votes.is_tidy(self) -> Bool { not @has_many_retired() and not @has_spare_bucket() }
+
+// Gives back a little of the memory that retired votes took. Call it until `is_tidy`.
+pub fn Votes.tidy_some(edit self) {
+  for _ in 0..buckets_per_tidying {
+    if @has_many_retired() {
+      number = @next_to_tidy % @buckets.size
+      @drop_retired(number)
+      @next_to_tidy = number + 1
+    } else if @has_spare_bucket() {
+      @merge_bucket()
+    }
+  }
+}
+
+// A buyer who has no other votes is dropped too.
+fn Votes.drop_retired(edit self, number: Int) {
+  edit bucket = @buckets[number]
+  var entry = 0, end = 0
+  while entry < bucket.size {
+    (start, votes) = (end, votes_at(bucket, entry))
+    first_vote = start + votes.at - entry
+    bucket.copy_items(entry, start, votes.at - entry)
+    end = first_vote
+    for at in Int(votes.at)..votes.end() by 4 {
+      vote = bucket.load_le32(at)
+      edit edition = @editions[edition_of(vote)]
+      if edition.garment != retired {
+        bucket.store_le32(end, vote)
+        end += 4
+        continue
+      }
+
+      edition.vote_count -= 1
+      if edition.vote_count == 0 { @free_editions.push(edition_of(vote)) }
+      @vote_count -= 1
+      @retired_count -= 1
+    }
+
+    bucket.store_le32(start + 2, u32((end - first_vote) / 4))
+    if end == first_vote { (end, @buyer_count) = (start, @buyer_count - 1) }
+    entry = votes.end()
   }
 
-  bucket.remove_range(end, votes.end())
-  bucket.store_le32(entry + 2, u32((end - votes.at) / 4))
+  if end < bucket.size { bucket = bucket_of(bucket[..end]) }
+}
+
+// Undoes the last split.
+fn Votes.merge_bucket(edit self) {
+  last = @buckets.remove(@buckets.size - 1)
+  edit bucket = @buckets[@buckets.size - (1 << (@buckets.size.bit_width() - 1))]
+  make_room(edit bucket, last.size)
+  bucket.extend(last)
+  if @buckets.size.is_power_of_two() { @buckets.shrink_to_fit() }
 }
 
 fn Votes.split_bucket(edit self) {
@@ -225,7 +297,7 @@ pub inline fn Votes.each_in_bucket(self, number: Int, f: fn([u8], Int, Verdict))
     votes = votes_at(bucket, entry)
     for at in Int(votes.at)..votes.end() by 4 {
       vote = bucket.load_le32(at)
-      garment = @garments[edition_of(vote)]
+      garment = @editions[edition_of(vote)].garment
       if garment != retired {
         f(name_at(bucket, entry).of(bucket), garment, verdict_of(vote))
       }

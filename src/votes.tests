@@ -21,6 +21,7 @@ fn compare(seed: Int, buyer_count: Int, garment_count: Int, steps: Int) {
       model.retain((key, _) => key.1 != garment)
     }
 
+    if rng.below(20) == 0 { votes.tidy_some() }
     buyer = rng.below(buyer_count)
     verdict = Verdict.all[rng.below(3)]
     (text, name) = padded(buyer)
@@ -58,6 +59,7 @@ test "votes on old charts don't pile up" {
     edition = votes.add_edition(0)
     _ = votes.record(text, name, hasher.hash(text, name), edition, :small)
     votes.retire(edition)
+    votes.tidy_some()
   }
 
   expect votes.buckets[0].size <= header_size + name.size + 4 * 8
