@@ -753,6 +753,37 @@ test "a crash while an earlier release's data is taken over loses none of it" {
   })
 }
 
+const journal_files: List<Text> = ["data/shop.0", "data/shop.1", "data/shop.end"]
+
+// Returns the files that were there.
+fn move_away(paths: [Text]) -> List<(Text, List<u8>)> {
+  files = paths.filter_map(path => some((copy path, try scenarios.read_file_bytes(path))))
+  for (path, _) in files { scenarios.remove_file(path) }
+  files
+}
+
+fn put_back(files: [(Text, List<u8>)]) {
+  for (path, contents) in files { scenarios.write_file(path, contents) }
+}
+
+test "once it has served from the journal, it won't start on an earlier release's data alone" {
+  settings = ["--listen", "127.0.0.1:8090", "TOKENS=shop:{token}", "DATA=data"]
+  scenarios.run(upgraded_main, settings: settings, () => {
+    expect sign_in_and_send("seller", stock("XL", true)) == "{ok}\n{ok}"
+    send_sigterm()
+    journal = move_away(journal_files)
+    for setting in ["DATA_THERE=0", "DATA_THERE=1", "DATA_THERE=0"] {
+      since = checkpoint()
+      start([setting])
+      expect since.exit_codes() == [4] and since.was_logged("the journal is missing")
+    }
+
+    put_back(journal)
+    start([])
+    expect ask(1_060) == "sold_out XL buyers"
+  })
+}
+
 test "changes that are sent together are answered in order, each after those before it" {
   with_server(() => {
     lines = [
