@@ -784,6 +784,36 @@ test "once it has served from the journal, it won't start on an earlier release'
   })
 }
 
+// If the old store is removed, `upgraded_main` saves it again, as if it were restored from a
+// backup.
+test "whichever files are lost or emptied, old data never replaces a confirmed change" (_seed: u8) {
+  settings = ["--listen", "127.0.0.1:8090", "TOKENS=shop:{token}", "DATA=data"]
+  scenarios.run(upgraded_main, settings: settings, () => {
+    expect sign_in_and_send("seller", stock("XL", true)) == "{ok}\n{ok}"
+    for turn in 0..3 {
+      match Sim.below(3) {
+        0 => send_sigterm()
+        1 => scenarios.kill()
+        else => power_loss()
+      }
+
+      if Sim.below(3) == 0 {
+        _ = move_away(["data/state.0", "data/state.1", "data/state.end"])
+      }
+
+      lost = move_away(journal_files.filter(_ => Sim.below(3) <= turn))
+      if Sim.below(2) == 0 {
+        for (path, _) in lost { scenarios.write_file(path, "") }
+      }
+
+      since = checkpoint()
+      start([])
+      if not lost.is_empty() and since.exit_codes() == [4] { return }
+      expect ask(1_060, connection: "page-{turn}") == "sold_out XL buyers"
+    }
+  })
+}
+
 test "changes that are sent together are answered in order, each after those before it" {
   with_server(() => {
     lines = [
