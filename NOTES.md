@@ -45,6 +45,7 @@ The owner has settled these.
     batches were sent.
 15. My page isn't made late or cut short by batches sent after it on its connection.
 16. My shop's memory goes by what it has now, however many verdicts it has discarded.
+17. An earlier release's data never replaces changes that were confirmed since.
 
 ## Other rules that a user would notice
 - A garment that's listed twice in a batch is answered once, at its first place.

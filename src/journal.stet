@@ -15,9 +15,15 @@ import ./shop { Shop }
 import ./spelling { padding }
 
 const name = "shop"
+
+// An empty file that says the journal has been served from. It isn't named like the journal's
+// files, so that it stays if they're moved.
+const served_mark = "served"
+
 const checkpoint_size = 32 << 20  // A start replays this much in about a tenth of a second.
 
 // If the folder has only an earlier release's store, this begins the journal with what's in that.
+// But once there has been a journal, that store is out of date, and so it fails.
 pub fn prepare(folder: Path) {
   if not old_store.exists(folder) {
     if settings.bool("DATA_THERE") == true and not io.exists("{folder}/{name}.0") {
@@ -25,6 +31,14 @@ pub fn prepare(folder: Path) {
     }
 
     return
+  }
+
+  if io.exists("{folder}/{served_mark}") {
+    if has_records(folder) { return }
+    fail config.exit_error(
+      4,
+      "the journal is missing, and an earlier release's data can't take its place, so put shop.* back",
+    )
   }
 
   var is_empty = true
@@ -50,12 +64,27 @@ pub fn prepare(folder: Path) {
   }
 }
 
+// A journal that took over a store has a record, even if the store was empty.
+fn has_records(folder: Path) -> Bool {
+  var has_any = false
+  wal.read(folder, name, _ => {
+    has_any = true
+    true
+  }) catch error.Error { cause: :missing, .. } {
+    return false
+  }
+
+  has_any
+}
+
 // Loads the shop from the folder, lets the servers start, and saves changes until they have ended.
 // It has to be the owner in `config.run_core_role`, on a core of its own, since it blocks.
 pub fn run(folder: Path) {
   hasher = Hasher.random()
   var shop = Shop(hasher)
   var log = wal.open(folder, name, saved => shop.replay(saved))
+  mark: Path = "{folder}/{served_mark}"
+  if not io.exists(mark) { io.save(mark, "") }
   Live.begin(shop)
   log.set_checkpoint_size(checkpoint_size)
   log.allow_blocking_syncs()

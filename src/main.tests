@@ -745,7 +745,7 @@ test "a crash while an earlier release's data is taken over loses none of it" {
   settings = ["--listen", "127.0.0.1:8090", "TOKENS=shop:{token}", "DATA=data"]
   scenarios.run(upgraded_main, settings: settings, () => {
     send_sigterm()
-    for file in ["shop.0", "shop.1", "shop.end"] { scenarios.remove_file("data/{file}") }
+    _ = move_away(journal_files + ["data/served"])
     simulate(() => start([]))
     power_loss()
     start([])
