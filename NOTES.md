@@ -1,10 +1,7 @@
 # Notes
 
 ## Open questions
-- **Should a return as too small ever lapse?** The ticket on ages says that old purchases stop counting, but
-  SPEC.md and rules 1, 8 and 10 say that such a size is never suggested again. Those rules win where the two
-  clash. So a shopper who has lost weight is still sized above what they returned years ago, for that garment
-  alone. If that's unwanted, those rules have to change.
+None.
 
 ## Decisions
 The owner has settled these.
@@ -18,6 +15,15 @@ The owner has settled these.
   as the table of garments doubles, and 15 ms at a time while those verdicts are loaded.
 - **A misfit whose size is off the chart gives no size,** since nobody can tell which sizes are smaller.
 - **A short token is accepted with a warning.** That's one of under 16 bytes.
+- **A return as too small never lapses,** however old it is.
+- **A shopper's `id` reveals that buyer's verdicts.** It's for callers never to let shoppers choose it.
+- **A measurement that the chart doesn't name is skipped,** even if it's only misspelled.
+- **Sending an earlier chart again restores neither its verdicts nor a dropped size's stock.**
+- **A journal that's cut short after a crash can open with changes missing.** The folder is only to be copied
+  after a clean stop.
+- **A large shop can take the connections' memory,** and they're then reset.
+- **After `unavailable`, the seller sends that change again, and those behind it, in order.**
+- **A request without its newline is never answered.**
 
 ## Rules that must always hold
 1. I'm never offered a size that I returned as too small for that garment, or a smaller one.

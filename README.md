@@ -17,10 +17,26 @@ who can connect can ask for advice, so listen on a private network.
 A connection may take about 4 MB, and connections get half of the memory, which is `STET_MEMORY` or else
 the container's or the machine's. So 1 GB has room for 128 of them.
 
+**Allow at least twice what the shop takes.** It may grow to 70% of the memory, and past half it takes the
+connections' share. Those with backlogs are then reset, with no refusal. With 36-byte names, a shop takes
+about 15 MB, and:
+
+| For each | Allow |
+|-|-|
+| garment with 6 sizes and 3 measurements | 300 bytes |
+| garment with 128 sizes and 16 measurements | 15 KB |
+| buyer, with one verdict | 60 bytes |
+| further verdict | up to 20 bytes |
+
+So 20,000 such small charts and a million buyers take about 80 MB, which calls for 160 MB or more.
+
 The data is a journal, in the files `shop.*`. If the folder has an earlier release's `state.*` files
 instead, the first start copies what's in them, and marks them so that the earlier release won't start
 on them again. After that they're unused, and you can delete them. To be able to go back, copy the
 folder before you upgrade. A release from before groups can't start on a journal that has one, either.
+
+**Copy the folder only after a clean stop.** After a crash, a journal that has been cut short can open with
+changes missing, and so can a copy that was made while the server ran.
 
 In bash, add a shirt and say that its L is sold out:
 
@@ -58,7 +74,8 @@ The reply is this, on one line:
 
 Each request is a line of JSON, of up to 256 KiB, and gets one line in reply, in order. A client needn't
 wait for a reply before it sends more, but it has to read replies as it goes, since the server stops
-reading while it can't send them. Unknown fields are refused. Names are 1 to 64 bytes and are
+reading while it can't send them. A request without its newline is never answered, even if the client then
+closes its side. Unknown fields are refused. Names are 1 to 64 bytes and are
 compared exactly. Measurements are whole millimeters, from 1 to 5000, under names of your choosing.
 
 A connection carries either batches or, after `sign_in`, changes, so a batch never waits for the disk.
@@ -78,7 +95,14 @@ A purchase has a `garment`, a `size` and an `outcome`: `kept`, `too_small`, `too
 
 A change is confirmed once it's on disk. It's safe to send again, unless a later change has replaced it.
 Changes that are waiting share one write to the disk, so to load many, send them without waiting for each
-reply.
+reply. **After `unavailable`, send that change again, and those behind it, in order.** One that depended on it
+may have been refused as `not_found`.
+
+A changed chart discards the garment's verdicts, and the stock of any size that it drops. Sending the earlier
+chart again restores neither, so that size is back in stock.
+
+**Never let shoppers choose their `id`.** The counts leave out that buyer's verdicts, so comparing them with
+and without it reveals what that buyer bought, and how it fitted.
 
 A refusal is `{"type":"error","code":…,"message":…}`. After `not_json` or `bad_token` the connection
 closes. It stays open after `bad_request`, `too_long`, `not_allowed`, `not_found` and `unavailable`,
@@ -100,6 +124,7 @@ An item's `evidence` names the last of these that applied.
 1. **`chart`:** the smallest size with room for every measurement that both the chart and the shopper
    have. It's also given as `chart_size`. A body above the largest size, or below the smallest in every
    measurement, gets none. For a grouped garment, **`similar`** may take its place (see below).
+   A measurement that the chart doesn't name is skipped without a sign, even if it's only misspelled.
 2. **`buyers`:** if at least five other buyers gave a verdict, and more than half agree, the chart's size
    moves one up for `small`, one down for `large`, or is confirmed. The item's `buyers` has the counts.
 3. **`returned`:** a size that the shopper returned as too small rules out itself and all smaller ones,
