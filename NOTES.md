@@ -75,9 +75,10 @@ The owner has settled these.
 - Buyers can move a shopper off the end of a chart, which is `no_size_fits`, but never onto it.
 - The time left is looked at once for every 64 garments, so a page is cut short at a multiple of 64.
 - A reply may wait for those to the next few batches, and go out with them, if it would still have 5 ms to
-  spare after allowing 1 ms for each 1000 bytes of the next.
-  So may one that's already late, if its batch has waited for over 5 ms. Both go by the batch's
-  `sent_at_ms`, if it has one.
+  spare after allowing 1 ms for each 1000 bytes of the next. So may one that's already late, if its batch has
+  waited for over 5 ms. Both go by the batch's `sent_at_ms`, if it has one.
+- The server doesn't read ahead past a line that's too long or looks like a sign-in, so the batches behind
+  one are dated as if they were beyond the 1 MB.
 - A batch's `sent_at_ms` has no effect on another batch's deadline.
 - If a batch gave its time, and the deadline passes while its reply waits to be sent, it's answered
   again, and so is late and cut short. Its time counts then if it has since stopped being in the future.
@@ -85,4 +86,10 @@ The owner has settled these.
 - If a sync fails, all the changes that shared it get `unavailable`, and so do later ones until it works.
 - When memory is nearly full, new charts, verdicts and `set_group` get `unavailable`, and stock can still
   be changed.
+- A chart that discards many verdicts is confirmed once they've been freed, which takes up to about 0.1 s
+  for a million. Other changes wait for that, and pages don't.
+- The names of measurements and groups that no garment has any more stay in memory until a restart that
+  follows a checkpoint.
+- A folder with neither a journal nor `state.*` starts empty, unless `DATA_THERE=1`. It has then been served
+  from, so `state.*` files that are added later aren't taken over.
 - A connection that's silent for ten minutes is closed.

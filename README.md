@@ -28,12 +28,18 @@ about 15 MB, and:
 | buyer, with one verdict | 60 bytes |
 | further verdict | up to 20 bytes |
 
-So 20,000 such small charts and a million buyers take about 80 MB, which calls for 160 MB or more.
+So 20,000 such small charts and a million buyers take about 80 MB, which calls for 160 MB or more. The memory
+of discarded verdicts is used again, once they're over a sixteenth of all those held.
 
 The data is a journal, in the files `shop.*`. If the folder has an earlier release's `state.*` files
 instead, the first start copies what's in them, and marks them so that the earlier release won't start
 on them again. After that they're unused, and you can delete them. To be able to go back, copy the
 folder before you upgrade. A release from before groups can't start on a journal that has one, either.
+
+Once the server has served from a folder's journal, it won't start on `state.*` files alone. It says that the
+journal is missing and exits with 4, until you put `shop.*` back. It knows by the empty file `served`, so keep
+that with the folder, and only delete it to give up every change since the upgrade. A folder that was upgraded
+before there was such a file is only protected from its next start on.
 
 **Copy the folder only after a clean stop.** After a crash, a journal that has been cut short can open with
 changes missing, and so can a copy that was made while the server ran.
@@ -178,7 +184,8 @@ the shopper's own measurements alone.
 Every garment always gets steps 1, 3 and 4. Guides and step 2 go together, from the top of the page until
 it's time to reply. An item that they didn't reach gets neither, and has `cut_short` if either could apply
 to it, whether or not it would have had guides. The reply has `late` if the answers weren't ready by the
-deadline. Send a batch that's more urgent than the others on a connection of its own.
+deadline. A page waits for the batches ahead of it, so send one that's more urgent than those on a connection
+of its own. Its reply may wait to go out with later ones, but only while it has time to spare.
 
 **If you keep a deep stream of batches waiting, or the server is busy, send `sent_at_ms`.** Otherwise
 the server has to guess when a batch came, and under load `late` can be wrong either way.
@@ -200,12 +207,12 @@ wait counts, whether in the network, behind other batches or for a busy core.
 `deadline_ms` runs from when the batch reaches the server, so leave a margin for the network. Leave one for
 other connections' work too, since a batch that waits for a busy core isn't seen until its turn, and
 `late` doesn't count that wait. Time spent behind other batches on its own connection counts, and the server
-errs on the early side there.
+errs on the early side there, by up to about 2 ms, or by as long as the batch ahead took to answer.
 
 The server reads about 1 MB of batches ahead. It can't tell when those beyond that were sent, so their
 time runs from when it last had read everything. Send 10,000 pages at once with 20 ms each, and those that
 it doesn't get to in 20 ms come back late and cut short. In a steady stream, keep less than 1 MB awaiting
-replies, or every page will soon be called late.
+replies, in batches of any size, or every page will soon be called late.
 
 ## Speed
 
@@ -272,9 +279,9 @@ These are only tested:
 
 ### Time
 
-**It isn't proved that a reply comes by its deadline, or that one with `"late":false` did.** A reply that's
-ready can wait for later batches on its connection, and with very large charts that can make it miss its
-deadline (see REVIEWS.md). So can a machine that stalls. These are proved:
+**It isn't proved that a reply comes by its deadline, or that one with `"late":false` did.** A machine that
+stalls can hold one up, and so can a change, since pages wait while it waits for a slow page on another core.
+These are proved:
 
 - A deadline runs from the batch's `sent_at_ms`, or from its arrival if that's missing or in the future.
 - `late` is set exactly if the clock is past the deadline when the answers are ready.
@@ -282,9 +289,9 @@ deadline (see REVIEWS.md). So can a machine that stalls. These are proved:
 - It checks that there's time left before each step of finding guides, and before it counts the buyers of
   each 64 garments.
 
-How long those steps take, working out when a batch arrived, and reading the date and the steady clock at
-the same moment are only tested. So is answering again when a reply becomes late as it waits to be sent,
-which you can only count on for a batch with `sent_at_ms`.
+How long those steps take, that later batches don't hold a page up, working out when a batch arrived, and
+reading the date and the steady clock at the same moment are only tested. So is answering again when a reply
+becomes late as it waits to be sent, which you can only count on for a batch with `sent_at_ms`.
 
 ### Changes
 
@@ -304,7 +311,8 @@ changes, are proved:
   other garment.
 
 These are only tested: that a record names the right garment, which verdict a report gives, matching replies
-to changes, applying a record to the shop, checkpoints, recovery, and taking over an earlier release's data.
+to changes, applying a record to the shop, freeing discarded verdicts, checkpoints, recovery, taking over an
+earlier release's data, and refusing to go back to it.
 
 ### Tests
 
@@ -314,10 +322,12 @@ to changes, applying a record to the shop, checkpoints, recovery, and taking ove
   src/advice.stet, src/similar.stet and src/state.stet), on generated charts, changes and batches. The plain
   version has claims of its own, and is compared with a model of this page's rules for an ungrouped garment.
   src/similar.tests has worked examples for grouped ones, and for old purchases.
-- src/main.tests runs the server on a simulated network and disk, through crashes and power cuts.
+- src/main.tests runs the server on a simulated network and disk, through crashes, power cuts and lost
+  files.
 - The scripts in test/ run the built server. run.stet sends the largest batches and backlogs.
   deadlines.stet checks when replies come and what `late` says, by the client's clock, even in a deep
-  stream and on a paused or busy server. crashes.stet kills the server while sellers are sending, before
-  and after checkpoints. stalls.stet fills a server that has little memory with clients that read nothing.
+  stream, ahead of slow batches and on a paused or busy server. crashes.stet kills the server while sellers
+  are sending, before and after checkpoints. stalls.stet fills a server that has little memory with clients
+  that read nothing, and memory.stet has one discard millions of verdicts.
 - Each of 5,000 replies in a row has to come within its deadline, on the simulated clock and on the real
   one. A check that a hiccup of the machine could spoil is tried up to seven times, and has to pass four.

@@ -1,5 +1,7 @@
 # Reviews
 
+The bugs below have since been fixed, and so has going back to old data. NOTES.md has the owner's other decisions.
+
 ## 2027-01-08, at 2efa077
 
 No wrong size, lost change or panic was found. There are two bugs in when a reply is sent. Both took very
