@@ -77,6 +77,8 @@ The owner has settled these.
 - A reply may wait for those to the next few batches, and go out with them, if it would still have 5 ms to
   spare after allowing 1 ms for each 1000 bytes of the next. So may one that's already late, if its batch has
   waited for over 5 ms. Both go by the batch's `sent_at_ms`, if it has one.
+- Other cores work on a backlog's later batches while earlier ones are answered. A page in the middle of one
+  can then still be held up if the machine has no core free, or a change comes just then and waits for them.
 - The server doesn't read ahead past a line that's too long or looks like a sign-in, so the batches behind
   one are dated as if they were beyond the 1 MB.
 - A batch's `sent_at_ms` has no effect on another batch's deadline.

@@ -280,8 +280,8 @@ These are only tested:
 ### Time
 
 **It isn't proved that a reply comes by its deadline, or that one with `"late":false` did.** A machine that
-stalls can hold one up, and so can a change, since pages wait while it waits for a slow page on another core.
-These are proved:
+stalls or has no core free can hold one up. So can a change, since pages wait while it waits for a slow page on
+another core. These are proved:
 
 - A deadline runs from the batch's `sent_at_ms`, or from its arrival if that's missing or in the future.
 - `late` is set exactly if the clock is past the deadline when the answers are ready.
