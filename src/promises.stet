@@ -1,5 +1,4 @@
-// Rules 1 to 5 and 9 to 13 of NOTES.md, proved of the reply that answers.stet defines and the
-// server writes.
+// Rules 1 to 7 of NOTES.md, proved of the reply that answers.stet defines and the server writes.
 part proofs/promises
 
 import ./advice { Status }
@@ -33,7 +32,7 @@ pub spec fn is_ruled_out(history: [Bought], name: [u8], sizes: [[u8]], position:
   any bought in history { rules_out(bought, name, sizes, position) }
 }
 
-// Rules 1 and 10. No size is named that the shopper returned as too small for this garment, or a
+// Rule 1. No size is named that the shopper returned as too small for this garment, or a
 // smaller one, whatever the time and however old the return. The same goes for too large, unless
 // that return is old.
 pub proof fn returns_are_respected(question: Question, name: [u8], has_time: Bool, bought: Bought) {
@@ -63,7 +62,7 @@ pub spec fn about_fit(history: [Bought], name: [u8]) -> [Bought] {
   history.filter(bought => bought.garment == name and bought.outcome is not :other_return)
 }
 
-// Rule 11. Unless an answer has `guides`, it's the same without the shopper's purchases of other
+// Rule 5. Unless an answer has `guides`, it's the same without the shopper's purchases of other
 // garments, and without their returns for other reasons. Only a grouped garment's can have them.
 pub proof fn only_its_own_fit_counts(question: Question, name: [u8], has_time: Bool) {
   spec answer = question.answer(name, has_time)
@@ -77,7 +76,7 @@ pub proof fn only_its_own_fit_counts(question: Question, name: [u8], has_time: B
   }
 }
 
-// Rule 9. Purchases of another garment only change an answer if the two are in one group, and the
+// Rule 6. Purchases of another garment only change an answer if the two are in one group, and the
 // shopper kept a size of the other.
 pub proof fn only_kept_garments_of_its_group_count(
   question: Question,
@@ -140,8 +139,7 @@ pub proof fn a_guide_rests_on_a_kept_size(question: Question, group: u32, asked:
   )
 }
 
-// Rules 2 and 10. Returns for other reasons, wherever they come in the history, change no byte of a
-// reply.
+// Rule 2. Returns for other reasons, wherever they come in the history, change no byte of a reply.
 pub proof fn other_returns_are_ignored(
   question: Question,
   history: [Bought],
@@ -167,7 +165,7 @@ pub spec fn lasting(history: [Bought]) -> [Bought] {
   history.filter(bought => not bought.is_old or bought.outcome is :too_small)
 }
 
-// Rule 12. Wherever it comes in the history, an old purchase that was kept changes no byte of a
+// Rule 7. Wherever it comes in the history, an old purchase that was kept changes no byte of a
 // reply. Nor does one that was returned, unless it was too small.
 pub proof fn old_purchases_lapse(question: Question, history: [Bought], page: [[u8]], timely: Int) {
   require 0 <= timely <= distinct_names(page).size
@@ -206,7 +204,7 @@ pub proof fn an_old_return_only_holds_back(question: Question, name: [u8], has_t
   }
 }
 
-// Rule 13. A reply goes by this history, which is the same without any age of up to 730 days.
+// Rule 7. A reply goes by this history, which is the same without any age of up to 730 days.
 pub proof fn recent_ages_change_nothing(text: [u8], purchases: [Purchase]) {
   require every it in purchases {
     if it.age_days is some(days) { days <= 730 }
@@ -237,7 +235,7 @@ pub proof fn nothing_is_substituted(facts: Facts, sold_out: [Bool], own: Own, ha
     == answer
 }
 
-// Rule 10. Nor does a garment's stock change what it gives as a guide, or what guides give it.
+// Rule 3. Nor does a garment's stock change what it gives as a guide, or what guides give it.
 // `Garment.set_stock` claims that the garment fits as it did.
 pub proof fn guides_ignore_stock(
   a: Garment,
@@ -308,8 +306,7 @@ pub proof fn a_size_is_named_if_one_fits(question: Question, name: [u8], has_tim
   }
 }
 
-// Rules 4 and 11. Unless an item says that it's cut short, it's the answer that more time would
-// give.
+// Rule 4. Unless an item says that it's cut short, it's the answer that more time would give.
 pub proof fn a_hurried_answer_says_so(question: Question, name: [u8]) {
   spec hurried = question.answer(name, false)
   claim not question.answer(name, true).cut_short
