@@ -1,8 +1,8 @@
 import ./chart { Millimeters }
-import ./fixtures { shirt_chart }
+import ./fixtures { four_size_chart }
 import ./shopper { Outcome }
 
-const shirt = Garment { chart: shirt_chart }
+const shirt = Garment { chart: four_size_chart }
 
 const runs_small = Tally { small: 5, true_to_size: 0, large: 0 }
 const runs_true = Tally { small: 0, true_to_size: 5, large: 0 }

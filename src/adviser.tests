@@ -1,7 +1,7 @@
 // Compares replies, byte for byte, with those that the plain version gives.
 import sim
 import ./chart { Chart, Name }
-import ./fixtures { body_with, name_for, report, shirt_chart }
+import ./fixtures { body_with, name_for, report, four_size_chart }
 import ./page
 import ./pair {
   Pair, any_body, any_buyer, any_garment, any_pair, any_purchase, any_regular, any_tops,
@@ -40,7 +40,7 @@ fn batch_for(garments: List<Name>) -> page.Batch {
 
 test "every small tally has the plain version's majority" {
   (small, kept, large) = (each(0..6), each(0..6), each(0..6))
-  var changes: List<Request> = [:set_chart(SetChart { garment: "shirt", chart: shirt_chart })]
+  var changes: List<Request> = [:set_chart(SetChart { garment: "shirt", chart: four_size_chart })]
   for i in 0..small + kept + large {
     size: Name = if i < small { "L" } else if i < small + kept { "M" } else { "S" }
     changes.push(:report(report("{i}", size, :kept)))
@@ -55,7 +55,7 @@ test "every small tally has the plain version's majority" {
 test "a long page improves from the top, until the time is up" {
   names = List.filled_by(200, i => name_for(i))
   var pair = Pair {}, adviser = Adviser()
-  pair.change(names.map(garment => :set_chart(SetChart { garment, chart: shirt_chart })))
+  pair.change(names.map(garment => :set_chart(SetChart { garment, chart: four_size_chart })))
   batch = batch_for(names + names.reversed())
   for turns in 0..=4 {
     expect pair.fast_reply(edit adviser, batch, turns)
@@ -81,9 +81,9 @@ fn grouped(garment: Name, chart: Chart, group: Name?) -> List<Request> {
 test "wherever the time runs out among the guides, the page is whole down to some place" {
   names = List.filled_by(70, i => name_for(i))
   var pair = Pair {}, adviser = Adviser(), batch = batch_for(names)
-  pair.change(grouped("tee", shirt_chart, "tops"))
+  pair.change(grouped("tee", four_size_chart, "tops"))
   for i, name in names {
-    pair.change(grouped(name, shirt_chart, if i % 2 == 0 { "tops" } else { none }))
+    pair.change(grouped(name, four_size_chart, if i % 2 == 0 { "tops" } else { none }))
   }
 
   batch.shopper.history =
@@ -103,7 +103,7 @@ test "wherever the time runs out among the guides, the page is whole down to som
 }
 
 test "a reply has room for three of the longest sizes in every item" {
-  chart = Chart { ..shirt_chart, sizes: List.filled_by(4, i => "\u{1}".repeat(63) + "{i}") }
+  chart = Chart { ..four_size_chart, sizes: List.filled_by(4, i => "\u{1}".repeat(63) + "{i}") }
   names = List<Name>.filled_by(100, i => "\u{1}".repeat(62) + "{i}")
   var pair = Pair {}, adviser = Adviser(), batch = batch_for(names)
   pair.change(names.flat_map(name => grouped(name, chart, "tops")))

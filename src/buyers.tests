@@ -1,7 +1,7 @@
-import ./fixtures { report, shirt_chart }
+import ./fixtures { report, four_size_chart }
 
 fn verdicts(outcome: Outcome) -> List<Verdict?> {
-  shirt_chart.sizes.map(size => report("ann", size, outcome).verdict(shirt_chart))
+  four_size_chart.sizes.map(size => report("ann", size, outcome).verdict(four_size_chart))
 }
 
 // These are for an S, an M, an L and an XL, bought by someone whom the chart gives an M.
@@ -11,7 +11,8 @@ expect verdicts(:too_large) == [:large, :large, none, none]
 expect verdicts(:other_return) == [none, none, none, none]
 
 test "a buyer who's off the chart says nothing about it" {
-  expect report("ann", "M", each(Outcome.all), chest: each(98, 1181)).verdict(shirt_chart) is none
+  expect report("ann", "M", each(Outcome.all), chest: each(98, 1181)).verdict(four_size_chart)
+    is none
 }
 
 test "a majority is more than half of at least five buyers" {

@@ -3,7 +3,7 @@ import json
 import random
 import ./chart { Name }
 import ./draft { Draft }
-import ./fixtures { hasher, shirt_chart }
+import ./fixtures { hasher, four_size_chart }
 import ./live
 import ./pair { Pair, group_of }
 import ./protocol { Request, SetChart, SetGroup }
@@ -39,7 +39,7 @@ fn dated_batch(deadline_ms: Int) -> Text {
 // Returns the replies that are sent first.
 fn first_replies(lines: Str, arrived_at: MonotonicTime) -> (Text, Progress) {
   var pair = Pair {}, desk = Desk(), out = Output {}
-  pair.change([:set_chart(SetChart { garment: "shirt", chart: shirt_chart })])
+  pair.change([:set_chart(SetChart { garment: "shirt", chart: four_size_chart })])
   with Live = live.new() {
     Live.begin(pair.fast)
     progress = desk.answer_some(Run { text: copy lines.bytes, arrived_at }, 0, edit out)
@@ -101,7 +101,7 @@ WorkClock is Clock {
 fn shop_with_group(garments: [Name]) -> Shop {
   var shop = Shop(hasher), draft = Draft(hasher, :any), changes = List<Request>()
   for garment in garments {
-    changes.push(:set_chart(SetChart { garment, chart: shirt_chart }))
+    changes.push(:set_chart(SetChart { garment, chart: four_size_chart }))
     changes.push(:set_group(SetGroup { garment, group: "tops" }))
   }
 

@@ -5,7 +5,7 @@ import ./chart { Body, Chart, Millimeters, Name }
 import ./names { Hasher }
 import ./shopper { Outcome }
 
-pub const shirt_chart = Chart {
+pub const four_size_chart = Chart {
   sizes: ["S", "M", "L", "XL"],
   fits_mm: Map.of_pairs([("chest", [(860, 940), (940, 1020), (1020, 1100), (1100, 1180)])]),
 }

@@ -1,6 +1,6 @@
 import sim
 import ./chart { Body, Chart, Millimeters, Name }
-import ./fixtures { any_chart, hasher, shirt_chart }
+import ./fixtures { any_chart, hasher, four_size_chart }
 import ./protocol { SetChart }
 import ./requests { Lines }
 
@@ -47,9 +47,10 @@ test "a garment has the chart that it was made from" (_seed: u8) {
 
 test "a new chart keeps the stock of the sizes that it shares" {
   var measures = Names(hasher)
-  var before = Garment(pack(shirt_chart), edit measures)
+  var before = Garment(pack(four_size_chart), edit measures)
   for position in [1, 3] { before.set_stock(position, true) }
-  var after = Garment(pack(Chart { ..shirt_chart, sizes: ["XS", "S", "M", "L"] }), edit measures)
+  var after =
+    Garment(pack(Chart { ..four_size_chart, sizes: ["XS", "S", "M", "L"] }), edit measures)
   after.copy_stock(before)
   expect [0, 1, 2, 3].filter(position => after.is_sold_out(position)) == [2]
 }

@@ -46,7 +46,7 @@ fn serve(address: net.Address, tokens: config.Tokens, core: Int) {
 
 // The exit code is 2 for a bad setting, 3 if the data is in use, 4 if it's damaged, and 1 for any
 // other failure.
-fn main() {
+pub fn main() {
   system.private_file_modes()  // so that this machine's other users can't read what it saves
   options = cli.read<Options>("size-advice")
   tokens = config.tokens_from_env("TOKENS")

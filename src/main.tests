@@ -13,92 +13,23 @@ import server/scenarios {
 }
 import ./chart { Name }
 import ./fixtures
-import ./protocol
+import ./scenes/harness {
+  first_garment, is_error, ok, send, server_settings, sign_in, sign_in_and_send, token, with_server,
+}
+import ./scenes/shirt {
+  add_small_shirt, add_tops, ask, batch, full_answer, late_answer, report, report_too_small,
+  returned_m, saved_advice, set_chart, set_group, set_shirt, set_tee, shirt_batch, shirt_chart,
+  shirt_reply, stock, with_sent_at,
+}
 import ./shopper { Outcome, Purchase }
 import ./state { database }
 
 with scenarios
 
-const ok = `{"type":"ok"}`
-
-const token = "0123456789abcdef0123456789abcdef"
-const sign_in = `{"type":"sign_in","token":"` + token + `"}`
-
-// Starts the server, and signs in on the connection named "seller".
-fn with_server(scenario: fn()) {
-  scenarios.run(main, settings: ["--listen", "127.0.0.1:8090", "TOKENS=shop:{token}"], () => {
-    expect send("seller", sign_in) == ok
-    scenario()
-  })
-}
-
-// Sends a line on the named connection, which stays open, and returns the reply.
-fn send(connection: Str, line: Str) -> Text {
-  write_bytes(connection, "{line}\n", 10s).bytes().utf8_lossy().trim_end()
-}
-
-// Returns both replies. Unlike `send`, it reads on through a pause between them.
-fn sign_in_and_send(connection: Str, change: Str) -> Text {
-  lines = "{sign_in}\n{change}\n"
-  replies = write_bytes_until(connection, lines, 10s, it => it.bytes().lines().size == 2)
-  replies.bytes().utf8_lossy().trim_end()
-}
-
-fn is_error(reply: Str, code: Str) -> Bool {
-  reply.starts_with(`{"type":"error","code":"` + code + `"`)
-}
-
-const shirt_chart = `{"type":"set_chart","garment":"shirt","chart":{"sizes":["S","M","L"],`
-  + `"fits_mm":{"chest":[[860,940],[940,1020],[1020,1100]]}}}`
-
-fn batch(
-  garments: [Text],
-  chest: Int = 980,
-  history: List<Purchase> = [],
-  deadline_ms: Int = 50,
-) -> Text {
-  shopper =
-    json.object().object("body_mm", json.object().put("chest", chest)).put("history", history)
-
-  json.object()
-    .put("type", "advise")
-    .put("deadline_ms", deadline_ms)
-    .object("shopper", shopper)
-    .texts("garments", garments)
-    .finish()
-}
-
-fn stock(size: Str, is_sold_out: Bool) -> Text {
-  json.object()
-    .put("type", "set_stock")
-    .put("garment", "shirt")
-    .text("size", size)
-    .put("sold_out", is_sold_out)
-    .finish()
-}
-
-fn report(buyer: Name, size: Name, outcome: Outcome) -> Text {
-  json.encode(protocol.Request.report(fixtures.report(buyer, size, outcome)))
-}
-
-// Asks about the shirt, and returns its status, size and evidence.
-fn ask(chest: Int = 980, history: List<Purchase> = [], connection: Str = "page") -> Text {
-  reply = json.parse(send(connection, batch(["shirt"], chest, history)))
-  item = reply.at("items").item(0)
-  ["status", "size", "evidence"].filter_map(field => item.at(field).opt_text()).join(" ")
-}
-
-// Restarts the server, and returns its reply about the shirt.
-fn saved_advice() -> Text {
-  send_sigterm()
-  start([])
-  send("after", batch(["shirt"]))
-}
-
 test "each garment gets one item, in the page's order" {
   with_server(() => {
-    expect send("seller", shirt_chart) == ok
-    expect send("seller", shirt_chart.replace("shirt", "belt").replace("chest", "waist")) == ok
+    expect send("seller", set_shirt) == ok
+    expect send("seller", set_shirt.replace("shirt", "belt").replace("chest", "waist")) == ok
     expect send("page", batch(["shirt", "hat", "shirt", "belt"]))
       == `{"type":"advice","items":[`
         + `{"garment":"shirt","status":"suggested","size":"M","evidence":"chart","chart_size":"M",`
@@ -111,7 +42,7 @@ test "each garment gets one item, in the page's order" {
 
 test "a return counts for its own garment and its own batch only" {
   with_server(() => {
-    expect send("seller", shirt_chart) == ok
+    expect send("seller", set_shirt) == ok
     too_small = Purchase { garment: "shirt", size: "M", outcome: :too_small }
     expect ask(history: [too_small]) == "suggested L returned"
     expect ask(history: [Purchase { ..too_small, garment: "hat" }]) == "suggested M chart"
@@ -135,7 +66,7 @@ test "a history that's missing or misspelled is refused, and not skipped" {
 
 test "a sold-out size is reported, and no other is offered" {
   with_server(() => {
-    for change in [shirt_chart, stock("M", true), stock("M", true)] {
+    for change in [set_shirt, stock("M", true), stock("M", true)] {
       expect send("seller", change) == ok
     }
 
@@ -144,7 +75,7 @@ test "a sold-out size is reported, and no other is offered" {
     expect ask(history: [Purchase { garment: "shirt", size: "M", outcome: :kept }])
       == "sold_out M kept"
 
-    expect send("seller", shirt_chart.replace("860", "850")) == ok
+    expect send("seller", set_shirt.replace("860", "850")) == ok
     expect ask() == "sold_out M chart"
     expect send("seller", stock("M", false)) == ok
     expect ask() == "suggested M chart"
@@ -154,21 +85,17 @@ test "a sold-out size is reported, and no other is offered" {
 test "stock is only set by the seller, for a size on a chart" {
   with_server(() => {
     expect is_error(send("seller", stock("M", true)), "not_found")
-    expect send("seller", shirt_chart) == ok
+    expect send("seller", set_shirt) == ok
     expect is_error(send("seller", stock("XL", true)), "not_found")
     expect is_error(send("stranger", stock("M", true)), "not_allowed")
     expect ask() == "suggested M chart"
   })
 }
 
-fn set_group(garment: Name, group: Name?) -> Text {
-  json.encode(protocol.Request.set_group(protocol.SetGroup { garment, group }))
-}
-
 test "a group is only set by the seller, with a valid name, for a garment with a chart" {
   with_server(() => {
     line = set_group("shirt", "tops")
-    expect send("seller", shirt_chart) == ok
+    expect send("seller", set_shirt) == ok
     expect is_error(send("seller", set_group("hat", "tops")), "not_found")
     expect is_error(send("seller", set_group("hat", none)), "not_found")
     expect is_error(send("seller", line.replace("tops", "")), "bad_request")
@@ -182,8 +109,8 @@ test "a group is only set by the seller, with a valid name, for a garment with a
 
 test "changes to one garment at the same time are all kept" {
   with_server(() => {
-    expect send("seller", shirt_chart) == ok
-    changes: List<Text> = [stock("S", true), stock("M", true), shirt_chart.replace("860", "800")]
+    expect send("seller", set_shirt) == ok
+    changes: List<Text> = [stock("S", true), stock("M", true), set_shirt.replace("860", "800")]
     simulate(only: [], () => {
       replies = tasks.map_index(3, i => sign_in_and_send("seller-{i}", changes[i]))
       expect replies.all(reply => reply == "{ok}\n{ok}")
@@ -197,7 +124,7 @@ test "changes to one garment at the same time are all kept" {
 test "a report is answered with the buyer's verdict, if it gives one" {
   with_server(() => {
     expect is_error(send("seller", report("ann", "M", :too_small)), "not_found")
-    expect send("seller", shirt_chart) == ok
+    expect send("seller", set_shirt) == ok
     expect is_error(send("seller", report("ann", "XL", :too_small)), "not_found")
     expect is_error(send("stranger", report("cy", "M", :too_small)), "not_allowed")
     expect send("seller", report("ann", "M", :too_small)) == `{"type":"recorded","verdict":"small"}`
@@ -206,15 +133,9 @@ test "a report is answered with the buyer's verdict, if it gives one" {
   })
 }
 
-fn report_too_small(buyers: Int) {
-  for i in 0..buyers {
-    expect send("seller", report("buyer-{i}", "M", :too_small)).contains("small")
-  }
-}
-
 test "five other buyers who found a shirt small move the advice up, even to a sold-out size" {
   with_server(() => {
-    expect send("seller", shirt_chart) == ok
+    expect send("seller", set_shirt) == ok
     report_too_small(4)
     expect ask() == "suggested M chart"
     report_too_small(5)
@@ -230,7 +151,7 @@ test "five other buyers who found a shirt small move the advice up, even to a so
 
 test "a deadline that leaves no time gets the chart's size, and any other gets the buyers'" {
   with_server(() => {
-    expect send("seller", shirt_chart) == ok
+    expect send("seller", set_shirt) == ok
     report_too_small(5)
     expect send("page", batch(["shirt"], deadline_ms: 0))
       .contains(`"size":"M","evidence":"chart","chart_size":"M","cut_short":true`)
@@ -242,19 +163,7 @@ test "a deadline that leaves no time gets the chart's size, and any other gets t
   })
 }
 
-// Adds a `sent_at_ms` to a batch, with the JSON of its value.
-fn with_sent_at(line: Str, value: Str) -> Text { `{"sent_at_ms":` + "{value},{line[1..]}" }
-
-const tee_chart = `{"type":"set_chart","garment":"tee","chart":{"sizes":["S","M","L"],`
-  + `"fits_mm":{"chest":[[880,960],[960,1040],[1040,1120]]}}}`
-
 const large_tee = Purchase { garment: "tee", size: "L", outcome: :kept }
-
-fn add_tops() {
-  for change in [shirt_chart, tee_chart, set_group("shirt", "tops"), set_group("tee", "tops")] {
-    expect send("seller", change) == ok
-  }
-}
 
 test "a kept tee guides the shirt while they share a group, through a crash and a new chart" {
   with_server(() => {
@@ -268,7 +177,7 @@ test "a kept tee guides the shirt while they share a group, through a crash and 
     power_loss()
     start([])
     expect ask(history: [large_tee], connection: "after") == "suggested L similar"
-    with_xl = tee_chart.replace(`"L"]`, `"L","XL"]`).replace("1120]", "1120],[1120,1200]")
+    with_xl = set_tee.replace(`"L"]`, `"L","XL"]`).replace("1120]", "1120],[1120,1200]")
     expect sign_in_and_send("seller-after", with_xl) == "{ok}\n{ok}"
     expect ask(history: [large_tee], connection: "after") == "suggested L similar"
   })
@@ -288,9 +197,7 @@ test "whatever fails, groups that sellers set at the same time are kept if they'
   with_server(() => {
     add_tops()
     garments: List<Name> = ["vest", "coat"]
-    for name in garments {
-      expect send("seller", shirt_chart.replace("shirt", name)) == ok
-    }
+    for name in garments { expect send("seller", set_chart(name, shirt_chart)) == ok }
 
     replies = simulate(
       () => tasks.map(garments, name => send(name, "{sign_in}\n{set_group(name, "tops")}"))
@@ -373,34 +280,6 @@ test "a report with an age is refused, and gives no verdict" {
   })
 }
 
-// What a shopper is told about a shirt that five buyers found small.
-fn shirt_reply(is_cut_short: Bool, is_late: Bool, has_returned: Bool = false) -> Text {
-  size = if is_cut_short and not has_returned { "M" } else { "L" }
-  evidence = if not is_cut_short { "buyers" } else if has_returned { "returned" } else { "chart" }
-  buyers = if is_cut_short { "" } else { `"buyers":{"small":5,"true_to_size":0,"large":0},` }
-  `{"type":"advice","items":[{"garment":"shirt","status":"suggested","size":"`
-    + size
-    + `","evidence":"`
-    + evidence
-    + `","chart_size":"M",`
-    + buyers
-    + "\"cut_short\":{is_cut_short}}],\"late\":{is_late}}"
-}
-
-const full_answer: Text = shirt_reply(false, false)
-const late_answer: Text = shirt_reply(true, true)
-const returned_m = Purchase { garment: "shirt", size: "M", outcome: :too_small }
-
-fn add_small_shirt() {
-  expect send("seller", shirt_chart) == ok
-  report_too_small(5)
-}
-
-fn shirt_batch(deadline_ms: Int, sent_at_ms: Int?, history: List<Purchase> = []) -> Text {
-  line = batch(["shirt"], history: history, deadline_ms: deadline_ms)
-  if sent_at_ms is some(time) { with_sent_at(line, "{time}") } else { line }
-}
-
 fn now_ms() -> Int { checkpoint().at }
 
 test "a batch whose time of sending leaves it time gets the full answer" {
@@ -465,9 +344,7 @@ test "whatever times its neighbors give, a batch is late exactly if its own has 
   _seed: u8,
 ) {
   cores = sim.one_of([1, 4])
-  settings = ["--listen", "127.0.0.1:8090", "TOKENS=shop:{token}", "STET_CORES={cores}"]
-  scenarios.run(main, settings: settings, () => {
-    expect send("seller", sign_in) == ok
+  with_server(settings: ["STET_CORES={cores}"], () => {
     add_small_shirt()
 
     // `write_bytes` won't do here, since it reads as it writes, which can end the hold-up.
@@ -504,7 +381,7 @@ test "whatever times its neighbors give, a batch is late exactly if its own has 
 
 test "a batch's time runs while it waits behind others on its connection" {
   with_server(() => {
-    expect send("seller", shirt_chart) == ok
+    expect send("seller", set_shirt) == ok
 
     // The server is held up for a second, since the replies to the large batches aren't being read.
     large = batch(List.filled_by(1000, i => "{i}"))
@@ -520,7 +397,7 @@ test "a batch's time runs while it waits behind others on its connection" {
 
 test "a batch's time runs while it's still in the socket" {
   with_server(() => {
-    expect send("seller", shirt_chart) == ok
+    expect send("seller", set_shirt) == ok
 
     // The last batch is sent while the server is held up by the replies to the large ones. A write
     // also reads 64 KB, so there have to be enough of those to hold it up again.
@@ -540,7 +417,7 @@ test "every reply on a long-lived connection comes within its deadline" {
   set_time_limit(120s)
   with_server(() => {
     garments = List.filled_by(48, i => "g{i}")
-    _ = send("seller", garments.map(it => shirt_chart.replace("shirt", it)).join("\n"))
+    _ = send("seller", garments.map(it => set_chart(it, shirt_chart)).join("\n"))
     line = batch(garments, deadline_ms: 20)
     expected = send("page", line)
     expect expected.count(`"cut_short":false`) == 48 and expected.ends_with(`"late":false}`)
@@ -552,7 +429,7 @@ test "every reply on a long-lived connection comes within its deadline" {
 
 test "a batch doesn't wait for the disk" {
   with_server(() => {
-    expect send("seller", shirt_chart) == ok
+    expect send("seller", set_shirt) == ok
     set_disk_fault(:slow(5s))
     (confirmed, advised) = tasks.all(
       () => send("seller", stock("M", true)),
@@ -569,7 +446,7 @@ test "a batch doesn't wait for the disk" {
 
 test "whatever fails, a confirmed report is kept, and one that's sent again counts once" {
   with_server(() => {
-    expect send("seller", shirt_chart) == ok
+    expect send("seller", set_shirt) == ok
     reports = List.filled_by(2, i => "{sign_in}\n{report("buyer-{i}", "M", :too_small)}")
     replies = simulate(() => tasks.map_index(2, i => send("first-{i}", reports[i])))
     for i, reply in replies {
@@ -599,10 +476,10 @@ test "a batch has up to 1000 garments, and can't share a connection with changes
 test "a chart is confirmed only once it's saved" {
   with_server(() => {
     set_disk_fault(:full)
-    expect is_error(send("seller", shirt_chart), "unavailable")
+    expect is_error(send("seller", set_shirt), "unavailable")
     expect ask() == "unknown_garment"
     set_disk_fault(:ok)
-    expect send("seller", shirt_chart) == ok
+    expect send("seller", set_shirt) == ok
 
     power_loss()
     start([])
@@ -613,9 +490,9 @@ test "a chart is confirmed only once it's saved" {
 test "a bad request or a long line is refused, and the connection stays open" {
   with_server(() => {
     expect is_error(send("seller", `{"type":"dance"}`), "bad_request")
-    expect is_error(send("seller", shirt_chart.replace("860", "990")), "bad_request")
+    expect is_error(send("seller", set_shirt.replace("860", "990")), "bad_request")
     expect is_error(send("seller", "[".repeat(300_000)), "too_long")
-    expect send("seller", shirt_chart) == ok
+    expect send("seller", set_shirt) == ok
   })
 }
 
@@ -631,7 +508,7 @@ test "JSON that's nested too deeply is refused, and the batch behind it is still
 test "a line that isn't JSON closes the connection, and the lines after it aren't run" {
   with_server(() => {
     line = each("HELLO", "[".repeat(200), "[".repeat(200) + "HELLO" + "]".repeat(200))
-    reply = write_bytes("stranger", "{line}\n{sign_in}\n{shirt_chart}\n", 1s)
+    reply = write_bytes("stranger", "{line}\n{sign_in}\n{set_shirt}\n", 1s)
     expect is_error(reply.bytes().utf8_lossy(), "not_json")
     expect reply.is_closed()
     expect saved_advice().contains("unknown_garment")
@@ -639,16 +516,15 @@ test "a line that isn't JSON closes the connection, and the lines after it aren'
 }
 
 test "the server starts on the fewest cores and on the most" {
-  settings = ["--listen", "127.0.0.1:8090", "TOKENS=shop:{token}", "STET_CORES={each(1, 255, 256)}"]
-  scenarios.run(main, settings: settings, () => {
-    expect send("seller", "{sign_in}\n{shirt_chart}") == "{ok}\n{ok}"
+  with_server(settings: ["STET_CORES={each(1, 255, 256)}"], () => {
+    expect send("seller", set_shirt) == ok
     expect ask() == "suggested M chart"
   })
 }
 
 test "a shutdown doesn't wait for an idle client" {
   with_server(() => {
-    expect send("seller", shirt_chart) == ok
+    expect send("seller", set_shirt) == ok
     since = checkpoint()
     send_sigterm()
     expect since.exit_codes() == [0]
@@ -659,7 +535,7 @@ test "a shutdown doesn't wait for an idle client" {
 
 test "a change is refused unless its own connection has signed in" {
   with_server(() => {
-    expect is_error(send("stranger", shirt_chart), "not_allowed")
+    expect is_error(send("stranger", set_shirt), "not_allowed")
     expect saved_advice().contains("unknown_garment")
   })
 }
@@ -667,7 +543,7 @@ test "a change is refused unless its own connection has signed in" {
 test "a wrong token closes the connection" {
   with_server(() => {
     wrong = sign_in.replace(token, each("", "guess", token + "0"))
-    reply = write_bytes("stranger", "{wrong}\n{shirt_chart}\n", 1s)
+    reply = write_bytes("stranger", "{wrong}\n{set_shirt}\n", 1s)
     expect is_error(reply.bytes().utf8_lossy(), "bad_token")
     expect reply.is_closed()
     expect saved_advice().contains("unknown_garment")
@@ -676,17 +552,17 @@ test "a wrong token closes the connection" {
 
 test "a change whose sync failed is either saved or not, and later changes allow for it" {
   with_server(() => {
-    expect send("seller", shirt_chart) == ok
+    expect send("seller", set_shirt) == ok
     set_disk_fault(:error)
     expect is_error(
-      send("seller", shirt_chart.replace("860", "990").replace("940", "995")),
+      send("seller", set_shirt.replace("860", "990").replace("940", "995")),
       "unavailable",
     )
     expect ask() == "suggested M chart"
     set_disk_fault(:ok)
     wait(10s)
 
-    expect send("seller", shirt_chart) == ok
+    expect send("seller", set_shirt) == ok
     expect ask() == "suggested M chart"
     power_loss()
     start([])
@@ -696,7 +572,7 @@ test "a change whose sync failed is either saved or not, and later changes allow
 
 test "a checkpoint keeps every change, even one that's waiting for its sync" {
   with_server(() => {
-    for change in [shirt_chart, stock("L", true)] { expect send("seller", change) == ok }
+    for change in [set_shirt, stock("L", true)] { expect send("seller", change) == ok }
     set_disk_fault(:slow(1s))
 
     // A checkpoint is made once 100 records are five minutes old.
@@ -719,7 +595,7 @@ fn save_old_store() {
   if io.exists("data/state.0") { return }
   with saved_state.Store = database.open_in("data") {
     database.upkeep().run(() => database.change(rules.no_caller(), (state, _) => {
-      state.set_chart("shirt", fixtures.shirt_chart)
+      state.set_chart("shirt", shirt_chart)
       state.set_stock("shirt", "L", true)
       for i in 0..5 {
         _ = state.record(fixtures.report("buyer-{i}", "M", :too_small))
@@ -731,8 +607,7 @@ fn save_old_store() {
 }
 
 test "what an earlier release saved is taken over, and only once" {
-  settings = ["--listen", "127.0.0.1:8090", "TOKENS=shop:{token}", "DATA=data"]
-  scenarios.run(upgraded_main, settings: settings, () => {
+  scenarios.run(upgraded_main, settings: server_settings(), () => {
     expect ask() == "sold_out L buyers"
     expect send("seller", "{sign_in}\n{stock("L", false)}") == "{ok}\n{ok}"
     power_loss()
@@ -742,8 +617,7 @@ test "what an earlier release saved is taken over, and only once" {
 }
 
 test "a crash while an earlier release's data is taken over loses none of it" {
-  settings = ["--listen", "127.0.0.1:8090", "TOKENS=shop:{token}", "DATA=data"]
-  scenarios.run(upgraded_main, settings: settings, () => {
+  scenarios.run(upgraded_main, settings: server_settings(), () => {
     send_sigterm()
     _ = move_away(journal_files + ["data/served"])
     simulate(() => start([]))
@@ -767,9 +641,8 @@ fn put_back(files: [(Text, List<u8>)]) {
 }
 
 test "once it has served from the journal, it won't start on an earlier release's data alone" {
-  settings = ["--listen", "127.0.0.1:8090", "TOKENS=shop:{token}", "DATA=data"]
-  scenarios.run(upgraded_main, settings: settings, () => {
-    expect sign_in_and_send("seller", stock("XL", true)) == "{ok}\n{ok}"
+  scenarios.run(upgraded_main, settings: server_settings(), () => {
+    expect sign_in_and_send("seller", stock("M", true)) == "{ok}\n{ok}"
     send_sigterm()
     journal = move_away(journal_files)
     for setting in ["DATA_THERE=0", "DATA_THERE=1", "DATA_THERE=0"] {
@@ -780,16 +653,15 @@ test "once it has served from the journal, it won't start on an earlier release'
 
     put_back(journal)
     start([])
-    expect ask(1_060) == "sold_out XL buyers"
+    expect ask(900) == "sold_out M buyers"
   })
 }
 
 // If the old store is removed, `upgraded_main` saves it again, as if it were restored from a
 // backup.
 test "whichever files are lost or emptied, old data never replaces a confirmed change" (_seed: u8) {
-  settings = ["--listen", "127.0.0.1:8090", "TOKENS=shop:{token}", "DATA=data"]
-  scenarios.run(upgraded_main, settings: settings, () => {
-    expect sign_in_and_send("seller", stock("XL", true)) == "{ok}\n{ok}"
+  scenarios.run(upgraded_main, settings: server_settings(), () => {
+    expect sign_in_and_send("seller", stock("M", true)) == "{ok}\n{ok}"
     for turn in 0..3 {
       match Sim.below(3) {
         0 => send_sigterm()
@@ -809,7 +681,7 @@ test "whichever files are lost or emptied, old data never replaces a confirmed c
       since = checkpoint()
       start([])
       if not lost.is_empty() and since.exit_codes() == [4] { return }
-      expect ask(1_060, connection: "page-{turn}") == "sold_out XL buyers"
+      expect ask(900, connection: "page-{turn}") == "sold_out M buyers"
     }
   })
 }
@@ -818,12 +690,12 @@ test "changes that are sent together are answered in order, each after those bef
   with_server(() => {
     lines = [
       stock("M", true),
-      shirt_chart,
+      set_shirt,
       report("ann", "M", :too_small),
       stock("M", true).replace("shirt", `\u0073hirt`),
       `{"type":"dance"}`,
       report("bo", "M", :kept),
-      shirt_chart.replace("860", "850"),
+      set_shirt.replace("860", "850"),
       batch(["shirt"]),
       report("cy", "S", :kept),
       "[".repeat(300_000),
@@ -846,7 +718,7 @@ test "changes that are sent together are answered in order, each after those bef
 
 test "changes that are sent together share a sync, even if their names have escapes" {
   with_server(() => {
-    expect send("seller", shirt_chart) == ok
+    expect send("seller", set_shirt) == ok
     set_disk_fault(:slow(2s))
     prefix = each("buyer", `"buyer"`)
     reports = List.filled_by(300, i => report("{prefix}-{i}", "M", :too_small))
@@ -858,7 +730,7 @@ test "changes that are sent together share a sync, even if their names have esca
 
 test "whatever fails, reports that several sellers send together are kept if they're confirmed" {
   with_server(() => {
-    expect send("seller", shirt_chart) == ok
+    expect send("seller", set_shirt) == ok
     sizes: List<Name> = ["S", "L"]
     replies = simulate(() => tasks.map_index(2, i => {
       reports = List.filled_by(3, j => report("buyer-{i}-{j}", sizes[i], :kept))
@@ -875,7 +747,7 @@ test "whatever fails, reports that several sellers send together are kept if the
 
 test "batches that are sent together are answered in order, whatever is between them" {
   with_server(() => {
-    expect send("seller", shirt_chart) == ok
+    expect send("seller", set_shirt) == ok
     lines = [
       batch(["shirt"], 900),
       batch(["shirt"], 980) + "\r",
@@ -901,14 +773,9 @@ fn backlog(count: Int, deadline_ms: Int = 60_000) -> List<Text> {
   List.filled_by(count, i => " ".repeat(2_000) + batch(["{i}", "shirt"], deadline_ms: deadline_ms))
 }
 
-fn first_garment(reply: Str) -> Text {
-  parsed = json.parse(reply)
-  parsed.at("code").opt_text() else parsed.at("items").item(0).at("garment").text()
-}
-
 test "backlogs that other cores help with are answered in order, up to a line that isn't JSON" {
   with_server(() => {
-    expect send("seller", shirt_chart) == ok
+    expect send("seller", set_shirt) == ok
     var lines = backlog(120), expected = List<Text>.filled_by(101, i => "{i}")
     (lines[40], expected[40]) = (`{"garments":[]}`, "bad_request")
     (lines[60], expected[60]) = (stock("M", true), "not_allowed")
@@ -926,7 +793,7 @@ test "a backlog whose replies are too large for helpers to hold gets them all, i
   with_server(() => {
     sizes = json.encode(["S", "M", "L"].map(size => size + "\u{1}".repeat(63)))
     garments = List.filled_by(100, i => "g{i}")
-    charts = garments.map(it => shirt_chart.replace("shirt", it).replace(`["S","M","L"]`, sizes))
+    charts = garments.map(it => set_chart(it, shirt_chart).replace(`["S","M","L"]`, sizes))
     _ = send("seller", charts.join("\n"))
 
     lines = List.filled_by(100, i => batch(["{i}"] + garments, deadline_ms: 60_000))
@@ -942,8 +809,7 @@ test "runs that are sent in parts get each reply once, in order, however long th
   _seed: u8,
 ) {
   cores = sim.one_of([2, 3, 4])
-  settings = ["--listen", "127.0.0.1:8090", "TOKENS=shop:{token}", "STET_CORES={cores}"]
-  scenarios.run(main, settings: settings, () => {
+  with_server(settings: ["STET_CORES={cores}"], () => {
     expected = List<Text>.filled_by(40, i => "{i}")
     lines = expected.map(name => {
       others = List<Text>.filled_by(sim.one_of([0, 0, 0, 0, 600]), i => "g{i}")
@@ -963,7 +829,7 @@ test "a connection can sign in behind a backlog" {
   with_server(() => {
     line =
       sign_in.replace("sign_in", each("sign_in", `\u0073ign_in`, `sign\u005Fin`, `sign_i\u006e`))
-    replies = send("both", (backlog(60) + [line, shirt_chart, batch(["hat"])]).join("\n")).lines()
+    replies = send("both", (backlog(60) + [line, set_shirt, batch(["hat"])]).join("\n")).lines()
     expect first_garment(replies[59]) == "59"
     expect replies[60] == ok and replies[61] == ok and is_error(replies[62], "not_allowed")
   })
@@ -971,7 +837,7 @@ test "a connection can sign in behind a backlog" {
 
 test "a reply that a helper had ready says so if it's late by its turn" {
   with_server(() => {
-    expect send("seller", shirt_chart) == ok
+    expect send("seller", set_shirt) == ok
     large = batch(List.filled_by(1000, i => "{i}"))
     lines = backlog(20) + [large, large, large] + backlog(10, 500)
     var replies = write_bytes("page", lines.join("\n") + "\n", 0s).bytes()
@@ -986,7 +852,7 @@ test "a reply that a helper had ready says so if it's late by its turn" {
 
 test "a batch that comes while a reply is held up is dated from before that" {
   with_server(() => {
-    expect send("seller", shirt_chart) == ok
+    expect send("seller", set_shirt) == ok
 
     // A write also reads, so the reply has to be large enough to stay held up after the next one.
     large = batch(List.filled_by(1000, i => "\u{1}".repeat(42) + "{i}"))
@@ -1002,7 +868,7 @@ test "a batch that comes while a reply is held up is dated from before that" {
 
 test "a batch's time starts when its line is complete, and after any line that was too long" {
   with_server(() => {
-    expect send("seller", shirt_chart) == ok
+    expect send("seller", set_shirt) == ok
     line = batch(["shirt"])
     expect write_bytes("page", "{line}\n{line[..20]}", 1s).bytes().contains(`"late":false`)
     wait(10s)

@@ -1,5 +1,5 @@
 import ./buyers { Report, Sale }
-import ./fixtures { body_with, report, shirt_chart }
+import ./fixtures { body_with, report, four_size_chart }
 import ./shopper { Purchase }
 
 const names: List<Name> = ["a", "b", "c"]
@@ -8,7 +8,7 @@ const names: List<Name> = ["a", "b", "c"]
 fn shop() -> State {
   var state = State.new()
   for garment in names {
-    state.set_chart(garment, shirt_chart)
+    state.set_chart(garment, four_size_chart)
     for i in 0..5 {
       bought = report("buyer-{i}", "M", :too_small)
       _ = state.record(Report { ..bought, purchase: Sale { ..bought.purchase, garment } })

@@ -1,7 +1,7 @@
 import codec
 import ./chart { Chart, Name }
 import ./draft { Draft }
-import ./fixtures { hasher, name_for, report, shirt_chart }
+import ./fixtures { hasher, name_for, report, four_size_chart }
 import ./pair { Pair, any_pair, group_of }
 import ./protocol { Request, SetChart, SetGroup, SetStock }
 
@@ -9,7 +9,7 @@ test "changes have the plain State's receipts, stock and counts" (_seed: u8) {
   any_pair().compare_all()
 }
 
-const set_shirt = Request.set_chart(SetChart { garment: "shirt", chart: shirt_chart })
+const set_shirt = Request.set_chart(SetChart { garment: "shirt", chart: four_size_chart })
 const sell_out = Request.set_stock(SetStock { garment: "shirt", size: "L", sold_out: true })
 
 fn group_shirt(group: Name?) -> Request { :set_group(SetGroup { garment: "shirt", group }) }
@@ -19,7 +19,7 @@ test "a group leaves stock and verdicts alone, and outlasts a new chart and a ch
   pair.change([set_shirt, sell_out, :report(report("ann", "M", :kept)), group_shirt("tops")])
   pair.compare("shirt", "bo")
 
-  chart = Chart { ..shirt_chart, sizes: ["XS", "S", "M", "L"] }
+  chart = Chart { ..four_size_chart, sizes: ["XS", "S", "M", "L"] }
   pair.change([:set_chart(SetChart { garment: "shirt", chart })])
   pair.restart()
   pair.compare("shirt", "bo")
@@ -40,11 +40,11 @@ test "a large record and a checkpoint of several records lose nothing" {
 }
 
 test "the order of a chart's measurements isn't a change to it" {
-  ranges = shirt_chart.fits_mm["chest"]
+  ranges = four_size_chart.fits_mm["chest"]
   charts = [["chest", "hips"], ["hips", "chest"]].map(names => {
     Request.set_chart(SetChart {
       garment: "shirt",
-      chart: Chart { ..shirt_chart, fits_mm: Map.of(names, name => (Name(name), ranges)) },
+      chart: Chart { ..four_size_chart, fits_mm: Map.of(names, name => (Name(name), ranges)) },
     })
   })
 
@@ -63,7 +63,7 @@ test "when nothing can be saved, only the changes that need no edit succeed" {
     sell_out,
     :report(report("ann", "M", :other_return)),
     :report(report("ann", "M", :kept)),
-    :set_chart(SetChart { garment: "hat", chart: shirt_chart }),
+    :set_chart(SetChart { garment: "hat", chart: four_size_chart }),
     :set_stock(SetStock { garment: "hat", size: "L", sold_out: true }),
     group_shirt("tops"),
   ]

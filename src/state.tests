@@ -1,8 +1,8 @@
-import ./fixtures { report, shirt_chart }
+import ./fixtures { report, four_size_chart }
 
 fn shop() -> State {
   var state = State {}
-  state.set_chart("shirt", shirt_chart)
+  state.set_chart("shirt", four_size_chart)
   _ = state.record(report("ann", "M", :too_small))
   state
 }
@@ -31,7 +31,7 @@ test "a return for another reason neither adds a verdict nor takes one away" {
 
 test "a tally leaves out the shopper, and other garments" {
   var state = shop()
-  state.set_chart("shirt2", shirt_chart)
+  state.set_chart("shirt2", four_size_chart)
   expect state.counts(shopper: "ann") == (0, 0, 0)
   expect state.counts(shopper: "bo") == (1, 0, 0)
   expect state.counts(shopper: "ann", name: "shirt2") == (0, 0, 0)
@@ -39,11 +39,11 @@ test "a tally leaves out the shopper, and other garments" {
 
 test "verdicts last until the chart changes" {
   var state = shop()
-  state.set_chart("shirt", shirt_chart)
+  state.set_chart("shirt", four_size_chart)
   state.set_stock("shirt", "M", true)
   expect state.counts() == (1, 0, 0)
 
-  state.set_chart("shirt", Chart { ..shirt_chart, sizes: ["XS", "S", "M", "L"] })
+  state.set_chart("shirt", Chart { ..four_size_chart, sizes: ["XS", "S", "M", "L"] })
   expect state.counts() == (0, 0, 0)
   expect state.counts(shopper: "ann") == (0, 0, 0)
   _ = state.record(report("ann", "S", :kept))

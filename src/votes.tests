@@ -1,5 +1,5 @@
 import random
-import ./fixtures { hasher, name_for, shirt_chart }
+import ./fixtures { hasher, name_for, four_size_chart }
 import ./pair { Pair, group_of }
 import ./protocol { SetChart }
 import ./record
@@ -73,7 +73,7 @@ fn Votes.memory(self) -> Int {
 test "a shop's votes take about as much memory as they would after a restart" (seed: u8) {
   var rng = random.new(seed), pair = Pair {}, first_buyer = 0
   garment_count = 1 + rng.below(4)
-  chart = group_of([:set_chart(SetChart { garment: "shirt", chart: shirt_chart })]).lines
+  chart = group_of([:set_chart(SetChart { garment: "shirt", chart: four_size_chart })]).lines
   for round in 0..20 {
     var edits = record.empty()
     for garment in 0..garment_count {
