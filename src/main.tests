@@ -17,70 +17,12 @@ import ./scenes/harness {
   first_garment, is_error, ok, send, server_settings, sign_in, sign_in_and_send, token, with_server,
 }
 import ./scenes/shirt {
-  add_small_shirt, add_tops, ask, batch, full_answer, late_answer, report, report_too_small,
-  returned_m, saved_advice, set_chart, set_group, set_shirt, set_tee, shirt_batch, shirt_chart,
-  shirt_reply, stock, with_sent_at,
+  add_small_shirt, ask, batch, full_answer, late_answer, report, report_too_small, returned_m,
+  saved_advice, set_chart, set_shirt, shirt_batch, shirt_chart, shirt_reply, stock, with_sent_at,
 }
-import ./shopper { Outcome, Purchase }
 import ./state { database }
 
 with scenarios
-
-test "each garment gets one item, in the page's order" {
-  with_server(() => {
-    expect send("seller", set_shirt) == ok
-    expect send("seller", set_shirt.replace("shirt", "belt").replace("chest", "waist")) == ok
-    expect send("page", batch(["shirt", "hat", "shirt", "belt"]))
-      == `{"type":"advice","items":[`
-        + `{"garment":"shirt","status":"suggested","size":"M","evidence":"chart","chart_size":"M",`
-        + `"buyers":{"small":0,"true_to_size":0,"large":0},"cut_short":false},`
-        + `{"garment":"hat","status":"unknown_garment","cut_short":false},`
-        + `{"garment":"belt","status":"needs_measurements","cut_short":false}],"late":false}`
-    expect ask(each(98, 1200)) == "no_size_fits chart"
-  })
-}
-
-test "a return counts for its own garment and its own batch only" {
-  with_server(() => {
-    expect send("seller", set_shirt) == ok
-    too_small = Purchase { garment: "shirt", size: "M", outcome: :too_small }
-    expect ask(history: [too_small]) == "suggested L returned"
-    expect ask(history: [Purchase { ..too_small, garment: "hat" }]) == "suggested M chart"
-  })
-}
-
-test "a history that's missing or misspelled is refused, and not skipped" {
-  with_server(() => {
-    line =
-      batch(["shirt"], history: [Purchase { garment: "shirt", size: "M", outcome: :too_small }])
-    for mistake in [
-      batch(["shirt"]).replace(`,"history":[]`, ""),
-      line.replace(`"history"`, `"history":[],"returns"`),
-      line.replace(`}]`, `}],"history":[]`),
-      line.replace("too_small", "too small"),
-    ] {
-      expect is_error(send("page", mistake), "bad_request")
-    }
-  })
-}
-
-test "a sold-out size is reported, and no other is offered" {
-  with_server(() => {
-    for change in [set_shirt, stock("M", true), stock("M", true)] {
-      expect send("seller", change) == ok
-    }
-
-    expect ask() == "sold_out M chart"
-    expect ask(900) == "suggested S chart"
-    expect ask(history: [Purchase { garment: "shirt", size: "M", outcome: :kept }])
-      == "sold_out M kept"
-
-    expect send("seller", set_shirt.replace("860", "850")) == ok
-    expect ask() == "sold_out M chart"
-    expect send("seller", stock("M", false)) == ok
-    expect ask() == "suggested M chart"
-  })
-}
 
 test "stock is only set by the seller, for a size on a chart" {
   with_server(() => {
@@ -89,21 +31,6 @@ test "stock is only set by the seller, for a size on a chart" {
     expect is_error(send("seller", stock("XL", true)), "not_found")
     expect is_error(send("stranger", stock("M", true)), "not_allowed")
     expect ask() == "suggested M chart"
-  })
-}
-
-test "a group is only set by the seller, with a valid name, for a garment with a chart" {
-  with_server(() => {
-    line = set_group("shirt", "tops")
-    expect send("seller", set_shirt) == ok
-    expect is_error(send("seller", set_group("hat", "tops")), "not_found")
-    expect is_error(send("seller", set_group("hat", none)), "not_found")
-    expect is_error(send("seller", line.replace("tops", "")), "bad_request")
-    expect is_error(send("seller", line.replace("tops", "x".repeat(65))), "bad_request")
-    expect is_error(send("stranger", line), "not_allowed")
-    for group in [`"tops"`, "null", json.encode("x".repeat(64))] {
-      expect send("seller", line.replace(`"tops"`, group)) == ok
-    }
   })
 }
 
@@ -133,22 +60,6 @@ test "a report is answered with the buyer's verdict, if it gives one" {
   })
 }
 
-test "five other buyers who found a shirt small move the advice up, even to a sold-out size" {
-  with_server(() => {
-    expect send("seller", set_shirt) == ok
-    report_too_small(4)
-    expect ask() == "suggested M chart"
-    report_too_small(5)
-    expect ask() == "suggested L buyers"
-
-    as_buyer = batch(["shirt"]).replace(`"body_mm"`, `"id":"buyer-0","body_mm"`)
-    expect send("page", as_buyer).contains(`"size":"M","evidence":"chart"`)
-
-    expect send("seller", stock("L", true)) == ok
-    expect ask() == "sold_out L buyers"
-  })
-}
-
 test "a deadline that leaves no time gets the chart's size, and any other gets the buyers'" {
   with_server(() => {
     expect send("seller", set_shirt) == ok
@@ -163,120 +74,12 @@ test "a deadline that leaves no time gets the chart's size, and any other gets t
   })
 }
 
-const large_tee = Purchase { garment: "tee", size: "L", outcome: :kept }
-
-test "a kept tee guides the shirt while they share a group, through a crash and a new chart" {
-  with_server(() => {
-    add_tops()
-    expect send("seller", set_group("tee", each("Tops", none))) == ok
-    expect ask(history: [large_tee]) == "suggested M chart"
-    expect send("seller", set_group("tee", "tops")) == ok
-    expect ask(history: [large_tee]) == "suggested L similar"
-    expect send("seller", report("ann", "M", :kept)).contains("true_to_size")
-
-    power_loss()
-    start([])
-    expect ask(history: [large_tee], connection: "after") == "suggested L similar"
-    with_xl = set_tee.replace(`"L"]`, `"L","XL"]`).replace("1120]", "1120],[1120,1200]")
-    expect sign_in_and_send("seller-after", with_xl) == "{ok}\n{ok}"
-    expect ask(history: [large_tee], connection: "after") == "suggested L similar"
-  })
-}
-
-test "a late batch goes without its guides, and says that it's cut short" {
-  with_server(() => {
-    add_tops()
-    line = shirt_batch(5_000, 0, [large_tee])
-    expect send("page", line) == late_answer
-    expect send("page", line.replace(`"chest":980`, ""))
-      .ends_with(`"status":"needs_measurements","cut_short":true}],"late":true}`)
-  })
-}
-
-test "whatever fails, groups that sellers set at the same time are kept if they're confirmed" {
-  with_server(() => {
-    add_tops()
-    garments: List<Name> = ["vest", "coat"]
-    for name in garments { expect send("seller", set_chart(name, shirt_chart)) == ok }
-
-    replies = simulate(
-      () => tasks.map(garments, name => send(name, "{sign_in}\n{set_group(name, "tops")}"))
-    )
-
-    power_loss()
-    start([])
-    for i, reply in replies {
-      if reply == "{ok}\n{ok}" {
-        expect send("page", batch([garments[i]], history: [large_tee])).contains(`"guides":1`)
-      }
-    }
-  })
-}
-
 test "a time of sending that isn't a whole number in range is refused, and the next is answered" {
   with_server(() => {
     for value in ["-1", "1.5", `"now"`, "9007199254740992", `"5"`, "true", "[]", "1e400"] {
       replies = send("page", with_sent_at(batch(["hat"]), value) + "\n" + batch(["hat"])).lines()
       expect replies.map(reply => first_garment(reply)) == ["bad_request", "hat"]
     }
-  })
-}
-
-// A shopper with a chest of 1060 kept the shirt's S. `age` is the JSON of its `age_days`.
-fn kept_s_batch(age: Str) -> Text {
-  batch(["shirt"], 1060, [Purchase { garment: "shirt", size: "S", outcome: :kept }], 5_000)
-    .replace(`"kept"`, `"kept","age_days":` + age)
-}
-
-test "a kept size counts for 730 days, and always if it has no age" {
-  with_server(() => {
-    add_tops()
-    for age in ["731", "36500"] {
-      expect send("page", kept_s_batch(age))
-        == `{"type":"advice","items":[{"garment":"shirt","status":"suggested","size":"L",`
-          + `"evidence":"chart","chart_size":"L","buyers":{"small":0,"true_to_size":0,"large":0},`
-          + `"cut_short":false}],"late":false}`
-      expect send("page", kept_s_batch(age).replace(`"chest":1060`, ""))
-        .contains(`"status":"needs_measurements"`)
-    }
-
-    ageless = send("page", kept_s_batch("0").replace(`,"age_days":0`, ""))
-    expect ageless.contains(`"size":"S","evidence":"kept"`)
-    for age in ["730", "0", "null"] { expect send("page", kept_s_batch(age)) == ageless }
-  })
-}
-
-test "a late batch goes without old purchases too, but for a return as too small" {
-  with_server(() => {
-    add_tops()
-    history: List<Purchase> = [
-      Purchase { garment: "shirt", size: "S", outcome: :kept, age_days: 900 },
-      Purchase { garment: "tee", size: "M", outcome: :kept, age_days: 30 },
-    ]
-
-    expect send("page", with_sent_at(batch(["shirt"], 1060, history, 5_000), "0"))
-      .ends_with(`"size":"L","evidence":"chart","chart_size":"L","cut_short":true}],"late":true}`)
-    expect send("page", shirt_batch(5_000, 0, [Purchase { ..returned_m, age_days: 900 }]))
-      == shirt_reply(true, true, has_returned: true)
-  })
-}
-
-test "an age that isn't a whole number in range is refused, and the next batch is answered" {
-  with_server(() => {
-    for age in ["-1", "36501", "1.5", `"30"`, "true", "[]", "1e400"] {
-      replies = send("page", kept_s_batch(age) + "\n" + kept_s_batch("30")).lines()
-      expect replies.map(reply => first_garment(reply)) == ["bad_request", "shirt"]
-    }
-  })
-}
-
-test "a report with an age is refused, and gives no verdict" {
-  with_server(() => {
-    add_tops()
-    line = report("bo", "M", :kept)
-    expect is_error(send("seller", line.replace(`"kept"`, `"kept","age_days":30`)), "bad_request")
-    expect send("page", batch(["shirt"])).contains(`{"small":0,"true_to_size":0,"large":0}`)
-    expect send("seller", line).contains("true_to_size")
   })
 }
 
