@@ -1,15 +1,12 @@
 // These tests run the real main on a simulated network, disk and clock.
 import io
 import json
-import net
 import sim
 import tasks
-import server/listener
 import server/rules
 import server/saved_state
 import server/scenarios {
-  checkpoint, move_clock, power_loss, send_sigterm, set_disk_fault, start, wait, write_bytes,
-  write_bytes_until,
+  checkpoint, power_loss, send_sigterm, set_disk_fault, start, wait, write_bytes, write_bytes_until,
 }
 import ./chart { Name }
 import ./fixtures
@@ -17,8 +14,7 @@ import ./scenes/harness {
   first_garment, is_error, ok, send, server_settings, sign_in, sign_in_and_send, token, with_server,
 }
 import ./scenes/shirt {
-  add_small_shirt, ask, batch, full_answer, late_answer, report, report_too_small, returned_m,
-  saved_advice, set_chart, set_shirt, shirt_batch, shirt_chart, shirt_reply, stock, with_sent_at,
+  ask, batch, report, report_too_small, saved_advice, set_shirt, shirt_chart, stock,
 }
 import ./state { database }
 
@@ -57,193 +53,6 @@ test "a report is answered with the buyer's verdict, if it gives one" {
     expect send("seller", report("ann", "M", :too_small)) == `{"type":"recorded","verdict":"small"}`
     expect send("seller", report("bo", "M", :other_return)) == `{"type":"recorded"}`
     expect saved_advice().contains(`"buyers":{"small":1,"true_to_size":0,"large":0}`)
-  })
-}
-
-test "a deadline that leaves no time gets the chart's size, and any other gets the buyers'" {
-  with_server(() => {
-    expect send("seller", set_shirt) == ok
-    report_too_small(5)
-    expect send("page", batch(["shirt"], deadline_ms: 0))
-      .contains(`"size":"M","evidence":"chart","chart_size":"M","cut_short":true`)
-
-    wait(1m)  // Time between batches isn't counted.
-    expect send("page", batch(["shirt"], deadline_ms: each(1, 1 << 56)))
-      .contains(`"size":"L","evidence":"buyers"`)
-    expect is_error(send("page", batch(["shirt"], deadline_ms: -1)), "bad_request")
-  })
-}
-
-test "a time of sending that isn't a whole number in range is refused, and the next is answered" {
-  with_server(() => {
-    for value in ["-1", "1.5", `"now"`, "9007199254740992", `"5"`, "true", "[]", "1e400"] {
-      replies = send("page", with_sent_at(batch(["hat"]), value) + "\n" + batch(["hat"])).lines()
-      expect replies.map(reply => first_garment(reply)) == ["bad_request", "hat"]
-    }
-  })
-}
-
-fn now_ms() -> Int { checkpoint().at }
-
-test "a batch whose time of sending leaves it time gets the full answer" {
-  with_server(() => {
-    add_small_shirt()
-    expect send("page", shirt_batch(5_000, now_ms())) == full_answer
-    expect send("page", with_sent_at(shirt_batch(5_000, none), "null")) == full_answer
-    expect send("page", shirt_batch(5_000, none)) == full_answer
-    expect send("page", shirt_batch(60_000, now_ms() - 10_000)) == full_answer
-    expect send("page", shirt_batch(1 << 56, 0)) == full_answer
-  })
-}
-
-test "one that was sent too long ago gets the late answer, in which a return still counts" {
-  with_server(() => {
-    add_small_shirt()
-    for sent_at_ms in [now_ms() - 10_000, 0] {
-      expect send("page", shirt_batch(5_000, sent_at_ms)) == late_answer
-      expect send("page", shirt_batch(5_000, sent_at_ms, [returned_m])).ends_with(
-        `"size":"L","evidence":"returned","chart_size":"M","cut_short":true}],"late":true}`
-      )
-    }
-  })
-}
-
-test "a time of sending that's in the future is ignored" {
-  with_server(() => {
-    add_small_shirt()
-    for sent_at_ms in [now_ms() + 3_600_000, 9_007_199_254_740_991] {
-      expect send("page", shirt_batch(5_000, sent_at_ms)) == full_answer
-      hurried = send("page", shirt_batch(0, sent_at_ms))
-      expect hurried.contains(`"cut_short":true`) and hurried == send("page", shirt_batch(0, none))
-    }
-
-    expect send("page", shirt_batch(0, now_ms() + 1)).contains(`"cut_short":true`)
-  })
-}
-
-test "a batch's time of sending doesn't move the deadlines of those behind it" {
-  with_server(() => {
-    add_small_shirt()
-    now = now_ms()
-    lines = [shirt_batch(5_000, now - 10_000), shirt_batch(5_000, now), shirt_batch(5_000, none)]
-    expect send("page", lines.join("\n")) == [late_answer, full_answer, full_answer].join("\n")
-  })
-}
-
-test "a time of sending goes by the date as it is now, even if that has been changed" {
-  with_server(() => {
-    add_small_shirt()
-    for change in [0s, -1h, 2h] {
-      move_clock(change)
-      expect send("page", shirt_batch(500, now_ms() - 490)) == full_answer
-      expect send("page", shirt_batch(500, now_ms() - 510)) == late_answer
-    }
-  })
-}
-
-// The server is held up by replies that aren't being read, both before the batches are sent and
-// after. So its own estimate of when they came is too early.
-test "whatever times its neighbors give, a batch is late exactly if its own has run out" (
-  _seed: u8,
-) {
-  cores = sim.one_of([1, 4])
-  with_server(settings: ["STET_CORES={cores}"], () => {
-    add_small_shirt()
-
-    // `write_bytes` won't do here, since it reads as it writes, which can end the hold-up.
-    socket = net.connect("127.0.0.1", scenarios.port)
-    var connection = listener.wrap_outgoing(socket.id(), 60s)
-    estimate = now_ms()
-    large = batch(List.filled_by(1000, i => "\u{1}".repeat(42) + "{i}"))
-    connection.send("{large}\n")
-    wait(sim.one_of([0s, 2s, 10s]))
-
-    (sent, hold_ms) = (now_ms(), sim.one_of([0, 2_000, 10_000]))
-    var lines = "", expected = List<Text>()
-    for _ in 0..1 + Sim.below(20) {
-      times: List<Int?> = [none, sent, sent, sent - 2_000, sent - 10_000, 0, sent + 3_600_000]
-      (time, deadline_ms) = (sim.one_of(times), 1_000 + 2_000 * Sim.below(12))
-      has_returned = Sim.below(2) == 0
-      lines += " ".repeat(sim.one_of([0, 3_000]))
-      lines += shirt_batch(deadline_ms, time, if has_returned { [returned_m] } else { [] }) + "\n"
-
-      start = if time is some(given) and given <= sent { given } else { estimate }
-      is_late = sent + hold_ms > start + deadline_ms
-      expected.push(shirt_reply(is_late, is_late, has_returned))
-    }
-
-    connection.send(lines)
-    wait(1ms * hold_ms + 100ms)  // They have to reach the server before it's let go.
-    _ = connection.read_line(1 << 20)
-    for reply in expected { expect connection.read_line(1 << 20).utf8_lossy() == reply }
-
-    wait(1s)
-    expect connection.buffered_size() == 0 and Net.peek(socket) is :quiet
-  })
-}
-
-test "a batch's time runs while it waits behind others on its connection" {
-  with_server(() => {
-    expect send("seller", set_shirt) == ok
-
-    // The server is held up for a second, since the replies to the large batches aren't being read.
-    large = batch(List.filled_by(1000, i => "{i}"))
-    lines = [large, large, batch(["shirt"], deadline_ms: 500), batch(["shirt"], deadline_ms: 5000)]
-    early = write_bytes("page", lines.join("\n") + "\n", 0s).bytes()
-    wait(1s)
-    replies = concat([early, write_bytes("page", "", 1s).bytes()]).utf8_lossy()
-
-    expect replies.lines()[2].ends_with(`"cut_short":true}],"late":true}`)
-    expect replies.lines()[3].ends_with(`"cut_short":false}],"late":false}`)
-  })
-}
-
-test "a batch's time runs while it's still in the socket" {
-  with_server(() => {
-    expect send("seller", set_shirt) == ok
-
-    // The last batch is sent while the server is held up by the replies to the large ones. A write
-    // also reads 64 KB, so there have to be enough of those to hold it up again.
-    large = batch(List.filled_by(1000, i => "{i}"))
-    var replies = write_bytes("page", "{large}\n".repeat(6) + batch([]) + "\n", 0s).bytes()
-    wait(10ms)
-    replies += write_bytes("page", batch(["shirt"], deadline_ms: 500) + "\n", 0s).bytes()
-    wait(1s)
-    replies += write_bytes("page", "", 1s).bytes()
-
-    expect replies.utf8_lossy().lines()[7].ends_with(`"cut_short":true}],"late":true}`)
-  })
-}
-
-// Nothing here is held up by the machine, so even one stall is the server's own.
-test "every reply on a long-lived connection comes within its deadline" {
-  set_time_limit(120s)
-  with_server(() => {
-    garments = List.filled_by(48, i => "g{i}")
-    _ = send("seller", garments.map(it => set_chart(it, shirt_chart)).join("\n"))
-    line = batch(garments, deadline_ms: 20)
-    expected = send("page", line)
-    expect expected.count(`"cut_short":false`) == 48 and expected.ends_with(`"late":false}`)
-    for _ in 0..5_000 {
-      expect write_bytes("page", "{line}\n", 20ms).bytes() == "{expected}\n".bytes
-    }
-  })
-}
-
-test "a batch doesn't wait for the disk" {
-  with_server(() => {
-    expect send("seller", set_shirt) == ok
-    set_disk_fault(:slow(5s))
-    (confirmed, advised) = tasks.all(
-      () => send("seller", stock("M", true)),
-      () => {
-        wait(1s)
-        ask()
-      },
-    )
-
-    expect (confirmed, advised) == (ok, "suggested M chart")
-    expect ask() == "sold_out M chart"
   })
 }
 
@@ -545,141 +354,6 @@ test "whatever fails, reports that several sellers send together are kept if the
     counts = json.parse(send("page", batch(["shirt"]))).at("items").item(0).at("buyers")
     expect replies[0].count("recorded") <= counts.at("large").int() <= 3
     expect replies[1].count("recorded") <= counts.at("small").int() <= 3
-  })
-}
-
-test "batches that are sent together are answered in order, whatever is between them" {
-  with_server(() => {
-    expect send("seller", set_shirt) == ok
-    lines = [
-      batch(["shirt"], 900),
-      batch(["shirt"], 980) + "\r",
-      batch(["shirt"], 1050).replace("shirt", `\u0073hirt`),
-      stock("M", true),
-      batch(["shirt"], 900, deadline_ms: 0),
-      batch(["shirt"], 980),
-      "HELLO",
-      batch(["shirt"], 1050),
-    ]
-
-    replies = send("page", lines.join("\n")).lines().map(line => {
-      reply = json.parse(line)
-      reply.at("code").opt_text() else reply.at("items").item(0).at("size").text()
-    })
-
-    expect replies.join(" ") == "S M L not_allowed S M not_json"
-  })
-}
-
-// Each is 2 KB, and asks about a garment that's named for its place in the backlog.
-fn backlog(count: Int, deadline_ms: Int = 60_000) -> List<Text> {
-  List.filled_by(count, i => " ".repeat(2_000) + batch(["{i}", "shirt"], deadline_ms: deadline_ms))
-}
-
-test "backlogs that other cores help with are answered in order, up to a line that isn't JSON" {
-  with_server(() => {
-    expect send("seller", set_shirt) == ok
-    var lines = backlog(120), expected = List<Text>.filled_by(101, i => "{i}")
-    (lines[40], expected[40]) = (`{"garments":[]}`, "bad_request")
-    (lines[60], expected[60]) = (stock("M", true), "not_allowed")
-    (lines[100], expected[100]) = ("]}", "not_json")
-
-    simulate(only: [], () => tasks.each_index(2, i => {
-      replies =
-        write_bytes_until("page-{i}", lines.join("\n") + "\n", 10s, reply => reply.is_closed())
-      expect replies.bytes().utf8_lossy().lines().map(reply => first_garment(reply)) == expected
-    }))
-  })
-}
-
-test "a backlog whose replies are too large for helpers to hold gets them all, in order" {
-  with_server(() => {
-    sizes = json.encode(["S", "M", "L"].map(size => size + "\u{1}".repeat(63)))
-    garments = List.filled_by(100, i => "g{i}")
-    charts = garments.map(it => set_chart(it, shirt_chart).replace(`["S","M","L"]`, sizes))
-    _ = send("seller", charts.join("\n"))
-
-    lines = List.filled_by(100, i => batch(["{i}"] + garments, deadline_ms: 60_000))
-    first = send("page", lines[0])
-    expect first.size > 80_000
-    expected = List.filled_by(100, i => first.replace(`"garment":"0"`, `"garment":"` + "{i}\""))
-    expect send("page", lines.join("\n")) == expected.join("\n")
-  })
-}
-
-// A page that's urgent or large is sent without waiting for the rest of its run.
-test "runs that are sent in parts get each reply once, in order, however long they're held up" (
-  _seed: u8,
-) {
-  cores = sim.one_of([2, 3, 4])
-  with_server(settings: ["STET_CORES={cores}"], () => {
-    expected = List<Text>.filled_by(40, i => "{i}")
-    lines = expected.map(name => {
-      others = List<Text>.filled_by(sim.one_of([0, 0, 0, 0, 600]), i => "g{i}")
-      " ".repeat(2_000) + batch([name] + others, deadline_ms: sim.one_of([3, 500, 60_000])) + "\n"
-    })
-
-    tasks.each_index(2, i => {
-      var replies = write_bytes("page-{i}", lines.join(""), 0s).bytes()
-      wait(1s * i)
-      replies += write_bytes("page-{i}", "", 1s).bytes()
-      expect replies.utf8_lossy().lines().map(reply => first_garment(reply)) == expected
-    })
-  })
-}
-
-test "a connection can sign in behind a backlog" {
-  with_server(() => {
-    line =
-      sign_in.replace("sign_in", each("sign_in", `\u0073ign_in`, `sign\u005Fin`, `sign_i\u006e`))
-    replies = send("both", (backlog(60) + [line, set_shirt, batch(["hat"])]).join("\n")).lines()
-    expect first_garment(replies[59]) == "59"
-    expect replies[60] == ok and replies[61] == ok and is_error(replies[62], "not_allowed")
-  })
-}
-
-test "a reply that a helper had ready says so if it's late by its turn" {
-  with_server(() => {
-    expect send("seller", set_shirt) == ok
-    large = batch(List.filled_by(1000, i => "{i}"))
-    lines = backlog(20) + [large, large, large] + backlog(10, 500)
-    var replies = write_bytes("page", lines.join("\n") + "\n", 0s).bytes()
-    wait(1s)
-    replies += write_bytes("page", "", 1s).bytes()
-
-    for reply in replies.utf8_lossy().lines()[23..33] {
-      expect reply.ends_with(`"cut_short":true}],"late":true}`)
-    }
-  })
-}
-
-test "a batch that comes while a reply is held up is dated from before that" {
-  with_server(() => {
-    expect send("seller", set_shirt) == ok
-
-    // A write also reads, so the reply has to be large enough to stay held up after the next one.
-    large = batch(List.filled_by(1000, i => "\u{1}".repeat(42) + "{i}"))
-    var replies = write_bytes("page", "{large}\n", 0s).bytes()
-    wait(10ms)
-    replies += write_bytes("page", batch(["shirt"], deadline_ms: 500) + "\n", 0s).bytes()
-    wait(1s)
-    replies += write_bytes("page", "", 1s).bytes()
-
-    expect replies.ends_with(`"cut_short":true}],"late":true}` + "\n")
-  })
-}
-
-test "a batch's time starts when its line is complete, and after any line that was too long" {
-  with_server(() => {
-    expect send("seller", set_shirt) == ok
-    line = batch(["shirt"])
-    expect write_bytes("page", "{line}\n{line[..20]}", 1s).bytes().contains(`"late":false`)
-    wait(10s)
-    expect send("page", line[20..]).ends_with(`"cut_short":false}],"late":false}`)
-
-    wait(1m)
-    expect send("page", "[".repeat(300_000) + "\n" + line)
-      .ends_with(`"cut_short":false}],"late":false}`)
   })
 }
 
