@@ -322,7 +322,7 @@ earlier release's data, and refusing to go back to it.
   src/advice.stet, src/similar.stet and src/state.stet), on generated charts, changes and batches. The plain
   version has claims of its own, and is compared with a model of this page's rules for an ungrouped garment.
   src/similar.tests has worked examples for grouped ones, and for old purchases.
-- src/main.tests runs the server on a simulated network and disk, through crashes, power cuts and lost
+- The tests in src/scenes/ run the server on a simulated network and disk, through crashes, power cuts and lost
   files.
 - The scripts in test/ run the built server. run.stet sends the largest batches and backlogs.
   deadlines.stet checks when replies come and what `late` says, by the client's clock, even in a deep
