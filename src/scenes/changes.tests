@@ -1,9 +1,9 @@
 // The seller's changes, and their replies.
 import json
 import tasks
-import server/scenarios
+import server/scenarios { start }
 import ./harness { is_error, ok, send, sign_in_and_send, with_server }
-import ./shirt { ask, batch, report, saved_advice, set_shirt, stock }
+import ./shirt { add_small_shirt, ask, batch, full_answer, report, saved_advice, set_shirt, stock }
 
 with scenarios
 
@@ -70,5 +70,29 @@ test "changes that are sent together are answered in order, each after those bef
       == "not_found ok small ok bad_request true_to_size ok not_allowed large too_long not_found not_json"
     expect ask() == "sold_out M chart"
     expect saved_advice().contains(`"buyers":{"small":0,"true_to_size":0,"large":1}`)
+  })
+}
+
+test "sending an earlier chart again restores neither its verdicts nor a dropped size's stock" {
+  with_server(() => {
+    add_small_shirt()
+    expect send("seller", stock("L", true)) == ok
+    expect ask() == "sold_out L buyers"
+
+    without_l = set_shirt.replace(`,"L"`, "").replace(",[1020,1100]", "")
+    for change in [without_l, set_shirt] { expect send("seller", change) == ok }
+    if each(false, true) { start([]) }
+    expect send("after", batch(["shirt"])).contains(`{"small":0,"true_to_size":0,"large":0}`)
+    expect ask(connection: "after") == "suggested M chart"
+    expect ask(1_060, connection: "after") == "suggested L chart"
+  })
+}
+
+test "a report without a verdict leaves the buyer's earlier one in place" {
+  with_server(() => {
+    add_small_shirt()
+    expect send("seller", report("buyer-0", "M", :too_small, 1_200)) == `{"type":"recorded"}`
+    expect send("seller", report("buyer-1", "S", :too_small, 990)) == `{"type":"recorded"}`
+    expect send("page", batch(["shirt"])) == full_answer
   })
 }

@@ -1,7 +1,9 @@
 // Signing in, lines that are refused, and how a connection ends.
+import net
+import server/listener
 import server/scenarios { checkpoint, send_sigterm, wait, write_bytes }
 import ./harness { first_garment, is_error, ok, send, sign_in, token, with_server }
-import ./shirt { ask, batch, saved_advice, set_shirt }
+import ./shirt { ask, batch, saved_advice, set_shirt, stock }
 
 with scenarios
 
@@ -78,5 +80,24 @@ test "a shutdown doesn't wait for an idle client" {
     expect since.exit_codes() == [0]
     elapsed_ms = checkpoint().at - since.at
     expect elapsed_ms < 1000
+  })
+}
+
+test "a request without its newline isn't answered or run, even once the client closes its side" {
+  with_server(() => {
+    expect send("seller", set_shirt) == ok
+    socket = net.connect("127.0.0.1", scenarios.port)
+    var connection = listener.wrap_outgoing(socket.id(), 60s)
+    is_seller = each(true, false)
+    if is_seller {
+      connection.send("{sign_in}\n")
+      expect connection.read_line(100) == ok.bytes
+    }
+
+    connection.send(if is_seller { stock("L", true) } else { batch(["shirt"]) })
+    Net.shutdown(socket)
+    expect connection.fill_buffer() fails :closed
+    expect connection.buffered_size() == 0
+    expect ask(1_060) == "suggested L chart"
   })
 }

@@ -1,7 +1,7 @@
 // The scenes' requests and replies, which are mostly about one shirt.
 import json
 import server/scenarios { send_sigterm, start }
-import ../chart { Chart, Name }
+import ../chart { Chart, Millimeters, Name }
 import ../fixtures
 import ../protocol
 import ../shopper { Outcome, Purchase }
@@ -37,8 +37,8 @@ pub fn stock(size: Str, is_sold_out: Bool) -> Text {
     .finish()
 }
 
-pub fn report(buyer: Name, size: Name, outcome: Outcome) -> Text {
-  json.encode(protocol.Request.report(fixtures.report(buyer, size, outcome)))
+pub fn report(buyer: Name, size: Name, outcome: Outcome, chest: Millimeters = 980) -> Text {
+  json.encode(protocol.Request.report(fixtures.report(buyer, size, outcome, chest)))
 }
 
 pub fn report_too_small(buyers: Int) {

@@ -1,8 +1,9 @@
 // Advice from charts, returns, stock and other buyers.
 import server/scenarios
+import ../chart { Chart }
 import ../shopper { Purchase }
 import ./harness { is_error, ok, send, with_server }
-import ./shirt { ask, batch, report_too_small, set_shirt, stock }
+import ./shirt { ask, batch, report_too_small, set_chart, set_shirt, shirt_chart, stock }
 
 with scenarios
 
@@ -75,5 +76,20 @@ test "five other buyers who found a shirt small move the advice up, even to a so
 
     expect send("seller", stock("L", true)) == ok
     expect ask() == "sold_out L buyers"
+  })
+}
+
+test "a measurement that the chart doesn't name is skipped, even if it's only misspelled" {
+  with_server(() => {
+    var coat = copy shirt_chart.fits_mm
+    coat["waist"] = [(720, 800), (800, 880), (880, 960)]
+    expect send("seller", set_chart("coat", Chart { ..shirt_chart, fits_mm: coat })) == ok
+    for (body, answer) in [
+      (`"chest":900,"waist":930`, `"size":"L","evidence":"chart"`),
+      (`"chest":900,"Waist":930`, `"size":"S","evidence":"chart"`),
+      (`"Waist":930`, `"status":"needs_measurements"`),
+    ] {
+      expect send("page", batch(["coat"]).replace(`"chest":980`, body)).contains(answer)
+    }
   })
 }

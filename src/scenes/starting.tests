@@ -19,20 +19,56 @@ test "the server starts on the fewest cores and on the most" {
   })
 }
 
-// The first start saves a shirt as an earlier release would have.
+test "a second server on the same folder exits with 3, and the first carries on" {
+  with_server(() => {
+    expect send("seller", set_shirt) == ok
+    expect scenarios.run_command("--listen 127.0.0.1:8091").exit_code == 3
+    expect send("seller", stock("L", true)) == ok
+    expect ask(1_060) == "sold_out L chart"
+  })
+}
+
+// Starts a server that has been stopped. Returns its exit code, or none if it's running.
+fn try_to_start(settings: [Text] = []) -> Int? {
+  since = checkpoint()
+  start(settings)
+  since.exit_codes().first()
+}
+
+test "with DATA_THERE, it only starts on a folder that has data" {
+  scenarios.run(main.main, autostart: false, settings: server_settings(), () => {
+    io.make_folders("data")
+    expect try_to_start(["DATA_THERE=1"]) == 2
+    expect io.list_names("data").is_empty()
+
+    start(["DATA_THERE=0"])
+    expect sign_in_and_send("seller", set_shirt) == "{ok}\n{ok}"
+    send_sigterm()
+    start(["DATA_THERE=1"])
+    expect ask() == "suggested M chart"
+  })
+}
+
+// Unless the folder has an earlier release's store, each start first saves the one that OLD_STORE
+// names. By default, five buyers found its shirt small, and the L is sold out.
 fn upgraded_main() -> u8 {
-  save_old_store() catch _ { return 1 }
+  save_old_store(Env.get("OLD_STORE") else "small_shirt") catch _ { return 1 }
   main.main()
 }
 
-fn save_old_store() {
-  if io.exists("data/state.0") { return }
+type OldStore = absent | empty | new_shirt | small_shirt
+
+fn save_old_store(name: Str) {
+  kind = OldStore.from_name(name) else panic("OLD_STORE names no store")
+  if kind is :absent or io.exists("data/state.0") { return }
   with saved_state.Store = database.open_in("data") {
     database.upkeep().run(() => database.change(rules.no_caller(), (state, _) => {
-      state.set_chart("shirt", shirt_chart)
-      state.set_stock("shirt", "L", true)
-      for i in 0..5 {
-        _ = state.record(fixtures.report("buyer-{i}", "M", :too_small))
+      if kind is not :empty { state.set_chart("shirt", shirt_chart) }
+      if kind is :small_shirt {
+        state.set_stock("shirt", "L", true)
+        for i in 0..5 {
+          _ = state.record(fixtures.report("buyer-{i}", "M", :too_small))
+        }
       }
     }))
 
@@ -51,6 +87,7 @@ test "what an earlier release saved is taken over, and only once" {
 }
 
 const journal_files: List<Text> = ["data/shop.0", "data/shop.1", "data/shop.end"]
+const old_store_files: List<Text> = ["data/state.0", "data/state.1", "data/state.end"]
 
 // Returns the files that were there.
 fn move_away(paths: [Text]) -> List<(Text, List<u8>)> {
@@ -103,9 +140,7 @@ test "whichever files are lost or emptied, old data never replaces a confirmed c
         else => power_loss()
       }
 
-      if Sim.below(3) == 0 {
-        _ = move_away(["data/state.0", "data/state.1", "data/state.end"])
-      }
+      if Sim.below(3) == 0 { _ = move_away(old_store_files) }
 
       lost = move_away(journal_files.filter(_ => Sim.below(3) <= turn))
       if Sim.below(2) == 0 {
@@ -117,5 +152,39 @@ test "whichever files are lost or emptied, old data never replaces a confirmed c
       if not lost.is_empty() and since.exit_codes() == [4] { return }
       expect ask(900, connection: "page-{turn}") == "sold_out M buyers"
     }
+  })
+}
+
+test "old data that's added after a start is refused until `served` is deleted" {
+  scenarios.run(upgraded_main, settings: server_settings(["OLD_STORE=absent"]), () => {
+    send_sigterm()
+    expect try_to_start(["OLD_STORE=new_shirt"]) == 4
+    scenarios.remove_file("data/served")
+    start([])
+    expect ask(1_060) == "suggested L chart"
+  })
+}
+
+test "a journal that took over an empty store isn't missing, and can take over another" {
+  scenarios.run(upgraded_main, settings: server_settings(["OLD_STORE=empty"]), () => {
+    send_sigterm()
+    _ = move_away(old_store_files)
+    start(["OLD_STORE=new_shirt"])
+    expect ask() == "unknown_garment"
+
+    send_sigterm()
+    scenarios.remove_file("data/served")
+    start([])
+    expect ask(connection: "after") == "suggested M chart"
+  })
+}
+
+test "a journal that has changes is used even if `served` is deleted" {
+  scenarios.run(upgraded_main, settings: server_settings(), () => {
+    expect sign_in_and_send("seller", stock("M", true)) == "{ok}\n{ok}"
+    send_sigterm()
+    scenarios.remove_file("data/served")
+    start([])
+    expect ask(900) == "sold_out M buyers"
   })
 }
