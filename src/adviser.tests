@@ -1,7 +1,7 @@
 // Compares replies, byte for byte, with those that the plain version gives.
 import sim
 import ./chart { Chart, Name }
-import ./fixtures { body_with, name_for, report, four_size_chart }
+import ./fixtures { body_with, four_size_chart, name_for, report }
 import ./page
 import ./pair {
   Pair, any_body, any_buyer, any_garment, any_pair, any_purchase, any_regular, any_tops,

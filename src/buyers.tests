@@ -1,4 +1,4 @@
-import ./fixtures { report, four_size_chart }
+import ./fixtures { four_size_chart, report }
 
 fn verdicts(outcome: Outcome) -> List<Verdict?> {
   four_size_chart.sizes.map(size => report("ann", size, outcome).verdict(four_size_chart))

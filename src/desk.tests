@@ -3,7 +3,7 @@ import json
 import random
 import ./chart { Name }
 import ./draft { Draft }
-import ./fixtures { hasher, four_size_chart }
+import ./fixtures { four_size_chart, hasher }
 import ./live
 import ./pair { Pair, group_of }
 import ./protocol { Request, SetChart, SetGroup }

@@ -4,6 +4,7 @@ import ./buyers { Report, Sale }
 import ./chart { Body, Chart, Millimeters, Name }
 import ./names { Hasher }
 import ./shopper { Outcome }
+import ./spelling { Span, padding }
 
 pub const four_size_chart = Chart {
   sizes: ["S", "M", "L", "XL"],
@@ -23,6 +24,12 @@ pub const hasher = Hasher { first: 0x243f_6a88_85a3_08d3, second: 0x1319_8a2e_03
 pub fn name_for(number: Int) -> Name {
   prefixes = ["", "x", "sixsix", "é", "fifteen bytes 1", `"\`, "y".repeat(31), "\u{1}".repeat(60)]
   "{prefixes[number % prefixes.size]}{number}"
+}
+
+// Returns a text that has the spelling and the padding that has to follow it, and where it is
+// there. The padding isn't zeros, so that code which takes it for part of the name is caught.
+pub fn padded(spelled: [u8]) -> (List<u8>, Span) {
+  (concat([spelled, "?".repeat(padding)]), Span.between(0, spelled.size))
 }
 
 // Its ranges touch, overlap, repeat and leave gaps.

@@ -1,6 +1,6 @@
 import sim
 import ./chart { Body, Chart, Millimeters, Name }
-import ./fixtures { any_chart, hasher, four_size_chart }
+import ./fixtures { any_chart, four_size_chart, hasher, padded }
 import ./protocol { SetChart }
 import ./requests { Lines }
 
@@ -11,8 +11,8 @@ fn pack(chart: Chart) -> List<u8> {
 }
 
 fn Garment.find(self, size: Name) -> Int? {
-  spelled = spelling.spell(size)
-  @find_size(concat([spelled, "?".repeat(padding)]), Span.between(0, spelled.size))
+  (text, span) = padded(spelling.spell(size))
+  @find_size(text, span)
 }
 
 test "a garment has the chart that it was made from" (_seed: u8) {

@@ -1,7 +1,8 @@
-import ./fixtures { hasher }
+import ./fixtures { hasher, padded }
 
 fn Names.find_text(self, name: Str) -> Int? {
-  @find(concat([name, "?".repeat(spelling.padding)]), Span.between(0, name.size))
+  (text, span) = padded(name)
+  @find(text, span)
 }
 
 // With a first seed that's equal to a name's first bytes, all the names that have those collide.

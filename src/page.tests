@@ -1,5 +1,5 @@
 import ./buyers { Report, Sale }
-import ./fixtures { body_with, report, four_size_chart }
+import ./fixtures { body_with, four_size_chart, report }
 import ./shopper { Purchase }
 
 const names: List<Name> = ["a", "b", "c"]

@@ -4,14 +4,14 @@ import ./adviser { Adviser }
 import ./buyers { Report, Sale }
 import ./chart { Body, Chart, Name }
 import ./draft { Draft, Group, Receipt, receipt_for }
-import ./fixtures { any_chart, hasher, name_for }
+import ./fixtures { any_chart, hasher, name_for, padded }
 import ./output { Output }
 import ./page
 import ./protocol { Advice, Reply, Request, SetChart, SetGroup, SetStock }
 import ./requests { Lines }
 import ./shop { Shop }
 import ./shopper { AgeDays, Outcome, Purchase, Shopper }
-import ./spelling { Span }
+import ./spelling { spell }
 import ./state { Groups, State, Unknown }
 
 // There are few of each, so that changes and purchases often coincide.
@@ -68,13 +68,8 @@ pub fn Pair.restart(edit self) {
   @fast = rebuilt
 }
 
-fn padded(name: Name) -> (List<u8>, Span) {
-  spelled = spelling.spell(name)
-  (concat([spelled, [u8(0); spelling.padding]]), Span.between(0, spelled.size))
-}
-
 pub fn Pair.compare(self, name: Name, buyer: Name) {
-  (text, span) = padded(name)
+  (text, span) = padded(spell(name))
   number = @fast.catalog.names.find(text, span)
   expected = @plain.garment(name) else {
     expect number is none
@@ -84,16 +79,16 @@ pub fn Pair.compare(self, name: Name, buyer: Name) {
   garment = @fast.catalog.garments[number else panic("a garment is missing")]
   expect garment.size_count == expected.chart.sizes.size
   for position, size in expected.chart.sizes {
-    expect garment.size_name(position) == spelling.spell(size)
+    expect garment.size_name(position) == spell(size)
     expect garment.is_sold_out(position) == expected.sold_out.has(size)
   }
 
   expect (garment.group is not none) == @groups.has(name)
   if garment.group is some(group) {
-    expect @fast.catalog.groups.spelling(group) == spelling.spell(@groups[name])
+    expect @fast.catalog.groups.spelling(group) == spell(@groups[name])
   }
 
-  (buyer_text, id) = padded(buyer)
+  (buyer_text, id) = padded(spell(buyer))
   ballot = @fast.votes.ballot(buyer_text, id, hasher.hash(buyer_text, id))
   expect garment.tally(ballot.verdict_on(garment.edition)) == @plain.tally(name, expected, buyer)
 }

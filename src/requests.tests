@@ -94,27 +94,53 @@ fn compare(line: [u8]) -> Bool {
   usual is not none
 }
 
-const samples: List<Text> = [
+const full_batch =
   `{"type":"advise","deadline_ms":20,"shopper":{"id":"ann","body_mm":{"chest":980,"cheat":1},`
     + `"history":[{"garment":"a","size":"M","outcome":"too_small"},`
-    + `{"outcome":"kept","size":"é","garment":"b"}]},"garments":["shirt","a"]}`,
+    + `{"outcome":"kept","size":"é","garment":"b"}]},"garments":["shirt","a"]}`
+
+const spaced_batch =
   ` { "garments" : [ ] , "shopper": {"history": [], "body_mm": { }, "id": null}, "deadline_ms": 0,`
-    + "\t\"type\": \"advise\" }\r",
-  `{"type":"report","buyer":"bo","body_mm":{"chest":5000},`
-    + `"purchase":{"garment":"shirt","size":"M","outcome":"other_return"}}`,
-  `{"type":"set_stock","garment":"shirt","size":"L","sold_out":true}`,
-  `{"type":"set_chart","garment":"shirt","chart":{"sizes":["S","M"],`
-    + `"fits_mm":{"b":[[86,94],[86,94]],"a":[[1,2],[5,5]]}}}`,
-  `{"type":"advise","sent_at_ms":1799357000123,"deadline_ms":5,`
-    + `"shopper":{"body_mm":{},"history":[]},"garments":[]}`,
+    + "\t\"type\": \"advise\" }\r"
+
+const new_report = `{"type":"report","buyer":"bo","body_mm":{"chest":5000},`
+  + `"purchase":{"garment":"shirt","size":"M","outcome":"other_return"}}`
+
+const stock_change = `{"type":"set_stock","garment":"shirt","size":"L","sold_out":true}`
+
+const new_chart = `{"type":"set_chart","garment":"shirt","chart":{"sizes":["S","M"],`
+  + `"fits_mm":{"b":[[86,94],[86,94]],"a":[[1,2],[5,5]]}}}`
+
+const dated_batch = `{"type":"advise","sent_at_ms":1799357000123,"deadline_ms":5,`
+  + `"shopper":{"body_mm":{},"history":[]},"garments":[]}`
+
+const null_time_batch =
   `{"type":"advise","deadline_ms":5,"shopper":{"body_mm":{},"history":[]},"garments":[],`
-    + ` "sent_at_ms" : null }`,
-  `{"type":"set_group","garment":"shirt","group":"tops"}`,
-  `{"group":null,"garment":"shirt","type":"set_group"}`,
-  `{"type":"set_group","garment":"shirt"}`,
+    + ` "sent_at_ms" : null }`
+
+const named_group = `{"type":"set_group","garment":"shirt","group":"tops"}`
+
+const null_group = `{"group":null,"garment":"shirt","type":"set_group"}`
+
+const omitted_group = `{"type":"set_group","garment":"shirt"}`
+
+const aged_batch =
   `{"type":"advise","deadline_ms":5,"sent_at_ms":0,"shopper":{"body_mm":{},"history":[`
     + `{"garment":"a","size":"M","outcome":"kept","age_days":731},`
-    + `{"age_days": 731, "garment":"a","outcome":"kept","size":"M"}]},"garments":[]}`,
+    + `{"age_days": 731, "garment":"a","outcome":"kept","size":"M"}]},"garments":[]}`
+
+const samples: List<Text> = [
+  full_batch,
+  spaced_batch,
+  new_report,
+  stock_change,
+  new_chart,
+  dated_batch,
+  null_time_batch,
+  named_group,
+  null_group,
+  omitted_group,
+  aged_batch,
 ]
 
 test "the usual forms are read directly" {
@@ -162,51 +188,58 @@ test "so is a chart whose names have escapes" {
 
 test "a name has 1 to 64 bytes, however it's spelled" {
   size = each(0, 1, 15, 16, 31, 32, 33, 63, 64, 65)
-  expect compare(samples[3].replace("shirt", "x".repeat(size))) == (1 <= size <= 64)
-  expect compare(samples[3].replace("shirt", "é".repeat(size))) == (1 <= size <= 32)
-  expect not compare(samples[3].replace("shirt", each(`\"`, `\u0001`, `\u0041`, `\\`).repeat(size)))
+  expect compare(stock_change.replace("shirt", "x".repeat(size))) == (1 <= size <= 64)
+  expect compare(stock_change.replace("shirt", "é".repeat(size))) == (1 <= size <= 32)
+  expect not compare(
+    stock_change.replace("shirt", each(`\"`, `\u0001`, `\u0041`, `\\`).repeat(size))
+  )
 }
 
 test "numbers and lists stop at their limits" {
-  expect compare(samples[0].replace(":20", ":{1 << 56}"))
-  expect not compare(samples[0].replace(":20", each(":{(1 << 56) + 1}", ":" + "9".repeat(19))))
-  expect not compare(samples[2].replace("5000", each("5001", "0", "5e3", "5000.0")))
+  expect compare(full_batch.replace(":20", ":{1 << 56}"))
+  expect not compare(full_batch.replace(":20", each(":{(1 << 56) + 1}", ":" + "9".repeat(19))))
+  expect not compare(new_report.replace("5000", each("5001", "0", "5e3", "5000.0")))
 
-  expect compare(samples[0].replace(`"shirt",`, `"shirt",`.repeat(999)))
-  expect not compare(samples[0].replace(`"shirt",`, `"shirt",`.repeat(1000)))
+  expect compare(full_batch.replace(`"shirt",`, `"shirt",`.repeat(999)))
+  expect not compare(full_batch.replace(`"shirt",`, `"shirt",`.repeat(1000)))
 
   body = json.encode(Map.of(List.filled_by(40, i => i), i => ("m{i}", 1)))
-  expect not compare(samples[2].replace(`{"chest":5000}`, body))
+  expect not compare(new_report.replace(`{"chest":5000}`, body))
 }
 
+fn with_field(field: Str, line: Str) -> Text { "\{" + field + line.trim()[1..] }
+
 test "a time of sending stops at its limits, and only a batch has one" {
-  expect compare(samples[5].replace("1799357000123", each("0", "9007199254740991")))
-  expect not compare(samples[5].replace("1799357000123", each("-1", "9007199254740992")))
+  expect compare(dated_batch.replace("1799357000123", each("0", "9007199254740991")))
+  expect not compare(dated_batch.replace("1799357000123", each("-1", "9007199254740992")))
 
   field = each(`"sent_at_ms":1,`, `"sent_at_ms":null,`)
-  for sample in samples[2..] { expect not compare("\{" + field + sample[1..]) }
+  for sample in samples {
+    can_take_one = sample == full_batch or sample == spaced_batch
+    expect compare(with_field(field, sample)) == can_take_one
+  }
 }
 
 test "only `set_group` has a group, and it has just one" {
   field = each(`"group":"tops",`, `"group":null,`)
-  for i, sample in samples {
-    expect compare("\{" + field + sample.trim()[1..]) == (i == 9)
+  for sample in samples {
+    expect compare(with_field(field, sample)) == (sample == omitted_group)
   }
 }
 
 test "an age stops at its limits, and a purchase has just one" {
-  expect compare(samples[10].replace("731", each("0", "36500", "null")))
+  expect compare(aged_batch.replace("731", each("0", "36500", "null")))
   for age in ["-1", "36501", "65536", `1,"age_days":1`, `null,"age_days":1`] {
-    expect not compare(samples[10].replace(":731", ":{age}"))
-    expect not compare(samples[10].replace(" 731", age))
+    expect not compare(aged_batch.replace(":731", ":{age}"))
+    expect not compare(aged_batch.replace(" 731", age))
   }
 }
 
 test "a report's purchase has no age, even a null one" {
   field = each(`"age_days":30`, `"age_days":null`)
   for line in [
-    samples[2].replace(`"other_return"`, `"other_return",` + field),
-    samples[2].replace(`"garment"`, field + `,"garment"`),
+    new_report.replace(`"other_return"`, `"other_return",` + field),
+    new_report.replace(`"garment"`, field + `,"garment"`),
   ] {
     expect not compare(line)
     expect protocol.parse(line) fails protocol.Problem { code: :bad_request, .. }

@@ -1,7 +1,7 @@
 import codec
 import ./chart { Chart, Name }
 import ./draft { Draft }
-import ./fixtures { hasher, name_for, report, four_size_chart }
+import ./fixtures { four_size_chart, hasher, name_for, report }
 import ./pair { Pair, any_pair, group_of }
 import ./protocol { Request, SetChart, SetGroup, SetStock }
 

@@ -1,4 +1,4 @@
-import ./fixtures { report, four_size_chart }
+import ./fixtures { four_size_chart, report }
 
 fn shop() -> State {
   var state = State {}

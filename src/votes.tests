@@ -1,13 +1,8 @@
 import random
-import ./fixtures { hasher, name_for, four_size_chart }
+import ./fixtures { four_size_chart, hasher, name_for, padded }
 import ./pair { Pair, group_of }
 import ./protocol { SetChart }
 import ./record
-
-fn padded(buyer: Int) -> (List<u8>, Span) {
-  spelled = spelling.spell(name_for(buyer))
-  (concat([spelled, "?".repeat(spelling.padding)]), Span.between(0, spelled.size))
-}
 
 // Makes votes and changes charts at random, and compares the result with a Map.
 fn compare(seed: Int, buyer_count: Int, garment_count: Int, steps: Int) {
@@ -24,13 +19,13 @@ fn compare(seed: Int, buyer_count: Int, garment_count: Int, steps: Int) {
     if rng.below(20) == 0 { votes.tidy_some() }
     buyer = rng.below(buyer_count)
     verdict = Verdict.all[rng.below(3)]
-    (text, name) = padded(buyer)
+    (text, name) = padded(spelling.spell(name_for(buyer)))
     earlier = votes.record(text, name, hasher.hash(text, name), editions[garment], verdict)
     expect earlier == model.put((buyer, garment), verdict)
   }
 
   for buyer in 0..=buyer_count {
-    (text, name) = padded(buyer)
+    (text, name) = padded(spelling.spell(name_for(buyer)))
     ballot = votes.ballot(text, name, hasher.hash(text, name))
     for garment, edition in editions {
       expect ballot.verdict_on(edition) == model.get((buyer, garment))
@@ -54,7 +49,7 @@ test "so do those of a buyer who has bought everything" { compare(1, 2, 3_000, 5
 
 test "votes on old charts don't pile up" {
   var votes = Votes(hasher)
-  (text, name) = padded(0)
+  (text, name) = padded("0")
   for _ in 0..1_000 {
     edition = votes.add_edition(0)
     _ = votes.record(text, name, hasher.hash(text, name), edition, :small)
