@@ -5,7 +5,7 @@ import ./chart { Name }
 import ./draft { Draft }
 import ./fixtures { four_size_chart, hasher }
 import ./live
-import ./pair { Pair, group_of }
+import ./pair { Pair, bundle_of }
 import ./protocol { Request, SetChart, SetGroup }
 import ./shop { Shop }
 
@@ -105,7 +105,7 @@ fn shop_with_group(garments: [Name]) -> Shop {
     changes.push(:set_group(SetGroup { garment, group: "tops" }))
   }
 
-  _ = draft.add(shop, group_of(changes))
+  _ = draft.add(shop, bundle_of(changes))
   expect shop.replay(draft.record)
   shop
 }

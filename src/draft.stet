@@ -10,7 +10,7 @@ import ./spelling { Span }
 import ./votes { max_editions }
 
 // Changes that came one after another on a connection.
-pub data Group { lines: Lines = Lines {}, changes: List<Change> = [] }
+pub data Bundle { lines: Lines = Lines {}, changes: List<Change> = [] }
 
 // What became of a change.
 pub type Receipt =
@@ -78,17 +78,17 @@ spec fn is_other_return(change: Change) -> Bool {
 }
 
 // Returns a receipt for each change, which holds once the record is on disk.
-pub simd fn Draft.add(edit self, shop: Shop, group: Group) -> List<Receipt> {
-  claim result.size == group.changes.size
-  claim if every change in group.changes { is_other_return(change) } { @record == old @record }
+pub simd fn Draft.add(edit self, shop: Shop, bundle: Bundle) -> List<Receipt> {
+  claim result.size == bundle.changes.size
+  claim if every change in bundle.changes { is_other_return(change) } { @record == old @record }
   claim if old @room is :nothing { @record == old @record }
   claim never uses Draft.act_on except [Draft.add_change]
 
-  numbers = look_up(shop.catalog, group.lines.text, group.changes)
+  numbers = look_up(shop.catalog, bundle.lines.text, bundle.changes)
   var receipts = List<Receipt>()
-  receipts.reserve(group.changes.size)
-  for i, change in group.changes {
-    receipts.push(@add_change(shop, group.lines, change, numbers[i]))
+  receipts.reserve(bundle.changes.size)
+  for i, change in bundle.changes {
+    receipts.push(@add_change(shop, bundle.lines, change, numbers[i]))
   }
 
   receipts

@@ -1,23 +1,23 @@
-// Carries groups of changes from connections to the journal, and their receipts back.
+// Carries bundles of changes from connections to the journal, and their receipts back.
 //
-// A connection needn't wait for one group's receipts before it sends the next.
+// A connection needn't wait for one bundle's receipts before it sends the next.
 import tasks
-import ./draft { Group, Receipt }
+import ./draft { Bundle, Receipt }
 
 const submitted = tasks.Notify.new()
 
 pub locked port Inbox = Trays {
   open,
   close,
-  put_group,
-  take_groups,
+  put_bundle,
+  take_bundles,
   put_receipts,
   has_receipts,
   take_receipts,
 }
 
 // `from` is its sender's key.
-pub data Submission { from: tasks.Notify, group: Frozen<Group> }
+pub data Submission { from: tasks.Notify, bundle: Frozen<Bundle> }
 
 pub type Trays {
   waiting: List<Submission> = [],
@@ -29,12 +29,12 @@ pub fn new() -> Trays { Trays {} }
 fn Trays.open(edit self, key: tasks.Notify) { @receipts[key] = [] }
 fn Trays.close(edit self, key: tasks.Notify) { @receipts.swap_remove(key) }
 
-fn Trays.put_group(edit self, take submission: Submission) {
+fn Trays.put_bundle(edit self, take submission: Submission) {
   @waiting.push(submission)
   submitted.wake_all()
 }
 
-fn Trays.take_groups(edit self) -> List<Submission>? {
+fn Trays.take_bundles(edit self) -> List<Submission>? {
   if @waiting.is_empty() { none } else { @waiting.take() }
 }
 
@@ -51,9 +51,9 @@ fn Trays.take_receipts(edit self, key: tasks.Notify) -> List<List<Receipt>> {
   tray.take()
 }
 
-// Passes all the groups that are waiting to `save`, in order, until this task is canceled.
+// Passes all the bundles that are waiting to `save`, in order, until this task is canceled.
 pub fn serve(save: fn([Submission]) -> List<List<Receipt>>) {
-  while submitted.wait_for_item(() => Inbox.take_groups()) is :ok(submissions) {
+  while submitted.wait_for_item(() => Inbox.take_bundles()) is :ok(submissions) {
     for i, receipts in save(submissions) { Inbox.put_receipts(submissions[i].from, receipts) }
   }
 }
@@ -61,8 +61,8 @@ pub fn serve(save: fn([Submission]) -> List<List<Receipt>>) {
 // One connection's use of the inbox. `key` is woken when it has receipts.
 pub unique type Sender {
   pub readonly key: tasks.Notify,
-  pub readonly owed_bytes: Size = 0,  // the text of the groups whose receipts it has yet to take
-  group_sizes: Deque<Size> = Deque(),
+  pub readonly owed_bytes: Size = 0,  // the text of the bundles whose receipts it has yet to take
+  bundle_sizes: Deque<Size> = Deque(),
 } cleanup Inbox.close(key)
 
 pub fn Sender.new() -> Sender {
@@ -71,19 +71,19 @@ pub fn Sender.new() -> Sender {
   sender
 }
 
-pub fn Sender.submit(edit self, take group: Group) {
-  @owed_bytes += group.lines.text.size
-  @group_sizes.push_back(group.lines.text.size)
-  Inbox.put_group(Submission { from: @key, group: Frozen.of(group) })
+pub fn Sender.submit(edit self, take bundle: Bundle) {
+  @owed_bytes += bundle.lines.text.size
+  @bundle_sizes.push_back(bundle.lines.text.size)
+  Inbox.put_bundle(Submission { from: @key, bundle: Frozen.of(bundle) })
 }
 
 pub fn Sender.has_receipts(self) -> Bool { Inbox.has_receipts(@key) }
 
-// Returns a list for each group that's done. If it was saved, batches can see it by now.
+// Returns a list for each bundle that's done. If it was saved, batches can see it by now.
 pub fn Sender.take_receipts(edit self) -> List<List<Receipt>> {
   done = Inbox.take_receipts(@key)
   for _ in done {
-    @owed_bytes -= @group_sizes.pop_front() else panic("each group gets one list")
+    @owed_bytes -= @bundle_sizes.pop_front() else panic("each bundle gets one list")
   }
 
   done

@@ -107,8 +107,8 @@ fn Unapplied.get(self) -> List<u8> { @record }
 fn Unapplied.take_out(edit self) -> List<u8> { @record.take() }
 
 spec fn confirms_nothing(receipts: [List<Receipt>]) -> Bool {
-  every group in receipts {
-    every receipt in group { receipt is :unsaved }
+  every bundle in receipts {
+    every receipt in bundle { receipt is :unsaved }
   }
 }
 
@@ -133,7 +133,7 @@ fn save_all(waiting: [Submission], hasher: Hasher) -> List<List<Receipt>> {
   if not catch_up() { return all_unsaved(waiting) }
 
   var draft = Draft(hasher, if config.has_memory_for_growth() { :any } else { :stock_only })
-  receipts = waiting.map(it => Live.add_to_draft(edit draft, it.group))
+  receipts = waiting.map(it => Live.add_to_draft(edit draft, it.bundle))
   if draft.is_empty() { return receipts }
 
   _ = wal.write(draft.record) catch e {
@@ -151,7 +151,7 @@ fn refuse_edits(waiting: [Submission], hasher: Hasher) -> List<List<Receipt>> {
   claim never uses Live except [Live.add_to_draft]
 
   var refused = Draft(hasher, :nothing)
-  waiting.map(it => Live.add_to_draft(edit refused, it.group))
+  waiting.map(it => Live.add_to_draft(edit refused, it.bundle))
 }
 
 // Waits until the log is on disk, and then brings the shop up to date with it.
@@ -172,7 +172,7 @@ fn all_unsaved(waiting: [Submission]) -> List<List<Receipt>> {
   claim confirms_nothing(result)
 
   Log.line("can't sync the journal")
-  waiting.map(it => List.filled(it.group.changes.size, Receipt.unsaved))
+  waiting.map(it => List.filled(it.bundle.changes.size, Receipt.unsaved))
 }
 
 // This never waits, so the shop can't change between its parts.

@@ -1,7 +1,7 @@
 // The one Shop that all cores share. It only has changes that are on disk.
 import ./adviser { Adviser, page_of, question_of }
 import ./answers
-import ./draft { Draft, Group, Receipt }
+import ./draft { Bundle, Draft, Receipt }
 import ./names { Hasher }
 import ./output { Output }
 import ./requests { Batch, Lines }
@@ -51,8 +51,8 @@ fn LiveShop.answer(
   worker.answer(@shop, lines, batch, edit out, () => Clock.monotonic() < stop_at)
 }
 
-fn LiveShop.add_to_draft(self, edit draft: Draft, group: Group) -> List<Receipt> {
-  draft.add(@shop, group)
+fn LiveShop.add_to_draft(self, edit draft: Draft, bundle: Bundle) -> List<Receipt> {
+  draft.add(@shop, bundle)
 }
 
 fn LiveShop.apply_some(edit self, padded: [u8], from: Int) -> Int? {

@@ -22,8 +22,8 @@ claim never uses files except [journal.prepare, journal.run]
 
 // Only a connection hands over changes, and its own claim says that it has signed in. Only the
 // journal takes them or confirms them.
-claim never uses inbox.Inbox.put_group except [talk.handle_connection]
-claim never uses inbox.Inbox.take_groups except [journal.run]
+claim never uses inbox.Inbox.put_bundle except [talk.handle_connection]
+claim never uses inbox.Inbox.take_bundles except [journal.run]
 claim never uses inbox.Inbox.put_receipts except [journal.run]
 
 const max_threads = 256  // the most that `cores.each` can start

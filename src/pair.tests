@@ -3,7 +3,7 @@ import sim
 import ./adviser { Adviser }
 import ./buyers { Report, Sale }
 import ./chart { Body, Chart, Name }
-import ./draft { Draft, Group, Receipt, receipt_for }
+import ./draft { Bundle, Draft, Receipt, receipt_for }
 import ./fixtures { any_chart, hasher, name_for, padded }
 import ./output { Output }
 import ./page
@@ -20,14 +20,14 @@ const buyer_count = 10
 
 pub data Pair { fast: Shop = Shop(hasher), plain: State = State.new(), groups: Groups = Groups() }
 
-pub fn group_of(changes: [Request]) -> Group {
-  var group = Group {}
+pub fn bundle_of(changes: [Request]) -> Bundle {
+  var bundle = Bundle {}
   for request in changes {
-    :change(change) = group.lines.add_checked(request) else panic("that isn't a change")
-    group.changes.push(change)
+    :change(change) = bundle.lines.add_checked(request) else panic("that isn't a change")
+    bundle.changes.push(change)
   }
 
-  group
+  bundle
 }
 
 fn Pair.change_plain(edit self, change: Request) -> Receipt {
@@ -46,12 +46,12 @@ fn Pair.change_plain(edit self, change: Request) -> Receipt {
   :ok
 }
 
-// Saves the changes in one record, as two groups.
+// Saves the changes in one record, as two bundles.
 pub fn Pair.change(edit self, changes: [Request]) {
   var draft = Draft(hasher, :any)
   middle = changes.size / 2
   receipts =
-    draft.add(@fast, group_of(changes[..middle])) + draft.add(@fast, group_of(changes[middle..]))
+    draft.add(@fast, bundle_of(changes[..middle])) + draft.add(@fast, bundle_of(changes[middle..]))
   expect receipts == changes.map(change => @change_plain(change))
   expect @fast.replay(draft.record)
 }

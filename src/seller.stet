@@ -1,9 +1,9 @@
-// Serves a run of changes on one connection. It reads on while earlier ones are being saved, so
-// that many can share a sync.
+// Serves the changes on one connection. It reads on while earlier ones are being saved, so that
+// many can share a sync.
 import tasks
 import server/listener
 import ./arrival { next_line }
-import ./draft { Group, Receipt }
+import ./draft { Bundle, Receipt }
 import ./inbox { Sender }
 import ./output { Output }
 import ./protocol { Recorded, Reply, refusal }
@@ -34,11 +34,11 @@ const reply_lines: List<Text> = Receipt.all.map(receipt => reply_for(receipt).li
 // Returns once every change that it has read is answered. `first` was read from `lines`, and a line
 // that's anything but a valid change is left for the caller.
 pub fn save_changes(edit connection: listener.Connection, take lines: Lines, first: Change) {
-  var sender = Sender(), out = Output {}, group = Group { lines, changes: [first] }
+  var sender = Sender(), out = Output {}, bundle = Bundle { lines, changes: [first] }
   var is_reading = true, ending: listener.EndReason? = none
   loop {
-    is_reading = is_reading and gather(edit connection, edit group) and not listener.is_draining()
-    if not group.changes.is_empty() { sender.submit(replace(edit group, Group {})) }
+    is_reading = is_reading and gather(edit connection, edit bundle) and not listener.is_draining()
+    if not bundle.changes.is_empty() { sender.submit(replace(edit bundle, Bundle {})) }
 
     for receipts in sender.take_receipts() {
       for receipt in receipts { out.add(reply_lines[Int(receipt)]) }
@@ -67,20 +67,20 @@ pub fn save_changes(edit connection: listener.Connection, take lines: Lines, fir
   if ending is some(reason) { fail reason }
 }
 
-// Moves the changes that have been received to the group. Returns false if it comes to another
+// Moves the changes that have been received to the bundle. Returns false if it comes to another
 // line.
-fn gather(edit connection: listener.Connection, edit group: Group) -> Bool {
+fn gather(edit connection: listener.Connection, edit bundle: Bundle) -> Bool {
   input = connection.buffered()
-  group.lines.text.reserve_exact(input.size + 64)
+  bundle.lines.text.reserve_exact(input.size + 64)
   var used = 0, has_only_changes = true
   while next_line(input[used..]) is some(line) {
-    request: Request? = group.lines.read(line) catch _ { none }
+    request: Request? = bundle.lines.read(line) catch _ { none }
     some(:change(change)) = request else {
       has_only_changes = false
       break
     }
 
-    group.changes.push(change)
+    bundle.changes.push(change)
     used += line.size + 1
   }
 

@@ -2,7 +2,7 @@ import codec
 import ./chart { Chart, Name }
 import ./draft { Draft }
 import ./fixtures { four_size_chart, hasher, name_for, report }
-import ./pair { Pair, any_pair, group_of }
+import ./pair { Pair, any_pair, bundle_of }
 import ./protocol { Request, SetChart, SetGroup, SetStock }
 
 test "changes have the plain State's receipts, stock and counts" (_seed: u8) {
@@ -68,12 +68,12 @@ test "when nothing can be saved, only the changes that need no edit succeed" {
     group_shirt("tops"),
   ]
 
-  expect draft.add(pair.fast, group_of(changes))
+  expect draft.add(pair.fast, bundle_of(changes))
     == [:ok, :unsaved, :no_verdict, :unsaved, :unsaved, :unknown_garment, :unsaved]
   expect draft.is_empty()
 
   draft = Draft(hasher, :stock_only)
-  expect draft.add(pair.fast, group_of(changes))
+  expect draft.add(pair.fast, bundle_of(changes))
     == [:ok, :ok, :no_verdict, :unsaved, :unsaved, :unknown_garment, :unsaved]
 }
 
@@ -96,7 +96,7 @@ test "a record's bytes stay as they are" {
   ]
 
   var draft = Draft(hasher, :any)
-  _ = draft.add(Shop(hasher), group_of(changes))
+  _ = draft.add(Shop(hasher), bundle_of(changes))
   expect codec.hex(draft.record)
     == "01"
       + "05 0500 7368697274 17000000 0201 01004d 01004c 0500 6368657374 8403e803 e8034c04".replace(

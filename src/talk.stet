@@ -30,7 +30,7 @@ type Next = send(Reply) | read_on | close
 
 pub fn handle_connection(edit connection: listener.Connection, tokens: config.Tokens, core: Int) {
   // Nothing is saved until this connection has shown a good token.
-  claim before inbox.Inbox.put_group(_) { auth_throttle.verify_token_text returned :valid(_) }
+  claim before inbox.Inbox.put_bundle(_) { auth_throttle.verify_token_text returned :valid(_) }
 
   // It has no other way to change the shop, even by calling the journal.
   claim never uses live.Live except [live.Live.answer]

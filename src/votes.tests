@@ -1,6 +1,6 @@
 import random
 import ./fixtures { four_size_chart, hasher, name_for, padded }
-import ./pair { Pair, group_of }
+import ./pair { Pair, bundle_of }
 import ./protocol { SetChart }
 import ./record
 
@@ -68,7 +68,7 @@ fn Votes.memory(self) -> Int {
 test "a shop's votes take about as much memory as they would after a restart" (seed: u8) {
   var rng = random.new(seed), pair = Pair {}, first_buyer = 0
   garment_count = 1 + rng.below(4)
-  chart = group_of([:set_chart(SetChart { garment: "shirt", chart: four_size_chart })]).lines
+  chart = bundle_of([:set_chart(SetChart { garment: "shirt", chart: four_size_chart })]).lines
   for round in 0..20 {
     var edits = record.empty()
     for garment in 0..garment_count {
