@@ -1,24 +1,10 @@
 // Chooses the size of one garment for one shopper. This is the plain version, which tests compare
 // adviser.stet with.
-import json { Json }
 import ./buyers { Tally, Verdict }
 import ./chart { Body, Chart, Name }
+import ./protocol { Evidence, Item, Status }
 import ./shopper { Experience, Purchase }
 import ./state { Garment }
-
-pub const max_guides = 8
-
-pub type Status =
-  | suggested
-  | sold_out
-  | no_size_fits
-  | needs_measurements
-  | unknown_returned_size
-  | unknown_garment
-
-// What decided an answer. `kept` and `returned` are the shopper's own purchases of the garment, and
-// `similar` is those of others in its group.
-pub type Evidence = chart | similar | buyers | kept | returned
 
 // Where the worn measurements put the shopper, and how many guides gave any that the chart has.
 pub data Similar { position: Int, guides: Size }
@@ -28,25 +14,11 @@ pub fn is_position_on(chart: Chart, similar: Similar?) -> Bool {
   -1 <= position <= chart.sizes.size
 }
 
-// The answer for one garment. `chart_size` is what the chart alone gives, and `buyers` is there if
-// they were counted. `cut_short` says that the deadline came first.
-pub data Item is Json {
-  garment: Name,
-  status: Status,
-  size: Name? = none,
-  evidence: Evidence? = none,
-  chart_size: Name? = none,
-  similar_size: Name? = none,
-  guides: Size? = none,
-  buyers: Tally? = none,
-  cut_short: Bool = false,
-}
-
 // Other buyers adjust the chart's size, or the similar one in its place, and don't overrule one
 // that the shopper kept.
-pub fn Item.needs_buyers(self) -> Bool {
-  size = if @guides is none { @chart_size } else { @similar_size }
-  @buyers is none and size is not none and @evidence != :kept
+pub fn needs_buyers(item: Item) -> Bool {
+  size = if item.guides is none { item.chart_size } else { item.similar_size }
+  item.buyers is none and size is not none and item.evidence != :kept
 }
 
 // Where the chart, similar garments and other buyers put the shopper.
@@ -91,8 +63,8 @@ fn status_of(garment: Garment, chosen: Name?) -> Status {
 
 // If the purchase didn't fit, neither its size nor one that would fit even worse is named. That
 // lapses for one that was too large.
-pub spec fn Item.respects(self, chart: Chart, purchase: Purchase) -> Bool {
-  size = @size else return true
+pub spec fn respects(item: Item, chart: Chart, purchase: Purchase) -> Bool {
+  size = item.size else return true
   match purchase.outcome {
     :too_small => size != purchase.size and chart.is_larger(size, purchase.size)
     :too_large =>
@@ -102,28 +74,28 @@ pub spec fn Item.respects(self, chart: Chart, purchase: Purchase) -> Bool {
 }
 
 // A size that's named is on the chart, and is called sold out exactly if it is.
-pub spec fn Item.reports_stock(self, garment: Garment) -> Bool {
-  size = @size else return @status is not :suggested | :sold_out
+pub spec fn reports_stock(item: Item, garment: Garment) -> Bool {
+  size = item.size else return item.status is not :suggested | :sold_out
   garment.chart.sizes.has(size)
-    and @status == if garment.sold_out.has(size) { :sold_out } else { :suggested }
+    and item.status == if garment.sold_out.has(size) { :sold_out } else { :suggested }
 }
 
-spec fn Item.rests_on_its_evidence(
-  self,
+spec fn rests_on_its_evidence(
+  item: Item,
   chart: Chart,
   body: Body,
   purchases: [Purchase],
   similar: Similar?,
 ) -> Bool {
-  evidence = @evidence else return @size is none
+  evidence = item.evidence else return item.size is none
   match evidence {
-    :chart => @size == chart.size_at(chart.position_for(body))
-    :similar => similar is some(it) and @size == chart.size_at(it.position)
-    :buyers => @buyers?.majority() is some(verdict)
+    :chart => item.size == chart.size_at(chart.position_for(body))
+    :similar => similar is some(it) and item.size == chart.size_at(it.position)
+    :buyers => item.buyers?.majority() is some(verdict)
       and (similar?.position else chart.position_for(body)) is some(charted)
-      and @size == chart.sizes.get(charted + verdict.shift)
+      and item.size == chart.sizes.get(charted + verdict.shift)
     :kept => purchases.any(
-      purchase => purchase.outcome is :kept and not purchase.is_old() and @size == purchase.size
+      purchase => purchase.outcome is :kept and not purchase.is_old() and item.size == purchase.size
     )
     :returned => purchases.any(purchase => purchase.rules_sizes_out())
   }
@@ -140,10 +112,10 @@ pub fn advise(
 ) -> Item {
   require is_position_on(garment.chart, similar)
   claim result.garment == name
-  claim every purchase in purchases { result.respects(garment.chart, purchase) }
-  claim result.reports_stock(garment)
+  claim every purchase in purchases { respects(result, garment.chart, purchase) }
+  claim reports_stock(result, garment)
   claim result.buyers is none or result.buyers == buyers
-  claim result.rests_on_its_evidence(garment.chart, body, purchases, similar)
+  claim rests_on_its_evidence(result, garment.chart, body, purchases, similar)
 
   // A return is only named if it changed the size, or left none.
   claim if result.evidence == :returned and result.size is not none {

@@ -2,10 +2,7 @@
 // answers.stet defines, and tests compare it with page.stet.
 part proofs/adviser
 
-import ./advice { Evidence }
-import ./answers {
-  Answer, Bought, Own, Question, distinct_names, field, guides_field, last_fields, others_on,
-}
+import ./answers { Answer, Bought, Own, Question, distinct_names, field, guides_field, last_fields }
 import ./buyers { Tally, min_buyers }
 import ./catalog { Catalog, Figure }
 import ./garment { Garment }
@@ -13,8 +10,9 @@ import ./guides { Similar }
 import ./names { Hasher }
 import ./output { Output, Phrase, has_put, put, put_count, put_phrase, put_start }
 import ./probing { has_no_gap, home_for, is_passed, is_table, is_table_size, next_slot }
+import ./protocol { Evidence, Status }
 import ./requests { Batch, Lines, Purchase }
-import ./shop { Shop }
+import ./shop { Shop, others_on }
 import ./shopper { Outcome }
 import ./spelling { Span, SpelledSize }
 import ./votes { Ballot }

@@ -2,7 +2,6 @@
 import sim
 import ./chart { Chart, Name }
 import ./fixtures { body_with, four_size_chart, name_for, report }
-import ./page
 import ./pair {
   Pair, any_body, any_buyer, any_garment, any_pair, any_purchase, any_regular, any_tops,
 }
@@ -19,7 +18,7 @@ test "a reply is the plain version's, with time or without" (_seed: u8) {
       history: List.filled_by(sim.one_of([0, 3, 10, 30]), _ => any_purchase()),
     }
 
-    batch = page.Batch {
+    batch = protocol.Batch {
       deadline_ms: 1,
       shopper,
       garments: List.filled_by(Sim.below(12), _ => any_garment()),
@@ -30,8 +29,8 @@ test "a reply is the plain version's, with time or without" (_seed: u8) {
   }
 }
 
-fn batch_for(garments: List<Name>) -> page.Batch {
-  page.Batch {
+fn batch_for(garments: List<Name>) -> protocol.Batch {
+  protocol.Batch {
     deadline_ms: 1,
     shopper: Shopper { id: none, body_mm: body_with(980), history: [] },
     garments,
@@ -68,7 +67,7 @@ test "a reply that uses similar garments is the plain version's too" (_seed: u8)
   var adviser = Adviser()
   for _ in 0..5 {
     garments = pair.plain.garment_names().filter(_ => Sim.below(2) == 0)
-    batch = page.Batch { deadline_ms: 1, shopper: any_regular(), garments }
+    batch = protocol.Batch { deadline_ms: 1, shopper: any_regular(), garments }
     turns = sim.one_of([0, 100, 100, 100])
     expect pair.fast_reply(edit adviser, batch, turns) == pair.plain_reply(batch, turns)
   }

@@ -1,10 +1,13 @@
 // What the reply to a batch has to be, byte for byte. Nothing here is compiled. adviser.stet is
 // proved to write this, and promises.stet proves the rules about it. Names are spellings.
-import ./advice { Evidence, Status }
+//
+// The buyers' counts are whatever the server's `others_on` gives, so they're only tested.
 import ./buyers { Tally }
 import ./catalog { Catalog }
 import ./garment { Garment }
 import ./guides { Similar }
+import ./protocol { Evidence, Status }
+import ./shop { others_on }
 import ./shopper { Outcome }
 import ./votes { Ballot }
 
@@ -146,11 +149,6 @@ pub spec fn Facts.answer(self, own: Own, has_time: Bool) -> Answer {
 // All that a page's answers depend on, apart from the time. `ballot` has the shopper's own
 // verdicts.
 pub spec data Question { catalog: Catalog, ballot: Ballot, body: [u16], history: [Bought] }
-
-// The result is optional so that a claim can call it.
-pub inline fn others_on(garment: Garment, ballot: Ballot) -> Tally? {
-  garment.tally(ballot.verdict_on(garment.edition))
-}
 
 pub spec fn Question.similar(self, name: [u8], garment: Garment) -> Similar? {
   guides.similar_for(self, garment, try @catalog.names.all.find(name))

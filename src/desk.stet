@@ -2,8 +2,7 @@
 import ./adviser { Adviser }
 import ./live { Live }
 import ./output { Output }
-import ./page { SentAt }
-import ./protocol { Reply, refusal }
+import ./protocol { Reply, SentAt, refusal }
 import ./requests { Batch, Lines }
 
 // Replies are written together, which costs the system far less than a write for each. But none is

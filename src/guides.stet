@@ -1,8 +1,9 @@
 // What a shopper's similar garments have to say, as part of the reply that answers.stet defines.
 // Only the types are compiled. Garments, groups and measurements go by their numbers.
-import ./answers { Bought, Question, others_on, own_of, recent }
+import ./answers { Bought, Question, own_of, recent }
 import ./catalog { Catalog }
 import ./garment { Garment }
+import ./shop { others_on }
 import ./votes { Ballot }
 
 pub data Kept { garment: Int, position: Int }

@@ -1,7 +1,8 @@
 // Compares a page's answer with a slow, plain reading of README.md's rules.
 import ./buyers { Report }
 import ./chart { Chart, Millimeters, Name }
-import ./page { Batch }
+import ./page
+import ./protocol { Batch }
 import ./shopper { Outcome, Purchase, Shopper }
 import ./state { Groups, State }
 

@@ -1,31 +1,18 @@
 // Answers a batch, which asks about all the garments on one shopper's page. This is the plain
 // version, which tests compare adviser.stet with.
-import json { Json }
-import ./advice { Item }
+import ./advice { needs_buyers, reports_stock, respects }
 import ./chart { Name }
+import ./protocol { Batch, Item }
 import ./shopper { Purchase, Shopper }
 import ./similar
 import ./state { Groups, State }
-
-pub const max_garments = 1_000
-pub const max_sent_at_ms = 9_007_199_254_740_991
-
-// Milliseconds since 1970, by the caller's clock.
-pub type SentAt = Int where 0 <= it <= max_sent_at_ms
-
-pub data Batch is Json {
-  deadline_ms: Size,
-  sent_at_ms: SentAt? = none,
-  shopper: Shopper,
-  garments: List<Name>,
-} where garments.size <= max_garments, "may have at most 1000 garments"
 
 // The item goes by the garment's stock, and by every return of it in the shopper's history.
 spec fn is_sound(state: State, shopper: Shopper, item: Item) -> Bool {
   garment =
     state.garment(item.garment) else return item.status is :unknown_garment and item.size is none
-  item.reports_stock(garment) and every purchase in shopper.history {
-    if purchase.garment == item.garment { item.respects(garment.chart, purchase) }
+  reports_stock(item, garment) and every purchase in shopper.history {
+    if purchase.garment == item.garment { respects(item, garment.chart, purchase) }
   }
 }
 
@@ -68,7 +55,7 @@ pub fn answer(state: State, groups: Groups, batch: Batch, has_time: fn() -> Bool
   })
 
   for edit item in items {
-    if not item.needs_buyers() and not may_have_guides(groups, item) { continue }
+    if not needs_buyers(item) and not may_have_guides(groups, item) { continue }
     if not has_time() {
       item.cut_short = true
       continue
@@ -79,7 +66,7 @@ pub fn answer(state: State, groups: Groups, batch: Batch, has_time: fn() -> Bool
     purchases = purchases_of(batch.shopper, name)
     found = similar.find(state, groups, batch.shopper, name)
     item = advice.advise(name, garment, batch.shopper.body_mm, purchases, none, found)
-    if item.needs_buyers() {
+    if needs_buyers(item) {
       buyers = state.tally(name, garment, batch.shopper.id)
       item = advice.advise(name, garment, batch.shopper.body_mm, purchases, buyers, found)
     }

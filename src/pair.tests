@@ -100,7 +100,7 @@ pub fn Pair.compare_all(self) {
 }
 
 // In these two, `has_time` returns true `turns` times.
-pub fn Pair.fast_reply(self, edit worker: Adviser, asked: page.Batch, turns: Int) -> Text {
+pub fn Pair.fast_reply(self, edit worker: Adviser, asked: protocol.Batch, turns: Int) -> Text {
   var lines = Lines {}, out = Output {}, turns_left = turns
   :advise(batch) = lines.add_checked(:advise(asked)) else panic("that isn't a batch")
   worker.answer(@fast, lines, batch, edit out, () => {
@@ -112,7 +112,7 @@ pub fn Pair.fast_reply(self, edit worker: Adviser, asked: page.Batch, turns: Int
   out.bytes[..out.size].utf8_lossy()
 }
 
-pub fn Pair.plain_reply(self, batch: page.Batch, turns: Int) -> Text {
+pub fn Pair.plain_reply(self, batch: protocol.Batch, turns: Int) -> Text {
   var turns_left = turns
   items = page.answer(@plain, @groups, batch, () => {
     turns_left -= 1

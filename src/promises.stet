@@ -1,7 +1,6 @@
 // Rules 1 to 7 of NOTES.md, proved of the reply that answers.stet defines and the server writes.
 part proofs/promises
 
-import ./advice { Status }
 import ./adviser { history_of }
 import ./answers {
   Answer, Bought, Facts, Own, Question, distinct_names, last_between, own_of, recent,

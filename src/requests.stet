@@ -5,8 +5,7 @@
 // is read here once it has been written out again.
 import json
 import ./packed_chart { Measure, Parts }
-import ./page { SentAt, max_garments, max_sent_at_ms }
-import ./protocol
+import ./protocol { SentAt, max_garments, max_sent_at_ms }
 import ./scanner { Scanner, Unusual }
 import ./shopper { Outcome, max_age_days, max_recent_days }
 import ./spelling { Span, padding }

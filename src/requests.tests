@@ -2,7 +2,6 @@
 import sim
 import ./buyers
 import ./chart { Body, Chart, Millimeters, Name }
-import ./page
 import ./shopper
 
 fn name_of(spelled: [u8]) -> Name { json.decode<Name>(concat([`"`, spelled, `"`])) }
@@ -49,7 +48,7 @@ fn Lines.chart(self, span: Span) -> Chart {
 
 fn Lines.plain(self, request: Request) -> protocol.Request {
   match request {
-    :advise(it) => :advise(page.Batch {
+    :advise(it) => :advise(protocol.Batch {
       deadline_ms: it.deadline_ms,
       sent_at_ms: it.sent_at_ms,
       shopper: shopper.Shopper {

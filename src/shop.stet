@@ -1,9 +1,11 @@
 // All that the server knows. It only changes by applying the journal's records.
 import ./catalog { Catalog }
+import ./garment { Garment }
 import ./names { Hasher }
 import ./record { Edit }
 import ./spelling { padding }
-import ./votes { Votes }
+import ./votes { Ballot, Votes }
+import ./buyers { Tally }
 
 // Batches wait while edits are applied, so that's done a few at a time.
 const edits_at_once = 256
@@ -13,6 +15,12 @@ const dump_record_size = 64 << 10
 pub type Shop { pub readonly catalog: Catalog, pub readonly votes: Votes }
 
 pub fn Shop.new(hasher: Hasher) -> Shop { Shop { catalog: Catalog(hasher), votes: Votes(hasher) } }
+
+// Counts the verdicts on a garment, but for the shopper's own, which are in `ballot`. The result is
+// optional so that a claim can call it.
+pub inline fn others_on(garment: Garment, ballot: Ballot) -> Tally? {
+  garment.tally(ballot.verdict_on(garment.edition))
+}
 
 // Applies some edits of a record that has `padding` after it, or drops some of the votes that
 // earlier ones retired. Returns where to go on from, if there's more to do.

@@ -1,9 +1,11 @@
 // Finds a shopper's size from the garments of the same group that they kept. This is the plain
 // version, which tests compare wardrobe.stet with.
-import ./advice { Similar, max_guides }
+import ./advice { Similar }
 import ./chart { Body, Millimeters, Name }
 import ./shopper { Shopper, experience_of }
 import ./state { Garment, Groups, State }
+
+const max_guides = 8
 
 // Returns none if the garment's chart has none of the worn measurements.
 pub fn find(state: State, groups: Groups, shopper: Shopper, name: Name) -> Similar? {

@@ -4,9 +4,9 @@ import ./adviser { Adviser }
 import ./buyers { Report, Sale }
 import ./chart { Chart, Range }
 import ./fixtures { body_with }
-import ./page { Batch }
+import ./page
 import ./pair { Pair }
-import ./protocol { SetChart, SetGroup, SetStock }
+import ./protocol { Batch, Item, SetChart, SetGroup, SetStock }
 import ./shopper { AgeDays, Outcome, Purchase }
 
 const shirt_chests: List<Range> = [(860, 940), (940, 1020), (1020, 1100)]
@@ -65,7 +65,7 @@ fn asking(
   Shopper { id: none, body_mm, history }
 }
 
-fn Pair.item(self, shopper: Shopper, garment: Name, has_time: Bool) -> advice.Item {
+fn Pair.item(self, shopper: Shopper, garment: Name, has_time: Bool) -> Item {
   batch = Batch { deadline_ms: 5_000, shopper, garments: [garment] }
   var worker = Adviser()
   turns = if has_time { 100 } else { 0 }

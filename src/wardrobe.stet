@@ -5,14 +5,16 @@
 // and the caller looks at the time between them.
 part proofs/wardrobe
 
-import ./advice { max_guides }
 import ./adviser { history_of }
-import ./answers { Bought, Question, others_on, recent }
+import ./answers { Bought, Question, recent }
 import ./catalog { Catalog }
 import ./garment { Garment }
 import ./guides { Guide, Kept, Length, Similar }
 import ./requests { Purchase }
+import ./shop { others_on }
 import ./votes { Ballot }
+
+const max_guides = 8
 
 const purchases_per_step = 64
 

@@ -1,16 +1,18 @@
 import sim
+import ./advice
 import ./catalog { Figure }
-import ./page
 import ./pair { any_regular, any_tops }
+import ./protocol
 import ./requests { Lines }
 import ./similar
+import ./page
 
 test "a wardrobe finds what the plain version does" (_seed: u8) {
   pair = any_tops()
   shop = pair.fast
   var figure = Figure(), worn = List<u16>()
   for _ in 0..5 {
-    asked = page.Batch {
+    asked = protocol.Batch {
       deadline_ms: 1,
       shopper: any_regular(),
       garments: pair.plain.garment_names(),

@@ -154,7 +154,7 @@ spec fn facts_for(
   }
 }
 
-spec fn status_at(garment: Garment, position: Int) -> advice.Status {
+spec fn status_at(garment: Garment, position: Int) -> Status {
   is_sold_out = garment.stock().get(position) else return :no_size_fits
   if is_sold_out { :sold_out } else { :suggested }
 }
