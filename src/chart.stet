@@ -6,11 +6,13 @@ import json { Json }
 
 pub const max_sizes = 128
 pub const max_measurements = 16
+pub const max_name_size = 64
+pub const max_mm = 5_000
 
 // The name of a garment, a size, a measurement or a shopper. Names are compared byte for byte.
-pub type Name = Text where 1 <= it.size <= 64, "must be 1 to 64 bytes long"
+pub type Name = Text where 1 <= it.size <= max_name_size, "must be 1 to 64 bytes long"
 
-pub type Millimeters = Int where 1 <= it <= 5_000
+pub type Millimeters = Int where 1 <= it <= max_mm
 
 // A person's measurements, such as "chest" and "waist".
 pub type Body = Map<Name, Millimeters>

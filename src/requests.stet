@@ -4,6 +4,8 @@
 // protocol.stet decides what's a valid request. A line that isn't in a usual form goes there, and
 // is read here once it has been written out again.
 import json
+import ./chart { max_mm }
+import ./fields { Fields }
 import ./packed_chart { Measure, Parts }
 import ./protocol { SentAt, max_garments, max_sent_at_ms }
 import ./scanner { Scanner, Unusual }
@@ -78,74 +80,61 @@ simd fn Lines.add(edit self, line: [u8], is_checked: Bool) -> Request? {
   if is_whole { request } else { none }
 }
 
-// Passes a field's quoted name and its colon, unless the field has been read already.
-inline fn begins<T>(edit scanner: Scanner, name: Str, field: T?) -> Bool {
-  if field is not none or not scanner.accept_word(name) { return false }
-  scanner.demand(':')
-  true
-}
-
 inline fn needed<T: Copy>(field: T?) -> T { field else fail Unusual {} }
 
-// The counts leave out a batch's `sent_at_ms` and a garment's `group`, which are optional.
-table Kind  | field_count: Int {
-  advise    | 4
-  report    | 4
-  set_stock | 4
-  set_chart | 3
-  set_group | 2
+// The fields that each kind of request may have. Those that it has to have are `needed` below.
+table Kind  | allowed: Fields {
+  advise    | Fields.of([:kind, :deadline_ms, :sent_at_ms, :shopper, :garments])
+  report    | Fields.of([:kind, :buyer, :body_mm, :purchase])
+  set_stock | Fields.of([:kind, :garment, :size, :sold_out])
+  set_chart | Fields.of([:kind, :garment, :chart])
+  set_group | Fields.of([:kind, :garment, :group])
 }
 
 inline fn Lines.read_request(edit self, edit scanner: Scanner) -> Request {
   var kind: Kind? = none, deadline_ms: Int? = none, shopper: Shopper? = none
   var garments: Span? = none, buyer: Span? = none, body: Span? = none, purchase: Purchase? = none
   var garment: Span? = none, size: Span? = none, sold_out: Bool? = none, chart: Span? = none
-  var sent_at_ms: SentAt? = none, has_sent_at: Bool? = none, field_count = 0
-  var group: Span? = none, has_group: Bool? = none
+  var sent_at_ms: SentAt? = none, group: Span? = none, seen = Fields.empty()
 
   scanner.skip_blanks()
   scanner.demand('{')
   loop {
-    if begins(edit scanner, `"type"`, kind) {
+    if seen.accept(edit scanner, :kind) {
       kind = read_kind(edit scanner)
-    } else if begins(edit scanner, `"buyer"`, buyer) {
+    } else if seen.accept(edit scanner, :buyer) {
       buyer = scanner.name()
-    } else if begins(edit scanner, `"body_mm"`, body) {
+    } else if seen.accept(edit scanner, :body_mm) {
       body = @read_body(edit scanner)
-    } else if begins(edit scanner, `"purchase"`, purchase) {
+    } else if seen.accept(edit scanner, :purchase) {
       purchase = read_purchase(edit scanner, allows_age: false)
-    } else if begins(edit scanner, `"deadline_ms"`, deadline_ms) {
+    } else if seen.accept(edit scanner, :deadline_ms) {
       deadline_ms = scanner.number(0, Size.largest())
-    } else if begins(edit scanner, `"shopper"`, shopper) {
+    } else if seen.accept(edit scanner, :shopper) {
       shopper = @read_shopper(edit scanner)
-    } else if begins(edit scanner, `"garments"`, garments) {
+    } else if seen.accept(edit scanner, :garments) {
       garments = read_names(edit scanner, edit @garments)
-    } else if begins(edit scanner, `"sent_at_ms"`, has_sent_at) {
-      has_sent_at = not scanner.accept_word("null")
-      if has_sent_at == true { sent_at_ms = SentAt(scanner.number(0, max_sent_at_ms)) }
-    } else if begins(edit scanner, `"garment"`, garment) {
+    } else if seen.accept(edit scanner, :sent_at_ms) {
+      sent_at_ms = read_sent_at(edit scanner)
+    } else if seen.accept(edit scanner, :garment) {
       garment = scanner.name()
-    } else if begins(edit scanner, `"size"`, size) {
+    } else if seen.accept(edit scanner, :size) {
       size = scanner.name()
-    } else if begins(edit scanner, `"sold_out"`, sold_out) {
+    } else if seen.accept(edit scanner, :sold_out) {
       sold_out = scanner.bool()
-    } else if begins(edit scanner, `"chart"`, chart) {
+    } else if seen.accept(edit scanner, :chart) {
       (packed, end) = read_chart(scanner, edit @packed_charts)
       (chart, scanner.at) = (packed, end)
-    } else if begins(edit scanner, `"group"`, has_group) {
-      has_group = not scanner.accept_word("null")
-      if has_group == true { group = scanner.name() }
+    } else if seen.accept(edit scanner, :group) {
+      group = read_name_or_null(edit scanner)
     } else {
       fail Unusual {}
     }
 
-    field_count += 1
     if not scanner.has_more('}') { break }
   }
 
-  if has_sent_at is not none and kind == :advise { field_count -= 1 }
-  if has_group is not none and kind == :set_group { field_count -= 1 }
-  if field_count != needed(kind).field_count { fail Unusual {} }
+  if not needed(kind).allowed.has_all(seen) { fail Unusual {} }
   match needed(kind) {
     :advise if needed(garments).size > max_garments => fail Unusual {}
     :advise => :advise(Batch {
@@ -178,16 +167,23 @@ inline fn read_kind(edit scanner: Scanner) -> Kind {
   fail Unusual {}
 }
 
+inline fn read_sent_at(edit scanner: Scanner) -> SentAt? {
+  if scanner.accept_word("null") { none } else { SentAt(scanner.number(0, max_sent_at_ms)) }
+}
+
+inline fn read_name_or_null(edit scanner: Scanner) -> Span? {
+  if scanner.accept_word("null") { none } else { scanner.name() }
+}
+
 inline fn Lines.read_shopper(edit self, edit scanner: Scanner) -> Shopper {
-  var id: Span? = none, has_id: Bool? = none, body: Span? = none, history: Span? = none
+  var id: Span? = none, body: Span? = none, history: Span? = none, seen = Fields.empty()
   scanner.demand('{')
   loop {
-    if begins(edit scanner, `"id"`, has_id) {
-      has_id = not scanner.accept_word("null")
-      if has_id == true { id = scanner.name() }
-    } else if begins(edit scanner, `"body_mm"`, body) {
+    if seen.accept(edit scanner, :id) {
+      id = read_name_or_null(edit scanner)
+    } else if seen.accept(edit scanner, :body_mm) {
       body = @read_body(edit scanner)
-    } else if begins(edit scanner, `"history"`, history) {
+    } else if seen.accept(edit scanner, :history) {
       start = @purchases.size
       read_each(edit scanner, '[', ']', (edit item) => {
         @purchases.push(read_purchase(edit item, allows_age: true))
@@ -233,7 +229,7 @@ inline fn read_names(edit scanner: Scanner, edit names: List<Span>) -> Span {
   Span.between(start, names.size)
 }
 
-inline fn read_mm(edit scanner: Scanner) -> u16 { scanner.short_number(5_000) }
+inline fn read_mm(edit scanner: Scanner) -> u16 { scanner.short_number(max_mm) }
 
 inline fn Lines.read_body(edit self, edit scanner: Scanner) -> Span {
   start = @measurements.size
@@ -276,18 +272,17 @@ inline fn read_purchase(edit scanner: Scanner, allows_age: Bool) -> Purchase {
   scanner.at = start
 
   var garment: Span? = none, size: Span? = none, outcome: Outcome? = none
-  var age_days: u16? = none, has_age: Bool? = none
+  var age_days: u16? = none, seen = Fields.empty()
   scanner.demand('{')
   loop {
-    if begins(edit scanner, `"garment"`, garment) {
+    if seen.accept(edit scanner, :garment) {
       garment = scanner.name()
-    } else if begins(edit scanner, `"size"`, size) {
+    } else if seen.accept(edit scanner, :size) {
       size = scanner.name()
-    } else if begins(edit scanner, `"outcome"`, outcome) {
+    } else if seen.accept(edit scanner, :outcome) {
       outcome = read_outcome(edit scanner)
-    } else if allows_age and begins(edit scanner, `"age_days"`, has_age) {
+    } else if allows_age and seen.accept(edit scanner, :age_days) {
       age_days = read_age(edit scanner)
-      has_age = age_days is not none
     } else {
       fail Unusual {}
     }
@@ -312,13 +307,12 @@ inline fn read_outcome(edit scanner: Scanner) -> Outcome {
 
 // Appends the chart to `packed`. Returns its place there, and where it ends in the text.
 simd fn read_chart(start: Scanner, edit packed: List<u8>) -> (Span, Int) {
-  var scanner = copy start, sizes: Span? = none, has_measures: Bool? = none
+  var scanner = copy start, seen = Fields.empty()
   var names = List<Span>(), ranges = List<u8>(), measures = List<(Span, Span)>()
   read_each(edit scanner, '{', '}', (edit field) => {
-    if begins(edit field, `"sizes"`, sizes) {
-      sizes = read_names(edit field, edit names)
-    } else if begins(edit field, `"fits_mm"`, has_measures) {
-      has_measures = true
+    if seen.accept(edit field, :sizes) {
+      _ = read_names(edit field, edit names)
+    } else if seen.accept(edit field, :fits_mm) {
       read_each(edit field, '{', '}', (edit member) => {
         name = member.name()
         member.demand(':')

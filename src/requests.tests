@@ -226,6 +226,23 @@ test "only `set_group` has a group, and it has just one" {
   }
 }
 
+test "a request has no field that belongs to another kind" {
+  for field in [
+    `"deadline_ms":1,`,
+    `"shopper":{"body_mm":{},"history":[]},`,
+    `"garments":[],`,
+    `"buyer":"bo",`,
+    `"body_mm":{},`,
+    `"purchase":{"garment":"a","size":"M","outcome":"kept"},`,
+    `"garment":"a",`,
+    `"size":"M",`,
+    `"sold_out":true,`,
+    `"chart":{"sizes":["S"],"fits_mm":{"a":[[1,2]]}},`,
+  ] {
+    for sample in samples { expect not compare(with_field(field, sample)) }
+  }
+}
+
 test "an age stops at its limits, and a purchase has just one" {
   expect compare(aged_batch.replace("731", each("0", "36500", "null")))
   for age in ["-1", "36501", "65536", `1,"age_days":1`, `null,"age_days":1`] {

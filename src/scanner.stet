@@ -3,9 +3,8 @@
 // It only knows JSON's usual forms, and fails with `Unusual` at anything else, whether or not
 // that's valid. Each method also passes the blanks after its token.
 import masks
+import ./chart { max_name_size }
 import ./spelling { Span }
-
-const max_name_size = 64
 
 pub data Unusual {}
 
@@ -58,6 +57,8 @@ pub inline fn Scanner.number(edit self, least: Int, most: Int) -> Int {
 
 // Reads a positive number of up to four digits, without a branch on how many.
 pub inline fn Scanner.short_number(edit self, most: Int) -> u16 {
+  require most <= 9_999
+
   block = @text.load_le32(@at) ^ 0x3030_3030
 
   // A carry only spoils the bytes after one.

@@ -4,13 +4,13 @@
 // are, and a name can go from a request to a reply without being decoded. No spelling has a zero
 // byte.
 import json
-import ./chart { Name }
+import ./chart { Name, max_name_size }
 
 // How many bytes have to follow a spelling, so that it can be read in blocks.
 pub const padding = 32
 
-// A name has up to 64 bytes, and each may take six to spell.
-pub type SpelledSize = Int where 0 <= it <= 6 * 64
+// Each byte of a name may take six to spell.
+pub type SpelledSize = Int where 0 <= it <= 6 * max_name_size
 
 // Where some bytes or items are in a list.
 pub data Span { at: u32, size: u32 }
