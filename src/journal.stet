@@ -1,90 +1,24 @@
 // Saves the seller's changes. All those that are waiting share one record and one sync.
-import error
-import io
-import settings
 import tasks
 import server/config
 import server/wal
+import ./data_folder
 import ./draft { Draft, Receipt }
 import ./inbox { Submission }
 import ./live { Live }
 import ./names { Hasher }
-import ./old_store
 import ./record
 import ./shop { Shop }
 import ./spelling { padding }
 
-const name = "shop"
-
-// An empty file that says the journal has been served from. It isn't named like the journal's
-// files, so that it stays if they're moved.
-const served_mark = "served"
-
 const checkpoint_size = 32 << 20  // A start replays this much in about a tenth of a second.
-
-// If the folder has only an earlier release's store, this begins the journal with what's in that.
-// But once there has been a journal, that store is out of date, and so it fails.
-pub fn prepare(folder: Path) {
-  if not old_store.exists(folder) {
-    if settings.bool("DATA_THERE") == true and not io.exists("{folder}/{name}.0") {
-      fail settings.invalid("DATA_THERE", "it's set, but the data folder has no data")
-    }
-
-    return
-  }
-
-  if io.exists("{folder}/{served_mark}") {
-    if has_records(folder) { return }
-    fail config.exit_error(
-      4,
-      "the journal is missing, and an earlier release's data can't take its place, so put shop.* back",
-    )
-  }
-
-  var is_empty = true
-  var log = wal.open(folder, name, saved => {
-    if saved.size > record.first_edit { is_empty = false }
-    true
-  })
-
-  // A checkpoint is saved whole or not at all, so after a crash this starts again.
-  shop: Shop? = if is_empty { old_store.take_over(folder, Hasher.random()) } else { none }
-  if shop is none { log.disable_checkpoints() }
-  with wal.Wal = edit log {
-    tasks.cancel_when(
-      () => if is_empty and not wal.checkpoint_now() {
-        fail error.unavailable(code: "move_failed")
-      },
-      () => wal.run_writer(checkpoint => {
-        moved = shop else return false
-        put_parts(checkpoint, from => moved.dump_some(from))
-        true
-      }, record.is_readable),
-    )
-  }
-}
-
-// A journal that took over a store has a record, even if the store was empty.
-fn has_records(folder: Path) -> Bool {
-  var has_any = false
-  wal.read(folder, name, _ => {
-    has_any = true
-    true
-  }) catch error.Error { cause: :missing, .. } {
-    return false
-  }
-
-  has_any
-}
 
 // Loads the shop from the folder, lets the servers start, and saves changes until they have ended.
 // It has to be the owner in `config.run_core_role`, on a core of its own, since it blocks.
 pub fn run(folder: Path) {
   hasher = Hasher.random()
   var shop = Shop(hasher)
-  var log = wal.open(folder, name, saved => shop.replay(saved))
-  mark: Path = "{folder}/{served_mark}"
-  if not io.exists(mark) { io.save(mark, "") }
+  var log = data_folder.open_to_serve(folder, edit shop)
   Live.begin(shop)
   log.set_checkpoint_size(checkpoint_size)
   log.allow_blocking_syncs()
@@ -177,17 +111,8 @@ fn all_unsaved(waiting: [Submission]) -> List<List<Receipt>> {
 
 // This never waits, so the shop can't change between its parts.
 fn dump(checkpoint: wal.Checkpoint) -> Bool {
-  put_parts(checkpoint, from => Live.dump_some(from))
+  data_folder.put_shop(checkpoint, from => Live.dump_some(from))
   pending = Pending.get()
   if not pending.is_empty() { checkpoint.put(pending) }
   true
-}
-
-fn put_parts(checkpoint: wal.Checkpoint, dump_some: fn(Int) -> (List<u8>, Int?)) {
-  var next: Int? = 0
-  while next is some(from) {
-    (part, rest) = dump_some(from)
-    checkpoint.put(part)
-    next = rest
-  }
 }

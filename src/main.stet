@@ -10,15 +10,17 @@ import system
 import tasks
 import server/config
 import server/listener
+import ./data_folder
 import ./helpers
 import ./inbox
 import ./journal
 import ./live
 import ./talk
 
-// Only the journal changes the shop or the data folder. Everything else can only ask for advice.
+// Only the journal changes the shop, or the data folder once that's prepared. Everything else can
+// only ask for advice.
 claim never uses live.Live except [live.Live.answer, journal.run]
-claim never uses files except [journal.prepare, journal.run]
+claim never uses files except [data_folder.prepare, journal.run]
 
 // Only a connection hands over changes, and its own claim says that it has signed in. Only the
 // journal takes them or confirms them.
@@ -51,7 +53,7 @@ pub fn main() {
   options = cli.read<Options>("size-advice")
   tokens = config.tokens_from_env("TOKENS")
   folder = settings.path("DATA") else "data"
-  journal.prepare(folder)
+  data_folder.prepare(folder)
   with live.Live = live.new(), inbox.Inbox = inbox.new(), helpers.Jobs = helpers.new() {
     // The journal has a thread to itself, so that no batch waits for the disk.
     cores.each(
