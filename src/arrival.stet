@@ -37,20 +37,28 @@ pub inline fn next_line(input: [u8]) -> [u8]? {
   if end <= max_line_size { input[..end] } else { none }
 }
 
-// Returns whether the socket is empty, and if so notes the time. No line may be waiting.
+// Returns whether the socket is empty. If so, later lines are dated from now, unless they may have
+// been sent already and held back. No line may be waiting.
 pub fn Arrivals.check_empty(edit self, connection: listener.Connection) -> Bool {
   now = Clock.monotonic()
   if Net.peek(connection.socket) is not :quiet { return false }
+  if @has_caught_up(connection, now) { self = Arrivals { arrived_at: @arrived_at, empty_at: now } }
+  true
+}
+
+// Whether an empty socket means that all that the client has sent has been read. If the socket may
+// have been full, that takes `refill_time` from when it was first found empty.
+fn Arrivals.has_caught_up(edit self, connection: listener.Connection, now: MonotonicTime) -> Bool {
+  if not @may_have_been_full(connection, now) { return true }
+  since = @refilling_since else now
+  @refilling_since = since
+  now - since >= refill_time
+}
+
+fn Arrivals.may_have_been_full(self, connection: listener.Connection, now: MonotonicTime) -> Bool {
   seems_finished = connection.buffered_size() == 0 and @bytes_since_empty < max_backlog_size
   max_gap = if seems_finished { max_batch_time } else { long_gap }
-  if @bytes_since_empty >= burst_size and now - @empty_at > max_gap {
-    since = @refilling_since else now
-    @refilling_since = since
-    if now - since < refill_time { return true }
-  }
-
-  self = Arrivals { arrived_at: @arrived_at, empty_at: now }
-  true
+  @bytes_since_empty >= burst_size and now - @empty_at > max_gap
 }
 
 // Dates what has been read since the buffer had `size` bytes.

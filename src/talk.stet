@@ -5,10 +5,11 @@ import server/auth_throttle
 import server/config
 import server/listener
 import ./arrival { max_backlog_size }
+import ./backlog { may_be_sign_in }
 import ./helpers { max_prepared_size }
 import ./inbox
 import ./live
-import ./pages { Pages, may_be_sign_in }
+import ./pages { Pages }
 import ./protocol { Reply, max_line_size, refusal }
 import ./requests { Lines }
 import ./seller
@@ -57,7 +58,7 @@ fn Session.serve_request(
   edit connection: listener.Connection,
   tokens: config.Tokens,
 ) -> Next {
-  line = @pages.arrivals.read_line(edit connection) catch :too_long {
+  line = @pages.read_line(edit connection) catch :too_long {
     connection.skip_line()
     return :send(refusal(:too_long, "a line may have at most {max_line_size} bytes"))
   }
