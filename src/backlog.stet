@@ -36,7 +36,6 @@ pub fn Backlog.new(now: MonotonicTime) -> Backlog { Backlog { arrivals: Arrivals
 pub fn Backlog.is_empty(self) -> Bool { @runs.is_empty() }
 pub fn Backlog.is_worth_sharing(self) -> Bool { @size >= 2 * enough_for_a_helper }
 pub fn Backlog.wants_more(self) -> Bool { @is_reading and @size < max_backlog_size }
-pub fn Backlog.next_run_size(self) -> Size? { @runs.first()?.text.size }
 
 // Makes the first run, from a line that has just been read and any small ones behind it.
 pub fn Backlog.begin(edit self, edit connection: listener.Connection, take first: List<u8>) {
@@ -67,6 +66,10 @@ pub fn Backlog.pop(edit self) -> Run? {
   run = try @runs.pop_front()
   @size -= run.text.size + run_overhead
   run
+}
+
+pub fn Backlog.pop_if(edit self, is_wanted: fn(Run) -> Bool) -> Run? {
+  if is_wanted(try @runs.first()) { @pop() } else { none }
 }
 
 // Empties the socket into the backlog, as far as there's room and time, but reads at least once.

@@ -2,7 +2,7 @@
 // since it has to be free to send each reply as soon as it's ready.
 import cores
 import tasks
-import ./desk { Desk, Progress, Run }
+import ./desk { Desk, Progress, Run, max_run_size }
 import ./live
 import ./output { Output }
 
@@ -11,7 +11,9 @@ const queued = tasks.Notify.new()
 // How much may be waiting for one connection to collect. A reply can be far larger than its batch,
 // and a connection's own memory limit doesn't count these.
 pub const max_prepared_size = 2 << 20
-const piece_overhead = 128
+const piece_overhead = 128  // about how much memory a piece takes besides its bytes
+
+const max_runs_posted = 8
 
 // Replies for one write. A run's pieces may stop short of its end, if its helper was stopped or had
 // no room for more.
@@ -159,6 +161,7 @@ pub unique type Client {
   core: Int,
   runs: Deque<Frozen<Run>> = Deque(),
   first_number: Int = 0,
+  sent_to: Int = 0,  // how far into the oldest run the lines have had their replies
 } cleanup Jobs.close(key)
 
 pub fn Client.new(core: Int) -> Client {
@@ -167,7 +170,13 @@ pub fn Client.new(core: Int) -> Client {
   client
 }
 
-pub fn Client.run_count(self) -> Size { @runs.size }
+pub fn Client.is_full(self) -> Bool { @runs.size == max_runs_posted }
+
+// A long batch is only begun once the replies before it have been sent, which bounds the memory
+// that posted runs take.
+pub fn Client.has_room_for(self, run: Run) -> Bool {
+  if run.text.size > max_run_size { @runs.is_empty() } else { not @is_full() }
+}
 
 pub fn Client.post(edit self, take run: Run) {
   (frozen, number) = (Frozen.of(run), @first_number + @runs.size)
@@ -182,17 +191,26 @@ pub fn Client.post(edit self, take run: Run) {
 // for a core to wake. With several helpers, reading and sending are enough of a share after that.
 fn is_own_turn(number: Int) -> Bool { number == 0 or (cores.count() == 2 and number % 2 == 0) }
 
-// These are all about the oldest run.
-pub fn Client.is_unclaimed(self) -> Bool { Jobs.is_unclaimed(@key, @first_number) }
-pub fn Client.has_news(self) -> Bool { Jobs.has_news(@key, @first_number) }
+// What a connection has to do next about its oldest run. It stops if it has none.
+pub type Step = stop | answer_here | send(Answer) | wait
 
-pub fn Client.collect(self) -> Answer? {
-  if is_own_turn(@first_number) { return Answer { is_finished: true } }
-  Jobs.collect(@key, @first_number)
+// `has_timed_out` says that the last wait brought nothing, so the other cores may be too busy to
+// begin on the run.
+pub fn Client.next_step(self, has_timed_out: Bool) -> Step {
+  if @runs.is_empty() { return :stop }
+  if is_own_turn(@first_number) { return :answer_here }
+  if Jobs.collect(@key, @first_number) is some(answer) { return :send(answer) }
+  if has_timed_out and Jobs.is_unclaimed(@key, @first_number) { :answer_here } else { :wait }
 }
 
-pub fn Client.take_back(edit self) -> Frozen<Run> {
+pub fn Client.has_news(self) -> Bool { Jobs.has_news(@key, @first_number) }
+
+pub fn Client.note_sent(edit self, piece: Piece) { @sent_to = piece.progress.end }
+
+// Returns the oldest run, and how far into it the lines have had their replies.
+pub fn Client.take_back(edit self) -> (Frozen<Run>, Int) {
   Jobs.withdraw(@key, @first_number)
   @first_number += 1
-  @runs.pop_front() else panic("only a run that was posted is taken back")
+  run = @runs.pop_front() else panic("only a run that was posted is taken back")
+  (run, replace(edit @sent_to, 0))
 }

@@ -3,11 +3,9 @@ import cores
 import tasks
 import server/listener
 import ./backlog { Backlog }
-import ./desk { Desk, Run, max_run_size }
-import ./helpers { Client, Piece }
+import ./desk { Desk, Run }
+import ./helpers { Answer, Client }
 import ./output { Output }
-
-const max_runs_posted = 8
 
 // A batch is dated from when the socket was last empty, so that's emptied before each reply, and
 // every `look_interval` while helpers work. But reading mustn't make an earlier page late. It stops
@@ -61,6 +59,11 @@ fn has_passed(limit: MonotonicTime?) -> Bool {
   limit is some(time) and Clock.monotonic() > time
 }
 
+// Answers a run's lines on this core, beginning at `from`.
+//
+// These replies only wait for `read_ahead`, which stops in time for all of them unless other work
+// has the core. That wait only counts for a batch that gave its time, so this goes by
+// `dated_true_until`.
 fn Pages.answer_here(edit self, edit connection: listener.Connection, run: Run, from: Int) {
   // A reply to a batch that gave its time is still true as it's sent, by a look at the clock that
   // comes after `read_ahead`, which may wait for other connections.
@@ -86,33 +89,22 @@ fn Pages.answer_here(edit self, edit connection: listener.Connection, run: Run, 
   }
 }
 
-// A long batch is only begun once the replies before it have been sent, which bounds the memory
-// that posted runs take.
-fn Pages.post_runs(edit self, edit client: Client) {
-  while client.run_count() < max_runs_posted {
-    is_long = (@backlog.next_run_size() else return) > max_run_size
-    if is_long and client.run_count() > 0 { return }
-    client.post(@backlog.pop() else return)
-  }
-}
-
+// Returns once every run that it has taken from the backlog is answered.
 fn Pages.serve_with_helpers(edit self, edit connection: listener.Connection) {
-  var client = Client(@core), at = 0, has_waited = false
+  var client = Client(@core), has_timed_out = false
   while not @is_closing {
     @backlog.read_ahead(edit connection, Clock.monotonic() + read_time)
-    can_wait_for_input = @backlog.wants_more()
-    @post_runs(edit client)
-    if client.run_count() == 0 { return }
-    if client.collect() is some(answer) {
-      are_sent = @send_pieces(edit connection, answer.pieces, edit at)
-      if are_sent and not answer.is_finished { continue }
-    } else if not (has_waited and client.is_unclaimed()) {
-      has_waited = not @wait_for_news(edit connection, client, can_wait_for_input)
-      continue
-    }
 
-    // No helper will do what's left of this run.
-    @answer_here(edit connection, client.take_back(), replace(edit at, 0))
+    // This is asked before posting makes room, since a backlog that's full leaves lines waiting.
+    can_wait_for_input = @backlog.wants_more()
+    while @backlog.pop_if(run => client.has_room_for(run)) is some(run) { client.post(run) }
+
+    match client.next_step(has_timed_out) {
+      :stop => return
+      :answer_here => @finish_oldest_run(edit connection, edit client)
+      :send(answer) => @send_answer(edit connection, edit client, answer)
+      :wait => has_timed_out = not @wait_for_news(edit connection, client, can_wait_for_input)
+    }
   }
 }
 
@@ -125,26 +117,39 @@ fn Pages.wait_for_news(
   can_wait_for_input: Bool,
 ) -> Bool {
   if tasks.is_canceled() { fail listener.EndReason.aborted }
-  if not can_wait_for_input or client.run_count() == max_runs_posted {
+  if not can_wait_for_input or client.is_full() {
     return client.key.wait_until(look_interval, () => client.has_news())
   }
 
   @backlog.read_more_or(edit connection, client.key, look_interval, () => client.has_news())
 }
 
-// Moves `at` past the lines that it replies to. Returns false if it stops short of the last piece.
-fn Pages.send_pieces(
+// Sends what a helper has ready of the oldest run.
+//
+// Those replies may have waited for any number of earlier ones. Time behind its own connection's
+// batches counts for every batch, so this goes by `true_until`.
+fn Pages.send_answer(
   edit self,
   edit connection: listener.Connection,
-  pieces: [Piece],
-  edit at: Int,
-) -> Bool {
-  for piece in pieces {
-    // A reply that has become late while it waited its turn is worked out again.
-    if @is_closing or has_passed(piece.progress.true_until) { return false }
+  edit client: Client,
+  answer: Answer,
+) {
+  for piece in answer.pieces {
+    if has_passed(piece.progress.true_until) {
+      return @finish_oldest_run(edit connection, edit client)
+    }
+
     connection.send_while_reading(piece.bytes.value, 0)  // Unlike `send`, this makes no copy.
-    (at, @is_closing) = (piece.progress.end, piece.progress.closes_connection)
+    client.note_sent(piece)
+    @is_closing = piece.progress.closes_connection
+    if @is_closing { return }
   }
 
-  true
+  if answer.is_finished { @finish_oldest_run(edit connection, edit client) }
+}
+
+// Takes the run back from the helpers, and answers any lines of it that haven't had their replies.
+fn Pages.finish_oldest_run(edit self, edit connection: listener.Connection, edit client: Client) {
+  (run, sent_to) = client.take_back()
+  @answer_here(edit connection, run, sent_to)
 }
