@@ -5,8 +5,8 @@ import io
 import json
 import net
 import tasks
-import server/listener
-import ./client
+import ./support/client
+import ./support/messages { Batch, chest_chart, report_too_small, sell_out, set_chart, small_chart }
 
 const seller_count = 2
 const lines_per_step = 5
@@ -14,38 +14,24 @@ const lines_per_step = 5
 // Each step adds about 9 KB to the journal, which makes a checkpoint after every 32 MB.
 const steps_per_checkpoint = 3_700
 
-const long_sizes: Text = json.encode(List.filled_by(128, i => i.zero_pad(64)))
-
-fn set_chart(garment: Str, sizes: Str, ranges: [(Int, Int)]) -> Text {
-  chart = `{"sizes":` + sizes + `,"fits_mm":{"chest":` + json.encode(ranges) + "}}"
-  `{"type":"set_chart","garment":"` + garment + `","chart":` + chart + "}"
-}
-
-fn small_chart(garment: Str) -> Text { set_chart(garment, `["S","M"]`, [(860, 940), (940, 1020)]) }
-
-fn too_small(garment: Str, buyer: Str) -> Text {
-  purchase = json.object().text("garment", garment).put("size", "M").put("outcome", "too_small")
-  json.object()
-    .put("type", "report")
-    .text("buyer", buyer)
-    .object("body_mm", json.object().put("chest", 980))
-    .object("purchase", purchase)
-    .finish()
-}
+const long_sizes: List<Text> = List.filled_by(128, i => i.zero_pad(64))
 
 // A step adds a garment, sells it out, and has a new buyer report on it and on the one that all the
 // steps share. The large chart is only there to fill the journal.
 fn step(seller: Int, number: Int) -> Text {
   name = "{seller}-{number}"
   lines = [
-    set_chart("filler-{seller}", long_sizes, List.filled(128, (1, 1 + number % 5_000))),
-    small_chart(name),
-    `{"type":"set_stock","garment":"` + name + `","size":"M","sold_out":true}`,
-    too_small(name, name),
-    too_small("shared", name),
+    set_chart(
+      "filler-{seller}",
+      chest_chart(long_sizes, List.filled(128, (1, 1 + number % 5_000))),
+    ),
+    set_chart(name, small_chart),
+    sell_out(name, "M"),
+    report_too_small(name, name),
+    report_too_small("shared", name),
   ]
 
-  lines.join("\n") + "\n"
+  lines.join("")
 }
 
 // `confirmed` and `sent` count one seller's steps from the first.
@@ -54,7 +40,7 @@ data Progress { confirmed: Int = 0, sent: Int = 0 }
 // Sends the steps that aren't confirmed yet, up to `end`, without waiting for their replies. It
 // goes on until they're all confirmed or the server is gone.
 fn sell(seller: Int, before: Progress, end: Int, on_confirmed: concurrent fn(Int)) -> Progress {
-  socket = net.connect("127.0.0.1", client.server_port()) catch _ { return before }
+  socket = client.connect() catch _ { return before }
   (sent, confirmed) = tasks.all(
     () => send_steps(socket, seller, before.confirmed, end),
     () => read_receipts(socket, before.confirmed, end, on_confirmed),
@@ -64,7 +50,7 @@ fn sell(seller: Int, before: Progress, end: Int, on_confirmed: concurrent fn(Int
 }
 
 fn send_steps(socket: net.Conn, seller: Int, start: Int, end: Int) -> Int {
-  if Net.write(socket, client.sign_in() + "\n") is not :sent { return start }
+  if Net.write(socket, client.sign_in) is not :sent { return start }
   for number in start..end {
     if Net.write(socket, step(seller, number)) is not :sent { return number + 1 }
   }
@@ -73,7 +59,7 @@ fn send_steps(socket: net.Conn, seller: Int, start: Int, end: Int) -> Int {
 }
 
 fn read_receipts(socket: net.Conn, start: Int, end: Int, on_confirmed: fn(Int)) -> Int {
-  var connection = listener.wrap_outgoing(socket.id(), 60s)
+  var connection = client.lines_on(socket)
   _ = connection.read_line(1_000) catch _ { return start }
   for number in start..end {
     for _ in 0..lines_per_step {
@@ -87,17 +73,12 @@ fn read_receipts(socket: net.Conn, start: Int, end: Int, on_confirmed: fn(Int)) 
   end
 }
 
-fn ask(garments: [Text], buyer: Str) -> json.Doc {
-  shopper = json.object()
-    .text("id", buyer)
-    .object("body_mm", json.object().put("chest", 980))
-    .texts("history", [])
-  batch = json.object().put("type", "advise").put("deadline_ms", 60_000).object("shopper", shopper)
-  json.parse(client.exchange(client.server_port(), [batch.texts("garments", garments).finish()])[0])
+fn advice_on(garments: [Text], buyer: Text) -> json.Doc {
+  json.parse(client.ask(Batch { garments: garments.list(), id: buyer }))
 }
 
-fn shared_count(buyer: Str) -> Int {
-  ask(["shared"], buyer).at("items").item(0).at("buyers").at("small").int()
+fn shared_count(buyer: Text) -> Int {
+  advice_on(["shared"], buyer).at("items").item(0).at("buyers").at("small").int()
 }
 
 fn check_kept(progress: [Progress]) {
@@ -109,7 +90,7 @@ fn check_kept(progress: [Progress]) {
   for seller, own in progress {
     for names in List.filled_by(own.confirmed, number => "{seller}-{number}").chunks(1_000) {
       // The first of these buyers asks, so their own verdicts are left out.
-      answers = ask(names, names[0]).at("items").list(f: item => {
+      answers = advice_on(names, names[0]).at("items").list(f: item => {
         "{item.at("status").text()} {item.at("buyers").at("small").opt_int() else -1}"
       })
 
@@ -128,7 +109,7 @@ fn journal_size() -> Int {
 
 fn main() {
   var server = client.start_server(), progress = List.filled(seller_count, Progress {})
-  _ = client.exchange(client.server_port(), [client.sign_in(), small_chart("shared")])
+  client.make_changes([set_chart("shared", small_chart)])
 
   // The kills come early, at about the time of a checkpoint, and well after one.
   for steps in [10, 500, steps_per_checkpoint, steps_per_checkpoint + 1_000, 10] {
@@ -140,7 +121,7 @@ fn main() {
       })
     })
 
-    if exec.stop(server, :kill, 10s) is not :killed(9) { panic("the server ended by itself") }
+    client.kill_server(server)
     if progress[0].confirmed < kill_at { panic("a seller was cut off before the kill") }
     server = client.start_server()
     check_kept(progress)
@@ -156,6 +137,6 @@ fn main() {
   check_kept(progress)
   client.stop_server(server)
 
-  written = seller_count * end * long_sizes.size
+  written = seller_count * end * json.encode(long_sizes).size
   if journal_size() > written - (32 << 20) { panic("no checkpoint took the place of old records") }
 }

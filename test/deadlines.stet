@@ -1,45 +1,18 @@
 // Checks what the built server says about deadlines against the client's own clock.
 import exec { Exec }
-import json
 import net
 import random
 import tasks
-import server/listener
-import ./client
-
-const garments: List<Text> = List.filled_by(48, i => "g{i}")
-
-fn page(deadline: Duration) -> Text {
-  shopper = json.object().object("body_mm", json.object().put("chest", 980)).texts("history", [])
-  json.object()
-      .put("type", "advise")
-      .put("deadline_ms", deadline.ms())
-      .object("shopper", shopper)
-      .texts("garments", garments)
-      .finish()
-    + "\n"
+import ./support/client { Client }
+import ./support/messages { Batch, Purchase, numbered }
+import ./support/pages {
+  add_charts, add_coats, add_groups, group_coats, large_page, long_batch, page, page_with_history,
+  small_page, small_reply,
 }
 
 // It's padded to the size of a page with longer names, so that 3,000 of them take 2.2 MB.
 fn dated_page(deadline: Duration, sent_at: Moment) -> Text {
-  (`{"sent_at_ms":` + "{sent_at.ms()},{page(deadline)[1..]}").pad_start(730)
-}
-
-fn make_changes(lines: [Text]) {
-  replies = client.send_changes(lines)
-  if replies.any(reply => reply != `{"type":"ok"}`) { panic("a change was refused") }
-}
-
-const small_chart = `{"sizes":["S","M"],"fits_mm":{"chest":[[860,940],[940,1020]]}}`
-
-fn add_charts(names: [Text], chart: Str = small_chart) {
-  make_changes(names.map(it => `{"type":"set_chart","garment":"` + it + `","chart":` + chart + "}"))
-}
-
-fn add_groups(names: [Text], count: Int) {
-  make_changes(List.filled_by(names.size, i => {
-    `{"type":"set_group","garment":"` + names[i] + `","group":"` + "t{i % count}\"}"
-  }))
+  Batch { ..page(deadline), sent_at_ms: sent_at.ms(), min_size: 730 }.line()
 }
 
 // `took` runs from when the system took the batch's last byte, or from the time that the batch
@@ -63,9 +36,9 @@ type Stream {
 const pages_per_write = 100
 
 fn Stream.new(deadline: Duration, is_dated: Bool = false) -> Stream {
-  line = if is_dated { dated_page(deadline, Clock.now()) } else { page(deadline) }
+  line = if is_dated { dated_page(deadline, Clock.now()) } else { page(deadline).line() }
   Stream {
-    socket: net.connect("127.0.0.1", client.server_port()),
+    socket: client.connect(),
     deadline,
     is_dated,
     pages: line.repeat(pages_per_write),
@@ -203,20 +176,13 @@ fn is_a_page_after_a_backlog_on_time() -> Bool {
   not stream.timings[count].is_late
 }
 
-// It has as many measurements as a line has room for, which makes it slow to read.
-fn long_batch() -> Text {
-  body = json.encode(Map.of(List.filled_by(28_000, i => i), i => (i.to_radix(36, 1), 1)))
-  page(60s).replace(`{"chest":980}`, body)
-}
-
 fn is_a_page_before_a_long_batch_on_time() -> Bool {
-  socket = net.connect("127.0.0.1", client.server_port())
-  var connection = listener.wrap_outgoing(socket.id(), 60s), on_time = 0
-  lines = page(2ms) + long_batch()
+  var shopper = Client(), on_time = 0
+  lines = page(2ms).line() + long_batch().line()
   for _ in 0..20 {
-    connection.send(lines)
-    if connection.read_line(1 << 20).ends_with(`"cut_short":false}],"late":false}`) { on_time += 1 }
-    _ = connection.read_line(1 << 20)
+    shopper.send(lines)
+    if shopper.read_reply().ends_with(`"cut_short":false}],"late":false}`) { on_time += 1 }
+    _ = shopper.read_reply()
     _ = tasks.sleep(2ms)
   }
 
@@ -225,46 +191,46 @@ fn is_a_page_before_a_long_batch_on_time() -> Bool {
 
 // Returns the next reply, and when it was last seen not to have come, or else `since`. It watches
 // the socket, so that the client's own wait for a core isn't taken for the server's.
-fn watch_for_reply(
-  edit connection: listener.Connection,
-  since: MonotonicTime,
-) -> (List<u8>, MonotonicTime) {
+fn watch_for_reply(edit shopper: Client, since: MonotonicTime) -> (List<u8>, MonotonicTime) {
   var awaited_at = since
-  while not connection.buffered().has('\n') {
+  while not shopper.connection.buffered().has('\n') {
     now = Clock.monotonic()
-    if Net.peek(connection.socket) is :quiet { awaited_at = now } else { connection.fill_buffer() }
+    if Net.peek(shopper.socket) is :quiet {
+      awaited_at = now
+    } else {
+      shopper.connection.fill_buffer()
+    }
 
     if now - since > 60s { panic("a reply didn't come") }
   }
 
-  (connection.read_line(1 << 20), awaited_at)
+  (shopper.read_reply().bytes, awaited_at)
 }
 
 // Sends some pages with a long line behind them. Returns whether their replies came nearer to when
 // they were sent than to the long line's reply, which doesn't depend on the machine's speed.
-fn do_replies_come_first(edit connection: listener.Connection, count: Int, lines: Str) -> Bool {
+fn do_replies_come_first(edit shopper: Client, count: Int, lines: Str) -> Bool {
   _ = tasks.sleep(2ms)
   start = Clock.monotonic()
-  connection.send(lines)
+  shopper.send(lines)
 
   var awaited_at = start
-  for _ in 0..count { awaited_at = watch_for_reply(edit connection, awaited_at).1 }
+  for _ in 0..count { awaited_at = watch_for_reply(edit shopper, awaited_at).1 }
 
-  _ = connection.read_line(1 << 20)
+  _ = shopper.read_reply()
   awaited_at - start < Clock.monotonic() - awaited_at
 }
 
 // The pages have little time or plenty, and fill less than a run or several.
 fn do_long_lines_hold_up_nothing_before_them() -> Bool {
-  socket = net.connect("127.0.0.1", client.server_port())
-  var connection = listener.wrap_outgoing(socket.id(), 60s)
-  for long in [long_batch(), long_batch().replace("history", "misspelled")] {
+  var shopper = Client()
+  for long in [long_batch().line(), long_batch().line(:misspelled_history)] {
     for deadline in [2ms, 60s] {
       for count in [1, 20, 50] {
-        lines = page(deadline).repeat(count) + long
+        lines = page(deadline).line().repeat(count) + long
         var in_turn = 0
         for _ in 0..9 {
-          in_turn += Int(do_replies_come_first(edit connection, count, lines))
+          in_turn += Int(do_replies_come_first(edit shopper, count, lines))
         }
 
         if in_turn < 5 { return false }
@@ -277,57 +243,20 @@ fn do_long_lines_hold_up_nothing_before_them() -> Bool {
 
 // The page has 1000 garments in 20 groups, and the shopper kept 200 of them.
 fn check_grouped_page() {
-  tops = List.filled_by(1_000, i => "top{i}")
+  tops = numbered("top", 1_000)
   add_charts(tops)
   add_groups(tops, 20)
-  kept = tops[..200].map(top => `{"garment":"` + top + `","size":"S","outcome":"kept"}`)
-  line = page(20ms)
-    .trim_end()
-    .replace("[]", "[{kept.join(",")}]")
-    .replace(json.encode(garments), json.encode(tops))
+  history = tops[..200].map(garment => Purchase { garment, size: "S", outcome: :kept })
+  line = Batch { garments: tops, deadline: 20ms, history }.line()
   check_in_time("a page of grouped garments was late or cut short", () => {
-    client.exchange(client.server_port(), List.filled(20, line)).all(reply => {
+    var shopper = Client()
+    List.filled_by(20, _ => shopper.ask(line)).all(reply => {
       reply.count(`"guides":8,`) == 800
         and reply.count(`"cut_short":false`) == 1_000
         and reply.ends_with(`"late":false}`)
     })
   })
 }
-
-// These have the largest chart, in which size i fits from 100 + 10i to 109 + 10i.
-const coats: List<Text> = List.filled_by(1_000, i => "c{i}")
-const kept_coats: List<Text> = List.filled_by(1_120, i => "k{i}")
-const measurements: List<Text> = List.filled_by(16, i => "m{i}")
-
-fn add_coats() {
-  ranges = List.filled_by(128, i => (100 + 10 * i, 109 + 10 * i))
-  chart = json.object()
-    .texts("sizes", List.filled_by(128, i => "{i}"))
-    .put("fits_mm", Map.of(measurements, name => (name, ranges)))
-  add_charts(coats + kept_coats, chart.finish())
-}
-
-fn coats_page(deadline: Duration, count: Int, body: Str) -> Text {
-  page(deadline)
-    .replace(`{"chest":980}`, body)
-    .replace(json.encode(garments), json.encode(coats[..count].list()))
-}
-
-fn with_kept(line: Str, names: [Text]) -> Text {
-  history = names.map(name => `{"garment":"` + name + `","size":"127","outcome":"kept"}`)
-  line.replace("[]", "[{history.join(",")}]")
-}
-
-fn small_page(deadline: Duration) -> Text { coats_page(deadline, 1, `{"m0":105}`) }
-
-fn large_page(kept_count: Int = 0) -> Text {
-  body = json.encode(Map.of(measurements, name => (name, 1_375)))
-  with_kept(coats_page(5s, coats.size, body), kept_coats[..kept_count])
-}
-
-const small_reply = `{"type":"advice","items":[{"garment":"c0","status":"suggested","size":"0",`
-  + `"evidence":"chart","chart_size":"0","buyers":{"small":0,"true_to_size":0,"large":0},`
-  + `"cut_short":false}],"late":false}`
 
 // One write, with a small page between some quick ones and some slow ones. The batches in `earlier`
 // have been answered before that.
@@ -341,53 +270,52 @@ data Burst {
 
 // Returns whether the small page came whole and by its deadline, and in under half the time that
 // all the replies took.
-fn Burst.is_page_prompt(self, edit connection: listener.Connection) -> Bool {
-  connection.send_while_reading(@earlier, 1 << 30)
-  for _ in 0..@earlier.count("\n") { _ = connection.read_line(1 << 20) }
+fn Burst.is_page_prompt(self, edit shopper: Client) -> Bool {
+  shopper.send(@earlier)
+  for _ in 0..@earlier.count("\n") { _ = shopper.read_reply() }
 
-  (ahead, line) = (page_with_history(100, 5s).repeat(@pages_ahead), small_page(@deadline))
+  ahead = page_with_history(100, 5s).line().repeat(@pages_ahead)
   _ = tasks.sleep(3ms)
-  time = if @is_dated { `"sent_at_ms":` + "{Clock.now().ms()}," } else { "" }
-  lines = ahead + "\{{time}{line[1..]}{@behind}"
+  sent_at_ms: Int? = if @is_dated { Clock.now().ms() } else { none }
+  lines = ahead + Batch { ..small_page(@deadline), sent_at_ms }.line() + @behind
   start = Clock.monotonic()
-  connection.send_while_reading(lines, 1 << 30)
+  shopper.send(lines)
 
   var turn_at = start
-  for _ in 0..@pages_ahead { turn_at = watch_for_reply(edit connection, turn_at).1 }
-  (reply, awaited_at) = watch_for_reply(edit connection, turn_at)
+  for _ in 0..@pages_ahead { turn_at = watch_for_reply(edit shopper, turn_at).1 }
+  (reply, awaited_at) = watch_for_reply(edit shopper, turn_at)
   for _ in 0..@behind.count("\n") {
-    if not connection.read_line(1 << 20).ends_with(`"cut_short":false}],"late":false}`) {
+    if not shopper.read_reply().ends_with(`"cut_short":false}],"late":false}`) {
       panic("a page with plenty of time wasn't whole")
     }
   }
 
   took = awaited_at - start
-  reply == small_reply.bytes and took <= @deadline and took < Clock.monotonic() - awaited_at
+  reply == small_reply and took <= @deadline and took < Clock.monotonic() - awaited_at
 }
 
 fn Burst.is_page_usually_prompt(self) -> Bool {
-  socket = net.connect("127.0.0.1", client.server_port())
-  var connection = listener.wrap_outgoing(socket.id(), 60s), prompt = 0
-  for _ in 0..20 { prompt += Int(@is_page_prompt(edit connection)) }
+  var shopper = Client(), prompt = 0
+  for _ in 0..20 { prompt += Int(@is_page_prompt(edit shopper)) }
   prompt >= 17
 }
 
 fn check_pages_ahead_of_large_ones() {
   add_coats()
-  for earlier in [page(5s).repeat(500), ""] {
-    burst = Burst { earlier, deadline: 2ms, behind: large_page().repeat(6) }
+  for earlier in [page(5s).line().repeat(500), ""] {
+    burst = Burst { earlier, deadline: 2ms, behind: large_page().line().repeat(6) }
     check_in_time("an urgent page waited for six behind it", () => burst.is_page_usually_prompt())
   }
 
-  for names in [coats, kept_coats] { add_groups(names, 140) }
+  group_coats()
   for is_dated in [false, true] {
-    burst = Burst { deadline: 6ms, is_dated, behind: large_page(1_120) }
+    burst = Burst { deadline: 6ms, is_dated, behind: large_page(1_120).line() }
     check_in_time("a page waited for the next one's guides", () => burst.is_page_usually_prompt())
   }
 }
 
 fn are_pages_ahead_of_anything_prompt() -> Bool {
-  slow = [large_page(100), large_page(1_000), large_page(1_120), long_batch()]
+  slow = [large_page(100), large_page(1_000), large_page(1_120), long_batch()].map(it => it.line())
   var rng = random.new(1), prompt = 0
   for _ in 0..20 {
     burst = Burst {
@@ -397,31 +325,24 @@ fn are_pages_ahead_of_anything_prompt() -> Bool {
       behind: List.filled_by(2 + rng.below(5), _ => slow[rng.below(slow.size)]).join(""),
     }
 
-    socket = net.connect("127.0.0.1", client.server_port())
-    var connection = listener.wrap_outgoing(socket.id(), 60s)
-    prompt += Int(burst.is_page_prompt(edit connection))
+    var shopper = Client()
+    prompt += Int(burst.is_page_prompt(edit shopper))
   }
 
   prompt >= 15
 }
 
 fn are_first_pages_prompt_after_a_busy_spell() -> Bool {
-  _ = are_prompt_pages_whole([large_page()], 100, 200ms)
+  _ = are_prompt_pages_whole([large_page().line()], 100, 200ms)
   var prompt = 0
   for _ in 0..10 {
-    socket = net.connect("127.0.0.1", client.server_port())
-    var connection = listener.wrap_outgoing(socket.id(), 60s)
+    var shopper = Client()
     start = Clock.monotonic()
-    connection.send_while_reading(small_page(2ms), 0)
-    prompt += Int(watch_for_reply(edit connection, start).1 - start <= 2ms)
+    shopper.send(small_page(2ms).line())
+    prompt += Int(watch_for_reply(edit shopper, start).1 - start <= 2ms)
   }
 
   prompt >= 8
-}
-
-fn page_with_history(purchases: Int, deadline: Duration = 20ms) -> Text {
-  history = List.filled(purchases, `{"garment":"hat","size":"M","outcome":"kept"}`)
-  page(deadline).replace("[]", "[{history.join(",")}]").replace(json.encode(garments), `["g0"]`)
 }
 
 // Sends the lines round and round, with `window` of them awaiting replies. A page whose reply comes
@@ -432,19 +353,18 @@ fn are_prompt_pages_whole(
   length: Duration,
   prompt: Duration = 15ms,
 ) -> Bool {
-  socket = net.connect("127.0.0.1", client.server_port())
-  var connection = listener.wrap_outgoing(socket.id(), 60s)
+  var shopper = Client()
   var sent_at = Deque<MonotonicTime>(), sent = 0, wrong = 0
   end = Clock.monotonic() + length
   loop {
     while sent_at.size < window and Clock.monotonic() < end {
       sent_at.push_back(Clock.monotonic())
-      connection.send_while_reading(lines[sent % lines.size], 1 << 30)
+      shopper.send(lines[sent % lines.size])
       sent += 1
     }
 
     start = sent_at.pop_front() else return wrong == 0
-    reply = connection.read_line(1 << 20)
+    reply = shopper.read_reply()
     is_hurried = reply.contains(`"cut_short":true`) or reply.contains(`"late":true`)
     wrong += Int(is_hurried and Clock.monotonic() - start < prompt)
   }
@@ -454,18 +374,18 @@ fn check_streams_of_large_batches() {
   for (purchases, window) in [(1_500, 2), (1_300, 3), (1_300, 8), (1_000, 8), (5_000, 3)] {
     check_in_time(
       "a prompt page among large batches was called late",
-      () => are_prompt_pages_whole([page_with_history(purchases)], window, 200ms),
+      () => are_prompt_pages_whole([page_with_history(purchases).line()], window, 200ms),
     )
   }
 }
 
 // Most are pages, of any size that a line allows. Some are spaced oddly, and some are refused.
 fn any_line(edit rng: random.Rng) -> Text {
-  line = page_with_history(rng.below([10, 1_000, 2_000, 5_600][rng.below(4)]))
+  batch = page_with_history(rng.below([10, 1_000, 2_000, 5_600][rng.below(4)]))
   match rng.below(6) {
-    0 => line.replace(`"garments":["g0"]`, `"garments" : ["g0"] `)
-    1 => line.replace(`,"garments":["g0"]`, "")
-    else => line
+    0 => batch.line(:spaced)
+    1 => batch.line(:without_garments)
+    else => batch.line()
   }
 }
 
@@ -484,11 +404,13 @@ fn check_any_stream_under_a_megabyte() {
 
 // Each of these has time for itself and the one ahead of it, but not for a third.
 fn are_pairs_of_slow_pages_whole() -> Bool {
-  line = large_page(1_120)
+  slow = large_page(1_120)
+  line = slow.line()
   start = Clock.monotonic()
-  _ = client.exchange(client.server_port(), List<Text>.filled(10, line.trim_end()))
+  var shopper = Client()
+  for _ in 0..10 { _ = shopper.ask(line) }
   prompt = (Clock.monotonic() - start) / 4
-  hurried = line.replace(`"deadline_ms":5000`, `"deadline_ms":` + "{prompt.ms() + 4}")
+  hurried = Batch { ..slow, deadline: prompt + 4ms }.line()
   are_prompt_pages_whole([hurried], 2, 200ms, prompt)
 }
 
@@ -512,19 +434,17 @@ fn check_paused_server(server: exec.Child) {
 
 // Its escape makes it slow to read, and its reply is short, so it costs the client little.
 fn slow_batch() -> Text {
-  body = json.encode(Map.of(List.filled_by(200, i => i), i => ("\u{1}{i}", 1)))
-  page(60s).replace(`{"chest":980}`, body).replace(json.encode(garments), "[]")
+  Batch { garments: [], body: Map.of(numbered("\u{1}", 200), name => (name, 1)) }.line()
 }
 
 // Keeps the server busy with backlogs on 64 connections, until it's canceled.
 fn send_backlogs() {
   backlog = slow_batch().repeat(8)
   tasks.each_index(64, _ => {
-    socket = net.connect("127.0.0.1", client.server_port())
-    var connection = listener.wrap_outgoing(socket.id(), 60s)
+    var shopper = Client()
     while not tasks.is_canceled() {
-      connection.send(backlog)
-      for _ in 0..8 { _ = connection.read_line(1 << 20) }
+      shopper.send(backlog)
+      for _ in 0..8 { _ = shopper.read_reply() }
     }
   }) catch _ {
     if not tasks.is_canceled() { panic("a backlog was cut off") }
@@ -535,7 +455,7 @@ fn send_backlogs() {
 // reply came after the socket was last seen to be empty, and before it was read, however the client
 // itself was held up.
 fn is_late_said_exactly(window: Int) -> Bool {
-  socket = net.connect("127.0.0.1", client.server_port())
+  socket = client.connect()
   end = Clock.now() + 1s
   var deadlines = Deque<Moment>(), input = List<u8>(), empty_at = Clock.now()
   var sent = 0, late = 0, wrong = 0
@@ -591,7 +511,7 @@ fn check_busy_core() {
 
 fn main() {
   server = client.start_server()
-  add_charts(garments)
+  add_charts()
   check_deep_stream()
   check_paused_server(server)
   check_in_time("a page by itself missed its deadline", are_single_pages_on_time)
