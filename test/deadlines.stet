@@ -9,96 +9,10 @@ import ./support/pages {
   add_charts, add_coats, add_groups, group_coats, large_page, long_batch, page, page_with_history,
   small_page, small_reply,
 }
+import ./support/streams { Load, Stream, copies_of, time_stream }
 
 // It's padded to the size of a page with longer names, so that 3,000 of them take 2.2 MB.
-fn dated_page(deadline: Duration, sent_at: Moment) -> Text {
-  Batch { ..page(deadline), sent_at_ms: sent_at.ms(), min_size: 730 }.line()
-}
-
-// `took` runs from when the system took the batch's last byte, or from the time that the batch
-// gives, until all of its reply was read.
-data Timing { took: Duration, is_late: Bool, is_cut_short: Bool }
-
-// Sends copies of one page, and times their replies.
-type Stream {
-  socket: net.Conn,
-  deadline: Duration,
-  is_dated: Bool,
-  pages: Text,
-  page_size: Int,
-  written_at: MonotonicTime,  // when `pages` were given their time
-  sent_bytes: Int = 0,
-  sent_at: List<MonotonicTime> = [],
-  input: List<u8> = [],
-  timings: List<Timing> = [],
-}
-
-const pages_per_write = 100
-
-fn Stream.new(deadline: Duration, is_dated: Bool = false) -> Stream {
-  line = if is_dated { dated_page(deadline, Clock.now()) } else { page(deadline).line() }
-  Stream {
-    socket: client.connect(),
-    deadline,
-    is_dated,
-    pages: line.repeat(pages_per_write),
-    page_size: line.size,
-    written_at: Clock.monotonic(),
-  }
-}
-
-// Sends pages until `count` have been sent. Returns false if the socket fills up first.
-fn Stream.send_up_to(edit self, count: Int) -> Bool {
-  while @sent_at.size < count {
-    from = @sent_bytes % @page_size
-    var end = @page_size * min(count - @sent_at.size, pages_per_write)
-    now = Clock.monotonic()
-    if @is_dated and from == 0 {
-      (@pages, @written_at) = (dated_page(@deadline, Clock.now()).repeat(pages_per_write), now)
-    } else if @is_dated {
-      end = @page_size  // A page that's partly sent keeps its time, and the rest get a new one.
-    }
-
-    :sent(size) = Net.write_some(@socket, @pages.bytes[from..end]) else panic("a write failed")
-    if size == 0 { return false }
-    @sent_bytes += size
-    @sent_at.grow_to(@sent_bytes / @page_size, if @is_dated { @written_at } else { now })
-  }
-
-  true
-}
-
-fn Stream.receive_some(edit self) {
-  @input.reserve(1 << 20)
-  if tasks.limit_waits(60s, () => Net.read(@socket, edit @input, 1 << 20)) is not :ok(_) {
-    panic("a reply didn't come")
-  }
-
-  now = Clock.monotonic()
-  var used = 0
-  while @input[used..].find('\n') is some(size) {
-    used += size + 1
-    ending = @input[..used].last_items(40)
-    @timings.push(Timing {
-      took: now - @sent_at[@timings.size],
-      is_late: ending.contains(`"late":true`),
-      is_cut_short: ending.contains(`"cut_short":true`),
-    })
-  }
-
-  @input.remove_range(0, used)
-}
-
-// Sends `count` pages, with up to `window` of them awaiting their replies.
-fn time_pages(deadline: Duration, count: Int, window: Int, is_dated: Bool = false) -> List<Timing> {
-  var stream = Stream(deadline, is_dated)
-  while stream.timings.size < count {
-    _ = stream.send_up_to(min(stream.timings.size + window, count))
-    stream.receive_some()
-  }
-
-  stream.timings
-}
+fn padded_page(deadline: Duration) -> Batch { Batch { ..page(deadline), min_size: 730 } }
 
 // A hiccup of the machine spoils a try or two, and a fault that recurs spoils most of them. So a
 // check has to pass four tries before it fails four. The pauses let other work on the machine end.
@@ -119,8 +33,8 @@ fn check_in_time<E>(problem: Str, passes: fn() -> Bool fails E) {
 
 // Use enough pages that a stall which comes once in hundreds of writes would spoil every try.
 fn are_pages_on_time(deadline: Duration, count: Int, window: Int) -> Bool {
-  time_pages(deadline, count, window)
-    .all(it => it.took <= deadline and not it.is_late and not it.is_cut_short)
+  time_stream(copies_of(page(deadline)), window, :batches(count))
+    .all(it => it.took <= deadline and not it.is_hurried())
 }
 
 fn are_single_pages_on_time() -> Bool { are_pages_on_time(20ms, 5_000, 1) }
@@ -134,8 +48,8 @@ fn is_a_steady_stream_on_time() -> Bool { are_pages_on_time(100ms, 50_000, 1_000
 // Keeps more pages waiting than the server reads ahead. A stall can't fail this check, since it
 // only judges the replies that came in good time.
 fn check_deep_stream() {
-  timings = time_pages(500ms, 600_000, 3_000, is_dated: true)
-  if timings.any(it => it.took <= 400ms and (it.is_late or it.is_cut_short)) {
+  timings = time_stream(copies_of(padded_page(500ms), is_dated: true), 3_000, :batches(600_000))
+  if timings.any(it => it.took <= 400ms and it.is_hurried()) {
     panic("a page in a deep stream was cut short with time to spare")
   }
 }
@@ -143,7 +57,7 @@ fn check_deep_stream() {
 // Replies spend some time on their way, and more on a slower machine.
 fn does_a_backlog_say_when_it_is_late() -> Bool {
   start = Clock.monotonic()
-  timings = time_pages(10ms, 10_000, 10_000)
+  timings = time_stream(copies_of(page(10ms)), 10_000, :batches(10_000))
   margin = (Clock.monotonic() - start) / 8
   timings.all(it => it.is_late or it.took <= 10ms + margin)
 }
@@ -151,28 +65,28 @@ fn does_a_backlog_say_when_it_is_late() -> Bool {
 // The client fills the connection, and reads nothing until well past the deadline. Replies are much
 // larger than batches, so the system can only have held those to the first few.
 fn does_a_full_connection_say_it_is_late() -> Bool {
-  var stream = Stream(200ms)
+  var stream = Stream(copies_of(page(200ms)))
   for _ in 0..5 {
     if stream.send_up_to(1_000_000) { panic("the server read on without limit") }
     _ = tasks.sleep(20ms)
   }
 
   _ = tasks.sleep(1s)
-  count = stream.sent_at.size
-  while stream.timings.size < count { stream.receive_some() }
+  count = stream.sent_count()
+  stream.receive_up_to(count)
   stream.timings[count / 2..].all(it => it.is_late and it.is_cut_short)
 }
 
 fn is_a_page_after_a_backlog_on_time() -> Bool {
-  var stream = Stream(200ms)
+  var stream = Stream(copies_of(page(200ms)))
   _ = stream.send_up_to(1_000_000)
   _ = tasks.sleep(300ms)
-  count = stream.sent_at.size
-  while stream.timings.size < count { stream.receive_some() }
+  count = stream.sent_count()
+  stream.receive_up_to(count)
 
   _ = tasks.sleep(10ms)
   _ = stream.send_up_to(count + 1)
-  while stream.timings.size <= count { stream.receive_some() }
+  stream.receive_up_to(count + 1)
   not stream.timings[count].is_late
 }
 
@@ -348,26 +262,13 @@ fn are_first_pages_prompt_after_a_busy_spell() -> Bool {
 // Sends the lines round and round, with `window` of them awaiting replies. A page whose reply comes
 // within `prompt` had time to spare.
 fn are_prompt_pages_whole(
-  lines: [Text],
+  lines: List<Text>,
   window: Int,
   length: Duration,
   prompt: Duration = 15ms,
 ) -> Bool {
-  var shopper = Client()
-  var sent_at = Deque<MonotonicTime>(), sent = 0, wrong = 0
-  end = Clock.monotonic() + length
-  loop {
-    while sent_at.size < window and Clock.monotonic() < end {
-      sent_at.push_back(Clock.monotonic())
-      shopper.send(lines[sent % lines.size])
-      sent += 1
-    }
-
-    start = sent_at.pop_front() else return wrong == 0
-    reply = shopper.read_reply()
-    is_hurried = reply.contains(`"cut_short":true`) or reply.contains(`"late":true`)
-    wrong += Int(is_hurried and Clock.monotonic() - start < prompt)
-  }
+  time_stream(Load { source: :lines(lines) }, window, :time(length))
+    .all(it => it.took >= prompt or not it.is_hurried())
 }
 
 fn check_streams_of_large_batches() {
@@ -416,9 +317,9 @@ fn are_pairs_of_slow_pages_whole() -> Bool {
 
 // The server can't tell from its socket how long this page has been there.
 fn check_paused_server(server: exec.Child) {
-  var stream = Stream(20ms, is_dated: true)
+  var stream = Stream(copies_of(padded_page(20ms), is_dated: true))
   _ = stream.send_up_to(1)
-  while stream.timings.is_empty() { stream.receive_some() }
+  stream.receive_up_to(1)
 
   _ = tasks.sleep(10ms)
   _ = Exec.signal(server, :stop, false)
@@ -426,7 +327,7 @@ fn check_paused_server(server: exec.Child) {
   _ = stream.send_up_to(2)
   _ = tasks.sleep(200ms)
   _ = Exec.signal(server, :cont, false)
-  while stream.timings.size < 2 { stream.receive_some() }
+  stream.receive_up_to(2)
   if not (stream.timings[1].is_late and stream.timings[1].is_cut_short) {
     panic("a page that waited for a paused server wasn't called late")
   }
@@ -451,42 +352,20 @@ fn send_backlogs() {
   }
 }
 
-// Sends pages that give their time, for a second, with up to `window` awaiting their replies. Each
-// reply came after the socket was last seen to be empty, and before it was read, however the client
-// itself was held up.
+// Sends pages that give their time, for a second, with up to `window` awaiting their replies.
 fn is_late_said_exactly(window: Int) -> Bool {
-  socket = client.connect()
-  end = Clock.now() + 1s
-  var deadlines = Deque<Moment>(), input = List<u8>(), empty_at = Clock.now()
-  var sent = 0, late = 0, wrong = 0
-  while Clock.now() < end or not deadlines.is_empty() {
-    now = Clock.now().round_down(1ms)
-    if now < end and deadlines.size < window {
-      limit = 1ms * (1 + sent * 7 % 60)
-      if Net.write(socket, dated_page(limit, now)) is not :sent { panic("a write failed") }
-      deadlines.push_back(now + limit)
-      sent += 1
-    }
-
-    if Net.peek(socket) is :quiet { empty_at = now }
-    input.reserve(1 << 20)
-    if Net.read_some(socket, edit input, 1 << 20) is not :ok(_) { panic("a read failed") }
-    read_at = Clock.now()
-    while input.find('\n') is some(size) {
-      deadline = deadlines.pop_front() else panic("a reply wasn't asked for")
-      is_late = input[..size].ends_with(`"late":true}`)
-      is_cut_short = input[..size].last_items(40).contains(`"cut_short":true`)
-      late += Int(is_late)
-      wrong += Int(if is_late { read_at < deadline } else { empty_at > deadline + 1ms })
-      wrong += Int(is_cut_short and read_at < deadline - 1ms)
-      input.remove_range(0, size + 1)
-    }
-
-    _ = tasks.sleep(500us)
+  batches = List.filled_by(60, i => padded_page(1ms * (1 + i * 7 % 60)))
+  timings = time_stream(Load { source: :dated(batches) }, window, :time(1s), pause: 500us)
+  var wrong = 0
+  for i, it in timings {
+    deadline = batches[i % batches.size].deadline
+    wrong += Int(if it.is_late { it.took < deadline } else { it.awaited > deadline + 1ms })
+    wrong += Int(it.is_cut_short and it.took < deadline - 1ms)
   }
 
+  late = timings.count(it => it.is_late)
   if wrong > 0 {
-    Log.line("{wrong} of {sent} replies were wrong, and {late} said that they were late")
+    Log.line("{wrong} of {timings.size} replies were wrong, and {late} said that they were late")
   }
 
   wrong == 0 and late > 0
