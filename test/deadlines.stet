@@ -90,71 +90,6 @@ fn is_a_page_after_a_backlog_on_time() -> Bool {
   not stream.timings[count].is_late
 }
 
-fn is_a_page_before_a_long_batch_on_time() -> Bool {
-  var shopper = Client(), on_time = 0
-  lines = page(2ms).line() + long_batch().line()
-  for _ in 0..20 {
-    shopper.send(lines)
-    if shopper.read_reply().ends_with(`"cut_short":false}],"late":false}`) { on_time += 1 }
-    _ = shopper.read_reply()
-    _ = tasks.sleep(2ms)
-  }
-
-  on_time >= 18
-}
-
-// Returns the next reply, and when it was last seen not to have come, or else `since`. It watches
-// the socket, so that the client's own wait for a core isn't taken for the server's.
-fn watch_for_reply(edit shopper: Client, since: MonotonicTime) -> (List<u8>, MonotonicTime) {
-  var awaited_at = since
-  while not shopper.connection.buffered().has('\n') {
-    now = Clock.monotonic()
-    if Net.peek(shopper.socket) is :quiet {
-      awaited_at = now
-    } else {
-      shopper.connection.fill_buffer()
-    }
-
-    if now - since > 60s { panic("a reply didn't come") }
-  }
-
-  (shopper.read_reply().bytes, awaited_at)
-}
-
-// Sends some pages with a long line behind them. Returns whether their replies came nearer to when
-// they were sent than to the long line's reply, which doesn't depend on the machine's speed.
-fn do_replies_come_first(edit shopper: Client, count: Int, lines: Str) -> Bool {
-  _ = tasks.sleep(2ms)
-  start = Clock.monotonic()
-  shopper.send(lines)
-
-  var awaited_at = start
-  for _ in 0..count { awaited_at = watch_for_reply(edit shopper, awaited_at).1 }
-
-  _ = shopper.read_reply()
-  awaited_at - start < Clock.monotonic() - awaited_at
-}
-
-// The pages have little time or plenty, and fill less than a run or several.
-fn do_long_lines_hold_up_nothing_before_them() -> Bool {
-  var shopper = Client()
-  for long in [long_batch().line(), long_batch().line(:misspelled_history)] {
-    for deadline in [2ms, 60s] {
-      for count in [1, 20, 50] {
-        lines = page(deadline).line().repeat(count) + long
-        var in_turn = 0
-        for _ in 0..9 {
-          in_turn += Int(do_replies_come_first(edit shopper, count, lines))
-        }
-
-        if in_turn < 5 { return false }
-      }
-    }
-  }
-
-  true
-}
-
 // The page has 1000 garments in 20 groups, and the shopper kept 200 of them.
 fn check_grouped_page() {
   tops = numbered("top", 1_000)
@@ -172,58 +107,103 @@ fn check_grouped_page() {
   })
 }
 
-// One write, with a small page between some quick ones and some slow ones. The batches in `earlier`
-// have been answered before that.
+// One write, with a page between the lines `ahead` and the slow ones `behind`. The lines in
+// `earlier` have been answered before that.
 data Burst {
   earlier: Text = "",
-  pages_ahead: Size = 0,
-  deadline: Duration,
+  ahead: Text = "",
+  page: Batch,
   is_dated: Bool = false,
   behind: Text,
 }
 
-// Returns whether the small page came whole and by its deadline, and in under half the time that
-// all the replies took.
-fn Burst.is_page_prompt(self, edit shopper: Client) -> Bool {
+// What became of a burst's page. It `came_first` if its reply came in under half the time that all
+// of them took, which doesn't depend on the machine's speed.
+data Outcome { reply: Text, took: Duration, came_first: Bool, is_rest_whole: Bool }
+
+fn is_whole(reply: [u8]) -> Bool { reply.ends_with(`"cut_short":false}],"late":false}`) }
+
+fn Burst.send(self, edit shopper: Client) -> Outcome {
   shopper.send(@earlier)
   for _ in 0..@earlier.count("\n") { _ = shopper.read_reply() }
 
-  ahead = page_with_history(100, 5s).line().repeat(@pages_ahead)
+  (count_ahead, count_behind) = (@ahead.count("\n"), @behind.count("\n"))
   _ = tasks.sleep(3ms)
   sent_at_ms: Int? = if @is_dated { Clock.now().ms() } else { none }
-  lines = ahead + Batch { ..small_page(@deadline), sent_at_ms }.line() + @behind
+  lines = @ahead + Batch { ..@page, sent_at_ms }.line() + @behind
   start = Clock.monotonic()
   shopper.send(lines)
 
   var turn_at = start
-  for _ in 0..@pages_ahead { turn_at = watch_for_reply(edit shopper, turn_at).1 }
+  for _ in 0..count_ahead { turn_at = watch_for_reply(edit shopper, turn_at).1 }
   (reply, awaited_at) = watch_for_reply(edit shopper, turn_at)
-  for _ in 0..@behind.count("\n") {
-    if not shopper.read_reply().ends_with(`"cut_short":false}],"late":false}`) {
-      panic("a page with plenty of time wasn't whole")
+  are_whole = List.filled_by(count_behind, _ => is_whole(shopper.connection.read_line(1 << 20)))
+
+  took = awaited_at - start
+  came_first = took < Clock.monotonic() - awaited_at
+  Outcome { reply, took, came_first, is_rest_whole: not are_whole.has(false) }
+}
+
+// Sends it again and again on one new connection.
+fn Burst.repeat(self, count: Int) -> List<Outcome> {
+  var shopper = Client()
+  List.filled_by(count, _ => @send(edit shopper))
+}
+
+// Returns the next reply, and when it was last seen not to have come, or else `since`. It watches
+// the socket, so that the client's own wait for a core isn't taken for the server's.
+fn watch_for_reply(edit shopper: Client, since: MonotonicTime) -> (Text, MonotonicTime) {
+  var awaited_at = since
+  while not shopper.connection.buffered().has('\n') {
+    now = Clock.monotonic()
+    if now - since > 60s { panic("a reply didn't come") }
+    if Net.peek(shopper.socket) is :quiet {
+      awaited_at = now
+    } else {
+      shopper.connection.fill_buffer()
     }
   }
 
-  took = awaited_at - start
-  reply == small_reply and took <= @deadline and took < Clock.monotonic() - awaited_at
+  (shopper.read_reply(), awaited_at)
 }
 
-fn Burst.is_page_usually_prompt(self) -> Bool {
-  var shopper = Client(), prompt = 0
-  for _ in 0..20 { prompt += Int(@is_page_prompt(edit shopper)) }
-  prompt >= 17
+fn is_a_page_before_a_long_batch_on_time() -> Bool {
+  burst = Burst { page: page(2ms), behind: long_batch().line() }
+  burst.repeat(20).count(it => is_whole(it.reply)) >= 18
 }
+
+// The pages have little time or plenty, and fill less than a run or several.
+fn do_long_lines_hold_up_nothing_before_them() -> Bool {
+  for behind in [long_batch().line(), long_batch().line(:misspelled_history)] {
+    for quick in [page(2ms), page(60s)] {
+      for count in [1, 20, 50] {
+        burst = Burst { ahead: quick.line().repeat(count - 1), page: quick, behind }
+        if burst.repeat(9).count(it => it.came_first) < 5 { return false }
+      }
+    }
+  }
+
+  true
+}
+
+// Judges a burst whose page is the small one, and whose other pages have plenty of time.
+fn Burst.was_prompt(self, outcome: Outcome) -> Bool {
+  if not outcome.is_rest_whole { panic("a page with plenty of time wasn't whole") }
+  outcome.reply == small_reply and outcome.took <= @page.deadline and outcome.came_first
+}
+
+fn Burst.is_page_usually_prompt(self) -> Bool { @repeat(20).count(it => @was_prompt(it)) >= 17 }
 
 fn check_pages_ahead_of_large_ones() {
   add_coats()
   for earlier in [page(5s).line().repeat(500), ""] {
-    burst = Burst { earlier, deadline: 2ms, behind: large_page().line().repeat(6) }
+    burst = Burst { earlier, page: small_page(2ms), behind: large_page().line().repeat(6) }
     check_in_time("an urgent page waited for six behind it", () => burst.is_page_usually_prompt())
   }
 
   group_coats()
   for is_dated in [false, true] {
-    burst = Burst { deadline: 6ms, is_dated, behind: large_page(1_120).line() }
+    burst = Burst { page: small_page(6ms), is_dated, behind: large_page(1_120).line() }
     check_in_time("a page waited for the next one's guides", () => burst.is_page_usually_prompt())
   }
 }
@@ -233,14 +213,14 @@ fn are_pages_ahead_of_anything_prompt() -> Bool {
   var rng = random.new(1), prompt = 0
   for _ in 0..20 {
     burst = Burst {
-      pages_ahead: rng.below(20),
-      deadline: 1ms * (3 + rng.below(6)),
+      ahead: page_with_history(100, 5s).line().repeat(rng.below(20)),
+      page: small_page(1ms * (3 + rng.below(6))),
       is_dated: rng.below(2) == 0,
       behind: List.filled_by(2 + rng.below(5), _ => slow[rng.below(slow.size)]).join(""),
     }
 
     var shopper = Client()
-    prompt += Int(burst.is_page_prompt(edit shopper))
+    prompt += Int(burst.was_prompt(burst.send(edit shopper)))
   }
 
   prompt >= 15
