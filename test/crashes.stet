@@ -6,6 +6,7 @@ import json
 import net
 import tasks
 import ./support/client
+import ./support/machine
 import ./support/messages { Batch, chest_chart, report_too_small, sell_out, set_chart, small_chart }
 
 const seller_count = 2
@@ -108,6 +109,7 @@ fn journal_size() -> Int {
 }
 
 fn main() {
+  _turn = machine.share()
   var server = client.start_server(), progress = List.filled(seller_count, Progress {})
   client.make_changes([set_chart("shared", small_chart)])
 

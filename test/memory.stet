@@ -1,6 +1,7 @@
 // Discards millions of verdicts in a server that has little memory.
 import json
 import ./support/client { ask, make_changes }
+import ./support/machine
 import ./support/messages { Batch, Chart, chest_chart, report_too_small, set_chart }
 
 fn chart_for(round: Int) -> Chart {
@@ -22,6 +23,7 @@ fn check_advice() {
 }
 
 fn main() {
+  _turn = machine.share()
   var server = client.start_server(memory: "128M")
   make_changes(
     [set_chart("coat", chart_for(0))] + List.filled_by(5, i => report_too_small("coat", "b{i + 1}"))

@@ -4,6 +4,7 @@ import json
 import net
 import tasks
 import ./support/client { Client, ask, check_confirmed, sign_in }
+import ./support/machine
 import ./support/messages {
   Batch, Outcome, Purchase, body_in_size, largest_chart, numbered, report_too_small, set_chart,
   set_group,
@@ -43,19 +44,21 @@ fn check_backlogs() {
 
 fn check_seller(garment: Text) {
   change_in_bulk(reports_on(garment, 5_000))
-  if not ask(Batch { garments: [garment], body }).contains(`"small":5000,`) {
+  if not ask(small_batch(garment)).contains(`"small":5000,`) {
     panic("a confirmed report wasn't counted")
   }
 }
 
 fn check_shopper() {
   asked = List.filled_by(5_000, i => "g{3 + i % 900}")
-  for i, reply in exchange_in_bulk(asked.map(it => Batch { garments: [it], body }.line())) {
+  for i, reply in exchange_in_bulk(asked.map(it => small_batch(it).line())) {
     if not reply.contains("\"{asked[i]}\"," + `"status":"suggested","size":"101"`) {
       panic("a batch in a backlog got the wrong reply")
     }
   }
 }
+
+fn small_batch(garment: Text) -> Batch { Batch { garments: [garment], body } }
 
 fn reports_on(garment: Str, buyer_count: Int) -> List<Text> {
   List.filled_by(buyer_count, i => report_too_small(garment, "{i}", "100", body))
@@ -76,7 +79,11 @@ fn bought(garment: Int, size: Int, outcome: Outcome, age_days: Int? = none) -> P
 // Asks about every garment, with a history that nearly fills the line.
 fn largest_batch(deadline_ms: Int, sent_at_ms: Int?) -> Batch {
   history = List.filled_by(4_600, i => bought(i % garment_count, 99, :too_small))
-  Batch { garments, deadline: 1ms * deadline_ms, sent_at_ms, body, history }
+  Batch { ..full_page(history, deadline_ms), sent_at_ms }
+}
+
+fn full_page(history: List<Purchase>, deadline_ms: Int) -> Batch {
+  Batch { garments, deadline: 1ms * deadline_ms, body, history }
 }
 
 fn answers_in(reply: json.Doc) -> List<Text> {
@@ -105,7 +112,7 @@ fn check_largest_groups() {
   kept = List.filled_by(5_500, i => i % garment_count).filter(i => i % 10 != 0)
   history = kept.map(i => bought(i, 120, :kept))
   for deadline_ms in [0, 3, 4, 5, 6, 8, 60_000] {
-    reply = ask(Batch { garments, deadline: 1ms * deadline_ms, body, history })
+    reply = ask(full_page(history, deadline_ms))
     answers = answers_in(json.parse(reply))
     improved = reply.count(`"similar_size":"119","guides":8,`)
     expected = List<Text>.filled_by(garment_count, i => {
@@ -139,7 +146,7 @@ fn check_largest_ages() {
   }
 
   for is_late in [true, false] {
-    reply = ask(Batch { garments, deadline: if is_late { 0s } else { 60s }, body, history })
+    reply = ask(full_page(history, if is_late { 0 } else { 60_000 }))
     guided = reply.count(`"similar_size":"104","guides":8,`)
     if answers_in(json.parse(reply)) != List<Text>.filled(garment_count, "111 returned {is_late}")
         or guided != (if is_late { 0 } else { garment_count }) {
@@ -149,6 +156,7 @@ fn check_largest_ages() {
 }
 
 fn main() {
+  _turn = machine.share()
   server = client.start_server()
   _ = tasks.map(garments, max_tasks: 50, garment => add_garment(garment))
 

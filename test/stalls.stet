@@ -3,6 +3,7 @@
 import net
 import tasks
 import ./support/client { Client }
+import ./support/machine
 import ./support/messages { Batch, Chart, longest_body, numbered, set_chart, small_chart }
 
 fn page(garment_count: Int) -> Batch {
@@ -58,6 +59,7 @@ fn check(sizes: List<Text>, line: Str) {
 // Each kind of line and name makes a connection hold something else: many replies, large ones,
 // refusals or long lines.
 fn main() {
+  _turn = machine.share()
   short: List<Text> = ["S", "M"]
   long = short.map(size => size.repeat(64))
   escaped = short.map(size => size + "\u{1}".repeat(63))

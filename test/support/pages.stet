@@ -17,6 +17,9 @@ pub fn add_groups(names: [Text], count: Int) {
 
 pub fn page(deadline: Duration) -> Batch { Batch { garments, deadline } }
 
+// It's padded to the size of a page with longer names, so that 3,000 of them take 2.2 MB.
+pub fn padded_page(deadline: Duration) -> Batch { Batch { ..page(deadline), min_size: 730 } }
+
 pub fn long_batch() -> Batch { Batch { garments, body: longest_body() } }
 
 // Each purchase adds 46 bytes to the line.
