@@ -71,7 +71,3 @@
   be changed.
 - The names of measurements and groups that no garment has any more stay in memory until a restart that
   follows a checkpoint.
-
-### Starting
-- A folder with neither a journal nor `state.*` starts empty, unless `DATA_THERE=1`. It has then been served
-  from, so `state.*` files that are added later aren't taken over.

@@ -1,50 +1,25 @@
 # Size Advice by Deadline
 
-A TCP server that suggests a size for every garment on a page. It compares the shopper with each
-size chart first, and then, while the page's deadline allows, learns from similar garments that the
-shopper kept, and adjusts for those that other buyers found small or large. Each answer says what
-evidence it rests on.
+This is a TCP server for a fashion seller who wants a suggested size beside every garment on a page,
+without slowing the page down.
 
-## Running it
+The seller sends it size charts, stock, and reports of what buyers kept or returned. For each page, the
+seller's site then sends a **batch**, which has a shopper's measurements and past purchases, the page's
+garments and a deadline. The server compares the shopper with each chart first. While there's time, it then
+learns from similar garments that the shopper kept, and adjusts for those that other buyers found small or
+large. Each answer says what evidence it rests on.
 
-    stet build
-    TOKENS=shop:0123456789abcdef0123456789abcdef DATA=data tmp/main --listen 127.0.0.1:9000
+## Try it
 
-`TOKENS` has comma-separated `name:token` pairs for those who may make changes, so use random ones of
-your own. `DATA` is the folder for charts, stock, groups and buyers' verdicts. There's no TLS, and anyone
-who can connect can ask for advice, so listen on a private network.
+Build the server and start it. It prints `listening on 127.0.0.1:9000` when it's ready, and Ctrl-C stops it.
 
-A connection may take about 4 MB, and connections get half of the memory, which is `STET_MEMORY` or else
-the container's or the machine's. So 1 GB has room for 128 of them.
+```bash
+stet build
+TOKENS=shop:0123456789abcdef0123456789abcdef DATA=data tmp/main --listen 127.0.0.1:9000
+```
 
-**Allow at least twice what the shop takes.** It may grow to 70% of the memory, and past half it takes the
-connections' share. Those with backlogs are then reset, with no refusal. With 36-byte names, a shop takes
-about 15 MB, and:
-
-| For each | Allow |
-|-|-|
-| garment with 6 sizes and 3 measurements | 300 bytes |
-| garment with 128 sizes and 16 measurements | 15 KB |
-| buyer, with one verdict | 60 bytes |
-| further verdict | up to 20 bytes |
-
-So 20,000 such small charts and a million buyers take about 80 MB, which calls for 160 MB or more. The memory
-of discarded verdicts is used again, once they're over a sixteenth of all those held.
-
-The data is a journal, in the files `shop.*`. If the folder has an earlier release's `state.*` files
-instead, the first start copies what's in them, and marks them so that the earlier release won't start
-on them again. After that they're unused, and you can delete them. To be able to go back, copy the
-folder before you upgrade. A release from before groups can't start on a journal that has one, either.
-
-Once the server has served from a folder's journal, it won't start on `state.*` files alone. It says that the
-journal is missing and exits with 4, until you put `shop.*` back. It knows by the empty file `served`, so keep
-that with the folder, and only delete it to give up every change since the upgrade. A folder that was upgraded
-before there was such a file is only protected from its next start on.
-
-**Copy the folder only after a clean stop.** After a crash, a journal that has been cut short can open with
-changes missing, and so can a copy that was made while the server ran.
-
-In bash, add a shirt and say that its L is sold out:
+In a second terminal, use bash to sign in as the seller. This adds a shirt, says that its L is sold out, and
+reports that a buyer found its M too small:
 
 ```bash
 exec 3<>/dev/tcp/127.0.0.1/9000
@@ -57,7 +32,16 @@ END
 head -n 4 <&3
 ```
 
-Then ask for a shopper who returned the M as too small:
+Each line gets a reply:
+
+```json
+{"type":"ok"}
+{"type":"ok"}
+{"type":"ok"}
+{"type":"recorded","verdict":"small"}
+```
+
+Then ask about the shirt and a hat, for a shopper who also returned the M as too small:
 
 ```bash
 exec 4<>/dev/tcp/127.0.0.1/9000
@@ -75,6 +59,13 @@ The reply is this, on one line:
    "buyers":{"small":1,"true_to_size":0,"large":0},"cut_short":false},
   {"garment":"hat","status":"unknown_garment","cut_short":false}],"late":false}
 ```
+
+The chart gives this shopper an M, but their return rules that out, so their size is L. They're told that it's
+sold out, and aren't offered another. The hat has no chart yet.
+
+The sections below describe [the protocol](#the-protocol), [how a size is chosen](#how-a-size-is-chosen),
+[deadlines](#deadlines), [running it for a shop](#running-it-for-a-shop), and
+[what's proved and what's only tested](#whats-proved-and-whats-only-tested).
 
 ## The protocol
 
@@ -125,7 +116,7 @@ unless the server is too full to take it.
 
 ## How a size is chosen
 
-An item's `evidence` names the last of these that applied.
+An item's `evidence` names the last of these steps that applied.
 
 1. **`chart`:** the smallest size with room for every measurement that both the chart and the shopper
    have. It's also given as `chart_size`. A body above the largest size, or below the smallest in every
@@ -155,24 +146,24 @@ old one changes no other answer, so go on sending these.
 ### Similar garments
 
 The seller puts garments that are alike in a group. A garment starts with none, and keeps its group
-when it gets a new chart. These rules apply to a grouped garment, unless the shopper has a kept size of it
+when it gets a new chart. What follows applies to a grouped garment, unless the shopper has a kept size of it
 (step 4) or it's `unknown_returned_size`.
 
-1. Its **guides** are the other garments in its group, on the page or not, for which this shopper's answer
-   would rest on `kept`, with every old purchase left out. At most eight are used: those whose size was
-   kept latest in the history.
-2. A guide's kept size moves one down if its buyers say `small`, or one up for `large`, stopping at the
-   chart's ends. The majority is as in step 2.
-3. For each measurement on its chart, a guide gives the middle of that size's range, rounded down. But if
-   that size is the shopper's `chart_size` for the guide, it gives their own measurement, where they have one.
-4. Each **worn measurement** is the mean, rounded down, over the guides that give it.
-5. If the garment's chart has any of the worn measurements, step 1 goes by them, with the shopper's own
-   for the rest. The result takes the place of the chart's size, even if it's off the chart, with the
-   evidence `similar`. Buyers, returns and stock then apply as usual.
+- Its **guides** are the other garments in its group, on the page or not, for which this shopper's answer
+  would rest on `kept`, with every old purchase left out. At most eight are used: those whose size was
+  kept latest in the history.
+- A guide's kept size moves one down if its buyers say `small`, or one up for `large`, stopping at the
+  chart's ends. The majority is as in step 2.
+- For each measurement on its chart, a guide gives the middle of that size's range, rounded down. But if
+  that size is the shopper's `chart_size` for the guide, it gives their own measurement, where they have one.
+- Each **worn measurement** is the mean, rounded down, over the guides that give it.
+- If the garment's chart has any of the worn measurements, step 1 goes by them, with the shopper's own
+  for the rest. The result takes the place of the chart's size, even if it's off the chart, with the
+  evidence `similar`. Buyers, returns and stock then apply as usual.
 
 Such an item has `guides`, which counts the guides that share a measurement with its chart. It also has
-`similar_size`, from rule 5, and `buyers`, unless that size is off the chart. Its `chart_size` still goes by
-the shopper's own measurements alone.
+`similar_size`, which the worn measurements gave, and `buyers`, unless that size is off the chart. Its
+`chart_size` still goes by the shopper's own measurements alone.
 
 ```json
 {"garment":"shirt","status":"suggested","size":"L","evidence":"similar","chart_size":"M",
@@ -214,7 +205,67 @@ time runs from when it last had read everything. Send 10,000 pages at once with 
 it doesn't get to in 20 ms come back late and cut short. In a steady stream, keep less than 1 MB awaiting
 replies, in batches of any size, or every page will soon be called late.
 
-## Speed
+## Running it for a shop
+
+`--listen HOST:PORT` says where to listen. There's no TLS, and anyone who can connect can ask for advice, so
+use a private network. The other settings are environment variables.
+
+| Variable | Means |
+|-|-|
+| `TOKENS` | The comma-separated `name:token` pairs of those who may make changes. It has to be set. Use random tokens of your own |
+| `DATA` | The folder for charts, stock, groups and buyers' verdicts. The default is `data` |
+| `DATA_THERE` | If it's `1`, the server refuses a folder that has no data, and leaves it as it is. Otherwise it starts an empty shop there, so set this after the first start, to catch a mistyped `DATA` or a missing disk |
+| `STET_MEMORY` | How much memory to use, such as `512M`. The default is the container's or the machine's |
+
+| Exit code | Means |
+|-|-|
+| 0 | It stopped cleanly, as it does on SIGTERM |
+| 1 | It failed for a reason that isn't below, such as an address that it can't listen on |
+| 2 | A setting is missing or wrong, or `DATA_THERE` is `1` and the folder has no data |
+| 3 | Another server is using the folder |
+| 4 | The data is damaged, or the journal is missing (see "Upgrading") |
+
+### Memory
+
+A connection may take about 4 MB, and connections get half of the memory. So 1 GB has room for 128 of them.
+
+**Allow at least twice what the shop takes.** It may grow to 70% of the memory, and past half it takes the
+connections' share. Those with backlogs are then reset, with no refusal. With 36-byte names, a shop takes
+about 15 MB, and:
+
+| For each | Allow |
+|-|-|
+| garment with 6 sizes and 3 measurements | 300 bytes |
+| garment with 128 sizes and 16 measurements | 15 KB |
+| buyer, with one verdict | 60 bytes |
+| further verdict | up to 20 bytes |
+
+So 20,000 such small charts and a million buyers take about 80 MB, which calls for 160 MB or more. The memory
+of discarded verdicts is used again, once they're over a sixteenth of all those held.
+
+### Backups
+
+The data is a journal, in the files `shop.*`.
+
+**Copy the folder only after a clean stop.** After a crash, a journal that has been cut short can open with
+changes missing, and so can a copy that was made while the server ran.
+
+### Upgrading
+
+If the folder has an earlier release's `state.*` files in place of a journal, the first start copies what's in
+them, and marks them so that the earlier release won't start on them again. After that they're unused, and you
+can delete them. To be able to go back, copy the folder before you upgrade. A release from before groups can't
+start on a journal that has one, either.
+
+Once the server has served from a folder's journal, it won't start on `state.*` files alone. It says that the
+journal is missing and exits with 4, until you put `shop.*` back. It knows by the empty file `served`, so keep
+that with the folder, and only delete it to give up every change since the upgrade. A folder that was upgraded
+before there was such a file is only protected from its next start on.
+
+A folder that was started empty has been served from too. So `state.*` files that are added to it later are
+refused in the same way, if no change has been made, until you delete `served`.
+
+### Speed
 
 Over loopback, a page of 48 garments takes about 0.04 ms, and one of 1000 about 0.25 ms. With the
 largest charts and history, that's about 2 ms. Grouped garments take longer, if the deadline allows: up to
@@ -233,7 +284,10 @@ With an age on every purchase (`--max-age 730`), the batches take up to about a 
 The server's memory peaks at about 36 MB. A seller who waits for each reply is limited by the disk,
 to about 9,000 changes a second on that machine.
 
-## What's proved, and what's tested
+## What's proved, and what's only tested
+
+In short, the rules for choosing a size are proved of the shop as it is in memory. That replies come in time,
+and that confirmed changes aren't lost, is tested, and only parts of each are proved.
 
 The proofs are about the code that the server runs. They assume that the libraries work as they say, and
 that counting a garment's buyers doesn't panic. They don't rule out a panic elsewhere, or a call that
@@ -245,35 +299,35 @@ src/answers.stet and src/guides.stet define the items of a reply, byte for byte.
 read and the shop as it is in memory, the server is proved to write just those items. These rules are
 proved of them, whatever the deadline. A purchase here is one that the batch's `history` lists.
 
-1. You're never offered a size that you returned as too small for that garment, or a smaller one, however
-   old the return is. Nor are you offered one that you returned as too large, or a larger one, unless that
-   return is old.
-2. Returns for other reasons change nothing. Your purchases of one garment only change the answer for
-   another if both are in one group, and you kept a size of the first. An item without `guides` is what
-   you'd get if you had bought no other garment.
-3. A size that's named is on the chart, and is called sold out exactly if it is. Stock never changes which
-   size is named, and neither does a guide's stock.
-4. Each garment on the page has one item, which only lacks a size for the reason that its status gives.
-   No item is cut short unless the time ran out, and one that isn't is the answer that more time would give.
-5. An answer rests on the evidence that it names.
-   - `chart` is the smallest size with room for your own measurements, and `similar` is the size that the
-     guides give. Any counts that they show have no majority.
-   - `buyers` is one of those two, moved or confirmed as most of at least five buyers in its counts say.
-   - `kept` is the size that you kept last, of those that aren't old or ruled out.
-   - `returned` is the nearest size left after your returns ruled out the one that you'd otherwise get. It
-     has no size if they ruled out all.
-6. There are at most eight guides. Each is another garment of the group, used once, whose own answer would
-   be `kept` if you had no old purchases.
-7. Old purchases change nothing, except for returns as too small. Such a return only changes its own garment's
-   item, and only if its size is off the chart, or you'd otherwise be told that size or a smaller one. If no
-   purchase is old, giving their ages changes nothing.
+- You're never offered a size that you returned as too small for that garment, or a smaller one, however
+  old the return is. Nor are you offered one that you returned as too large, or a larger one, unless that
+  return is old.
+- Returns for other reasons change nothing. Your purchases of one garment only change the answer for
+  another if both are in one group, and you kept a size of the first. An item without `guides` is what
+  you'd get if you had bought no other garment.
+- A size that's named is on the chart, and is called sold out exactly if it is. Stock never changes which
+  size is named, and neither does a guide's stock.
+- Each garment on the page has one item, which only lacks a size for the reason that its status gives.
+  No item is cut short unless the time ran out, and one that isn't is the answer that more time would give.
+- An answer rests on the evidence that it names.
+  - `chart` is the smallest size with room for your own measurements, and `similar` is the size that the
+    guides give. Any counts that they show have no majority.
+  - `buyers` is one of those two, moved or confirmed as most of at least five buyers in its counts say.
+  - `kept` is the size that you kept last, of those that aren't old or ruled out.
+  - `returned` is the nearest size left after your returns ruled out the one that you'd otherwise get. It
+    has no size if they ruled out all.
+- There are at most eight guides. Each is another garment of the group, used once, whose own answer would
+  be `kept` if you had no old purchases.
+- Old purchases change nothing, except for returns as too small. Such a return only changes its own garment's
+  item, and only if its size is off the chart, or you'd otherwise be told that size or a smaller one. If no
+  purchase is old, giving their ages changes nothing.
 
-Rules 2 and 7 compare replies that had time for the same items. Rules 1 and 3 need a chart to name no size
-twice, which is checked as the chart is read.
+Where these compare the replies to two histories, both had time for the same items. Those about returned sizes
+and sold-out ones need a chart to name no size twice, which is checked as the chart is read.
 
 These are only tested:
 - That the shop in memory has what the seller sent: each chart's sizes, their order and their ranges, and
-  which garments share a group. All seven rules go by what's in memory.
+  which garments share a group. All that's proved above goes by what's in memory.
 - The buyers' counts, which buyer a verdict belongs to, and leaving out your own.
 - That src/guides.stet works out a size from the guides as "Similar garments" describes.
 
@@ -322,12 +376,17 @@ earlier release's data, and refusing to go back to it.
   src/advice.stet, src/similar.stet and src/state.stet), on generated charts, changes and batches. The plain
   version has claims of its own, and is compared with a model of this page's rules for an ungrouped garment.
   src/similar.tests has worked examples for grouped ones, and for old purchases.
-- The tests in src/scenes/ run the server on a simulated network and disk, through crashes, power cuts and lost
-  files.
-- The scripts in test/ run the built server. run.stet sends the largest batches and backlogs.
-  deadlines.stet checks when replies come and what `late` says, by the client's clock, even in a deep
-  stream, ahead of slow batches and on a paused or busy server. crashes.stet kills the server while sellers
-  are sending, before and after checkpoints. stalls.stet fills a server that has little memory with clients
-  that read nothing, and memory.stet has one discard millions of verdicts.
+- The tests in src/scenes/ run the server on a simulated network and disk, through crashes, power cuts and
+  lost files.
+- The scripts in test/ run the built server.
+  - run.stet sends the largest batches and backlogs.
+  - streams.stet checks by the client's clock that replies come in time, even in a deep stream, and
+    bursts.stet does so for a page that's ahead of slow batches.
+  - lateness.stet checks what `late` says behind a backlog, and on a paused or busy server.
+  - crashes.stet kills the server while sellers are sending, before and after checkpoints.
+  - stalls.stet fills a server that has little memory with clients that read nothing, and memory.stet has
+    one discard millions of verdicts.
 - Each of 5,000 replies in a row has to come within its deadline, on the simulated clock and on the real
   one. A check that a hiccup of the machine could spoil is tried up to seven times, and has to pass four.
+
+To check it all, run `stet prove --thorough`, and then `stet test --thorough --scripts`.
