@@ -26,28 +26,29 @@ pub type Stream {
   pub readonly timings: List<Timing> = [],
   socket: net.Conn,
   load: Load,
-  line: Text = "",
-  line_date: Moment? = none,
-  written: Int = 0,  // how much of `line` has been sent
+  writes: List<Text>,    // each line's copies, made ahead so that they follow a reply closely
+  date: Moment? = none,  // the time that those give
+  written: Int = 0,      // how much of the next line has been sent
   sent_at: List<Moment> = [],
   empty_at: Moment,
   input: List<u8> = [],
 }
 
 pub fn Stream.new(take load: Load) -> Stream {
-  Stream { socket: client.connect(), load, empty_at: Clock.now() }
+  writes: List<Text> = match load.source {
+    :lines(lines) => lines.map(line => line.repeat(load.copies_per_write))
+    :dated(_) => []
+  }
+
+  Stream { socket: client.connect(), load, writes, empty_at: Clock.now() }
 }
 
 pub fn Stream.sent_count(self) -> Size { @sent_at.size }
 
-fn Stream.begin_line(edit self, now: Moment) {
-  match @load.source {
-    :lines(lines) => @line = lines[@sent_at.size % lines.size]
-    :dated(batches) => {
-      @line = Batch { ..batches[@sent_at.size % batches.size], sent_at_ms: now.ms() }.line()
-      @line_date = now.round_down(1ms)
-    }
-  }
+fn Stream.date_next(edit self, now: Moment) {
+  :dated(batches) = @load.source else return
+  batch = Batch { ..batches[@sent_at.size % batches.size], sent_at_ms: now.ms() }
+  (@writes, @date) = ([batch.line().repeat(@load.copies_per_write)], now.round_down(1ms))
 }
 
 // Sends batches until `count` have been sent. Returns false if the socket fills up first.
@@ -56,16 +57,18 @@ pub fn Stream.send_up_to(edit self, count: Int) -> Bool {
     now = Clock.now()
     var copies = min(count - @sent_at.size, @load.copies_per_write)
     if @written == 0 {
-      @begin_line(now)
-    } else if @line_date is not none {
+      @date_next(now)
+    } else if @date is not none {
       copies = 1  // A batch that's partly sent keeps its time, and the rest get a new one.
     }
 
+    bytes = @writes[@sent_at.size % @writes.size].bytes
+    line_size = bytes.size / @load.copies_per_write
     :sent(size) =
-      Net.write_some(@socket, @line.repeat(copies).bytes[@written..]) else panic("a write failed")
+      Net.write_some(@socket, bytes[@written..copies * line_size]) else panic("a write failed")
     if size == 0 { return false }
-    @sent_at.grow_by((@written + size) / @line.size, @line_date else now)
-    @written = (@written + size) % @line.size
+    @sent_at.grow_by((@written + size) / line_size, @date else now)
+    @written = (@written + size) % line_size
   }
 
   true
