@@ -286,8 +286,8 @@ to about 9,000 changes a second on that machine.
 
 ## What's proved, and what's only tested
 
-In short, the rules for choosing a size are proved of the shop as it is in memory. That replies come in time,
-and that confirmed changes aren't lost, is tested, and only parts of each are proved.
+In short, the promises under "Advice" are proved of the shop as it is in memory. That replies come in time,
+and that confirmed changes aren't lost, are tested, and only parts of each are proved.
 
 The proofs are about the code that the server runs. They assume that the libraries work as they say, and
 that counting a garment's buyers doesn't panic. They don't rule out a panic elsewhere, or a call that
